@@ -1,0 +1,49 @@
+// Works out who is who from the mergers, and from nothing else.
+import ./records { Id, Merger }
+
+// A person goes by the lowest id among their mentions. Only their other mentions have entries.
+pub type People { leaders: Map<Id, Id> = Map() }
+  claim every _, leader in @leaders { not @leaders.has(leader) }
+
+// The person whom a mention is of.
+pub fn People.of(self, mention: Id) -> Id { @leaders.get(mention) else mention }
+
+pub fn People.are_one(self, first: Id, second: Id) -> Bool { @of(first) == @of(second) }
+
+// Makes two people one, and leaves everyone else as they were.
+pub fn People.unite(edit self, first: Id, second: Id) {
+  spec pair = (old @of(first), old @of(second))
+  claim every mention: Id {
+    was = (old self).of(mention)
+    @of(mention) == if was == pair.0 or was == pair.1 { min(pair.0, pair.1) } else { was }
+  }
+
+  kept = min(@of(first), @of(second))
+  lost = max(@of(first), @of(second))
+  if kept == lost { return }
+  for _, edit leader in @leaders {
+    if leader == lost { leader = kept }
+  }
+
+  @leaders[lost] = kept
+}
+
+// No merger joins a mention inside this group to one outside it.
+pub spec fn is_closed(group: Set<Id>, mergers: [Merger]) -> Bool {
+  every merger in mergers { group.has(merger.first) == group.has(merger.second) }
+}
+
+pub fn gather(mergers: [Merger]) -> People {
+  claim every merger in mergers { result.are_one(merger.first, merger.second) }
+
+  // Two mentions are one person only if a chain of mergers leads from one to the other.
+  claim every group: Set<Id> {
+    if is_closed(group, mergers) {
+      every mention: Id { group.has(mention) == group.has(result.of(mention)) }
+    }
+  }
+
+  var people = People {}
+  for merger in mergers { people.unite(merger.first, merger.second) }
+  people
+}
