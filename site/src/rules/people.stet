@@ -5,6 +5,9 @@ import ./records { Id, Merger }
 pub type People { leaders: Map<Id, Id> = Map() }
   claim every _, leader in @leaders { not @leaders.has(leader) }
 
+// Everyone apart.
+pub fn People.new() -> People { People {} }
+
 // The person whom a mention is of.
 pub fn People.of(self, mention: Id) -> Id { @leaders.get(mention) else mention }
 
@@ -28,22 +31,32 @@ pub fn People.unite(edit self, first: Id, second: Id) {
   @leaders[lost] = kept
 }
 
+// Who would be who if two people were one.
+pub fn People.supposing(self, first: Id, second: Id) -> People {
+  var people = self
+  people.unite(first, second)
+  people
+}
+
 // No merger joins a mention inside this group to one outside it.
 pub spec fn is_closed(group: Set<Id>, mergers: [Merger]) -> Bool {
   every merger in mergers { group.has(merger.first) == group.has(merger.second) }
 }
 
+// Two mentions are one person just when a chain of mergers leads from one to the other.
+pub spec fn follows_from(people: People, mergers: [Merger]) -> Bool {
+  (every merger in mergers { people.are_one(merger.first, merger.second) })
+    and (every group: Set<Id> {
+      if is_closed(group, mergers) {
+        every mention: Id { group.has(mention) == group.has(people.of(mention)) }
+      }
+    })
+}
+
 pub fn gather(mergers: [Merger]) -> People {
-  claim every merger in mergers { result.are_one(merger.first, merger.second) }
+  claim follows_from(result, mergers)
 
-  // Two mentions are one person only if a chain of mergers leads from one to the other.
-  claim every group: Set<Id> {
-    if is_closed(group, mergers) {
-      every mention: Id { group.has(mention) == group.has(result.of(mention)) }
-    }
-  }
-
-  var people = People {}
+  var people = People()
   for merger in mergers { people.unite(merger.first, merger.second) }
   people
 }

@@ -71,3 +71,13 @@ pub data Records is Json {
   distinctions: List<Distinction> = [],
   next_id: Id = 1,
 }
+
+pub fn Records.extract(self, id: Id) -> read Extract? {
+  found = try @extracts.get(@extracts.partition_point(extract => extract.id < id))
+  if found.id == id { found } else { none }
+}
+
+pub fn Records.mention(self, id: Id) -> read Mention? {
+  found = try @mentions.get(@mentions.partition_point(mention => mention.id < id))
+  if found.id == id { found } else { none }
+}

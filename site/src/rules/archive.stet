@@ -1,0 +1,107 @@
+// The records, together with who is who. Every change goes through here, so no handler can break
+// the claims below.
+import ./kinship { Conflict, find_conflict, is_possible, is_shown }
+import ./people { People, follows_from, gather }
+import ./records {
+  Detail, Distinction, Extract, Fact, Form, Ground, Id, Mention, Merger, Records, Role, Sex, Span,
+  Tie, Year,
+}
+
+part marking
+
+pub type Refusal = impossible(Conflict) | name_alone | already_one | already_marked | missing
+
+pub type Archive { pub readonly records: Records, pub readonly people: People }
+  // Nobody is their own ancestor, and nobody has two birth mothers.
+  claim is_possible(@records.ties, @people)
+  // That would still be so with every merger undone, which is why a split is always allowed.
+  claim is_possible(@records.ties, People())
+  // Only mergers make two mentions one person, and each has grounds other than a name.
+  claim follows_from(@people, @records.mergers)
+  claim every merger in @records.mergers { merger.grounds.size > 0 }
+  // Marking a name never merges it, and nor does any other change.
+  claim every method except [merge] {
+    every merger in @records.mergers { (old @records.mergers).has(merger) }
+  }
+
+pub fn Archive.new() -> Archive { Archive { records: Records {}, people: People() } }
+
+// Takes in records that were saved, if they keep the rules.
+pub fn Archive.open(take records: Records) -> Archive? {
+  claim if result is some(archive) { archive.records == records }
+
+  people = gather(records.mergers)
+  if records.mergers.any(merger => merger.grounds.is_empty()) { return none }
+  if find_conflict(records.ties, people) is not none { return none }
+  if find_conflict(records.ties, People()) is not none { return none }
+  Archive { records, people }
+}
+
+// What would go wrong if these two mentions were of one person.
+pub fn Archive.test_merger(self, first: Id, second: Id) -> Conflict? {
+  find_conflict(@records.ties, @people.supposing(first, second))
+}
+
+pub fn Archive.merge(edit self, first: Id, second: Id, take grounds: List<Ground>) {
+  spec supposed = (old @people).supposing(first, second)
+  spec are_two = (old @records).mention(first) is not none
+    and (old @records).mention(second) is not none
+    and not (old @people).are_one(first, second)
+  claim succeeds == (are_two and grounds.size > 0 and is_possible(old @records.ties, supposed))
+  claim if fails { identical(self, old self) } else { identical(@people, supposed) }
+  claim if fails Refusal.impossible(conflict) { is_shown(conflict, @records.ties, supposed) }
+  claim are_statements_equal(@records, old @records)
+
+  if @records.mention(first) is none or @records.mention(second) is none { fail Refusal.missing }
+  if @people.are_one(first, second) { fail Refusal.already_one }
+  if @test_merger(first, second) is some(conflict) { fail Refusal.impossible(conflict) }
+  if grounds.is_empty() { fail Refusal.name_alone }
+
+  people = @people.supposing(first, second)
+  @records.mergers.push(Merger { id: next_id(edit @records), first, second, grounds })
+  @records.distinctions.retain(pair => not people.are_one(pair.first, pair.second))
+  @people = people
+}
+
+// Notes that two mentions are of different people, so that they aren't suggested again.
+pub fn Archive.keep_apart(edit self, first: Id, second: Id) {
+  if @records.mention(first) is none or @records.mention(second) is none { fail Refusal.missing }
+  if @people.are_one(first, second) { fail Refusal.already_one }
+  @records.distinctions.push(Distinction { id: next_id(edit @records), first, second })
+}
+
+pub fn Archive.reconsider(edit self, distinction: Id) {
+  @records.distinctions.retain(pair => pair.id != distinction)
+}
+
+// A new tie is tested as a merger is, since it can expose one that was made earlier.
+pub fn Archive.add_tie(edit self, relative: Id, role: Role, subject: Id, phrase: Span) {
+  claim if fails { identical(self, old self) }
+
+  extract = @records.mention(subject)?.extract else fail Refusal.missing
+  if @records.mention(relative)?.extract != extract { fail Refusal.missing }
+  if relative == subject { fail Refusal.already_one }
+  if @records.ties.any(tie => (tie.relative, tie.role, tie.subject) == (relative, role, subject)) {
+    fail Refusal.already_marked
+  }
+
+  var ties = copy @records.ties
+  ties.push(Tie { id: @records.next_id, relative, role, subject, phrase })
+  if find_conflict(ties, @people) is some(conflict) { fail Refusal.impossible(conflict) }
+  if find_conflict(ties, People()) is not none { fail Refusal.already_marked }
+  @records.ties = ties
+  @records.next_id += 1
+}
+
+// Every extract, mention, tie and fact is the same in both, and so is where each one belongs.
+pub spec fn are_statements_equal(now: Records, was: Records) -> Bool {
+  now.extracts == was.extracts
+    and now.mentions == was.mentions
+    and now.ties == was.ties
+    and now.facts == was.facts
+}
+
+fn next_id(edit records: Records) -> Id {
+  records.next_id += 1
+  records.next_id - 1
+}

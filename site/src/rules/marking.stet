@@ -1,0 +1,40 @@
+// The changes that say nothing about who is who.
+part of archive
+
+pub fn Archive.add_extract(edit self, source: Str, year: Year?, text: Str) -> Id {
+  id = next_id(edit @records)
+  @records.extracts.push(Extract { id, source, year, text })
+  id
+}
+
+pub fn Archive.mark(edit self, extract: Id, span: Span, form: Form, label: Str, sex: Sex) -> Id {
+  if @records.extract(extract) is none { fail Refusal.missing }
+  if @records.mentions.any(other => other.extract == extract and other.span.overlaps(span)) {
+    fail Refusal.already_marked
+  }
+
+  id = next_id(edit @records)
+  @records.mentions.push(Mention { id, extract, span, form, label, sex })
+  id
+}
+
+pub fn Archive.relabel(edit self, mention: Id, form: Form, label: Str, sex: Sex) {
+  at = @records.mentions.find_where(it => it.id == mention) else fail Refusal.missing
+  @records.mentions[at] = Mention { ..@records.mentions[at], form, label, sex }
+}
+
+pub fn Archive.set_stands_alone(edit self, mention: Id, stands_alone: Bool) {
+  at = @records.mentions.find_where(it => it.id == mention) else fail Refusal.missing
+  @records.mentions[at].stands_alone = stands_alone
+}
+
+pub fn Archive.add_fact(edit self, mention: Id, take detail: Detail) {
+  if @records.mention(mention) is none { fail Refusal.missing }
+  if @records.facts.any(fact => fact.mention == mention and fact.detail == detail) {
+    fail Refusal.already_marked
+  }
+
+  @records.facts.push(Fact { id: next_id(edit @records), mention, detail })
+}
+
+pub fn Archive.remove_fact(edit self, fact: Id) { @records.facts.retain(it => it.id != fact) }
