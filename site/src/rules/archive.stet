@@ -1,13 +1,14 @@
 // The records, together with who is who. Every change goes through here, so no handler can break
 // the claims below.
 import ./kinship { Conflict, find_conflict, is_possible, is_shown }
-import ./people { People, follows_from, gather }
+import ./people { People, follows_from, gather, is_alone }
 import ./records {
   Detail, Distinction, Extract, Fact, Form, Ground, Id, Mention, Merger, Records, Role, Sex, Span,
   Tie, Year,
 }
 
 part marking
+part splitting
 
 pub type Refusal = impossible(Conflict) | name_alone | already_one | already_marked | missing
 
@@ -35,6 +36,21 @@ pub fn Archive.open(take records: Records) -> Archive? {
   if find_conflict(records.ties, people) is not none { return none }
   if find_conflict(records.ties, People()) is not none { return none }
   Archive { records, people }
+}
+
+// What the records say of a person, which is whatever they say of that person's mentions.
+pub fn Archive.facts_of(self, person: Id) -> List<Fact> {
+  @records.facts.filter(fact => @people.of(fact.mention) == person)
+}
+
+pub fn Archive.ties_of(self, person: Id) -> List<Tie> {
+  @records.ties.filter(
+    tie => @people.of(tie.subject) == person or @people.of(tie.relative) == person
+  )
+}
+
+pub fn Archive.mergers_of(self, person: Id) -> List<Merger> {
+  @records.mergers.filter(merger => @people.of(merger.first) == person)
 }
 
 // What would go wrong if these two mentions were of one person.

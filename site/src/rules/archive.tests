@@ -65,3 +65,80 @@ test "saved records that break a rule aren't opened" {
   expect Archive.open(Records { ..archive.records, mergers: [looped] }) is none
   expect Archive.open(Records { mergers: [Merger { ..looped, grounds: [] }] }) is none
 }
+
+test "a split returns each statement to its own mention" {
+  var archive = Archive()
+  (father, _) = add_pair(edit archive, "Jón", :father, "Einar")
+  buried = add_names(edit archive, ["Jón"])[0]
+  archive.add_fact(father, :aged(40))
+  archive.add_fact(buried, :died(1784))
+  archive.merge(father, buried, hunch)
+  expect archive.facts_of(father).size == 2
+
+  archive.split(father)
+  expect archive.facts_of(father).map(fact => fact.detail) == [Detail.aged(40)]
+  expect archive.facts_of(buried).map(fact => fact.detail) == [Detail.died(1784)]
+  expect archive.ties_of(father).size == 1 and archive.ties_of(buried).is_empty()
+}
+
+test "splitting a mother also undoes the merger of her son that rested on it, and no other" {
+  var archive = Archive()
+  (mother, son) = add_pair(edit archive, "Guðrún", :mother, "Jón")
+  (other_mother, other_son) = add_pair(edit archive, "Guðrún", :mother, "Jón")
+  buried = add_names(edit archive, ["Jón"])[0]
+  archive.merge(mother, other_mother, hunch)
+  archive.merge(son, other_son, hunch)
+  archive.merge(other_son, buried, hunch)
+
+  archive.split(mother)
+  expect not archive.people.are_one(son, other_son)
+  expect archive.people.are_one(other_son, buried)
+}
+
+test "a name that's taken out keeps its pronoun, and no longer holds others together" {
+  var archive = Archive()
+  ids = add_names(edit archive, ["Jón", "his"])
+  archive.relabel(ids[1], :pronoun, "his", :male)
+  others = add_names(edit archive, ["Jón", "Jón"])
+  for other in [ids[1], others[0], others[1]] { archive.merge(ids[0], other, hunch) }
+
+  archive.detach(ids[0])
+  expect archive.records.mergers.map(merger => merger.second) == [ids[1]]
+  archive.detach(ids[1])
+  expect archive.records.mergers.is_empty()
+}
+
+type Few = Int where 0 <= it < 8
+
+type Step =
+  | merge(Few, Few)
+  | tie(Few, Role, Few)
+  | mother(Few, Few)
+  | split(Few)
+  | detach(Few)
+  | unmark(Few)
+
+fn take_step(edit archive: Archive, step: Step, ids: [Id]) {
+  match step {
+    :merge(first, second) => archive.merge(ids[first], ids[second], hunch)
+    :tie(relative, role, subject) => archive.add_tie(ids[relative], role, ids[subject], phrase)
+    :mother(relative, subject) => archive.add_tie(ids[relative], :mother, ids[subject], phrase)
+    :split(one) => archive.split(archive.people.of(ids[one]))
+    :detach(one) => archive.detach(ids[one])
+    :unmark(one) => archive.remove_mentions([ids[one]])
+  }
+}
+
+test "whatever is done, a split goes through and the records can be opened again" (
+  steps: List<Step>,
+) {
+  // It starts with a mother and son who are each merged, since random steps seldom get there.
+  var archive = Archive()
+  ids = add_names(edit archive, ["a", "b", "c", "d", "e", "f", "g", "h"])
+  start: List<Step> = [:mother(0, 1), :mother(2, 3), :merge(0, 2), :merge(1, 3)]
+  for step in start + steps {
+    take_step(edit archive, step, ids) catch _ {}
+    reopened = Archive.open(archive.records) else panic("the records broke a rule")
+    expect ids.all(id => reopened.people.of(id) == archive.people.of(id))
+  }
+}

@@ -53,8 +53,16 @@ pub spec fn follows_from(people: People, mergers: [Merger]) -> Bool {
     })
 }
 
+// This mention is a person by itself.
+pub spec fn is_alone(people: People, mention: Id) -> Bool {
+  every other: Id { (people.of(other) == mention) == (other == mention) }
+}
+
 pub fn gather(mergers: [Merger]) -> People {
   claim follows_from(result, mergers)
+  claim every mention: Id {
+    is_alone(result, mention) or any merger in mergers { merger.touches(mention) }
+  }
 
   var people = People()
   for merger in mergers { people.unite(merger.first, merger.second) }

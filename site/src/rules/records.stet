@@ -58,6 +58,8 @@ pub data Ground is Json { basis: Basis, text: Text }
 // Two mentions are of one person.
 pub data Merger is Json { key id: Id, first: Id, second: Id, grounds: List<Ground> }
 
+pub fn Merger.touches(self, mention: Id) -> Bool { @first == mention or @second == mention }
+
 // Two mentions are of different people.
 pub data Distinction is Json { key id: Id, first: Id, second: Id }
 

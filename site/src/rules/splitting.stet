@@ -1,0 +1,106 @@
+// The changes that take people apart.
+//
+// Splitting a woman in two can leave her son with two mothers, if he was merged on the strength of
+// her being one. The split goes ahead, and the son's merger is undone with it.
+part of archive
+
+// Makes each of a person's mentions a person by itself.
+pub fn Archive.split(edit self, person: Id) {
+  claim are_statements_equal(@records, old @records)
+
+  // Each mention is left with its own statements, and no others.
+  claim every mention: Id {
+    if (old @people).of(mention) == person {
+      is_alone(@people, mention)
+        and (every fact in @records.facts {
+          @facts_of(mention).has(fact) == (fact.mention == mention)
+        })
+        and (every tie in @records.ties {
+          @ties_of(mention).has(tie) == (tie.subject == mention or tie.relative == mention)
+        })
+    }
+  }
+
+  @keep_mergers(@records.mergers.filter(merger => @people.of(merger.first) != person))
+}
+
+pub fn Archive.unmerge(edit self, merger: Id) {
+  claim are_statements_equal(@records, old @records)
+  claim every kept in @records.mergers { kept.id != merger }
+
+  @keep_mergers(@records.mergers.filter(it => it.id != merger))
+}
+
+// Takes one mention out of its person. A name takes along the words that refer back to it.
+pub fn Archive.detach(edit self, mention: Id) {
+  claim are_statements_equal(@records, old @records)
+
+  kept = @records.mergers.filter(merger => {
+    not merger.touches(mention) or refers_back(merger, mention, @records)
+  })
+
+  @keep_mergers(kept)
+}
+
+fn refers_back(merger: Merger, mention: Id, records: Records) -> Bool {
+  name = records.mention(mention) else return false
+  other = records.mention(if merger.first == mention { merger.second } else { merger.first })
+    else return false
+  name.form == :name and other.form != :name and other.extract == name.extract
+}
+
+// Undoes all the other mergers, and then any of these that can't stand without them.
+fn Archive.keep_mergers(edit self, wanted: [Merger]) {
+  proved require every merger in wanted { @records.mergers.has(merger) }
+  claim are_statements_equal(@records, old @records)
+  claim every merger in @records.mergers { wanted.has(merger) }
+  claim every mention: Id {
+    is_alone(@people, mention) or any merger in wanted { merger.touches(mention) }
+  }
+
+  // Nothing more is undone unless a rule would be broken.
+  claim if is_possible(@records.ties, gather(wanted)) { @records.mergers == wanted }
+
+  var kept: List<Merger> = wanted
+  loop {
+    people = gather(kept)
+    conflict = find_conflict(@records.ties, people) else {
+      @records.mergers = kept
+      @people = people
+      return
+    }
+
+    _ = kept.remove(weakest_link(conflict, kept, @records))
+  }
+}
+
+// Finds the merger to undo: the newest one that holds the two mothers' child together. One between
+// extracts goes first, since what a pronoun stands for is seldom the mistake.
+fn weakest_link(conflict: Conflict, mergers: [Merger], records: Records) -> Size {
+  :two_mothers(one, other) = conflict else panic("taking people apart can't make a loop")
+  people = gather(mergers)
+  own = mergers.filter(merger => people.are_one(merger.first, one.subject))
+  weakest = own.max_by(merger => {
+    is_needed = not gather(own.filter(it => it != merger)).are_one(one.subject, other.subject)
+    is_across = records.mention(merger.first)?.extract != records.mention(merger.second)?.extract
+    (is_needed, is_across, merger.id)
+  }) else panic("a mention has only one mother, so the child was merged")
+
+  mergers.find(weakest) else panic("it's one of them")
+}
+
+pub fn Archive.remove_tie(edit self, tie: Id) { @records.ties.retain(it => it.id != tie) }
+
+// Unmarks some mentions, and removes all that was said of them.
+pub fn Archive.remove_mentions(edit self, gone: [Id]) {
+  @records.ties.retain(tie => not gone.has(tie.subject) and not gone.has(tie.relative))
+  @records.facts.retain(fact => not gone.has(fact.mention))
+  @records.distinctions.retain(pair => not gone.has(pair.first) and not gone.has(pair.second))
+  @records.mentions.retain(mention => not gone.has(mention.id))
+  @keep_mergers(@records.mergers.filter(it => not gone.has(it.first) and not gone.has(it.second)))
+}
+
+pub fn Archive.remove_extract(edit self, extract: Id) {
+  @remove_mentions(@records.mentions.filter(it => it.extract == extract).map(it => it.id))
+  @records.extracts.retain(it => it.id != extract)
+}
