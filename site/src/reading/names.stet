@@ -1,0 +1,124 @@
+// Icelandic names: their spellings, their cases, and the parent whom a surname names.
+import unicode
+import ../rules/records { Sex }
+import ./given_names { men, women }
+
+const respellings: List<(Text, Text)> = [
+  ("á", "a"), ("é", "e"), ("í", "i"), ("ó", "o"), ("ú", "u"), ("ý", "i"), ("y", "i"), ("ö", "o"),
+  ("ø", "o"), ("æ", "ae"), ("ð", "d"), ("þ", "th"), ("z", "s"), ("w", "v"), ("ch", "k"), ("c", "k"),
+]
+
+// What the spellings of a word have in common, so that Guðrún, Gudrun and Gudrunn are all one.
+pub fn spelling_key(word: Str) -> Text {
+  var plain = unicode.lower(unicode.nfc(word))
+  for (from, to) in respellings { plain = plain.replace(from, to) }
+
+  var key = "", last: Char = ' '
+  for letter in plain.chars {
+    if letter != last and unicode.is_letter(letter) { key.push_char(letter) }
+    last = letter
+  }
+
+  key
+}
+
+// A surname's ending as it may be written, and as it is in the nominative.
+const endings: List<(Text, Text)> = [
+  ("sonar", "son"), ("syni", "son"), ("son", "son"), ("sen", "sson"), ("ss", "sson"),
+  ("dóttir", "dóttir"), ("dóttur", "dóttir"), ("dottir", "dóttir"), ("datter", "dóttir"),
+  ("sd", "sdóttir"), ("ad", "adóttir"), ("ard", "ardóttir"),
+]
+
+// Spells out a surname that names a parent, so that "Einarsd." gives "Einarsdóttir".
+pub fn patronymic(surname: Str) -> Text? {
+  word = surname.strip_suffix(".") else surname
+  for (written, full) in endings {
+    if word.strip_suffix(written) is some(stem) and stem.char_count() >= 3 { return stem + full }
+  }
+
+  none
+}
+
+// A name, reduced to what can be compared. `parent` is the stem of a surname that names one.
+pub data Name { given: Text, surname: Text?, parent: Text? }
+
+pub fn read_name(label: Str) -> Name {
+  words = unicode.words(label)
+  given = spelling_key(words.first() else "")
+  if words.size < 2 { return Name { given, surname: none, parent: none } }
+  last = words[words.size - 1]
+  full = patronymic(last) else return Name { given, surname: spelling_key(last), parent: none }
+  parent = stem_key(full.strip_suffix("son") else full.strip_suffix("dóttir") else full)
+  Name { given, surname: parent, parent }
+}
+
+// Scribes wrote Einarsson, Einarson and Einarsen, so the stem's own s doesn't count.
+fn stem_key(genitive: Str) -> Text {
+  key = spelling_key(genitive)
+  key.strip_suffix("s") else key
+}
+
+// Whether this name's surname is made from that given name, as Bjarnadóttir is from Bjarni.
+pub fn Name.is_child_of(self, given: Str) -> Bool {
+  parent = @parent else return false
+  other_cases(given).any(form => stem_key(form) == parent)
+}
+
+// The forms that a given name may take. Some aren't Icelandic, which does no harm.
+fn other_cases(given: Str) -> List<Text> {
+  if given.strip_suffix("i") is some(root) { return [root + "a"] }
+  if given.strip_suffix("a") is some(root) {
+    return [root + "u", root.replace("a", "ö").replace("A", "Ö") + "u"]
+  }
+
+  root = given.strip_suffix("ur") else given.strip_suffix("r") else given
+  var forms: List<Text> = [given + "s", given + "ar", given + "i", given + "u", root + "ri"]
+  for ending in ["s", "ar", "i", ""] { forms.push(root + ending) }
+  forms.push(root.replace("ö", "a") + "ar")
+  forms
+}
+
+data Known { name: Text, sex: Sex }
+
+// Every form of every name that we know, with the nominatives first.
+const known_forms: Map<Text, List<Known>> = index_forms()
+
+fn index_forms() -> Map<Text, List<Known>> {
+  all = men.words().list().map(name => Known { name, sex: :male })
+    + women.words().list().map(name => Known { name, sex: :female })
+  var index = Map<Text, List<Known>>()
+  for known in all {
+    index.get_or_insert(spelling_key(known.name), []).push(known)
+  }
+
+  for known in all {
+    for form in other_cases(known.name) {
+      edit found = index.get_or_insert(spelling_key(form), [])
+      if not found.has(known) { found.push(known) }
+    }
+  }
+
+  index
+}
+
+pub fn is_given_name(word: Str) -> Bool { known_forms.has(spelling_key(word)) }
+
+// Puts a name as it's written into the nominative, and tells the sex that it implies.
+pub fn standard_name(written: Str) -> (Text, Sex) {
+  var words: List<Text> = unicode.words(written).map(word => Text(word))
+  if words.is_empty() { return ("", :unknown) }
+
+  var sex = Sex.unknown
+  if words.size > 1 and patronymic(words[words.size - 1]) is some(full) {
+    sex = if full.ends_with("son") { :male } else { :female }
+    words[words.size - 1] = full
+  }
+
+  // The surname settles whether "Helga" is a woman, or Helgi in another case.
+  if known_forms.get(spelling_key(words[0])) is some(found)
+      and found.first_where(known => sex == :unknown or known.sex == sex) is some(known) {
+    (words[0], sex) = (known.name, known.sex)
+  }
+
+  (words.join(" "), sex)
+}
