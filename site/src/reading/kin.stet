@@ -1,0 +1,67 @@
+// The words for relatives and the pronouns, in English and Icelandic.
+import unicode
+import ../rules/records { Role, Sex }
+
+pub table Kin   | label: Str             | sex: Sex | words: Str {
+  son           | "son"                  | :male    | "son sonur syni sonar"
+  daughter      | "daughter"             | :female  | "daughter dóttir dóttur"
+  child         | "child"                | :unknown | "child children barn barni börn sons daughters synir dætur"
+  father        | "father"               | :male    | "father faðir föður"
+  mother        | "mother"               | :female  | "mother móðir móður"
+  husband       | "husband"              | :male    | "husband widower eiginmaður ektamaður ekkill"
+  wife          | "wife"                 | :female  | "wife widow kona konu eiginkona ektakvinna ekkja ekkju"
+  brother       | "brother"              | :male    | "brother bróðir bróður"
+  sister        | "sister"               | :female  | "sister systir systur"
+  foster_child  | "foster or stepchild"  | :unknown | "stepson stepdaughter fósturbarn fóstursonur fósturdóttir tökubarn stjúpsonur stjúpdóttir"
+  foster_parent | "foster or stepparent" | :unknown | "stepfather stepmother fóstri fóstra fósturfaðir fósturmóðir stjúpfaðir stjúpmóðir"
+}
+
+pub fn kin_of_word(word: Str) -> Kin? {
+  lower = unicode.lower(word)
+  Kin.all.first_where(kin => kin.words.words().any(known => known == lower))
+}
+
+// The relative that a phrase speaks of. A foster son must never be taken for a son by birth.
+pub fn kin_of_phrase(phrase: Str) -> Kin? {
+  words = unicode
+    .split_where(unicode.lower(phrase), letter => not unicode.is_word_char(letter))
+    .map(word => Text(word))
+  kin = try words.filter_map(word => kin_of_word(word)).first()
+  if not words.any(word => is_foster(word)) { return kin }
+  match kin {
+    :son | :daughter | :child => :foster_child
+    :father | :mother => :foster_parent
+    else => kin
+  }
+}
+
+pub fn is_foster(word: Str) -> Bool { unicode.lower(word) is "foster" | "step" | "adopted" }
+
+// The sex that a pronoun implies, which is unknown for "their". It's none for any other word.
+pub fn pronoun_sex(word: Str) -> Sex? {
+  match unicode.lower(word) {
+    "he" | "him" | "his" | "hann" | "honum" | "hans" => :male
+    "she" | "her" | "hún" | "hana" | "henni" | "hennar" => :female
+    "their" | "þeirra" => :unknown
+    else => none
+  }
+}
+
+// Turns "one is the `kin` of the other" into a role, and whether it's the other who has that role.
+// It's none for a child whose parent's sex is unknown, since that could be a mother or a father.
+pub table role_of(kin: Kin, other: Sex) -> (Role, Bool)? {
+  :son or :daughter or :child | :male    => some((:father, true))
+  :son or :daughter or :child | :female  => some((:mother, true))
+  :son or :daughter or :child | :unknown => none
+  :father                     | _        => some((:father, false))
+  :mother                     | _        => some((:mother, false))
+  :husband or :wife           | _        => some((:spouse, false))
+  :brother or :sister         | _        => some((:sibling, false))
+  :foster_child               | _        => some((:foster_parent, true))
+  :foster_parent              | _        => some((:foster_parent, false))
+}
+
+expect kin_of_phrase("his daughter") == Kin.daughter
+expect kin_of_phrase("Móðir hans") == Kin.mother
+expect kin_of_phrase("her foster-son") == Kin.foster_child
+expect kin_of_phrase("his four cows") is none

@@ -1,0 +1,51 @@
+// Guesses whom a pronoun or a kin phrase is about, as a start for the historian to correct.
+import ../rules/records { Id, Mention, Sex, Span }
+import ./kin { Kin, kin_of_phrase, pronoun_sex }
+import ./words { are_adjacent, find_words, words_at }
+
+// The likeliest person for a pronoun at `span`, among an extract's mentions in reading order.
+// That's the last one on its line. Failing that it's the first of all, since each line of a census
+// refers to the head of the household.
+pub fn antecedent(text: Str, mentions: [Mention], span: Span, sex: Sex) -> Id? {
+  earlier = mentions.filter(mention => {
+    mention.form != :pronoun
+      and mention.span.end <= span.start
+      and (sex == :unknown or mention.sex == sex)
+  })
+
+  last = try earlier.last()
+  if text[last.span.end..span.start].has('\n') { earlier[0].id } else { last.id }
+}
+
+// "`holder` is the `kin` of `owner`".
+pub data Link { holder: Id?, kin: Kin, owner: Id? }
+
+// `taken` has those who are already linked by this phrase, so that "their son" moves on from the
+// father to the mother.
+pub fn guess_link(text: Str, mentions: [Mention], phrase: Span, taken: [Id]) -> Link {
+  written = words_at(text, phrase)
+  kin = kin_of_phrase(written) else Kin.child
+  inside = mentions.filter(mention => phrase.covers(mention.span))
+  before =
+    mentions.last_where(mention => mention.span.end <= phrase.start and mention.form != :pronoun)
+  after =
+    mentions.first_where(mention => mention.span.start >= phrase.end and mention.form != :pronoun)
+
+  pronouns = find_words(written).filter_map(word => pronoun_sex(words_at(written, word)))
+  sex = pronouns.first() else return Link { holder: before?.id, kin, owner: after?.id }
+
+  holder = if inside.first_where(mention => mention.form != :pronoun) is some(own) {
+    own.id
+  } else if after is some(next) and (before is none or are_adjacent(text, phrase, next.span)) {
+    next.id
+  } else {
+    before?.id
+  }
+
+  if inside.first_where(mention => mention.form == :pronoun) is some(pronoun) {
+    return Link { holder, kin, owner: pronoun.id }
+  }
+
+  others = mentions.filter(mention => mention.id != holder and not taken.has(mention.id))
+  Link { holder, kin, owner: antecedent(text, others, phrase, sex) }
+}

@@ -1,0 +1,82 @@
+// Points out the words that are likely to be worth marking. It marks nothing itself.
+import unicode
+import ../rules/records { Form, Sex, Span }
+import ./kin { is_foster, kin_of_phrase, kin_of_word, pronoun_sex }
+import ./names { is_given_name, patronymic, standard_name }
+import ./words { are_adjacent, find_words, hull, words_at }
+
+pub fn spot_names(text: Str) -> List<Span> {
+  words = find_words(text)
+  var found = List<Span>()
+  for at, word in words {
+    written = words_at(text, word)
+    if not is_capitalized(written) or found.last()?.covers(word) == true { continue }
+    if words.get(at + 1) is some(next)
+        and are_adjacent(text, word, next)
+        and is_patronymic(words_at(text, next), is_given_name(written)) {
+      found.push(hull(word, next))
+    } else if is_given_name(written) {
+      found.push(word)
+    }
+  }
+
+  found
+}
+
+fn is_capitalized(word: Str) -> Bool {
+  word.chars.next() is some(first) and unicode.is_upper(first)
+}
+
+// A short ending such as "ss" is found in many words, so it counts only after a name that we know.
+fn is_patronymic(word: Str, follows_given_name: Bool) -> Bool {
+  full = patronymic(word) else return false
+  is_capitalized(word) and (follows_given_name or (full.size <= word.size + 1 and word != "Parson"))
+}
+
+// "Their" is left out, since it stands for no one person.
+pub fn spot_pronouns(text: Str) -> List<Span> {
+  find_words(text).filter(word => pronoun_sex(words_at(text, word)) is some(:male | :female))
+}
+
+// Finds phrases such as "his daughter", "son of" and "kona hans".
+pub fn spot_kin_phrases(text: Str) -> List<Span> {
+  words = find_words(text)
+  var found = List<Span>()
+  for at, word in words {
+    if kin_of_word(words_at(text, word)) is none { continue }
+    var phrase = word, first = at
+    if first > 0 and is_foster(words_at(text, words[first - 1])) {
+      first -= 1
+      phrase = hull(words[first], phrase)
+    }
+
+    if first > 0
+        and are_adjacent(text, words[first - 1], phrase)
+        and unicode.lower(words_at(text, words[first - 1])) is "his" | "her" | "their" | "hans"
+          | "hennar" | "þeirra" {
+      phrase = hull(words[first - 1], phrase)
+    } else if words.get(at + 1) is some(next)
+        and are_adjacent(text, phrase, next)
+        and words_at(text, next) is "of" | "hans" | "hennar" | "þeirra" {
+      phrase = hull(phrase, next)
+    }
+
+    found.push(phrase)
+  }
+
+  found
+}
+
+// How some words would be marked, until the historian says otherwise.
+pub data Reading { form: Form, label: Text, sex: Sex }
+
+pub fn read_words(written: Str) -> Reading {
+  if pronoun_sex(written) is some(sex) { return Reading { form: :pronoun, label: written, sex } }
+  kin = kin_of_phrase(written)
+  if kin is none and is_capitalized(written) and not written.starts_with("The ") {
+    (label, sex) = standard_name(written)
+    return Reading { form: :name, label, sex }
+  }
+
+  Reading { form: :description, label: written, sex: kin?.sex else :unknown }
+}

@@ -1,0 +1,29 @@
+fn quoted(text: Str, spans: [Span]) -> List<Text> { spans.map(span => Text(words_at(text, span))) }
+
+test "names are found with their patronymics, and other capitals are passed over" {
+  text = "At Christmas Mass the Parson met Jón Einarsson of Hóll, Zakarías Pálsson, Þóra Jónsd. and Helga."
+  expect quoted(text, spot_names(text))
+    == ["Jón Einarsson", "Zakarías Pálsson", "Þóra Jónsd", "Helga"]
+}
+
+test "a name doesn't run over a comma or a line's end" {
+  text = "Jón, Einarsson\nHelga\nJónsdóttir"
+  expect quoted(text, spot_names(text)) == ["Jón", "Helga"]
+}
+
+test "kin phrases take in their pronoun" {
+  text = "His daughter, son of Ari, kona hans, hans móðir, their foster son, a widow"
+  expect quoted(text, spot_kin_phrases(text))
+    == ["His daughter", "son of", "kona hans", "hans móðir", "their foster son", "widow"]
+  expect quoted(text, spot_pronouns(text)) == ["His", "hans", "hans"]
+}
+
+expect read_words("Jóni") == Reading { form: :name, label: "Jón", sex: :male }
+expect read_words("Her") == Reading { form: :pronoun, label: "Her", sex: :female }
+expect read_words("The widow") == Reading { form: :description, label: "The widow", sex: :female }
+
+test "any text can be searched" (text: Text) {
+  for span in spot_names(text) + spot_pronouns(text) + spot_kin_phrases(text) {
+    _ = read_words(words_at(text, span))
+  }
+}

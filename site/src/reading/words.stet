@@ -1,0 +1,34 @@
+// Cuts an extract into words, which are what the historian selects.
+import unicode
+import ../rules/records { Span }
+
+pub fn find_words(text: Str) -> List<Span> {
+  var words = List<Span>(), start: Size? = none
+  for (at, letter) in unicode.char_indices(text) {
+    if unicode.is_word_char(letter) {
+      start = start else at
+    } else if start.take() is some(from) {
+      words.push(Span { start: from, end: at })
+    }
+  }
+
+  if start is some(from) { words.push(Span { start: from, end: text.size }) }
+  words
+}
+
+pub fn words_at(text: Str, span: Span) -> Str { text[span.start..span.end] }
+
+// The least span that covers both.
+pub fn hull(one: Span, other: Span) -> Span {
+  Span { start: min(one.start, other.start), end: max(one.end, other.end) }
+}
+
+// Whether the second follows the first on its line, with only spaces between them.
+pub fn are_adjacent(text: Str, first: Span, second: Span) -> Bool {
+  first.end <= second.start and text[first.end..second.start].chars.all(letter => letter == ' ')
+}
+
+expect find_words("Þóra, 42 ára.").map(word => words_at("Þóra, 42 ára.", word))
+  == ["Þóra", "42", "ára"]
+
+expect find_words(" … ").is_empty()
