@@ -1,0 +1,157 @@
+// What's known of each person, drawn together from their mentions.
+import ../reading/names { Name, read_name, spelling_key }
+import ../rules/archive { Archive }
+import ../rules/records { Detail, Id, Mention, Role, Sex }
+
+// What a relative is to a person. The columns are the words for a man, a woman and either.
+pub table Relation | man: Str        | woman: Str        | either: Str {
+  father           | "father"        | "father"          | "father"
+  mother           | "mother"        | "mother"          | "mother"
+  foster_parent    | "foster father" | "foster mother"   | "foster parent"
+  sibling          | "brother"       | "sister"          | "sibling"
+  spouse           | "husband"       | "wife"            | "spouse"
+  child            | "son"           | "daughter"        | "child"
+  foster_child     | "foster son"    | "foster daughter" | "foster child"
+}
+
+pub fn Relation.word(self, sex: Sex) -> Str {
+  match sex {
+    :male => @man
+    :female => @woman
+    :unknown => @either
+  }
+}
+
+// What a tie's relative is to its subject, and what the subject is in return.
+pub table relations_of(role: Role) -> (Relation, Relation) {
+  :mother        => (:mother, :child)
+  :father        => (:father, :child)
+  :foster_parent => (:foster_parent, :foster_child)
+  :spouse        => (:spouse, :spouse)
+  :sibling       => (:sibling, :sibling)
+}
+
+pub data Relative { relation: Relation, person: Id }
+
+// A year of birth that's worked out from an age isn't exact.
+pub data Birth { year: Int, is_exact: Bool }
+
+pub data Home { place: Text, place_key: Text, year: Int? }
+
+pub data Profile {
+  key id: Id,
+  // The mention that has the fullest name, by which the person is shown.
+  main: Mention,
+  mentions: List<Mention> = [],
+  names: List<Name> = [],
+  sexes: List<Sex> = [],
+  births: List<Birth> = [],
+  deaths: List<Int> = [],
+  homes: List<Home> = [],
+  // The years of the extracts that mention them, and of those that show them to be living.
+  years_mentioned: List<Int> = [],
+  years_alive: List<Int> = [],
+  relatives: List<Relative> = [],
+}
+
+pub fn Profile.name(self) -> Text {
+  if @main.form == :name { @main.label } else { "“{@main.label}”" }
+}
+
+pub fn Profile.sex(self) -> Sex {
+  if @sexes.size == 1 { @sexes[0] } else { :unknown }
+}
+
+// A stated year is trusted over an age, and one slip among several ages is outvoted.
+pub fn Profile.birth(self) -> Birth? {
+  if @births.first_where(birth => birth.is_exact) is some(stated) { return stated }
+  @births.sorted_by(birth => birth.year).get((@births.size - 1) / 2)
+}
+
+pub fn Profile.death(self) -> Int? { @deaths.min() }
+
+pub fn Profile.kin(self, relation: Relation) -> List<Id> {
+  @relatives.filter(it => it.relation == relation).map(it => it.person)
+}
+
+pub fn Birth.text(self) -> Text {
+  if @is_exact { "{@year}" } else { "c. {@year}" }
+}
+
+// The dates that tell someone from their namesakes.
+pub fn Profile.dates(self) -> Text {
+  match (@birth(), @death()) {
+    (some(birth), some(death)) => "{birth.text()}–{death}"
+    (some(birth), none) => "b. {birth.text()}"
+    (none, some(death)) => "d. {death}"
+    (none, none) => if @years_mentioned.min() is some(year) { "seen {year}" } else { "undated" }
+  }
+}
+
+pub fn Profile.title(self) -> Text { "{@name()} ({@dates()})" }
+
+pub type Profiles = Map<Id, Profile>
+
+pub fn build_profiles(archive: Archive) -> Profiles {
+  var profiles = Profiles()
+  (records, people) = (archive.records, archive.people)
+  for mention in records.mentions {
+    id = people.of(mention.id)
+    edit profile = profiles.get_or_insert(id, Profile { id, main: mention })
+    profile.add_mention(mention, records.extract(mention.extract)?.year)
+  }
+
+  for fact in records.facts {
+    year = records.extract(records.mention(fact.mention)?.extract else continue)?.year
+    profiles[people.of(fact.mention)].add_detail(fact.detail, year)
+  }
+
+  for tie in records.ties {
+    (relative, subject) = (people.of(tie.relative), people.of(tie.subject))
+    (relation, inverse) = relations_of(tie.role)
+    add_once(edit profiles[subject].relatives, Relative { relation, person: relative })
+    add_once(edit profiles[relative].relatives, Relative { relation: inverse, person: subject })
+    if tie.role == :mother { add_once(edit profiles[relative].sexes, Sex.female) }
+    if tie.role == :father { add_once(edit profiles[relative].sexes, Sex.male) }
+  }
+
+  profiles
+}
+
+fn Profile.add_mention(edit self, mention: Mention, year: Int?) {
+  @mentions.push(mention)
+  if fullness(mention) > fullness(@main) { @main = mention }
+  if mention.form == :name { add_once(edit @names, read_name(mention.label)) }
+  if mention.sex != :unknown { add_once(edit @sexes, mention.sex) }
+  if year is some(known) { add_once(edit @years_mentioned, known) }
+}
+
+fn fullness(mention: Mention) -> Int {
+  match mention.form {
+    :pronoun => 0
+    :description => 1
+    :name => 2 + mention.label.bytes.count(byte => byte == ' ')
+  }
+}
+
+fn Profile.add_detail(edit self, detail: Detail, year: Int?) {
+  match detail {
+    :born(born) => @births.push(Birth { year: born, is_exact: true })
+    :died(died) => add_once(edit @deaths, died)
+    :aged(age) => if year is some(then) {
+      @births.push(Birth { year: then - age, is_exact: false })
+      @years_alive.push(then)
+    }
+    :lived_at(place) => {
+      @homes.push(Home { place, place_key: spelling_key(place), year })
+      if year is some(then) { @years_alive.push(then) }
+    }
+    :noted(_) => {}
+  }
+}
+
+pub fn add_once<T: Equal + Copy>(edit list: List<T>, item: T) {
+  from item
+
+  if not list.has(item) { list.push(item) }
+}
