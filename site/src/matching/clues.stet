@@ -1,0 +1,129 @@
+// The signs, other than a name, that two people are one.
+import ../rules/records { Basis, Ground, Id }
+import ./profile { Birth, Profile, Profiles, Relation }
+
+// Ages in a census are often a year or two out.
+const birth_tolerance = 2
+
+// People moved, and names came round again, so a farm says little after a generation.
+const home_tolerance = 25
+
+pub type Clue =
+  | same_relative(Relation, Id)
+  | namesake_relatives(Relation, Id, is_full_name: Bool)
+  | born_together(Birth, Birth)
+  | died_together(Int)
+  | same_home(Text)
+
+pub fn find_clues(one: Profile, other: Profile, profiles: Profiles) -> List<Clue> {
+  // Someone who's known only by a name matches nobody.
+  claim if one.relatives.is_empty()
+      and one.births.is_empty()
+      and one.deaths.is_empty()
+      and one.homes.is_empty() {
+    result.is_empty()
+  }
+
+  var clues = family_clues(one, other, profiles)
+  if one.birth() is some(first)
+      and other.birth() is some(second)
+      and (first.year - second.year).abs() <= birth_tolerance {
+    clues.push(:born_together(first, second))
+  }
+
+  if one.death() is some(year) and other.death() == year { clues.push(:died_together(year)) }
+  if shared_home(one, other) is some(place) { clues.push(:same_home(place)) }
+  clues
+}
+
+fn family_clues(one: Profile, other: Profile, profiles: Profiles) -> List<Clue> {
+  one.relatives.filter_map(relative => {
+    if other.relatives.has(relative) {
+      return Clue.same_relative(relative.relation, relative.person)
+    }
+
+    own = profiles[relative.person]
+    if own.id == other.id { return none }
+    namesake = try other.relatives.first_where(it => {
+      it.relation == relative.relation
+        and it.person != one.id
+        and are_namesakes(own, profiles[it.person])
+    })
+
+    is_full_name = has_surname(own) and has_surname(profiles[namesake.person])
+
+    // Any two Jón Einarssons have fathers called Einar, so that's only their name over again.
+    is_in_surname = relative.relation == :father
+      or (relative.relation == :mother and (is_named_for(one, own) or is_named_for(other, own)))
+    if is_in_surname and not is_full_name { return none }
+    Clue.namesake_relatives(relative.relation, own.id, is_full_name)
+  })
+}
+
+fn shared_home(one: Profile, other: Profile) -> Text? {
+  home = try one.homes.first_where(first => {
+    other.homes.any(second => {
+      first.place_key == second.place_key
+        and first.year is some(from)
+        and second.year is some(to)
+        and (from - to).abs() <= home_tolerance
+    })
+  })
+
+  home.place
+}
+
+// They have one given name, and no surnames that disagree.
+pub fn are_namesakes(one: Profile, other: Profile) -> Bool {
+  shares_given_name(one, other) and not have_different_surnames(one, other)
+}
+
+pub fn shares_given_name(one: Profile, other: Profile) -> Bool {
+  one.names.any(first => other.names.any(second => first.given == second.given))
+}
+
+pub fn have_different_surnames(one: Profile, other: Profile) -> Bool {
+  has_surname(one) and has_surname(other) and not one.names.any(first => {
+    first.surname is not none and other.names.any(second => first.surname == second.surname)
+  })
+}
+
+fn has_surname(profile: Profile) -> Bool { profile.names.any(name => name.surname is not none) }
+
+// The child's surname is made from this parent's given name.
+pub fn is_named_for(child: Profile, parent: Profile) -> Bool {
+  parent.mentions.any(mention => {
+    mention.form == :name
+      and mention.label.words().next() is some(given)
+      and child.names.any(name => name.is_child_of(given))
+  })
+}
+
+pub fn Clue.weight(self) -> Int {
+  match self {
+    :same_relative(_, _) => 4
+    :born_together(_, _) | :died_together(_) => 3
+    :namesake_relatives(:father | :mother | :spouse, _, true) => 2
+    :namesake_relatives(_, _, _) | :same_home(_) => 1
+  }
+}
+
+pub fn Clue.ground(self, profiles: Profiles) -> Ground {
+  (basis, text): (Basis, Text) = match self {
+    :same_relative(relation, id) => {
+      (:family, "Both have the same {relation.word(profiles[id].sex())}, {profiles[id].name()}.")
+    }
+    :namesake_relatives(relation, id, is_full_name) => {
+      name = profiles[id].name()
+      shared = if is_full_name { name[..] } else { name.cut(' ').0 }
+      (:family, "Each has a {relation.word(profiles[id].sex())} called {shared}.")
+    }
+    :born_together(first, second) => {
+      (:dates, "Their years of birth agree: {first.text()} and {second.text()}.")
+    }
+    :died_together(year) => (:dates, "Both died in {year}.")
+    :same_home(place) => (:place, "Both lived at {place}, within a generation.")
+  }
+
+  Ground { basis, text }
+}

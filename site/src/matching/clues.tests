@@ -1,0 +1,54 @@
+import ../reading/kin { Kin }
+import ../rules/fixtures { hunch }
+import ../rules/records { Detail, Year }
+import ../sample/scribe { Scribe }
+import ./profile { build_profiles }
+
+// Adds an extract about someone and a relative of theirs, and returns the two.
+pub fn add_family(edit scribe: Scribe, name: Str, kin: Kin, relative: Str) -> (Id, Id) {
+  scribe.paste("A record", 1800, "{name} / {relative}")
+  (one, other) = (scribe.mark(name), scribe.mark(relative))
+  scribe.link(relative, other, kin, one)
+  (one, other)
+}
+
+pub fn add_person(edit scribe: Scribe, name: Str, year: Year, details: [Detail] = []) -> Id {
+  scribe.paste("A record", year, name)
+  scribe.mark(name, details)
+}
+
+fn clues(scribe: Scribe, one: Id, other: Id) -> List<Text> {
+  profiles = build_profiles(scribe.archive)
+  find_clues(profiles[one], profiles[other], profiles).map(clue => clue.ground(profiles).text)
+}
+
+test "a father whom the surname already names is no clue, until his own surname agrees too" {
+  var scribe = Scribe {}
+  (first, _) = add_family(edit scribe, "Jón Einarsson", :father, "Einar")
+  (second, father) = add_family(edit scribe, "Jón Einarsson", :father, "Einar Pálsson")
+  (third, same_father) = add_family(edit scribe, "Jón", :father, "Einar Pálsson")
+  expect clues(scribe, first, second).is_empty() and clues(scribe, third, first).is_empty()
+  expect clues(scribe, second, third) == ["Each has a father called Einar Pálsson."]
+  scribe.archive.merge(father, same_father, hunch)
+  expect clues(scribe, second, third) == ["Both have the same father, Einar Pálsson."]
+}
+
+test "wives are a clue only if their names fit" {
+  var scribe = Scribe {}
+  (first, _) = add_family(edit scribe, "Jón", :wife, "Guðrún Ólafsdóttir")
+  (second, _) = add_family(edit scribe, "Jón", :wife, "Gudrun")
+  (third, _) = add_family(edit scribe, "Jón", :wife, "Guðrún Pálsdóttir")
+  (fourth, _) = add_family(edit scribe, "Jón", :sister, "Guðrún Ólafsdóttir")
+  expect clues(scribe, first, second) == ["Each has a wife called Guðrún."]
+  expect clues(scribe, first, third).is_empty() and clues(scribe, first, fourth).is_empty()
+}
+
+test "births agree to within two years, and homes to within twenty-five" {
+  var scribe = Scribe {}
+  first = add_person(edit scribe, "Jón", 1780, [:aged(30), :lived_at("Hóll")])
+  near = add_person(edit scribe, "Jón", 1805, [:born(1752), :lived_at("Holl")])
+  far = add_person(edit scribe, "Jón", 1806, [:born(1753), :lived_at("Hóll")])
+  expect clues(scribe, first, near)
+    == ["Their years of birth agree: c. 1750 and 1752.", "Both lived at Hóll, within a generation."]
+  expect clues(scribe, first, far).is_empty()
+}
