@@ -1,0 +1,145 @@
+// The signs that two people are different. Records can be wrong, so none of these forbids a merger.
+import ../rules/records { Id }
+import ./clues { are_namesakes, have_different_surnames, is_named_for, shares_given_name }
+import ./profile { Birth, Profile, Profiles, Relation }
+
+// An age in an old census can be this many years out, and still be the same person's.
+const age_error = 5
+const longest_life = 105
+const youngest_parent = 13
+const oldest_mother = 55
+const oldest_father = 80
+
+pub type Doubt =
+  | other_given_name
+  | other_surname
+  | other_sex
+  | born_apart(Birth, Birth)
+  | died_apart(Int, Int)
+  | alive_after_death(alive: Int, died: Int)
+  | seen_before_birth(seen: Int, born: Birth)
+  | too_old(alive: Int, born: Birth)
+  | own_relative(Relation)
+  | two_fathers(Id, Id)
+  | surname_misfits(father: Id)
+  | parent_at(age: Int, child: Id)
+  | child_at(age: Int, parent: Id)
+
+pub fn find_doubts(one: Profile, other: Profile, profiles: Profiles) -> List<Doubt> {
+  var doubts = List<Doubt>()
+  if not one.names.is_empty() and not other.names.is_empty() and not shares_given_name(one, other) {
+    doubts.push(:other_given_name)
+  }
+
+  if have_different_surnames(one, other) { doubts.push(:other_surname) }
+  if one.sexes.any(sex => other.sexes.any(it => it != sex)) { doubts.push(:other_sex) }
+  if one.birth() is some(first)
+      and other.birth() is some(second)
+      and (first.year - second.year).abs() > age_error {
+    doubts.push(:born_apart(first, second))
+  }
+
+  if one.death() is some(first) and other.death() is some(second) and (first - second).abs() > 1 {
+    doubts.push(:died_apart(first, second))
+  }
+
+  if one.relatives.first_where(it => it.person == other.id) is some(relative) {
+    doubts.push(:own_relative(relative.relation))
+  }
+
+  for first in one.kin(:father) {
+    for second in other.kin(:father) {
+      if first != second and not could_be_one(profiles[first], profiles[second]) {
+        doubts.push(:two_fathers(first, second))
+      }
+    }
+  }
+
+  doubt_dates(one, other, edit doubts)
+  doubt_dates(other, one, edit doubts)
+  doubt_family(one, other, profiles, edit doubts)
+  doubt_family(other, one, profiles, edit doubts)
+  doubts
+}
+
+// Nothing in their names tells them apart.
+pub fn could_be_one(one: Profile, other: Profile) -> Bool {
+  one.names.is_empty() or other.names.is_empty() or are_namesakes(one, other)
+}
+
+// Tries the first one's birth and death against the years in which the other is seen.
+fn doubt_dates(one: Profile, other: Profile, edit doubts: List<Doubt>) {
+  last_alive = other.years_alive.max()
+  if one.death() is some(died) and last_alive is some(alive) and alive > died + 1 {
+    doubts.push(:alive_after_death(alive, died))
+  }
+
+  born = one.birth() else return
+  slack = if born.is_exact { 0 } else { age_error }
+  if other.years_mentioned.min() is some(seen) and seen < born.year - slack {
+    doubts.push(:seen_before_birth(seen, born))
+  }
+
+  if last_alive is some(alive) and alive > born.year + longest_life {
+    doubts.push(:too_old(alive, born))
+  }
+}
+
+// Tries the first one's name and age against the other's parents and children.
+fn doubt_family(one: Profile, other: Profile, profiles: Profiles, edit doubts: List<Doubt>) {
+  for relative in other.relatives {
+    if relative.person == one.id { continue }
+    kin = profiles[relative.person]
+    if relative.relation == :father
+        and misfits(one, kin, profiles)
+        and not misfits(other, kin, profiles) {
+      doubts.push(:surname_misfits(kin.id))
+    }
+
+    years = (kin.birth()?.year else continue) - (one.birth()?.year else continue)
+    match relative.relation {
+      :child if not can_be_parent(one, years) => doubts.push(:parent_at(years, kin.id))
+      :father | :mother if not can_be_parent(kin, -years) => doubts.push(:child_at(-years, kin.id))
+      else => {}
+    }
+  }
+}
+
+// The child has a surname that names a parent, and it names neither this father nor their mother.
+fn misfits(child: Profile, father: Profile, profiles: Profiles) -> Bool {
+  child.names.any(name => name.parent is not none)
+    and not father.names.is_empty()
+    and not is_named_for(child, father)
+    and not child.kin(:mother).any(mother => is_named_for(child, profiles[mother]))
+}
+
+fn can_be_parent(parent: Profile, age: Int) -> Bool {
+  youngest_parent <= age <= if parent.sex() == :female { oldest_mother } else { oldest_father }
+}
+
+pub fn Doubt.text(self, profiles: Profiles) -> Text {
+  match self {
+    :other_given_name => "Their given names differ."
+    :other_surname => "Their surnames differ."
+    :other_sex => "One is a man and the other a woman."
+    :born_apart(first, second) => "They were born {(first.year - second.year).abs()} years apart: {first.text()} and {second.text()}."
+    :died_apart(first, second) => "One died in {first}, and the other in {second}."
+    :alive_after_death(alive, died) => "One died in {died}, and the other was living in {alive}."
+    :seen_before_birth(seen, born) =>
+      "One is mentioned in {seen}, before the other's birth ({born.text()})."
+    :too_old(alive, born) => "They would have been {alive - born.year} years old in {alive}."
+    :own_relative(relation) => "One is the other's {relation.either}."
+    :two_fathers(first, second) =>
+      "They have different fathers: {profiles[first].name()} and {profiles[second].name()}."
+    :surname_misfits(father) =>
+      "One's father is {profiles[father].name()}, but the other's surname names someone else."
+    :parent_at(age, child) =>
+      "They would have been {age_text(age)} at the birth of their child {profiles[child].name()}."
+    :child_at(age, parent) =>
+      "Their parent {profiles[parent].name()} would have been {age_text(age)} at their birth."
+  }
+}
+
+fn age_text(age: Int) -> Text {
+  if age < 0 { "unborn" } else { "{age}" }
+}

@@ -1,0 +1,68 @@
+import ../rules/records { Detail }
+import ../sample/scribe { Scribe }
+import ./clues { add_family, add_person }
+import ./profile { build_profiles }
+
+fn doubts(scribe: Scribe, one: Id, other: Id) -> List<Text> {
+  profiles = build_profiles(scribe.archive)
+  expect find_doubts(profiles[one], profiles[other], profiles).size
+    == find_doubts(profiles[other], profiles[one], profiles).size
+  find_doubts(profiles[one], profiles[other], profiles).map(doubt => doubt.text(profiles))
+}
+
+// Compares a Jón of 1780 with one of 1800.
+fn of_two_jons(earlier: [Detail], later: [Detail]) -> List<Text> {
+  var scribe = Scribe {}
+  first = add_person(edit scribe, "Jón", 1780, earlier)
+  second = add_person(edit scribe, "Jón", 1800, later)
+  doubts(scribe, first, second)
+}
+
+expect of_two_jons([:aged(30)], [:aged(45)]).is_empty()
+
+expect of_two_jons([:aged(30)], [:aged(44)])
+  == ["They were born 6 years apart: c. 1750 and c. 1756."]
+
+expect of_two_jons([:died(1780)], [:died(1800)]) == ["One died in 1780, and the other in 1800."]
+
+expect of_two_jons([:died(1780)], [:aged(50)])
+  == ["One died in 1780, and the other was living in 1800."]
+
+expect of_two_jons([], [:born(1781)])
+  == ["One is mentioned in 1780, before the other's birth (1781)."]
+
+expect of_two_jons([:aged(90)], [:lived_at("Hóll")])
+  == ["They would have been 110 years old in 1800."]
+
+// The dead are still spoken of.
+expect of_two_jons([:died(1780)], []).is_empty()
+
+test "brothers with one name are doubted, and so are sons of different fathers" {
+  var scribe = Scribe {}
+  (elder, younger) = add_family(edit scribe, "Jón", :brother, "Jón")
+  expect doubts(scribe, elder, younger) == ["One is the other's sibling."]
+  (first, _) = add_family(edit scribe, "Jón", :father, "Einar")
+  (second, _) = add_family(edit scribe, "Jón", :father, "Páll")
+  expect doubts(scribe, first, second) == ["They have different fathers: Einar and Páll."]
+}
+
+test "a surname has to fit the other's father" {
+  var scribe = Scribe {}
+  (son, _) = add_family(edit scribe, "Jón", :father, "Bjarni")
+  fits = add_person(edit scribe, "Jón Bjarnason", 1800)
+  misfit = add_person(edit scribe, "Jón Björnsson", 1800)
+  expect doubts(scribe, son, fits).is_empty()
+  expect doubts(scribe, son, misfit)
+    == ["One's father is Bjarni, but the other's surname names someone else."]
+  expect doubts(scribe, fits, misfit) == ["Their surnames differ."]
+}
+
+test "a mother has to be of an age to bear her child" {
+  var scribe = Scribe {}
+  (child, mother) = add_family(edit scribe, "Jón", :mother, "Helga")
+  scribe.archive.add_fact(child, :born(1800))
+  old = add_person(edit scribe, "Helga", 1800, [:aged(56)])
+  young = add_person(edit scribe, "Helga", 1800, [:aged(55)])
+  expect doubts(scribe, mother, old) == ["They would have been 56 at the birth of their child Jón."]
+  expect doubts(scribe, mother, young).is_empty()
+}
