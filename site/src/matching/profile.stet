@@ -38,6 +38,9 @@ pub data Birth { year: Int, is_exact: Bool }
 
 pub data Home { place: Text, place_key: Text, year: Int? }
 
+// Someone whom the historian has decided is a different person.
+pub data KeptFrom { person: Id, distinction: Id }
+
 pub data Profile {
   key id: Id,
   // The mention that has the fullest name, by which the person is shown.
@@ -52,6 +55,7 @@ pub data Profile {
   years_mentioned: List<Int> = [],
   years_alive: List<Int> = [],
   relatives: List<Relative> = [],
+  kept_from: List<KeptFrom> = [],
 }
 
 pub fn Profile.name(self) -> Text {
@@ -113,6 +117,12 @@ pub fn build_profiles(archive: Archive) -> Profiles {
     add_once(edit profiles[relative].relatives, Relative { relation: inverse, person: subject })
     if tie.role == :mother { add_once(edit profiles[relative].sexes, Sex.female) }
     if tie.role == :father { add_once(edit profiles[relative].sexes, Sex.male) }
+  }
+
+  for pair in records.distinctions {
+    (first, second) = (people.of(pair.first), people.of(pair.second))
+    profiles[first].kept_from.push(KeptFrom { person: second, distinction: pair.id })
+    profiles[second].kept_from.push(KeptFrom { person: first, distinction: pair.id })
   }
 
   profiles

@@ -1,0 +1,110 @@
+// Weighs the clues and the doubts about two people, and says what a merger of them could rest on.
+import ../reading/names { spelling_key }
+import ../reading/words { find_words, words_at }
+import ../rules/records { Ground, Id }
+import ./clues { Clue, find_clues }
+import ./doubts { Doubt, could_be_one, find_doubts }
+import ./profile { Profile, Profiles }
+
+// From the likeliest to the least. Those that are open could still turn out to be one person.
+pub table Verdict | label: Str                 | is_open: Bool {
+  strong          | "Strong match"             | true
+  fair            | "Fair match"               | true
+  weak            | "Weak match"               | true
+  mothers_first   | "Settle the mothers first" | true
+  name_only       | "No evidence yet"          | true
+  doubtful        | "Doubtful"                 | false
+  kept_apart      | "Kept apart"               | false
+  own_ancestor    | "Refused: own ancestor"    | false
+  two_mothers     | "Refused: two mothers"     | false
+}
+
+pub fn Verdict.is_match(self) -> Bool { self is :strong | :fair | :weak }
+
+pub data Comparison {
+  one: Id,
+  other: Id,
+  clues: List<Clue>,
+  doubts: List<Doubt>,
+  // The historian's decision that they're different people.
+  distinction: Id?,
+  verdict: Verdict,
+}
+
+pub fn compare(one: Profile, other: Profile, profiles: Profiles) -> Comparison {
+  // A match is never suggested without a clue, and a name isn't one.
+  claim if result.verdict.is_match() { result.clues.size > 0 and result.doubts.is_empty() }
+
+  clues = find_clues(one, other, profiles)
+  doubts = find_doubts(one, other, profiles)
+  distinction = one.kept_from.first_where(it => it.person == other.id)?.distinction
+  mothers = rival_mothers(one, other)
+
+  verdict: Verdict = if descends_from(one, other, profiles) or descends_from(other, one, profiles) {
+    :own_ancestor
+  } else if mothers is some((first, second))
+      and not could_be_one(profiles[first], profiles[second]) {
+    :two_mothers
+  } else if distinction is not none {
+    :kept_apart
+  } else if not doubts.is_empty() {
+    if mothers is none { :doubtful } else { :two_mothers }
+  } else if mothers is not none {
+    :mothers_first
+  } else {
+    strength(clues)
+  }
+
+  Comparison { one: one.id, other: other.id, clues, doubts, distinction, verdict }
+}
+
+fn strength(clues: [Clue]) -> Verdict {
+  if clues.is_empty() { return :name_only }
+  weight = clues.sum(clue => clue.weight())
+  if weight >= 5 { :strong } else if weight >= 3 { :fair } else { :weak }
+}
+
+// The archive has the last word on a merger. This function and the next only foresee its answer,
+// quickly enough to try every pair of namesakes.
+fn descends_from(one: Profile, elder: Profile, profiles: Profiles) -> Bool {
+  var line: List<Id> = [one.id], at = 0
+  while line.get(at) is some(id) {
+    for relative in profiles[id].relatives {
+      if relative.relation is not :father | :mother { continue }
+      if relative.person == elder.id { return true }
+      if not line.has(relative.person) { line.push(relative.person) }
+    }
+
+    at += 1
+  }
+
+  false
+}
+
+fn rival_mothers(one: Profile, other: Profile) -> (Id, Id)? {
+  first = try one.relatives.first_where(it => it.relation == :mother)
+  second = try other.relatives.first_where(it => it.relation == :mother)
+  if first.person == second.person { none } else { (first.person, second.person) }
+}
+
+// Without a clue, or against a doubt, the historian has to give a reason of her own.
+pub fn Comparison.needs_reason(self) -> Bool { not @verdict.is_match() }
+
+// The grounds for a merger. There are none if it needs a reason and hasn't been given one.
+pub fn Comparison.grounds(self, reason: Str, profiles: Profiles) -> List<Ground> {
+  has_reason = says_more_than_name(reason, "{profiles[@one].name()} {profiles[@other].name()}")
+  if @needs_reason() and not has_reason { return [] }
+  var grounds = @clues.map(clue => clue.ground(profiles))
+  if has_reason {
+    grounds.push(Ground { basis: :judgment, text: reason.trim() })
+  }
+
+  grounds
+}
+
+const words_about_names = "a and are both called has have identical is it match matches name named names s same share shared the their they bæði báðar báðir heita nafn sama"
+
+fn says_more_than_name(reason: Str, names: Str) -> Bool {
+  idle = "{words_about_names} {names}".words().list().map(word => spelling_key(word))
+  find_words(reason).any(word => not idle.has(spelling_key(words_at(reason, word))))
+}

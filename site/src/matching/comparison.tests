@@ -1,0 +1,74 @@
+import ../rules/archive { Archive }
+import ../rules/fixtures { add_names, hunch }
+import ../rules/records { Detail, Role, Span }
+import ../sample/scribe { Scribe }
+import ./clues { add_family, add_person }
+import ./profile { build_profiles }
+
+fn verdict(scribe: Scribe, one: Id, other: Id) -> Verdict {
+  profiles = build_profiles(scribe.archive)
+  compare(profiles[one], profiles[other], profiles).verdict
+}
+
+test "the verdict follows the weight of the clues, unless there's a doubt" {
+  var scribe = Scribe {}
+  jon = add_person(edit scribe, "Jón", 1800, [:aged(30), :lived_at("Hóll"), :died(1830)])
+  cases: List<(List<Detail>, Verdict)> = [
+    ([], :name_only),
+    ([:lived_at("Hóll")], :weak),
+    ([:aged(30)], :fair),
+    ([:aged(30), :died(1830)], :strong),
+    ([:aged(30), :died(1801)], :doubtful),
+  ]
+  for (details, expected) in cases {
+    other = add_person(edit scribe, "Jón", 1800, details)
+    expect verdict(scribe, jon, other) == expected
+  }
+}
+
+test "sons wait for their mothers only if those could be one woman" {
+  var scribe = Scribe {}
+  (first, _) = add_family(edit scribe, "Jón", :mother, "Helga")
+  (second, _) = add_family(edit scribe, "Jón", :mother, "Helga Pálsdóttir")
+  (third, _) = add_family(edit scribe, "Jón", :mother, "Þóra")
+  expect verdict(scribe, first, second) == :mothers_first
+  expect verdict(scribe, first, third) == :two_mothers
+}
+
+test "a reason that only repeats the name is no ground" {
+  var scribe = Scribe {}
+  one = add_person(edit scribe, "Jón Pálsson", 1800)
+  other = add_person(edit scribe, "Jón Pálsson", 1801)
+  profiles = build_profiles(scribe.archive)
+  comparison = compare(profiles[one], profiles[other], profiles)
+  for idle in ["", " ?! ", "Same name.", "They are both called Jon Palsson", "sama nafn"] {
+    expect comparison.grounds(idle, profiles).is_empty()
+  }
+
+  expect comparison.grounds(" The same seal. ", profiles)
+    == [Ground { basis: :judgment, text: "The same seal." }]
+}
+
+type Few = Int where 0 <= it < 6
+
+test "it foresees just the mergers that the archive refuses" (
+  ties: List<(Few, Role, Few)>,
+  merged: (Few, Few),
+) {
+  var archive = Archive()
+  ids = add_names(edit archive, ["Jón", "Jón", "Jón", "Ari", "Ari", "Jón"])
+  archive.merge(ids[merged.0], ids[merged.1], hunch) catch _ {}
+  for (relative, role, subject) in ties {
+    archive.add_tie(ids[relative], role, ids[subject], Span { start: 0, end: 1 }) catch _ {}
+  }
+
+  profiles = build_profiles(archive)
+  for _, one in profiles {
+    for _, other in profiles {
+      if one.id == other.id { continue }
+      foreseen =
+        compare(one, other, profiles).verdict is :own_ancestor | :two_mothers | :mothers_first
+      expect foreseen == (archive.test_merger(one.id, other.id) is not none)
+    }
+  }
+}
