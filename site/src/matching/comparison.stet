@@ -21,6 +21,8 @@ pub table Verdict | label: Str                 | is_open: Bool {
 
 pub fn Verdict.is_match(self) -> Bool { self is :strong | :fair | :weak }
 
+pub fn Verdict.is_refused(self) -> Bool { self is :mothers_first | :own_ancestor | :two_mothers }
+
 pub data Comparison {
   one: Id,
   other: Id,
@@ -57,6 +59,9 @@ pub fn compare(one: Profile, other: Profile, profiles: Profiles) -> Comparison {
 
   Comparison { one: one.id, other: other.id, clues, doubts, distinction, verdict }
 }
+
+// A key that sorts the likeliest first.
+pub fn Comparison.rank(self) -> (Int, Int) { (Int(@verdict), -@clues.sum(clue => clue.weight())) }
 
 fn strength(clues: [Clue]) -> Verdict {
   if clues.is_empty() { return :name_only }

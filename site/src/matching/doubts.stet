@@ -19,6 +19,7 @@ pub type Doubt =
   | alive_after_death(alive: Int, died: Int)
   | seen_before_birth(seen: Int, born: Birth)
   | too_old(alive: Int, born: Birth)
+  | married_young(year: Int, born: Birth)
   | own_relative(Relation)
   | two_fathers(Id, Id)
   | surname_misfits(father: Id)
@@ -80,6 +81,10 @@ fn doubt_dates(one: Profile, other: Profile, edit doubts: List<Doubt>) {
     doubts.push(:seen_before_birth(seen, born))
   }
 
+  if other.years_married.min() is some(year) and year - born.year < youngest_parent {
+    doubts.push(:married_young(year, born))
+  }
+
   if last_alive is some(alive) and alive > born.year + longest_life {
     doubts.push(:too_old(alive, born))
   }
@@ -128,6 +133,8 @@ pub fn Doubt.text(self, profiles: Profiles) -> Text {
     :seen_before_birth(seen, born) =>
       "One is mentioned in {seen}, before the other's birth ({born.text()})."
     :too_old(alive, born) => "They would have been {alive - born.year} years old in {alive}."
+    :married_young(year, born) =>
+      "One was married by {year}, when the other was {age_text(year - born.year)}."
     :own_relative(relation) => "One is the other's {relation.either}."
     :two_fathers(first, second) =>
       "They have different fathers: {profiles[first].name()} and {profiles[second].name()}."

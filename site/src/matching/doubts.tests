@@ -66,3 +66,10 @@ test "a mother has to be of an age to bear her child" {
   expect doubts(scribe, mother, old) == ["They would have been 56 at the birth of their child Jón."]
   expect doubts(scribe, mother, young).is_empty()
 }
+
+test "a wife isn't the child who shares her name" {
+  var scribe = Scribe {}
+  (_, wife) = add_family(edit scribe, "Jón", :wife, "Helga")
+  girl = add_person(edit scribe, "Helga", 1810, [:aged(15)])
+  expect doubts(scribe, wife, girl) == ["One was married by 1800, when the other was 5."]
+}

@@ -51,9 +51,10 @@ pub data Profile {
   births: List<Birth> = [],
   deaths: List<Int> = [],
   homes: List<Home> = [],
-  // The years of the extracts that mention them, and of those that show them to be living.
+  // The years of the extracts that mention them, and of those that show them living or married.
   years_mentioned: List<Int> = [],
   years_alive: List<Int> = [],
+  years_married: List<Int> = [],
   relatives: List<Relative> = [],
   kept_from: List<KeptFrom> = [],
 }
@@ -102,12 +103,11 @@ pub fn build_profiles(archive: Archive) -> Profiles {
   for mention in records.mentions {
     id = people.of(mention.id)
     edit profile = profiles.get_or_insert(id, Profile { id, main: mention })
-    profile.add_mention(mention, records.extract(mention.extract)?.year)
+    profile.add_mention(mention, records.year_of(mention.id))
   }
 
   for fact in records.facts {
-    year = records.extract(records.mention(fact.mention)?.extract else continue)?.year
-    profiles[people.of(fact.mention)].add_detail(fact.detail, year)
+    profiles[people.of(fact.mention)].add_detail(fact.detail, records.year_of(fact.mention))
   }
 
   for tie in records.ties {
@@ -117,6 +117,10 @@ pub fn build_profiles(archive: Archive) -> Profiles {
     add_once(edit profiles[relative].relatives, Relative { relation: inverse, person: subject })
     if tie.role == :mother { add_once(edit profiles[relative].sexes, Sex.female) }
     if tie.role == :father { add_once(edit profiles[relative].sexes, Sex.male) }
+    if tie.role == :spouse and records.year_of(tie.subject) is some(year) {
+      profiles[relative].years_married.push(year)
+      profiles[subject].years_married.push(year)
+    }
   }
 
   for pair in records.distinctions {

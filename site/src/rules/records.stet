@@ -83,3 +83,8 @@ pub fn Records.mention(self, id: Id) -> read Mention? {
   found = try @mentions.get(@mentions.partition_point(mention => mention.id < id))
   if found.id == id { found } else { none }
 }
+
+// The year of the extract that a mention is in.
+pub fn Records.year_of(self, mention: Id) -> Year? {
+  @extract((try @mention(mention)).extract)?.year
+}
