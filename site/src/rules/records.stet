@@ -88,3 +88,14 @@ pub fn Records.mention(self, id: Id) -> read Mention? {
 pub fn Records.year_of(self, mention: Id) -> Year? {
   @extract((try @mention(mention)).extract)?.year
 }
+
+pub fn Records.ties_in(self, extract: Id) -> List<Tie> {
+  @ties.filter(tie => @mention(tie.subject)?.extract == extract)
+}
+
+pub fn Extract.citation(self) -> Text {
+  if @year is some(year) { "{@source}, {year}" } else { @source }
+}
+
+// A key that sorts extracts by date, with the undated ones last.
+pub fn Extract.order(self) -> (Int, Id) { (@year else Int.max_value(), @id) }

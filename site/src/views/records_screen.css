@@ -1,0 +1,57 @@
+.workbench {
+  display: grid;
+  grid-template-columns: 14rem minmax(0, 1fr) 25rem;
+  gap: 1.75rem;
+  align-items: start;
+}
+
+.shelf { display: grid; gap: 2px; }
+.shelf > :first-child { margin-bottom: 0.6rem; }
+
+.entry {
+  display: flex;
+  gap: 0.7rem;
+  align-items: baseline;
+  padding: 0.5rem 0.7rem;
+  border-radius: var(--radius);
+  text-align: start;
+  overflow-wrap: anywhere;
+}
+
+.entry:hover { background: var(--muted); }
+.entry[aria-current] { background: var(--paper); box-shadow: inset 3px 0 var(--primary), var(--lift); }
+.year { flex: none; font: 600 1.05rem var(--font-heading); color: var(--primary-text); }
+
+.reading { display: grid; gap: 1.5rem; grid-template-columns: minmax(0, 1fr); }
+
+.leaf {
+  display: grid;
+  gap: 1.1rem;
+  padding: clamp(1rem, 3vw, 2.25rem);
+  background: var(--paper);
+  border-radius: 3px;
+  box-shadow: var(--lift);
+}
+
+.leaf > header {
+  display: flex;
+  align-items: center;
+  gap: 0.25rem;
+  padding-bottom: 0.7rem;
+  border-bottom: 3px double var(--border);
+}
+
+.leaf h2 { flex: 1; font-size: 1.35rem; overflow-wrap: anywhere; }
+.workbench > .empty { grid-column: 2 / -1; }
+
+@media (width < 75rem) {
+  .workbench { grid-template-columns: minmax(0, 1fr) 22rem; gap: 1.25rem; }
+  .shelf { grid-column: 1 / -1; display: flex; overflow-x: auto; padding: 2px 2px 6px; gap: 0.4rem; }
+  .shelf > * { flex: none; }
+  .shelf > :first-child { margin: 0; }
+  .workbench > .empty { grid-column: 1 / -1; }
+}
+
+@media (width < 50rem) {
+  .workbench { grid-template-columns: minmax(0, 1fr); }
+}
