@@ -6,6 +6,9 @@
 :root {
   --font-heading: "Iowan Old Style", "Palatino Linotype", Palatino, Georgia, "Liberation Serif", serif;
   --radius: 6px;
+  --secondary: light-dark(#e9e1d0, #3a342e);
+  --muted: light-dark(#ece5d6, #322d28);
+  --border: light-dark(#ddd4c1, #433c35);
   --desk: light-dark(#f3eee3, #191614);
   --paper: light-dark(#fffdf7, #26221e);
   --lift: 0 0 0 1px light-dark(#3b2a1018, #ffffff14), 0 2px 8px #3b2a1012;
@@ -20,7 +23,7 @@
   :root { --wash: 0.4 0.07; --ink: 0.74 0.11; }
 }
 
-body { background: var(--desk); }
+html, body { background: var(--desk); }
 h1, h2 { font-family: var(--font-heading); letter-spacing: 0; }
 
 .page { max-width: 92rem; margin-inline: auto; padding: 0 clamp(0.75rem, 2.2vw, 2rem) 3rem; }
@@ -37,6 +40,13 @@ h1, h2 { font-family: var(--font-heading); letter-spacing: 0; }
 
 .masthead h1 { font-size: 1.6rem; white-space: nowrap; }
 .masthead em { color: var(--primary-text); }
+
+h3 {
+  font: 600 0.75rem var(--font-sans);
+  letter-spacing: 0.07em;
+  text-transform: uppercase;
+  color: var(--muted-foreground);
+}
 
 dialog.roomy { width: min(54rem, 100vw - 1.5rem); max-width: none; }
 

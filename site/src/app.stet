@@ -1,4 +1,5 @@
 import site
+import widgets/toasts
 import ./views/records_screen { RecordsScreen }
 
 const config = site.Config { base: "./" }
@@ -9,5 +10,6 @@ view Page() {
       <h1>"Which " <em>"Jón"</em> " Is This"</h1>
     </header>
     <main><RecordsScreen/></main>
+    <toasts.ToastList/>
   </div>
 }

@@ -1,5 +1,5 @@
 import test_tabs { css, open_tab }
-import ./driver { paste }
+import ./driver { paste, word }
 
 with test_tabs
 
@@ -25,4 +25,43 @@ test "an extract needs a source and a text, and a year only if it has one" {
   tab.type("Year", "")
   tab.click("Save extract")
   expect tab.texts(css(".shelf .year")).last() == "n.d."
+}
+
+test "a name is marked in the nominative, and its namesake stays a different person" {
+  tab = open_tab("/")
+  paste(tab, "Deed", "1700", "Sold to Oddi Pálssyni by Oddur Pálsson.")
+  tab.click(word("Oddi"))
+  expect tab.texts(css(".margin h2")) == ["“Oddi Pálssyni”"]
+  expect tab.value("Name in the nominative") == "Oddur Pálsson"
+  tab.click("Mark as a mention")
+  expect tab.texts(css(".mention")) == ["Oddi Pálssyni"]
+    and tab.count(css(".mention.unresolved")) == 0
+  tab.click("Mark 1 name")
+  expect tab.texts(css(".mention.unresolved")) == ["Oddi Pálssyni", "Oddur Pálsson"]
+}
+
+test "words are selected by a drag, by the keys and by the buttons" {
+  tab = open_tab("/")
+  paste(tab, "Letter", "1700", "Then the old widow came home.")
+  tab.drag(word("widow"), word("the"))
+  expect tab.texts(css(".word.selected")) == ["the", "old", "widow"]
+  tab.hover(word("home"))
+  expect tab.texts(css(".word.selected")) == ["the", "old", "widow"]
+
+  tab.press_in(css("#text"), "right")
+  tab.press_in(css("#text"), "shift+right")
+  expect tab.texts(css(".word.selected")) == ["came", "home"]
+    and tab.is_disabled("Add the word after")
+  tab.click("Add the word before")
+  expect tab.texts(css(".word.selected")) == ["widow", "came", "home"]
+  tab.press("escape")
+  expect tab.count(css(".selected")) == 0
+}
+
+test "a drag that leaves the text is over" {
+  tab = open_tab("/")
+  paste(tab, "Letter", "1700", "Then the old widow came home.")
+  tab.drag(word("old"), css("h1"))
+  tab.hover(word("home"))
+  expect not tab.texts(css(".word.selected")).has("home")
 }

@@ -1,5 +1,5 @@
 // Steps that the page tests share.
-import test_tabs { BrowserTab }
+import test_tabs { BrowserTab, css }
 
 pub fn paste(tab: BrowserTab, source: Str, year: Str, text: Str) {
   tab.click("Paste an extract")
@@ -8,3 +8,6 @@ pub fn paste(tab: BrowserTab, source: Str, year: Str, text: Str) {
   tab.type("Text", text)
   tab.click("Save extract")
 }
+
+// A word or a mention in the open extract.
+pub fn word(text: Str) -> Text { css(".word", text: text) }

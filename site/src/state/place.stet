@@ -1,11 +1,33 @@
 // Where the historian is on the page. Undo can take away what an id here points to, so each is
 // looked up afresh.
-import ../rules/records { Id }
+import ../rules/records { Id, Span }
 import ./desk
 
+// The text is kept too, since a span means nothing once that has changed.
+data Selection { extract: Id, text: Text, span: Span }
+
 var chosen_extract: Id? = none
+var selected: Selection? = none
 
 pub live extracts = desk.records.extracts.sorted_by(it => it.order())
 pub live extract = @extracts.get(@extracts.find_where(it => it.id == @chosen_extract) else 0)
 
-pub fn open_extract(id: Id) { @chosen_extract = id }
+pub live selection: Span? = if @selected is some(it)
+    and @extract is some(open)
+    and (it.extract, it.text) == (open.id, open.text) {
+  it.span
+} else {
+  none
+}
+
+pub fn open_extract(id: Id) {
+  @chosen_extract = id
+  @selected = none
+}
+
+pub fn select(span: Span) {
+  open = @extract else return
+  @selected = Selection { extract: open.id, text: open.text, span }
+}
+
+pub fn clear_selection() { @selected = none }

@@ -12,6 +12,7 @@
   display: flex;
   gap: 0.7rem;
   align-items: baseline;
+  justify-content: start;
   padding: 0.5rem 0.7rem;
   border-radius: var(--radius);
   text-align: start;
@@ -42,6 +43,14 @@
 }
 
 .leaf h2 { flex: 1; font-size: 1.35rem; overflow-wrap: anywhere; }
+.leaf > footer { display: flex; flex-wrap: wrap; align-items: center; gap: 0.5rem 0.9rem; margin-top: 0.4rem; }
+.leaf > footer button { margin-inline-start: auto; }
+.key { font-size: 0.8rem; color: var(--muted-foreground); text-underline-offset: 0.3em; }
+.key.settled, .key.open { padding: 0.05rem 0.4rem; border-radius: 4px; }
+.key.settled { background: oklch(var(--wash) 160); color: var(--foreground); }
+.key.open { background: var(--unresolved-wash); outline: 1px dashed; outline-offset: -1px; }
+.key.tied { font-style: italic; text-decoration: underline 2px var(--primary-text); }
+.key.spotted { text-decoration: underline dotted 2px; }
 .workbench > .empty { grid-column: 2 / -1; }
 
 @media (width < 75rem) {
@@ -54,4 +63,5 @@
 
 @media (width < 50rem) {
   .workbench { grid-template-columns: minmax(0, 1fr); }
+  .workbench:has(:global(.margin.open)) { padding-bottom: 48dvh; }
 }

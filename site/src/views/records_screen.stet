@@ -1,16 +1,20 @@
 // The extracts, and the one that's being read.
 import icons { Icon }
-import ../reading/layout { lay_out }
+import ../reading/layout { lay_out, unmarked_names }
+import ../reading/spotting { read_words }
+import ../reading/words { words_at }
 import ../rules/records { Extract }
+import ../state/changes
 import ../state/desk
 import ../state/place
 import ./extract_form { ExtractForm }
+import ./margin { Margin }
 import ./sheet { Sheet }
 
 pub view RecordsScreen() {
   var is_pasting = false
 
-  <div class="workbench">
+  <div class="workbench" on.keydown.escape={leave_selection()}>
     <nav class="shelf" aria-label="Extracts">
       <button on.click={@is_pasting = true}><Icon name={icons.plus}/>"Paste an extract"</button>
       for extract in place.extracts {
@@ -39,8 +43,23 @@ pub view RecordsScreen() {
   </div>
 }
 
+fn leave_selection() {
+  place.clear_selection()
+  Window.focus("text")
+}
+
 view Reading(extract: Extract) {
   live pieces = lay_out(desk.records, extract)
+  live names = unmarked_names(desk.records, extract)
+
+  fn mark_names() {
+    changes.attempt(
+      archive => for span in @names {
+        reading = read_words(words_at(extract.text, span))
+        _ = archive.mark(extract.id, span, reading.form, reading.label, reading.sex)
+      }
+    )
+  }
 
   <div class="reading">
     <article class="leaf">
@@ -48,6 +67,18 @@ view Reading(extract: Extract) {
         <h2>{extract.citation()}</h2>
       </header>
       <Sheet text={extract.text} pieces={@pieces}/>
+      <footer>
+        <span class="key settled">"one individual"</span>
+        <span class="key open">"unresolved"</span>
+        <span class="key tied">"family tie"</span>
+        <span class="key spotted">"not marked yet"</span>
+        if not @names.is_empty() {
+          <button class="small" on.click={mark_names()}>
+            <Icon name={icons.highlighter}/>"Mark {@names.size.with_noun("name", "names")}"
+          </button>
+        }
+      </footer>
     </article>
   </div>
+  <Margin extract={extract} pieces={@pieces}/>
 }

@@ -34,3 +34,9 @@ span { padding-block: 0.14em; }
   text-decoration: underline dotted 2px var(--muted-foreground);
   text-underline-offset: 0.3em;
 }
+
+.text .selected, .text .word.selected:hover, .text .mention.selected {
+  color: var(--paper);
+  background: var(--foreground);
+  outline: none;
+}
