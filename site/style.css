@@ -54,3 +54,17 @@ dialog.roomy { width: min(54rem, 100vw - 1.5rem); max-width: none; }
 .fields > label { flex: 1; min-width: 0; }
 .fields > .short { flex: 0 0 6.5rem; }
 .transcript { min-height: 11rem; font: 1.1rem/1.6 var(--font-heading); }
+
+.statements { margin: 0; padding: 0; list-style: none; }
+
+.statements > li {
+  display: flex;
+  align-items: center;
+  gap: 0.5rem;
+  min-height: 2.1rem;
+  margin: 0;
+  border-bottom: 1px solid var(--border);
+  overflow-wrap: anywhere;
+}
+
+.statements > li > :first-child { flex: 1; }

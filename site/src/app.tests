@@ -65,3 +65,54 @@ test "a drag that leaves the text is over" {
   tab.hover(word("home"))
   expect not tab.texts(css(".word.selected")).has("home")
 }
+
+test "the phrases of an Icelandic census are linked, and “their son” gets both parents" {
+  tab = open_tab("/")
+  tab.click("Manntal, Hóll, 1816")
+  tab.click("Mark 4 names")
+  for kin in ["kona", "sonur", "sonur", "móðir"] {
+    if not tab.is_visible("Link them") { tab.click(word(kin)) }
+    tab.click("Link them")
+  }
+
+  expect tab.texts(css(".stated li")) == [
+    "Kristín Pálsdóttir is the wife of Jón Einarsson",
+    "Jón Einarsson is the father of Einar Jónsson",
+    "Kristín Pálsdóttir is the mother of Einar Jónsson",
+    "Sigríður Bjarnadóttir is the mother of Jón Einarsson",
+  ]
+  tab.click("Remove: Kristín Pálsdóttir is the wife of Jón Einarsson")
+  expect tab.count(css(".stated li")) == 3
+}
+
+test "a parent of unknown sex has to be called a mother or a father" {
+  tab = open_tab("/")
+  paste(tab, "Deed", "1700", "Jón, child of Kolur")
+  tab.click("Mark 1 name")
+  tab.click(word("child"))
+  expect tab.is_visible("Mark both of the people first. Then this phrase can link them.")
+  tab.click(word("Kolur"))
+  tab.click("Mark as a mention")
+  tab.click(word("child"))
+  expect tab.is_disabled("Link them")
+  tab.type("who is their", "father")
+  tab.click("Link them")
+  expect tab.texts(css(".stated li")) == ["Kolur is the father of Jón"]
+}
+
+test "a tie that gives someone a second mother is refused, with both passages" {
+  tab = open_tab("/")
+  paste(tab, "Deed", "1700", "Jón, son of Helga\nÞóra, his mother")
+  tab.click("Mark 3 names")
+  tab.click(word("son"))
+  tab.click("Link them")
+  tab.click(word("mother"))
+  tab.click("Link them")
+  expect tab.texts(css(".conflict h4")) == ["Refused: Jón would have two birth mothers."]
+  expect tab.texts(css(".conflict mark")) == ["Jón", "son of", "Helga", "Jón", "Þóra", "his mother"]
+  tab.type("is the", "foster or stepparent")
+  expect tab.count(css(".conflict")) == 0
+  tab.click("Link them")
+  expect tab.texts(css(".stated li"))
+    == ["Helga is the mother of Jón", "Þóra is the foster mother of Jón"]
+}

@@ -47,6 +47,11 @@ pub fn pronoun_sex(word: Str) -> Sex? {
   }
 }
 
+// A phrase such as "their son" gives a child two parents.
+pub fn is_plural(phrase: Str) -> Bool {
+  phrase.words().any(word => pronoun_sex(word) == Sex.unknown)
+}
+
 // Turns "one is the `kin` of the other" into a role, and whether it's the other who has that role.
 // It's none for a child whose parent's sex is unknown, since that could be a mother or a father.
 pub table role_of(kin: Kin, other: Sex) -> (Role, Bool)? {

@@ -1,6 +1,6 @@
 // Guesses whom a pronoun or a kin phrase is about, as a start for the historian to correct.
-import ../rules/records { Id, Mention, Sex, Span }
-import ./kin { Kin, kin_of_phrase, pronoun_sex }
+import ../rules/records { Id, Mention, Sex, Span, Tie }
+import ./kin { Kin, kin_of_phrase, pronoun_sex, role_of }
 import ./words { are_adjacent, find_words, words_at }
 
 // The likeliest person for a pronoun at `span`, among an extract's mentions in reading order.
@@ -19,6 +19,15 @@ pub fn antecedent(text: Str, mentions: [Mention], span: Span, sex: Sex) -> Id? {
 
 // "`holder` is the `kin` of `owner`".
 pub data Link { holder: Id?, kin: Kin, owner: Id? }
+
+// The tie that a link states, once it has two different people. It has no id yet.
+pub fn Link.tie(self, owner_sex: Sex, phrase: Span) -> Tie? {
+  (holder, owner) = (try @holder, try @owner)
+  (role, is_owners) = try role_of(@kin, owner_sex)
+  if holder == owner { return none }
+  (relative, subject) = if is_owners { (owner, holder) } else { (holder, owner) }
+  Tie { id: 0, relative, role, subject, phrase }
+}
 
 // `taken` has those who are already linked by this phrase, so that "their son" moves on from the
 // father to the mother.

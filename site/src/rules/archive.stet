@@ -91,6 +91,10 @@ pub fn Archive.reconsider(edit self, distinction: Id) {
 }
 
 // A new tie is tested as a merger is, since it can expose one that was made earlier.
+pub fn Archive.test_tie(self, tie: Tie) -> Conflict? {
+  find_conflict(@records.ties + [tie], @people)
+}
+
 pub fn Archive.add_tie(edit self, relative: Id, role: Role, subject: Id, phrase: Span) {
   claim if fails { identical(self, old self) }
 
@@ -101,9 +105,9 @@ pub fn Archive.add_tie(edit self, relative: Id, role: Role, subject: Id, phrase:
     fail Refusal.already_marked
   }
 
-  var ties = copy @records.ties
-  ties.push(Tie { id: @records.next_id, relative, role, subject, phrase })
-  if find_conflict(ties, @people) is some(conflict) { fail Refusal.impossible(conflict) }
+  tie = Tie { id: @records.next_id, relative, role, subject, phrase }
+  if @test_tie(tie) is some(conflict) { fail Refusal.impossible(conflict) }
+  ties = @records.ties + [tie]
   if find_conflict(ties, People()) is not none { fail Refusal.already_marked }
   @records.ties = ties
   @records.next_id += 1

@@ -1,5 +1,6 @@
 // Pastes and marks extracts in code, by the same steps as the page.
-import ../reading/kin { Kin, role_of }
+import ../reading/kin { Kin }
+import ../reading/linking { Link }
 import ../reading/spotting { read_words }
 import ../rules/archive { Archive }
 import ../rules/records { Detail, Ground, Id, Span, Year }
@@ -32,9 +33,8 @@ pub fn Scribe.refer(edit self, pronoun: Str, to: Id) -> Id {
 // The phrase says that `holder` is the `kin` of `owner`.
 pub fn Scribe.link(edit self, phrase: Str, holder: Id, kin: Kin, owner: Id) {
   sex = @archive.records.mention(owner)?.sex else :unknown
-  (role, is_owners) = role_of(kin, sex) else panic("the parent's sex is known")
-  (relative, subject) = if is_owners { (owner, holder) } else { (holder, owner) }
-  @archive.add_tie(relative, role, subject, @find(phrase, 0))
+  tie = Link { holder, kin, owner }.tie(sex, @find(phrase, 0)) else panic("the link is complete")
+  @archive.add_tie(tie.relative, tie.role, tie.subject, tie.phrase)
 }
 
 fn Scribe.find(self, words: Str, from: Size) -> Span {

@@ -30,4 +30,9 @@ pub fn select(span: Span) {
   @selected = Selection { extract: open.id, text: open.text, span }
 }
 
+pub fn show_words(extract: Id, span: Span) {
+  open_extract(extract)
+  select(span)
+}
+
 pub fn clear_selection() { @selected = none }

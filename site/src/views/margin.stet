@@ -1,17 +1,17 @@
 // The panel beside an extract, which is about whatever is selected there.
 import icons { Icon }
+import ../reading/kin { kin_of_phrase }
 import ../reading/layout { Piece, mentions_in, piece_after, piece_before }
 import ../reading/spotting { read_words }
 import ../reading/words { hull, words_at }
-import ../rules/records { Extract, Span }
+import ../rules/records { Extract, Form, Span }
 import ../state/changes
 import ../state/desk
 import ../state/place
 import ./mark_form { MarkForm }
+import ./tie_form { TiePanel }
 
 pub view Margin(extract: Extract, pieces: [Piece]) {
-  live mentions = mentions_in(desk.records, extract.id)
-
   <aside
     id="margin"
     class="margin"
@@ -31,9 +31,7 @@ pub view Margin(extract: Extract, pieces: [Piece]) {
           <Icon name={icons.x}/>
         </button>
       </header>
-      if not @mentions.any(it => it.span.overlaps(span)) {
-        <Unmarked key={span} extract={extract} span={span}/>
-      }
+      <Selected key={span} extract={extract} span={span}/>
     } else {
       <Guide/>
     }
@@ -65,17 +63,35 @@ view Widen(span: Span, pieces: [Piece]) {
   </button>
 }
 
-view Unmarked(extract: Extract, span: Span) {
-  live words: Text = words_at(extract.text, span)
+view Selected(extract: Extract, span: Span) {
+  var chose_tie: Bool? = none
 
-  <MarkForm
-    words={@words}
-    guess={read_words(@words)}
-    accept="Mark as a mention"
-    on.save={changes.attempt(
-      it => _ = it.mark(extract.id, span, value.form, value.label, value.sex)
-    )}
-  />
+  live words: Text = words_at(extract.text, span)
+  live mentions = mentions_in(desk.records, extract.id)
+  live mention = @mentions.first_where(it => it.span == span)
+  live can_be_person = @mention is not none or not @mentions.any(it => it.span.overlaps(span))
+  live is_linked = desk.records.ties_in(extract.id).any(tie => tie.phrase == span)
+  live seems_tie = @mention is none and (@is_linked or kin_of_phrase(@words) is not none)
+  live is_tie = not @can_be_person or (@chose_tie else @seems_tie)
+
+  if @can_be_person and (@mention is none or @mention?.form == Form.description) {
+    <div class="segmented" role="group" aria-label="What the words are">
+      <button aria-pressed={not @is_tie} on.click={@chose_tie = false}>"A person"</button>
+      <button aria-pressed={@is_tie} on.click={@chose_tie = true}>"A family tie"</button>
+    </div>
+  }
+  if @is_tie {
+    <TiePanel extract={extract} mentions={@mentions} phrase={span}/>
+  } else if @mention is none {
+    <MarkForm
+      words={@words}
+      guess={read_words(@words)}
+      accept="Mark as a mention"
+      on.save={changes.attempt(
+        it => _ = it.mark(extract.id, span, value.form, value.label, value.sex)
+      )}
+    />
+  }
 }
 
 view Guide() {

@@ -51,6 +51,7 @@
 .key.open { background: var(--unresolved-wash); outline: 1px dashed; outline-offset: -1px; }
 .key.tied { font-style: italic; text-decoration: underline 2px var(--primary-text); }
 .key.spotted { text-decoration: underline dotted 2px; }
+.stated { display: grid; gap: 0.4rem; padding-inline: clamp(1rem, 3vw, 2.25rem); }
 .workbench > .empty { grid-column: 2 / -1; }
 
 @media (width < 75rem) {

@@ -10,6 +10,7 @@ import ../state/place
 import ./extract_form { ExtractForm }
 import ./margin { Margin }
 import ./sheet { Sheet }
+import ./tie_form { TieList }
 
 pub view RecordsScreen() {
   var is_pasting = false
@@ -50,6 +51,7 @@ fn leave_selection() {
 
 view Reading(extract: Extract) {
   live pieces = lay_out(desk.records, extract)
+  live ties = desk.records.ties_in(extract.id)
   live names = unmarked_names(desk.records, extract)
 
   fn mark_names() {
@@ -79,6 +81,12 @@ view Reading(extract: Extract) {
         }
       </footer>
     </article>
+    if not @ties.is_empty() {
+      <section class="stated">
+        <h3>"Family ties in this extract"</h3>
+        <TieList ties={@ties}/>
+      </section>
+    }
   </div>
   <Margin extract={extract} pieces={@pieces}/>
 }

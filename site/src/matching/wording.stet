@@ -1,0 +1,25 @@
+// Puts statements into words.
+import ../rules/archive { Archive }
+import ../rules/records { Detail, Id, Tie }
+import ./profile { Profiles, relations_of }
+
+// A mention's own name, or else its person's, since "his" would tell the reader little.
+pub fn name_of(mention: Id, archive: Archive, profiles: Profiles) -> Text {
+  if archive.records.mention(mention) is some(own) and own.form == :name { return own.label }
+  profiles[archive.people.of(mention)].name()
+}
+
+pub fn tie_text(tie: Tie, archive: Archive, profiles: Profiles) -> Text {
+  word = relations_of(tie.role).0.word(profiles[archive.people.of(tie.relative)].sex())
+  "{name_of(tie.relative, archive, profiles)} is the {word} of {name_of(tie.subject, archive, profiles)}"
+}
+
+pub fn detail_text(detail: Detail) -> Text {
+  match detail {
+    :born(year) => "Born in {year}"
+    :aged(age) => "Aged {age}"
+    :lived_at(place) => "Lives at {place}"
+    :died(year) => "Died in {year}"
+    :noted(note) => note
+  }
+}

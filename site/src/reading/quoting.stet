@@ -1,0 +1,87 @@
+// Quotes the passage that a statement comes from.
+import ../rules/records { Extract, Id, Mention, Records, Span, Tie }
+import ./words { find_words, hull, words_at }
+
+const words_of_context = 7
+
+pub data Run { text: Text, is_marked: Bool }
+
+// `focus` is where a link to the passage leads.
+pub data Quote { extract: Id, citation: Text, focus: Span, runs: List<Run> }
+
+pub fn Quote.text(self) -> Text { @runs.map(run => run.text).join("") }
+
+pub fn quote_mention(records: Records, mention: Mention) -> Quote {
+  quote(extract_of(records, mention.id), [mention.span])
+}
+
+// Shows the phrase together with both of the mentions that it links.
+pub fn quote_tie(records: Records, tie: Tie) -> Quote {
+  ends = [tie.relative, tie.subject].filter_map(id => records.mention(id)?.span)
+  quote(extract_of(records, tie.subject), [tie.phrase] + ends)
+}
+
+fn extract_of(records: Records, mention: Id) -> Extract {
+  id = records.mention(mention)?.extract else panic("the mention is in the records")
+  records.extract(id) else panic("a mention's extract is in the records")
+}
+
+// Keeps a few words on each side of every mark, and puts an ellipsis for what's left out.
+pub fn quote(extract: Extract, marks: [Span]) -> Quote {
+  require marks.size > 0
+
+  text = extract.text
+  words = find_words(text)
+  var runs = List<Run>(), at: Size = 0
+  for window in coalesced(marks.map(mark => context(text, words, mark))) {
+    if window.start > at {
+      skipped = text[at..window.start]
+      runs.push(plain(if at == 0 { "… " } else if skipped == "\n" { "\n" } else { " … " }))
+    }
+
+    at = window.start
+    for mark in coalesced(marks.filter(it => window.covers(it))) {
+      runs.push(plain(text[at..mark.start]))
+      runs.push(Run { text: words_at(text, mark), is_marked: true })
+      at = mark.end
+    }
+
+    runs.push(plain(text[at..window.end]))
+    at = window.end
+  }
+
+  if at < text.size { runs.push(plain(" …")) }
+  Quote { extract: extract.id, citation: extract.citation(), focus: marks[0], runs }
+}
+
+fn plain(text: Str) -> Run { Run { text, is_marked: false } }
+
+// The mark and the words around it, as far as the ends of its line.
+fn context(text: Str, words: [Span], mark: Span) -> Span {
+  line_start = if text[..mark.start].find_last('\n') is some(at) { at + 1 } else { 0 }
+  line_end = mark.end + (text[mark.end..].find('\n') else text.size - mark.end)
+  before = words.filter(word => word.start >= line_start and word.end <= mark.start)
+  after = words.filter(word => word.start >= mark.end and word.end <= line_end)
+  Span {
+    start: if before.size > words_of_context {
+      before[before.size - words_of_context].start
+    } else {
+      line_start
+    },
+    end: if after.size > words_of_context { after[words_of_context - 1].end } else { line_end },
+  }
+}
+
+// Puts spans in order, and joins those that overlap.
+fn coalesced(spans: [Span]) -> List<Span> {
+  var joined = List<Span>()
+  for span in spans.sorted_by(it => it.start) {
+    if joined.last() is some(last) and span.start <= last.end {
+      joined[joined.size - 1] = hull(last, span)
+    } else {
+      joined.push(span)
+    }
+  }
+
+  joined
+}
