@@ -68,3 +68,7 @@ dialog.roomy { width: min(54rem, 100vw - 1.5rem); max-width: none; }
 }
 
 .statements > li > :first-child { flex: 1; }
+
+.part { display: grid; grid-template-columns: minmax(0, 1fr); gap: 0.5rem; }
+.tools { --gap: 0.25rem; }
+form.inline { display: grid; grid-template-columns: auto minmax(0, 1fr) auto; gap: 0.4rem; }

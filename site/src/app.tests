@@ -116,3 +116,32 @@ test "a tie that gives someone a second mother is refused, with both passages" {
   expect tab.texts(css(".stated li"))
     == ["Helga is the mother of Jón", "Þóra is the foster mother of Jón"]
 }
+
+test "an age is offered from the line, and a statement that can't be read is explained" {
+  tab = open_tab("/")
+  tab.click("Manntal, Hóll, 1816")
+  tab.click("Mark 4 names")
+  tab.click(word("Kristín Pálsdóttir"))
+  tab.click("Add")
+  tab.type("Kind of statement", "Lives at")
+  tab.click("Add")
+  tab.type("Kind of statement", "Died in")
+  tab.type("Statement", "18l6")
+  tab.click("Add")
+  expect tab.is_visible("Give a year from 800 to 2200.")
+  expect tab.texts(css(".facts li")) == ["Aged 31", "Lives at Hóll"]
+  tab.click("Remove: Aged 31")
+  expect tab.texts(css(".facts li")) == ["Lives at Hóll"]
+}
+
+test "a mention can be corrected, and unmarking it removes its ties" {
+  tab = open_tab("/")
+  tab.click("Parish book, arrivals, 1803")
+  tab.click(word("Þóra Magnúsdóttir"))
+  tab.click("Correct")
+  tab.type("Name in the nominative", "Þórunn Magnúsdóttir")
+  tab.click("Done")
+  expect tab.texts(css(".stated li")) == ["Þórunn Magnúsdóttir is the mother of Jón Einarsson"]
+  tab.click("Unmark")
+  expect tab.count(css(".stated li")) == 0 and tab.is_visible("Mark as a mention")
+}

@@ -9,6 +9,7 @@ import ../state/changes
 import ../state/desk
 import ../state/place
 import ./mark_form { MarkForm }
+import ./mention_panel { MentionPanel }
 import ./tie_form { TiePanel }
 
 pub view Margin(extract: Extract, pieces: [Piece]) {
@@ -82,7 +83,9 @@ view Selected(extract: Extract, span: Span) {
   }
   if @is_tie {
     <TiePanel extract={extract} mentions={@mentions} phrase={span}/>
-  } else if @mention is none {
+  } else if @mention is some(mention) {
+    <MentionPanel key={mention.id} extract={extract} mention={mention}/>
+  } else {
     <MarkForm
       words={@words}
       guess={read_words(@words)}
