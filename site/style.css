@@ -25,6 +25,7 @@
 
 html, body { background: var(--desk); }
 h1, h2 { font-family: var(--font-heading); letter-spacing: 0; }
+h1, h2, h3, h4 { margin: 0; }
 
 .page { max-width: 92rem; margin-inline: auto; padding: 0 clamp(0.75rem, 2.2vw, 2rem) 3rem; }
 

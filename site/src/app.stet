@@ -1,5 +1,6 @@
 import site
 import widgets/toasts
+import ./views/compare_dialog { CompareDialog }
 import ./views/records_screen { RecordsScreen }
 
 const config = site.Config { base: "./" }
@@ -10,6 +11,7 @@ view Page() {
       <h1>"Which " <em>"Jón"</em> " Is This"</h1>
     </header>
     <main><RecordsScreen/></main>
+    <CompareDialog/>
     <toasts.ToastList/>
   </div>
 }

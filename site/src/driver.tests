@@ -11,3 +11,8 @@ pub fn paste(tab: BrowserTab, source: Str, year: Str, text: Str) {
 
 // A word or a mention in the open extract.
 pub fn word(text: Str) -> Text { css(".word", text: text) }
+
+pub fn open_mention(tab: BrowserTab, extract: Str, mention: Str) {
+  tab.click(extract)
+  tab.click(word(mention))
+}

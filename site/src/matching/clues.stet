@@ -37,27 +37,34 @@ pub fn find_clues(one: Profile, other: Profile, profiles: Profiles) -> List<Clue
 }
 
 fn family_clues(one: Profile, other: Profile, profiles: Profiles) -> List<Clue> {
-  one.relatives.filter_map(relative => {
-    if other.relatives.has(relative) {
-      return Clue.same_relative(relative.relation, relative.person)
-    }
+  claim if one.relatives.is_empty() { result.is_empty() }
 
+  // Each of the other's relatives is paired off only once, so that no clue counts twice.
+  var clues = List<Clue>()
+  var unpaired = other.relatives.filter(it => not one.relatives.has(it) and it.person != one.id)
+  for relative in one.relatives {
     own = profiles[relative.person]
-    if own.id == other.id { return none }
-    namesake = try other.relatives.first_where(it => {
-      it.relation == relative.relation
-        and it.person != one.id
-        and are_namesakes(own, profiles[it.person])
-    })
+    if other.relatives.has(relative) {
+      clues.push(:same_relative(relative.relation, own.id))
+    } else if own.id != other.id {
+      at = unpaired.find_where(
+        it => it.relation == relative.relation and are_namesakes(own, profiles[it.person])
+      ) else continue
+      namesake = profiles[unpaired.remove(at).person]
+      is_full_name = has_surname(own) and has_surname(namesake)
+      if is_full_name or not is_in_surname(relative.relation, own, one, other) {
+        clues.push(:namesake_relatives(relative.relation, own.id, is_full_name))
+      }
+    }
+  }
 
-    is_full_name = has_surname(own) and has_surname(profiles[namesake.person])
+  clues
+}
 
-    // Any two Jón Einarssons have fathers called Einar, so that's only their name over again.
-    is_in_surname = relative.relation == :father
-      or (relative.relation == :mother and (is_named_for(one, own) or is_named_for(other, own)))
-    if is_in_surname and not is_full_name { return none }
-    Clue.namesake_relatives(relative.relation, own.id, is_full_name)
-  })
+// Any two Jón Einarssons have fathers called Einar, so that's only their name over again.
+fn is_in_surname(relation: Relation, relative: Profile, one: Profile, other: Profile) -> Bool {
+  relation == :father
+    or (relation == :mother and (is_named_for(one, relative) or is_named_for(other, relative)))
 }
 
 fn shared_home(one: Profile, other: Profile) -> Text? {

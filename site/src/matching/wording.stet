@@ -1,7 +1,7 @@
 // Puts statements into words.
 import ../rules/archive { Archive }
 import ../rules/records { Detail, Id, Tie }
-import ./profile { Profiles, relations_of }
+import ./profile { Profile, Profiles, relations_of }
 
 // A mention's own name, or else its person's, since "his" would tell the reader little.
 pub fn name_of(mention: Id, archive: Archive, profiles: Profiles) -> Text {
@@ -22,4 +22,14 @@ pub fn detail_text(detail: Detail) -> Text {
     :died(year) => "Died in {year}"
     :noted(note) => note
   }
+}
+
+pub fn relatives_text(person: Profile, profiles: Profiles) -> Text {
+  person.relatives
+    .sorted_by(it => Int(it.relation))
+    .map(it => {
+      relative = profiles[it.person]
+      "{it.relation.word(relative.sex())} {relative.name()}"
+    })
+    .join(" · ")
 }

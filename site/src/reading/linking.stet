@@ -1,5 +1,5 @@
 // Guesses whom a pronoun or a kin phrase is about, as a start for the historian to correct.
-import ../rules/records { Id, Mention, Sex, Span, Tie }
+import ../rules/records { Ground, Id, Mention, Sex, Span, Tie }
 import ./kin { Kin, kin_of_phrase, pronoun_sex, role_of }
 import ./words { are_adjacent, find_words, words_at }
 
@@ -15,6 +15,11 @@ pub fn antecedent(text: Str, mentions: [Mention], span: Span, sex: Sex) -> Id? {
 
   last = try earlier.last()
   if text[last.span.end..span.start].has('\n') { earlier[0].id } else { last.id }
+}
+
+// The ground for reading a pronoun or a description as someone else in its extract.
+pub fn reference(words: Str) -> Ground {
+  Ground { basis: :wording, text: "The wording shows whom “{words}” stands for." }
 }
 
 // "`holder` is the `kin` of `owner`".

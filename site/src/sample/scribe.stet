@@ -1,9 +1,9 @@
 // Pastes and marks extracts in code, by the same steps as the page.
 import ../reading/kin { Kin }
-import ../reading/linking { Link }
+import ../reading/linking { Link, reference }
 import ../reading/spotting { read_words }
 import ../rules/archive { Archive }
-import ../rules/records { Detail, Ground, Id, Span, Year }
+import ../rules/records { Detail, Id, Span, Year }
 
 pub data Scribe { archive: Archive = Archive(), extract: Id = 0, text: Text = "", cursor: Size = 0 }
 
@@ -26,7 +26,7 @@ pub fn Scribe.mark(edit self, words: Str, details: [Detail] = []) -> Id {
 // Marks the next such pronoun, as standing for an earlier mention.
 pub fn Scribe.refer(edit self, pronoun: Str, to: Id) -> Id {
   id = @mark(pronoun)
-  @archive.merge(to, id, [Ground { basis: :wording, text: "“{pronoun}” refers back to the name." }])
+  @archive.merge(to, id, [reference(pronoun)])
   id
 }
 

@@ -9,6 +9,9 @@ data Selection { extract: Id, text: Text, span: Span }
 var chosen_extract: Id? = none
 var selected: Selection? = none
 
+// The pairs of mentions being compared. The last is on show, and the others are waiting on it.
+pub var comparisons: List<(Id, Id)> = []
+
 pub live extracts = desk.records.extracts.sorted_by(it => it.order())
 pub live extract = @extracts.get(@extracts.find_where(it => it.id == @chosen_extract) else 0)
 
@@ -31,8 +34,18 @@ pub fn select(span: Span) {
 }
 
 pub fn show_words(extract: Id, span: Span) {
+  stop_comparing()
   open_extract(extract)
   select(span)
 }
 
 pub fn clear_selection() { @selected = none }
+
+pub fn compare(first: Id, second: Id) { @comparisons = [(first, second)] }
+
+// Turns to another pair, on which the one that's being compared depends.
+pub fn compare_first(first: Id, second: Id) { @comparisons.push((first, second)) }
+
+pub fn finish_comparison() { _ = @comparisons.pop() }
+
+pub fn stop_comparing() { @comparisons.clear() }

@@ -7,6 +7,7 @@ import ../reading/words { words_at }
 import ../rules/records { Extract, Mention }
 import ../state/changes
 import ../state/desk
+import ./identity { Identity }
 import ./mark_form { MarkForm }
 
 pub view MentionPanel(extract: Extract, mention: Mention) {
@@ -25,6 +26,7 @@ pub view MentionPanel(extract: Extract, mention: Mention) {
       on.save={correct(value)}
     />
   } else {
+    <Identity extract={extract} mention={mention}/>
     <Facts extract={extract} mention={mention}/>
     <div class="row tools">
       <button class="ghost small" on.click={@is_correcting = true}>

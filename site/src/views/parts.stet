@@ -1,11 +1,36 @@
 // Small pieces that several screens share.
+import ../matching/colors { assign_hues }
+import ../matching/comparison { Verdict }
 import ../matching/profile { Profile }
 import ../rules/records { Id }
 import ../state/desk
 
 pub fn profile_of(mention: Id) -> Profile? { desk.profiles.get(desk.archive.people.of(mention)) }
 
-live named = desk.profiles.keys().filter(id => not desk.profiles[id].names.is_empty())
+live hues = assign_hues(desk.profiles)
 
-// A person has one color everywhere. The golden angle sets neighbors' colors far apart.
-pub fn hue_of(person: Id) -> Int { (@named.partition_point(id => id < person) * 137 + 70) % 360 }
+// Someone who has no name has no hue of their own.
+pub fn hue_of(person: Id) -> Int { @hues.get(person) else 20 }
+
+pub view PersonName(person: Profile) {
+  <span
+    class="person"
+    class.unresolved={desk.survey.is_unresolved(person)}
+    style.--hue={hue_of(person.id)}
+  >
+    <span class="name">{person.name()}</span>
+    " "
+    <span class="dates">{person.dates()}</span>
+  </span>
+}
+
+pub view VerdictBadge(verdict: Verdict) {
+  <span
+    class="badge verdict"
+    class.success={verdict is :strong | :fair}
+    class.warning={verdict is :weak | :mothers_first}
+    class.danger={verdict is :own_ancestor | :two_mothers}
+  >
+    {verdict.label}
+  </span>
+}

@@ -1,0 +1,91 @@
+import test_tabs { css, open_tab }
+import ./driver { open_mention, paste, word }
+
+with test_tabs
+
+test "every namesake is tested against the family ties" {
+  tab = open_tab("/")
+  open_mention(tab, "District court book, 1809", "Jón")
+  expect tab.texts(css(".choice .dates")) == ["b. c. 1781", "b. 1781", "c. 1722–1784", "b. c. 1782"]
+  expect tab.texts(css(".choice .verdict"))
+    == ["Settle the mothers first", "Settle the mothers first", "Doubtful", "Refused: two mothers"]
+
+  // The scale runs from 1720 to 1810, so the extract's year is 89/90 of the way along.
+  expect tab.texts(css(".margin .axis span")) == ["1720", "1765", "1810"]
+  expect tab.attribute(css(".choice:nth-child(3) .life"), "style") == "left: 2.2%; right: 28.9%;"
+  expect tab.attribute(css(".choice:nth-child(3) .now"), "style") == "left: 98.9%;"
+}
+
+test "a merger that makes a man his own grandfather is refused, with the passages" {
+  tab = open_tab("/")
+  open_mention(tab, "General census, 1801", "Jón Einarsson")
+  tab.click("Compare with Jón Einarsson (c. 1722–1784)")
+  expect tab.texts(css(".conflict h4")) == ["Refused: Jón Einarsson would be their own ancestor."]
+  expect tab.texts(css(".conflict .statement"))
+    == ["Jón Einarsson is the father of Einar", "Einar Jónsson is the father of Jón Einarsson"]
+  expect tab.texts(css(".conflict figcaption")) == ["Farm census, 1762", "General census, 1801"]
+  expect not tab.is_visible("Merge them")
+  tab.click(css(".conflict button", text: "Farm census, 1762"))
+  expect tab.texts(css(".word.selected")) == ["Their", "son"] and tab.count(css("dialog")) == 0
+}
+
+test "a merger that gives a man two mothers is refused, with the passages" {
+  tab = open_tab("/")
+  open_mention(tab, "General census, 1801", "Jón Einarsson")
+  tab.click("Compare with Jón Einarsson (b. c. 1782)")
+  expect tab.texts(css(".conflict h4")) == ["Refused: Jón Einarsson would have two birth mothers."]
+  expect tab.texts(css(".conflict mark"))
+    == ["Sigríður Bjarnadóttir", "Jón Einarsson", "their son", "his mother", "Þóra Magnúsdóttir"]
+  expect not tab.is_visible("Merge them") and not tab.is_visible("Compare the mothers")
+}
+
+test "merging the mothers leads back to their sons, who can then be merged" {
+  tab = open_tab("/")
+  open_mention(tab, "District court book, 1809", "Jón")
+  tab.click("Compare with Jón Einarsson (b. c. 1781)")
+  tab.click("Compare the mothers")
+  expect tab.texts(css(".clue")) == ["Each has a son called Jón."]
+  tab.double_click("Merge them")
+  expect tab.texts(css(".clue")) == [
+    "Both have the same mother, Sigríður Bjarnadóttir.",
+    "Both lived at Hóll, within a generation.",
+  ]
+  tab.click("Merge them")
+  expect tab.count(css("dialog")) == 0 and tab.texts(css(".mention.unresolved")) == ["He"]
+  tab.click(word("He"))
+  tab.click("It means Jón Einarsson (b. c. 1781)")
+  expect tab.count(css(".mention.unresolved")) == 0
+}
+
+test "a shared name isn't enough, even as a written reason" {
+  tab = open_tab("/")
+  paste(tab, "Deed", "1700", "Ari Pálsson sold it. Ari signed.")
+  tab.click("Mark 2 names")
+  tab.click(word("Ari"))
+  tab.click("Compare with Ari Pálsson (seen 1700)")
+  expect tab.is_disabled("Merge them")
+  tab.type("Your reason", "Same name")
+  tab.press_in("Your reason", "enter")
+  expect tab.is_disabled("Merge them") and tab.count(css(".mention.unresolved")) == 2
+  tab.type("Your reason", "The seller signs the deed")
+  tab.click("Merge them")
+  expect tab.count(css(".mention.unresolved")) == 0
+}
+
+test "anyone can be found to compare with, and two people can be kept apart and reopened" {
+  tab = open_tab("/")
+  open_mention(tab, "Parish book, baptisms, 1781", "the old farmer")
+  tab.type("Compare with anyone", "jon einarsson (c")
+  tab.press_in("Compare with anyone", "enter")
+  expect tab.texts(css(".side .name")) == ["“the old farmer”", "Jón Einarsson"]
+  tab.click("Close")
+
+  open_mention(tab, "Parish book, burials, 1784", "Guðrún")
+  tab.click("Compare with Guðrún Ólafsdóttir (b. c. 1728)")
+  tab.click("They're different people")
+  expect tab.texts(css(".choice .verdict")) == ["Doubtful", "Kept apart"]
+  tab.click("Compare with Guðrún Ólafsdóttir (b. c. 1728)")
+  expect tab.is_disabled("Merge them")
+  tab.click("Reopen the question")
+  expect tab.is_enabled("Merge them")
+}
