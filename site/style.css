@@ -40,6 +40,9 @@ h1, h2, h3, h4 { margin: 0; }
 }
 
 .masthead h1 { font-size: 1.6rem; white-space: nowrap; }
+.masthead [role=tablist] { border: 0; box-shadow: none; align-self: stretch; }
+.masthead [role=tab] { min-height: 3rem; font-size: 0.98rem; }
+.count { font-size: 0.78rem; color: var(--muted-foreground); font-variant-numeric: tabular-nums; }
 .masthead em { color: var(--primary-text); }
 
 h3 {
@@ -73,3 +76,6 @@ dialog.roomy { width: min(54rem, 100vw - 1.5rem); max-width: none; }
 .part { display: grid; grid-template-columns: minmax(0, 1fr); gap: 0.5rem; }
 .tools { --gap: 0.25rem; }
 form.inline { display: grid; grid-template-columns: auto minmax(0, 1fr) auto; gap: 0.4rem; }
+
+.screen { display: grid; grid-template-columns: minmax(0, 1fr); gap: 2.5rem; }
+.screen h2 { font-size: 1.5rem; }

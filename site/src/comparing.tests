@@ -1,5 +1,5 @@
 import test_tabs { css, open_tab }
-import ./driver { open_mention, paste, word }
+import ./driver { go_to, open_mention, paste, word }
 
 with test_tabs
 
@@ -88,4 +88,43 @@ test "anyone can be found to compare with, and two people can be kept apart and 
   expect tab.is_disabled("Merge them")
   tab.click("Reopen the question")
   expect tab.is_enabled("Merge them")
+}
+
+test "the matches are listed with their clues, and one that's decided leaves the list" {
+  tab = open_tab("/")
+  go_to(tab, "Matches")
+  expect tab.texts(css(".matches .verdict")) == ["Strong match", "Strong match", "Weak match"]
+  expect tab.texts(css(".matches .match:first-child .clue")) == [
+    "Both have the same father, Einar Jónsson.",
+    "Both have the same mother, Sigríður Bjarnadóttir.",
+    "Their years of birth agree: 1781 and c. 1781.",
+  ]
+  expect tab.texts(css(".blocked .verdict")).count(it => it == "Refused: own ancestor") == 1
+
+  tab.click("Compare Jón (b. 1781) with Jón Einarsson (b. c. 1781)")
+  tab.click("Merge them")
+  tab.click("Compare Sigríður Bjarnadóttir (b. c. 1757) with Sigríður (seen 1809)")
+  tab.click("They're different people")
+  expect tab.texts(css(".matches .name")) == ["Guðrún Ólafsdóttir", "Guðrún"]
+}
+
+test "the unresolved mentions are listed by year, and each leads to its place" {
+  tab = open_tab("/")
+  go_to(tab, "Unresolved")
+  expect tab.texts(css(".question"))
+    == ["Jón", "“the old farmer”", "Guðrún", "Jón Einarsson", "Jón", "“He”", "Sigríður"]
+  expect tab.texts(css("tbody td:last-child")) == [
+    "Could be 2 namesakes",
+    "Has no name",
+    "Could be 1 namesake",
+    "Could be 2 namesakes",
+    "Could be 2 namesakes",
+    "Stands for nobody yet",
+    "Could be 1 namesake",
+  ]
+
+  tab.click("Open “the old farmer” in Parish book, baptisms")
+  expect tab.texts(css(".word.selected")) == ["the old farmer"]
+  tab.click("Count as a person of their own")
+  expect tab.texts(css("[role=tab]")).last() == "Unresolved 6"
 }

@@ -16,3 +16,9 @@ pub fn open_mention(tab: BrowserTab, extract: Str, mention: Str) {
   tab.click(extract)
   tab.click(word(mention))
 }
+
+pub fn go_to(tab: BrowserTab, screen: Str) {
+  label = tab.texts(css("[role=tab]")).first_where(it => it.starts_with(screen))
+    else panic("there's such a tab")
+  tab.click(css("[role=tab]", text: label))
+}

@@ -6,6 +6,13 @@ import ./desk
 // The text is kept too, since a span means nothing once that has changed.
 data Selection { extract: Id, text: Text, span: Span }
 
+pub table Screen | label: Str {
+  records        | "Records"
+  matches        | "Matches"
+  unresolved     | "Unresolved"
+}
+
+pub var screen = Screen.records
 var chosen_extract: Id? = none
 var selected: Selection? = none
 
@@ -23,6 +30,8 @@ pub live selection: Span? = if @selected is some(it)
   none
 }
 
+pub fn go_to(next: Screen) { @screen = next }
+
 pub fn open_extract(id: Id) {
   @chosen_extract = id
   @selected = none
@@ -35,6 +44,7 @@ pub fn select(span: Span) {
 
 pub fn show_words(extract: Id, span: Span) {
   stop_comparing()
+  go_to(:records)
   open_extract(extract)
   select(span)
 }

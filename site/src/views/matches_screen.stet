@@ -1,0 +1,73 @@
+// The pairs that could be one person, and those that only the family ties keep apart.
+import ../matching/comparison { Comparison }
+import ../reading/quoting { quote_mention }
+import ../state/desk
+import ../state/place
+import ./evidence { Evidence }
+import ./parts { PersonName, VerdictBadge }
+import ./passage { Passage }
+
+pub view MatchesScreen() {
+  <div class="screen">
+    <section class="matches">
+      <hgroup>
+        <h2>"Could be one person"</h2>
+        <p>
+          "Namesakes who have more than the name in common. Nothing is merged until you say so."
+        </p>
+      </hgroup>
+      if desk.survey.matches.is_empty() {
+        <p class="empty">
+          "Nothing to suggest. Ages, homes and family ties give the page more to go on."
+        </p>
+      }
+      <Cards pairs={desk.survey.matches}/>
+    </section>
+    if not desk.survey.blocked.is_empty() {
+      <section class="blocked">
+        <hgroup>
+          <h2>"Stopped by the family ties"</h2>
+          <p>"These look alike too, but the kinship that you've marked doesn't allow them."</p>
+        </hgroup>
+        <Cards pairs={desk.survey.blocked}/>
+      </section>
+    }
+  </div>
+}
+
+const cards_at_a_time = 12
+
+view Cards(pairs: [Comparison]) {
+  var limit = cards_at_a_time
+
+  <div class="cards">
+    for pair in pairs[..min(@limit, pairs.size)] key (pair.one, pair.other) { <Card pair={pair}/> }
+  </div>
+  if pairs.size > @limit {
+    <button on.click={@limit += cards_at_a_time}>"Show more ({pairs.size - @limit} left)"</button>
+  }
+}
+
+view Card(pair: Comparison) {
+  one = desk.profiles.get(pair.one) else return
+  other = desk.profiles.get(pair.other) else return
+
+  <article class="match">
+    for person in [one, other] {
+      <div class="part">
+        <PersonName person={person}/>
+        <Passage quote={quote_mention(desk.records, person.main)}/>
+      </div>
+    }
+    <Evidence comparison={pair}/>
+    <footer>
+      <VerdictBadge verdict={pair.verdict}/>
+      <button
+        aria-label="Compare {one.title()} with {other.title()}"
+        on.click={place.compare(one.main.id, other.main.id)}
+      >
+        if pair.verdict.is_match() { "Compare" } else { "See why" }
+      </button>
+    </footer>
+  </article>
+}
