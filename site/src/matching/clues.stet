@@ -3,7 +3,7 @@ import ../rules/records { Basis, Ground, Id }
 import ./profile { Birth, Profile, Profiles, Relation }
 
 // Ages in a census are often a year or two out.
-const birth_tolerance = 2
+pub const birth_tolerance = 2
 
 // People moved, and names came round again, so a farm says little after a generation.
 const home_tolerance = 25

@@ -1,0 +1,88 @@
+// Tells a person's life from the statements on their mentions, with a source for each sentence.
+import ../matching/profile { Profile, Profiles, Relative, add_once, relations_of }
+import ../matching/wording { detail_text }
+import ../reading/quoting { Quote, quote }
+import ../rules/archive { Archive }
+import ../rules/records { Extract }
+import ./summary { Said, Sentence, Statement, summarize }
+
+// What one extract says of the person. A sentence cites it by its number.
+pub data Chapter { number: Int, year: Int?, quote: Quote, statements: List<Text> }
+
+pub data Story { title: Text, summary: List<Sentence>, chapters: List<Chapter> }
+
+pub fn story_of(person: Profile, archive: Archive, profiles: Profiles) -> Story {
+  extracts = archive.records.extracts
+    .filter(extract => person.mentions.any(it => it.extract == extract.id))
+    .sorted_by(it => it.order())
+  var statements = List<Statement>(), chapters = List<Chapter>()
+  for at, extract in extracts {
+    said = said_in(extract, person, archive)
+    year = extract.year.map(it => Int(it))
+    marks = person.mentions.filter(it => it.extract == extract.id).map(it => it.span)
+    chapters.push(Chapter {
+      number: at + 1,
+      year,
+      quote: quote(extract, marks),
+      statements: said.map(it => said_text(it, profiles)),
+    })
+
+    for it in said {
+      statements.push(Statement { said: it, source: at + 1, year })
+    }
+  }
+
+  Story { title: person.title(), summary: summarize(person, statements, profiles), chapters }
+}
+
+fn said_in(extract: Extract, person: Profile, archive: Archive) -> List<Said> {
+  (records, people) = (archive.records, archive.people)
+  var said = List<Said>()
+  for fact in archive.facts_of(person.id) {
+    if records.mention(fact.mention)?.extract == extract.id {
+      add_once(edit said, Said.detail(fact.detail))
+    }
+  }
+
+  for tie in archive.ties_of(person.id) {
+    if records.mention(tie.subject)?.extract != extract.id { continue }
+    (relation, inverse) = relations_of(tie.role)
+    relative = if people.of(tie.subject) == person.id {
+      Relative { relation, person: people.of(tie.relative) }
+    } else {
+      Relative { relation: inverse, person: people.of(tie.subject) }
+    }
+
+    add_once(edit said, Said.relative(relative))
+  }
+
+  said
+}
+
+fn said_text(said: Said, profiles: Profiles) -> Text {
+  match said {
+    :detail(detail) => detail_text(detail)
+    :relative(it) => {
+      word = it.relation.word(profiles[it.person].sex())
+      "{word[..1].upper_ascii()}{word[1..]}: {profiles[it.person].name()}"
+    }
+  }
+}
+
+// The story as plain text, to go into a footnote or a book.
+pub fn Story.text(self) -> Text {
+  var text = "{@title}\n\n"
+  if not @summary.is_empty() {
+    sentences = @summary.map(it => "{it.text} [{it.sources.map(source => "{source}").join(", ")}]")
+    text.add("{sentences.join(" ")}\n\n")
+  }
+
+  for chapter in @chapters {
+    text.add(
+      "[{chapter.number}] {chapter.quote.citation}: “{chapter.quote.text().replace("\n", " / ")}”\n"
+    )
+    for statement in chapter.statements { text.add("    {statement}\n") }
+  }
+
+  text
+}

@@ -1,0 +1,51 @@
+import ../matching/clues { add_person }
+import ../matching/profile { build_profiles }
+import ../rules/fixtures { hunch }
+import ../rules/records { Id }
+import ../sample/sample { sample_records }
+import ../sample/scribe { Scribe }
+
+fn told(archive: Archive, person: Id) -> Story {
+  profiles = build_profiles(archive)
+  story_of(profiles[person], archive, profiles)
+}
+
+fn cited(story: Story) -> List<(Text, List<Int>)> { story.summary.map(it => (it.text, it.sources)) }
+
+test "each sentence of Einar's life cites the records that say it" {
+  archive = Archive.open(sample_records) else panic("the sample is sound")
+  einar = archive.records.mentions.first_where(it => it.label == "Einar") else panic("he's there")
+  story = told(archive, einar.id)
+  expect story.chapters.map(it => it.year else 0) == [1762, 1781, 1784, 1801]
+  expect story.chapters[2].statements == ["Takes the lease of Hóll", "Father: Jón Einarsson"]
+  expect cited(story) == [
+    ("Einar Jónsson was born about 1752.", [1, 4]),
+    ("He was the son of Jón Einarsson (c. 1722–1784).", [1, 3]),
+    ("He was the son of Guðrún Ólafsdóttir (b. c. 1728).", [1, 4]),
+    ("He was married to Sigríður Bjarnadóttir (b. c. 1757).", [2, 4]),
+    ("He had a son, Jón (b. 1781).", [2]),
+    ("He had a son, Jón Einarsson (b. c. 1781).", [4]),
+    ("He had a daughter, Guðrún Einarsdóttir (b. c. 1786).", [4]),
+    ("He is recorded at Hóll from 1762 to 1801.", [1, 2, 4]),
+  ]
+}
+
+test "records that disagree are both told, in order of date however they were pasted" {
+  var scribe = Scribe {}
+  later = add_person(edit scribe, "Helga", 1801, [:aged(60), :died(1803)])
+  earlier = add_person(edit scribe, "Helga", 1750, [:born(1750), :died(1802)])
+  scribe.archive.merge(later, earlier, hunch)
+  expect cited(told(scribe.archive, later)) == [
+    ("Helga was born in 1750.", [1]),
+    ("She was, by another account, born about 1741.", [2]),
+    ("She died in 1802.", [1]),
+    ("She died, by another account, in 1803.", [2]),
+  ]
+}
+
+test "a story can be had as plain text" {
+  var scribe = Scribe {}
+  helga = add_person(edit scribe, "Helga", 1801, [:aged(60)])
+  expect told(scribe.archive, helga).text()
+    == "Helga (b. c. 1741)\n\nHelga was born about 1741. [1]\n\n[1] A record, 1801: “Helga”\n    Aged 60\n"
+}
