@@ -6,6 +6,9 @@
 :root {
   --font-heading: "Iowan Old Style", "Palatino Linotype", Palatino, Georgia, "Liberation Serif", serif;
   --radius: 6px;
+  --background: var(--paper);
+  --card: var(--paper);
+  --popover: var(--paper);
   --secondary: light-dark(#e9e1d0, #3a342e);
   --muted: light-dark(#ece5d6, #322d28);
   --border: light-dark(#ddd4c1, #433c35);
@@ -25,7 +28,7 @@
 
 html, body { background: var(--desk); }
 h1, h2 { font-family: var(--font-heading); letter-spacing: 0; }
-h1, h2, h3, h4 { margin: 0; }
+h1, h2, h3, h4, p { margin: 0; }
 
 .page { max-width: 92rem; margin-inline: auto; padding: 0 clamp(0.75rem, 2.2vw, 2rem) 3rem; }
 
@@ -79,3 +82,8 @@ form.inline { display: grid; grid-template-columns: auto minmax(0, 1fr) auto; ga
 
 .screen { display: grid; grid-template-columns: minmax(0, 1fr); gap: 2.5rem; }
 .screen h2 { font-size: 1.5rem; }
+
+@media print {
+  html, body { background: none; }
+  .masthead { display: none; }
+}

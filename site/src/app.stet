@@ -5,6 +5,7 @@ import ./state/desk
 import ./state/place { Screen }
 import ./views/compare_dialog { CompareDialog }
 import ./views/matches_screen { MatchesScreen }
+import ./views/people_screen { PeopleScreen }
 import ./views/records_screen { RecordsScreen }
 import ./views/unresolved_screen { UnresolvedScreen }
 
@@ -14,6 +15,7 @@ fn count_on(screen: Screen) -> Int {
   match screen {
     :records => desk.records.extracts.size
     :matches => desk.survey.matches.size
+    :people => desk.survey.individuals().size
     :unresolved => desk.survey.unresolved().size
   }
 }
@@ -39,6 +41,7 @@ view Page() {
         match place.screen {
           :records => <RecordsScreen/>
           :matches => <MatchesScreen/>
+          :people => <PeopleScreen/>
           :unresolved => <UnresolvedScreen/>
         }
       </tabs.Panel>

@@ -75,7 +75,7 @@ test "a shared name isn't enough, even as a written reason" {
 test "anyone can be found to compare with, and two people can be kept apart and reopened" {
   tab = open_tab("/")
   open_mention(tab, "Parish book, baptisms, 1781", "the old farmer")
-  tab.type("Compare with anyone", "jon einarsson (c")
+  tab.type("Compare with anyone", "jon einars 1722")
   tab.press_in("Compare with anyone", "enter")
   expect tab.texts(css(".side .name")) == ["“the old farmer”", "Jón Einarsson"]
   tab.click("Close")

@@ -1,5 +1,6 @@
 // What's known of each person, drawn together from their mentions.
 import ../reading/names { Name, read_name, spelling_key }
+import ../reading/words { find_words, words_at }
 import ../rules/archive { Archive }
 import ../rules/records { Detail, Id, Mention, Role, Sex }
 
@@ -94,6 +95,17 @@ pub fn Profile.dates(self) -> Text {
 }
 
 pub fn Profile.title(self) -> Text { "{@name()} ({@dates()})" }
+
+// Whether each word that was typed begins some word of their name or dates, however it's spelled.
+pub fn Profile.is_found_by(self, typed: Str) -> Bool {
+  title = @title()
+  own = find_words(title).map(word => search_key(words_at(title, word)))
+  find_words(typed).all(word => own.any(it => it.starts_with(search_key(words_at(typed, word)))))
+}
+
+fn search_key(word: Str) -> Text {
+  if word.to_int() is none { spelling_key(word) } else { word }
+}
 
 pub type Profiles = Map<Id, Profile>
 

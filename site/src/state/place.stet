@@ -9,11 +9,15 @@ data Selection { extract: Id, text: Text, span: Span }
 pub table Screen | label: Str {
   records        | "Records"
   matches        | "Matches"
+  people         | "People"
   unresolved     | "Unresolved"
 }
 
 pub var screen = Screen.records
 var chosen_extract: Id? = none
+
+// This is any of the person's mentions, so that a merger doesn't lose them.
+var chosen_person: Id? = none
 var selected: Selection? = none
 
 // The pairs of mentions being compared. The last is on show, and the others are waiting on it.
@@ -28,6 +32,12 @@ pub live selection: Span? = if @selected is some(it)
   it.span
 } else {
   none
+}
+
+pub live person = if @chosen_person is some(mention) and desk.records.mention(mention) is not none {
+  desk.profiles.get(desk.archive.people.of(mention))
+} else {
+  desk.profiles.get(desk.survey.individuals().first() else 0)
 }
 
 pub fn go_to(next: Screen) { @screen = next }
@@ -47,6 +57,12 @@ pub fn show_words(extract: Id, span: Span) {
   go_to(:records)
   open_extract(extract)
   select(span)
+}
+
+pub fn show_person(mention: Id) {
+  @chosen_person = mention
+  go_to(:people)
+  Window.focus("life")
 }
 
 pub fn clear_selection() { @selected = none }

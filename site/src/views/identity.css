@@ -15,3 +15,5 @@
 .choice:hover { background: var(--muted); }
 .choice > :global(.lifeline) { grid-column: 1 / -1; }
 .scale { padding-inline: 0.7rem; }
+.known { background: var(--muted); }
+.more { font-size: 0.85rem; color: var(--primary-text); }

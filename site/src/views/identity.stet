@@ -1,5 +1,4 @@
 // Asks whom a mention is of, and offers the people that it could be.
-import text_search
 import widgets/combobox
 import ../matching/comparison { compare }
 import ../matching/lifespan { scale_for }
@@ -17,6 +16,16 @@ pub view Identity(extract: Extract, mention: Mention) {
   person = profile_of(mention.id) else return
   is_unresolved = desk.survey.is_unresolved(person)
 
+  if not is_unresolved {
+    <button
+      class="plain choice known"
+      aria-label="Read the life of {person.title()}"
+      on.click={place.show_person(person.main.id)}
+    >
+      <PersonName person={person}/>
+      <span class="more">"Life story →"</span>
+    </button>
+  }
   <section class="part">
     if not person.names.is_empty() {
       <Namesakes
@@ -137,8 +146,7 @@ view Search(mention: Id, person: Id) {
   live found = if @typed.is_blank() {
     []
   } else {
-    desk.profiles.keys()
-      .filter(id => id != person and text_search.contains(desk.profiles[id].title(), @typed.trim()))
+    desk.profiles.keys().filter(id => id != person and desk.profiles[id].is_found_by(@typed))
   }
 
   <combobox.Combobox

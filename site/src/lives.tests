@@ -1,0 +1,39 @@
+import test_tabs { css, open_tab }
+import ./driver { go_to, open_mention }
+
+with test_tabs
+
+test "a life story is read from a mention, and its sources lead back to the records" {
+  tab = open_tab("/")
+  open_mention(tab, "Parish book, burials, 1784", "He")
+  tab.click("Read the life of Jón Einarsson (c. 1722–1784)")
+  expect tab.texts(css(".summary sup")) == ["1,2", "1", "2", "1,2", "1,2", "2"]
+  expect tab.texts(css(".said")) == [
+    "Aged 40 · Lives at Hóll · Keeps four cows and a share in a boat · Wife: Guðrún Ólafsdóttir · Son: Einar Jónsson",
+    "Aged 62 · Lives at Hóll · Died in 1784 · Gave the last of the hay to a neighbor · Wife: Guðrún · Son: Einar Jónsson",
+  ]
+  tab.click("Copy")
+  expect tab.copied()?.contains("He died in 1784. [2]") == true
+  tab.click(css(".chapters button", text: "Farm census, 1762"))
+  expect tab.texts(css(".word.selected")) == ["Jón Einarsson"]
+}
+
+test "the family chart has each relative in their generation, and leads on to them" {
+  tab = open_tab("/")
+  go_to(tab, "People")
+  expect tab.texts(css("#life h2")) == ["Einar Jónsson b. c. 1752"]
+  expect tab.texts(css(".elders .name")) == ["Jón Einarsson", "Guðrún Ólafsdóttir"]
+  expect tab.texts(css(".own .name")) == ["Einar Jónsson", "Sigríður Bjarnadóttir"]
+  expect tab.texts(css(".younger small")) == ["son", "son", "daughter"]
+  tab.click(css(".elders button:last-child"))
+  expect tab.texts(css("#life h2")) == ["Guðrún Ólafsdóttir b. c. 1728"]
+}
+
+test "people are found without their accents" {
+  tab = open_tab("/")
+  go_to(tab, "People")
+  tab.type("Find a person", "gudrun")
+  expect tab.texts(css(".roll .name")) == ["Guðrún Einarsdóttir", "Guðrún Ólafsdóttir"]
+  tab.type("Find a person", "thora")
+  expect tab.texts(css(".roll .name")) == ["Þóra Magnúsdóttir"]
+}
