@@ -34,12 +34,6 @@ pub fn find_doubts(one: Profile, other: Profile, profiles: Profiles) -> List<Dou
 
   if have_different_surnames(one, other) { doubts.push(:other_surname) }
   if one.sexes.any(sex => other.sexes.any(it => it != sex)) { doubts.push(:other_sex) }
-  if one.birth() is some(first)
-      and other.birth() is some(second)
-      and (first.year - second.year).abs() > age_error {
-    doubts.push(:born_apart(first, second))
-  }
-
   if one.death() is some(first) and other.death() is some(second) and (first - second).abs() > 1 {
     doubts.push(:died_apart(first, second))
   }
@@ -54,6 +48,14 @@ pub fn find_doubts(one: Profile, other: Profile, profiles: Profiles) -> List<Dou
         doubts.push(:two_fathers(first, second))
       }
     }
+  }
+
+  // A gap between their births would only be repeated by every other date.
+  if one.birth() is some(first)
+      and other.birth() is some(second)
+      and (first.year - second.year).abs() > age_error {
+    doubts.push(:born_apart(first, second))
+    return doubts
   }
 
   doubt_dates(one, other, edit doubts)

@@ -1,6 +1,6 @@
 // Quotes the passage that a statement comes from.
 import ../rules/records { Extract, Id, Mention, Records, Span, Tie }
-import ./words { find_words, hull, words_at }
+import ./words { hull, words_at }
 
 const words_of_context = 7
 
@@ -31,9 +31,8 @@ pub fn quote(extract: Extract, marks: [Span]) -> Quote {
   require marks.size > 0
 
   text = extract.text
-  words = find_words(text)
   var runs = List<Run>(), at: Size = 0
-  for window in coalesced(marks.map(mark => context(text, words, mark))) {
+  for window in coalesced(marks.map(mark => context(text, mark))) {
     if window.start > at {
       skipped = text[at..window.start]
       runs.push(plain(if at == 0 { "… " } else if skipped == "\n" { "\n" } else { " … " }))
@@ -57,19 +56,22 @@ pub fn quote(extract: Extract, marks: [Span]) -> Quote {
 fn plain(text: Str) -> Run { Run { text, is_marked: false } }
 
 // The mark and the words around it, as far as the ends of its line.
-fn context(text: Str, words: [Span], mark: Span) -> Span {
-  line_start = if text[..mark.start].find_last('\n') is some(at) { at + 1 } else { 0 }
-  line_end = mark.end + (text[mark.end..].find('\n') else text.size - mark.end)
-  before = words.filter(word => word.start >= line_start and word.end <= mark.start)
-  after = words.filter(word => word.start >= mark.end and word.end <= line_end)
-  Span {
-    start: if before.size > words_of_context {
-      before[before.size - words_of_context].start
-    } else {
-      line_start
-    },
-    end: if after.size > words_of_context { after[words_of_context - 1].end } else { line_end },
+fn context(text: Str, mark: Span) -> Span {
+  var start = mark.start, end = mark.end, spaces = 0
+  while start > 0 and text[start - 1] != '\n' {
+    if text[start - 1] == ' ' { spaces += 1 }
+    if spaces > words_of_context { break }
+    start -= 1
   }
+
+  spaces = 0
+  while end < text.size and text[end] != '\n' {
+    if text[end] == ' ' { spaces += 1 }
+    if spaces > words_of_context { break }
+    end += 1
+  }
+
+  Span { start, end }
 }
 
 // Puts spans in order, and joins those that overlap.

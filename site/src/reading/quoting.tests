@@ -1,3 +1,5 @@
+import ./words { find_words }
+
 // Quotes the words at these positions, with the marks in brackets.
 fn quoted(text: Str, positions: [Size]) -> Text {
   words = find_words(text)
@@ -19,3 +21,5 @@ test "every marked word is in the quote" (text: Text, first: u8, second: u8) {
     expect quoted(text, positions).contains("[{words_at(text, words[at])}]")
   }
 }
+
+expect quoted("the church's a b c d e f Jón", [9]) == "… church's a b c d e f [Jón]"

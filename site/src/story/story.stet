@@ -4,12 +4,12 @@ import ../matching/wording { detail_text }
 import ../reading/quoting { Quote, quote }
 import ../rules/archive { Archive }
 import ../rules/records { Extract }
-import ./summary { Said, Sentence, Statement, summarize }
+import ./summary { Said, Clause, Statement, summarize }
 
 // What one extract says of the person. A sentence cites it by its number.
 pub data Chapter { number: Int, year: Int?, quote: Quote, statements: List<Text> }
 
-pub data Story { title: Text, summary: List<Sentence>, chapters: List<Chapter> }
+pub data Story { title: Text, summary: List<Clause>, chapters: List<Chapter> }
 
 pub fn story_of(person: Profile, archive: Archive, profiles: Profiles) -> Story {
   extracts = archive.records.extracts
@@ -19,11 +19,14 @@ pub fn story_of(person: Profile, archive: Archive, profiles: Profiles) -> Story 
   for at, extract in extracts {
     said = said_in(extract, person, archive)
     year = extract.year.map(it => Int(it))
-    marks = person.mentions.filter(it => it.extract == extract.id).map(it => it.span)
+    own = person.mentions.filter(it => it.extract == extract.id).map(it => it.span)
+    phrases = archive.ties_of(person.id)
+      .filter(it => archive.records.mention(it.subject)?.extract == extract.id)
+      .map(it => it.phrase)
     chapters.push(Chapter {
       number: at + 1,
       year,
-      quote: quote(extract, marks),
+      quote: quote(extract, own + phrases),
       statements: said.map(it => said_text(it, profiles)),
     })
 
@@ -73,8 +76,8 @@ fn said_text(said: Said, profiles: Profiles) -> Text {
 pub fn Story.text(self) -> Text {
   var text = "{@title}\n\n"
   if not @summary.is_empty() {
-    sentences = @summary.map(it => "{it.text} [{it.sources.map(source => "{source}").join(", ")}]")
-    text.add("{sentences.join(" ")}\n\n")
+    clauses = @summary.map(it => "{it.text} [{it.sources.map(source => "{source}").join(", ")}]")
+    text.add("{clauses.join(" ")}\n\n")
   }
 
   for chapter in @chapters {

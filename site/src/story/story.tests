@@ -20,12 +20,12 @@ test "each sentence of Einar's life cites the records that say it" {
   expect story.chapters[2].statements == ["Takes the lease of Hóll", "Father: Jón Einarsson"]
   expect cited(story) == [
     ("Einar Jónsson was born about 1752.", [1, 4]),
-    ("He was the son of Jón Einarsson (c. 1722–1784).", [1, 3]),
-    ("He was the son of Guðrún Ólafsdóttir (b. c. 1728).", [1, 4]),
+    ("He was the son of Jón Einarsson (c. 1722–1784)", [1, 3]),
+    ("and Guðrún Ólafsdóttir (b. c. 1728).", [1, 4]),
     ("He was married to Sigríður Bjarnadóttir (b. c. 1757).", [2, 4]),
-    ("He had a son, Jón (b. 1781).", [2]),
-    ("He had a son, Jón Einarsson (b. c. 1781).", [4]),
-    ("He had a daughter, Guðrún Einarsdóttir (b. c. 1786).", [4]),
+    ("He was the father of Jón (b. 1781),", [2]),
+    ("Jón Einarsson (b. c. 1781)", [4]),
+    ("and Guðrún Einarsdóttir (b. c. 1786).", [4]),
     ("He is recorded at Hóll from 1762 to 1801.", [1, 2, 4]),
   ]
 }

@@ -9,28 +9,18 @@ pub type Said = detail(Detail) | relative(Relative)
 // `source` is the number of the extract that says it, and `year` is that extract's.
 pub data Statement { said: Said, source: Int, year: Int? }
 
-pub data Sentence { text: Text, sources: List<Int> }
+// A sentence, or as much of one as rests on the same sources.
+pub data Clause { text: Text, sources: List<Int> }
 
-// All that follows the subject, as in "was born in 1781".
-data Predicate { words: Text, sources: List<Int> }
+// Points that follow one another with the same `lead`, such as "was the son of", share a sentence.
+data Point { lead: Text, object: Text, sources: List<Int> }
 
-pub fn summarize(person: Profile, statements: [Statement], profiles: Profiles) -> List<Sentence> {
-  var predicates = List<Predicate>()
-  tell_birth(person, statements, edit predicates)
-  for relation in Relation.all {
-    for it in statements {
-      if it.said is :relative(relative) and relative.relation == relation {
-        tell(
-          edit predicates,
-          kinship_words(relation, profiles[relative.person], person.sex()),
-          it.source,
-        )
-      }
-    }
-  }
-
-  tell_homes(statements, edit predicates)
-  tell_death(person, statements, edit predicates)
+pub fn summarize(person: Profile, statements: [Statement], profiles: Profiles) -> List<Clause> {
+  var points = List<Point>()
+  tell_birth(person, statements, edit points)
+  tell_family(person, statements, profiles, edit points)
+  tell_homes(statements, edit points)
+  tell_death(person, statements, edit points)
 
   pronoun = match person.sex() {
     :male => "He"
@@ -38,25 +28,32 @@ pub fn summarize(person: Profile, statements: [Statement], profiles: Profiles) -
     :unknown => person.name()
   }
 
-  var sentences = List<Sentence>()
-  for at, it in predicates {
+  var clauses = List<Clause>()
+  for at, point in points {
     subject = if at == 0 { person.name() } else { pronoun }
-    sentences.push(Sentence { text: "{subject} {it.words}.", sources: it.sources.sorted() })
+    is_first = points.get(at - 1)?.lead != point.lead
+    left = points[at + 1..].find_where(it => it.lead != point.lead) else points.size - at - 1
+    opening = if is_first { "{subject} {point.lead} " } else if left == 0 { "and " } else { "" }
+    closing = if left == 0 { "." } else if left == 1 { "" } else { "," }
+    clauses.push(Clause {
+      text: "{opening}{point.object}{closing}",
+      sources: point.sources.sorted(),
+    })
   }
 
-  sentences
+  clauses
 }
 
 // Something that several records say is told once, and cites them all.
-fn tell(edit predicates: List<Predicate>, words: Str, source: Int) {
-  if predicates.find_where(it => it.words == words) is some(at) {
-    add_once(edit predicates[at].sources, source)
+fn tell(edit points: List<Point>, lead: Str, object: Str, source: Int) {
+  if points.find_where(it => it.lead == lead and it.object == object) is some(at) {
+    add_once(edit points[at].sources, source)
   } else {
-    predicates.push(Predicate { words, sources: [source] })
+    points.push(Point { lead, object, sources: [source] })
   }
 }
 
-fn tell_birth(person: Profile, statements: [Statement], edit predicates: List<Predicate>) {
+fn tell_birth(person: Profile, statements: [Statement], edit points: List<Point>) {
   best = person.birth() else return
   var rivals = List<(Text, Int)>()
   for it in statements {
@@ -68,30 +65,58 @@ fn tell_birth(person: Profile, statements: [Statement], edit predicates: List<Pr
 
     slack = if birth.is_exact { 0 } else { birth_tolerance }
     if (birth.year - best.year).abs() <= slack {
-      tell(edit predicates, "was born {when(best)}", it.source)
+      tell(edit points, "was born", when(best), it.source)
     } else {
-      rivals.push(("was, by another account, born {when(birth)}", it.source))
+      rivals.push((when(birth), it.source))
     }
   }
 
-  for (words, source) in rivals { tell(edit predicates, words, source) }
+  for (words, source) in rivals {
+    tell(edit points, "was, by another account, born", words, source)
+  }
 }
 
 fn when(birth: Birth) -> Text {
   if birth.is_exact { "in {birth.year}" } else { "about {birth.year}" }
 }
 
-fn kinship_words(relation: Relation, relative: Profile, sex: Sex) -> Text {
-  // Dates tell apart relatives who have one name.
-  name = if relative.birth() is none { relative.name() } else { relative.title() }
-  match relation {
-    :father | :mother => "was the {Relation.child.word(sex)} of {name}"
-    :spouse => "was married to {name}"
-    else => "had a {relation.word(relative.sex())}, {name}"
+fn tell_family(
+  person: Profile,
+  statements: [Statement],
+  profiles: Profiles,
+  edit points: List<Point>,
+) {
+  for relation in Relation.all {
+    for it in statements {
+      if it.said is :relative(relative) and relative.relation == relation {
+        kin = profiles[relative.person]
+
+        // Dates tell apart relatives who have one name.
+        name = if kin.birth() is none { kin.name() } else { kin.title() }
+        tell(edit points, kinship_lead(relation, person.sex()), name, it.source)
+      }
+    }
   }
 }
 
-fn tell_homes(statements: [Statement], edit predicates: List<Predicate>) {
+fn kinship_lead(relation: Relation, sex: Sex) -> Text {
+  match relation {
+    :father | :mother => "was the {Relation.child.word(sex)} of"
+    :foster_parent => "was fostered by"
+    :sibling => "was the {relation.word(sex)} of"
+    :spouse => "was married to"
+    :child => if sex == :female {
+      "was the mother of"
+    } else if sex == :male {
+      "was the father of"
+    } else {
+      "was the parent of"
+    }
+    :foster_child => "fostered"
+  }
+}
+
+fn tell_homes(statements: [Statement], edit points: List<Point>) {
   var stays = Map<Text, List<(Text, Statement)>>()
   for it in statements {
     if it.said is :detail(:lived_at(place)) {
@@ -108,17 +133,17 @@ fn tell_homes(statements: [Statement], edit predicates: List<Predicate>) {
     }
 
     for (_, it) in stay {
-      tell(edit predicates, "is recorded at {stay[0].0}{period}", it.source)
+      tell(edit points, "is recorded", "at {stay[0].0}{period}", it.source)
     }
   }
 }
 
-fn tell_death(person: Profile, statements: [Statement], edit predicates: List<Predicate>) {
+fn tell_death(person: Profile, statements: [Statement], edit points: List<Point>) {
   for at, year in person.deaths.sorted() {
-    words = if at == 0 { "died in {year}" } else { "died, by another account, in {year}" }
+    lead = if at == 0 { "died" } else { "died, by another account," }
     for it in statements {
       if it.said is :detail(:died(stated)) and stated == year {
-        tell(edit predicates, words, it.source)
+        tell(edit points, lead, "in {year}", it.source)
       }
     }
   }

@@ -36,9 +36,9 @@ pub view Life(person: Profile) {
     }
     if not @story.summary.is_empty() {
       <p class="summary">
-        for at, sentence in @story.summary key at {
-          {sentence.text}
-          <sup>{sentence.sources.map(source => "{source}").join(",")}</sup>
+        for at, clause in @story.summary key at {
+          {clause.text}
+          <sup>{clause.sources.map(source => "{source}").join(",")}</sup>
           " "
         }
       </p>
