@@ -1,4 +1,5 @@
 import site
+import widgets/dialog
 import widgets/tabs
 import widgets/toasts
 import ./state/desk
@@ -47,6 +48,7 @@ view Page() {
       </tabs.Panel>
     </main>
     <CompareDialog/>
+    <dialog.ConfirmDialog/>
     <toasts.ToastList/>
   </div>
 }

@@ -143,5 +143,6 @@ test "a mention can be corrected, and unmarking it removes its ties" {
   tab.click("Done")
   expect tab.texts(css(".stated li")) == ["Þórunn Magnúsdóttir is the mother of Jón Einarsson"]
   tab.click("Unmark")
+  tab.click("Unmark it")
   expect tab.count(css(".stated li")) == 0 and tab.is_visible("Mark as a mention")
 }

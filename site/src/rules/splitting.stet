@@ -42,6 +42,12 @@ pub fn Archive.detach(edit self, mention: Id) {
   @keep_mergers(kept)
 }
 
+pub fn Archive.can_detach(self, mention: Id) -> Bool {
+  @records.mergers.any(
+    merger => merger.touches(mention) and not refers_back(merger, mention, @records)
+  )
+}
+
 fn refers_back(merger: Merger, mention: Id, records: Records) -> Bool {
   name = records.mention(mention) else return false
   other = records.mention(if merger.first == mention { merger.second } else { merger.first })

@@ -1,6 +1,8 @@
 // Makes changes to the archive, and tells the historian about any that's refused.
+import widgets/dialog
 import widgets/toasts
 import ../rules/archive { Archive, Refusal }
+import ../rules/parting { Parting }
 import ./desk
 
 // Returns false if the change was refused.
@@ -19,4 +21,62 @@ table explain(refusal: Refusal) -> Str {
   :already_one    => "Those are one and the same person."
   :already_marked => "That's already marked."
   :missing        => "That's no longer in the records."
+}
+
+// Asks first if that would undo more than the historian can see from where she is.
+pub action take_apart(parting: Parting) {
+  skip if running
+
+  before = copy desk.records
+  (question, accept) = words_for(parting)
+  warning = "{losses(parting)} {knock_on(parting)}"
+  if not warning.is_blank()
+      and not await dialog.confirm(
+        question,
+        detail: warning.trim(),
+        accept: accept,
+        is_destructive: true,
+      ) {
+    return
+  }
+
+  if desk.records != before {
+    return toasts.show("The records changed in another tab, so nothing was done.", kind: :warning)
+  }
+
+  attempt(it => parting.apply(edit it))
+}
+
+table words_for(parting: Parting) -> (Str, Str) {
+  :split(_)   => ("Split this person?", "Split")
+  :unmerge(_) => ("Undo this merger?", "Unmerge")
+  :detach(_)  => ("Take this mention out?", "Take it out")
+  :unmark(_)  => ("Unmark this mention?", "Unmark it")
+  :discard(_) => ("Delete this extract?", "Delete")
+}
+
+fn losses(parting: Parting) -> Text {
+  records = desk.records
+  match parting {
+    :split(_) => "Each mention becomes a person of its own, and keeps what its record says."
+    :unmerge(_) => ""
+    :detach(id) => if records.mergers.count(it => it.touches(id)) > 1 {
+      "Any mentions that are joined only through this one come apart too."
+    } else {
+      ""
+    }
+    :unmark(id) => {
+      is_used = records.facts.any(it => it.mention == id)
+        or records.ties.any(it => it.subject == id or it.relative == id)
+        or records.mergers.any(it => it.touches(id))
+      if is_used { "Its statements, family ties and mergers go with it." } else { "" }
+    }
+    :discard(_) => "Its mentions go with it, and so do their statements, family ties and mergers."
+  }
+}
+
+fn knock_on(parting: Parting) -> Text {
+  names = parting.also_parts(desk.archive).map(id => desk.profiles[id].title())
+  if names.is_empty() { return "" }
+  "This also undoes a merger of {names.join(" and of ")}, who would otherwise have two birth mothers."
 }

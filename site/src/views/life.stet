@@ -5,6 +5,7 @@ import ../matching/profile { Profile }
 import ../state/desk
 import ../story/story { Chapter, story_of }
 import ./family { Family }
+import ./mergers { Mergers }
 import ./passage { Passage }
 
 pub view Life(person: Profile) {
@@ -50,6 +51,7 @@ pub view Life(person: Profile) {
         for chapter in @story.chapters key chapter.number { <Entry chapter={chapter}/> }
       </ol>
     </section>
+    <Mergers person={person}/>
   </article>
 }
 

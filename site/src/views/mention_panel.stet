@@ -32,12 +32,14 @@ pub view MentionPanel(extract: Extract, mention: Mention) {
       <button class="ghost small" on.click={@is_correcting = true}>
         <Icon name={icons.pencil}/>"Correct"
       </button>
-      <button
-        class="ghost small"
-        on.click={changes.attempt(it => it.remove_mentions([mention.id]))}
-      >
+      <button class="ghost small" on.click={changes.take_apart(:unmark(mention.id))}>
         <Icon name={icons.eraser}/>"Unmark"
       </button>
+      if desk.archive.can_detach(mention.id) {
+        <button class="ghost small" on.click={changes.take_apart(:detach(mention.id))}>
+          <Icon name={icons.split}/>"Not this person"
+        </button>
+      }
     </div>
   }
 }
