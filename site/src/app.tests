@@ -146,3 +146,38 @@ test "a mention can be corrected, and unmarking it removes its ties" {
   tab.click("Unmark it")
   expect tab.count(css(".stated li")) == 0 and tab.is_visible("Mark as a mention")
 }
+
+test "correcting an extract keeps its marks, and won't drop one unasked" {
+  tab = open_tab("/")
+  tab.click("Parish book, arrivals, 1803")
+  tab.click("Correct this extract")
+  tab.type("Text", "Jón Einarsson and his mother")
+  tab.click("Save extract")
+  expect tab.has_text(css("dialog .alert"), "would lose the mark on")
+  tab.type("Text", "In May came Jón Einarsson, 21, and his mother Þórunn Magnúsdóttir, 50.")
+  tab.type("Year", "1804")
+  tab.click("Save extract")
+  expect tab.texts(css(".mention")) == ["Jón Einarsson", "his", "Þórunn Magnúsdóttir"]
+  tab.click(word("Jón Einarsson"))
+  expect tab.texts(css(".known .dates")) == ["b. c. 1783"]
+}
+
+test "Escape asks before it throws a transcription away" {
+  tab = open_tab("/")
+  tab.click("Paste an extract")
+  tab.type("Text", "An hour's work")
+  tab.press("escape")
+  tab.click("Keep typing")
+  expect tab.value("Text") == "An hour's work"
+  tab.press("escape")
+  tab.click("Discard")
+  expect tab.count(css("dialog")) == 0
+}
+
+test "deleting an extract takes its people with it" {
+  tab = open_tab("/")
+  tab.click("Parish book, arrivals, 1803")
+  tab.click("Delete this extract")
+  tab.click("Delete")
+  expect tab.texts(css("[role=tab]")) == ["Records 6", "Matches 3", "People 5", "Unresolved 7"]
+}

@@ -32,7 +32,7 @@ pub fn change(make_change: fn(edit Archive) fails Refusal) fails Refusal {
 
 pub fn replace_all(next: Records) {
   if next == @records { return }
-  if not is_whole(next) {
+  if not is_whole(next) or Archive.open(next) is none {
     panic("these records couldn't be read back, so they weren't saved")
   }
 

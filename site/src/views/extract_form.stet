@@ -1,38 +1,78 @@
 import unicode
 import widgets/dialog
-import ../rules/records { Year }
+import ../reading/rewording { reword }
+import ../rules/records { Extract, Year }
+import ../state/changes
 import ../state/desk
 import ../state/place
 
-// A click outside doesn't close it, since that would lose a transcription.
-pub view ExtractForm(on.close) {
-  var source = ""
-  var year: Year? = none
-  var text = ""
+// Pastes a new extract, or corrects an `original`.
+pub view ExtractForm(original: Extract? = none, on.close) {
+  var source: Text = original?.source else ""
+  var year: Year? = original?.year
+  var text: Text = original?.text else ""
+  var lost_mark: Text? = none
+
+  live draft = Extract {
+    id: original?.id else desk.records.next_id,
+    source: unicode.trim(@source),
+    year: @year,
+    text: unicode.trim(@text),
+  }
 
   fn save() {
-    id = desk.records.next_id
-    desk.change(it => _ = it.add_extract(unicode.trim(@source), @year, unicode.trim(@text)))
-    place.open_extract(id)
+    extract = copy @draft
+    if original is none {
+      changes.attempt(it => _ = it.add_extract(extract.source, extract.year, extract.text))
+      place.open_extract(extract.id)
+    } else {
+      desk.replace_all(reword(desk.records, extract)) catch lost {
+        @lost_mark = lost.words
+        return
+      }
+    }
+
     on.close()
   }
 
-  <dialog.AlertDialog class="roomy" aria-label="Extract" on.close={on.close()}>
+  // Escape is easily pressed by mistake, and a transcription is slow work.
+  action leave() {
+    skip if running
+
+    is_unchanged = @text == (original?.text else "")
+    if is_unchanged
+        or await dialog.confirm(
+          "Discard what you've typed?",
+          accept: "Discard",
+          decline: "Keep typing",
+        ) {
+      await on.close()
+    }
+  }
+
+  <dialog.AlertDialog class="roomy" aria-label="Extract" on.close={leave()}>
     <form on.submit={save()}>
-      <h2>"Paste an extract"</h2>
+      <h2>
+        if original is none { "Paste an extract" } else { "Correct this extract" }
+      </h2>
       <div class="fields">
         <label>
           "Source" <input placeholder="Parish book, burials, p. 41" value={edit @source}/>
         </label>
         <label class="short">"Year" <input inputmode="numeric" value={edit @year}/></label>
       </div>
-      <label>"Text" <textarea class="transcript" value={edit @text}></textarea></label>
+      <label>
+        "Text"
+        <textarea class="transcript" value={edit @text} on.input={@lost_mark = none}></textarea>
+      </label>
+      if @lost_mark is some(words) {
+        <p class="alert danger" role="alert">
+          "That would lose the mark on “{words}”. Put those words back, or unmark them first."
+        </p>
+      }
       <footer>
         <button type="button" on.click={on.close()}>"Cancel"</button>
-        <button
-          class="primary"
-          disabled={unicode.trim(@source).is_empty() or unicode.trim(@text).is_empty()}
-        >
+        <button class="primary" disabled={@draft.source.is_empty() or @draft.text.is_empty()}>
           "Save extract"
         </button>
       </footer>

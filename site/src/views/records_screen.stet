@@ -50,6 +50,8 @@ fn leave_selection() {
 }
 
 view Reading(extract: Extract) {
+  var is_correcting = false
+
   live pieces = lay_out(desk.records, extract)
   live ties = desk.records.ties_in(extract.id)
   live names = unmarked_names(desk.records, extract)
@@ -67,6 +69,22 @@ view Reading(extract: Extract) {
     <article class="leaf">
       <header>
         <h2>{extract.citation()}</h2>
+        <button
+          class="ghost icon small"
+          aria-label="Correct this extract"
+          title="Correct this extract"
+          on.click={@is_correcting = true}
+        >
+          <Icon name={icons.pencil}/>
+        </button>
+        <button
+          class="ghost icon small"
+          aria-label="Delete this extract"
+          title="Delete this extract"
+          on.click={changes.take_apart(:discard(extract.id))}
+        >
+          <Icon name={icons.trash_2}/>
+        </button>
       </header>
       <Sheet text={extract.text} pieces={@pieces}/>
       <footer>
@@ -89,4 +107,7 @@ view Reading(extract: Extract) {
     }
   </div>
   <Margin extract={extract} pieces={@pieces}/>
+  if @is_correcting {
+    <ExtractForm original={extract} on.close={@is_correcting = false}/>
+  }
 }
