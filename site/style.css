@@ -87,3 +87,10 @@ form.inline { display: grid; grid-template-columns: auto minmax(0, 1fr) auto; ga
   html, body { background: none; }
   .masthead { display: none; }
 }
+
+@media (width < 50rem) {
+  .masthead { column-gap: 0.5rem; margin-bottom: 1rem; }
+  .masthead h1 { font-size: 1.3rem; }
+  .masthead [role=tablist] { order: 1; flex: 1 0 100%; justify-content: space-between; gap: 0; }
+  .masthead [role=tab] { min-height: 2.6rem; font-size: 0.9rem; }
+}

@@ -22,3 +22,5 @@ pub fn go_to(tab: BrowserTab, screen: Str) {
     else panic("there's such a tab")
   tab.click(css("[role=tab]", text: label))
 }
+
+pub fn counts(tab: BrowserTab) -> List<Text> { tab.texts(css(".count")) }

@@ -42,3 +42,8 @@ fn why_open(person: Profile, candidates: Int) -> Text {
     :name => "Could be {candidates.with_noun("namesake", "namesakes")}"
   }
 }
+
+pub fn OpenQuestion.text(self) -> Text {
+  date = if @year is some(year) { ", {year}" } else { "" }
+  "{@words}. {@why}. {@source}{date}: “{@passage}”"
+}

@@ -22,6 +22,10 @@ pub live archive = Archive.open(@saved.value) else panic("records are checked as
 pub live records = @archive.records
 pub live survey = survey_of(@archive)
 pub live profiles = @survey.profiles
+pub live is_sample = @records == sample_records
+pub live is_unreadable = @saved.is_unreadable
+pub live can_undo = @history.can_undo()
+pub live can_redo = @history.can_redo()
 
 // Makes a change as one step. If it's refused, nothing has changed.
 pub fn change(make_change: fn(edit Archive) fails Refusal) fails Refusal {
@@ -38,4 +42,14 @@ pub fn replace_all(next: Records) {
 
   @history.record(@records)
   @saved.set(next)
+}
+
+pub fn step_back() {
+  var shown = copy @records
+  if @history.undo(edit shown) { @saved.set(shown) }
+}
+
+pub fn step_forward() {
+  var shown = copy @records
+  if @history.redo(edit shown) { @saved.set(shown) }
 }

@@ -1,10 +1,20 @@
 // Where the historian is on the page. Undo can take away what an id here points to, so each is
 // looked up afresh.
 import ../rules/records { Id, Span }
+import ../sample/sample { sample_records }
 import ./desk
 
 // The text is kept too, since a span means nothing once that has changed.
 data Selection { extract: Id, text: Text, span: Span }
+
+// The sample opens at its best question: which Jón took the driftwood?
+const opening: Selection = find_opening()
+
+fn find_opening() -> Selection {
+  jon = sample_records.mentions.last_where(it => it.label == "Jón") else panic("he's in the sample")
+  court_book = sample_records.extract(jon.extract) else panic("the sample is whole")
+  Selection { extract: court_book.id, text: court_book.text, span: jon.span }
+}
 
 pub table Screen | label: Str {
   records        | "Records"
@@ -14,11 +24,13 @@ pub table Screen | label: Str {
 }
 
 pub var screen = Screen.records
-var chosen_extract: Id? = none
+var chosen_extract: Id? = opening.extract
 
 // This is any of the person's mentions, so that a merger doesn't lose them.
 var chosen_person: Id? = none
-var selected: Selection? = none
+
+// On a phone a selection covers half of the screen, which is no way to begin.
+var selected: Selection? = if Window.matches_media("(width < 50rem)") { none } else { opening }
 
 // The pairs of mentions being compared. The last is on show, and the others are waiting on it.
 pub var comparisons: List<(Id, Id)> = []
@@ -41,6 +53,12 @@ pub live person = if @chosen_person is some(mention) and desk.records.mention(me
 }
 
 pub fn go_to(next: Screen) { @screen = next }
+
+pub fn start_over() {
+  go_to(:records)
+  open_extract(opening.extract)
+  @chosen_person = none
+}
 
 pub fn open_extract(id: Id) {
   @chosen_extract = id
@@ -66,6 +84,17 @@ pub fn show_person(mention: Id) {
 }
 
 pub fn clear_selection() { @selected = none }
+
+// A comparison is over once another tab has merged the pair, or unmarked one of them.
+task drop_stale_comparison {
+  restart on desk.records
+
+  @comparisons.retain(((first, second)) => {
+    desk.records.mention(first) is not none
+      and desk.records.mention(second) is not none
+      and not desk.archive.people.are_one(first, second)
+  })
+}
 
 pub fn compare(first: Id, second: Id) { @comparisons = [(first, second)] }
 

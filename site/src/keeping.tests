@@ -1,0 +1,91 @@
+import test_tabs { css, open_tab, wait }
+import ./driver { counts, go_to, paste }
+
+with test_tabs
+
+const merge_jons = "Compare Jón (b. 1781) with Jón Einarsson (b. c. 1781)"
+
+test "a merger can be undone and redone, by the buttons and by the keys" {
+  tab = open_tab("/")
+  expect counts(tab) == ["7", "3", "7", "7"] and tab.is_disabled("Undo")
+  go_to(tab, "Matches")
+  tab.click(merge_jons)
+  tab.click("Merge them")
+  expect counts(tab) == ["7", "2", "8", "5"]
+  tab.click("Undo")
+  expect counts(tab) == ["7", "3", "7", "7"] and tab.count(css("dialog")) == 0
+  tab.press("ctrl+shift+z")
+  expect counts(tab) == ["7", "2", "8", "5"] and tab.is_disabled("Redo")
+}
+
+test "an empty farm says what to do on every screen" {
+  tab = open_tab("/")
+  tab.click("Start your own farm")
+  tab.reload()
+  expect counts(tab) == ["0", "0", "0", "0"] and tab.is_visible("No records yet")
+  go_to(tab, "Matches")
+  expect tab.has_text(css(".empty"), "Nothing to suggest")
+  go_to(tab, "People")
+  expect tab.is_visible("No individuals yet")
+  go_to(tab, "Unresolved")
+  expect tab.is_visible("Every mention has found its person.")
+}
+
+test "a saved copy opens again, and a damaged one changes nothing" {
+  tab = open_tab("/")
+  paste(tab, "Deed", "1700", "Ari")
+  tab.click("More")
+  tab.click("Save a copy")
+  saved = tab.downloads()[0].body
+  tab.click("More")
+  tab.click("Start an empty farm")
+  tab.click("Replace")
+
+  tab.add_file("cut.json", "application/json", saved[..saved.size - 9])
+  tab.type(css("input[type=file]"), "cut.json")
+  wait(1s)
+  expect counts(tab)[0] == "0" and tab.has_text(css(".toast"), "Nothing was changed")
+  tab.add_file("whole.json", "application/json", saved)
+  tab.type(css("input[type=file]"), "whole.json")
+  wait(1s)
+  expect counts(tab) == ["8", "3", "7", "7"]
+}
+
+test "the download has every life story and every unresolved mention" {
+  tab = open_tab("/")
+  tab.click("More")
+  tab.click("Download the life stories")
+  text = tab.downloads()[0].body.utf8_lossy()
+  expect text.lines().count(line => line.starts_with("[1] ")) == 7
+  (_, unresolved) = text.cut_text("Unresolved mentions\n\n")
+  expect unresolved?.lines().size == 7
+  expect text.contains("“He”. Stands for nobody yet. District court book, 1809: ")
+}
+
+test "two tabs share the records, and neither can undo the other's work" {
+  (tab, other) = (open_tab("/"), open_tab("/"))
+  paste(tab, "Deed", "1700", "Ari")
+  go_to(tab, "Matches")
+  tab.click(merge_jons)
+
+  go_to(other, "Matches")
+  other.click(merge_jons)
+  other.click("Merge them")
+  expect counts(tab) == ["8", "2", "8", "5"]
+    and tab.count(css("dialog")) == 0
+    and tab.is_disabled("Undo")
+  other.click("Undo")
+  expect tab.count(css("dialog")) == 0
+}
+
+test "saved records that can't be read are reported" {
+  tab = open_tab("/")
+  tab.store(:unsent, "records", `{"next_id": 0}`)
+  tab.reload()
+  expect tab.has_text(css(".notice"), "can't be read")
+}
+
+test "random clicking breaks nothing" {
+  set_time_limit(120s)
+  open_tab("/").run_random_steps(150)
+}
