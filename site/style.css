@@ -9,8 +9,8 @@
   --background: var(--paper);
   --card: var(--paper);
   --popover: var(--paper);
-  --secondary: light-dark(#e9e1d0, #3a342e);
-  --muted: light-dark(#ece5d6, #322d28);
+  --secondary: light-dark(#ede6d7, #3a342e);
+  --muted: light-dark(#efe9db, #322d28);
   --border: light-dark(#ddd4c1, #433c35);
   --desk: light-dark(#f3eee3, #191614);
   --paper: light-dark(#fffdf7, #26221e);
@@ -89,6 +89,7 @@ form.inline { display: grid; grid-template-columns: auto minmax(0, 1fr) auto; ga
 }
 
 @media (width < 50rem) {
+  html:has(.margin.open) { scroll-padding-bottom: 54dvh; }
   .masthead { column-gap: 0.5rem; margin-bottom: 1rem; }
   .masthead h1 { font-size: 1.3rem; }
   .masthead [role=tablist] { order: 1; flex: 1 0 100%; justify-content: space-between; gap: 0; }

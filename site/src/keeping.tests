@@ -1,5 +1,5 @@
-import test_tabs { css, open_tab, wait }
-import ./driver { counts, go_to, paste }
+import test_tabs { css, open_blank_tab, open_tab, wait }
+import ./driver { counts, go_to, paste, word }
 
 with test_tabs
 
@@ -88,4 +88,16 @@ test "saved records that can't be read are reported" {
 test "random clicking breaks nothing" {
   set_time_limit(120s)
   open_tab("/").run_random_steps(150)
+}
+
+test "on a phone nothing overflows, and a selected word stays above its panel" {
+  tab = open_blank_tab()
+  tab.resize(390, 800)
+  tab.visit("/")
+  tab.click(word("Sigríður"))
+  expect tab.bounding_box(word("Sigríður")).y + 30.0 < tab.bounding_box(css(".margin")).y
+  for screen in ["Matches", "People", "Unresolved", "Records"] {
+    go_to(tab, screen)
+    expect not tab.overflows_horizontally(css("html"))
+  }
 }

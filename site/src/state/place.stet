@@ -70,17 +70,21 @@ pub fn select(span: Span) {
   @selected = Selection { extract: open.id, text: open.text, span }
 }
 
+pub fn reveal_selection() { Window.scroll_into_view("selected") }
+
 pub fn show_words(extract: Id, span: Span) {
   stop_comparing()
   go_to(:records)
   open_extract(extract)
   select(span)
+  reveal_selection()
 }
 
 pub fn show_person(mention: Id) {
   @chosen_person = mention
   go_to(:people)
   Window.focus("life")
+  Window.scroll_to("life")
 }
 
 pub fn clear_selection() { @selected = none }

@@ -7,6 +7,7 @@
   background: var(--paper);
   box-shadow: var(--lift);
   outline: none;
+  scroll-margin-top: 6rem;
 }
 
 header { display: flex; flex-wrap: wrap; align-items: center; padding-bottom: 0.8rem; border-bottom: 3px double var(--border); }
@@ -19,6 +20,10 @@ sup { margin-inline: 0.1em; font: 600 0.7rem/0 var(--font-sans); color: var(--pr
 .chapters > li { display: grid; grid-template-columns: 3.6rem minmax(0, 1fr); gap: 0.7rem; margin: 0; break-inside: avoid; }
 .when { font: 600 1.2rem/1.2 var(--font-heading); white-space: nowrap; }
 .said { font-weight: 600; }
+
+@media (width < 40rem) {
+  h2 { flex-basis: 100%; font-size: 1.6rem; }
+}
 
 @media print {
   .life-story { padding: 0; box-shadow: none; }

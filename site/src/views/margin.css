@@ -3,6 +3,7 @@
   top: 1rem;
   display: grid;
   grid-template-columns: minmax(0, 1fr);
+  grid-auto-rows: max-content;
   gap: 1.1rem;
   max-height: calc(100dvh - 2rem);
   overflow-y: auto;

@@ -5,7 +5,18 @@
   align-items: start;
 }
 
-.shelf { display: grid; gap: 2px; }
+.shelf {
+  position: sticky;
+  top: 1rem;
+  display: grid;
+  grid-auto-rows: max-content;
+  gap: 2px;
+  max-height: calc(100dvh - 2rem);
+  overflow-y: auto;
+  margin: -3px;
+  padding: 3px;
+}
+
 .shelf > :first-child { margin-bottom: 0.6rem; }
 
 .entry {
@@ -56,7 +67,7 @@
 
 @media (width < 75rem) {
   .workbench { grid-template-columns: minmax(0, 1fr) 22rem; gap: 1.25rem; }
-  .shelf { grid-column: 1 / -1; display: flex; overflow-x: auto; padding: 2px 2px 6px; gap: 0.4rem; }
+  .shelf { position: static; grid-column: 1 / -1; display: flex; overflow-x: auto; padding: 2px 2px 6px; gap: 0.4rem; }
   .shelf > * { flex: none; }
   .shelf > :first-child { margin: 0; }
   .workbench > .empty { grid-column: 1 / -1; }

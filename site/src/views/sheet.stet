@@ -18,6 +18,8 @@ pub view Sheet(text: Str, pieces: [Piece]) {
     } else {
       place.select(piece.target())
     }
+
+    place.reveal_selection()
   }
 
   fn step(is_forward: Bool, is_extending: Bool) {
@@ -25,6 +27,7 @@ pub view Sheet(text: Str, pieces: [Piece]) {
     next =
       (if is_forward { piece_after(pieces, from) } else { piece_before(pieces, from) }) else return
     place.select(if is_extending and place.selection is not none { hull(from, next) } else { next })
+    place.reveal_selection()
   }
 
   <div
@@ -50,6 +53,7 @@ pub view Sheet(text: Str, pieces: [Piece]) {
       person = if piece.content is :mention(id) { profile_of(id) } else { none }
       is_word = piece.content != :gap
       <span
+        id={if place.selection?.end == piece.span.end { "selected" }}
         class.word={is_word}
         class.mention={person is not none}
         class.unresolved={person is some(it) and desk.survey.is_unresolved(it)}

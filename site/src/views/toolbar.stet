@@ -51,11 +51,11 @@ pub view Notices() {
     <p class="alert danger notice" role="alert">
       "What this browser had saved can't be read, so this is the sample farm. If you saved a copy, you can open that."
     </p>
-  } else if desk.is_sample {
+  } else if desk.records.extracts == sample_records.extracts {
     <div class="notice welcome">
       <p>
         <strong>"Seven times the records of Hóll name a Jón. How many men were they?"</strong>
-        " Mark the mentions, link the family, and let kinship expose the wrong matches. This farm is invented, so try anything."
+        " Click a name to ask who it is, or a phrase such as “his mother” to link the family. This farm is invented, so try anything."
       </p>
       <button on.click={await files.start_on(Records {})}>"Start your own farm"</button>
     </div>
