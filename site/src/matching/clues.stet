@@ -99,11 +99,7 @@ fn has_surname(profile: Profile) -> Bool { profile.names.any(name => name.surnam
 
 // The child's surname is made from this parent's given name.
 pub fn is_named_for(child: Profile, parent: Profile) -> Bool {
-  parent.mentions.any(mention => {
-    mention.form == :name
-      and mention.label.words().next() is some(given)
-      and child.names.any(name => name.is_child_of(given))
-  })
+  child.names.any(name => name.is_made_from(parent.stems))
 }
 
 pub fn Clue.weight(self) -> Int {

@@ -42,7 +42,7 @@ pub fn compare(one: Profile, other: Profile, profiles: Profiles) -> Comparison {
   distinction = one.kept_from.first_where(it => it.person == other.id)?.distinction
   mothers = rival_mothers(one, other)
 
-  verdict: Verdict = if descends_from(one, other, profiles) or descends_from(other, one, profiles) {
+  verdict: Verdict = if are_in_one_line(one, other, profiles) {
     :own_ancestor
   } else if mothers is some((first, second))
       and not could_be_one(profiles[first], profiles[second]) {
@@ -69,8 +69,12 @@ fn strength(clues: [Clue]) -> Verdict {
   if weight >= 5 { :strong } else if weight >= 3 { :fair } else { :weak }
 }
 
-// The archive has the last word on a merger. This function and the next only foresee its answer,
+// The archive has the last word on a merger. This and `rival_mothers` only foresee its answer,
 // quickly enough to try every pair of namesakes.
+pub fn are_in_one_line(one: Profile, other: Profile, profiles: Profiles) -> Bool {
+  descends_from(one, other, profiles) or descends_from(other, one, profiles)
+}
+
 fn descends_from(one: Profile, elder: Profile, profiles: Profiles) -> Bool {
   var line: List<Id> = [one.id], at = 0
   while line.get(at) is some(id) {

@@ -51,9 +51,7 @@ pub fn find_doubts(one: Profile, other: Profile, profiles: Profiles) -> List<Dou
   }
 
   // A gap between their births would only be repeated by every other date.
-  if one.birth() is some(first)
-      and other.birth() is some(second)
-      and (first.year - second.year).abs() > age_error {
+  if births_apart(one, other) is some((first, second)) {
     doubts.push(:born_apart(first, second))
     return doubts
   }
@@ -63,6 +61,12 @@ pub fn find_doubts(one: Profile, other: Profile, profiles: Profiles) -> List<Dou
   doubt_family(one, other, profiles, edit doubts)
   doubt_family(other, one, profiles, edit doubts)
   doubts
+}
+
+// Their births, if those are too far apart to be one.
+pub fn births_apart(one: Profile, other: Profile) -> (Birth, Birth)? {
+  (first, second) = (try one.birth(), try other.birth())
+  if (first.year - second.year).abs() > age_error { (first, second) } else { none }
 }
 
 // Nothing in their names tells them apart.

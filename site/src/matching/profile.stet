@@ -1,5 +1,5 @@
 // What's known of each person, drawn together from their mentions.
-import ../reading/names { Name, read_name, spelling_key }
+import ../reading/names { Name, parent_stems, read_name, spelling_key }
 import ../reading/words { find_words, words_at }
 import ../rules/archive { Archive }
 import ../rules/records { Detail, Id, Mention, Role, Sex }
@@ -48,6 +48,8 @@ pub data Profile {
   main: Mention,
   mentions: List<Mention> = [],
   names: List<Name> = [],
+  // What their children's surnames could be made from.
+  stems: List<Text> = [],
   sexes: List<Sex> = [],
   births: List<Birth> = [],
   deaths: List<Int> = [],
@@ -110,12 +112,17 @@ fn search_key(word: Str) -> Text {
 pub type Profiles = Map<Id, Profile>
 
 pub fn build_profiles(archive: Archive) -> Profiles {
-  var profiles = Profiles()
+  // The stems are slow to work out, and a few names serve for everyone.
+  var profiles = Profiles(), stems = Map<Text, List<Text>>()
   (records, people) = (archive.records, archive.people)
   for mention in records.mentions {
     id = people.of(mention.id)
     edit profile = profiles.get_or_insert(id, Profile { id, main: mention })
     profile.add_mention(mention, records.year_of(mention.id))
+    if mention.form == :name and mention.label.words().next() is some(given) {
+      if not stems.has(given) { stems[given] = parent_stems(given) }
+      for stem in stems[given] { add_once(edit profile.stems, stem) }
+    }
   }
 
   for fact in records.facts {

@@ -3,7 +3,8 @@ import text_search
 import ../rules/archive { Archive }
 import ../rules/records { Id }
 import ./clues { are_namesakes, shares_given_name }
-import ./comparison { Comparison, compare }
+import ./comparison { Comparison, are_in_one_line, compare }
+import ./doubts { births_apart }
 import ./profile { Profile, Profiles, build_profiles }
 
 pub data Survey {
@@ -28,7 +29,7 @@ pub fn survey_of(archive: Archive) -> Survey {
     }
 
     for other in earlier {
-      if other != id and are_namesakes(survey.profiles[other], profile) {
+      if other != id and is_worth_comparing(survey.profiles[other], profile, survey.profiles) {
         survey.note(compare(survey.profiles[other], profile, survey.profiles))
       }
     }
@@ -37,6 +38,13 @@ pub fn survey_of(archive: Archive) -> Survey {
   survey.matches.sort_by(it => it.rank())
   survey.blocked.sort_by(it => it.rank())
   survey
+}
+
+// Most namesakes were born far apart, and passing over those keeps a large archive quick. One who
+// was named for an ancestor is still worth showing.
+fn is_worth_comparing(one: Profile, other: Profile, profiles: Profiles) -> Bool {
+  are_namesakes(one, other)
+    and (births_apart(one, other) is none or are_in_one_line(one, other, profiles))
 }
 
 fn Survey.note(edit self, take comparison: Comparison) {

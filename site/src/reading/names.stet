@@ -58,10 +58,11 @@ fn stem_key(genitive: Str) -> Text {
   key.strip_suffix("s") else key
 }
 
-// Whether this name's surname is made from that given name, as Bjarnadóttir is from Bjarni.
-pub fn Name.is_child_of(self, given: Str) -> Bool {
-  parent = @parent else return false
-  other_cases(given).any(form => stem_key(form) == parent)
+// The stems that a child's surname could be made from, as Bjarnadóttir is from Bjarni.
+pub fn parent_stems(given: Str) -> List<Text> { other_cases(given).map(form => stem_key(form)) }
+
+pub fn Name.is_made_from(self, stems: [Text]) -> Bool {
+  @parent is some(parent) and stems.has(parent)
 }
 
 // The forms that a given name may take. Some aren't Icelandic, which does no harm.

@@ -15,9 +15,12 @@ test "a surname names its parent" {
     ("Þórisson", "Þórir"), ("Sveinsson", "Sveinn"), ("Sturluson", "Sturla"),
     ("Guðrúnarson", "Guðrún"), ("Önnudóttir", "Anna"), ("Ingibjargarson", "Ingibjörg"),
   ]
-  for (surname, parent) in pairs { expect read_name("Ari {surname}").is_child_of(parent) }
-  expect not read_name("Ari Bjarnason").is_child_of("Björn")
-  expect not read_name("Ari Jónsson").is_child_of("Jónas")
+  for (surname, parent) in pairs {
+    expect read_name("Ari {surname}").is_made_from(parent_stems(parent))
+  }
+
+  expect not read_name("Ari Bjarnason").is_made_from(parent_stems("Björn"))
+  expect not read_name("Ari Jónsson").is_made_from(parent_stems("Jónas"))
 }
 
 test "a family name names no parent" {
@@ -32,5 +35,5 @@ expect standard_name("Helga Jónssyni") == ("Helgi Jónsson", Sex.male)
 expect standard_name("Zophonías") == ("Zophonías", Sex.unknown)
 
 test "any text can be read as a name" (written: Text) {
-  _ = read_name(standard_name(written).0).is_child_of(written)
+  _ = read_name(standard_name(written).0).is_made_from(parent_stems(written))
 }

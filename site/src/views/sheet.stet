@@ -53,6 +53,7 @@ pub view Sheet(text: Str, pieces: [Piece]) {
       person = if piece.content is :mention(id) { profile_of(id) } else { none }
       is_word = piece.content != :gap
       <span
+        role="presentation"
         id={if place.selection?.end == piece.span.end { "selected" }}
         class.word={is_word}
         class.mention={person is not none}
