@@ -9,7 +9,7 @@
   --background: var(--paper);
   --card: var(--paper);
   --popover: var(--paper);
-  --secondary: light-dark(#eee8d9, #3a342e);
+  --secondary: light-dark(#eee8d9, #322d28);
   --muted: light-dark(#efe9db, #322d28);
   --border: light-dark(#ddd4c1, #433c35);
   --desk: light-dark(#f3eee3, #191614);

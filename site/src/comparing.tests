@@ -128,3 +128,20 @@ test "the unresolved mentions are listed by year, and each leads to its place" {
   tab.click("Count as a person of their own")
   expect tab.texts(css("[role=tab]")).last() == "Unresolved 6"
 }
+
+test "a pronoun can't be read as someone in a way that breaks a rule" {
+  tab = open_tab("/")
+  paste(tab, "Deed", "1700", "Ari sold it to his son Páll.")
+  tab.click("Mark 2 names")
+  tab.click(word("his"))
+  tab.click("Mark as a mention")
+  tab.click(word("son"))
+  tab.click("Link them")
+  expect tab.texts(css(".stated li")) == ["“his” is the father of Páll"]
+  tab.click(word("his"))
+  tab.click("It means Páll (seen 1700)")
+  expect tab.texts(css(".conflict h4")) == ["Refused: Páll would be their own ancestor."]
+  tab.click("Close")
+  tab.click("It means Ari (seen 1700)")
+  expect tab.texts(css(".stated li")) == ["Ari is the father of Páll"]
+}

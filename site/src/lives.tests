@@ -82,3 +82,13 @@ test "one mention can be taken out of a person" {
   expect tab.texts(css(".choice .verdict")) == ["Fair match"]
     and not tab.is_visible("Not this person")
 }
+
+test "a statement that sits badly with a merger is pointed out at once" {
+  tab = open_tab("/")
+  open_mention(tab, "Parish book, burials, 1784", "Einar")
+  expect tab.count(css(".second-look")) == 0
+  tab.type("Statement", "12")
+  tab.click("Add")
+  expect tab.texts(css(".second-look"))
+    == ["Worth a second look. The records put their birth anywhere from 1752 to 1772."]
+}

@@ -4,7 +4,7 @@ import ./clues { are_namesakes, have_different_surnames, is_named_for, shares_gi
 import ./profile { Birth, Profile, Profiles, Relation }
 
 // An age in an old census can be this many years out, and still be the same person's.
-const age_error = 5
+pub const age_error = 5
 const longest_life = 105
 const youngest_parent = 13
 const oldest_mother = 55

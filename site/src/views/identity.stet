@@ -10,7 +10,7 @@ import ../state/changes
 import ../state/desk
 import ../state/place
 import ./lifeline { Axis, Lifeline }
-import ./parts { PersonName, VerdictBadge, profile_of }
+import ./parts { PersonName, SecondLook, VerdictBadge, profile_of }
 
 pub view Identity(extract: Extract, mention: Mention) {
   person = profile_of(mention.id) else return
@@ -26,6 +26,7 @@ pub view Identity(extract: Extract, mention: Mention) {
       <span class="more">"Life story →"</span>
     </button>
   }
+  <SecondLook person={person}/>
   <section class="part">
     if not person.names.is_empty() {
       <Namesakes

@@ -6,6 +6,7 @@ import ../state/desk
 import ../story/story { Chapter, story_of }
 import ./family { Family }
 import ./mergers { Mergers }
+import ./parts { SecondLook }
 import ./passage { Passage }
 
 pub view Life(person: Profile) {
@@ -35,6 +36,7 @@ pub view Life(person: Profile) {
         "This mention is unresolved. It may yet turn out to be someone else in the records."
       </p>
     }
+    <SecondLook person={person}/>
     if not @story.summary.is_empty() {
       <p class="summary">
         for at, clause in @story.summary key at {

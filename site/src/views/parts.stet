@@ -4,6 +4,7 @@ import ../matching/comparison { Verdict }
 import ../matching/profile { Profile }
 import ../rules/records { Id }
 import ../state/desk
+import ../story/second_look { second_looks }
 
 pub fn profile_of(mention: Id) -> Profile? { desk.profiles.get(desk.archive.people.of(mention)) }
 
@@ -33,4 +34,14 @@ pub view VerdictBadge(verdict: Verdict) {
   >
     {verdict.label}
   </span>
+}
+
+pub view SecondLook(person: Profile) {
+  live warnings = second_looks(person, desk.profiles)
+
+  if not @warnings.is_empty() {
+    <p class="alert warning second-look">
+      <span><strong>"Worth a second look. "</strong>{@warnings.join(" ")}</span>
+    </p>
+  }
 }

@@ -1,0 +1,31 @@
+// Things about one person that no rule forbids, but that often mean a mistaken merger. A tie or a
+// date that's marked after the merger can bring them to light.
+import ../matching/doubts { age_error, could_be_one }
+import ../matching/profile { Profile, Profiles }
+
+pub fn second_looks(person: Profile, profiles: Profiles) -> List<Text> {
+  var found = List<Text>()
+  fathers = person.kin(:father).map(id => profiles[id])
+  if fathers.any(one => fathers.any(other => not could_be_one(one, other))) {
+    found.push("The records give different fathers: {fathers.map(it => it.name()).join(" and ")}.")
+  }
+
+  if person.relatives.first_where(it => it.person == person.id) is some(own) {
+    found.push("They would be their own {own.relation.either}.")
+  }
+
+  if person.sexes.size > 1 {
+    found.push("Some mentions are of a man, and some of a woman.")
+  }
+
+  births = person.births.map(it => it.year)
+  if births.min() is some(first) and births.max() is some(last) and last - first > age_error {
+    found.push("The records put their birth anywhere from {first} to {last}.")
+  }
+
+  if person.death() is some(died) and person.years_alive.max() is some(alive) and alive > died + 1 {
+    found.push("They died in {died}, but are recorded as living in {alive}.")
+  }
+
+  found
+}

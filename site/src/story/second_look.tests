@@ -1,0 +1,38 @@
+import ../matching/clues { add_family, add_person }
+import ../matching/profile { build_profiles }
+import ../rules/fixtures { hunch }
+import ../rules/records { Id }
+import ../sample/scribe { Scribe }
+
+fn after_merging(edit scribe: Scribe, first: Id, second: Id) -> List<Text> {
+  expect second_looks(build_profiles(scribe.archive)[first], build_profiles(scribe.archive))
+    .is_empty()
+  scribe.archive.merge(first, second, hunch)
+  profiles = build_profiles(scribe.archive)
+  second_looks(profiles[first], profiles)
+}
+
+test "two fathers are allowed, but pointed out" {
+  var scribe = Scribe {}
+  (first, _) = add_family(edit scribe, "Jón", :father, "Einar")
+  (second, _) = add_family(edit scribe, "Jón", :father, "Páll")
+  expect after_merging(edit scribe, first, second)
+    == ["The records give different fathers: Einar and Páll."]
+}
+
+test "so is a man who's merged with his wife" {
+  var scribe = Scribe {}
+  (husband, wife) = add_family(edit scribe, "Jón", :wife, "Helga")
+  expect after_merging(edit scribe, husband, wife)
+    == ["They would be their own spouse.", "Some mentions are of a man, and some of a woman."]
+}
+
+test "and so are dates that can't be one life" {
+  var scribe = Scribe {}
+  first = add_person(edit scribe, "Jón", 1780, [:aged(30), :died(1780)])
+  second = add_person(edit scribe, "Jón", 1800, [:aged(44)])
+  expect after_merging(edit scribe, first, second) == [
+    "The records put their birth anywhere from 1750 to 1756.",
+    "They died in 1780, but are recorded as living in 1800.",
+  ]
+}
