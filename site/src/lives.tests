@@ -1,5 +1,5 @@
 import test_tabs { css, open_tab }
-import ./driver { go_to, open_mention, word }
+import ./driver { go_to, open_mention, paste, word }
 
 with test_tabs
 
@@ -91,4 +91,37 @@ test "a statement that sits badly with a merger is pointed out at once" {
   tab.click("Add")
   expect tab.texts(css(".second-look"))
     == ["Worth a second look. The records put their birth anywhere from 1752 to 1772."]
+}
+
+test "a life has a dot for each record, and lists its mergers between records with their grounds" {
+  tab = open_tab("/")
+  go_to(tab, "People")
+
+  // Einar is in four records, and the third is 64 of the scale's 90 years along.
+  expect tab.count(css(".roll .entry:first-child .dot")) == 4
+  expect tab.attribute(css(".roll .entry:first-child .dot[title='1784']"), "style")
+    == "left: 71.1%;"
+  expect tab.texts(css(".mergers strong")) == [
+    "Einar (Farm census, 1762) and Einar Jónsson (Parish book, baptisms, 1781)",
+    "Einar (Farm census, 1762) and Einar (Parish book, burials, 1784)",
+    "Einar (Farm census, 1762) and Einar Jónsson (General census, 1801)",
+  ]
+  expect tab.texts(css(".mergers li p"))[1] == "Both have the same father, Jón Einarsson."
+}
+
+test "foster kin and siblings have their own places in the chart and the story" {
+  tab = open_tab("/")
+  tab.click("Start your own farm")
+  paste(tab, "Will", "1700", "Helga\nAri, her foster son\nUna, her sister")
+  tab.click("Mark 3 names")
+  for kin in ["foster", "sister"] {
+    tab.click(word(kin))
+    tab.click("Link them")
+  }
+
+  go_to(tab, "People")
+  tab.click("Helga (seen 1700)")
+  expect tab.texts(css(".younger small")) == ["foster son"]
+    and tab.texts(css(".beside small")) == ["sister"]
+  expect tab.texts(css(".summary")) == ["Helga was the sister of Una.1 She fostered Ari.1"]
 }
