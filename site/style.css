@@ -55,6 +55,10 @@ h3 {
   color: var(--muted-foreground);
 }
 
+/* A plain button is too faint against the desk. */
+.raised { background: var(--paper); box-shadow: var(--lift); }
+.raised:hover { background: var(--muted); }
+
 dialog.roomy { width: min(54rem, 100vw - 1.5rem); max-width: none; }
 
 .fields { display: flex; gap: 0.6rem; align-items: end; }

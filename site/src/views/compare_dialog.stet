@@ -67,7 +67,9 @@ view Pair(first: Id, second: Id, one: Profile, other: Profile) {
           "Reopen the question"
         </button>
       } else {
-        <button type="button" on.click={keep_apart()}>"They're different people"</button>
+        <button type="button" on.click={if event.click_count < 2 { keep_apart() }}>
+          "They're different people"
+        </button>
       }
       if @conflict is none {
         // The next pair takes this one's place, so half of a double click mustn't merge that too.

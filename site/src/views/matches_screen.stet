@@ -44,7 +44,9 @@ view Cards(pairs: [Comparison]) {
     for pair in pairs[..min(@limit, pairs.size)] key (pair.one, pair.other) { <Card pair={pair}/> }
   </div>
   if pairs.size > @limit {
-    <button on.click={@limit += cards_at_a_time}>"Show more ({pairs.size - @limit} left)"</button>
+    <button class="raised" on.click={@limit += cards_at_a_time}>
+      "Show more ({pairs.size - @limit} left)"
+    </button>
   }
 }
 

@@ -17,7 +17,9 @@ pub view RecordsScreen() {
 
   <div class="workbench" on.keydown.escape={leave_selection()}>
     <nav class="shelf" aria-label="Extracts">
-      <button on.click={@is_pasting = true}><Icon name={icons.plus}/>"Paste an extract"</button>
+      <button class="raised" on.click={@is_pasting = true}>
+        <Icon name={icons.plus}/>"Paste an extract"
+      </button>
       for extract in place.extracts {
         <button
           class="plain entry"

@@ -57,7 +57,9 @@ pub view Notices() {
         <strong>"Seven times the records of Hóll name a Jón. How many men were they?"</strong>
         " Click a name to ask who it is, or a phrase such as “his mother” to link the family. This farm is invented, so try anything."
       </p>
-      <button on.click={await files.start_on(Records {})}>"Start your own farm"</button>
+      <button class="raised" on.click={await files.start_on(Records {})}>
+        "Start your own farm"
+      </button>
     </div>
   }
 }
