@@ -5,6 +5,8 @@ import ../rules/records { Id }
 import ../sample/sample { sample_records }
 import ../sample/scribe { Scribe }
 
+const sample_stories: [u8] = embed "sample_stories.txt"
+
 fn told(archive: Archive, person: Id) -> Story {
   profiles = build_profiles(archive)
   story_of(profiles[person], archive, profiles)
@@ -28,6 +30,12 @@ test "each sentence of Einar's life cites the records that say it" {
     ("and Guðrún Einarsdóttir (b. c. 1786).", [4]),
     ("He is recorded at Hóll from 1762 to 1801.", [1, 2, 4]),
   ]
+}
+
+test "every life story of the sample reads as it's written out" {
+  archive = Archive.open(sample_records) else panic("the sample is sound")
+  stories = build_profiles(archive).keys().map(id => told(archive, id).text())
+  expect stories.join("\n").lines() == sample_stories.utf8_lossy().lines()
 }
 
 test "records that disagree are both told, in order of date however they were pasted" {
