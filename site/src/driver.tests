@@ -1,5 +1,11 @@
 // Steps that the page tests share.
-import test_tabs { BrowserTab, css }
+import test_tabs { BrowserTab, css, open_tab }
+
+pub fn open_empty_farm() -> BrowserTab {
+  tab = open_tab("/")
+  tab.click("Start your own farm")
+  tab
+}
 
 pub fn paste(tab: BrowserTab, source: Str, year: Str, text: Str) {
   tab.click("Paste an extract")
@@ -24,3 +30,17 @@ pub fn go_to(tab: BrowserTab, screen: Str) {
 }
 
 pub fn counts(tab: BrowserTab) -> List<Text> { tab.texts(css(".count")) }
+
+// Accepts the guess for the phrase that has this word.
+pub fn link(tab: BrowserTab, kin: Str) {
+  tab.click(word(kin))
+  tab.click("Link them")
+}
+
+// The opening paragraph of someone's life story, as Copy gives it.
+pub fn copied_summary(tab: BrowserTab, person: Str) -> Text {
+  go_to(tab, "People")
+  tab.click(person)
+  tab.click("Copy")
+  (tab.copied() else panic("the story was copied")).lines()[2]
+}

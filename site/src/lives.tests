@@ -1,5 +1,5 @@
 import test_tabs { css, open_tab }
-import ./driver { go_to, open_mention, paste, word }
+import ./driver { copied_summary, go_to, link, open_empty_farm, open_mention, paste, word }
 
 with test_tabs
 
@@ -124,4 +124,60 @@ test "foster kin and siblings have their own places in the chart and the story" 
   expect tab.texts(css(".younger small")) == ["foster son"]
     and tab.texts(css(".beside small")) == ["sister"]
   expect tab.texts(css(".summary")) == ["Helga was the sister of Una.1 She fostered Ari.1"]
+}
+
+test "two sons of one name are told as two, on the page, in a copy and in the download" {
+  tab = open_empty_farm()
+  paste(
+    tab,
+    "Probate",
+    "1790",
+    """
+      Einar Pálsson, farmer
+      Jón Einarsson, his son
+      Jón Einarsson, his child
+      Þóra Einarsdóttir, his daughter
+      """,
+  )
+  tab.click("Mark 4 names")
+  for kin in ["son", "child", "daughter"] { link(tab, kin) }
+  expect copied_summary(tab, "Einar Pálsson (seen 1790)")
+    == "Einar Pálsson was the father of Jón Einarsson, [1] another Jón Einarsson (perhaps the same person) [1] and Þóra Einarsdóttir. [1]"
+
+  go_to(tab, "Matches")
+  tab.click("Compare Jón Einarsson (seen 1790) with Jón Einarsson (seen 1790)")
+  tab.click("They're different people")
+  told = "Einar Pálsson was the father of Jón Einarsson, [1] another Jón Einarsson [1] and Þóra Einarsdóttir. [1]"
+  expect copied_summary(tab, "Einar Pálsson (seen 1790)") == told
+  expect tab.texts(css(".summary")) == [told.replace(" [1]", "1")]
+  tab.click("More")
+  tab.click("Download the life stories")
+  expect tab.downloads()[0].body.utf8_lossy().lines().has(told)
+}
+
+test "two wives of one name have their own sources, except while they're merged" {
+  tab = open_empty_farm()
+  paste(tab, "Deed", "1770", "Einar Pálsson and his wife Guðrún sold a field.")
+  tab.click("Mark 2 names")
+  link(tab, "wife")
+  paste(tab, "Will", "1800", "Einar Pálsson leaves all to his wife Guðrún.")
+  tab.click("Mark 2 names")
+  link(tab, "wife")
+  go_to(tab, "Matches")
+  tab.click("Compare Einar Pálsson (seen 1770) with Einar Pálsson (seen 1800)")
+  tab.click("Merge them")
+  einar = "Einar Pálsson (seen 1770)"
+  as_two =
+    "Einar Pálsson was married to Guðrún [1] and another Guðrún (perhaps the same person). [2]"
+  expect copied_summary(tab, einar) == as_two
+
+  go_to(tab, "Matches")
+  tab.click("Compare Guðrún (seen 1770) with Guðrún (seen 1800)")
+  tab.click("Merge them")
+  expect copied_summary(tab, einar) == "Einar Pálsson was married to Guðrún. [1, 2]"
+
+  tab.click("Guðrún (seen 1770)")
+  tab.click("Split into 2 mentions")
+  tab.click("Split")
+  expect copied_summary(tab, einar) == as_two
 }
