@@ -51,6 +51,37 @@ test "records that disagree are both told, in order of date however they were pa
   ]
 }
 
+test "a third namesake is perhaps the same until he's told from both of the others" {
+  var scribe = Scribe {}
+  scribe.paste("Probate", 1790, "Einar: Jón, Jón, Jón")
+  einar = scribe.mark("Einar")
+  sons = [scribe.mark("Jón"), scribe.mark("Jón"), scribe.mark("Jón")]
+  for son in sons { scribe.link(":", son, :son, einar) }
+  scribe.archive.keep_apart(sons[1], sons[2])
+  expect told(scribe.archive, einar).summary[2].text == "and another Jón (perhaps the same person)."
+  scribe.archive.keep_apart(sons[2], sons[0])
+  expect told(scribe.archive, einar).summary[1..].map(it => it.text)
+    == ["another Jón (perhaps the same person)", "and another Jón."]
+}
+
+// The words for the second of two sons called Jón, who have these mothers.
+fn second_son(first_mother: Str, second_mother: Str) -> Text {
+  var scribe = Scribe {}
+  scribe.paste("Probate", 1790, "Einar: Jón by {first_mother}, Jón by {second_mother}")
+  einar = scribe.mark("Einar")
+  for mother in [first_mother, second_mother] {
+    son = scribe.mark("Jón", [:born(1781)])
+    scribe.link(":", son, :son, einar)
+    scribe.link("by", son, :son, scribe.mark(mother))
+  }
+
+  told(scribe.archive, einar).summary[1].text
+}
+
+// Sons who only wait for their mothers to be settled could still be one.
+expect second_son("Helga", "Helga") == "and another Jón (b. 1781) (perhaps the same person)."
+expect second_son("Helga", "Þóra") == "and another Jón (b. 1781)."
+
 test "a story can be had as plain text" {
   var scribe = Scribe {}
   helga = add_person(edit scribe, "Helga", 1801, [:aged(60)])

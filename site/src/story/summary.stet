@@ -1,8 +1,9 @@
 // The opening paragraph of a life story. Where the records disagree, it says so.
 import ../matching/clues { birth_tolerance }
+import ../matching/comparison { compare }
 import ../matching/profile { Birth, Profile, Profiles, Relation, Relative, add_once }
 import ../reading/names { spelling_key }
-import ../rules/records { Detail, Sex }
+import ../rules/records { Detail, Id, Sex }
 
 pub type Said = detail(Detail) | relative(Relative)
 
@@ -44,7 +45,7 @@ pub fn summarize(person: Profile, statements: [Statement], profiles: Profiles) -
   clauses
 }
 
-// Something that several records say is told once, and cites them all.
+// A date or a home that several records give is told once, and cites them all.
 fn tell(edit points: List<Point>, lead: Str, object: Str, source: Int) {
   if points.find_where(it => it.lead == lead and it.object == object) is some(at) {
     add_once(edit points[at].sources, source)
@@ -86,16 +87,34 @@ fn tell_family(
   profiles: Profiles,
   edit points: List<Point>,
 ) {
+  // A sentence has a place for each person, whatever they're called.
+  var places = Map<(Text, Id), List<Int>>()
   for relation in Relation.all {
     for it in statements {
       if it.said is :relative(relative) and relative.relation == relation {
-        kin = profiles[relative.person]
-
-        // Dates tell apart relatives who have one name.
-        name = if kin.birth() is none { kin.name() } else { kin.title() }
-        tell(edit points, kinship_lead(relation, person.sex()), name, it.source)
+        place = (kinship_lead(relation, person.sex()), relative.person)
+        add_once(edit places.get_or_insert(place, []), it.source)
       }
     }
+  }
+
+  var alike = Map<(Text, Text), List<Id>>()
+  for (lead, id), sources in places {
+    kin = profiles[id]
+
+    // Dates tell apart relatives who have one name.
+    name = if kin.birth() is none { kin.name() } else { kin.title() }
+    edit earlier = alike.get_or_insert((lead, name), [])
+    object = if earlier.is_empty() {
+      name
+    } else if earlier.any(it => compare(profiles[it], kin, profiles).verdict.is_open) {
+      "another {name} (perhaps the same person)"
+    } else {
+      "another {name}"
+    }
+
+    points.push(Point { lead, object, sources })
+    earlier.push(id)
   }
 }
 
