@@ -1,5 +1,6 @@
-import test_tabs { css, open_tab }
-import ./driver { paste, word }
+import test_tabs { BrowserTab, css, open_tab }
+import ./driver { link, open_empty_farm, paste, word }
+import ./reading/words { find_words }
 
 with test_tabs
 
@@ -115,6 +116,79 @@ test "a tie that gives someone a second mother is refused, with both passages" {
   tab.click("Link them")
   expect tab.texts(css(".stated li"))
     == ["Helga is the mother of Jón", "Þóra is the foster mother of Jón"]
+}
+
+fn open_household() -> BrowserTab {
+  tab = open_empty_farm()
+  paste(
+    tab,
+    "Census",
+    "1801",
+    """
+      Jón Einarsson, farmer
+      Þóra Jónsdóttir, his mother-in-law
+      Oddur Árnason, his Son in law
+      Björg Oddsdóttir, his grand-daughter
+      Sigríður Bjarnadóttir, his mother
+      """,
+  )
+  tab.click("Mark 5 names")
+  tab
+}
+
+test "in-laws and grandchildren have no dotted line, and the real mother is linked" {
+  tab = open_household()
+  expect tab.texts(css(".word.spot")) == ["his", "his", "his", "his", "mother"]
+  tab.click(css(".word:last-child"))
+  expect tab.texts(css(".margin h2")) == ["“his mother”"]
+  tab.click("Link them")
+  expect tab.texts(css(".stated li")) == ["Sigríður Bjarnadóttir is the mother of Jón Einarsson"]
+}
+
+test "the relation has to be chosen for an in-law, in whole or in part, and for an unknown word" {
+  (after, phrase) = each(
+    ("Þóra Jónsdóttir", "his mother-in-law"),
+    ("Þóra Jónsdóttir", "his mother"),
+    ("Jón Einarsson", "farmer"),
+  )
+
+  tab = open_household()
+  tab.click(word(after))
+  tab.press_in(css("#text"), "right")
+  for _ in 1..find_words(phrase).size { tab.click("Add the word after") }
+  expect tab.texts(css(".margin h2")) == ["“{phrase}”"]
+  tab.click("A family tie")
+  expect tab.value("is the") == "" and tab.is_disabled("Link them")
+
+  // The historian's own choice is taken, and kept.
+  tab.type("is the", "foster or stepparent")
+  tab.click("Link them")
+  tab.reload()
+  expect tab.texts(css(".stated li")).map(it => it.contains(" is the foster ")) == [true]
+}
+
+test "a son in lawful marriage is a son, and a step-son is fostered" {
+  tab = open_empty_farm()
+  paste(
+    tab,
+    "Deed",
+    "1790",
+    """
+      Helga Pálsdóttir, householder
+      Ari Jónsson, her son in lawful marriage
+      Páll Árnason, her step-son
+      """,
+  )
+  tab.click("Mark 3 names")
+  tab.click(word("Ari Jónsson"))
+  for _ in 0..2 { tab.press_in(css("#text"), "right") }
+  tab.click("Add the word before")
+  tab.click("Link them")
+  link(tab, "step")
+  expect tab.texts(css(".stated li")) == [
+    "Helga Pálsdóttir is the mother of Ari Jónsson",
+    "Helga Pálsdóttir is the foster mother of Páll Árnason",
+  ]
 }
 
 test "an age is offered from the line, and a statement that can't be read is explained" {
