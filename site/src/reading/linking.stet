@@ -37,6 +37,13 @@ pub fn Link.tie(self, owner_sex: Sex, phrase: Span) -> Tie? {
 // `taken` has those who are already linked by this phrase, so that "their son" moves on from the
 // father to the mother.
 pub fn guess_link(text: Str, mentions: [Mention], phrase: Span, taken: [Id]) -> Link {
+  // Words that the page doesn't know never give a tie, whoever they're said to join.
+  claim if kin_of_phrase(words_at(text, phrase)) is none {
+    every holder: Id, owner: Id, sex: Sex {
+      Link { ..result, holder, owner }.tie(sex, phrase) is none
+    }
+  }
+
   written = words_at(text, phrase)
   kin = kin_of_phrase(written) else Kin.child
   inside = mentions.filter(mention => phrase.covers(mention.span))
