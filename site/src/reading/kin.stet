@@ -1,6 +1,7 @@
 // The words for relatives and the pronouns, in English and Icelandic.
 import unicode
-import ../rules/records { Role, Sex }
+import ../rules/records { Role, Sex, Span }
+import ./words { are_joined, find_words, words_at }
 
 pub table Kin   | label: Str             | sex: Sex | words: Str {
   son           | "son"                  | :male    | "son sonur syni sonar"
@@ -21,7 +22,8 @@ pub fn kin_of_word(word: Str) -> Kin? {
   Kin.all.first_where(kin => kin.words.words().any(known => known == lower))
 }
 
-// The relative that a phrase speaks of. A foster son must never be taken for a son by birth.
+// The relative that a phrase speaks of, going by its first kin word. A foster son must never be
+// taken for a son by birth. To guess a tie, use `kin_stated`.
 pub fn kin_of_phrase(phrase: Str) -> Kin? {
   words = unicode
     .split_where(unicode.lower(phrase), letter => not unicode.is_word_char(letter))
@@ -33,6 +35,32 @@ pub fn kin_of_phrase(phrase: Str) -> Kin? {
     :father | :mother => :foster_parent
     else => kin
   }
+}
+
+// The relation that some words of an extract state. The words around them count too, since "his
+// mother" may be only the start of "his mother-in-law".
+pub fn kin_stated(text: Str, phrase: Span) -> Kin? {
+  words = find_words(text)
+  at = try words.find_where(word => {
+    phrase.overlaps(word) and kin_of_word(words_at(text, word)) is not none
+  })
+
+  if is_in_compound(text, words, at) { none } else { kin_of_phrase(words_at(text, phrase)) }
+}
+
+// Whether the kin word `words[at]` belongs to an in-law, grand or god phrase. Those name ties that
+// the page doesn't have.
+pub fn is_in_compound(text: Str, words: [Span], at: Int) -> Bool {
+  joined_pair(text, words, at - 1) is some(("grand" | "god", _))
+    or (joined_pair(text, words, at) is some((_, "in"))
+      and joined_pair(text, words, at + 1) is some((_, "law")))
+}
+
+// A word and the next one in lower case, if they're joined.
+fn joined_pair(text: Str, words: [Span], at: Int) -> (Text, Text)? {
+  (first, second) = (try words.get(at), try words.get(at + 1))
+  if not are_joined(text, first, second) { return none }
+  (unicode.lower(words_at(text, first)), unicode.lower(words_at(text, second)))
 }
 
 pub fn is_foster(word: Str) -> Bool { unicode.lower(word) is "foster" | "step" | "adopted" }

@@ -1,6 +1,6 @@
 // Guesses whom a pronoun or a kin phrase is about, as a start for the historian to correct.
 import ../rules/records { Ground, Id, Mention, Sex, Span, Tie }
-import ./kin { Kin, kin_of_phrase, pronoun_sex, role_of }
+import ./kin { Kin, kin_of_phrase, kin_stated, pronoun_sex, role_of }
 import ./words { are_adjacent, find_words, words_at }
 
 // The likeliest person for a pronoun at `span`, among an extract's mentions in reading order.
@@ -22,13 +22,13 @@ pub fn reference(words: Str) -> Ground {
   Ground { basis: :wording, text: "The wording shows whom “{words}” stands for." }
 }
 
-// "`holder` is the `kin` of `owner`".
-pub data Link { holder: Id?, kin: Kin, owner: Id? }
+// "`holder` is the `kin` of `owner`". What's none is left for the historian to choose.
+pub data Link { holder: Id?, kin: Kin?, owner: Id? }
 
-// The tie that a link states, once it has two different people. It has no id yet.
+// The tie that a link states, once it has a relation and two different people. It has no id yet.
 pub fn Link.tie(self, owner_sex: Sex, phrase: Span) -> Tie? {
   (holder, owner) = (try @holder, try @owner)
-  (role, is_owners) = try role_of(@kin, owner_sex)
+  (role, is_owners) = try role_of(try @kin, owner_sex)
   if holder == owner { return none }
   (relative, subject) = if is_owners { (owner, holder) } else { (holder, owner) }
   Tie { id: 0, relative, role, subject, phrase }
@@ -45,7 +45,7 @@ pub fn guess_link(text: Str, mentions: [Mention], phrase: Span, taken: [Id]) -> 
   }
 
   written = words_at(text, phrase)
-  kin = kin_of_phrase(written) else Kin.child
+  kin = kin_stated(text, phrase)
   inside = mentions.filter(mention => phrase.covers(mention.span))
   before =
     mentions.last_where(mention => mention.span.end <= phrase.start and mention.form != :pronoun)

@@ -17,7 +17,7 @@ fn guesses(text: Str, taken: [Id] = []) -> List<Text> {
   mentions = names_in(text)
   spot_kin_phrases(text).map(phrase => {
     link = guess_link(text, mentions, phrase, taken)
-    "{label_of(mentions, link.holder)}, {link.kin.label} of {label_of(mentions, link.owner)}"
+    "{label_of(mentions, link.holder)}, {link.kin?.label else "?"} of {label_of(mentions, link.owner)}"
   })
 }
 
@@ -33,6 +33,22 @@ test "each line of a census refers to the head of the household" {
   expect guesses(census) == ["Kristín, wife of Jón", "Einar, son of Jón", "Sigríður, mother of Jón"]
   expect guesses(census, taken: [0])[1] == "Einar, son of Kristín"
 }
+
+test "a comma or a line's end makes no compound, and nor does a longer word" {
+  text = each(
+    "Jón\nAri, his son in lawful marriage",
+    "Jón\nAri, his son, in law the heir",
+    "Jón\nAri, his son\nIn law he is the heir",
+    "Jón\nAri, his son in\nLaw Rock",
+    "Ari, servant of God, son of Jón",
+    "Ari, servant of God\nson of Jón",
+    "Ari of Grandi son of Jón",
+  )
+
+  expect guesses(text) == ["Ari, son of Jón"]
+}
+
+expect guesses("Jón\nÞóra, his step-mother-in-law").is_empty()
 
 table Joint          | written: Str {
   space              | " "

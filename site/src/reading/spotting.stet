@@ -1,7 +1,7 @@
 // Points out the words that are likely to be worth marking. It marks nothing itself.
 import unicode
 import ../rules/records { Form, Sex, Span }
-import ./kin { is_foster, kin_of_phrase, kin_of_word, pronoun_sex }
+import ./kin { is_foster, is_in_compound, kin_of_phrase, kin_of_word, pronoun_sex }
 import ./names { is_given_name, patronymic, standard_name }
 import ./words { are_adjacent, find_words, hull, words_at }
 
@@ -43,7 +43,7 @@ pub fn spot_kin_phrases(text: Str) -> List<Span> {
   words = find_words(text)
   var found = List<Span>()
   for at, word in words {
-    if kin_of_word(words_at(text, word)) is none { continue }
+    if kin_of_word(words_at(text, word)) is none or is_in_compound(text, words, at) { continue }
     var phrase = word, first = at
     if first > 0 and is_foster(words_at(text, words[first - 1])) {
       first -= 1

@@ -22,6 +22,10 @@ expect read_words("Jóni") == Reading { form: :name, label: "Jón", sex: :male }
 expect read_words("Her") == Reading { form: :pronoun, label: "Her", sex: :female }
 expect read_words("The widow") == Reading { form: :description, label: "The widow", sex: :female }
 
+// The page has no such tie, but the words still describe a woman.
+expect read_words("Mother-in-law")
+  == Reading { form: :description, label: "Mother-in-law", sex: :female }
+
 test "any text can be searched" (text: Text) {
   for span in spot_names(text) + spot_pronouns(text) + spot_kin_phrases(text) {
     _ = read_words(words_at(text, span))

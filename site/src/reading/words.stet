@@ -28,6 +28,13 @@ pub fn are_adjacent(text: Str, first: Span, second: Span) -> Bool {
   first.end <= second.start and text[first.end..second.start].chars.all(letter => letter == ' ')
 }
 
+// Whether only hyphens and spaces come between two words. A line may break after a hyphen.
+pub fn are_joined(text: Str, first: Span, second: Span) -> Bool {
+  text[first.end..second.start].replace("-\n", "-").chars.all(letter => {
+    letter is '-' | '\u{2010}' | '\u{2011}' or unicode.category(letter) == :space_separator
+  })
+}
+
 expect find_words("Þóra, 42 ára.").map(word => words_at("Þóra, 42 ára.", word))
   == ["Þóra", "42", "ára"]
 

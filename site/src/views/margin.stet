@@ -1,6 +1,6 @@
 // The panel beside an extract, which is about whatever is selected there.
 import icons { Icon }
-import ../reading/kin { kin_of_phrase }
+import ../reading/kin { kin_stated }
 import ../reading/layout { Piece, mentions_in, piece_after, piece_before }
 import ../reading/spotting { read_words }
 import ../reading/words { hull, words_at }
@@ -72,7 +72,7 @@ view Selected(extract: Extract, span: Span) {
   live mention = @mentions.first_where(it => it.span == span)
   live can_be_person = @mention is not none or not @mentions.any(it => it.span.overlaps(span))
   live is_linked = desk.records.ties_in(extract.id).any(tie => tie.phrase == span)
-  live seems_tie = @mention is none and (@is_linked or kin_of_phrase(@words) is not none)
+  live seems_tie = @mention is none and (@is_linked or kin_stated(extract.text, span) is not none)
   live is_tie = not @can_be_person or (@chose_tie else @seems_tie)
 
   if @can_be_person and (@mention is none or @mention?.form == Form.description) {

@@ -40,7 +40,7 @@ view TieForm(extract: Extract, mentions: [Mention], phrase: Span, taken: [Id], o
   var tried: Tie? = none
 
   live known_sex = profile_of(@link.owner else 0)?.sex() else Sex.unknown
-  live asks_parent = role_of(@link.kin, @known_sex) is none
+  live asks_parent = @link.kin is some(kin) and role_of(kin, @known_sex) is none
   live tie = @link.tie(if @asks_parent { @chosen_sex } else { @known_sex }, phrase)
 
   // It's worked out afresh, so that it goes away if an Undo clears up the conflict.
@@ -69,6 +69,7 @@ view TieForm(extract: Extract, mentions: [Mention], phrase: Span, taken: [Id], o
     <label>
       "is the"
       <select value={edit @link.kin}>
+        <option value="">"Choose…"</option>
         for kin in Kin.all { <option value={kin.name}>{kin.label}</option> }
       </select>
     </label>
