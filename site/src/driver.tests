@@ -37,6 +37,13 @@ pub fn link(tab: BrowserTab, kin: Str) {
   tab.click("Link them")
 }
 
+// Adds a statement to the mention that's selected.
+pub fn state(tab: BrowserTab, kind: Str, statement: Str) {
+  tab.type("Kind of statement", kind)
+  tab.type("Statement", statement)
+  tab.click("Add")
+}
+
 // The opening paragraph of someone's life story, as Copy gives it.
 pub fn copied_summary(tab: BrowserTab, person: Str) -> Text {
   go_to(tab, "People")

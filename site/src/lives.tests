@@ -1,5 +1,5 @@
-import test_tabs { css, open_tab }
-import ./driver { copied_summary, go_to, link, open_empty_farm, open_mention, paste, word }
+import test_tabs { BrowserTab, css, open_tab }
+import ./driver { copied_summary, go_to, link, open_empty_farm, open_mention, paste, state, word }
 
 with test_tabs
 
@@ -180,4 +180,49 @@ test "two wives of one name have their own sources, except while they're merged"
   tab.click("Split into 2 mentions")
   tab.click("Split")
   expect copied_summary(tab, einar) == as_two
+}
+
+fn add_annal(tab: BrowserTab, year: Str) {
+  paste(tab, "Annal", year, "Jón Einarsson of Hóll died in 1784, aged 62.")
+  tab.click("Mark 1 name")
+  tab.click(word("Jón Einarsson"))
+  state(tab, "Age", "62")
+  state(tab, "Lives at", "Hóll")
+  state(tab, "Died in", "1784")
+}
+
+test "in a later or undated account of a death, the age and the home are those at death" {
+  (year, citation) = each(("1850", "Annal, 1850"), ("", "Annal"))
+  tab = open_empty_farm()
+  add_annal(tab, year)
+  expect tab.texts(css(".known .dates")) == ["c. 1722–1784"] and tab.count(css(".second-look")) == 0
+  expect copied_summary(tab, "Jón Einarsson (c. 1722–1784)")
+    == "Jón Einarsson was born about 1722. [1] He is recorded at Hóll in 1784. [1] He died in 1784. [1]"
+  expect tab.texts(css(".chapters figcaption")) == [citation]
+}
+
+test "a later account of a death matches the man who was buried then" {
+  tab = open_tab("/")
+  add_annal(tab, "1850")
+  tab.click("Compare with Jón Einarsson (c. 1722–1784)")
+  expect tab.texts(css("dialog .verdict")) == ["Strong match"] and tab.count(css(".doubt")) == 0
+  expect tab.texts(css(".clue")) == [
+    "Their years of birth agree: c. 1722 and c. 1722.",
+    "Both died in 1784.",
+    "Both lived at Hóll, within a generation.",
+  ]
+
+  // The scale runs from 1720 to 1860, and the life from 1722 to 1784.
+  expect tab.attribute(css(".side:first-child .life"), "style") == "left: 1.4%; right: 54.3%;"
+  expect tab.texts(css(".side:first-child figcaption")) == ["Annal, 1850"]
+}
+
+test "an age in a record from before the death is as of that record" {
+  tab = open_empty_farm()
+  paste(tab, "Census", "1801", "Jón Einarsson, 20")
+  tab.click("Mark 1 name")
+  tab.click(word("Jón Einarsson"))
+  state(tab, "Age", "20")
+  state(tab, "Died in", "1830")
+  expect tab.texts(css(".known .dates")) == ["c. 1781–1830"]
 }
