@@ -83,7 +83,10 @@ fn doubt_dates(one: Profile, other: Profile, edit doubts: List<Doubt>) {
 
   born = one.birth() else return
   slack = if born.is_exact { 0 } else { age_error }
-  if other.years_mentioned.min() is some(seen) and seen < born.year - slack {
+
+  // A later account can show someone living before the first extract that mentions them.
+  first_seen = (other.years_mentioned + other.years_alive).min()
+  if first_seen is some(seen) and seen < born.year - slack {
     doubts.push(:seen_before_birth(seen, born))
   }
 

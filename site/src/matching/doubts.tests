@@ -34,6 +34,10 @@ expect of_two_jons([], [:born(1781)])
 expect of_two_jons([:aged(90)], [:lived_at("Hóll")])
   == ["They would have been 110 years old in 1800."]
 
+// The Jón of 1800 was at Hóll in 1770, when he died.
+expect of_two_jons([:born(1775)], [:lived_at("Hóll"), :died(1770)])
+  == ["One is mentioned in 1770, before the other's birth (1775)."]
+
 // The dead are still spoken of.
 expect of_two_jons([:died(1780)], []).is_empty()
 

@@ -3,6 +3,7 @@ import ../reading/names { Name, parent_stems, read_name, spelling_key }
 import ../reading/words { find_words, words_at }
 import ../rules/archive { Archive }
 import ../rules/records { Detail, Id, Mention, Role, Sex }
+import ./dating { date_facts }
 
 // What a relative is to a person. The columns are the words for a man, a woman and either.
 pub table Relation | man: Str        | woman: Str        | either: Str {
@@ -54,7 +55,7 @@ pub data Profile {
   births: List<Birth> = [],
   deaths: List<Int> = [],
   homes: List<Home> = [],
-  // The years of the extracts that mention them, and of those that show them living or married.
+  // The years of the extracts that mention them, and the years in which they're living or married.
   years_mentioned: List<Int> = [],
   years_alive: List<Int> = [],
   years_married: List<Int> = [],
@@ -125,8 +126,8 @@ pub fn build_profiles(archive: Archive) -> Profiles {
     }
   }
 
-  for fact in records.facts {
-    profiles[people.of(fact.mention)].add_detail(fact.detail, records.year_of(fact.mention))
+  for fact in date_facts(records.facts, records) {
+    profiles[people.of(fact.mention)].add_detail(fact.detail, fact.year)
   }
 
   for tie in records.ties {

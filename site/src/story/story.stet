@@ -1,4 +1,5 @@
 // Tells a person's life from the statements on their mentions, with a source for each sentence.
+import ../matching/dating { date_facts }
 import ../matching/profile { Profile, Profiles, Relative, add_once, relations_of }
 import ../matching/wording { detail_text }
 import ../reading/quoting { Quote, quote }
@@ -17,35 +18,38 @@ pub fn story_of(person: Profile, archive: Archive, profiles: Profiles) -> Story 
     .sorted_by(it => it.order())
   var statements = List<Statement>(), chapters = List<Chapter>()
   for at, extract in extracts {
-    said = said_in(extract, person, archive)
-    year = extract.year.map(it => Int(it))
+    stated = statements_in(extract, at + 1, person, archive)
+    var said = List<Said>()
+    for it in stated { add_once(edit said, it.said) }
     own = person.mentions.filter(it => it.extract == extract.id).map(it => it.span)
     phrases = archive.ties_of(person.id)
       .filter(it => archive.records.mention(it.subject)?.extract == extract.id)
       .map(it => it.phrase)
     chapters.push(Chapter {
       number: at + 1,
-      year,
+      year: extract.year.map(it => Int(it)),
       quote: quote(extract, own + phrases),
       statements: said.map(it => said_text(it, profiles)),
     })
 
-    for it in said {
-      statements.push(Statement { said: it, source: at + 1, year })
-    }
+    statements.append(stated)
   }
 
   Story { title: person.title(), summary: summarize(person, statements, profiles), chapters }
 }
 
-fn said_in(extract: Extract, person: Profile, archive: Archive) -> List<Said> {
+// Two mentions may say the same thing, and yet as of different years.
+fn statements_in(
+  extract: Extract,
+  source: Int,
+  person: Profile,
+  archive: Archive,
+) -> List<Statement> {
   (records, people) = (archive.records, archive.people)
-  var said = List<Said>()
-  for fact in archive.facts_of(person.id) {
-    if records.mention(fact.mention)?.extract == extract.id {
-      add_once(edit said, Said.detail(fact.detail))
-    }
-  }
+  facts =
+    archive.facts_of(person.id).filter(it => records.mention(it.mention)?.extract == extract.id)
+  var stated = date_facts(facts, records)
+    .map(it => Statement { said: :detail(it.detail), source, year: it.year })
 
   for tie in archive.ties_of(person.id) {
     if records.mention(tie.subject)?.extract != extract.id { continue }
@@ -56,10 +60,10 @@ fn said_in(extract: Extract, person: Profile, archive: Archive) -> List<Said> {
       Relative { relation: inverse, person: people.of(tie.subject) }
     }
 
-    add_once(edit said, Said.relative(relative))
+    stated.push(Statement { said: :relative(relative), source, year: extract.year })
   }
 
-  said
+  stated
 }
 
 fn said_text(said: Said, profiles: Profiles) -> Text {

@@ -1,7 +1,7 @@
 import ../matching/clues { add_person }
 import ../matching/profile { build_profiles }
 import ../rules/fixtures { hunch }
-import ../rules/records { Id }
+import ../rules/records { Detail, Id }
 import ../sample/sample { sample_records }
 import ../sample/scribe { Scribe }
 
@@ -81,6 +81,23 @@ fn second_son(first_mother: Str, second_mother: Str) -> Text {
 // Sons who only wait for their mothers to be settled could still be one.
 expect second_son("Helga", "Helga") == "and another Jón (b. 1781) (perhaps the same person)."
 expect second_son("Helga", "Þóra") == "and another Jón (b. 1781)."
+
+test "a death dates only its own mention, and the homes are told in order of time" {
+  var scribe = Scribe {}
+  scribe.paste("Annal", 1850, "Jón of Nes, Jón of Hóll, the late Jón of Hóll")
+  jon = scribe.mark("Jón", [:lived_at("Nes")])
+  for details in [[Detail.lived_at("Hóll")].list(), [:lived_at("Hóll"), :died(1790), :died(1784)]] {
+    scribe.archive.merge(jon, scribe.mark("Jón", details), hunch)
+  }
+
+  scribe.archive.merge(jon, add_person(edit scribe, "Jón", 1800), hunch)
+  story = told(scribe.archive, jon)
+  expect cited(story)[..2]
+    == [("Jón is recorded at Hóll from 1784 to 1850", [2]), ("and at Nes in 1850.", [2])]
+  expect story.chapters.map(it => it.year else 0) == [1800, 1850]
+  expect story.chapters[1].statements
+    == ["Lives at Nes", "Lives at Hóll", "Died in 1790", "Died in 1784"]
+}
 
 test "a story can be had as plain text" {
   var scribe = Scribe {}

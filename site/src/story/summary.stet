@@ -7,7 +7,7 @@ import ../rules/records { Detail, Id, Sex }
 
 pub type Said = detail(Detail) | relative(Relative)
 
-// `source` is the number of the extract that says it, and `year` is that extract's.
+// `source` is the number of the extract that says it, and `year` is the one that it counts as of.
 pub data Statement { said: Said, source: Int, year: Int? }
 
 // A sentence, or as much of one as rests on the same sources.
@@ -137,7 +137,7 @@ fn kinship_lead(relation: Relation, sex: Sex) -> Text {
 
 fn tell_homes(statements: [Statement], edit points: List<Point>) {
   var stays = Map<Text, List<(Text, Statement)>>()
-  for it in statements {
+  for it in statements.sorted_by(it => it.year else Int.max_value()) {
     if it.said is :detail(:lived_at(place)) {
       stays.get_or_insert(spelling_key(place), []).push((place, it))
     }
