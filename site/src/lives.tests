@@ -212,8 +212,9 @@ test "a later account of a death matches the man who was buried then" {
     "Both lived at Hóll, within a generation.",
   ]
 
-  // The scale runs from 1720 to 1860, and the life from 1722 to 1784.
+  // The scale runs from 1720 to 1860, and the life from 1722 to 1784. The annal's dot stays put.
   expect tab.attribute(css(".side:first-child .life"), "style") == "left: 1.4%; right: 54.3%;"
+  expect tab.attribute(css(".side:first-child .dot"), "title") == "1850"
   expect tab.texts(css(".side:first-child figcaption")) == ["Annal, 1850"]
 }
 
