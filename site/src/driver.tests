@@ -51,3 +51,14 @@ pub fn copied_summary(tab: BrowserTab, person: Str) -> Text {
   tab.click("Copy")
   (tab.copied() else panic("the story was copied")).lines()[2]
 }
+
+// What the form for a tie has filled in, as "This person / is the / of".
+pub fn guess(tab: BrowserTab) -> Text {
+  fields = ["This person", "is the", "of"].map(field => match tab.value(field) {
+    "" => "–"
+    chosen => tab.texts(css("#margin option[value='{chosen}']"))[0]
+  })
+
+  expect tab.is_disabled("Link them") == fields.has("–")
+  fields.join(" / ")
+}
