@@ -1,7 +1,7 @@
 // Guesses whom a pronoun or a kin phrase is about, as a start for the historian to correct.
 import ../rules/records { Ground, Id, Mention, Sex, Span, Tie }
 import ./kin { Kin, kin_of_phrase, kin_stated, pronoun_sex, role_of }
-import ./words { are_adjacent, find_words, words_at }
+import ./words { are_adjacent, find_words, is_straight_after, words_at }
 
 // The likeliest person for a pronoun at `span`, among an extract's mentions in reading order.
 // That's the last one on its line. Failing that it's the first of all, since each line of a census
@@ -44,6 +44,13 @@ pub fn guess_link(text: Str, mentions: [Mention], phrase: Span, taken: [Id]) -> 
     }
   }
 
+  // With no pronoun, the phrase is never said to be about someone from further on in the extract.
+  claim if pronoun_in(words_at(text, phrase)) is none and result.owner is some(owner) {
+    any it in mentions {
+      it.id == owner and it.form != :pronoun and is_straight_after(text, phrase, it.span)
+    }
+  }
+
   written = words_at(text, phrase)
   kin = kin_stated(text, phrase)
   inside = mentions.filter(mention => phrase.covers(mention.span))
@@ -52,8 +59,7 @@ pub fn guess_link(text: Str, mentions: [Mention], phrase: Span, taken: [Id]) -> 
   after =
     mentions.first_where(mention => mention.span.start >= phrase.end and mention.form != :pronoun)
 
-  pronouns = find_words(written).filter_map(word => pronoun_sex(words_at(written, word)))
-  sex = pronouns.first() else return Link { holder: before?.id, kin, owner: after?.id }
+  sex = pronoun_in(written) else return Link { holder: before?.id, kin, owner: after?.id }
 
   holder = if inside.first_where(mention => mention.form != :pronoun) is some(own) {
     own.id
@@ -69,4 +75,9 @@ pub fn guess_link(text: Str, mentions: [Mention], phrase: Span, taken: [Id]) -> 
 
   others = mentions.filter(mention => mention.id != holder and not taken.has(mention.id))
   Link { holder, kin, owner: antecedent(text, others, phrase, sex) }
+}
+
+// The sex that a phrase's first pronoun implies.
+fn pronoun_in(written: Str) -> Sex? {
+  find_words(written).filter_map(word => pronoun_sex(words_at(written, word))).first()
 }

@@ -15,10 +15,11 @@ fn names_in(text: Str) -> List<Mention> {
 // Marks the names, and says what would be guessed for each kin phrase.
 fn guesses(text: Str, taken: [Id] = []) -> List<Text> {
   mentions = names_in(text)
-  spot_kin_phrases(text).map(phrase => {
-    link = guess_link(text, mentions, phrase, taken)
-    "{label_of(mentions, link.holder)}, {link.kin?.label else "?"} of {label_of(mentions, link.owner)}"
-  })
+  spot_kin_phrases(text).map(phrase => told(guess_link(text, mentions, phrase, taken), mentions))
+}
+
+fn told(link: Link, mentions: [Mention]) -> Text {
+  "{label_of(mentions, link.holder)}, {link.kin?.label else "?"} of {label_of(mentions, link.owner)}"
 }
 
 fn label_of(mentions: [Mention], id: Id?) -> Text { mentions[id else return "?"].label }
@@ -75,6 +76,11 @@ fn spelled(word: Str, letters: Letters) -> Text {
   }
 }
 
+fn word_for(kin: Kin, pick: u8, letters: Letters) -> Text {
+  known = kin.words.words().list()
+  spelled(known[pick % known.size], letters)
+}
+
 // Whether each run of words in the phrase gives a tie as it's guessed, with its two people chosen.
 fn ties_guessed(phrase: Str) -> List<Bool> {
   text = "Jón, farmer\nÞóra, {phrase}, 60"
@@ -98,8 +104,7 @@ test "a kin word gives a tie by itself, but no part of a compound of it does" (
   compound: Compound,
   letters: (Letters, Letters),
 ) {
-  known = kin.words.words().list()
-  word = spelled(known[pick % known.size], letters.0)
+  word = word_for(kin, pick, letters.0)
   expect ties_guessed(word) == [true] and spot_kin_phrases("his {word}").size == 1
 
   phrase = match compound {
@@ -113,3 +118,80 @@ test "a kin word gives a tie by itself, but no part of a compound of it does" (
   expect not ties_guessed("his {phrase} of").has(true)
   expect spot_kin_phrases("his {phrase} of").is_empty()
 }
+
+// Says what would be guessed for the words in ‹›, with those in [] marked as the page would.
+fn guess_for(marked: Str) -> Text {
+  var text = "", mentions = List<Mention>(), opened: Size = 0, phrase = Span { start: 0, end: 0 }
+  for letter in marked.chars {
+    match letter {
+      '‹' => phrase.start = text.size
+      '›' => phrase.end = text.size
+      '[' => opened = text.size
+      ']' => {
+        (span, it) = (Span { start: opened, end: text.size }, read_words(text[opened..]))
+        id = mentions.size
+        mentions.push(Mention { id, extract: 0, span, form: it.form, label: it.label, sex: it.sex })
+      }
+      else => text.push_char(letter)
+    }
+  }
+
+  told(guess_link(text, mentions, phrase, []), mentions)
+}
+
+table Gap     | written: Str | is_straight: Bool {
+  space       | " "          | true
+  spaces      | "   "        | true
+  fixed_space | "\u{a0}"     | true
+  colon       | ": "         | true
+  comma       | ", "         | false
+  stop        | ". "         | false
+  dash        | " - "        | false
+  line_end    | "\n"         | false
+  colon_line  | ":\n"        | false
+  age         | " 12 "       | false
+  word        | " bónda "    | false
+}
+
+table Person     | written: Str          | label: Str          | is_declined: Bool {
+  nominative     | "Páll Bjarnason"      | "Páll Bjarnason"    | false
+  respelled      | "Gudrunn"             | "Guðrún"            | false
+  woman          | "Helga"               | "Helga"             | false
+  unknown        | "Kols Jónssonar"      | "Kols Jónsson"      | false
+  description    | "the farmer"          | "the farmer"        | false
+  genitive       | "Jóns"                | "Jón"               | true
+  woman_genitive | "Guðrúnar Pálsdóttur" | "Guðrún Pálsdóttir" | true
+  dative         | "Sigurði"             | "Sigurður"          | true
+  man_like_woman | "Helga Jónssonar"     | "Helgi Jónsson"     | true
+}
+
+test "with no pronoun, only “of” or a declined name says whose relative it is" (
+  kin: Kin?,
+  pick: u8,
+  letters: Letters,
+) {
+  word = if kin is some(known) { word_for(known, pick, letters) } else { "bóndi" }
+  relation = kin?.label else "?"
+  for (opening, before) in [("", "?"), ("[Oddur]\n[Ari], ", "Ari"), ("[Ari] and [he]\n", "Ari")] {
+    for ending in ["", " {spelled("of", letters)}"] {
+      for gap in Gap.all {
+        for next in Person.all {
+          expected = if not gap.is_straight {
+            "{before}, {relation} of ?"
+          } else if ending != "" or next.is_declined {
+            "{before}, {relation} of {next.label}"
+          } else {
+            "{next.label}, {relation} of ?"
+          }
+
+          marked = "{opening}‹{word}{ending}›{gap.written}[{next.written}]\n[Þóru]"
+          expect (marked, guess_for(marked)) == (marked, expected)
+        }
+      }
+    }
+  }
+}
+
+// A pronoun isn't a marked person, and a word that only ends in those letters isn't "of".
+expect guess_for("[Ari], ‹son of› [him] and [Jóns]") == "Ari, son of ?"
+expect guess_for("[Ari], ‹father thereof› [Jón]") == "Jón, father of ?"

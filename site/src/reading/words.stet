@@ -28,6 +28,14 @@ pub fn are_adjacent(text: Str, first: Span, second: Span) -> Bool {
   first.end <= second.start and text[first.end..second.start].chars.all(letter => letter == ' ')
 }
 
+// Whether the second follows the first on its line, with only spaces or a colon between them.
+pub fn is_straight_after(text: Str, first: Span, second: Span) -> Bool {
+  first.end <= second.start
+    and text[first.end..second.start].chars.all(letter => {
+      letter == ':' or unicode.category(letter) == :space_separator
+    })
+}
+
 // Whether only hyphens and spaces come between two words. A line may break after a hyphen.
 pub fn are_joined(text: Str, first: Span, second: Span) -> Bool {
   text[first.end..second.start].replace("-\n", "-").chars.all(letter => {
