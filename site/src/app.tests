@@ -160,8 +160,9 @@ test "the relation has to be chosen for an in-law, in whole or in part, and for 
   tab.click("A family tie")
   expect tab.value("is the") == "" and tab.is_disabled("Link them")
 
-  // The historian's own choice is taken, and kept.
+  // The historian's own choice is taken, and kept. With no pronoun, she has to choose whose it is.
   tab.type("is the", "foster or stepparent")
+  if phrase == "farmer" { tab.type("of", "Þóra Jónsdóttir") }
   tab.click("Link them")
   tab.reload()
   expect tab.texts(css(".stated li")).map(it => it.contains(" is the foster ")) == [true]

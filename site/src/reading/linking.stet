@@ -1,6 +1,8 @@
 // Guesses whom a pronoun or a kin phrase is about, as a start for the historian to correct.
+import unicode
 import ../rules/records { Ground, Id, Mention, Sex, Span, Tie }
 import ./kin { Kin, kin_of_phrase, kin_stated, pronoun_sex, role_of }
+import ./names { is_declined }
 import ./words { are_adjacent, find_words, is_straight_after, words_at }
 
 // The likeliest person for a pronoun at `span`, among an extract's mentions in reading order.
@@ -44,10 +46,13 @@ pub fn guess_link(text: Str, mentions: [Mention], phrase: Span, taken: [Id]) -> 
     }
   }
 
-  // With no pronoun, the phrase is never said to be about someone from further on in the extract.
+  // With no pronoun, "of" is left open unless the words say that it's the person straight after.
   claim if pronoun_in(words_at(text, phrase)) is none and result.owner is some(owner) {
     any it in mentions {
-      it.id == owner and it.form != :pronoun and is_straight_after(text, phrase, it.span)
+      it.id == owner
+        and it.form != :pronoun
+        and is_straight_after(text, phrase, it.span)
+        and (ends_in_of(words_at(text, phrase)) or is_declined(words_at(text, it.span), it.label))
     }
   }
 
@@ -59,12 +64,21 @@ pub fn guess_link(text: Str, mentions: [Mention], phrase: Span, taken: [Id]) -> 
   after =
     mentions.first_where(mention => mention.span.start >= phrase.end and mention.form != :pronoun)
 
-  sex = pronoun_in(written) else return Link { holder: before?.id, kin, owner: after?.id }
+  next = if after is some(it) and is_straight_after(text, phrase, it.span) { after } else { none }
+
+  sex = pronoun_in(written) else {
+    if next is some(it)
+        and (ends_in_of(written) or is_declined(words_at(text, it.span), it.label)) {
+      return Link { holder: before?.id, kin, owner: it.id }
+    }
+
+    return Link { holder: next?.id else before?.id, kin, owner: none }
+  }
 
   holder = if inside.first_where(mention => mention.form != :pronoun) is some(own) {
     own.id
-  } else if after is some(next) and (before is none or are_adjacent(text, phrase, next.span)) {
-    next.id
+  } else if after is some(it) and (before is none or are_adjacent(text, phrase, it.span)) {
+    it.id
   } else {
     before?.id
   }
@@ -75,6 +89,10 @@ pub fn guess_link(text: Str, mentions: [Mention], phrase: Span, taken: [Id]) -> 
 
   others = mentions.filter(mention => mention.id != holder and not taken.has(mention.id))
   Link { holder, kin, owner: antecedent(text, others, phrase, sex) }
+}
+
+fn ends_in_of(written: Str) -> Bool {
+  find_words(written).last() is some(word) and unicode.lower(words_at(written, word)) == "of"
 }
 
 // The sex that a phrase's first pronoun implies.

@@ -104,6 +104,20 @@ fn index_forms() -> Map<Text, List<Known>> {
 
 pub fn is_given_name(word: Str) -> Bool { known_forms.has(spelling_key(word)) }
 
+// Whether a name as it's written begins with a given name that we know, in another case than the
+// nominative. The label settles whether "Helga" is a woman, or Helgi in another case.
+pub fn is_declined(written: Str, label: Str) -> Bool {
+  (form, nominative) = (read_name(written).given, read_name(label).given)
+  found = known_forms.get(form) else return false
+
+  // "Sigurð" is a case of Sigurður, but "Sigurd" is how a Danish clerk wrote the nominative.
+  if nominative.starts_with(form) and not label.starts_with(unicode.words(written)[0]) {
+    return false
+  }
+
+  form != nominative and found.any(known => spelling_key(known.name) == nominative)
+}
+
 // Puts a name as it's written into the nominative, and tells the sex that it implies.
 pub fn standard_name(written: Str) -> (Text, Sex) {
   var words: List<Text> = unicode.words(written).map(word => Text(word))

@@ -34,6 +34,27 @@ expect standard_name("Helga") == ("Helga", Sex.female)
 expect standard_name("Helga Jónssyni") == ("Helgi Jónsson", Sex.male)
 expect standard_name("Zophonías") == ("Zophonías", Sex.unknown)
 
+test is_declined {
+  "Jóns", "Jón"                        => true
+  "Bjarnar Pálssonar", "Björn Pálsson" => true
+  "Helga", "Helgi"                     => true
+  "Helga", "Helga"                     => false
+  "Jon Einarsen", "Jón Einarsson"      => false
+  "Sigurð", "Sigurður"                 => true
+  "Sigurds", "Sigurður"                => true
+  "Sigurd Jonsen", "Sigurður Jonsson"  => false
+  "", "Jón"                            => false
+  "Oddi", "Oddi"                       => false
+  "Jón", "Jónas"                       => false
+  "Kols", "Kolur"                      => false
+}
+
+test "no name that the page knows is declined as it stands" {
+  for name in men.words().list() + women.words().list() {
+    expect not is_declined(name, standard_name(name).0)
+  }
+}
+
 test "any text can be read as a name" (written: Text) {
   _ = read_name(standard_name(written).0).is_made_from(parent_stems(written))
 }
