@@ -69,3 +69,38 @@ test "a pronoun, “of” or a declined name makes a phrase ready to link" {
     "Guðrún is the mother of Helga",
   ]
 }
+
+// The household of Jón, with Ari described by these words.
+fn open_with_ari(words: Str) -> BrowserTab {
+  census = "Jón Einarsson, farmer\nAri Pálsson, {words}\nPáll Bjarnason, farmhand"
+  open_marked("Census", census, 3)
+}
+
+test "his wife's son isn't taken for his wife" {
+  (words, wife, son, first, last) = each(
+    ("his wife's son", "wife", "son", "his", "son"),
+    ("his wife’s son", "wife", "son", "his", "son"),
+    ("son of his wife", "wife", "son", "son", "wife"),
+    ("sonur konu hans", "konu", "sonur", "sonur", "hans"),
+  )
+
+  tab = open_with_ari(words)
+  expect guess_at(tab, wife) == "– / wife / –"
+  expect guess_at(tab, son) == "Ari Pálsson / son / –"
+
+  tab.drag(word(first), word(last))
+  expect tab.texts(css(".margin h2")) == ["“{words}”"]
+  expect guess(tab) == if first == "his" { "– / wife / –" } else { "– / son / –" }
+
+  // The historian can still say what the words come to.
+  tab.type("This person", "Ari Pálsson")
+  tab.type("is the", "foster or stepchild")
+  tab.type("of", "Jón Einarsson")
+  tab.click("Link them")
+  expect tab.texts(css(".stated li")) == ["Jón Einarsson is the foster father of Ari Pálsson"]
+}
+
+test "his brother's daughter isn't taken for his sister" {
+  tab = open_marked("Census", "Jón Einarsson, farmer\nHelga Pálsdóttir, his brother's daughter", 2)
+  expect guess_at(tab, "brother") == "– / brother / –"
+}
