@@ -195,3 +195,71 @@ test "with no pronoun, only “of” or a declined name says whose relative it i
 // A pronoun isn't a marked person, and a word that only ends in those letters isn't "of".
 expect guess_for("[Ari], ‹son of› [him] and [Jóns]") == "Ari, son of ?"
 expect guess_for("[Ari], ‹father thereof› [Jón]") == "Jón, father of ?"
+
+type Chain = apostrophe | curly_apostrophe | with_of | side_by_side | with_colon
+
+test "no part of a phrase about a relative's relative is ready to link" (
+  near: (Kin, u8),
+  far: (Kin, u8),
+  chain: Chain,
+  letters: Letters,
+  adjective: Bool,
+) {
+  (between, own) = (word_for(near.0, near.1, letters), word_for(far.0, far.1, letters))
+  (s, of, late) =
+    (spelled("s", letters), spelled("of", letters), if adjective { "late " } else { "" })
+  (opening, middle, ending) = match chain {
+    :apostrophe => ("", "his {late}{between}", "'{s} {late}{own}")
+    :curly_apostrophe => ("", "his {late}{between}", "’{s} {late}{own}")
+    :with_of => ("{own} {of} ", "his {late}{between}", "")
+    :side_by_side => ("{own} ", "{between} hans", "")
+    :with_colon => ("{own}: ", "{between} hans", "")
+  }
+
+  (above, below) = ("[Jón], farmer\n[Ari], ", "\n[Páll], farmhand")
+  expect guess_for("{above}{opening}‹{middle}›{ending}{below}") == "?, {near.0.label} of ?"
+
+  phrase = opening + middle + ending
+  words = find_words(phrase)
+  for at, first in words {
+    for last in words[at..] {
+      selected = phrase[first.start..last.end]
+      marked = "{above}{phrase[..first.start]}‹{selected}›{phrase[last.end..]}{below}"
+      guessed = guess_for(marked)
+      expect (marked, guessed.has('?')) == (marked, true)
+      if find_words(selected)
+            .count(it => words_at(selected, it) == between or words_at(selected, it) == own)
+          == 2 {
+        expect guessed.starts_with("?, ") and guessed.ends_with(" of ?")
+      }
+    }
+  }
+}
+
+test guess_for {
+  // The one in between is marked, so there's somebody for the phrase to be about.
+  "[Jón], by leave of ‹his wife› [Guðrún]"         => "Guðrún, wife of Jón"
+  "[Jón]\n[Ari], by leave of ‹his wife›: [Guðrún]" => "Guðrún, wife of Ari"
+  "[Jón] sold ‹[his wife]›'s field"                => "his wife, wife of Jón"
+  "[Ari], by leave of ‹father› [Jón]"              => "Jón, father of ?"
+
+  // A marked pronoun isn't such a person, and nor is someone further on.
+  "[Jón]\n[Ari], ‹[his] wife›'s son"               => "?, wife of ?"
+  "[Jón]\n[Ari], ‹his wife›'s son [Páll]"          => "?, wife of ?"
+  "[Jón]\n[Ari], son of ‹his wife›, [Guðrún]"      => "?, wife of ?"
+  "[Jón]\n[Ari], the ‹widow›'s son"                => "?, wife of ?"
+
+  // Two kin words leave both people open, whoever is marked.
+  "[Jón] and ‹his wife's son› [Ari]"               => "?, wife of ?"
+  "[Jón] and ‹his wife [Guðrún] and son›"          => "?, wife of ?"
+  "[Ari], ‹son of the widow of› [Jón]"             => "?, son of ?"
+
+  // None of these speaks of anyone in between.
+  "[Jón], a widower\n‹His daughter› came"          => "Jón, daughter of ?"
+  "[Jón]\n[Þóra], widow, ‹his mother›"             => "Þóra, mother of Jón"
+  "[Jón]\n[Þóra], spoken of\n‹his mother›"         => "Þóra, mother of Jón"
+  "[Jón]\n[Þóra], under his roof ‹his mother›"     => "Þóra, mother of Jón"
+  "[Jón]\n[Þóra], '‹his mother›'"                  => "Þóra, mother of Jón"
+  "[Jón]\n[Þóra], ‹his mother›'sick'"              => "Þóra, mother of Jón"
+  "[Jón]\n[Þóra], ‹his mother› of 73 years"        => "Þóra, mother of Jón"
+}
