@@ -52,9 +52,12 @@ pub fn copied_summary(tab: BrowserTab, person: Str) -> Text {
   (tab.copied() else panic("the story was copied")).lines()[2]
 }
 
+// A field of the form for a tie. Its label won't do, since the extract may have the word "of" too.
+pub fn tie_field(place: Int) -> Text { css("#margin label:nth-of-type({place}) select") }
+
 // What the form for a tie has filled in, as "This person / is the / of".
 pub fn guess(tab: BrowserTab) -> Text {
-  fields = ["This person", "is the", "of"].map(field => match tab.value(field) {
+  fields = [1, 2, 3].map(place => match tab.value(tie_field(place)) {
     "" => "–"
     chosen => tab.texts(css("#margin option[value='{chosen}']"))[0]
   })

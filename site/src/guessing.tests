@@ -1,6 +1,6 @@
 // What the form for a tie is filled in with, and what it leaves to the historian.
 import test_tabs { BrowserTab, css }
-import ./driver { guess, link, open_empty_farm, paste, word }
+import ./driver { guess, link, open_empty_farm, paste, tie_field, word }
 
 with test_tabs
 
@@ -95,7 +95,7 @@ test "his wife's son isn't taken for his wife" {
   // The historian can still say what the words come to.
   tab.type("This person", "Ari Pálsson")
   tab.type("is the", "foster or stepchild")
-  tab.type("of", "Jón Einarsson")
+  tab.type(tie_field(3), "Jón Einarsson")
   tab.click("Link them")
   expect tab.texts(css(".stated li")) == ["Jón Einarsson is the foster father of Ari Pálsson"]
 }

@@ -1,7 +1,7 @@
 // The words for relatives and the pronouns, in English and Icelandic.
 import unicode
 import ../rules/records { Role, Sex, Span }
-import ./words { are_joined, find_words, words_at }
+import ./words { are_joined, find_words, is_of, is_possessive, is_straight_after, words_at }
 
 pub table Kin   | label: Str             | sex: Sex | words: Str {
   son           | "son"                  | :male    | "son sonur syni sonar"
@@ -54,6 +54,25 @@ pub fn is_in_compound(text: Str, words: [Span], at: Int) -> Bool {
   joined_pair(text, words, at - 1) is some(("grand" | "god", _))
     or (joined_pair(text, words, at) is some((_, "in"))
       and joined_pair(text, words, at + 1) is some((_, "law")))
+}
+
+pub fn kin_words_in(text: Str, phrase: Span) -> List<Span> {
+  find_words(text).filter(word => {
+    phrase.overlaps(word) and kin_of_word(words_at(text, word)) is not none
+  })
+}
+
+// Whether a phrase speaks of someone in between, as the wife is in "his wife's son", "son of his
+// wife" and "sonur konu hans". The selection may have taken in the "'s" or the "of".
+pub fn is_in_between(text: Str, phrase: Span) -> Bool {
+  words = find_words(text)
+  is_possessive(text, phrase)
+    or kin_words_in(text, phrase).any(word => is_possessive(text, word))
+    or (words.first_where(word => phrase.overlaps(word)) is some(first)
+      and is_of(words_at(text, first)))
+    or (words.last_where(word => word.end <= phrase.start) is some(last)
+      and is_straight_after(text, last, phrase)
+      and (is_of(words_at(text, last)) or kin_of_word(words_at(text, last)) is not none))
 }
 
 // A word and the next one in lower case, if they're joined.

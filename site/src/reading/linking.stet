@@ -1,9 +1,8 @@
 // Guesses whom a pronoun or a kin phrase is about, as a start for the historian to correct.
-import unicode
 import ../rules/records { Ground, Id, Mention, Sex, Span, Tie }
-import ./kin { Kin, kin_of_phrase, kin_stated, pronoun_sex, role_of }
+import ./kin { Kin, is_in_between, kin_of_phrase, kin_stated, kin_words_in, pronoun_sex, role_of }
 import ./names { is_declined }
-import ./words { are_adjacent, find_words, is_straight_after, words_at }
+import ./words { are_adjacent, find_words, is_of, is_straight_after, words_at }
 
 // The likeliest person for a pronoun at `span`, among an extract's mentions in reading order.
 // That's the last one on its line. Failing that it's the first of all, since each line of a census
@@ -65,6 +64,13 @@ pub fn guess_link(text: Str, mentions: [Mention], phrase: Span, taken: [Id]) -> 
     mentions.first_where(mention => mention.span.start >= phrase.end and mention.form != :pronoun)
 
   next = if after is some(it) and is_straight_after(text, phrase, it.span) { after } else { none }
+  own = inside.first_where(mention => mention.form != :pronoun)
+
+  // Someone in between is often not marked, and then the nearest person is the wrong one.
+  is_between = is_in_between(text, phrase)
+  if kin_words_in(text, phrase).size > 1 or (is_between and own is none and next is none) {
+    return Link { holder: none, kin, owner: none }
+  }
 
   sex = pronoun_in(written) else {
     if next is some(it)
@@ -75,8 +81,10 @@ pub fn guess_link(text: Str, mentions: [Mention], phrase: Span, taken: [Id]) -> 
     return Link { holder: next?.id else before?.id, kin, owner: none }
   }
 
-  holder = if inside.first_where(mention => mention.form != :pronoun) is some(own) {
-    own.id
+  holder = if own is some(it) {
+    it.id
+  } else if is_between {
+    next?.id
   } else if after is some(it) and (before is none or are_adjacent(text, phrase, it.span)) {
     it.id
   } else {
@@ -92,7 +100,7 @@ pub fn guess_link(text: Str, mentions: [Mention], phrase: Span, taken: [Id]) -> 
 }
 
 fn ends_in_of(written: Str) -> Bool {
-  find_words(written).last() is some(word) and unicode.lower(words_at(written, word)) == "of"
+  find_words(written).last() is some(word) and is_of(words_at(written, word))
 }
 
 // The sex that a phrase's first pronoun implies.

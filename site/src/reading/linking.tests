@@ -198,7 +198,7 @@ expect guess_for("[Ari], ‹father thereof› [Jón]") == "Jón, father of ?"
 
 type Chain = apostrophe | curly_apostrophe | with_of | side_by_side | with_colon
 
-test "no part of a phrase about a relative's relative is ready to link" (
+test "a phrase about a relative's relative isn't ready to link, in whole or in part" (
   near: (Kin, u8),
   far: (Kin, u8),
   chain: Chain,
@@ -226,7 +226,10 @@ test "no part of a phrase about a relative's relative is ready to link" (
       selected = phrase[first.start..last.end]
       marked = "{above}{phrase[..first.start]}‹{selected}›{phrase[last.end..]}{below}"
       guessed = guess_for(marked)
-      expect (marked, guessed.has('?')) == (marked, true)
+
+      // Cut short, "son of his" is an ordinary phrase with a pronoun.
+      is_ordinary = selected == "{own} {of} his" or selected == "{own} {of} his late"
+      expect (marked, guessed.has('?')) == (marked, not is_ordinary)
       if find_words(selected)
             .count(it => words_at(selected, it) == between or words_at(selected, it) == own)
           == 2 {

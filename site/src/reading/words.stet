@@ -30,11 +30,19 @@ pub fn are_adjacent(text: Str, first: Span, second: Span) -> Bool {
 
 // Whether the second follows the first on its line, with only spaces or a colon between them.
 pub fn is_straight_after(text: Str, first: Span, second: Span) -> Bool {
-  first.end <= second.start
-    and text[first.end..second.start].chars.all(letter => {
-      letter == ':' or unicode.category(letter) == :space_separator
-    })
+  first.end <= second.start and text[first.end..second.start].chars.all(letter => {
+    letter == ':' or unicode.category(letter) == :space_separator
+  })
 }
+
+// Whether some words are followed by 's, with either apostrophe.
+pub fn is_possessive(text: Str, span: Span) -> Bool {
+  rest =
+    text[span.end..].strip_prefix("'") else text[span.end..].strip_prefix("’") else return false
+  unicode.split_prefix_where(rest, unicode.is_word_char).0 is "s" | "S"
+}
+
+pub fn is_of(word: Str) -> Bool { unicode.lower(word) == "of" }
 
 // Whether only hyphens and spaces come between two words. A line may break after a hyphen.
 pub fn are_joined(text: Str, first: Span, second: Span) -> Bool {
