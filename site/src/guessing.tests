@@ -104,3 +104,15 @@ test "his brother's daughter isn't taken for his sister" {
   tab = open_marked("Census", "Jón Einarsson, farmer\nHelga Pálsdóttir, his brother's daughter", 2)
   expect guess_at(tab, "brother") == "– / brother / –"
 }
+
+test "a step-son is fostered, even if only “son” is selected" {
+  tab = open_marked("Census", "Jón Einarsson, farmer\nAri Pálsson, his step-son", 2)
+  expect guess_at(tab, "son") == "Ari Pálsson / foster or stepchild / Jón Einarsson"
+
+  // A second click narrows the phrase to the one word.
+  expect guess_at(tab, "son") == "Ari Pálsson / foster or stepchild / –"
+  expect tab.texts(css(".margin h2")) == ["“son”"]
+
+  link(tab, "step")
+  expect tab.texts(css(".stated li")) == ["Jón Einarsson is the foster father of Ari Pálsson"]
+}
