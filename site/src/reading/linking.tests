@@ -266,3 +266,32 @@ test guess_for {
   "[Jón]\n[Þóra], ‹his mother›'sick'"              => "Þóra, mother of Jón"
   "[Jón]\n[Þóra], ‹his mother› of 73 years"        => "Þóra, mother of Jón"
 }
+
+test "the kin word of a step or foster phrase gives the relation of the whole phrase" (
+  kin: Kin,
+  pick: u8,
+  joint: Joint?,
+  letters: (Letters, Letters),
+) {
+  word = word_for(kin, pick, letters.0)
+  expected: Kin = match kin {
+    :son | :daughter | :child => :foster_child
+    :father | :mother => :foster_parent
+    else => kin
+  }
+
+  for foster in ["step", "foster", "adopted"] {
+    // With no joint, the line breaks at the space.
+    prefix = spelled(foster, letters.1) + (joint?.written else "\n")
+    expect guess_for("[Ari], ‹{prefix}{word}›") == "Ari, {expected.label} of ?"
+    expect guess_for("[Ari], {prefix}‹{word}›") == "Ari, {expected.label} of ?"
+    expect guess_for("[Ari], {prefix}‹{word} of› [Jón]") == "Ari, {expected.label} of Jón"
+
+    // These aren't such phrases, and a step-mother-in-law is an in-law.
+    for other in ["{foster}. ", "{foster}, ", "door{foster} "] {
+      expect guess_for("[Ari], {other}‹{word}›") == "Ari, {kin.label} of ?"
+    }
+
+    expect guess_for("[Ari], {prefix}‹{word}›-in-law") == "Ari, ? of ?"
+  }
+}
