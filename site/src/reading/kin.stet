@@ -29,7 +29,10 @@ pub fn kin_of_phrase(phrase: Str) -> Kin? {
     .split_where(unicode.lower(phrase), letter => not unicode.is_word_char(letter))
     .map(word => Text(word))
   kin = try words.filter_map(word => kin_of_word(word)).first()
-  if not words.any(word => is_foster(word)) { return kin }
+  if words.any(word => is_foster(word)) { fostered(kin) } else { kin }
+}
+
+fn fostered(kin: Kin) -> Kin {
   match kin {
     :son | :daughter | :child => :foster_child
     :father | :mother => :foster_parent
@@ -38,14 +41,21 @@ pub fn kin_of_phrase(phrase: Str) -> Kin? {
 }
 
 // The relation that some words of an extract state. The words around them count too, since "his
-// mother" may be only the start of "his mother-in-law".
+// mother" may be only the start of "his mother-in-law", and "son" the end of "step-son".
 pub fn kin_stated(text: Str, phrase: Span) -> Kin? {
   words = find_words(text)
   at = try words.find_where(word => {
     phrase.overlaps(word) and kin_of_word(words_at(text, word)) is not none
   })
 
-  if is_in_compound(text, words, at) { none } else { kin_of_phrase(words_at(text, phrase)) }
+  if is_in_compound(text, words, at) { return none }
+  kin = try kin_of_phrase(words_at(text, phrase))
+  if follows_foster(text, words, at) { fostered(kin) } else { kin }
+}
+
+// A line's end counts as a space here, since the dotted line under "foster son" runs over one too.
+fn follows_foster(text: Str, words: [Span], at: Int) -> Bool {
+  joined_pair(text.replace("\n", " "), words, at - 1) is some((first, _)) and is_foster(first)
 }
 
 // Whether the kin word `words[at]` belongs to an in-law, grand or god phrase. Those name ties that
