@@ -1,0 +1,38 @@
+// One surname in two forms, and two surnames that only look alike.
+import test_tabs { BrowserTab, css }
+import ./driver { go_to, open_empty_farm, paste, state, word }
+
+with test_tabs
+
+// Two censuses of Hóll, whose ages agree.
+fn open_censuses(earlier: Str, later: Str) -> BrowserTab {
+  tab = open_empty_farm()
+  for (name, year, age) in [(earlier, "1801", "30"), (later, "1816", "45")] {
+    paste(tab, "Census", year, "{name}, {age}")
+    tab.click("Mark 1 name")
+    tab.click(word(name))
+    state(tab, "Age", age)
+    state(tab, "Lives at", "Hóll")
+  }
+
+  tab
+}
+
+test "the -s and -ar forms of a surname match, and each keeps its spelling" {
+  (earlier, later) =
+    each(("Jón Sigurðsson", "Jón Sigurðarson"), ("Guðrún Björnsdóttir", "Guðrún Bjarnardóttir"))
+
+  tab = open_censuses(earlier, later)
+  expect tab.texts(css("[role=tab]")) == ["Records 2", "Matches 1", "People 0", "Unresolved 2"]
+  go_to(tab, "Matches")
+  expect tab.texts(css(".match .name")) == [earlier, later]
+  expect tab.texts(css(".verdict")) == ["Fair match"] and tab.count(css(".doubt")) == 0
+}
+
+test "surnames from different names stay different" {
+  later = each("Jón Bjarnarson", "Jón Björnsson")
+  tab = open_censuses("Jón Bjarnason", later)
+  expect tab.texts(css("[role=tab]"))[1] == "Matches 0"
+  tab.click("Compare with Jón Bjarnason (b. c. 1771)")
+  expect tab.texts(css("dialog .doubt")) == ["Their surnames differ."]
+}
