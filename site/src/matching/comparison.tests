@@ -1,3 +1,4 @@
+import ../reading/kin { Kin }
 import ../rules/archive { Archive }
 import ../rules/fixtures { add_names, hunch }
 import ../rules/records { Detail, Role, Span }
@@ -70,5 +71,58 @@ test "it foresees just the mergers that the archive refuses" (
         compare(one, other, profiles).verdict is :own_ancestor | :two_mothers | :mothers_first
       expect foreseen == (archive.test_merger(one.id, other.id) is not none)
     }
+  }
+}
+
+// Björn is there twice, since a name that's been corrected by hand may lack its accents.
+table Father  | given: Str  | with_s: Str | with_ar: Str {
+  sigurdur    | "Sigurður"  | "Sigurðs"   | "Sigurðar"
+  bjorn       | "Björn"     | "Björns"    | "Bjarnar"
+  plain_bjorn | "Bjorn"     | "Bjorns"    | "Bjarnar"
+  gudmundur   | "Guðmundur" | "Guðmunds"  | "Guðmundar"
+}
+
+data Surname { father: Father, has_ar: Bool }
+
+// A Jón, and a relative of his whose given name is that of one of the fathers.
+data Entry { surname: Surname?, kin: Kin, relative: Father, relatives_surname: Surname? }
+
+fn compare_entries(entries: [Entry], has_one_form: Bool) -> Comparison {
+  var scribe = Scribe {}, jons = List<Id>()
+  for it in entries {
+    relatives_name = full_name(it.relative.given, it.relatives_surname, has_one_form)
+    (jon, relative) =
+      add_family(edit scribe, full_name("Jón", it.surname, has_one_form), it.kin, relatives_name)
+    scribe.archive.relabel(relative, :name, relatives_name, :male)
+    scribe.archive.add_fact(jon, :aged(30))
+    jons.push(jon)
+  }
+
+  profiles = build_profiles(scribe.archive)
+  compare(profiles[jons[0]], profiles[jons[1]], profiles)
+}
+
+fn full_name(given: Str, surname: Surname?, has_one_form: Bool) -> Text {
+  it = surname else return given
+  "{given} {if it.has_ar and not has_one_form { it.father.with_ar } else { it.father.with_s }}son"
+}
+
+fn other_form(surname: Surname?) -> Surname? {
+  surname.map(it => Surname { ..it, has_ar: not it.has_ar })
+}
+
+test "two forms of a surname give the clues, doubts and verdict that one form would" (
+  one: Entry,
+  other: Entry,
+) {
+  // Two drawn entries are seldom alike, so the first is also tried against its own other forms.
+  twin = Entry {
+    ..one,
+    surname: other_form(one.surname),
+    relatives_surname: other_form(one.relatives_surname),
+  }
+
+  for second in [other, twin, Entry { ..twin, surname: one.surname }] {
+    expect compare_entries([one, second], false) == compare_entries([one, second], true)
   }
 }

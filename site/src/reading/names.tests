@@ -23,6 +23,41 @@ test "a surname names its parent" {
   expect not read_name("Ari Jónsson").is_made_from(parent_stems("Jónas"))
 }
 
+test "the -s and -ar forms of a known man's name are one surname, with any ending" {
+  (with_s, with_ar) = each(
+    ("Sigurðs", "Sigurðar"),
+    ("Björns", "Bjarnar"),
+    ("Björns", "Björnar"),
+    ("Hjörts", "Hjartar"),
+    ("Guðmunds", "Guðmundar"),
+    ("Þórðs", "Þórðar"),
+    ("Ögmunds", "Ögmundar"),
+    ("Hallgríms", "Hallgrímar"),
+    ("Magnús", "Magnúsar"),
+    ("Sigurds", "Sigurdar"),
+  )
+  for ending in ["son", "syni", "dóttir", "datter", "d."] {
+    expect read_name("Ari {with_s}{ending}") == read_name("Ari {with_ar}{ending}")
+  }
+}
+
+test "surnames from different names stay different" {
+  // Ólafar and Guðlaugar are the genitives of Ólöf and Guðlaug. The page doesn't know Kolur.
+  stems = [
+    "Bjarna", "Bjarnar", "Árna", "Arnar", "Ólafs", "Ólafar", "Guðlaugs", "Guðlaugar", "Kols",
+    "Kolar", "Hjálms", "Hjálmars", "Gunna", "Gunnars", "Þóris", "Þórar",
+  ]
+  expect Set.of(stems.map(stem => read_name("Ari {stem}son").surname)).size == stems.size
+
+  // No two names that the page knows can make one surname, by any ending.
+  var made_from = Map<Text?, Text>()
+  for name in men.words() {
+    for form in other_cases(name) {
+      expect made_from.get_or_insert(read_name("Ari {form}son").surname, name) == name
+    }
+  }
+}
+
 test "a family name names no parent" {
   expect read_name("Jón Vídalín") == Name { given: "jon", surname: "vidalin", parent: none }
 }
