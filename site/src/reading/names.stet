@@ -52,10 +52,34 @@ pub fn read_name(label: Str) -> Name {
   Name { given, surname: parent, parent }
 }
 
-// Scribes wrote Einarsson, Einarson and Einarsen, so the stem's own s doesn't count.
+// What the surnames made from one name have in common, so that Sigurðar- is the same as Sigurðs-.
 fn stem_key(genitive: Str) -> Text {
+  key = bare_key(genitive)
+  s_stems.get(key) else key
+}
+
+// Scribes wrote Einarsson, Einarson and Einarsen, so the stem's own s doesn't count.
+fn bare_key(genitive: Str) -> Text {
   key = spelling_key(genitive)
   key.strip_suffix("s") else key
+}
+
+// The -s stem of each man's name that we know, by its -ar stems.
+const s_stems: Map<Text, Text> = pair_stems()
+
+fn pair_stems() -> Map<Text, Text> {
+  var pairs = Map<Text, Text>()
+  for name in men.words() {
+    root = name.strip_suffix("ur") else name
+    for form in [root + "ar", root.replace("ö", "a") + "ar"] {
+      // The form has to be this name's alone. Ólafarson is the son of Ólöf, and not of Ólafur.
+      if known_forms.get(spelling_key(form)) is some([known]) and known.name == name {
+        pairs[bare_key(form)] = bare_key(root + "s")
+      }
+    }
+  }
+
+  pairs
 }
 
 // The stems that a child's surname could be made from, as Bjarnadóttir is from Bjarni.
