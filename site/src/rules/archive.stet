@@ -55,6 +55,11 @@ pub fn Archive.mergers_of(self, person: Id) -> List<Merger> {
 
 // What would go wrong if these two mentions were of one person.
 pub fn Archive.test_merger(self, first: Id, second: Id) -> Conflict? {
+  // The page draws its refusal from this answer, and not from `merge`'s.
+  spec supposed = @people.supposing(first, second)
+  claim (result is none) == is_possible(@records.ties, supposed)
+  claim if result is some(conflict) { is_shown(conflict, @records.ties, supposed) }
+
   find_conflict(@records.ties, @people.supposing(first, second))
 }
 
@@ -67,6 +72,10 @@ pub fn Archive.merge(edit self, first: Id, second: Id, take grounds: List<Ground
   claim if fails { identical(self, old self) } else { identical(@people, supposed) }
   claim if fails Refusal.impossible(conflict) { is_shown(conflict, @records.ties, supposed) }
   claim are_statements_equal(@records, old @records)
+
+  // It's saved with the grounds that were given, and every earlier merger stays.
+  spec merger = Merger { id: old @records.next_id, first, second, grounds: old grounds }
+  claim if succeeds { @records.mergers == old @records.mergers + [merger] }
 
   if @records.mention(first) is none or @records.mention(second) is none { fail Refusal.missing }
   if @people.are_one(first, second) { fail Refusal.already_one }
@@ -92,11 +101,47 @@ pub fn Archive.reconsider(edit self, distinction: Id) {
 
 // A new tie is tested as a merger is, since it can expose one that was made earlier.
 pub fn Archive.test_tie(self, tie: Tie) -> Conflict? {
+  claim (result is none) == is_possible(@records.ties + [tie], @people)
+  claim if result is some(conflict) { is_shown(conflict, @records.ties + [tie], @people) }
+
   find_conflict(@records.ties + [tie], @people)
 }
 
 pub fn Archive.add_tie(edit self, relative: Id, role: Role, subject: Id, phrase: Span) {
-  claim if fails { identical(self, old self) }
+  spec was = old @records
+  spec given = Tie { id: was.next_id, relative, role, subject, phrase }
+  spec is_new = every other in was.ties {
+    other.relative != relative or other.role != role or other.subject != subject
+  }
+
+  // A sound tie is accepted, and no other. It also has to stand with every merger undone.
+  claim succeeds
+    == (are_in_one_extract(was, relative, subject)
+      and relative != subject
+      and is_new
+      and is_possible(was.ties + [given], old @people)
+      and is_possible(was.ties + [given], People()))
+
+  // It's saved as it was given, and nothing else changes.
+  claim identical(@people, old @people)
+  claim if fails {
+    identical(self, old self)
+  } else {
+    @records == Records { ..was, ties: was.ties + [given], next_id: was.next_id + 1 }
+  }
+
+  // A refusal shows ties that really conflict, and the new one is among them.
+  claim if fails Refusal.impossible(conflict) {
+    is_shown(conflict, was.ties + [given], @people) and not is_shown(conflict, was.ties, @people)
+  }
+
+  // A tie that breaks a rule is never turned away without them.
+  claim if are_in_one_extract(was, relative, subject)
+      and relative != subject
+      and is_new
+      and not is_possible(was.ties + [given], @people) {
+    fails Refusal.impossible(_)
+  }
 
   extract = @records.mention(subject)?.extract else fail Refusal.missing
   if @records.mention(relative)?.extract != extract { fail Refusal.missing }
@@ -111,6 +156,12 @@ pub fn Archive.add_tie(edit self, relative: Id, role: Role, subject: Id, phrase:
   if find_conflict(ties, People()) is not none { fail Refusal.already_marked }
   @records.ties = ties
   @records.next_id += 1
+}
+
+spec fn are_in_one_extract(records: Records, first: Id, second: Id) -> Bool {
+  records.mention(first) is some(one)
+    and records.mention(second) is some(other)
+    and one.extract == other.extract
 }
 
 // Every extract, mention, tie and fact is the same in both, and so is where each one belongs.

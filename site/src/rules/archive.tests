@@ -40,6 +40,17 @@ test "a tie that exposes an earlier merger is refused" {
   expect archive.add_tie(later[0], :foster_parent, later[1], phrase) fails Refusal.already_marked
 }
 
+test "a tie joins two mentions of one extract, and is saved as it was given" {
+  var archive = Archive()
+  ids = add_names(edit archive, ["Þóra", "Jón"])
+  elsewhere = add_names(edit archive, ["Ari"])[0]
+  expect archive.add_tie(elsewhere, :father, ids[1], phrase) fails Refusal.missing
+  expect archive.add_tie(ids[1], :spouse, ids[1], phrase) fails Refusal.already_one
+  archive.add_tie(ids[0], :mother, ids[1], phrase)
+  expect archive.records.ties
+    == [Tie { id: 6, relative: ids[0], role: :mother, subject: ids[1], phrase }]
+}
+
 test "one mention can't be given a mother twice, even the same one" {
   var archive = Archive()
   ids = add_names(edit archive, ["Guðrún", "Guðrún", "Jón"])
