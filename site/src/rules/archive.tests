@@ -1,4 +1,5 @@
 import ./fixtures { add_names, add_pair, hunch }
+import ./loading { is_whole }
 
 const phrase = Span { start: 0, end: 1 }
 
@@ -104,6 +105,22 @@ test "splitting a mother also undoes the merger of her son that rested on it, an
   archive.split(mother)
   expect not archive.people.are_one(son, other_son)
   expect archive.people.are_one(other_son, buried)
+}
+
+test "a split leaves a merger that only clashed with one that it had to undo" {
+  var archive = Archive()
+  buried = add_names(edit archive, ["Jón"])[0]
+  (mother, son) = add_pair(edit archive, "Guðrún", :mother, "Jón")
+  (same_mother, same_son) = add_pair(edit archive, "Guðrún", :mother, "Jón")
+  (wrong_mother, wrong_son) = add_pair(edit archive, "Guðrún", :mother, "Jón")
+  archive.merge(mother, same_mother, hunch)
+  archive.merge(mother, wrong_mother, hunch)
+  for jon in [same_son, wrong_son, son] { archive.merge(buried, jon, hunch) }
+
+  archive.detach(wrong_mother)
+  expect not archive.people.are_one(buried, wrong_son)
+  expect archive.people.are_one(buried, son) and archive.people.are_one(buried, same_son)
+  expect is_whole(archive.records)
 }
 
 test "a name that's taken out keeps its pronoun, and no longer holds others together" {

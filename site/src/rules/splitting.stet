@@ -66,18 +66,43 @@ fn Archive.keep_mergers(edit self, wanted: [Merger]) {
 
   // Nothing more is undone unless a rule would be broken.
   claim if is_possible(@records.ties, gather(wanted)) { @records.mergers == wanted }
+  claim every merger in wanted { stays_if_it_can(merger, self) }
 
-  var kept: List<Merger> = wanted
-  loop {
+  var kept: List<Merger> = wanted, undone = List<Merger>(), people = gather(wanted)
+  while find_conflict(@records.ties, people) is some(conflict) {
+    invariant is_permutation(kept + undone, wanted)
+
+    undone.push(kept.remove(weakest_link(conflict, kept, @records)))
     people = gather(kept)
-    conflict = find_conflict(@records.ties, people) else {
-      @records.mergers = kept
-      @people = people
-      return
+  }
+
+  // A merger may have clashed only with one that was undone after it, and then it can come back.
+  while undone.find_where(it => can_stand(it, @records.ties, people)) is some(at) {
+    invariant every merger in kept { wanted.has(merger) }
+    invariant every merger in undone { wanted.has(merger) }
+    invariant every merger in wanted { kept.has(merger) or undone.has(merger) }
+    invariant follows_from(people, kept) and is_possible(@records.ties, people)
+    invariant every mention: Id {
+      is_alone(people, mention) or any merger in wanted { merger.touches(mention) }
     }
 
-    _ = kept.remove(weakest_link(conflict, kept, @records))
+    spared = undone.remove(at)
+    people.unite(spared.first, spared.second)
+    kept.insert(kept.partition_point(it => it.id < spared.id), spared)
   }
+
+  @records.mergers = kept
+  @people = people
+}
+
+// The merger is still there, or else it would now make an own ancestor or a second birth mother.
+spec fn stays_if_it_can(merger: Merger, archive: Archive) -> Bool {
+  archive.records.mergers.has(merger)
+    or not is_possible(archive.records.ties, archive.people.supposing(merger.first, merger.second))
+}
+
+fn can_stand(merger: Merger, ties: [Tie], people: People) -> Bool {
+  find_conflict(ties, people.supposing(merger.first, merger.second)) is none
 }
 
 // Finds the merger to undo: the newest one that holds the two mothers' child together. One between
