@@ -4,6 +4,19 @@
 // her being one. The split goes ahead, and the son's merger is undone with it.
 part of archive
 
+// These mergers all stay if they can stand together, and otherwise none goes that could have
+// stayed.
+spec fn keeps_others(archive: Archive, others: [Merger]) -> Bool {
+  (if is_possible(archive.records.ties, gather(others)) { archive.records.mergers == others })
+    and (every merger in others { stays_if_it_can(merger, archive) })
+}
+
+// The merger is still there, or else it would now make an own ancestor or a second birth mother.
+spec fn stays_if_it_can(merger: Merger, archive: Archive) -> Bool {
+  archive.records.mergers.has(merger)
+    or not is_possible(archive.records.ties, archive.people.supposing(merger.first, merger.second))
+}
+
 // Makes each of a person's mentions a person by itself.
 pub fn Archive.split(edit self, person: Id) {
   claim are_statements_equal(@records, old @records)
@@ -21,12 +34,19 @@ pub fn Archive.split(edit self, person: Id) {
     }
   }
 
+  // Everyone else's mergers stay, where no rule would be broken.
+  claim keeps_others(
+    self,
+    (old @records.mergers).filter(merger => (old @people).of(merger.first) != person),
+  )
+
   @keep_mergers(@records.mergers.filter(merger => @people.of(merger.first) != person))
 }
 
 pub fn Archive.unmerge(edit self, merger: Id) {
   claim are_statements_equal(@records, old @records)
   claim every kept in @records.mergers { kept.id != merger }
+  claim keeps_others(self, (old @records.mergers).filter(it => it.id != merger))
 
   @keep_mergers(@records.mergers.filter(it => it.id != merger))
 }
@@ -34,6 +54,11 @@ pub fn Archive.unmerge(edit self, merger: Id) {
 // Takes one mention out of its person. A name takes along the words that refer back to it.
 pub fn Archive.detach(edit self, mention: Id) {
   claim are_statements_equal(@records, old @records)
+  claim every merger in @records.mergers { not is_cut(merger, mention, old @records) }
+  claim keeps_others(
+    self,
+    (old @records.mergers).filter(merger => not is_cut(merger, mention, old @records)),
+  )
 
   kept = @records.mergers.filter(merger => {
     not merger.touches(mention) or refers_back(merger, mention, @records)
@@ -42,7 +67,21 @@ pub fn Archive.detach(edit self, mention: Id) {
   @keep_mergers(kept)
 }
 
+// The merger joins this mention to another, and not to a word in its extract that stands for it.
+spec fn is_cut(merger: Merger, mention: Id, records: Records) -> Bool {
+  (merger.first == mention and not stands_for(merger.second, mention, records))
+    or (merger.second == mention and not stands_for(merger.first, mention, records))
+}
+
+spec fn stands_for(word: Id, name: Id, records: Records) -> Bool {
+  are_in_one_extract(records, word, name)
+    and records.mention(name)?.form == Form.name
+    and records.mention(word)?.form != Form.name
+}
+
 pub fn Archive.can_detach(self, mention: Id) -> Bool {
+  claim result == any merger in @records.mergers { is_cut(merger, mention, @records) }
+
   @records.mergers.any(
     merger => merger.touches(mention) and not refers_back(merger, mention, @records)
   )
@@ -95,12 +134,6 @@ fn Archive.keep_mergers(edit self, wanted: [Merger]) {
   @people = people
 }
 
-// The merger is still there, or else it would now make an own ancestor or a second birth mother.
-spec fn stays_if_it_can(merger: Merger, archive: Archive) -> Bool {
-  archive.records.mergers.has(merger)
-    or not is_possible(archive.records.ties, archive.people.supposing(merger.first, merger.second))
-}
-
 fn can_stand(merger: Merger, ties: [Tie], people: People) -> Bool {
   find_conflict(ties, people.supposing(merger.first, merger.second)) is none
 }
@@ -124,6 +157,8 @@ pub fn Archive.remove_tie(edit self, tie: Id) { @records.ties.retain(it => it.id
 
 // Unmarks some mentions, and removes all that was said of them.
 pub fn Archive.remove_mentions(edit self, gone: [Id]) {
+  claim is_unmarked(self, old @records, gone) and @records.extracts == old @records.extracts
+
   @records.ties.retain(tie => not gone.has(tie.subject) and not gone.has(tie.relative))
   @records.facts.retain(fact => not gone.has(fact.mention))
   @records.distinctions.retain(pair => not gone.has(pair.first) and not gone.has(pair.second))
@@ -132,6 +167,23 @@ pub fn Archive.remove_mentions(edit self, gone: [Id]) {
 }
 
 pub fn Archive.remove_extract(edit self, extract: Id) {
+  spec gone = (old @records.mentions).filter(it => it.extract == extract).map(it => it.id)
+  claim is_unmarked(self, old @records, gone)
+  claim @records.extracts == (old @records.extracts).filter(it => it.id != extract)
+
   @remove_mentions(@records.mentions.filter(it => it.extract == extract).map(it => it.id))
   @records.extracts.retain(it => it.id != extract)
+}
+
+// These mentions have gone with their own statements and mergers, and everyone else keeps theirs.
+spec fn is_unmarked(archive: Archive, was: Records, gone: [Id]) -> Bool {
+  now = archive.records
+  now.mentions == was.mentions.filter(it => not gone.has(it.id))
+    and now.facts == was.facts.filter(it => not gone.has(it.mention))
+    and now.ties == was.ties.filter(it => not gone.has(it.subject) and not gone.has(it.relative))
+    and (every it in now.mergers { not gone.has(it.first) and not gone.has(it.second) })
+    and keeps_others(
+      archive,
+      was.mergers.filter(it => not gone.has(it.first) and not gone.has(it.second)),
+    )
 }
