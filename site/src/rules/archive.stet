@@ -1,6 +1,6 @@
 // The records, together with who is who. Every change goes through here, so no handler can break
 // the claims below.
-import ./kinship { Conflict, find_conflict, is_possible, is_shown }
+import ./kinship { Conflict, find_conflict, is_possible, is_shown, parting_makes_no_loop }
 import ./people { People, follows_from, gather, is_alone }
 import ./records {
   Detail, Distinction, Extract, Fact, Form, Ground, Id, Mention, Merger, Records, Role, Sex, Span,

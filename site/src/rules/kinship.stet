@@ -50,6 +50,15 @@ pub spec fn is_shown(conflict: Conflict, ties: [Tie], people: People) -> Bool {
   }
 }
 
+// Taking people apart can't make anyone their own ancestor.
+pub proof fn parting_makes_no_loop(conflict: Conflict, ties: [Tie], apart: People, people: People) {
+  require is_possible(ties, people) and is_shown(conflict, ties, apart)
+  require every mention: Id { people.are_one(mention, apart.of(mention)) }
+  claim conflict is :two_mothers(_, _)
+
+  if conflict is :own_ancestor(line) { prove is_loop(line, ties, people) }
+}
+
 pub fn find_conflict(ties: [Tie], people: People) -> Conflict? {
   claim (result is none) == is_possible(ties, people)
   claim if result is some(conflict) { is_shown(conflict, ties, people) }
@@ -126,6 +135,7 @@ fn follow_to_loop(ties: [Tie], people: People) -> List<Tie> {
   var line: List<Tie> = [ties[0]]
   loop {
     invariant line.size > 0 and is_line(line, ties, people)
+    decreases ties.count(tie => not line.has(tie))
 
     parent = line[line.size - 1].relative
     if line.find_where(tie => people.are_one(parent, tie.subject)) is some(start) {

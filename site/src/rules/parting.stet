@@ -10,6 +10,10 @@ pub type Parting =
   | discard(extract: Id)
 
 pub fn Parting.apply(self, edit archive: Archive) {
+  // Taking people apart always goes through.
+  claim never panics
+  claim terminates
+
   match self {
     :split(person) => archive.split(person)
     :unmerge(merger) => archive.unmerge(merger)

@@ -64,6 +64,13 @@ pub fn gather(mergers: [Merger]) -> People {
     is_alone(result, mention) or any merger in mergers { merger.touches(mention) }
   }
 
+  // It joins no more than any other grouping that has these mergers.
+  claim every other: People {
+    if every merger in mergers { other.are_one(merger.first, merger.second) } {
+      every mention: Id { other.are_one(mention, result.of(mention)) }
+    }
+  }
+
   var people = People()
   for merger in mergers { people.unite(merger.first, merger.second) }
   people

@@ -110,28 +110,46 @@ fn Archive.keep_mergers(edit self, wanted: [Merger]) {
   var kept: List<Merger> = wanted, undone = List<Merger>(), people = gather(wanted)
   while find_conflict(@records.ties, people) is some(conflict) {
     invariant is_permutation(kept + undone, wanted)
+    invariant identical(people, gather(kept))
 
-    undone.push(kept.remove(weakest_link(conflict, kept, @records)))
+    proof parting_makes_no_loop(conflict, @records.ties, people, @people)
+    :two_mothers(one, other) = conflict else panic("taking people apart can't make a loop")
+    proof child_was_merged(one, other, @records.ties, kept, people)
+    undone.push(kept.remove(weakest_link(one, other, kept, people, @records)))
     people = gather(kept)
   }
 
-  // A merger may have clashed only with one that was undone after it, and then it can come back.
-  while undone.find_where(it => can_stand(it, @records.ties, people)) is some(at) {
-    invariant every merger in kept { wanted.has(merger) }
-    invariant every merger in undone { wanted.has(merger) }
-    invariant every merger in wanted { kept.has(merger) or undone.has(merger) }
-    invariant follows_from(people, kept) and is_possible(@records.ties, people)
-    invariant every mention: Id {
-      is_alone(people, mention) or any merger in wanted { merger.touches(mention) }
-    }
+  restore(undone, @records.ties, edit kept, edit people)
+  @records.mergers = kept
+  @people = people
+}
 
-    spared = undone.remove(at)
+// A merger may have clashed only with one that was undone after it, and then it can come back.
+fn restore(undone: [Merger], ties: [Tie], edit kept: List<Merger>, edit people: People) {
+  proved require follows_from(people, kept) and is_possible(ties, people)
+  claim follows_from(people, kept) and is_possible(ties, people)
+  claim if undone.is_empty() { kept == old kept }
+  claim every merger in old kept { kept.has(merger) }
+  claim every merger in kept { (old kept).has(merger) or undone.has(merger) }
+  claim every merger in undone {
+    kept.has(merger) or not is_possible(ties, people.supposing(merger.first, merger.second))
+  }
+
+  claim every mention: Id {
+    if is_alone(old people, mention) {
+      is_alone(people, mention) or any merger in undone { merger.touches(mention) }
+    }
+  }
+
+  var left: List<Merger> = undone
+  while left.find_where(it => can_stand(it, ties, people)) is some(at) {
+    invariant every merger in left { undone.has(merger) }
+    invariant every merger in undone { kept.has(merger) or left.has(merger) }
+
+    spared = left.remove(at)
     people.unite(spared.first, spared.second)
     kept.insert(kept.partition_point(it => it.id < spared.id), spared)
   }
-
-  @records.mergers = kept
-  @people = people
 }
 
 fn can_stand(merger: Merger, ties: [Tie], people: People) -> Bool {
@@ -140,9 +158,9 @@ fn can_stand(merger: Merger, ties: [Tie], people: People) -> Bool {
 
 // Finds the merger to undo: the newest one that holds the two mothers' child together. One between
 // extracts goes first, since what a pronoun stands for is seldom the mistake.
-fn weakest_link(conflict: Conflict, mergers: [Merger], records: Records) -> Size {
-  :two_mothers(one, other) = conflict else panic("taking people apart can't make a loop")
-  people = gather(mergers)
+fn weakest_link(one: Tie, other: Tie, mergers: [Merger], people: People, records: Records) -> Size {
+  proved require any merger in mergers { people.are_one(merger.first, one.subject) }
+
   own = mergers.filter(merger => people.are_one(merger.first, one.subject))
   weakest = own.max_by(merger => {
     is_needed = not gather(own.filter(it => it != merger)).are_one(one.subject, other.subject)
@@ -151,6 +169,20 @@ fn weakest_link(conflict: Conflict, mergers: [Merger], records: Records) -> Size
   }) else panic("a mention has only one mother, so the child was merged")
 
   mergers.find(weakest) else panic("it's one of them")
+}
+
+// No mention has two mothers by itself, so a child who has two is held together by a merger.
+proof fn child_was_merged(one: Tie, other: Tie, ties: [Tie], mergers: [Merger], people: People) {
+  require is_possible(ties, People()) and is_shown(:two_mothers(one, other), ties, people)
+  require follows_from(people, mergers)
+  require every mention: Id {
+    is_alone(people, mention) or any merger in mergers { merger.touches(mention) }
+  }
+
+  claim any merger in mergers { people.are_one(merger.first, one.subject) }
+
+  prove one.subject != other.subject
+  prove not is_alone(people, people.of(one.subject))
 }
 
 pub fn Archive.remove_tie(edit self, tie: Id) { @records.ties.retain(it => it.id != tie) }
