@@ -1,3 +1,4 @@
+import ../rules/archive { Archive }
 import ../rules/loading { is_whole }
 import ../sample/scribe { Scribe }
 
@@ -24,4 +25,110 @@ expect marks_after("Jón Pálsson and his wife") fails LostMark { words: "Helga"
 
 test "any correction keeps the records whole, or is refused" (text: Text) {
   _ = marks_after("Jón {text} wife Helga") catch _ { return }
+}
+
+test "a mark doesn't take in words that are added beside it, though they begin or end alike" {
+  for text in [
+    "Jón Einarsson and Jón Pálsson and his wife Helga",
+    "Jón Einarsson, 70\nJón Pálsson and his wife Helga",
+    "Jón Pálsson and his son Ari and his wife Helga",
+    "Þá Jón Pálsson and Ari Pálsson and his wife Helga",
+  ] {
+    expect marks_after(text) == ["Jón Pálsson=Jón Pálsson", "Helga=Helga", "his wife"]
+  }
+}
+
+// The lines that the marks are on, once a census has been corrected.
+fn lines_after(before: Str, names: [Str], text: Str) -> List<Int> {
+  var scribe = Scribe {}
+  scribe.paste("Census", 1801, before)
+  for name in names { _ = scribe.mark(name) }
+  reword(scribe.archive.records, Extract {
+    id: scribe.extract,
+    source: "Census",
+    year: none,
+    text,
+  }).mentions.map(it => text[..it.span.start].bytes.count(byte => byte == '\n') + 1)
+}
+
+test "a mark stays with its own line, and doesn't pass to a namesake's" {
+  expect lines_after("Jón, 40", ["Jón"], "Jón, 70\nJón, 40") == [2]
+  expect lines_after("Jón, 70\nJón, 40", ["Jón"], "Jón, 40") fails LostMark { words: "Jón" }
+  expect lines_after("Jón, 40\n\nAri, 9", ["Jón", "Ari"], "\nJón, 41\nAri, 8") == [2, 3]
+}
+
+test "lines that change places aren't taken for respellings of each other" {
+  before = "Jón, 40\nUna, 38\nPáll, 12\nAri, 9"
+  expect lines_after(before, ["Jón", "Ari"], "Ari, 9\nUna, 38\nPáll, 12\nJón, 40") fails LostMark {
+    words: "Jón",
+  }
+}
+
+// So few names, in so few forms, that most lines begin or end as another does.
+table Person    | name: Str {
+  jon           | "Jón"
+  jon_palsson   | "Jón Pálsson"
+  jon_einarsson | "Jón Einarsson"
+  ari_palsson   | "Ari Pálsson"
+}
+
+type Fate = kept | added | dropped | respelled
+data Line { person: Person, is_marked: Bool, fate: Fate }
+type Census = List<Line> where it.size <= 8
+
+// A line that gives way to another is read as respelled, so each change has a kept line after it.
+test "each mark follows its own line through any additions, removals and respellings" (
+  census: Census,
+) {
+  var before = "", after = "", marks = List<Span>(), wanted = List<Span>(), is_lost = false
+  for age, line in census {
+    name = line.person.name
+    respelled = name.replace("Jón", "Jóni").replace("son", "syni")
+    new_name = if line.fate == :respelled { respelled } else { Text(name) }
+    if line.is_marked and line.fate != :added {
+      marks.push(Span { start: before.size, end: before.size + name.size })
+      wanted.push(Span { start: after.size, end: after.size + new_name.size })
+      is_lost = is_lost or line.fate == :dropped
+    }
+
+    ending = if line.fate == :kept { "" } else { "Jón Pálsson, {age + 50}\n" }
+    before.add(if line.fate == :added { ending } else { "{name}, {age}\n{ending}" })
+    after.add(if line.fate == :dropped { ending } else { "{new_name}, {age}\n{ending}" })
+  }
+
+  var archive = Archive()
+  id = archive.add_extract("Census", 1801, before)
+  for span in marks {
+    _ = archive.mark(id, span, :name, words_at(before, span), :male)
+  }
+
+  corrected = Extract { id, source: "Census", year: 1801, text: after }
+  if is_lost {
+    expect reword(archive.records, corrected) fails LostMark { .. }
+  } else {
+    expect reword(archive.records, corrected).mentions.map(it => it.span) == wanted
+  }
+}
+
+test "marks never overlap or change order, whatever words are put in place of others" (
+  before: List<Person>,
+  after: List<Person>,
+) {
+  var scribe = Scribe {}
+  scribe.paste("Deed", 1700, before.map(it => it.name).join(" "))
+  for it in before { _ = scribe.mark(it.name) }
+  text = after.map(it => it.name).join(" ")
+  records = reword(scribe.archive.records, Extract {
+    id: scribe.extract,
+    source: "Deed",
+    year: none,
+    text,
+  }) catch _ {
+    return
+  }
+
+  expect is_whole(records)
+  for at in 1..records.mentions.size {
+    expect records.mentions[at - 1].span.end < records.mentions[at].span.start
+  }
 }
