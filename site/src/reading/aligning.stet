@@ -1,109 +1,107 @@
 // Works out where the words of a text have gone in a corrected one.
-import diff
+import diff { ItemChange }
 import ../rules/records { Span }
-import ./words { find_words, hull, words_at }
+import ./words { find_words, words_at }
 
 pub data Move { from: Span, to: Span }
 
-// A word can only be paired with one that has the same `block`, which is either a line that's in
-// both texts or all that lies between two such lines.
-data Word { span: Span, block: Int, text: Text }
+data Word { span: Span, text: Text, line: Int }
 
-fn Word.key(self) -> (Int, Text) { (@block, @text) }
+// A word such as Jón may fit in several places. So whole lines are paired first, then the marked
+// phrases in what's left, and only then single words.
+type Grain = line | phrase | word
 
-// The places of one word, among the words before and among the words after.
-type Anchor = (Int, Int)
+type Wording = List<Text>
 
 // Pairs each word that's still there with its new place. Where some words give way to just as
 // many others, they're taken to have been respelled.
 pub fn word_moves(before: Str, after: Str, marks: [Span]) -> List<Move> {
-  (blocks_before, blocks_after) = line_blocks(before, after)
-  (from, to) = (words_in(before, blocks_before), words_in(after, blocks_after))
-  var anchors: List<Anchor> = diff.items(from.map(it => it.key()), to.map(it => it.key()))
-    .filter_map(change => if change is :same(i, j) { (Int(i), Int(j)) } else { none })
-  for at in reverse 1..anchors.size { pull_along(edit anchors, at, -1, from, to, marks) }
-  for at in 0..anchors.size - 1 { pull_along(edit anchors, at, 1, from, to, marks) }
-  anchors.push((from.size, to.size))
-
-  var moves = List<Move>(), next_from = 0, next_to = 0
-  for (i, j) in anchors {
-    if i - next_from == j - next_to {
-      for step in 0..i - next_from {
-        moves.push(Move { from: from[next_from + step].span, to: to[next_to + step].span })
-      }
-    }
-
-    if i < from.size { moves.push(Move { from: from[i].span, to: to[j].span }) }
-    (next_from, next_to) = (i + 1, j + 1)
-  }
-
-  moves
+  from = words_in(before)
+  phrases = marks.map(mark => wording(from.filter(it => mark.covers(it.span))))
+  pair(from, words_in(after), :line, Set.of(phrases).keys().sorted_by(it => -it.size))
 }
 
-// The block of each line in each text. Whole lines are paired first, since so many begin with Jón.
-// A line that has changed places gets none, or it could pass for a respelling of another.
-fn line_blocks(before: Str, after: Str) -> (List<Int?>, List<Int?>) {
-  (from, to) = (lines_of(before), lines_of(after))
-  changes = diff.items(from, to)
-  removed = Set.of(changes.filter_map(it => if it is :removed(i) { from[i] } else { none }))
-  added = Set.of(changes.filter_map(it => if it is :added(j) { to[j] } else { none }))
+fn pair(from: [Word], to: [Word], grain: Grain, phrases: [Wording]) -> List<Move> {
+  (before, after) = (cut(from, grain, phrases), cut(to, grain, phrases))
+  (was, now) = (before.map(it => wording(it)), after.map(it => wording(it)))
+  changes = changes_between(was, now)
 
-  var old_blocks = List<Int?>(), new_blocks = List<Int?>(), block = 0
+  // A line that has changed places isn't paired at all, or it could pass for a respelling.
+  removed = Set.of(changes.filter_map(it => if it is :removed(i) { was[i] } else { none }))
+  added = Set.of(changes.filter_map(it => if it is :added(j) { now[j] } else { none }))
+
+  var moves = List<Move>(), gone = List<Word>(), come = List<Word>()
   for change in changes {
     match change {
-      :removed(i) => old_blocks.push(if added.has(from[i]) { none } else { block })
-      :added(j) => new_blocks.push(if removed.has(to[j]) { none } else { block })
-      :same(_, _) => {
-        old_blocks.push(block + 1)
-        new_blocks.push(block + 1)
-        block += 2
+      :removed(i) => if grain != :line or not added.has(was[i]) { gone.extend(before[i]) }
+      :added(j) => if grain != :line or not removed.has(now[j]) { come.extend(after[j]) }
+      :same(i, j) => {
+        moves.append(pair_finer(gone, come, grain, phrases))
+        moves.append(in_step(before[i], after[j]))
+        (gone, come) = ([], [])
       }
     }
   }
 
-  (old_blocks, new_blocks)
+  moves + pair_finer(gone, come, grain, phrases)
 }
 
-// One blank line is as good as another, so they're left out.
-fn lines_of(text: Str) -> List<Text> {
-  text.split('\n').list().filter(line => not line.is_blank()).map(line => Text(line))
+// After some hundreds of additions, `diff.items` can miss part of an ending that both texts share.
+fn changes_between(was: [Wording], now: [Wording]) -> List<ItemChange> {
+  var start = 0, old_end = was.size, new_end = now.size
+  while start < min(old_end, new_end) and was[start] == now[start] { start += 1 }
+  while start < min(old_end, new_end) and was[old_end - 1] == now[new_end - 1] {
+    (old_end, new_end) = (old_end - 1, new_end - 1)
+  }
+
+  diff.items(was[..old_end], now[..new_end])
+    + List.filled_by(was.size - old_end, at => ItemChange.same(old_end + at, new_end + at))
 }
 
-fn words_in(text: Str, blocks: [Int?]) -> List<Word> {
-  var words = List<Word>(), start: Size = 0, lines_seen = 0
-  for line in text.split('\n') {
-    if not line.is_blank() {
-      if blocks[lines_seen] is some(block) {
-        for it in find_words(line) {
-          span = Span { start: start + it.start, end: start + it.end }
-          words.push(Word { span, block, text: words_at(line, it) })
-        }
-      }
+fn pair_finer(gone: [Word], come: [Word], grain: Grain, phrases: [Wording]) -> List<Move> {
+  if gone.is_empty() or come.is_empty() { return [] }
+  match grain {
+    :line => pair(gone, come, :phrase, phrases)
+    :phrase => pair(gone, come, :word, phrases)
+    :word => if gone.size == come.size { in_step(gone, come) } else { [] }
+  }
+}
 
-      lines_seen += 1
+fn in_step(from: [Word], to: [Word]) -> List<Move> {
+  List.filled_by(from.size, at => Move { from: from[at].span, to: to[at].span })
+}
+
+// `phrases` has the longest first.
+fn cut(words: [Word], grain: Grain, phrases: [Wording]) -> List<List<Word>> {
+  var pieces = List<List<Word>>(), at = 0
+  while at < words.size {
+    rest = words[at..]
+    size = match grain {
+      :line => rest.find_where(it => it.line != rest[0].line) else rest.size
+      :phrase => phrases.first_where(it => it.size > 1 and begins_with(rest, it))?.size else 1
+      :word => 1
     }
 
-    start += line.size + 1
+    pieces.push(rest[..size])
+    at += size
+  }
+
+  pieces
+}
+
+fn begins_with(words: [Word], phrase: [Text]) -> Bool {
+  phrase.size <= words.size and words[0].text == phrase[0] and wording(words[..phrase.size]) == phrase
+}
+
+fn wording(words: [Word]) -> Wording { words.map(it => it.text) }
+
+fn words_in(text: Str) -> List<Word> {
+  var words = List<Word>(), line = 0, last_end: Size = 0
+  for span in find_words(text) {
+    if text[last_end..span.start].has('\n') { line += 1 }
+    words.push(Word { span, text: words_at(text, span), line })
+    last_end = span.end
   }
 
   words
-}
-
-// A word may fit in two places, as Jón does when "Jón Einarsson and" is put before "Jón Pálsson".
-// So if the word beside an anchor is in the same mark, and is beside it still, it's paired there.
-fn pull_along(
-  edit anchors: List<Anchor>,
-  at: Int,
-  step: Int,
-  from: [Word],
-  to: [Word],
-  marks: [Span],
-) {
-  (i, j) = anchors[at]
-  (next_i, next_j) = anchors[at + step]
-  if (next_i == i + step) != (next_j == j + step)
-      and from[i + step].key() == to[j + step].key()
-      and marks.any(it => it.covers(hull(from[i].span, from[i + step].span))) {
-    anchors[at + step] = (i + step, j + step)
-  }
 }

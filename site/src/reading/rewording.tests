@@ -32,6 +32,7 @@ test "a mark doesn't take in words that are added beside it, though they begin o
     "Jón Einarsson and Jón Pálsson and his wife Helga",
     "Jón Einarsson, 70\nJón Pálsson and his wife Helga",
     "Jón Pálsson and his son Ari and his wife Helga",
+    "Jón and Ari Pálsson and Jón Pálsson and his wife Helga",
     "Þá Jón Pálsson and Ari Pálsson and his wife Helga",
   ] {
     expect marks_after(text) == ["Jón Pálsson=Jón Pálsson", "Helga=Helga", "his wife"]
@@ -55,6 +56,12 @@ test "a mark stays with its own line, and doesn't pass to a namesake's" {
   expect lines_after("Jón, 40", ["Jón"], "Jón, 70\nJón, 40") == [2]
   expect lines_after("Jón, 70\nJón, 40", ["Jón"], "Jón, 40") fails LostMark { words: "Jón" }
   expect lines_after("Jón, 40\n\nAri, 9", ["Jón", "Ari"], "\nJón, 41\nAri, 8") == [2, 3]
+}
+
+test "the marks outlast a long addition in front of them" {
+  before = "Jón and Jón Pálsson and Jón Pálsson"
+  names = ["Jón", "Jón Pálsson", "Jón Pálsson"]
+  expect lines_after(before, names, "Jón and ".repeat(251) + before) == [1, 1, 1]
 }
 
 test "lines that change places aren't taken for respellings of each other" {
@@ -131,4 +138,32 @@ test "marks never overlap or change order, whatever words are put in place of ot
   for at in 1..records.mentions.size {
     expect records.mentions[at - 1].span.end < records.mentions[at].span.start
   }
+}
+
+test "names that are added anywhere in a line are accepted, and every mark keeps its words" (
+  first: List<Person>,
+  added: List<Person>,
+  rest: List<Person>,
+) {
+  var scribe = Scribe {}
+  scribe.paste("Deed", 1700, (first + rest).map(it => it.name).join(" and "))
+  for it in first + rest { _ = scribe.mark(it.name) }
+  text = (first + added + rest).map(it => it.name).join(" and ")
+  corrected = Extract { id: scribe.extract, source: "Deed", year: none, text }
+  expect reword(scribe.archive.records, corrected).mentions.map(it => Text(words_at(text, it.span)))
+    == (first + rest).map(it => Text(it.name))
+}
+
+test "a name that the historian typed herself outlasts a respelling" {
+  var scribe = Scribe {}
+  scribe.paste("Deed", 1700, "Jon Poulsen sold it")
+  scribe.archive.relabel(scribe.mark("Jon Poulsen"), :name, "Jón Pálsson", :male)
+  corrected = Extract {
+    id: scribe.extract,
+    source: "Deed",
+    year: 1700,
+    text: "Jon Povelsen sold it",
+  }
+
+  expect reword(scribe.archive.records, corrected).mentions[0].label == "Jón Pálsson"
 }
