@@ -3,6 +3,9 @@ import widgets/dialog
 import widgets/shortcuts { Command }
 import widgets/tabs
 import widgets/toasts
+import ./rules/loading { read_records }
+import ./rules/records { Records }
+import ./sample/sample { sample_records }
 import ./state/desk
 import ./state/place { Screen }
 import ./views/compare_dialog { CompareDialog }
@@ -11,6 +14,21 @@ import ./views/people_screen { PeopleScreen }
 import ./views/records_screen { RecordsScreen }
 import ./views/toolbar { Notices, Toolbar }
 import ./views/unresolved_screen { UnresolvedScreen }
+
+// No handler adds a merger except by `desk.merge`, or by starting on other records altogether.
+claim before desk.amend(was, next) {
+  every merger in next.mergers { was.mergers.has(merger) }
+}
+
+claim before desk.replace_all(next) {
+  next == Records {}
+    or next == sample_records
+    or any Files.read_text(_) returned some(text) { read_records(text) returned some(next) }
+}
+
+// Nothing is saved in any other way, apart from what Undo and Redo bring back.
+claim never uses desk.save except [desk.amend, desk.merge, desk.replace_all]
+claim never uses Storage.set except [desk.save, desk.step_back, desk.step_forward]
 
 const config = site.Config { base: "./" }
 

@@ -90,7 +90,9 @@ fn cut(words: [Word], grain: Grain, phrases: [Wording]) -> List<List<Word>> {
 }
 
 fn begins_with(words: [Word], phrase: [Text]) -> Bool {
-  phrase.size <= words.size and words[0].text == phrase[0] and wording(words[..phrase.size]) == phrase
+  phrase.size <= words.size
+    and words[0].text == phrase[0]
+    and wording(words[..phrase.size]) == phrase
 }
 
 fn wording(words: [Word]) -> Wording { words.map(it => it.text) }

@@ -3,11 +3,21 @@ import widgets/dialog
 import widgets/toasts
 import ../rules/archive { Archive, Refusal }
 import ../rules/parting { Parting }
+import ../rules/records { Ground, Id }
 import ./desk
 
 // Returns false if the change was refused.
 pub fn attempt(make_change: fn(edit Archive) fails Refusal) -> ignorable Bool {
   desk.change(make_change) catch refusal {
+    toasts.show(explain(refusal), kind: :warning)
+    return false
+  }
+
+  true
+}
+
+pub fn merge(first: Id, second: Id, grounds: List<Ground>) -> ignorable Bool {
+  desk.merge(first, second, grounds) catch refusal {
     toasts.show(explain(refusal), kind: :warning)
     return false
   }

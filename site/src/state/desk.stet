@@ -2,9 +2,10 @@
 import storage
 import extra/undo
 import ../matching/survey { survey_of }
+import ../reading/rewording { LostMark, reword }
 import ../rules/archive { Archive, Refusal }
 import ../rules/loading { is_whole, read_records }
-import ../rules/records { Records }
+import ../rules/records { Extract, Ground, Id, Records }
 import ../sample/sample { sample_records }
 
 var history = undo.History<Records>.new(max_steps: 100)
@@ -27,15 +28,36 @@ pub live is_unreadable = @saved.is_unreadable
 pub live can_undo = @history.can_undo()
 pub live can_redo = @history.can_redo()
 
-// Makes a change as one step. If it's refused, nothing has changed.
+// Makes a change as one step. If it's refused, nothing has changed. A merger has to go by `merge`.
 pub fn change(make_change: fn(edit Archive) fails Refusal) fails Refusal {
-  var changed = copy @archive
+  was = copy @archive
+  var changed = copy was
   make_change(edit changed)
-  replace_all(changed.records)
+  amend(was.records, changed.records)
 }
 
+pub fn correct(extract: Extract) fails LostMark {
+  was = copy @records
+  amend(was, reword(was, extract))
+}
+
+pub fn merge(first: Id, second: Id, grounds: List<Ground>) fails Refusal {
+  var changed = copy @archive
+  changed.merge(first, second, grounds)
+  save(changed.records)
+}
+
+// Puts a saved copy, the sample or an empty farm in place of the records.
 pub fn replace_all(next: Records) {
-  if next == @records { return }
+  if next != @records { save(next) }
+}
+
+// Saves a change that adds no merger.
+fn amend(was: Records, next: Records) {
+  if next != was { save(next) }
+}
+
+fn save(next: Records) {
   if not is_whole(next) or Archive.open(next) is none {
     panic("these records couldn't be read back, so they weren't saved")
   }

@@ -1,6 +1,5 @@
 import unicode
 import widgets/dialog
-import ../reading/rewording { reword }
 import ../rules/records { Extract, Year }
 import ../state/changes
 import ../state/desk
@@ -26,7 +25,7 @@ pub view ExtractForm(original: Extract? = none, on.close) {
       changes.attempt(it => _ = it.add_extract(extract.source, extract.year, extract.text))
       place.open_extract(extract.id)
     } else {
-      desk.replace_all(reword(desk.records, extract)) catch lost {
+      desk.correct(extract) catch lost {
         @lost_mark = lost.words
         return
       }

@@ -113,7 +113,7 @@ view Referents(extract: Extract, mention: Mention, person: Profile) {
 
     // The dialog shows what's wrong, or asks for a reason.
     if not is_plain_reference(person, other) { return place.compare(other.id, mention.id) }
-    changes.attempt(it => it.merge(other.id, mention.id, [ground]))
+    changes.merge(other.id, mention.id, [ground])
   }
 
   <h3>"Who is “{mention.label}”?"</h3>
