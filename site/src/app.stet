@@ -3,6 +3,7 @@ import widgets/dialog
 import widgets/shortcuts { Command }
 import widgets/tabs
 import widgets/toasts
+import ./rules/archive { Archive }
 import ./rules/loading { read_records }
 import ./rules/records { Records }
 import ./sample/sample { sample_records }
@@ -25,6 +26,9 @@ claim before desk.replace_all(next) {
     or next == sample_records
     or any Files.read_text(_) returned some(text) { read_records(text) returned some(next) }
 }
+
+// No handler gives a merger grounds of its own making.
+claim never uses Archive.merge except [desk.merge]
 
 // Nothing is saved in any other way, apart from what Undo and Redo bring back.
 claim never uses desk.save except [desk.amend, desk.merge, desk.replace_all]

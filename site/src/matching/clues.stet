@@ -15,14 +15,17 @@ pub type Clue =
   | died_together(Int)
   | same_home(Text)
 
+// Nothing is known of them but what they're called.
+pub spec fn is_unknown(person: Profile) -> Bool {
+  person.relatives.is_empty()
+    and person.births.is_empty()
+    and person.deaths.is_empty()
+    and person.homes.is_empty()
+}
+
 pub fn find_clues(one: Profile, other: Profile, profiles: Profiles) -> List<Clue> {
   // Someone who's known only by a name matches nobody.
-  claim if one.relatives.is_empty()
-      and one.births.is_empty()
-      and one.deaths.is_empty()
-      and one.homes.is_empty() {
-    result.is_empty()
-  }
+  claim if is_unknown(one) or is_unknown(other) { result.is_empty() }
 
   var clues = family_clues(one, other, profiles)
   if one.birth() is some(first)
@@ -37,7 +40,7 @@ pub fn find_clues(one: Profile, other: Profile, profiles: Profiles) -> List<Clue
 }
 
 fn family_clues(one: Profile, other: Profile, profiles: Profiles) -> List<Clue> {
-  claim if one.relatives.is_empty() { result.is_empty() }
+  claim if one.relatives.is_empty() or other.relatives.is_empty() { result.is_empty() }
 
   // Each of the other's relatives is paired off only once, so that no clue counts twice.
   var clues = List<Clue>()

@@ -101,6 +101,10 @@ pub fn Comparison.needs_reason(self) -> Bool { not @verdict.is_match() }
 
 // The grounds for a merger. There are none if it needs a reason and hasn't been given one.
 pub fn Comparison.grounds(self, reason: Str, profiles: Profiles) -> List<Ground> {
+  claim if @clues.is_empty() {
+    every ground in result { ground.basis == :judgment and ground.text == reason.trim() }
+  }
+
   has_reason = says_more_than_name(reason, "{profiles[@one].name()} {profiles[@other].name()}")
   if @needs_reason() and not has_reason { return [] }
   var grounds = @clues.map(clue => clue.ground(profiles))

@@ -1,9 +1,10 @@
 // Makes changes to the archive, and tells the historian about any that's refused.
 import widgets/dialog
 import widgets/toasts
+import ../matching/warrant { Warrant }
 import ../rules/archive { Archive, Refusal }
 import ../rules/parting { Parting }
-import ../rules/records { Ground, Id }
+import ../rules/records { Id }
 import ./desk
 
 // Returns false if the change was refused.
@@ -16,8 +17,8 @@ pub fn attempt(make_change: fn(edit Archive) fails Refusal) -> ignorable Bool {
   true
 }
 
-pub fn merge(first: Id, second: Id, grounds: List<Ground>) -> ignorable Bool {
-  desk.merge(first, second, grounds) catch refusal {
+pub fn merge(first: Id, second: Id, warrant: Warrant) -> ignorable Bool {
+  desk.merge(first, second, warrant) catch refusal {
     toasts.show(explain(refusal), kind: :warning)
     return false
   }

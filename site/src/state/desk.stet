@@ -2,10 +2,11 @@
 import storage
 import extra/undo
 import ../matching/survey { survey_of }
+import ../matching/warrant { Warrant }
 import ../reading/rewording { LostMark, reword }
 import ../rules/archive { Archive, Refusal }
 import ../rules/loading { is_whole, read_records }
-import ../rules/records { Extract, Ground, Id, Records }
+import ../rules/records { Extract, Id, Records }
 import ../sample/sample { sample_records }
 
 var history = undo.History<Records>.new(max_steps: 100)
@@ -41,9 +42,13 @@ pub fn correct(extract: Extract) fails LostMark {
   amend(was, reword(was, extract))
 }
 
-pub fn merge(first: Id, second: Id, grounds: List<Ground>) fails Refusal {
+pub fn merge(first: Id, second: Id, warrant: Warrant) fails Refusal {
+  claim before Archive.merge(_, _, _, grounds) { last Warrant.grounds returned grounds }
+
+  one = @profiles.get(@archive.people.of(first)) else fail Refusal.missing
+  other = @profiles.get(@archive.people.of(second)) else fail Refusal.missing
   var changed = copy @archive
-  changed.merge(first, second, grounds)
+  changed.merge(first, second, warrant.grounds(one, other, @profiles))
   save(changed.records)
 }
 

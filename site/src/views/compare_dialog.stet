@@ -36,7 +36,7 @@ view Pair(first: Id, second: Id, one: Profile, other: Profile) {
   live grounds = @comparison.grounds(@reason, desk.profiles)
 
   fn merge() {
-    if changes.merge(first, second, @grounds) {
+    if changes.merge(first, second, :compared(@reason)) {
       toasts.show("Merged into {profile_of(first)?.title() else ""}.", kind: :success)
       place.finish_comparison()
     }

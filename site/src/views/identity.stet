@@ -4,7 +4,7 @@ import ../matching/comparison { compare }
 import ../matching/lifespan { scale_for }
 import ../matching/profile { Profile }
 import ../reading/layout { mentions_in }
-import ../reading/linking { antecedent, reference }
+import ../reading/linking { antecedent }
 import ../rules/records { Extract, Id, Mention }
 import ../state/changes
 import ../state/desk
@@ -109,11 +109,9 @@ view Referents(extract: Extract, mention: Mention, person: Profile) {
     .sorted_by(it => it.id != @likeliest)
 
   fn refer_to(other: Mention) {
-    ground = reference(mention.label)
-
     // The dialog shows what's wrong, or asks for a reason.
     if not is_plain_reference(person, other) { return place.compare(other.id, mention.id) }
-    changes.merge(other.id, mention.id, [ground])
+    changes.merge(other.id, mention.id, :stands_for(mention.label))
   }
 
   <h3>"Who is “{mention.label}”?"</h3>
