@@ -24,12 +24,33 @@ pub type Archive { pub readonly records: Records, pub readonly people: People }
   claim every method except [merge] {
     every merger in @records.mergers { (old @records.mergers).has(merger) }
   }
+  // A merger is only undone, and a statement only lost or altered, by a change that's meant for it.
+  claim every method except [
+    split,
+    unmerge,
+    detach,
+    remove_mentions,
+    remove_extract,
+    keep_mergers,
+  ] {
+    every merger in old @records.mergers { @records.mergers.has(merger) }
+  }
+  claim every method except [remove_fact, remove_mentions, remove_extract] {
+    every fact in old @records.facts { @records.facts.has(fact) }
+  }
+  claim every method except [remove_tie, remove_mentions, remove_extract] {
+    every tie in old @records.ties { @records.ties.has(tie) }
+  }
 
 pub fn Archive.new() -> Archive { Archive { records: Records {}, people: People() } }
 
 // Takes in records that were saved, if they keep the rules.
 pub fn Archive.open(take records: Records) -> Archive? {
   claim if result is some(archive) { archive.records == records }
+  claim (result is not none)
+    == (is_possible(records.ties, gather(records.mergers))
+      and is_possible(records.ties, People())
+      and (every merger in records.mergers { merger.grounds.size > 0 }))
 
   people = gather(records.mergers)
   if records.mergers.any(merger => merger.grounds.is_empty()) { return none }

@@ -69,6 +69,16 @@ test "a merger overrules a decision to keep two people apart" {
   expect archive.records.distinctions.map(pair => pair.second) == [jons[2]]
 }
 
+test "no words are marked twice, and no statement is made twice or of nobody" {
+  var archive = Archive()
+  jon = add_names(edit archive, ["Jón"])[0]
+  expect archive.mark(1, phrase, :name, "J", :male) fails Refusal.already_marked
+  expect archive.mark(9, phrase, :name, "J", :male) fails Refusal.missing
+  archive.add_fact(jon, :aged(40))
+  expect archive.add_fact(jon, :aged(40)) fails Refusal.already_marked
+  expect archive.add_fact(9, :aged(40)) fails Refusal.missing
+}
+
 test "saved records that break a rule aren't opened" {
   var archive = Archive()
   (father, son) = add_pair(edit archive, "Jón", :father, "Jón")
@@ -145,6 +155,10 @@ type Step =
   | split(Few)
   | detach(Few)
   | unmark(Few)
+  | unmerge(Few)
+  | untie(Few)
+  | keep_apart(Few, Few)
+  | state(Few)
 
 fn take_step(edit archive: Archive, step: Step, ids: [Id]) {
   match step {
@@ -154,6 +168,10 @@ fn take_step(edit archive: Archive, step: Step, ids: [Id]) {
     :split(one) => archive.split(archive.people.of(ids[one]))
     :detach(one) => archive.detach(ids[one])
     :unmark(one) => archive.remove_mentions([ids[one]])
+    :unmerge(at) => archive.unmerge(archive.records.mergers.get(at)?.id else 0)
+    :untie(at) => archive.remove_tie(archive.records.ties.get(at)?.id else 0)
+    :keep_apart(first, second) => archive.keep_apart(ids[first], ids[second])
+    :state(one) => archive.add_fact(ids[one], :aged(40))
   }
 }
 
@@ -166,6 +184,8 @@ test "whatever is done, a split goes through and the records can be opened again
   start: List<Step> = [:mother(0, 1), :mother(2, 3), :merge(0, 2), :merge(1, 3)]
   for step in start + steps {
     take_step(edit archive, step, ids) catch _ {}
+    expect is_whole(archive.records)
+    expect archive.records.distinctions.all(it => not archive.people.are_one(it.first, it.second))
     reopened = Archive.open(archive.records) else panic("the records broke a rule")
     expect ids.all(id => reopened.people.of(id) == archive.people.of(id))
   }

@@ -29,6 +29,13 @@ pub fn Archive.set_stands_alone(edit self, mention: Id, stands_alone: Bool) {
 }
 
 pub fn Archive.add_fact(edit self, mention: Id, take detail: Detail) {
+  spec given = Fact { id: old @records.next_id, mention, detail: old detail }
+  claim if fails {
+    identical(self, old self)
+  } else {
+    @records.facts == old @records.facts + [given]
+  }
+
   if @records.mention(mention) is none { fail Refusal.missing }
   if @records.facts.any(fact => fact.mention == mention and fact.detail == detail) {
     fail Refusal.already_marked
@@ -37,4 +44,8 @@ pub fn Archive.add_fact(edit self, mention: Id, take detail: Detail) {
   @records.facts.push(Fact { id: next_id(edit @records), mention, detail })
 }
 
-pub fn Archive.remove_fact(edit self, fact: Id) { @records.facts.retain(it => it.id != fact) }
+pub fn Archive.remove_fact(edit self, fact: Id) {
+  claim @records.facts == (old @records.facts).filter(it => it.id != fact)
+
+  @records.facts.retain(it => it.id != fact)
+}

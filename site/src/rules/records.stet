@@ -74,12 +74,28 @@ pub data Records is Json {
   next_id: Id = 1,
 }
 
+spec fn is_rising(ids: [Id]) -> Bool {
+  every later in 0..ids.size {
+    every earlier in 0..later { ids[earlier] < ids[later] }
+  }
+}
+
 pub fn Records.extract(self, id: Id) -> read Extract? {
+  claim if result is some(it) { it.id == id and @extracts.has(it) }
+  claim if is_rising(@extracts.map(it => it.id)) {
+    (result is none) == every it in @extracts { it.id != id }
+  }
+
   found = try @extracts.get(@extracts.partition_point(extract => extract.id < id))
   if found.id == id { found } else { none }
 }
 
 pub fn Records.mention(self, id: Id) -> read Mention? {
+  claim if result is some(it) { it.id == id and @mentions.has(it) }
+  claim if is_rising(@mentions.map(it => it.id)) {
+    (result is none) == every it in @mentions { it.id != id }
+  }
+
   found = try @mentions.get(@mentions.partition_point(mention => mention.id < id))
   if found.id == id { found } else { none }
 }

@@ -185,7 +185,11 @@ proof fn child_was_merged(one: Tie, other: Tie, ties: [Tie], mergers: [Merger], 
   prove not is_alone(people, people.of(one.subject))
 }
 
-pub fn Archive.remove_tie(edit self, tie: Id) { @records.ties.retain(it => it.id != tie) }
+pub fn Archive.remove_tie(edit self, tie: Id) {
+  claim @records == Records { ..old @records, ties: (old @records.ties).filter(it => it.id != tie) }
+
+  @records.ties.retain(it => it.id != tie)
+}
 
 // Unmarks some mentions, and removes all that was said of them.
 pub fn Archive.remove_mentions(edit self, gone: [Id]) {
