@@ -52,3 +52,23 @@ test "births agree to within two years, and homes to within twenty-five" {
     == ["Their years of birth agree: c. 1750 and 1752.", "Both lived at Hóll, within a generation."]
   expect clues(scribe, first, far).is_empty()
 }
+
+test "the numbered parts of a farm are different homes" {
+  var scribe = Scribe {}
+  jons = ["Hóll I", "Hóll II", "Holl II.", "Nes 1", "Nes 2"].map(
+    farm => add_person(edit scribe, "Jón", 1800, [:lived_at(farm)])
+  )
+  expect clues(scribe, jons[1], jons[2]) == ["Both lived at Hóll II, within a generation."]
+  expect clues(scribe, jons[0], jons[1]).is_empty() and clues(scribe, jons[3], jons[4]).is_empty()
+}
+
+test "someone of whom only a name is known has no clue, whichever side they're on" {
+  var scribe = Scribe {}
+  (known, _) = add_family(edit scribe, "Jón Einarsson", :father, "Einar")
+  for detail in [Detail.aged(30), :lived_at("Hóll"), :died(1800)] {
+    scribe.archive.add_fact(known, detail)
+  }
+
+  bare = add_person(edit scribe, "Jón Einarsson", 1800, [:noted("Signed the deed")])
+  expect clues(scribe, known, bare).is_empty() and clues(scribe, bare, known).is_empty()
+}

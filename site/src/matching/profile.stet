@@ -1,5 +1,5 @@
 // What's known of each person, drawn together from their mentions.
-import ../reading/names { Name, parent_stems, read_name, spelling_key }
+import ../reading/names { Name, parent_stems, place_key, read_name, spelling_key }
 import ../reading/words { find_words, words_at }
 import ../rules/archive { Archive }
 import ../rules/records { Detail, Id, Mention, Role, Sex }
@@ -177,7 +177,7 @@ fn Profile.add_detail(edit self, detail: Detail, year: Int?) {
       @years_alive.push(then)
     }
     :lived_at(place) => {
-      @homes.push(Home { place, place_key: spelling_key(place), year })
+      @homes.push(Home { place, place_key: place_key(place), year })
       if year is some(then) { @years_alive.push(then) }
     }
     :noted(_) => {}

@@ -2,6 +2,7 @@
 import unicode
 import ../rules/records { Sex }
 import ./given_names { men, women }
+import ./words { find_words, words_at }
 
 const respellings: List<(Text, Text)> = [
   ("á", "a"), ("é", "e"), ("í", "i"), ("ó", "o"), ("ú", "u"), ("ý", "i"), ("y", "i"), ("ö", "o"),
@@ -20,6 +21,16 @@ pub fn spelling_key(word: Str) -> Text {
   }
 
   key
+}
+
+// What the spellings of a farm have in common. The parts of a divided farm are told apart by a
+// number, as in Nes 2 or Hóll II, and `spelling_key` drops both digits and doubled letters.
+pub fn place_key(place: Str) -> Text {
+  numbers = find_words(place).map(word => words_at(place, word)).filter(word => {
+    word.bytes.any(byte => byte.is_digit()) or word.contains("II")
+  })
+
+  "{spelling_key(place)} {numbers.join(" ")}"
 }
 
 // A surname's ending as it may be written, and as it is in the nominative.

@@ -2,7 +2,7 @@
 import ../matching/clues { birth_tolerance }
 import ../matching/comparison { compare }
 import ../matching/profile { Birth, Profile, Profiles, Relation, Relative, add_once }
-import ../reading/names { spelling_key }
+import ../reading/names { place_key }
 import ../rules/records { Detail, Id, Sex }
 
 pub type Said = detail(Detail) | relative(Relative)
@@ -139,7 +139,7 @@ fn tell_homes(statements: [Statement], edit points: List<Point>) {
   var stays = Map<Text, List<(Text, Statement)>>()
   for it in statements.sorted_by(it => it.year else Int.max_value()) {
     if it.said is :detail(:lived_at(place)) {
-      stays.get_or_insert(spelling_key(place), []).push((place, it))
+      stays.get_or_insert(place_key(place), []).push((place, it))
     }
   }
 
