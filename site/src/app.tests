@@ -237,6 +237,18 @@ test "correcting an extract keeps its marks, and won't drop one unasked" {
   expect tab.texts(css(".known .dates")) == ["b. c. 1783"]
 }
 
+test "a namesake who is added to an extract doesn't get another man's mark" {
+  tab = open_empty_farm()
+  paste(tab, "Deed", "1700", "Jón Pálsson sold it.")
+  tab.click(word("Jón"))
+  tab.click("Mark as a mention")
+  tab.click("Correct this extract")
+  tab.type("Text", "Jón Einarsson and Jón Pálsson sold it.")
+  tab.click("Save extract")
+  tab.reload()
+  expect tab.texts(css(".mention")) == ["Jón Pálsson"]
+}
+
 test "Escape asks before it throws a transcription away" {
   tab = open_tab("/")
   tab.click("Paste an extract")

@@ -1,3 +1,5 @@
+import ../rules/fixtures { hunch }
+import ../rules/records { Detail, Span }
 import ../sample/sample { sample_records }
 import ../sample/scribe { Scribe }
 import ./clues { add_person }
@@ -47,4 +49,57 @@ test "namesakes with nothing else known are unresolved, and never suggested" {
 
   scribe.archive.keep_apart(first, second)
   expect survey_of(scribe.archive).individuals() == [first, second]
+}
+
+table Called | words: Str {
+  jon        | "Jón"
+  palsson    | "Jón Pálsson"
+  einarsson  | "Jón Einarsson"
+  ari        | "Ari"
+  he         | "he"
+}
+
+type Few = Int where 0 <= it < 6
+type Listed = List<(Called, Few?)> where 2 <= it.size <= 6
+type Decision = merge | keep_apart | father | mother
+
+// The survey passes over most pairs to stay quick, and this tries them all.
+test "the matches and the unresolved people are those that comparing every pair gives" (
+  listed: Listed,
+  decisions: List<(Decision, Few, Few)>,
+) {
+  var scribe = Scribe {}, ids = List<Id>()
+  scribe.paste("Census", 1800, listed.map(it => it.0.words).join(", "))
+  for (called, age) in listed {
+    ids.push(scribe.mark(called.words, [age].filter_map(it => Detail.aged((try it) * 2))))
+  }
+
+  for (decision, one, other) in decisions {
+    (first, second) = (ids[one % ids.size], ids[other % ids.size])
+    match decision {
+      :merge => scribe.archive.merge(first, second, hunch)
+      :keep_apart => scribe.archive.keep_apart(first, second)
+      :father => scribe.archive.add_tie(first, :father, second, Span { start: 0, end: 1 })
+      :mother => scribe.archive.add_tie(first, :mother, second, Span { start: 0, end: 1 })
+    } catch _ {}
+  }
+
+  survey = survey_of(scribe.archive)
+  people = survey.profiles.values()
+  var pairs = List<Comparison>()
+  for at, one in people {
+    for other in people[at + 1..] {
+      if are_namesakes(one, other) { pairs.push(compare(one, other, survey.profiles)) }
+    }
+  }
+
+  expect survey.matches.sorted_by(it => (it.one, it.other))
+    == pairs.filter(it => it.verdict is :strong | :fair | :weak)
+  for person in people {
+    times_named = person.mentions.count(it => it.form == :name)
+    has_candidate = pairs.any(it => it.verdict.is_open and [it.one, it.other].has(person.id))
+    is_open = times_named == 0 or (times_named == 1 and has_candidate)
+    expect survey.unresolved().has(person.id) == is_open
+    expect survey.individuals().has(person.id) == not is_open
+  }
 }

@@ -1,3 +1,5 @@
+import ../rules/archive { Archive }
+import ../rules/fixtures { add_pair }
 import ./words { find_words }
 
 // Quotes the words at these positions, with the marks in brackets.
@@ -23,3 +25,28 @@ test "every marked word is in the quote" (text: Text, first: u8, second: u8) {
 }
 
 expect quoted("the church's a b c d e f Jón", [9]) == "… church's a b c d e f [Jón]"
+
+type Place = Int where 0 <= it < 40
+
+// Every word is different, so a quote can't pass by showing another place or another extract.
+test "a tie's passage marks its phrase and both its people, and is quoted as it's written" (
+  relative: Place,
+  subject: Place,
+  phrase: Place,
+  line_ends: List<Place>,
+) {
+  if relative == subject { return }
+  text = List.filled_by(40, at => "þ{at}{if line_ends.has(at) { "\n" } else { " " }}").join("")
+  words = find_words(text)
+  var archive = Archive()
+  _ = add_pair(edit archive, "Þóra", :mother, "Jón")
+  id = archive.add_extract("Letter", 1801, text)
+  ends = [relative, subject].map(at => archive.mark(id, words[at], :name, "Jón", :male))
+  archive.add_tie(ends[0], :father, ends[1], words[phrase])
+
+  passage = quote_tie(archive.records, archive.records.ties[1])
+  expect (passage.extract, passage.citation, passage.focus) == (id, "Letter, 1801", words[phrase])
+  expect passage.runs.filter(it => it.is_marked).map(it => it.text)
+    == Set.of([relative, subject, phrase]).keys().sorted().map(at => "þ{at}")
+  for stretch in passage.text().split_text("…") { expect text.contains(stretch.trim()) }
+}
