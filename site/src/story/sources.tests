@@ -26,10 +26,12 @@ table Home | written: Str | farm: Str {
 
 type Stated = infant | grown | born(When) | died(When) | lived_at(Home)
 
-// A mention of Jón, or else of a namesake, whose statements must stay out of Jón's story.
-data Entry { is_his: Bool, stated: List<Stated> } where stated.size <= 4
-data Account { written: When?, entries: List<Entry> } where entries.size <= 3
-type Accounts = List<Account> where it.size <= 4
+// Three extracts each mention Jón twice, and a namesake whose statements must stay out of his
+// story.
+type Place = Int where 0 <= it < 3
+type Who = jon | jon_again | namesake
+data Entry { extract: Place, who: Who, stated: Stated }
+type Entries = List<Entry> where it.size <= 24
 
 fn detail_of(stated: Stated) -> Detail {
   match stated {
@@ -41,13 +43,13 @@ fn detail_of(stated: Stated) -> Detail {
   }
 }
 
-// One statement, with the year that an age or a home counts as of.
+// One statement of a mention, with the year that an age or a home counts as of.
 data Source { stated: Stated, extract: Id, year: Int? }
 
-fn sources_of(entry: Entry, written: When?, extract: Id) -> List<Source> {
-  deaths = entry.stated.filter_map(it => if it is :died(when) { when } else { none })
+fn sources_of(all: [Stated], written: When?, extract: Id) -> List<Source> {
+  deaths = all.filter_map(it => if it is :died(when) { when } else { none })
   year = (deaths + [written].filter_map(it => it)).map(it => Int(it.year)).min()
-  Set.of(entry.stated).keys().map(stated => Source { stated, extract, year })
+  Set.of(all).keys().map(stated => Source { stated, extract, year })
 }
 
 // What's told, in words such as "died: in 1780", with the extracts that it cites.
@@ -146,17 +148,19 @@ fn told_of(mention: Id, archive: Archive) -> Told {
 }
 
 test "each birth, death and home is told with just its own sources, merged or split" (
-  accounts: Accounts,
+  years: (When?, When?, When?),
+  entries: Entries,
 ) {
   var scribe = Scribe {}, his = List<(Id, List<Source>)>()
   scribe.paste("A loose leaf", none, "Jón")
   jon = scribe.mark("Jón")
-  for account in accounts {
-    scribe.paste("Annal", account.written?.year, "Jón Jón Jón")
-    for entry in account.entries {
-      sources = sources_of(entry, account.written, scribe.extract)
+  for at, written in [years.0, years.1, years.2] {
+    scribe.paste("Annal", written?.year, "Jón Jón Jón")
+    for who in Who.all {
+      stated = entries.filter(it => it.extract == at and it.who == who).map(it => it.stated)
+      sources = sources_of(stated, written, scribe.extract)
       id = scribe.mark("Jón", sources.map(it => detail_of(it.stated)))
-      if entry.is_his {
+      if who != :namesake {
         scribe.archive.merge(jon, id, hunch)
         his.push((id, sources))
       }
@@ -167,4 +171,12 @@ test "each birth, death and home is told with just its own sources, merged or sp
   scribe.archive.split(jon)
   expect told_of(jon, scribe.archive).is_empty()
   for (id, sources) in his { expect told_of(id, scribe.archive) == modeled(sources) }
+}
+
+test "two numbered parts of a farm are told as two homes" {
+  var scribe = Scribe {}
+  scribe.paste("Annal", none, "Jón")
+  jon = scribe.mark("Jón", [:lived_at("Nes 1"), :lived_at("Nes 2")])
+  expect told_of(jon, scribe.archive).map(it => it.0)
+    == ["is recorded: at Nes 1", "is recorded: at Nes 2"]
 }
