@@ -17,7 +17,11 @@ type Wording = List<Text>
 // many others, they're taken to have been respelled.
 pub fn word_moves(before: Str, after: Str, marks: [Span]) -> List<Move> {
   from = words_in(before)
-  phrases = marks.map(mark => wording(from.filter(it => mark.covers(it.span))))
+  phrases = marks.map(mark => {
+    rest = from[from.partition_point(it => it.span.start < mark.start)..]
+    wording(rest[..rest.partition_point(it => it.span.end <= mark.end)])
+  })
+
   pair(from, words_in(after), :line, Set.of(phrases).keys().sorted_by(it => -it.size))
 }
 
@@ -90,9 +94,12 @@ fn cut(words: [Word], grain: Grain, phrases: [Wording]) -> List<List<Word>> {
 }
 
 fn begins_with(words: [Word], phrase: [Text]) -> Bool {
-  phrase.size <= words.size
-    and words[0].text == phrase[0]
-    and wording(words[..phrase.size]) == phrase
+  if phrase.size > words.size { return false }
+  for at, text in phrase {
+    if words[at].text != text { return false }
+  }
+
+  true
 }
 
 fn wording(words: [Word]) -> Wording { words.map(it => it.text) }
