@@ -55,8 +55,6 @@ pub proof fn parting_makes_no_loop(conflict: Conflict, ties: [Tie], apart: Peopl
   require is_possible(ties, people) and is_shown(conflict, ties, apart)
   require every mention: Id { people.are_one(mention, apart.of(mention)) }
   claim conflict is :two_mothers(_, _)
-
-  if conflict is :own_ancestor(line) { prove is_loop(line, ties, people) }
 }
 
 pub fn find_conflict(ties: [Tie], people: People) -> Conflict? {

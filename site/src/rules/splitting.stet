@@ -180,9 +180,6 @@ proof fn child_was_merged(one: Tie, other: Tie, ties: [Tie], mergers: [Merger], 
   }
 
   claim any merger in mergers { people.are_one(merger.first, one.subject) }
-
-  prove one.subject != other.subject
-  prove not is_alone(people, people.of(one.subject))
 }
 
 pub fn Archive.remove_tie(edit self, tie: Id) {
