@@ -92,6 +92,7 @@ pub fn Archive.merge(edit self, first: Id, second: Id, take grounds: List<Ground
   claim succeeds == (are_two and grounds.size > 0 and is_possible(old @records.ties, supposed))
   claim if fails { identical(self, old self) } else { identical(@people, supposed) }
   claim if fails Refusal.impossible(conflict) { is_shown(conflict, @records.ties, supposed) }
+  claim if are_two and not is_possible(old @records.ties, supposed) { fails Refusal.impossible(_) }
   claim are_statements_equal(@records, old @records)
 
   // It's saved with the grounds that were given, and every earlier merger stays.
