@@ -1,6 +1,6 @@
 // One tab never erases what another has saved, or what's being typed in it.
 import test_tabs { BrowserTab, css, open_tab }
-import ./driver { open_empty_farm, paste }
+import ./driver { open_empty_farm, paste, word }
 
 with test_tabs
 
@@ -20,6 +20,44 @@ test "a tab that has missed another's work catches up, and keeps what was typed"
   tab.click("Save extract")
   tab.reload()
   expect tab.texts(css(".shelf .year")) == ["1701", "1702"]
+}
+
+// The claims in app.stet say that there's no other way to save.
+type Saving = change | correction | merger | replacement | undo | redo
+
+test "no way of saving writes over work that the tab has missed" {
+  saving = each(Saving.all)
+  tab = open_empty_farm()
+  paste(tab, "Deed", "1700", "Ari Pálsson sold it. Ari signed, and he left.")
+  tab.click("Mark 2 names")
+  tab.click(word("he"))
+  tab.click("Mark as a mention")
+  tab.click("Undo")
+  miss_a_will(tab)
+  saved = tab.stored(:unsent, "records")
+
+  match saving {
+    :change => tab.click("Mark as a mention")
+    :correction => {
+      tab.click("Correct this extract")
+      tab.type("Source", "Deed of sale")
+      tab.click("Save extract")
+    }
+    :merger => {
+      tab.click(word("Ari"))
+      tab.click("Compare with Ari Pálsson (seen 1700)")
+      tab.type("Your reason", "The seller signs")
+      tab.click("Merge them")
+    }
+    :replacement => for step in ["More", "Start an empty farm", "Replace"] { tab.click(step) }
+    :undo => tab.click("Undo")
+    :redo => tab.click("Redo")
+  }
+
+  expect tab.texts(css(".shelf .year")) == ["1700", "1701"]
+  expect tab.stored(:unsent, "records") == saved
+  expect tab.has_text(css(".toast"), "changed in another tab")
+  expect tab.count(css(".toolbar button[disabled]")) == 2
 }
 
 // The first tab is part way through correcting a deed.
@@ -47,4 +85,15 @@ test "a correction stays open when another tab adds an earlier extract" {
   paste(other, "Will", "1600", "Una")
   tab.click("Save extract")
   expect tab.texts(css("#text")) == ["Ari sold it"]
+}
+
+test "a correction's typing outlasts its extract, however another tab removes that" {
+  steps: List<Text> =
+    each(["Delete this extract", "Delete"], ["Undo"], ["More", "Load the sample farm", "Replace"])
+
+  (tab, other) = open_two_tabs()
+  for step in steps { other.click(step) }
+  saved = tab.stored(:unsent, "records")
+  tab.click("Save extract")
+  expect tab.value("Text") == "Ari sold it" and tab.stored(:unsent, "records") == saved
 }
