@@ -11,19 +11,15 @@ import ./desk
 pub fn attempt(make_change: fn(edit Archive) fails Refusal) -> ignorable Bool {
   desk.change(make_change) catch refusal {
     toasts.show(explain(refusal), kind: :warning)
-    return false
+    false
   }
-
-  true
 }
 
 pub fn merge(first: Id, second: Id, warrant: Warrant) -> ignorable Bool {
   desk.merge(first, second, warrant) catch refusal {
     toasts.show(explain(refusal), kind: :warning)
-    return false
+    false
   }
-
-  true
 }
 
 table explain(refusal: Refusal) -> Str {
@@ -51,11 +47,7 @@ pub action take_apart(parting: Parting) {
     return
   }
 
-  if desk.records != before {
-    return toasts.show("The records changed in another tab, so nothing was done.", kind: :warning)
-  }
-
-  attempt(it => parting.apply(edit it))
+  if desk.check_unchanged(before) { attempt(it => parting.apply(edit it)) }
 }
 
 table words_for(parting: Parting) -> (Str, Str) {

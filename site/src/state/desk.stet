@@ -1,6 +1,7 @@
 // The archive that's open, as it's saved in this browser, and the way back through its changes.
 import storage
 import extra/undo
+import widgets/toasts
 import ../matching/survey { survey_of }
 import ../matching/warrant { Warrant }
 import ../reading/rewording { LostMark, reword }
@@ -30,19 +31,20 @@ pub live can_undo = @history.can_undo()
 pub live can_redo = @history.can_redo()
 
 // Makes a change as one step. If it's refused, nothing has changed. A merger has to go by `merge`.
-pub fn change(make_change: fn(edit Archive) fails Refusal) fails Refusal {
+// This and the three below return false, and save nothing, if the tab was out of date.
+pub fn change(make_change: fn(edit Archive) fails Refusal) -> Bool fails Refusal {
   was = copy @archive
   var changed = copy was
   make_change(edit changed)
   amend(was.records, changed.records)
 }
 
-pub fn correct(extract: Extract) fails LostMark {
+pub fn correct(extract: Extract) -> Bool fails LostMark {
   was = copy @records
   amend(was, reword(was, extract))
 }
 
-pub fn merge(first: Id, second: Id, warrant: Warrant) fails Refusal {
+pub fn merge(first: Id, second: Id, warrant: Warrant) -> Bool fails Refusal {
   claim before Archive.merge(_, _, _, grounds) { last Warrant.grounds returned grounds }
 
   one = @profiles.get(@archive.people.of(first)) else fail Refusal.missing
@@ -53,30 +55,38 @@ pub fn merge(first: Id, second: Id, warrant: Warrant) fails Refusal {
 }
 
 // Puts a saved copy, the sample or an empty farm in place of the records.
-pub fn replace_all(next: Records) {
-  if next != @records { save(next) }
-}
+pub fn replace_all(next: Records) -> Bool { next == @records or save(next) }
 
 // Saves a change that adds no merger.
-fn amend(was: Records, next: Records) {
-  if next != was { save(next) }
-}
+fn amend(was: Records, next: Records) -> Bool { next == was or save(next) }
 
-fn save(next: Records) {
+fn save(next: Records) -> Bool {
   if not is_whole(next) or Archive.open(next) is none {
     panic("these records couldn't be read back, so they weren't saved")
   }
 
-  @history.record(@records)
+  was = copy @records
+  if not check_unchanged(was) { return false }
+  @history.record(was)
   @saved.set(next)
+  true
+}
+
+// Whether the records are still those that were seen. If they aren't, the historian is told.
+pub fn check_unchanged(seen: Records) -> Bool {
+  // A tab that was frozen hasn't heard what the others saved meanwhile.
+  @saved.read_again()
+  if @records == seen { return true }
+  toasts.show("The records changed in another tab, so nothing was done.", kind: :warning)
+  false
 }
 
 pub fn step_back() {
   var shown = copy @records
-  if @history.undo(edit shown) { @saved.set(shown) }
+  if check_unchanged(shown) and @history.undo(edit shown) { @saved.set(shown) }
 }
 
 pub fn step_forward() {
   var shown = copy @records
-  if @history.redo(edit shown) { @saved.set(shown) }
+  if check_unchanged(shown) and @history.redo(edit shown) { @saved.set(shown) }
 }

@@ -53,6 +53,5 @@ pub fn start_on(records: Records) {
     return
   }
 
-  desk.replace_all(records)
-  place.start_over()
+  if desk.replace_all(records) { place.start_over() }
 }

@@ -5,7 +5,7 @@ import ../state/changes
 import ../state/desk
 import ../state/place
 
-// Pastes a new extract, or corrects an `original`.
+// Pastes a new extract, or corrects an `original`, which is as it was when the form opened.
 pub view ExtractForm(original: Extract? = none, on.close) {
   var source: Text = original?.source else ""
   var year: Year? = original?.year
@@ -19,11 +19,13 @@ pub view ExtractForm(original: Extract? = none, on.close) {
     text: unicode.trim(@text),
   }
 
+  live is_outdated = original is some(it) and desk.records.extract(it.id) != it
+
   fn save() {
+    if @is_outdated { return }
     extract = copy @draft
-    if original is none {
+    is_saved = if original is none {
       changes.attempt(it => _ = it.add_extract(extract.source, extract.year, extract.text))
-      place.open_extract(extract.id)
     } else {
       desk.correct(extract) catch lost {
         @lost_mark = lost.words
@@ -31,6 +33,8 @@ pub view ExtractForm(original: Extract? = none, on.close) {
       }
     }
 
+    if not is_saved { return }
+    if place.extract?.id != extract.id or original is none { place.open_extract(extract.id) }
     on.close()
   }
 
@@ -64,7 +68,11 @@ pub view ExtractForm(original: Extract? = none, on.close) {
         "Text"
         <textarea class="transcript" value={edit @text} on.input={@lost_mark = none}></textarea>
       </label>
-      if @lost_mark is some(words) {
+      if @is_outdated {
+        <p class="alert danger" role="alert">
+          "This extract was changed or deleted in another tab, so this can't be saved. Copy what you need before you cancel."
+        </p>
+      } else if @lost_mark is some(words) {
         <p class="alert danger" role="alert">
           "That would lose the mark on “{words}”. Put those words back, or unmark them first."
         </p>

@@ -15,6 +15,9 @@ import ./tie_form { TieList }
 pub view RecordsScreen() {
   var is_pasting = false
 
+  // It's kept here, since another tab can take away the extract that's being read.
+  var correcting: Extract? = none
+
   <div class="workbench" on.keydown.escape={leave_selection()}>
     <nav class="shelf" aria-label="Extracts">
       <button class="raised" on.click={@is_pasting = true}>
@@ -35,7 +38,7 @@ pub view RecordsScreen() {
       }
     </nav>
     if place.extract is some(extract) {
-      <Reading key={extract.id} extract={extract}/>
+      <Reading key={extract.id} extract={extract} on.correct={@correcting = extract}/>
     } else {
       <div class="empty">
         <h2>"No records yet"</h2>
@@ -43,6 +46,9 @@ pub view RecordsScreen() {
       </div>
     }
     if @is_pasting { <ExtractForm on.close={@is_pasting = false}/> }
+    if @correcting is some(original) {
+      <ExtractForm key={original.id} original={original} on.close={@correcting = none}/>
+    }
   </div>
 }
 
@@ -51,9 +57,7 @@ fn leave_selection() {
   Window.focus("text")
 }
 
-view Reading(extract: Extract) {
-  var is_correcting = false
-
+view Reading(extract: Extract, on.correct) {
   live pieces = lay_out(desk.records, extract)
   live ties = desk.records.ties_in(extract.id)
   live names = unmarked_names(desk.records, extract)
@@ -75,7 +79,7 @@ view Reading(extract: Extract) {
           class="ghost icon small"
           aria-label="Correct this extract"
           title="Correct this extract"
-          on.click={@is_correcting = true}
+          on.click={on.correct()}
         >
           <Icon name={icons.pencil}/>
         </button>
@@ -109,7 +113,4 @@ view Reading(extract: Extract) {
     }
   </div>
   <Margin extract={extract} pieces={@pieces}/>
-  if @is_correcting {
-    <ExtractForm original={extract} on.close={@is_correcting = false}/>
-  }
 }
