@@ -85,6 +85,32 @@ test "saved records that can't be read are reported" {
   expect tab.has_text(css(".notice"), "can't be read")
 }
 
+test "the browser asks before a reload throws a transcription away" {
+  tab = open_tab("/")
+  tab.click("Paste an extract")
+  tab.type("Text", "An hour's work")
+  tab.reload()
+  expect tab.browser_messages() == ["Leave site?"]
+}
+
+test "while the browser has no room, every screen says so, and the work can still be saved" {
+  tab = open_tab("/")
+  tab.set_storage_full(true)
+  paste(tab, "Deed", "1700", "Ari")
+  paste(tab, "Will", "1701", "Una")
+  go_to(tab, "People")
+  expect tab.texts(css(".notice")).map(it => it.contains("isn't saved")) == [true]
+  tab.click("More")
+  tab.click("Save a copy")
+  expect tab.downloads()[0].text().contains(`"Una"`)
+
+  tab.set_storage_full(false)
+  tab.click("Undo")
+  expect tab.count(css(".notice")) == 0
+  tab.reload()
+  expect counts(tab)[0] == "8"
+}
+
 test "random clicking breaks nothing" {
   set_time_limit(120s)
   open_tab("/").run_random_steps(150)
