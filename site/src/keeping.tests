@@ -111,6 +111,31 @@ test "while the browser has no room, every screen says so, and the work can stil
   expect counts(tab)[0] == "8"
 }
 
+test "leaving an extract's form asks first just when some field has been changed" {
+  opener = each("Paste an extract", "Correct this extract")
+  field = each("", "Source", "Year", "Text")
+  tab = open_tab("/")
+  tab.click(opener)
+  if field != "" { tab.type(field, "1700") }
+  tab.press("escape")
+  expect tab.is_visible("Keep typing") == (field != "")
+  tab.reload()
+  expect tab.browser_messages().has("Leave site?") == (field != "")
+}
+
+test "leaving the page asks first just when the latest change wasn't saved" {
+  was_full = each(false, true)
+  is_full = each(false, true)
+  tab = open_tab("/")
+  tab.set_storage_full(was_full)
+  paste(tab, "Deed", "1700", "Ari")
+  tab.set_storage_full(is_full)
+  paste(tab, "Will", "1701", "Una")
+  tab.reload()
+  expect tab.browser_messages().has("Leave site?") == is_full
+  expect (counts(tab)[0] == "9") == not is_full
+}
+
 test "random clicking breaks nothing" {
   set_time_limit(120s)
   open_tab("/").run_random_steps(150)
