@@ -13,7 +13,7 @@ import ./views/compare_dialog { CompareDialog }
 import ./views/matches_screen { MatchesScreen }
 import ./views/people_screen { PeopleScreen }
 import ./views/records_screen { RecordsScreen }
-import ./views/toolbar { Notices, Toolbar }
+import ./views/toolbar { Notices, Toolbar, UnsavedNotice }
 import ./views/unresolved_screen { UnresolvedScreen }
 
 // No handler adds a merger except by `desk.merge`, or by starting on other records altogether.
@@ -79,6 +79,7 @@ view Page() {
       <Toolbar/>
     </header>
     <main>
+      <UnsavedNotice/>
       if place.screen == :records { <Notices/> }
       <tabs.Panel id="screens">
         match place.screen {

@@ -1,4 +1,5 @@
 // The archive that's open, as it's saved in this browser, and the way back through its changes.
+import router
 import storage
 import extra/undo
 import widgets/toasts
@@ -18,6 +19,7 @@ live saved = storage.slot(
   sample_records,
   from_text: read_records,
   area: :unsent,
+  shows_notice: false,
   on.outside_change: @history.clear(),
 )
 
@@ -27,8 +29,15 @@ pub live survey = survey_of(@archive)
 pub live profiles = @survey.profiles
 pub live is_sample = @records == sample_records
 pub live is_unreadable = @saved.is_unreadable
+pub live is_unsaved = @saved.has_failed
 pub live can_undo = @history.can_undo()
 pub live can_redo = @history.can_redo()
+
+task guard_unsaved_work {
+  run while @is_unsaved
+
+  await router.ask_before_leaving("Leave without your latest work?")
+}
 
 // Makes a change as one step. If it's refused, nothing has changed. A merger has to go by `merge`.
 // This and the three below return false, and save nothing, if the tab was out of date.

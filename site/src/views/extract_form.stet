@@ -1,3 +1,4 @@
+import router
 import unicode
 import widgets/dialog
 import ../rules/records { Extract, Year }
@@ -19,6 +20,9 @@ pub view ExtractForm(original: Extract? = none, on.close) {
     text: unicode.trim(@text),
   }
 
+  live has_typing = @text != (original?.text else "")
+    or @source != (original?.source else "")
+    or @year != original?.year
   live is_outdated = original is some(it) and desk.records.extract(it.id) != it
 
   fn save() {
@@ -38,12 +42,17 @@ pub view ExtractForm(original: Extract? = none, on.close) {
     on.close()
   }
 
+  task guard_typing {
+    run while @has_typing
+
+    await router.ask_before_leaving("Discard what you've typed?")
+  }
+
   // Escape is easily pressed by mistake, and a transcription is slow work.
   action leave() {
     skip if running
 
-    is_unchanged = @text == (original?.text else "")
-    if is_unchanged
+    if not @has_typing
         or await dialog.confirm(
           "Discard what you've typed?",
           accept: "Discard",

@@ -46,6 +46,14 @@ pub view Toolbar() {
   </div>
 }
 
+pub view UnsavedNotice() {
+  if desk.is_unsaved {
+    <p class="alert danger notice" role="alert">
+      "Your latest work isn't saved, since this browser's storage is full or turned off. To keep it, choose Save a copy in the ⋯ menu."
+    </p>
+  }
+}
+
 pub view Notices() {
   if desk.is_unreadable {
     <p class="alert danger notice" role="alert">
