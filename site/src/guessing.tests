@@ -116,3 +116,16 @@ test "a step-son is fostered, even if only “son” is selected" {
   link(tab, "step")
   expect tab.texts(css(".stated li")) == ["Jón Einarsson is the foster father of Ari Pálsson"]
 }
+
+test "a mother isn't taken for a man whose name is like hers" {
+  (text, mother) = each(
+    ("Ari, sonur Halldóru", "Halldóra"),
+    ("Ari, sonur Ólafar", "Ólöf"),
+    ("Ari, son of Guðný", "Guðný"),
+    ("Ari, son of Guðrún Stephensen", "Guðrún Stephensen"),
+  )
+
+  tab = open_marked("Baptisms", text, 2)
+  link(tab, if text.contains("sonur") { "sonur" } else { "son" })
+  expect tab.texts(css(".stated li")) == ["{mother} is the mother of Ari"]
+}
