@@ -69,6 +69,33 @@ expect standard_name("Helga") == ("Helga", Sex.female)
 expect standard_name("Helga Jónssyni") == ("Helgi Jónsson", Sex.male)
 expect standard_name("Zophonías") == ("Zophonías", Sex.unknown)
 
+test "every name that the page knows is read as itself, with a Danish surname too" {
+  for (names, sex) in [(men, Sex.male), (women, Sex.female)] {
+    for name in names.words() {
+      expect standard_name(name) == (Text(name), sex)
+      surname = if sex == :male { "Einarsson" } else { "Einarsen" }
+      expect standard_name("{name} Einarsen") == ("{name} {surname}", sex)
+    }
+  }
+}
+
+test "no genitive of a known name is read as the other sex" {
+  for name in women.words() {
+    root = name.strip_suffix("ur") else name
+    genitive = name.strip_suffix("a").map(it => it + "u") else (root.replace("ö", "a") + "ar")
+    expect (genitive, standard_name(genitive).1) != (genitive, Sex.male)
+  }
+
+  for name in men.words() {
+    root = name.strip_suffix("ur") else name
+    genitive = name.strip_suffix("i").map(it => it + "a") else (root + "s")
+    expect standard_name(genitive).1 != Sex.female or genitive == "Helga"
+
+    // This is the genitive of the woman's name that's made from his, as Jóna is from Jón.
+    expect (name, standard_name("{root}u").1) != (name, Sex.male)
+  }
+}
+
 test is_declined {
   "Jóns", "Jón"                        => true
   "Bjarnar Pálssonar", "Björn Pálsson" => true
