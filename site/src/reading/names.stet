@@ -100,7 +100,7 @@ pub fn Name.is_made_from(self, stems: [Text]) -> Bool {
   @parent is some(parent) and stems.has(parent)
 }
 
-// The forms that a given name may take. Some aren't Icelandic, which does no harm.
+// The forms that a given name may take. Some aren't Icelandic, and some are another name's.
 fn other_cases(given: Str) -> List<Text> {
   if given.strip_suffix("i") is some(root) { return [root + "a"] }
   if given.strip_suffix("a") is some(root) {
@@ -127,11 +127,14 @@ fn index_forms() -> Map<Text, List<Known>> {
     index.get_or_insert(spelling_key(known.name), []).push(known)
   }
 
-  for known in all {
-    for form in other_cases(known.name) {
-      edit found = index.get_or_insert(spelling_key(form), [])
-      if not found.has(known) { found.push(known) }
-    }
+  // Ólafar is a case of Ólöf before it's one of Ólafur, and Halldóru is never one of Halldór.
+  forms = all
+    .flat_map(known => other_cases(known.name).map(form => (form, known)))
+    .sorted_by(((form, known)) => not (known.sex == :female and form.ends_with("ar")))
+  for (form, known) in forms {
+    if known.sex == :male and form == known.name + "u" { continue }
+    edit found = index.get_or_insert(spelling_key(form), [])
+    if not found.has(known) { found.push(known) }
   }
 
   index
@@ -158,15 +161,22 @@ pub fn standard_name(written: Str) -> (Text, Sex) {
   var words: List<Text> = unicode.words(written).map(word => Text(word))
   if words.is_empty() { return ("", :unknown) }
 
+  (given, last) = (copy words[0], copy words[words.size - 1])
+  found: List<Known> = known_forms.get(spelling_key(given)) else []
+
+  // Only the ending tells Guðný from Guðni, and their spellings have one key.
   var sex = Sex.unknown
-  if words.size > 1 and patronymic(words[words.size - 1]) is some(full) {
+  if given.ends_with("ný") or (given.ends_with("ny") and not found.is_empty()) { sex = :female }
+
+  // A woman's surname in -sen is a family name.
+  is_family_name = last.ends_with("sen") and (sex == :female or found.first()?.sex == Sex.female)
+  if words.size > 1 and not is_family_name and patronymic(last) is some(full) {
     sex = if full.ends_with("son") { :male } else { :female }
     words[words.size - 1] = full
   }
 
   // The surname settles whether "Helga" is a woman, or Helgi in another case.
-  if known_forms.get(spelling_key(words[0])) is some(found)
-      and found.first_where(known => sex == :unknown or known.sex == sex) is some(known) {
+  if found.first_where(known => sex == :unknown or known.sex == sex) is some(known) {
     (words[0], sex) = (known.name, known.sex)
   }
 
