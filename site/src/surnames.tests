@@ -36,3 +36,10 @@ test "surnames from different names stay different" {
   tab.click("Compare with Jón Bjarnason (b. c. 1771)")
   expect tab.texts(css("dialog .doubt")) == ["Their surnames differ."]
 }
+
+test "a surname matches in capitals, or with its accents pasted as characters of their own" {
+  later = each("GUÐRÚN ÓLAFSDÓTTIR", "Guðru\u{301}n O\u{301}lafsdo\u{301}ttir")
+  tab = open_censuses("Guðrún Ólafsdóttir", later)
+  go_to(tab, "Matches")
+  expect tab.texts(css(".match .name")) == ["Guðrún Ólafsdóttir", "Guðrún Ólafsdóttir"]
+}
