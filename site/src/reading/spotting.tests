@@ -1,3 +1,7 @@
+import ./given_names { men, women }
+import ./kin { Kin }
+import ./names { read_name }
+
 fn quoted(text: Str, spans: [Span]) -> List<Text> { spans.map(span => Text(words_at(text, span))) }
 
 test "names are found with their patronymics, and other capitals are passed over" {
@@ -25,6 +29,26 @@ expect read_words("The widow") == Reading { form: :description, label: "The wido
 // The page has no such tie, but the words still describe a woman.
 expect read_words("Mother-in-law")
   == Reading { form: :description, label: "Mother-in-law", sex: :female }
+
+test "every name, kin word and pronoun reads alike in capitals and with separate accents" {
+  names =
+    men.words().list().map(it => "{it} Pálsson") + women.words().list().map(it => "{it} Pálsdóttir")
+  for name in names {
+    for written in [unicode.nfd(name), unicode.upper(name)] {
+      expect quoted(written, spot_names(written)) == [written]
+      expect read_words(written) == read_words(name) and read_name(written) == read_name(name)
+    }
+  }
+
+  for word in "hún {Kin.all.map(it => it.words).join(" ")}".words() {
+    for written in [unicode.nfd(word), unicode.upper(word)] {
+      expect kin_of_phrase(written) == kin_of_phrase(word)
+      expect pronoun_sex(written) == pronoun_sex(word)
+    }
+  }
+}
+
+expect spot_names("EACH PERSON AT MASS").is_empty()
 
 test "any text can be searched" (text: Text) {
   for span in spot_names(text) + spot_pronouns(text) + spot_kin_phrases(text) {
