@@ -1,7 +1,7 @@
 // The words for relatives and the pronouns, in English and Icelandic.
 import unicode
 import ../rules/records { Role, Sex, Span }
-import ./words { are_joined, find_words, is_of, is_possessive, is_straight_after, words_at }
+import ./words { are_joined, find_words, is_of, is_possessive, is_straight_after, lowered, words_at }
 
 pub table Kin   | label: Str             | sex: Sex | words: Str {
   son           | "son"                  | :male    | "son sonur syni sonar"
@@ -18,7 +18,7 @@ pub table Kin   | label: Str             | sex: Sex | words: Str {
 }
 
 pub fn kin_of_word(word: Str) -> Kin? {
-  lower = unicode.lower(word)
+  lower = lowered(word)
   Kin.all.first_where(kin => kin.words.words().any(known => known == lower))
 }
 
@@ -96,7 +96,7 @@ pub fn is_foster(word: Str) -> Bool { unicode.lower(word) is "foster" | "step" |
 
 // The sex that a pronoun implies, which is unknown for "their". It's none for any other word.
 pub fn pronoun_sex(word: Str) -> Sex? {
-  match unicode.lower(word) {
+  match lowered(word) {
     "he" | "him" | "his" | "hann" | "honum" | "hans" => :male
     "she" | "her" | "hún" | "hana" | "henni" | "hennar" => :female
     "their" | "þeirra" => :unknown

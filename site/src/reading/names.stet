@@ -2,7 +2,7 @@
 import unicode
 import ../rules/records { Sex }
 import ./given_names { men, women }
-import ./words { find_words, words_at }
+import ./words { find_words, is_in_capitals, lowered, words_at }
 
 const respellings: List<(Text, Text)> = [
   ("á", "a"), ("é", "e"), ("í", "i"), ("ó", "o"), ("ú", "u"), ("ý", "i"), ("y", "i"), ("ö", "o"),
@@ -11,7 +11,7 @@ const respellings: List<(Text, Text)> = [
 
 // What the spellings of a word have in common, so that Guðrún, Gudrun and Gudrunn are all one.
 pub fn spelling_key(word: Str) -> Text {
-  var plain = unicode.lower(unicode.nfc(word))
+  var plain = lowered(word)
   for (from, to) in respellings { plain = plain.replace(from, to) }
 
   var key = "", last: Char = ' '
@@ -42,7 +42,12 @@ const endings: List<(Text, Text)> = [
 
 // Spells out a surname that names a parent, so that "Einarsd." gives "Einarsdóttir".
 pub fn patronymic(surname: Str) -> Text? {
-  word = surname.strip_suffix(".") else surname
+  var word = unicode.nfc(surname.strip_suffix(".") else surname)
+  if is_in_capitals(word) {
+    initial = unicode.first_graphemes(word, 1)
+    word = initial + lowered(word[initial.size..])
+  }
+
   for (written, full) in endings {
     if word.strip_suffix(written) is some(stem) and stem.char_count() >= 3 { return stem + full }
   }
@@ -161,7 +166,7 @@ pub fn standard_name(written: Str) -> (Text, Sex) {
   var words: List<Text> = unicode.words(written).map(word => Text(word))
   if words.is_empty() { return ("", :unknown) }
 
-  (given, last) = (copy words[0], copy words[words.size - 1])
+  (given, last) = (lowered(words[0]), copy words[words.size - 1])
   found: List<Known> = known_forms.get(spelling_key(given)) else []
 
   // Only the ending tells Guðný from Guðni, and their spellings have one key.
@@ -169,7 +174,8 @@ pub fn standard_name(written: Str) -> (Text, Sex) {
   if given.ends_with("ný") or (given.ends_with("ny") and not found.is_empty()) { sex = :female }
 
   // A woman's surname in -sen is a family name.
-  is_family_name = last.ends_with("sen") and (sex == :female or found.first()?.sex == Sex.female)
+  is_family_name =
+    lowered(last).ends_with("sen") and (sex == :female or found.first()?.sex == Sex.female)
   if words.size > 1 and not is_family_name and patronymic(last) is some(full) {
     sex = if full.ends_with("son") { :male } else { :female }
     words[words.size - 1] = full

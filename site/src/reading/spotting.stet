@@ -3,7 +3,7 @@ import unicode
 import ../rules/records { Form, Sex, Span }
 import ./kin { is_foster, is_in_compound, kin_of_phrase, kin_of_word, pronoun_sex }
 import ./names { is_given_name, patronymic, standard_name }
-import ./words { are_adjacent, find_words, hull, words_at }
+import ./words { are_adjacent, find_words, hull, is_in_capitals, words_at }
 
 pub fn spot_names(text: Str) -> List<Span> {
   words = find_words(text)
@@ -30,7 +30,8 @@ fn is_capitalized(word: Str) -> Bool {
 // A short ending such as "ss" is found in many words, so it counts only after a name that we know.
 fn is_patronymic(word: Str, follows_given_name: Bool) -> Bool {
   full = patronymic(word) else return false
-  is_capitalized(word) and (follows_given_name or (full.size <= word.size + 1 and word != "Parson"))
+  is_plainly_one = full.size <= word.size + 1 and word != "Parson" and not is_in_capitals(word)
+  is_capitalized(word) and (follows_given_name or is_plainly_one)
 }
 
 // "Their" is left out, since it stands for no one person.

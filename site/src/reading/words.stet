@@ -18,6 +18,11 @@ pub fn find_words(text: Str) -> List<Span> {
 
 pub fn words_at(text: Str, span: Span) -> Str { text[span.start..span.end] }
 
+// In lower case, and with each accent joined to its letter, as the page's lists of words are.
+pub fn lowered(words: Str) -> Text { unicode.lower(unicode.nfc(words)) }
+
+pub fn is_in_capitals(word: Str) -> Bool { word == unicode.upper(word) }
+
 // The least span that covers both.
 pub fn hull(one: Span, other: Span) -> Span {
   Span { start: min(one.start, other.start), end: max(one.end, other.end) }
