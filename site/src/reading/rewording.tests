@@ -71,6 +71,25 @@ test "lines that change places aren't taken for respellings of each other" {
   }
 }
 
+test "names that change places don't exchange their marks" {
+  expect lines_after("Jón sold it to Ari", ["Jón", "Ari"], "Ari sold it to Jón") fails LostMark {
+    words: "Jón",
+  }
+
+  expect lines_after(
+    "Jón, 40\nUna, 38\nAri, 9",
+    ["Jón"],
+    "Ari, 8\nUna, 38\nJón, 41",
+  ) fails LostMark { words: "Jón" }
+}
+
+test "a mark takes in a middle name, but not a second man" {
+  expect marks_after("Jón Ari Pálsson and his wife Helga")[0] == "Jón Ari Pálsson=Jón Ari Pálsson"
+  expect marks_after("Jón Einarsson and Ari Pálsson and his wife Helga") fails LostMark {
+    words: "Jón Pálsson",
+  }
+}
+
 // So few names, in so few forms, that most lines begin or end as another does.
 table Person    | name: Str {
   jon           | "Jón"
