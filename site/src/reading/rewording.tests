@@ -173,6 +173,51 @@ test "names that are added anywhere in a line are accepted, and every mark keeps
     == (first + rest).map(it => Text(it.name))
 }
 
+table Separator | written: Str {
+  comma         | ", "
+  word          | " and "
+  age           | ", 40\n"
+}
+
+test "however people are put in another order, each mark keeps its person or is refused" (
+  ranks: (u8, u8, u8, u8),
+  was: Separator,
+  now: Separator,
+) {
+  ranked = [
+    ("Jón Pálsson", ranks.0),
+    ("Ari", ranks.1),
+    ("Una", ranks.2),
+    ("Oddur Árnason", ranks.3),
+  ]
+  var scribe = Scribe {}
+  scribe.paste("Deed", 1700, ranked.map(it => it.0).join(was.written))
+  for (name, _) in ranked { _ = scribe.mark(name) }
+  text = ranked.sorted_by(it => it.1).map(it => it.0).join(now.written)
+  corrected = Extract { id: scribe.extract, source: "Deed", year: none, text }
+  records = reword(scribe.archive.records, corrected) catch _ {
+    expect not (ranks.0 <= ranks.1 <= ranks.2 <= ranks.3)
+    return
+  }
+
+  expect records.mentions.map(it => Text(words_at(text, it.span))) == ranked.map(it => Text(it.0))
+}
+
+test "no mark is stretched over someone who is added inside it" (
+  has_surname: Bool,
+  separator: Separator,
+  is_namesake: Bool,
+) {
+  first = if has_surname { "Jón Einarsson" } else { "Jón" }
+  second = if is_namesake { "Jón Pálsson" } else { "Ari Pálsson" }
+  marks = marks_after("{first}{separator.written}{second} and his wife Helga") catch _ {
+    expect not is_namesake
+    return
+  }
+
+  expect marks[0] == "Jón Pálsson=Jón Pálsson"
+}
+
 test "a name that the historian typed herself outlasts a respelling" {
   var scribe = Scribe {}
   scribe.paste("Deed", 1700, "Jon Poulsen sold it")
