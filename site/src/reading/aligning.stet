@@ -1,6 +1,7 @@
 // Works out where the words of a text have gone in a corrected one.
 import diff { ItemChange }
 import ../rules/records { Span }
+import ./names { spelling_key }
 import ./words { find_words, words_at }
 
 pub data Move { from: Span, to: Span }
@@ -16,13 +17,31 @@ type Wording = List<Text>
 // Pairs each word that's still there with its new place. Where some words give way to just as
 // many others, they're taken to have been respelled.
 pub fn word_moves(before: Str, after: Str, marks: [Span]) -> List<Move> {
-  from = words_in(before)
+  (from, to) = (words_in(before), words_in(after))
   phrases = marks.map(mark => {
     rest = from[from.partition_point(it => it.span.start < mark.start)..]
     wording(rest[..rest.partition_point(it => it.span.end <= mark.end)])
   })
 
-  pair(from, words_in(after), :line, Set.of(phrases).keys().sorted_by(it => -it.size))
+  moves = pair(from, to, :line, Set.of(phrases).keys().sorted_by(it => -it.size))
+  same = moves.filter(it => words_at(before, it.from) == words_at(after, it.to))
+  gone = texts_outside(from, same.map(it => it.from))
+  come = texts_outside(to, same.map(it => it.to))
+
+  // A word that turns up elsewhere has changed places, unless a new word much like it is left behind.
+  moves.filter(it => {
+    (was, now) = (words_at(before, it.from), words_at(after, it.to))
+    was == now or not come.has(was) or (begin_alike(was, now) and not gone.has(now))
+  })
+}
+
+fn texts_outside(words: [Word], spans: [Span]) -> Set<Text> {
+  left_out = Set.of(spans)
+  Set.of(words.filter(it => not left_out.has(it.span)).map(it => it.text))
+}
+
+fn begin_alike(one: Str, other: Str) -> Bool {
+  spelling_key(one).first_bytes(2) == spelling_key(other).first_bytes(2)
 }
 
 fn pair(from: [Word], to: [Word], grain: Grain, phrases: [Wording]) -> List<Move> {

@@ -1,7 +1,7 @@
 // Corrects an extract's text, and carries its marks over to the new one.
 import ../rules/records { Extract, Mention, Records, Span, Tie }
 import ./aligning { Move, word_moves }
-import ./spotting { read_words }
+import ./spotting { count_named, read_words }
 import ./words { hull, words_at }
 
 pub data LostMark { words: Text }
@@ -116,7 +116,10 @@ fn moved(span: Span, moves: [Move], before: Str, after: Str) -> Span {
   place = hull(first.to, last.to)
 
   // The moves are only a guess, and it's better to refuse than to slip a mark onto other words.
-  if words_at(after, place) != lost.words and is_clear_of_changes(span, before, after) { fail lost }
+  words = words_at(after, place)
+  if words == lost.words { return place }
+  if is_clear_of_changes(span, before, after) { fail lost }
+  if count_named(words) > max(count_named(lost.words), 1) { fail lost }
   place
 }
 

@@ -23,6 +23,14 @@ pub fn spot_names(text: Str) -> List<Span> {
   found
 }
 
+// How many people some words name. A middle name, as in Jón Ari Pálsson, isn't another person.
+pub fn count_named(text: Str) -> Int {
+  names = spot_names(text)
+  names.count(name => {
+    words_at(text, name).has(' ') or not names.any(next => are_adjacent(text, name, next))
+  })
+}
+
 fn is_capitalized(word: Str) -> Bool {
   word.chars.next() is some(first) and unicode.is_upper(first)
 }
