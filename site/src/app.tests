@@ -249,6 +249,17 @@ test "a namesake who is added to an extract doesn't get another man's mark" {
   expect tab.texts(css(".mention")) == ["Jón Pálsson"]
 }
 
+test "a Helgi who is corrected to Helga is then a mother" {
+  tab = open_empty_farm()
+  paste(tab, "Deed", "1700", "Ari, son of Helgi")
+  tab.click("Mark 2 names")
+  tab.click("Correct this extract")
+  tab.type("Text", "Ari, son of Helga")
+  tab.click("Save extract")
+  link(tab, "son")
+  expect tab.texts(css(".stated li")) == ["Helga is the mother of Ari"]
+}
+
 test "Escape asks before it throws a transcription away" {
   tab = open_tab("/")
   tab.click("Paste an extract")
