@@ -1,5 +1,6 @@
 import ../rules/archive { Archive }
 import ../rules/loading { is_whole }
+import ../rules/records { Sex }
 import ../sample/scribe { Scribe }
 
 // What the marks cover, and their labels, once "Jón Pálsson and his wife Helga" has been corrected.
@@ -230,4 +231,26 @@ test "a name that the historian typed herself outlasts a respelling" {
   }
 
   expect reword(scribe.archive.records, corrected).mentions[0].label == "Jón Pálsson"
+}
+
+test "corrected words are read as they would be if newly marked, but for her own choice of sex" {
+  (was, now) = each(
+    ("Helgi", "Helga"),
+    ("Halla Pálsdóttir", "Hallur Pálsson"),
+    ("Gnðrún", "Guðrún"),
+    ("his", "her"),
+    ("the widower", "the widow"),
+  )
+
+  var scribe = Scribe {}
+  scribe.paste("Deed", 1700, was)
+  id = scribe.mark(was)
+  corrected = Extract { id: scribe.extract, source: "Deed", year: 1700, text: now }
+  mention = reword(scribe.archive.records, corrected).mentions[0]
+  expect (mention.label, mention.sex) == (read_words(now).label, read_words(now).sex)
+
+  for sex in Sex.all.filter(it => it != read_words(was).sex) {
+    scribe.archive.relabel(id, mention.form, was, sex)
+    expect reword(scribe.archive.records, corrected).mentions[0].sex == sex
+  }
 }
