@@ -1,5 +1,5 @@
 // Corrects an extract's text, and carries its marks over to the new one.
-import ../rules/records { Extract, Mention, Records, Span, Tie }
+import ../rules/records { Extract, Mention, Records, Sex, Span, Tie }
 import ./aligning { Move, word_moves }
 import ./spotting { count_named, read_words }
 import ./words { hull, words_at }
@@ -7,7 +7,7 @@ import ./words { hull, words_at }
 pub data LostMark { words: Text }
 
 pub fn reword(records: Records, corrected: Extract) -> Records fails LostMark {
-  // Nothing changes but that extract, and the places and labels of its marks.
+  // Nothing changes but that extract, and the places, labels and sexes of its marks.
   claim if succeeds {
     result.mergers == records.mergers and result.facts == records.facts
   }
@@ -25,7 +25,7 @@ pub fn reword(records: Records, corrected: Extract) -> Records fails LostMark {
   claim if succeeds {
     result.mentions.size == records.mentions.size and every at in 0..records.mentions.size {
       now = result.mentions[at]
-      now == Mention { ..records.mentions[at], span: now.span, label: now.label }
+      now == Mention { ..records.mentions[at], span: now.span, label: now.label, sex: now.sex }
     }
   }
 
@@ -36,12 +36,15 @@ pub fn reword(records: Records, corrected: Extract) -> Records fails LostMark {
     }
   }
 
-  // Its marks stay on their words, and those of other extracts aren't touched.
+  // Its marks stay on their words, and are only read anew if those have changed. The marks of other
+  // extracts aren't touched.
   claim if succeeds and place is some(own) {
     every at in 0..records.mentions.size {
       (was, now) = (records.mentions[at], result.mentions[at])
       if was.extract == corrected.id {
         stays_on_its_words(records.extracts[own].text, was.span, corrected.text, now.span)
+          and (now == Mention { ..was, span: now.span }
+            or words_at(records.extracts[own].text, was.span) != words_at(corrected.text, now.span))
       } else {
         now == was
       }
@@ -78,8 +81,14 @@ pub fn reword(records: Records, corrected: Extract) -> Records fails LostMark {
   next.mentions = records.mentions.map(mention => {
     if mention.extract != corrected.id { return mention }
     span = moved(mention.span, moves, before, corrected.text)
-    label = label_after(mention, words_at(before, mention.span), words_at(corrected.text, span))
-    Mention { ..mention, span, label }
+    (was, now) = (words_at(before, mention.span), words_at(corrected.text, span))
+    if was == now { return Mention { ..mention, span } }
+    Mention {
+      ..mention,
+      span,
+      label: label_after(mention, was, now),
+      sex: sex_after(mention, was, now),
+    }
   })
 
   next
@@ -89,6 +98,12 @@ pub fn reword(records: Records, corrected: Extract) -> Records fails LostMark {
 fn label_after(mention: Mention, before: Str, after: Str) -> Text {
   if mention.form != :name { return after }
   if mention.label == read_words(before).label { read_words(after).label } else { mention.label }
+}
+
+// So is a sex that she chose, or one that the new words say nothing about.
+fn sex_after(mention: Mention, before: Str, after: Str) -> Sex {
+  implied = read_words(after).sex
+  if implied != :unknown and mention.sex == read_words(before).sex { implied } else { mention.sex }
 }
 
 // A mark doesn't move if the text is the same. It covers the very same words if nothing has changed

@@ -1,6 +1,5 @@
 import ../rules/archive { Archive }
 import ../rules/loading { is_whole }
-import ../rules/records { Sex }
 import ../sample/scribe { Scribe }
 
 // What the marks cover, and their labels, once "Jón Pálsson and his wife Helga" has been corrected.
