@@ -57,6 +57,17 @@ test "merging the mothers leads back to their sons, who can then be merged" {
   expect tab.count(css(".mention.unresolved")) == 0
 }
 
+test "keeping the mothers apart settles the question of their sons" {
+  tab = open_tab("/")
+  open_mention(tab, "District court book, 1809", "Jón")
+  tab.click("Compare with Jón Einarsson (b. c. 1781)")
+  tab.click("Compare the mothers")
+  tab.click("They're different people")
+  expect tab.texts(css("dialog .verdict")) == ["Refused: two mothers"]
+  expect tab.texts(css(".clue")) == ["Both lived at Hóll, within a generation."]
+  expect not tab.is_visible("Compare the mothers")
+}
+
 test "a shared name isn't enough, even as a written reason" {
   tab = open_tab("/")
   paste(tab, "Deed", "1700", "Ari Pálsson sold it. Ari signed.")
