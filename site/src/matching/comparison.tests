@@ -3,6 +3,7 @@ import ../rules/archive { Archive }
 import ../rules/fixtures { add_names, hunch }
 import ../rules/records { Detail, Role, Span }
 import ../sample/scribe { Scribe }
+import ../story/second_look { second_looks }
 import ./clues { add_family, add_person }
 import ./profile { build_profiles }
 
@@ -34,6 +35,27 @@ test "sons wait for their mothers only if those could be one woman" {
   (third, _) = add_family(edit scribe, "Jón", :mother, "Þóra")
   expect verdict(scribe, first, second) == :mothers_first
   expect verdict(scribe, first, third) == :two_mothers
+}
+
+// The verdict on two Jóns who each have such a relative, their clues and doubts, and the warnings
+// once they're merged.
+fn with_relatives_apart(kin: Kin, first: Str, second: Str) -> (Verdict, Int, Int, Int) {
+  var scribe = Scribe {}
+  (one, other) =
+    (add_family(edit scribe, "Jón", kin, first), add_family(edit scribe, "Jón", kin, second))
+  scribe.archive.keep_apart(one.1, other.1)
+  before = build_profiles(scribe.archive)
+  comparison = compare(before[one.0], before[other.0], before)
+  scribe.archive.merge(one.0, other.0, hunch) catch _ { expect kin == :mother }
+  after = build_profiles(scribe.archive)
+  warnings = second_looks(after[one.0], after)
+  (comparison.verdict, comparison.clues.size, comparison.doubts.size, warnings.size)
+}
+
+test "relatives who are kept apart count just as they would with different names" {
+  kin = each(Kin.all)
+  name = each("Ari", "Ari Pálsson", "Una Pálsdóttir", "the pauper")
+  expect with_relatives_apart(kin, name, name) == with_relatives_apart(kin, "Oddur", "Torfi")
 }
 
 test "a reason that only repeats the name is no ground" {
