@@ -69,8 +69,9 @@ pub fn births_apart(one: Profile, other: Profile) -> (Birth, Birth)? {
   if (first.year - second.year).abs() > age_error { (first, second) } else { none }
 }
 
-// Nothing in their names tells them apart.
+// Nothing in their names tells them apart, and nor has the historian.
 pub fn could_be_one(one: Profile, other: Profile) -> Bool {
+  if one.is_kept_from(other.id) { return false }
   one.names.is_empty() or other.names.is_empty() or are_namesakes(one, other)
 }
 

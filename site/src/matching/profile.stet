@@ -83,6 +83,8 @@ pub fn Profile.kin(self, relation: Relation) -> List<Id> {
   @relatives.filter(it => it.relation == relation).map(it => it.person)
 }
 
+pub fn Profile.is_kept_from(self, other: Id) -> Bool { @kept_from.any(it => it.person == other) }
+
 pub fn Birth.text(self) -> Text {
   if @is_exact { "{@year}" } else { "c. {@year}" }
 }
