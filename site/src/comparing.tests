@@ -1,5 +1,5 @@
-import test_tabs { css, open_tab }
-import ./driver { go_to, open_mention, paste, word }
+import test_tabs { BrowserTab, css, open_tab }
+import ./driver { go_to, link, open_empty_farm, open_mention, paste, word }
 
 with test_tabs
 
@@ -155,4 +155,37 @@ test "a pronoun can't be read as someone in a way that breaks a rule" {
   tab.click("Close")
   tab.click("It means Ari (seen 1700)")
   expect tab.texts(css(".stated li")) == ["Ari is the father of Páll"]
+}
+
+// In each deed it's the pronoun that is linked as Jón's mother.
+fn open_two_helgas() -> BrowserTab {
+  tab = open_empty_farm()
+  for year in ["1700", "1710"] {
+    paste(tab, "Deed", year, "Helga and her son Jón")
+    tab.click("Mark 2 names")
+    tab.click(word("her"))
+    tab.click("Mark as a mention")
+    tab.click("It means Helga (seen {year})")
+    link(tab, "son")
+  }
+
+  tab
+}
+
+fn compare_as_mothers(tab: BrowserTab) {
+  tab.click(word("Jón"))
+  tab.click("Compare with Jón (seen 1700)")
+  tab.click("Compare the mothers")
+}
+
+test "a mother who was merged by way of her son can be taken out again" {
+  set_time_limit(120s)
+  tab = open_two_helgas()
+  compare_as_mothers(tab)
+  tab.click("Merge them")
+  tab.click("Close")
+  tab.click(word("Helga"))
+  tab.click("Not this person")
+  tab.click("Take it out")
+  expect tab.is_visible("Compare with Helga (seen 1700)")
 }
