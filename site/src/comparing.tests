@@ -1,5 +1,6 @@
 import test_tabs { BrowserTab, css, open_tab }
 import ./driver { go_to, link, open_empty_farm, open_mention, paste, word }
+import ./rules/loading { read_records }
 
 with test_tabs
 
@@ -188,4 +189,34 @@ test "a mother who was merged by way of her son can be taken out again" {
   tab.click("Not this person")
   tab.click("Take it out")
   expect tab.is_visible("Compare with Helga (seen 1700)")
+}
+
+type Opening = namesakes | search | mothers | matches
+
+test "however a comparison is opened, what's decided is saved of the two names" {
+  set_time_limit(240s)
+  opening = each(Opening.all)
+  decision = each("Merge them", "They're different people")
+  tab = open_two_helgas()
+  tab.click(word("her"))
+  match opening {
+    :namesakes => tab.click("Compare with Helga (seen 1700)")
+    :search => {
+      tab.type("Compare with anyone", "helga")
+      tab.press_in("Compare with anyone", "enter")
+    }
+    :mothers => compare_as_mothers(tab)
+    :matches => {
+      go_to(tab, "Matches")
+      tab.click("Compare Helga (seen 1700) with Helga (seen 1710)")
+    }
+  }
+
+  tab.click(decision)
+  records = read_records(tab.stored(:unsent, "records") else "") else panic("they were saved")
+
+  // The first two mergers only read the pronouns.
+  ends = records.mergers[2..].flat_map(it => [it.first, it.second])
+    + records.distinctions.flat_map(it => [it.first, it.second])
+  expect ends.filter_map(id => records.mention(id)?.label) == ["Helga", "Helga"]
 }
