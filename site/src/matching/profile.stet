@@ -67,6 +67,14 @@ pub fn Profile.name(self) -> Text {
   if @main.form == :name { @main.label } else { "“{@main.label}”" }
 }
 
+// The name that one of their mentions stands for, in its own extract if there's one there. A
+// decision about who is who hangs on that, so that it outlasts a change of mind about a pronoun.
+pub fn Profile.name_for(self, mention: Id) -> Id {
+  own = @mentions.first_where(it => it.id == mention) else panic("the mention is theirs")
+  if own.form == :name or @main.form != :name { return mention }
+  @mentions.first_where(it => it.form == :name and it.extract == own.extract)?.id else @main.id
+}
+
 pub fn Profile.sex(self) -> Sex {
   if @sexes.size == 1 { @sexes[0] } else { :unknown }
 }

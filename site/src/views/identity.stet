@@ -79,7 +79,7 @@ view Namesakes(mention: Mention, person: Profile, year: Int?, is_unresolved: Boo
         <button
           class="plain choice"
           aria-label="Compare with {other.title()}"
-          on.click={place.compare(name_for(mention, person), other.main.id)}
+          on.click={place.compare(mention.id, other.main.id)}
         >
           <PersonName person={other}/>
           <VerdictBadge verdict={comparison.verdict}/>
@@ -92,11 +92,6 @@ view Namesakes(mention: Mention, person: Profile, year: Int?, is_unresolved: Boo
       <button class="link" on.click={@shows_all = true}>"Show all {@namesakes.size}"</button>
     }
   }
-}
-
-// A merger between records hangs on a name, so that it outlasts a change of mind about a pronoun.
-fn name_for(mention: Mention, person: Profile) -> Id {
-  if mention.form == :name { mention.id } else { person.main.id }
 }
 
 // The others in this extract whom a pronoun or a description could stand for.
