@@ -38,6 +38,12 @@ expect of_two_jons([:aged(90)], [:lived_at("Hóll")])
 expect of_two_jons([:born(1775)], [:lived_at("Hóll"), :died(1770)])
   == ["One is mentioned in 1770, before the other's birth (1775)."]
 
+// The Jón of 1800 is only said to have died, in a year that the other's life can't take in.
+expect of_two_jons([:born(1780)], [:died(1770)])
+  == ["One died in 1770, before the other's birth (1780)."]
+
+expect of_two_jons([:born(1660)], [:died(1800)]) == ["They would have been 140 years old in 1800."]
+
 // The dead are still spoken of.
 expect of_two_jons([:died(1780)], []).is_empty()
 
