@@ -1,4 +1,5 @@
 import ../matching/clues { add_family, add_person }
+import ../matching/doubts { find_doubts }
 import ../matching/profile { build_profiles }
 import ../rules/fixtures { hunch }
 import ../rules/records { Id }
@@ -35,4 +36,22 @@ test "and so are dates that can't be one life" {
     "The records put their birth anywhere from 1750 to 1756.",
     "They died in 1780, but are recorded as living in 1800.",
   ]
+}
+
+// Whether their merger is doubted beforehand, from each side, and pointed out afterward.
+fn objections(edit scribe: Scribe, first: Id, second: Id) -> List<Bool> {
+  profiles = build_profiles(scribe.archive)
+  [
+    not find_doubts(profiles[first], profiles[second], profiles).is_empty(),
+    not find_doubts(profiles[second], profiles[first], profiles).is_empty(),
+    not after_merging(edit scribe, first, second).is_empty(),
+  ]
+}
+
+test "a birth and a death are objected to just when they can't be one life's" {
+  age = each(-10..120)
+  var scribe = Scribe {}
+  born = add_person(edit scribe, "Jón", 1900, [:born(1700)])
+  died = add_person(edit scribe, "Jón", 1900, [:died(1700 + age)])
+  expect objections(edit scribe, born, died) == List.filled(3, age < 0 or age > 105)
 }
