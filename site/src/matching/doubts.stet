@@ -5,7 +5,7 @@ import ./profile { Birth, Profile, Profiles, Relation }
 
 // An age in an old census can be this many years out, and still be the same person's.
 pub const age_error = 5
-const longest_life = 105
+pub const longest_life = 105
 const youngest_parent = 13
 const oldest_mother = 55
 const oldest_father = 80
@@ -18,6 +18,7 @@ pub type Doubt =
   | died_apart(Int, Int)
   | alive_after_death(alive: Int, died: Int)
   | seen_before_birth(seen: Int, born: Birth)
+  | died_before_birth(died: Int, born: Birth)
   | too_old(alive: Int, born: Birth)
   | married_young(year: Int, born: Birth)
   | own_relative(Relation)
@@ -89,13 +90,15 @@ fn doubt_dates(one: Profile, other: Profile, edit doubts: List<Doubt>) {
   first_seen = (other.years_mentioned + other.years_alive).min()
   if first_seen is some(seen) and seen < born.year - slack {
     doubts.push(:seen_before_birth(seen, born))
+  } else if other.death() is some(died) and died < born.year - slack {
+    doubts.push(:died_before_birth(died, born))
   }
 
   if other.years_married.min() is some(year) and year - born.year < youngest_parent {
     doubts.push(:married_young(year, born))
   }
 
-  if last_alive is some(alive) and alive > born.year + longest_life {
+  if (other.years_alive + other.deaths).max() is some(alive) and alive > born.year + longest_life {
     doubts.push(:too_old(alive, born))
   }
 }
@@ -142,6 +145,8 @@ pub fn Doubt.text(self, profiles: Profiles) -> Text {
     :alive_after_death(alive, died) => "One died in {died}, and the other was living in {alive}."
     :seen_before_birth(seen, born) =>
       "One is mentioned in {seen}, before the other's birth ({born.text()})."
+    :died_before_birth(died, born) =>
+      "One died in {died}, before the other's birth ({born.text()})."
     :too_old(alive, born) => "They would have been {alive - born.year} years old in {alive}."
     :married_young(year, born) =>
       "One was married by {year}, when the other was {age_text(year - born.year)}."

@@ -1,6 +1,6 @@
 // Things about one person that no rule forbids, but that often mean a mistaken merger. A tie or a
 // date that's marked after the merger can bring them to light.
-import ../matching/doubts { age_error, could_be_one }
+import ../matching/doubts { age_error, could_be_one, longest_life }
 import ../matching/profile { Profile, Profiles }
 
 pub fn second_looks(person: Profile, profiles: Profiles) -> List<Text> {
@@ -25,6 +25,10 @@ pub fn second_looks(person: Profile, profiles: Profiles) -> List<Text> {
 
   if person.death() is some(died) and person.years_alive.max() is some(alive) and alive > died + 1 {
     found.push("They died in {died}, but are recorded as living in {alive}.")
+  } else if person.death() is some(died)
+      and person.birth() is some(born)
+      and not (0 <= died - born.year <= longest_life) {
+    found.push("One life can't run from {born.text()} to {died}.")
   }
 
   found
