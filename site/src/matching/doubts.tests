@@ -1,3 +1,4 @@
+import ../rules/fixtures { hunch }
 import ../rules/records { Detail }
 import ../sample/scribe { Scribe }
 import ./clues { add_family, add_person }
@@ -82,4 +83,12 @@ test "a wife isn't the child who shares her name" {
   (_, wife) = add_family(edit scribe, "Jón", :wife, "Helga")
   girl = add_person(edit scribe, "Helga", 1810, [:aged(15)])
   expect doubts(scribe, wife, girl) == ["One was married by 1800, when the other was 5."]
+}
+
+test "a woman's husband isn't her son" {
+  var scribe = Scribe {}
+  (husband, wife) = add_family(edit scribe, "Jón", :wife, "Helga")
+  (son, mother) = add_family(edit scribe, "Jón", :mother, "Helga")
+  scribe.archive.merge(wife, mother, hunch)
+  expect doubts(scribe, husband, son) == ["Helga is one's wife and the other's mother."]
 }
