@@ -1,6 +1,7 @@
 import ../matching/clues { add_family, add_person }
 import ../matching/doubts { find_doubts }
 import ../matching/profile { build_profiles }
+import ../reading/kin { Kin }
 import ../rules/fixtures { hunch }
 import ../rules/records { Id }
 import ../sample/scribe { Scribe }
@@ -54,4 +55,20 @@ test "a birth and a death are objected to just when they can't be one life's" {
   born = add_person(edit scribe, "Jón", 1900, [:born(1700)])
   died = add_person(edit scribe, "Jón", 1900, [:died(1700 + age)])
   expect objections(edit scribe, born, died) == List.filled(3, age < 0 or age > 105)
+}
+
+test "a relative of both is objected to just when she'd be two kinds of close kin" {
+  close: List<Kin> = [:mother, :daughter, :sister, :wife]
+  first = each(close + [:foster_parent, :foster_child])
+  second = each(close)
+
+  // That would make him his own grandfather, which is refused.
+  if (first, second) is (:mother, :daughter) | (:daughter, :mother) { return }
+
+  var scribe = Scribe {}
+  one = add_family(edit scribe, "Jón", first, "Helga")
+  other = add_family(edit scribe, "Jón", second, "Helga")
+  scribe.archive.merge(one.1, other.1, hunch)
+  expect objections(edit scribe, one.0, other.0)
+    == List.filled(3, close.has(first) and first != second)
 }
