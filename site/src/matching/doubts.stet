@@ -22,6 +22,7 @@ pub type Doubt =
   | too_old(alive: Int, born: Birth)
   | married_young(year: Int, born: Birth)
   | own_relative(Relation)
+  | two_relations(relative: Id, Relation, Relation)
   | two_fathers(Id, Id)
   | surname_misfits(father: Id)
   | parent_at(age: Int, child: Id)
@@ -43,6 +44,10 @@ pub fn find_doubts(one: Profile, other: Profile, profiles: Profiles) -> List<Dou
     doubts.push(:own_relative(relative.relation))
   }
 
+  if related_twice(one, other) is some((relative, first, second)) {
+    doubts.push(:two_relations(relative, first, second))
+  }
+
   for first in one.kin(:father) {
     for second in other.kin(:father) {
       if first != second and not could_be_one(profiles[first], profiles[second]) {
@@ -62,6 +67,21 @@ pub fn find_doubts(one: Profile, other: Profile, profiles: Profiles) -> List<Dou
   doubt_family(one, other, profiles, edit doubts)
   doubt_family(other, one, profiles, edit doubts)
   doubts
+}
+
+// Someone who is close kin to both, but in different ways. Fostering goes with any other tie.
+pub fn related_twice(one: Profile, other: Profile) -> (Id, Relation, Relation)? {
+  for first in one.relatives {
+    if first.relation is :foster_parent | :foster_child { continue }
+    for second in other.relatives {
+      if second.relation is :foster_parent | :foster_child { continue }
+      if first.person == second.person and first.relation != second.relation {
+        return (first.person, first.relation, second.relation)
+      }
+    }
+  }
+
+  none
 }
 
 // Their births, if those are too far apart to be one.
@@ -151,6 +171,10 @@ pub fn Doubt.text(self, profiles: Profiles) -> Text {
     :married_young(year, born) =>
       "One was married by {year}, when the other was {age_text(year - born.year)}."
     :own_relative(relation) => "One is the other's {relation.either}."
+    :two_relations(id, first, second) => {
+      sex = profiles[id].sex()
+      "{profiles[id].name()} is one's {first.word(sex)} and the other's {second.word(sex)}."
+    }
     :two_fathers(first, second) =>
       "They have different fathers: {profiles[first].name()} and {profiles[second].name()}."
     :surname_misfits(father) =>

@@ -1,6 +1,6 @@
 // Things about one person that no rule forbids, but that often mean a mistaken merger. A tie or a
 // date that's marked after the merger can bring them to light.
-import ../matching/doubts { age_error, could_be_one, longest_life }
+import ../matching/doubts { age_error, could_be_one, longest_life, related_twice }
 import ../matching/profile { Profile, Profiles }
 
 pub fn second_looks(person: Profile, profiles: Profiles) -> List<Text> {
@@ -12,6 +12,13 @@ pub fn second_looks(person: Profile, profiles: Profiles) -> List<Text> {
 
   if person.relatives.first_where(it => it.person == person.id) is some(own) {
     found.push("They would be their own {own.relation.either}.")
+  }
+
+  if related_twice(person, person) is some((id, first, second)) {
+    sex = profiles[id].sex()
+    found.push(
+      "{profiles[id].name()} would be both their {first.word(sex)} and their {second.word(sex)}."
+    )
   }
 
   if person.sexes.size > 1 {
