@@ -43,3 +43,21 @@ test "a surname matches in capitals, or with its accents pasted as characters of
   go_to(tab, "Matches")
   expect tab.texts(css(".match .name")) == ["Guðrún Ólafsdóttir", "Guðrún Ólafsdóttir"]
 }
+
+test "another form of their name is no reason to merge two men, but a search knows it" {
+  tab = open_empty_farm()
+  paste(tab, "Deed", "1700", "Jón Sigurðsson sold it. Jón signed.")
+  tab.click("Mark 2 names")
+  tab.click(word("Jón"))
+  tab.click("Compare with Jón Sigurðsson (seen 1700)")
+  for reason in ["Same first name", "Namesakes", "Both are Jón Sigurðarson"] {
+    tab.type("Your reason", reason)
+    expect tab.is_disabled("Merge them")
+  }
+
+  tab.type("Your reason", "The seller signs")
+  tab.click("Merge them")
+  go_to(tab, "People")
+  tab.type("Find a person", "Sigurðarson")
+  expect tab.texts(css(".roll .name")) == ["Jón Sigurðsson"]
+}
