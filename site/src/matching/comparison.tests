@@ -148,3 +148,26 @@ test "two forms of a surname give the clues, doubts and verdict that one form wo
     expect compare_entries([one, second], false) == compare_entries([one, second], true)
   }
 }
+
+test "any form of a name finds its person, and none is a reason, whatever is said of names" (
+  father: Father,
+  has_ar: (Bool, Bool),
+) {
+  var scribe = Scribe {}
+  name = full_name("Jón", Surname { father, has_ar: has_ar.0 }, false)
+  (one, other) = (add_person(edit scribe, name, 1800), add_person(edit scribe, name, 1801))
+  profiles = build_profiles(scribe.archive)
+  comparison = compare(profiles[one], profiles[other], profiles)
+
+  stem = if has_ar.1 { father.with_ar } else { father.with_s }
+  for form in ["Jón {stem}son", "Jóni {stem}syni", "Jóns {stem}sonar", "Jon {stem}sen"] {
+    expect profiles[one].is_found_by(form) and not profiles[one].is_found_by("Ari {stem}son")
+    for idle in ["Same surname", "the patronymics are equal", "alnafnar", "sama nafnið", ""] {
+      expect comparison.grounds("{idle}: {form}", profiles).is_empty()
+    }
+
+    for reason in ["The only {form}", "Same father", "{form} has the same seal"] {
+      expect comparison.grounds(reason, profiles).size == 1
+    }
+  }
+}
