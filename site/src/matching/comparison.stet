@@ -105,7 +105,7 @@ pub fn Comparison.grounds(self, reason: Str, profiles: Profiles) -> List<Ground>
     every ground in result { ground.basis == :judgment and ground.text == reason.trim() }
   }
 
-  has_reason = says_more_than_name(reason, "{profiles[@one].name()} {profiles[@other].name()}")
+  has_reason = says_more_than_name(reason, profiles[@one], profiles[@other])
   if @needs_reason() and not has_reason { return [] }
   var grounds = @clues.map(clue => clue.ground(profiles))
   if has_reason {
@@ -115,9 +115,18 @@ pub fn Comparison.grounds(self, reason: Str, profiles: Profiles) -> List<Ground>
   grounds
 }
 
-const words_about_names = "a and are both called has have identical is it match matches name named names s same share shared the their they bæði báðar báðir heita nafn sama"
+const words_about_names = """
+  a alike also and are as because both called equal exactly first full given has have identical is
+  it last match matches name named names namesake namesakes patronymic patronymics s same share
+  shared surname surnames the their they
+  alnafna alnafnar alnafni alnöfnur bæði báðar báðir eins er eru föðurnafn heita heitir nafn nafnar
+  nafni nafnið nöfn nöfnur og sama sömu þau þeir þær
+  """
 
-fn says_more_than_name(reason: Str, names: Str) -> Bool {
-  idle = "{words_about_names} {names}".words().list().map(word => spelling_key(word))
-  find_words(reason).any(word => not idle.has(spelling_key(words_at(reason, word))))
+fn says_more_than_name(reason: Str, one: Profile, other: Profile) -> Bool {
+  idle =
+    "{words_about_names} {one.name()} {other.name()}".words().list().map(word => spelling_key(word))
+  find_words(reason).map(span => words_at(reason, span)).any(word => {
+    not idle.has(spelling_key(word)) and not one.is_called(word) and not other.is_called(word)
+  })
 }

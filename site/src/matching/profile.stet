@@ -109,11 +109,18 @@ pub fn Profile.dates(self) -> Text {
 
 pub fn Profile.title(self) -> Text { "{@name()} ({@dates()})" }
 
-// Whether each word that was typed begins some word of their name or dates, however it's spelled.
+pub fn Profile.is_called(self, word: Str) -> Bool { @names.any(name => name.has_word(word)) }
+
+// Whether each word that was typed begins some word of their name or dates, however it's spelled,
+// or else is another form of their name.
 pub fn Profile.is_found_by(self, typed: Str) -> Bool {
   title = @title()
   own = find_words(title).map(word => search_key(words_at(title, word)))
-  find_words(typed).all(word => own.any(it => it.starts_with(search_key(words_at(typed, word)))))
+  find_words(typed).all(span => {
+    word = words_at(typed, span)
+    key = search_key(word)
+    own.any(it => it.starts_with(key)) or @is_called(word)
+  })
 }
 
 fn search_key(word: Str) -> Text {

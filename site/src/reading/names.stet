@@ -63,9 +63,21 @@ pub fn read_name(label: Str) -> Name {
   given = spelling_key(words.first() else "")
   if words.size < 2 { return Name { given, surname: none, parent: none } }
   last = words[words.size - 1]
-  full = patronymic(last) else return Name { given, surname: spelling_key(last), parent: none }
-  parent = stem_key(full.strip_suffix("son") else full.strip_suffix("dóttir") else full)
-  Name { given, surname: parent, parent }
+  parent = parent_in(last)
+  Name { given, surname: parent else spelling_key(last), parent }
+}
+
+fn parent_in(surname: Str) -> Text? {
+  full = try patronymic(surname)
+  stem_key(full.strip_suffix("son") else full.strip_suffix("dóttir") else full)
+}
+
+// Whether a word is this given name or this surname, in any spelling or case.
+pub fn Name.has_word(self, word: Str) -> Bool {
+  key = spelling_key(word)
+  if key == @given { return true }
+  if known_forms.get(key) is some(found) and spelling_key(found[0].name) == @given { return true }
+  if @parent is none { @surname == key } else { @parent == parent_in(word) }
 }
 
 // What the surnames made from one name have in common, so that Sigurðar- is the same as Sigurðs-.
