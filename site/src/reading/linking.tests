@@ -51,6 +51,12 @@ test "a comma or a line's end makes no compound, and nor does a longer word" {
 
 expect guesses("Jón\nÞóra, his step-mother-in-law").is_empty()
 
+test "an Icelandic word that's broken at a hyphen is read whole" {
+  expect guesses("Jón\nÞóra, tengda-\nmóðir hans").is_empty()
+  expect guesses("Jón\nAri, sonar-sonur hans").is_empty()
+  expect guesses("Jón\nÞóra, stjúp-\nmóðir hans") == ["Þóra, foster or stepparent of Jón"]
+}
+
 table Joint          | written: Str {
   space              | " "
   hyphen             | "-"
