@@ -125,6 +125,30 @@ test "a kin word gives a tie by itself, but no part of a compound of it does" (
   expect spot_kin_phrases("his {phrase} of").is_empty()
 }
 
+test "a hyphen in a word that ends in a kin word changes nothing that's guessed" {
+  (start, end) = each(
+    ("tengda", "móðir"),
+    ("guð", "faðir"),
+    ("sonar", "sonur"),
+    ("móður", "bróðir"),
+    ("barna", "barn"),
+    ("ljós", "móðir"),
+    ("vinnu", "kona"),
+    ("stjúp", "faðir"),
+    ("fóstur", "dóttir"),
+    ("step", "son"),
+  )
+
+  for hyphen in ["-", "-\n", "\u{2010}", "\u{2010}\n", "\u{ad}", "\u{ad}\n"] {
+    broken = "{start}{hyphen}{end}"
+    whole = guesses("Jón\nAri, {start}{end} hans")
+    expect guesses("Jón\nAri, {broken} hans") == whole
+    if whole.is_empty() { expect not ties_guessed("{broken} hans").has(true) }
+  }
+}
+
+expect guesses("Jón\nAri, half-brother of Jón") == ["Ari, brother of Jón"]
+
 // Says what would be guessed for the words in ‹›, with those in [] marked as the page would.
 fn guess_for(marked: Str) -> Text {
   var text = "", mentions = List<Mention>(), opened: Size = 0, phrase = Span { start: 0, end: 0 }
