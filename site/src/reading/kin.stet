@@ -1,7 +1,7 @@
 // The words for relatives and the pronouns, in English and Icelandic.
 import unicode
 import ../rules/records { Role, Sex, Span }
-import ./words { are_joined, find_words, is_of, is_possessive, is_straight_after, lowered, words_at }
+import ./words { are_hyphenated, are_joined, find_words, is_of, is_possessive, is_straight_after, lowered, words_at }
 
 pub table Kin   | label: Str             | sex: Sex | words: Str {
   son           | "son"                  | :male    | "son sonur syni sonar"
@@ -58,12 +58,25 @@ fn follows_foster(text: Str, words: [Span], at: Int) -> Bool {
   joined_pair(text.replace("\n", " "), words, at - 1) is some((first, _)) and is_foster(first)
 }
 
-// Whether the kin word `words[at]` belongs to an in-law, grand or god phrase. Those name ties that
-// the page doesn't have.
+// Whether the kin word `words[at]` belongs to an in-law, grand or god phrase, or is part of a
+// longer word. Those name ties that the page doesn't have.
 pub fn is_in_compound(text: Str, words: [Span], at: Int) -> Bool {
   joined_pair(text, words, at - 1) is some(("grand" | "god", _))
     or (joined_pair(text, words, at) is some((_, "in"))
       and joined_pair(text, words, at + 1) is some((_, "law")))
+    or ends_longer_word(text, words, at)
+    or ends_longer_word(text, words, at + 1)
+}
+
+// Whether `words[at]` is a kin word that ends another word, as in tengda-móðir. A step-son or a
+// half-brother is still a relative whom the page knows.
+fn ends_longer_word(text: Str, words: [Span], at: Int) -> Bool {
+  start = words.get(at - 1) else return false
+  end = words.get(at) else return false
+  are_hyphenated(text, start, end)
+    and kin_of_word(words_at(text, end)) is not none
+    and not is_foster(words_at(text, start))
+    and lowered(words_at(text, start)) is not "half" | "hálf" | "twin" | "eigin"
 }
 
 pub fn kin_words_in(text: Str, phrase: Span) -> List<Span> {
@@ -92,7 +105,7 @@ fn joined_pair(text: Str, words: [Span], at: Int) -> (Text, Text)? {
   (unicode.lower(words_at(text, first)), unicode.lower(words_at(text, second)))
 }
 
-pub fn is_foster(word: Str) -> Bool { unicode.lower(word) is "foster" | "step" | "adopted" }
+pub fn is_foster(word: Str) -> Bool { lowered(word) is "foster" | "step" | "adopted" | "fóstur" | "stjúp" }
 
 // The sex that a pronoun implies, which is unknown for "their". It's none for any other word.
 pub fn pronoun_sex(word: Str) -> Sex? {

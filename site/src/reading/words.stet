@@ -51,9 +51,22 @@ pub fn is_of(word: Str) -> Bool { unicode.lower(word) == "of" }
 
 // Whether only hyphens and spaces come between two words. A line may break after a hyphen.
 pub fn are_joined(text: Str, first: Span, second: Span) -> Bool {
-  text[first.end..second.start].replace("-\n", "-").chars.all(letter => {
-    letter is '-' | '\u{2010}' | '\u{2011}' or unicode.category(letter) == :space_separator
+  gap_between(text, first, second).chars.all(letter => {
+    letter == '-' or unicode.category(letter) == :space_separator
   })
+}
+
+// Whether two words are parts of one, with just a hyphen between them.
+pub fn are_hyphenated(text: Str, first: Span, second: Span) -> Bool {
+  gap_between(text, first, second) == "-"
+}
+
+// Each kind of hyphen is given as the plain one, without any line's end after it.
+fn gap_between(text: Str, first: Span, second: Span) -> Text {
+  var gap: Text = text[first.end..second.start]
+  for hyphen in ["\u{2010}", "\u{2011}", "\u{ad}", "-\n"] { gap = gap.replace(hyphen, "-") }
+
+  gap
 }
 
 expect find_words("Þóra, 42 ára.").map(word => words_at("Þóra, 42 ára.", word))
