@@ -180,3 +180,12 @@ test "two numbered parts of a farm are told as two homes" {
   expect told_of(jon, scribe.archive).map(it => it.0)
     == ["is recorded: at Nes 1", "is recorded: at Nes 2"]
 }
+
+test "a part of a farm is known by its number, however that's written" {
+  var scribe = Scribe {}
+  scribe.paste("Annal", none, "Jón")
+  farms = ["Hóll ii", "Hóll iii", "Nes 2", "Nes II"]
+  jon = scribe.mark("Jón", farms.map(it => Detail.lived_at(it)))
+  expect told_of(jon, scribe.archive).map(it => it.0)
+    == ["is recorded: at Hóll ii", "is recorded: at Hóll iii", "is recorded: at Nes 2"]
+}
