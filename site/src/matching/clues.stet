@@ -55,6 +55,7 @@ fn family_clues(one: Profile, other: Profile, profiles: Profiles) -> List<Clue> 
           and are_namesakes(own, profiles[it.person])
           and not own.is_kept_from(it.person)
       }) else continue
+
       namesake = profiles[unpaired.remove(at).person]
       is_full_name = has_surname(own) and has_surname(namesake)
       if is_full_name or not is_in_surname(relative.relation, own, one, other) {

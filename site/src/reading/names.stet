@@ -26,12 +26,28 @@ pub fn spelling_key(word: Str) -> Text {
 // What the spellings of a farm have in common. The parts of a divided farm are told apart by a
 // number, as in Nes 2 or Hóll II, and `spelling_key` drops both digits and doubled letters.
 pub fn place_key(place: Str) -> Text {
-  numbers = find_words(place).map(word => words_at(place, word)).filter(word => {
-    word.bytes.any(byte => byte.is_digit()) or word.contains("II")
-  })
+  words = find_words(place).map(word => words_at(place, word))
+  var letters = "", digits = ""
+  for at, word in words {
+    // Anywhere but at the end, a small i is the word í without its accent.
+    numeral = if at == words.size - 1 { word.upper_ascii() } else { Text(word) }
+    if at > 0 and numerals.find(numeral) is some(index) {
+      digits.add("{index + 1}")
+    } else {
+      letters.add(spelling_key(word))
+      for letter in word.chars {
+        if letter.is_digit() { digits.push_char(letter) }
+      }
+    }
+  }
 
-  "{spelling_key(place)} {numbers.join(" ")}"
+  letters + digits
 }
+
+const numerals: List<Text> =
+  "I II III IV V VI VII VIII IX X XI XII XIII XIV XV XVI XVII XVIII XIX XX".words()
+    .list()
+    .map(it => Text(it))
 
 // A surname's ending as it may be written, and as it is in the nominative.
 const endings: List<(Text, Text)> = [
