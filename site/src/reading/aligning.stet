@@ -28,7 +28,8 @@ pub fn word_moves(before: Str, after: Str, marks: [Span]) -> List<Move> {
   gone = texts_outside(from, same.map(it => it.from))
   come = texts_outside(to, same.map(it => it.to))
 
-  // A word that turns up elsewhere has changed places, unless a new word much like it is left behind.
+  // A word that turns up elsewhere has changed places, unless a new word much like it is left
+  // behind.
   moves.filter(it => {
     (was, now) = (words_at(before, it.from), words_at(after, it.to))
     was == now or not come.has(was) or (begin_alike(was, now) and not gone.has(now))

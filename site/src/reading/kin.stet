@@ -1,7 +1,10 @@
 // The words for relatives and the pronouns, in English and Icelandic.
 import unicode
 import ../rules/records { Role, Sex, Span }
-import ./words { are_hyphenated, are_joined, find_words, is_of, is_possessive, is_straight_after, lowered, words_at }
+import ./words {
+  are_hyphenated, are_joined, find_words, is_of, is_possessive, is_straight_after, lowered,
+  words_at,
+}
 
 pub table Kin   | label: Str             | sex: Sex | words: Str {
   son           | "son"                  | :male    | "son sonur syni sonar"
@@ -105,7 +108,9 @@ fn joined_pair(text: Str, words: [Span], at: Int) -> (Text, Text)? {
   (unicode.lower(words_at(text, first)), unicode.lower(words_at(text, second)))
 }
 
-pub fn is_foster(word: Str) -> Bool { lowered(word) is "foster" | "step" | "adopted" | "fóstur" | "stjúp" }
+pub fn is_foster(word: Str) -> Bool {
+  lowered(word) is "foster" | "step" | "adopted" | "fóstur" | "stjúp"
+}
 
 // The sex that a pronoun implies, which is unknown for "their". It's none for any other word.
 pub fn pronoun_sex(word: Str) -> Sex? {

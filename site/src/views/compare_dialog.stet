@@ -24,7 +24,13 @@ pub view CompareDialog() {
   if one.id == other.id { return }
 
   <dialog.Dialog class="roomy" aria-label="Are they one person?" on.close={place.stop_comparing()}>
-    <Pair key={(first, second)} first={one.name_for(first)} second={other.name_for(second)} one={one} other={other}/>
+    <Pair
+      key={(first, second)}
+      first={one.name_for(first)}
+      second={other.name_for(second)}
+      one={one}
+      other={other}
+    />
   </dialog.Dialog>
 }
 
