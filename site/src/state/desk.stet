@@ -19,7 +19,6 @@ live saved = storage.slot(
   sample_records,
   from_text: read_records,
   area: :unsent,
-  shows_notice: false,
   on.outside_change: @history.clear(),
 )
 

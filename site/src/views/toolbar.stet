@@ -46,6 +46,7 @@ pub view Toolbar() {
   </div>
 }
 
+// Stet's own notice comes only at the first save that fails, and this stays until one works.
 pub view UnsavedNotice() {
   if desk.is_unsaved {
     <p class="alert danger notice" role="alert">
