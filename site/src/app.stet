@@ -28,7 +28,7 @@ claim before desk.replace_all(next) {
 }
 
 // No handler gives a merger grounds of its own making.
-claim never uses Archive.merge except [desk.merge]
+claim never uses Archive.merge except [desk.merged]
 
 // Nothing is saved in any other way, apart from what Undo and Redo bring back.
 claim never uses desk.save except [desk.amend, desk.merge, desk.replace_all]

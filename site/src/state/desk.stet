@@ -39,7 +39,7 @@ task guard_unsaved_work {
 }
 
 // Makes a change as one step. If it's refused, nothing has changed. A merger has to go by `merge`.
-// This and the three below return false, and save nothing, if the tab was out of date.
+// Like the other ways to save, it returns false and saves nothing if the tab was out of date.
 pub fn change(make_change: fn(edit Archive) fails Refusal) -> Bool fails Refusal {
   was = copy @archive
   var changed = copy was
@@ -53,13 +53,17 @@ pub fn correct(extract: Extract) -> Bool fails LostMark {
 }
 
 pub fn merge(first: Id, second: Id, warrant: Warrant) -> Bool fails Refusal {
+  save(merged(first, second, warrant))
+}
+
+fn merged(first: Id, second: Id, warrant: Warrant) -> Records fails Refusal {
   claim before Archive.merge(_, _, _, grounds) { last Warrant.grounds returned grounds }
 
   one = @profiles.get(@archive.people.of(first)) else fail Refusal.missing
   other = @profiles.get(@archive.people.of(second)) else fail Refusal.missing
   var changed = copy @archive
   changed.merge(first, second, warrant.grounds(one, other, @profiles))
-  save(changed.records)
+  changed.records
 }
 
 // Puts a saved copy, the sample or an empty farm in place of the records.
