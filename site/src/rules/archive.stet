@@ -41,6 +41,9 @@ pub type Archive { pub readonly records: Records, pub readonly people: People }
   claim every method except [remove_tie, remove_mentions, remove_extract] {
     every tie in old @records.ties { @records.ties.has(tie) }
   }
+  claim every method except [merge, reconsider, remove_mentions, remove_extract] {
+    every pair in old @records.distinctions { @records.distinctions.has(pair) }
+  }
 
 pub fn Archive.new() -> Archive { Archive { records: Records {}, people: People() } }
 
@@ -99,6 +102,11 @@ pub fn Archive.merge(edit self, first: Id, second: Id, take grounds: List<Ground
   spec merger = Merger { id: old @records.next_id, first, second, grounds: old grounds }
   claim if succeeds { @records.mergers == old @records.mergers + [merger] }
 
+  // It overrules no decision to keep people apart, except between those whom it joins.
+  claim every pair in old @records.distinctions {
+    @records.distinctions.has(pair) or @people.are_one(pair.first, pair.second)
+  }
+
   if @records.mention(first) is none or @records.mention(second) is none { fail Refusal.missing }
   if @people.are_one(first, second) { fail Refusal.already_one }
   if @test_merger(first, second) is some(conflict) { fail Refusal.impossible(conflict) }
@@ -112,12 +120,17 @@ pub fn Archive.merge(edit self, first: Id, second: Id, take grounds: List<Ground
 
 // Notes that two mentions are of different people, so that they aren't suggested again.
 pub fn Archive.keep_apart(edit self, first: Id, second: Id) {
+  spec given = Distinction { id: old @records.next_id, first, second }
+  claim if succeeds { @records.distinctions == old @records.distinctions + [given] }
+
   if @records.mention(first) is none or @records.mention(second) is none { fail Refusal.missing }
   if @people.are_one(first, second) { fail Refusal.already_one }
   @records.distinctions.push(Distinction { id: next_id(edit @records), first, second })
 }
 
 pub fn Archive.reconsider(edit self, distinction: Id) {
+  claim @records.distinctions == (old @records.distinctions).filter(it => it.id != distinction)
+
   @records.distinctions.retain(pair => pair.id != distinction)
 }
 
