@@ -92,3 +92,12 @@ test "a woman's husband isn't her son" {
   scribe.archive.merge(wife, mother, hunch)
   expect doubts(scribe, husband, son) == ["Helga is one's wife and the other's mother."]
 }
+
+test "a mother isn't the namesake who was buried before her child was born" {
+  var scribe = Scribe {}
+  (child, mother) = add_family(edit scribe, "Ari", :mother, "Una")
+  scribe.archive.add_fact(child, :born(1800))
+  buried = add_person(edit scribe, "Una", 1780, [:died(1780)])
+  expect doubts(scribe, mother, buried)
+    == ["Una (d. 1780) would have died before the birth of Ari (b. 1800)."]
+}
