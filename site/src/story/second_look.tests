@@ -3,7 +3,7 @@ import ../matching/doubts { find_doubts }
 import ../matching/profile { build_profiles }
 import ../reading/kin { Kin }
 import ../rules/fixtures { hunch }
-import ../rules/records { Id }
+import ../rules/records { Detail, Id }
 import ../sample/scribe { Scribe }
 
 fn after_merging(edit scribe: Scribe, first: Id, second: Id) -> List<Text> {
@@ -71,4 +71,26 @@ test "a relative of both is objected to just when she'd be two kinds of close ki
   scribe.archive.merge(one.1, other.1, hunch)
   expect objections(edit scribe, one.0, other.0)
     == List.filled(3, close.has(first) and first != second)
+}
+
+test "a parent who died over a year before the birth is objected to, whichever is merged" {
+  kin = each(Kin.father, Kin.mother)
+  is_child_merged = each(false, true)
+  is_exact = each(false, true)
+  died = each(1790..1802)
+
+  var scribe = Scribe {}
+  (child, parent) = add_family(edit scribe, "Ari", kin, "Kolur")
+  birth: Detail = if is_exact { :born(1800) } else { :aged(0) }
+  (first, second) = if is_child_merged {
+    scribe.archive.add_fact(parent, :died(died))
+    (child, add_person(edit scribe, "Ari", 1800, [birth]))
+  } else {
+    scribe.archive.add_fact(child, birth)
+    (parent, add_person(edit scribe, "Kolur", 1810, [:died(died)]))
+  }
+
+  // An age can be five years out.
+  expect objections(edit scribe, first, second)
+    == List.filled(3, died < if is_exact { 1799 } else { 1794 })
 }
