@@ -27,6 +27,7 @@ pub type Doubt =
   | surname_misfits(father: Id)
   | parent_at(age: Int, child: Id)
   | child_at(age: Int, parent: Id)
+  | dead_parent(parent: Id, child: Id)
 
 pub fn find_doubts(one: Profile, other: Profile, profiles: Profiles) -> List<Doubt> {
   var doubts = List<Doubt>()
@@ -104,7 +105,7 @@ fn doubt_dates(one: Profile, other: Profile, edit doubts: List<Doubt>) {
   }
 
   born = one.birth() else return
-  slack = if born.is_exact { 0 } else { age_error }
+  slack = slack_of(born)
 
   // A later account can show someone living before the first extract that mentions them.
   first_seen = (other.years_mentioned + other.years_alive).min()
@@ -134,6 +135,12 @@ fn doubt_family(one: Profile, other: Profile, profiles: Profiles, edit doubts: L
       doubts.push(:surname_misfits(kin.id))
     }
 
+    if relative.relation == :child and died_too_soon(one, kin) {
+      doubts.push(:dead_parent(one.id, kin.id))
+    } else if relative.relation is :father | :mother and died_too_soon(kin, one) {
+      doubts.push(:dead_parent(kin.id, one.id))
+    }
+
     years = (kin.birth()?.year else continue) - (one.birth()?.year else continue)
     match relative.relation {
       :child if not can_be_parent(one, years) => doubts.push(:parent_at(years, kin.id))
@@ -149,6 +156,17 @@ fn misfits(child: Profile, father: Profile, profiles: Profiles) -> Bool {
     and not father.names.is_empty()
     and not is_named_for(child, father)
     and not child.kin(:mother).any(mother => is_named_for(child, profiles[mother]))
+}
+
+// A child can be born, or baptized, in the year after a parent's death.
+pub fn died_too_soon(parent: Profile, child: Profile) -> Bool {
+  died = parent.death() else return false
+  born = child.birth() else return false
+  died + 1 < born.year - slack_of(born)
+}
+
+fn slack_of(born: Birth) -> Int {
+  if born.is_exact { 0 } else { age_error }
 }
 
 fn can_be_parent(parent: Profile, age: Int) -> Bool {
@@ -183,6 +201,8 @@ pub fn Doubt.text(self, profiles: Profiles) -> Text {
       "They would have been {age_text(age)} at the birth of their child {profiles[child].name()}."
     :child_at(age, parent) =>
       "Their parent {profiles[parent].name()} would have been {age_text(age)} at their birth."
+    :dead_parent(parent, child) =>
+      "{profiles[parent].title()} would have died before the birth of {profiles[child].title()}."
   }
 }
 

@@ -1,6 +1,8 @@
 // Things about one person that no rule forbids, but that often mean a mistaken merger. A tie or a
 // date that's marked after the merger can bring them to light.
-import ../matching/doubts { age_error, could_be_one, longest_life, related_twice }
+import ../matching/doubts {
+  Doubt, age_error, could_be_one, died_too_soon, longest_life, related_twice,
+}
 import ../matching/profile { Profile, Profiles }
 
 pub fn second_looks(person: Profile, profiles: Profiles) -> List<Text> {
@@ -19,6 +21,18 @@ pub fn second_looks(person: Profile, profiles: Profiles) -> List<Text> {
     found.push(
       "{profiles[id].name()} would be both their {first.word(sex)} and their {second.word(sex)}."
     )
+  }
+
+  for it in person.relatives {
+    (parent, child) = match it.relation {
+      :child => (person.id, it.person)
+      :father | :mother => (it.person, person.id)
+      else => continue
+    }
+
+    if died_too_soon(profiles[parent], profiles[child]) {
+      found.push(Doubt.dead_parent(parent, child).text(profiles))
+    }
   }
 
   if person.sexes.size > 1 {
