@@ -65,3 +65,25 @@ pub fn guess(tab: BrowserTab) -> Text {
   expect tab.is_disabled("Link them") == fields.has("–")
   fields.join(" / ")
 }
+
+// Pastes an extract, and marks all of its names.
+pub fn paste_marked(tab: BrowserTab, source: Str, year: Str, text: Str) {
+  paste(tab, source, year, text)
+  tab.click(css(".leaf footer button"))
+}
+
+// The family ties of the open extract.
+pub fn ties(tab: BrowserTab) -> List<Text> { tab.texts(css(".stated li")) }
+
+pub fn correct_text(tab: BrowserTab, text: Str) {
+  tab.click("Correct this extract")
+  tab.type("Text", text)
+  tab.click("Save extract")
+}
+
+// Merges the mention that's selected with a namesake.
+pub fn merge_with(tab: BrowserTab, namesake: Str) {
+  tab.click("Compare with {namesake}")
+  tab.type("Your reason", "The priest says so")
+  tab.click("Merge them")
+}
