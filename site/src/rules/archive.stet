@@ -1,5 +1,6 @@
 // The records, together with who is who. Every change goes through here, so no handler can break
 // the claims below.
+import ./correcting { ties_follow_sexes }
 import ./kinship { Conflict, find_conflict, is_possible, is_shown, parting_makes_no_loop }
 import ./people { People, follows_from, gather, is_alone }
 import ./records {
@@ -40,6 +41,11 @@ pub type Archive { pub readonly records: Records, pub readonly people: People }
   }
   claim every method except [remove_tie, remove_mentions, remove_extract] {
     every tie in old @records.ties { @records.ties.has(tie) }
+  }
+  claim every method except [mark, relabel] {
+    every mention in @records.mentions {
+      any was in old @records.mentions { was.id == mention.id and was.sex == mention.sex }
+    }
   }
   claim every method except [merge, reconsider, remove_mentions, remove_extract] {
     every pair in old @records.distinctions { @records.distinctions.has(pair) }

@@ -19,6 +19,8 @@ pub fn Archive.mark(edit self, extract: Id, span: Span, form: Form, label: Str, 
 }
 
 pub fn Archive.relabel(edit self, mention: Id, form: Form, label: Str, sex: Sex) {
+  claim if succeeds { ties_follow_sexes(old @records, @records) }
+
   at = @records.mentions.find_where(it => it.id == mention) else fail Refusal.missing
   @records.mentions[at] = Mention { ..@records.mentions[at], form, label, sex }
 }

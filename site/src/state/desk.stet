@@ -7,6 +7,7 @@ import ../matching/survey { survey_of }
 import ../matching/warrant { Warrant }
 import ../reading/rewording { LostMark, reword }
 import ../rules/archive { Archive, Refusal }
+import ../rules/correcting { ties_follow_sexes }
 import ../rules/loading { is_whole, read_records }
 import ../rules/records { Extract, Id, Records }
 import ../sample/sample { sample_records }
@@ -48,6 +49,8 @@ pub fn change(make_change: fn(edit Archive) fails Refusal) -> Bool fails Refusal
 }
 
 pub fn correct(extract: Extract) -> Bool fails LostMark {
+  claim before amend(earlier, next) { ties_follow_sexes(earlier, next) }
+
   was = copy @records
   amend(was, reword(was, extract))
 }
