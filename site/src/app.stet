@@ -3,6 +3,8 @@ import widgets/dialog
 import widgets/shortcuts { Command }
 import widgets/tabs
 import widgets/toasts
+import ./reading/extract_correction { correct_extract }
+import ./reading/rewording { reword }
 import ./rules/archive { Archive }
 import ./rules/loading { read_records }
 import ./rules/records { Records }
@@ -29,6 +31,9 @@ claim before desk.replace_all(next) {
 
 // No handler gives a merger grounds of its own making.
 claim never uses Archive.merge except [desk.merged]
+
+// No handler corrects an extract without the checks on its ties.
+claim never uses reword except [correct_extract]
 
 // Nothing is saved in any other way, apart from what Undo and Redo bring back.
 claim never uses desk.save except [desk.amend, desk.merge, desk.replace_all]

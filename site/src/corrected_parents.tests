@@ -1,7 +1,8 @@
 // A parent's ties follow a correction of their sex, or else the correction is refused.
 import test_tabs { BrowserTab, css }
 import ./driver {
-  correct_text, go_to, link, merge_with, open_empty_farm, open_mention, paste_marked, ties, word,
+  correct_text, go_to, link, merge_with, open_empty_farm, open_mention, paste_marked, tie_field,
+  ties, word,
 }
 
 with test_tabs
@@ -94,4 +95,52 @@ test "a correction that gives a man two mothers is refused, until he's unmerged"
   expect ties(tab) == ["Helga is the mother of Ari"]
   open_mention(tab, "Will, 1810", "Ari")
   expect tab.texts(css(".choice .verdict")) == ["Refused: two mothers"]
+}
+
+test "a refusal goes once the form is changed, or Undo takes back the merger" {
+  tab = open_merged_aris()
+  correct_to_helga(tab, :in_the_text)
+  tab.type("Text", "Ari, son of Helg")
+  expect tab.count(css(".conflict")) == 0
+  tab.click("Cancel")
+
+  correct_to_helga(tab, :by_correct)
+  tab.type("Name in the nominative", "Halla")
+  expect tab.count(css(".conflict")) == 0
+  tab.click("Done")
+  expect tab.count(css(".conflict")) == 1 and tab.count(css(".conflict button")) == 0
+  tab.click("Undo")
+  expect tab.count(css(".conflict")) == 0
+  tab.click("Done")
+  expect ties(tab) == ["Halla is the mother of Ari"]
+}
+
+test "a refusal quotes the text as it was typed, and names a pronoun's person as corrected" {
+  tab = open_empty_farm()
+  paste_marked(tab, "Deed", "1800", "Helgi and his son Ari\nUna, his mother")
+  tab.click(css(".word:nth-child(5)"))
+  tab.click("Mark as a mention")
+  tab.click("It means Helgi (seen 1800)")
+  link(tab, "son")
+  tab.click(word("mother"))
+  tab.type("of", "Ari")
+  tab.click("Link them")
+
+  correct_text(tab, "Helga and her son Ari, 12, at Hóll\nUna, his mother")
+  expect tab.texts(css(".conflict .statement"))
+    == ["Helga is the mother of Ari", "Una is the mother of Ari"]
+  expect tab.texts(css(".conflict mark")) == ["her son", "Ari", "Ari", "Una", "his mother"]
+}
+
+test "a tie that would say what another does is refused, with both passages" {
+  tab = open_deed("Helgi")
+  tab.click("Link someone else by this phrase")
+  tab.type("This person", "Helgi")
+  tab.type("is the", "mother")
+  tab.type(tie_field(3), "Ari")
+  tab.click("Link them")
+  correct_mention(tab, "Helgi", "Helga", "Female")
+  expect tab.texts(css(".conflict h4")) == ["Refused: the mother of Ari is already marked."]
+  expect tab.count(css(".conflict blockquote")) == 2
+  expect ties(tab) == ["Helgi is the father of Ari", "Helgi is the mother of Ari"]
 }

@@ -1,4 +1,5 @@
-// Corrects an extract's text, and carries its marks over to the new one.
+// Corrects an extract's text, and carries its marks over to the new one. That's the first step of
+// `correct_extract`.
 import ../rules/records { Extract, Mention, Records, Sex, Span, Tie }
 import ./aligning { Move, word_moves }
 import ./spotting { count_named, read_words }
@@ -62,8 +63,11 @@ pub fn reword(records: Records, corrected: Extract) -> Records fails LostMark {
     }
   }
 
-  // A correction of just the source or the year is never refused.
-  claim if place is some(own) and records.extracts[own].text == corrected.text { succeeds }
+  // A correction of just the source or the year is never refused, and leaves the marks as they
+  // were.
+  claim if place is some(own) and records.extracts[own].text == corrected.text {
+    succeeds and result.mentions == records.mentions and result.ties == records.ties
+  }
 
   at = records.extracts.find_where(it => it.id == corrected.id) else return records
   before = records.extracts[at].text

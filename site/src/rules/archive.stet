@@ -1,6 +1,6 @@
 // The records, together with who is who. Every change goes through here, so no handler can break
 // the claims below.
-import ./correcting { ties_follow_sexes }
+import ./correcting { Clash, is_correction, is_justified, settle_ties }
 import ./kinship { Conflict, find_conflict, is_possible, is_shown, parting_makes_no_loop }
 import ./people { People, follows_from, gather, is_alone }
 import ./records {
@@ -11,7 +11,13 @@ import ./records {
 part marking
 part splitting
 
-pub type Refusal = impossible(Conflict) | name_alone | already_one | already_marked | missing
+pub type Refusal =
+  | impossible(Conflict)
+  | clash(Clash)
+  | name_alone
+  | already_one
+  | already_marked
+  | missing
 
 pub type Archive { pub readonly records: Records, pub readonly people: People }
   // Nobody is their own ancestor, and nobody has two birth mothers.
@@ -39,7 +45,7 @@ pub type Archive { pub readonly records: Records, pub readonly people: People }
   claim every method except [remove_fact, remove_mentions, remove_extract] {
     every fact in old @records.facts { @records.facts.has(fact) }
   }
-  claim every method except [remove_tie, remove_mentions, remove_extract] {
+  claim every method except [remove_tie, relabel, remove_mentions, remove_extract] {
     every tie in old @records.ties { @records.ties.has(tie) }
   }
   claim every method except [mark, relabel] {

@@ -19,10 +19,32 @@ pub fn Archive.mark(edit self, extract: Id, span: Span, form: Form, label: Str, 
 }
 
 pub fn Archive.relabel(edit self, mention: Id, form: Form, label: Str, sex: Sex) {
-  claim if succeeds { ties_follow_sexes(old @records, @records) }
+  spec was = old @records
+  claim if fails { identical(self, old self) } else { is_correction(was, @records) }
+  claim if fails Refusal.clash(clash) { is_justified(clash, was, @people) }
+
+  // That mention is saved as it was given, and every other mention and phrase stays.
+  spec place = was.mentions.find_where(it => it.id == mention)
+  claim (fails Refusal.missing) == (place is none)
+  claim succeeds or fails Refusal.missing or fails Refusal.clash(_)
+  claim if succeeds {
+    @records.mentions.size == was.mentions.size and every at in 0..was.mentions.size {
+      @records.mentions[at]
+        == if place == at {
+          Mention { ..was.mentions[at], form, label, sex }
+        } else {
+          was.mentions[at]
+        }
+    }
+  }
+
+  claim @records.extracts == was.extracts
+  claim every at in 0..was.ties.size { @records.ties[at].phrase == was.ties[at].phrase }
 
   at = @records.mentions.find_where(it => it.id == mention) else fail Refusal.missing
-  @records.mentions[at] = Mention { ..@records.mentions[at], form, label, sex }
+  var draft = copy @records
+  draft.mentions[at] = Mention { ..draft.mentions[at], form, label, sex }
+  @records = settle_ties(@records, draft, @people) catch clash { fail Refusal.clash(clash) }
 }
 
 pub fn Archive.set_stands_alone(edit self, mention: Id, stands_alone: Bool) {

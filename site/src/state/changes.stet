@@ -2,7 +2,9 @@
 import widgets/dialog
 import widgets/toasts
 import ../matching/warrant { Warrant }
+import ../reading/spotting { Reading }
 import ../rules/archive { Archive, Refusal }
+import ../rules/correcting { Clash }
 import ../rules/parting { Parting }
 import ../rules/records { Id }
 import ./desk
@@ -22,12 +24,21 @@ pub fn merge(first: Id, second: Id, warrant: Warrant) -> ignorable Bool {
   }
 }
 
+// A clash is left to the form, which has room for its passages.
+pub fn relabel(mention: Id, reading: Reading) -> Bool fails Clash {
+  desk.change(it => it.relabel(mention, reading.form, reading.label, reading.sex)) catch refusal {
+    if refusal is :clash(clash) { fail clash }
+    toasts.show(explain(refusal), kind: :warning)
+    false
+  }
+}
+
 table explain(refusal: Refusal) -> Str {
-  :impossible(_)  => "The family ties don't allow that."
-  :name_alone     => "A shared name isn't enough to merge two people."
-  :already_one    => "Those are one and the same person."
-  :already_marked => "That's already marked."
-  :missing        => "That's no longer in the records."
+  :impossible(_) or :clash(_) => "The family ties don't allow that."
+  :name_alone                 => "A shared name isn't enough to merge two people."
+  :already_one                => "Those are one and the same person."
+  :already_marked             => "That's already marked."
+  :missing                    => "That's no longer in the records."
 }
 
 // Asks first if that would undo more than the historian can see from where she is.

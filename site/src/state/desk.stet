@@ -5,9 +5,10 @@ import extra/undo
 import widgets/toasts
 import ../matching/survey { survey_of }
 import ../matching/warrant { Warrant }
-import ../reading/rewording { LostMark, reword }
+import ../reading/extract_correction { correct_extract }
+import ../reading/rewording { LostMark }
 import ../rules/archive { Archive, Refusal }
-import ../rules/correcting { ties_follow_sexes }
+import ../rules/correcting { Clash }
 import ../rules/loading { is_whole, read_records }
 import ../rules/records { Extract, Id, Records }
 import ../sample/sample { sample_records }
@@ -48,11 +49,9 @@ pub fn change(make_change: fn(edit Archive) fails Refusal) -> Bool fails Refusal
   amend(was.records, changed.records)
 }
 
-pub fn correct(extract: Extract) -> Bool fails LostMark {
-  claim before amend(earlier, next) { ties_follow_sexes(earlier, next) }
-
-  was = copy @records
-  amend(was, reword(was, extract))
+pub fn correct(extract: Extract) -> Bool fails LostMark | Clash {
+  was = copy @archive
+  amend(was.records, correct_extract(was, extract))
 }
 
 pub fn merge(first: Id, second: Id, warrant: Warrant) -> Bool fails Refusal {

@@ -1,10 +1,13 @@
 import router
 import unicode
 import widgets/dialog
+import ../reading/rewording { LostMark }
+import ../rules/correcting { Clash }
 import ../rules/records { Extract, Year }
 import ../state/changes
 import ../state/desk
 import ../state/place
+import ./passage { ClashReport }
 
 // Pastes a new extract, or corrects an `original`, which is as it was when the form opened.
 pub view ExtractForm(original: Extract? = none, on.close) {
@@ -12,6 +15,7 @@ pub view ExtractForm(original: Extract? = none, on.close) {
   var year: Year? = original?.year
   var text: Text = original?.text else ""
   var lost_mark: Text? = none
+  var clash: Clash? = none
 
   live draft = Extract {
     id: original?.id else desk.records.next_id,
@@ -25,14 +29,21 @@ pub view ExtractForm(original: Extract? = none, on.close) {
     or @year != original?.year
   live is_outdated = original is some(it) and desk.records.extract(it.id) != it
 
+  fn forget_refusal() { (@lost_mark, @clash) = (none, none) }
+
   fn save() {
     if @is_outdated { return }
+    forget_refusal()
     extract = copy @draft
     is_saved = if original is none {
       changes.attempt(it => _ = it.add_extract(extract.source, extract.year, extract.text))
     } else {
-      desk.correct(extract) catch lost {
-        @lost_mark = lost.words
+      desk.correct(extract) catch objection {
+        match objection {
+          LostMark(lost) => @lost_mark = lost.words
+          Clash(found) => @clash = found
+        }
+
         return
       }
     }
@@ -75,7 +86,7 @@ pub view ExtractForm(original: Extract? = none, on.close) {
       </div>
       <label>
         "Text"
-        <textarea class="transcript" value={edit @text} on.input={@lost_mark = none}></textarea>
+        <textarea class="transcript" value={edit @text} on.input={forget_refusal()}></textarea>
       </label>
       if @is_outdated {
         <p class="alert danger" role="alert">
@@ -85,6 +96,8 @@ pub view ExtractForm(original: Extract? = none, on.close) {
         <p class="alert danger" role="alert">
           "That would lose the mark on “{words}”. Put those words back, or unmark them first."
         </p>
+      } else if @clash is some(clash) {
+        <ClashReport clash={clash}/>
       }
       <footer>
         <button type="button" on.click={on.close()}>"Cancel"</button>

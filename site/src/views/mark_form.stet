@@ -15,14 +15,14 @@ table sex_label(sex: Sex) -> Str {
   :female  => "Female"
 }
 
-pub view MarkForm(words: Str, guess: Reading, accept: Str, on.save: Reading) {
+pub view MarkForm(words: Str, guess: Reading, accept: Str, on.save: Reading, ...form) {
   var form = guess.form
   var name = guess.label
   var sex = guess.sex
 
   live label: Text = if @form == :name { unicode.words(@name).join(" ") } else { words }
 
-  <form on.submit={on.save(Reading { form: @form, label: @label, sex: @sex })}>
+  <form on.submit={on.save(Reading { form: @form, label: @label, sex: @sex })} ...>
     <div class="fields">
       <label>
         "These words are"

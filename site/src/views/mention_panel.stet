@@ -4,18 +4,32 @@ import ../matching/wording { detail_text }
 import ../reading/details { Topic, likely_entry, read_detail }
 import ../reading/spotting { Reading }
 import ../reading/words { words_at }
+import ../rules/correcting { Clash }
 import ../rules/records { Extract, Mention }
 import ../state/changes
 import ../state/desk
 import ./identity { Identity }
 import ./mark_form { MarkForm }
+import ./passage { ClashReport }
 
 pub view MentionPanel(extract: Extract, mention: Mention) {
   var is_correcting = false
+  var clash: Clash? = none
 
   fn correct(reading: Reading) {
-    changes.attempt(it => it.relabel(mention.id, reading.form, reading.label, reading.sex))
-    @is_correcting = false
+    is_saved = changes.relabel(mention.id, reading) catch found {
+      @clash = found
+      return
+    }
+
+    if is_saved { @is_correcting = false }
+  }
+
+  // An Undo may have cleared it up.
+  task forget_clash {
+    restart on desk.records
+
+    @clash = none
   }
 
   if @is_correcting {
@@ -24,7 +38,9 @@ pub view MentionPanel(extract: Extract, mention: Mention) {
       guess={Reading { form: mention.form, label: mention.label, sex: mention.sex }}
       accept="Done"
       on.save={correct(value)}
+      on.input={@clash = none}
     />
+    if @clash is some(clash) { <ClashReport clash={clash}/> }
   } else {
     <Identity extract={extract} mention={mention}/>
     <Facts extract={extract} mention={mention}/>
