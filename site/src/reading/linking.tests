@@ -149,6 +149,20 @@ test "a hyphen in a word that ends in a kin word changes nothing that's guessed"
 
 expect guesses("Jón\nAri, half-brother of Jón") == ["Ari, brother of Jón"]
 
+test "no step or foster phrase gives a tie of blood, in either language" {
+  kin = each(Kin.all)
+  for word in kin.words.words() {
+    for foster in ["step", "foster", "adopted", "stjúp", "fóstur"] {
+      for joint in [" ", "-", ""] {
+        phrase = "{foster}{joint}{word}"
+        link = guess_link(phrase, [], Span { start: 0, end: phrase.size }, [])
+        role = Link { ..link, holder: 0, owner: 1 }.tie(:male, Span { start: 0, end: 1 })?.role
+        expect (phrase, role is some(:mother | :father | :sibling)) == (phrase, false)
+      }
+    }
+  }
+}
+
 // Says what would be guessed for the words in ‹›, with those in [] marked as the page would.
 fn guess_for(marked: Str) -> Text {
   var text = "", mentions = List<Mention>(), opened: Size = 0, phrase = Span { start: 0, end: 0 }
