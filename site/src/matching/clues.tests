@@ -43,6 +43,17 @@ test "wives are a clue only if their names fit" {
   expect clues(scribe, first, third).is_empty() and clues(scribe, first, fourth).is_empty()
 }
 
+test "a foster sister is a clue as a sister is, but the two aren't each other's" {
+  var scribe = Scribe {}
+  (first, helga) = add_family(edit scribe, "Jón", :foster_sibling, "Helga")
+  (second, same_helga) = add_family(edit scribe, "Jón", :foster_sibling, "Helga")
+  (third, _) = add_family(edit scribe, "Jón", :sister, "Helga")
+  expect clues(scribe, first, second) == ["Each has a foster or step sister called Helga."]
+  expect clues(scribe, first, third).is_empty()
+  scribe.archive.merge(helga, same_helga, hunch)
+  expect clues(scribe, first, second) == ["Both have the same foster or step sister, Helga."]
+}
+
 test "births agree to within two years, and homes to within twenty-five" {
   var scribe = Scribe {}
   first = add_person(edit scribe, "Jón", 1780, [:aged(30), :lived_at("Hóll")])

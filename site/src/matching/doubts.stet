@@ -73,9 +73,9 @@ pub fn find_doubts(one: Profile, other: Profile, profiles: Profiles) -> List<Dou
 // Someone who is close kin to both, but in different ways. Fostering goes with any other tie.
 pub fn related_twice(one: Profile, other: Profile) -> (Id, Relation, Relation)? {
   for first in one.relatives {
-    if first.relation is :foster_parent | :foster_child { continue }
+    if first.relation.is_fostering() { continue }
     for second in other.relatives {
-      if second.relation is :foster_parent | :foster_child { continue }
+      if second.relation.is_fostering() { continue }
       if first.person == second.person and first.relation != second.relation {
         return (first.person, first.relation, second.relation)
       }

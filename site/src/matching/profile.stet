@@ -6,14 +6,15 @@ import ../rules/records { Detail, Id, Mention, Role, Sex }
 import ./dating { date_facts }
 
 // What a relative is to a person. The columns are the words for a man, a woman and either.
-pub table Relation | man: Str        | woman: Str        | either: Str {
-  father           | "father"        | "father"          | "father"
-  mother           | "mother"        | "mother"          | "mother"
-  foster_parent    | "foster father" | "foster mother"   | "foster parent"
-  sibling          | "brother"       | "sister"          | "sibling"
-  spouse           | "husband"       | "wife"            | "spouse"
-  child            | "son"           | "daughter"        | "child"
-  foster_child     | "foster son"    | "foster daughter" | "foster child"
+pub table Relation | man: Str                 | woman: Str              | either: Str {
+  father           | "father"                 | "father"                | "father"
+  mother           | "mother"                 | "mother"                | "mother"
+  foster_parent    | "foster father"          | "foster mother"         | "foster parent"
+  sibling          | "brother"                | "sister"                | "sibling"
+  foster_sibling   | "foster or step brother" | "foster or step sister" | "foster or step sibling"
+  spouse           | "husband"                | "wife"                  | "spouse"
+  child            | "son"                    | "daughter"              | "child"
+  foster_child     | "foster son"             | "foster daughter"       | "foster child"
 }
 
 pub fn Relation.word(self, sex: Sex) -> Str {
@@ -24,13 +25,18 @@ pub fn Relation.word(self, sex: Sex) -> Str {
   }
 }
 
+pub fn Relation.is_fostering(self) -> Bool {
+  self is :foster_parent | :foster_sibling | :foster_child
+}
+
 // What a tie's relative is to its subject, and what the subject is in return.
 pub table relations_of(role: Role) -> (Relation, Relation) {
-  :mother        => (:mother, :child)
-  :father        => (:father, :child)
-  :foster_parent => (:foster_parent, :foster_child)
-  :spouse        => (:spouse, :spouse)
-  :sibling       => (:sibling, :sibling)
+  :mother         => (:mother, :child)
+  :father         => (:father, :child)
+  :foster_parent  => (:foster_parent, :foster_child)
+  :spouse         => (:spouse, :spouse)
+  :sibling        => (:sibling, :sibling)
+  :foster_sibling => (:foster_sibling, :foster_sibling)
 }
 
 pub data Relative { relation: Relation, person: Id }

@@ -6,18 +6,19 @@ import ./words {
   words_at,
 }
 
-pub table Kin   | label: Str             | sex: Sex | words: Str {
-  son           | "son"                  | :male    | "son sonur syni sonar"
-  daughter      | "daughter"             | :female  | "daughter dóttir dóttur"
-  child         | "child"                | :unknown | "child children barn barni börn sons daughters synir dætur"
-  father        | "father"               | :male    | "father faðir föður"
-  mother        | "mother"               | :female  | "mother móðir móður"
-  husband       | "husband"              | :male    | "husband widower eiginmaður ektamaður ekkill"
-  wife          | "wife"                 | :female  | "wife widow kona konu eiginkona ektakvinna ekkja ekkju"
-  brother       | "brother"              | :male    | "brother bróðir bróður"
-  sister        | "sister"               | :female  | "sister systir systur"
-  foster_child  | "foster or stepchild"  | :unknown | "stepson stepdaughter fósturbarn fóstursonur fósturdóttir tökubarn stjúpsonur stjúpdóttir"
-  foster_parent | "foster or stepparent" | :unknown | "stepfather stepmother fóstri fóstra fósturfaðir fósturmóðir stjúpfaðir stjúpmóðir"
+pub table Kin    | label: Str               | sex: Sex | words: Str {
+  son            | "son"                    | :male    | "son sonur syni sonar"
+  daughter       | "daughter"               | :female  | "daughter dóttir dóttur"
+  child          | "child"                  | :unknown | "child children barn barni börn sons daughters synir dætur"
+  father         | "father"                 | :male    | "father faðir föður"
+  mother         | "mother"                 | :female  | "mother móðir móður"
+  husband        | "husband"                | :male    | "husband widower eiginmaður ektamaður ekkill"
+  wife           | "wife"                   | :female  | "wife widow kona konu eiginkona ektakvinna ekkja ekkju"
+  brother        | "brother"                | :male    | "brother bróðir bróður"
+  sister         | "sister"                 | :female  | "sister systir systur"
+  foster_child   | "foster or stepchild"    | :unknown | "stepson stepdaughter fósturbarn fóstursonur fósturdóttir tökubarn stjúpsonur stjúpdóttir"
+  foster_parent  | "foster or stepparent"   | :unknown | "stepfather stepmother fóstri fóstra fósturfaðir fósturmóðir stjúpfaðir stjúpmóðir"
+  foster_sibling | "foster or step sibling" | :unknown | "stepbrother stepsister fósturbróðir fósturbróður fóstursystir fóstursystur stjúpbróðir stjúpbróður stjúpsystir stjúpsystur"
 }
 
 pub fn kin_of_word(word: Str) -> Kin? {
@@ -28,17 +29,31 @@ pub fn kin_of_word(word: Str) -> Kin? {
 // The relative that a phrase speaks of, going by its first kin word. A foster son must never be
 // taken for a son by birth. To guess a tie, use `kin_stated`.
 pub fn kin_of_phrase(phrase: Str) -> Kin? {
-  words = unicode
-    .split_where(unicode.lower(phrase), letter => not unicode.is_word_char(letter))
-    .map(word => Text(word))
+  words = small_words(phrase)
   kin = try words.filter_map(word => kin_of_word(word)).first()
   if words.any(word => is_foster(word)) { fostered(kin) } else { kin }
+}
+
+// The sex of that relative. A foster brother and sister are one relation, so there the word tells.
+pub fn sex_of_phrase(phrase: Str) -> Sex {
+  kin = kin_of_phrase(phrase) else return :unknown
+  if kin != :foster_sibling { return kin.sex }
+  word = small_words(phrase).first_where(it => kin_of_word(it) is not none)
+    else panic("it has a kin word")
+  if Kin.sister.words.words().any(sister => word.ends_with(sister)) { :female } else { :male }
+}
+
+fn small_words(phrase: Str) -> List<Text> {
+  unicode
+    .split_where(unicode.lower(phrase), letter => not unicode.is_word_char(letter))
+    .map(word => Text(word))
 }
 
 fn fostered(kin: Kin) -> Kin {
   match kin {
     :son | :daughter | :child => :foster_child
     :father | :mother => :foster_parent
+    :brother | :sister => :foster_sibling
     else => kin
   }
 }
@@ -139,6 +154,7 @@ pub table role_of(kin: Kin, other: Sex) -> (Role, Bool)? {
   :brother or :sister         | _        => some((:sibling, false))
   :foster_child               | _        => some((:foster_parent, true))
   :foster_parent              | _        => some((:foster_parent, false))
+  :foster_sibling             | _        => some((:foster_sibling, false))
 }
 
 expect kin_of_phrase("his daughter") == Kin.daughter

@@ -137,6 +137,12 @@ test "a hyphen in a word that ends in a kin word changes nothing that's guessed"
     ("stjúp", "faðir"),
     ("fóstur", "dóttir"),
     ("step", "son"),
+    ("step", "brother"),
+    ("step", "sister"),
+    ("fóstur", "bróðir"),
+    ("fóstur", "systur"),
+    ("stjúp", "bróður"),
+    ("stjúp", "systir"),
   )
 
   for hyphen in ["-", "-\n", "\u{2010}", "\u{2010}\n", "\u{ad}", "\u{ad}\n"] {
@@ -148,6 +154,11 @@ test "a hyphen in a word that ends in a kin word changes nothing that's guessed"
 }
 
 expect guesses("Jón\nAri, half-brother of Jón") == ["Ari, brother of Jón"]
+
+test "the Icelandic words for a foster or step sibling are known" {
+  word = each("fósturbróðir", "fóstursystir", "stjúpbróðir", "stjúpsystir")
+  expect guesses("Jón\nSturla, {word} hans") == ["Sturla, foster or step sibling of Jón"]
+}
 
 test "no step or foster phrase gives a tie of blood, in either language" {
   kin = each(Kin.all)
@@ -321,6 +332,7 @@ test "the kin word of a step or foster phrase gives the relation of the whole ph
   expected: Kin = match kin {
     :son | :daughter | :child => :foster_child
     :father | :mother => :foster_parent
+    :brother | :sister => :foster_sibling
     else => kin
   }
 

@@ -1,7 +1,7 @@
 // Points out the words that are likely to be worth marking. It marks nothing itself.
 import unicode
 import ../rules/records { Form, Sex, Span }
-import ./kin { is_foster, is_in_compound, kin_of_phrase, kin_of_word, pronoun_sex }
+import ./kin { is_foster, is_in_compound, kin_of_phrase, kin_of_word, pronoun_sex, sex_of_phrase }
 import ./names { is_given_name, patronymic, standard_name }
 import ./words { are_adjacent, find_words, hull, is_in_capitals, words_at }
 
@@ -81,11 +81,12 @@ pub data Reading { form: Form, label: Text, sex: Sex }
 
 pub fn read_words(written: Str) -> Reading {
   if pronoun_sex(written) is some(sex) { return Reading { form: :pronoun, label: written, sex } }
-  kin = kin_of_phrase(written)
-  if kin is none and is_capitalized(written) and not written.starts_with("The ") {
+  if kin_of_phrase(written) is none
+      and is_capitalized(written)
+      and not written.starts_with("The ") {
     (label, sex) = standard_name(written)
     return Reading { form: :name, label, sex }
   }
 
-  Reading { form: :description, label: written, sex: kin?.sex else :unknown }
+  Reading { form: :description, label: written, sex: sex_of_phrase(written) }
 }

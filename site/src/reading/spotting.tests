@@ -55,3 +55,13 @@ test "any text can be searched" (text: Text) {
     _ = read_words(words_at(text, span))
   }
 }
+
+test "a foster sibling who is only described has the sex that the words give" {
+  for words in ["his foster brother", "her stepbrother", "Fósturbróðir hans", "stjúp-bróður"] {
+    expect read_words(words).sex == :male
+  }
+
+  for words in ["his step-sister", "her stepsister", "Fóstursystir hans", "stjúpsystur hennar"] {
+    expect read_words(words).sex == :female
+  }
+}

@@ -38,7 +38,7 @@ pub data Mention is Json {
   stands_alone: Bool = false,
 }
 
-pub type Role = mother | father | foster_parent | spouse | sibling
+pub type Role = mother | father | foster_parent | spouse | sibling | foster_sibling
 pub Role is Json
 
 // The words at `phrase` say that `relative` is the `role` of `subject`. All are in one extract.

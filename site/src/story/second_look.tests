@@ -59,8 +59,9 @@ test "a birth and a death are objected to just when they can't be one life's" {
 
 test "a relative of both is objected to just when she'd be two kinds of close kin" {
   close: List<Kin> = [:mother, :daughter, :sister, :wife]
-  first = each(close + [:foster_parent, :foster_child])
-  second = each(close)
+  fostering: List<Kin> = [:foster_parent, :foster_child, :foster_sibling]
+  first = each(close + fostering)
+  second = each(close + fostering)
 
   // That would make him his own grandfather, which is refused.
   if (first, second) is (:mother, :daughter) | (:daughter, :mother) { return }
@@ -70,7 +71,7 @@ test "a relative of both is objected to just when she'd be two kinds of close ki
   other = add_family(edit scribe, "Jón", second, "Helga")
   scribe.archive.merge(one.1, other.1, hunch)
   expect objections(edit scribe, one.0, other.0)
-    == List.filled(3, close.has(first) and first != second)
+    == List.filled(3, close.has(first) and close.has(second) and first != second)
 }
 
 test "a parent who died over a year before the birth is objected to, whichever is merged" {

@@ -122,7 +122,7 @@ fn kinship_lead(relation: Relation, sex: Sex) -> Text {
   match relation {
     :father | :mother => "was the {Relation.child.word(sex)} of"
     :foster_parent => "was fostered by"
-    :sibling => "was the {relation.word(sex)} of"
+    :sibling | :foster_sibling => "was the {relation.word(sex)} of"
     :spouse => "was married to"
     :child => if sex == :female {
       "was the mother of"

@@ -58,10 +58,16 @@ table sentence_for(role: Role, is_subject: Bool) -> Str {
   :foster_parent     | false => "fostered"
   :spouse            | _     => "was married to"
   :sibling           | _     => "was the brother of"
+  :foster_sibling    | _     => "was the foster or step brother of"
 }
 
 const sentences: List<Text> = [
-  "was the son of", "was fostered by", "was the brother of", "was married to", "was the father of",
+  "was the son of",
+  "was fostered by",
+  "was the brother of",
+  "was the foster or step brother of",
+  "was married to",
+  "was the father of",
   "fostered",
 ]
 

@@ -10,7 +10,7 @@ pub view Family(person: Profile) {
       <Relatives person={person} relations={[:father, :mother, :foster_parent]}/>
     </div>
     <div class="generation own">
-      <div class="beside"><Relatives person={person} relations={[:sibling]}/></div>
+      <div class="beside"><Relatives person={person} relations={[:sibling, :foster_sibling]}/></div>
       <div class="node self"><PersonName person={person}/></div>
       <div class="beside"><Relatives person={person} relations={[:spouse]}/></div>
     </div>
