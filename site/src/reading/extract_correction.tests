@@ -117,3 +117,51 @@ test "a mention can't be left with two mentions as its mother, even if they're o
     ..,
   })
 }
+
+table Called    | name: Str {
+  jon           | "Jón"
+  jon_palsson   | "Jón Pálsson"
+  jon_einarsson | "Jón Einarsson"
+  ari           | "Ari"
+}
+
+// Someone who `differs` is in just one of the two texts. Each is told from the others by their age.
+data Entry { called: Called, is_marked: Bool, differs: Bool, ends_line: Bool }
+type Entries = List<Entry> where it.size <= 8
+
+test "whoever is added or removed, a correction that's saved unasked leaves each mark on its person" (
+  entries: Entries,
+  is_adding: Bool,
+) {
+  var archive = Archive(), before = "", after = "", marks = List<Span>(), wanted = List<Span?>()
+  for age, entry in entries {
+    name = entry.called.name
+    (is_in_old, is_in_new) = (not (entry.differs and is_adding), not entry.differs or is_adding)
+    if entry.is_marked and is_in_old {
+      marks.push(Span { start: before.size, end: before.size + name.size })
+      wanted.push(
+        if is_in_new { Span { start: after.size, end: after.size + name.size } } else { none }
+      )
+    }
+
+    if is_in_old { before.add("{name}, {age}; ") }
+    if is_in_new { after.add("{name}, {age}; ") }
+    if entry.ends_line { (before, after) = (before + "\n", after + "\n") }
+  }
+
+  id = archive.add_extract("Census", 1801, before)
+  for span in marks {
+    _ = archive.mark(id, span, :name, before[span.start..span.end], :male)
+  }
+
+  records = correct_extract(archive, Extract {
+    id,
+    source: "Census",
+    year: 1801,
+    text: after,
+  }) catch _ {
+    return
+  }
+
+  expect (after, records.mentions.map(it => some(it.span))) == (after, wanted)
+}
