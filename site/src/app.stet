@@ -32,7 +32,7 @@ claim before desk.replace_all(next) {
 // No handler gives a merger grounds of its own making.
 claim never uses Archive.merge except [desk.merged]
 
-// No handler corrects an extract without the checks on its ties.
+// No handler corrects an extract without the checks on its ties and its unsure marks.
 claim never uses reword except [correct_extract]
 
 // Nothing is saved in any other way, apart from what Undo and Redo bring back.

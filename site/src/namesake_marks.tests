@@ -1,5 +1,5 @@
 // The page asks where a mark goes when a correction adds or removes a namesake beside it.
-import test_tabs { BrowserTab, css }
+import test_tabs { BrowserTab, css, open_tab }
 import ./driver { correct_text, open_empty_farm, paste_marked, state, word }
 
 with test_tabs
@@ -49,4 +49,36 @@ test "a namesake on a line of his own is saved unasked, and the lines can then b
     expect tab.texts(css("#text .word")).filter(it => it != "and")
       == ["Jón", "Jónsson", "12", "Jón Jónsson", "45", "farmer"]
   }
+}
+
+test "a correction that's refused isn't asked about" {
+  tab = open_empty_farm()
+  paste_marked(tab, "Census", "1801", "{farmer}\nUna, 40")
+  correct_text(tab, "{farmer}, and Jón Jónsson, 12")
+  expect tab.count(css("dialog")) == 1
+  expect tab.has_text(css("dialog .alert"), "would lose the mark on “Una”")
+}
+
+test "it asks again if another tab has meanwhile marked more than was shown" {
+  other = open_census()
+  other.click(word("farmer"))
+  tab = open_tab("/")
+  correct_text(tab, "{farmer}, and Jón Jónsson, 12, no farmer")
+  other.click("Mark as a mention")
+  saved = tab.stored(:unsent, "records")
+  tab.click("Save as shown")
+  expect tab.stored(:unsent, "records") == saved
+  expect tab.texts(css("dialog mark")) == ["Jón Jónsson", "farmer", "Jón Jónsson", "farmer"]
+  tab.click("Save as shown")
+  expect other.texts(css("#text")) == ["{farmer}, and Jón Jónsson, 12, no farmer"]
+}
+
+test "agreeing doesn't undo a correction that another tab made meanwhile" {
+  other = open_census()
+  tab = open_tab("/")
+  correct_text(tab, "{farmer}, and Jón Jónsson, 12")
+  correct_text(other, "{farmer} at Hóll")
+  tab.click("Save as shown")
+  expect other.texts(css("#text")) == ["{farmer} at Hóll"]
+  expect tab.has_text(css("dialog .alert"), "another tab")
 }

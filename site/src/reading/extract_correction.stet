@@ -4,8 +4,11 @@ import ../rules/correcting { Clash, is_correction, is_justified, is_settled, set
 import ../rules/kinship { is_possible }
 import ../rules/records { Extract, Records }
 import ./rewording { LostMark, reword }
+import ./unsure_marks { UnsureMarks, find_unsure_marks }
 
-pub fn correct_extract(archive: Archive, corrected: Extract) -> Records fails LostMark | Clash {
+// `agreed` is where the historian has been shown that the unsure marks would go.
+pub fn correct_extract(archive: Archive, corrected: Extract, agreed: UnsureMarks? = none) -> Records
+    fails LostMark | Clash | UnsureMarks {
   spec was = archive.records
   claim if succeeds {
     is_correction(was, result) and is_possible(result.ties, archive.people)
@@ -16,10 +19,20 @@ pub fn correct_extract(archive: Archive, corrected: Extract) -> Records fails Lo
   // The text and its marks are as `reword` leaves them.
   claim if succeeds { is_settled(was, reword(was, corrected), result) }
 
+  // Unsure marks are only saved just as they were agreed to.
+  claim if succeeds and find_unsure_marks(was, result, corrected.id) is some(marks) {
+    agreed == marks
+  }
+
   // A correction of just the source or the year is never refused, and changes no tie.
   spec is_same_text = was.extracts.find_where(it => it.id == corrected.id) is some(own)
     and was.extracts[own].text == corrected.text
   claim if is_same_text { succeeds and result.ties == was.ties }
 
-  settle_ties(archive.records, reword(archive.records, corrected), archive.people)
+  next = settle_ties(archive.records, reword(archive.records, corrected), archive.people)
+  if find_unsure_marks(archive.records, next, corrected.id) is some(marks) and agreed != marks {
+    fail marks
+  }
+
+  next
 }

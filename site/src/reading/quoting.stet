@@ -1,6 +1,6 @@
 // Quotes the passage that a statement comes from.
 import ../rules/records { Extract, Id, Mention, Records, Span, Tie }
-import ./words { hull, words_at }
+import ./words { hull, whole_lines, words_at }
 
 const words_of_context = 7
 
@@ -28,11 +28,20 @@ fn extract_of(records: Records, mention: Id) -> Extract {
 
 // Keeps a few words on each side of every mark, and puts an ellipsis for what's left out.
 pub fn quote(extract: Extract, marks: [Span]) -> Quote {
+  quote_within(extract, marks, marks.map(mark => context(extract.text, mark)))
+}
+
+// Keeps the whole of each line that has a mark.
+pub fn quote_lines(extract: Extract, marks: [Span]) -> Quote {
+  quote_within(extract, marks, marks.map(mark => whole_lines(extract.text, mark)))
+}
+
+fn quote_within(extract: Extract, marks: [Span], windows: [Span]) -> Quote {
   require marks.size > 0
 
   text = extract.text
   var runs = List<Run>(), at: Size = 0
-  for window in coalesced(marks.map(mark => context(text, mark))) {
+  for window in coalesced(windows) {
     if window.start > at {
       skipped = text[at..window.start]
       runs.push(plain(if at == 0 { "… " } else if skipped == "\n" { "\n" } else { " … " }))

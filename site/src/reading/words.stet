@@ -28,6 +28,13 @@ pub fn hull(one: Span, other: Span) -> Span {
   Span { start: min(one.start, other.start), end: max(one.end, other.end) }
 }
 
+// The span, widened to the start of its first line and the end of its last.
+pub fn whole_lines(text: Str, span: Span) -> Span {
+  start = if text[..span.start].find_last('\n') is some(at) { at + 1 } else { 0 }
+  end = if text[span.end..].find('\n') is some(at) { span.end + at } else { text.size }
+  Span { start, end }
+}
+
 // Whether the second follows the first on its line, with only spaces between them.
 pub fn are_adjacent(text: Str, first: Span, second: Span) -> Bool {
   first.end <= second.start and text[first.end..second.start].chars.all(letter => letter == ' ')

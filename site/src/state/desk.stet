@@ -7,6 +7,7 @@ import ../matching/survey { survey_of }
 import ../matching/warrant { Warrant }
 import ../reading/extract_correction { correct_extract }
 import ../reading/rewording { LostMark }
+import ../reading/unsure_marks { UnsureMarks }
 import ../rules/archive { Archive, Refusal }
 import ../rules/correcting { Clash }
 import ../rules/loading { is_whole, read_records }
@@ -49,9 +50,10 @@ pub fn change(make_change: fn(edit Archive) fails Refusal) -> Bool fails Refusal
   amend(was.records, changed.records)
 }
 
-pub fn correct(extract: Extract) -> Bool fails LostMark | Clash {
+pub fn correct(extract: Extract, agreed: UnsureMarks?) -> Bool
+    fails LostMark | Clash | UnsureMarks {
   was = copy @archive
-  amend(was.records, correct_extract(was, extract))
+  amend(was.records, correct_extract(was, extract, agreed: agreed))
 }
 
 pub fn merge(first: Id, second: Id, warrant: Warrant) -> Bool fails Refusal {

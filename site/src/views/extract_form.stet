@@ -2,12 +2,13 @@ import router
 import unicode
 import widgets/dialog
 import ../reading/rewording { LostMark }
+import ../reading/unsure_marks { UnsureMarks }
 import ../rules/correcting { Clash }
 import ../rules/records { Extract, Year }
 import ../state/changes
 import ../state/desk
 import ../state/place
-import ./passage { ClashReport }
+import ./passage { ClashReport, Lines }
 
 // Pastes a new extract, or corrects an `original`, which is as it was when the form opened.
 pub view ExtractForm(original: Extract? = none, on.close) {
@@ -16,6 +17,7 @@ pub view ExtractForm(original: Extract? = none, on.close) {
   var text: Text = original?.text else ""
   var lost_mark: Text? = none
   var clash: Clash? = none
+  var unsure: UnsureMarks? = none
 
   live draft = Extract {
     id: original?.id else desk.records.next_id,
@@ -31,17 +33,18 @@ pub view ExtractForm(original: Extract? = none, on.close) {
 
   fn forget_refusal() { (@lost_mark, @clash) = (none, none) }
 
-  fn save() {
+  fn save(agreed: UnsureMarks? = none) {
     if @is_outdated { return }
     forget_refusal()
     extract = copy @draft
     is_saved = if original is none {
       changes.attempt(it => _ = it.add_extract(extract.source, extract.year, extract.text))
     } else {
-      desk.correct(extract) catch objection {
+      desk.correct(extract, agreed) catch objection {
         match objection {
           LostMark(lost) => @lost_mark = lost.words
           Clash(found) => @clash = found
+          UnsureMarks(marks) => @unsure = marks
         }
 
         return
@@ -104,6 +107,33 @@ pub view ExtractForm(original: Extract? = none, on.close) {
         <button class="primary" disabled={@draft.source.is_empty() or @draft.text.is_empty()}>
           "Save extract"
         </button>
+      </footer>
+    </form>
+  </dialog.AlertDialog>
+  if @unsure is some(marks) {
+    <MarksQuestion
+      marks={marks}
+      on.answer={
+        @unsure = none
+        if value { save(agreed: marks) }
+      }
+    />
+  }
+}
+
+view MarksQuestion(marks: UnsureMarks, on.answer: Bool) {
+  <dialog.AlertDialog aria-label="Is each mark on the right person?" on.close={on.answer(false)}>
+    <form on.submit={on.answer(true)}>
+      <h2>"Is each mark on the right person?"</h2>
+      <p>
+        "You've added or removed words that are just like a mark's, and the page can't tell which is which. A mark takes its statements, family ties and mergers with it."
+      </p>
+      <Lines caption="Now" quote={marks.before}/>
+      <Lines caption="After this correction" quote={marks.after}/>
+      <p class="muted">"If one is wrong, first save the namesake on a line of their own."</p>
+      <footer>
+        <button type="button" autofocus on.click={on.answer(false)}>"Keep typing"</button>
+        <button class="primary">"Save as shown"</button>
       </footer>
     </form>
   </dialog.AlertDialog>

@@ -25,6 +25,13 @@ pub view Passage(quote: Quote, has_link: Bool = true) {
   </figure>
 }
 
+pub view Lines(caption: Str, quote: Quote) {
+  <figure class="passage">
+    <figcaption>{caption}</figcaption>
+    <blockquote><Runs quote={quote}/></blockquote>
+  </figure>
+}
+
 pub view Runs(quote: Quote) {
   for at, run in quote.runs key at {
     if run.is_marked { <mark>{run.text}</mark> } else { {run.text} }
