@@ -1,5 +1,5 @@
 import test_tabs { BrowserTab, css, open_tab }
-import ./driver { link, open_empty_farm, paste, word }
+import ./driver { link, open_empty_farm, paste, paste_marked, state, tie_field, ties, word }
 import ./reading/words { find_words }
 
 with test_tabs
@@ -207,6 +207,34 @@ test "an age is offered from the line, and a statement that can't be read is exp
   expect tab.texts(css(".facts li")) == ["Aged 31", "Lives at Hóll"]
   tab.click("Remove: Aged 31")
   expect tab.texts(css(".facts li")) == ["Lives at Hóll"]
+}
+
+test "Remove takes away just the tie beside it" {
+  (gone, left) = each(
+    ("Guðrún is the mother of Ari", "Helgi is the father of Ari"),
+    ("Helgi is the father of Ari", "Guðrún is the mother of Ari"),
+  )
+
+  list = each(".stated", "#margin")
+  tab = open_empty_farm()
+  paste_marked(tab, "Deed", "1800", "Ari, son of Helgi and of Guðrún")
+  link(tab, "son")
+  tab.click("Link someone else by this phrase")
+  tab.type(tie_field(3), "Guðrún")
+  tab.click("Link them")
+  tab.click(css("{list} button[aria-label='Remove: {gone}']"))
+  expect ties(tab) == [left]
+}
+
+test "Remove takes away just the fact beside it" {
+  (gone, left) = each(("Lives at Hóll", "Aged 12"), ("Aged 12", "Lives at Hóll"))
+  tab = open_empty_farm()
+  paste_marked(tab, "Deed", "1800", "Ari, son of Helgi and of Guðrún")
+  tab.click(word("Ari"))
+  state(tab, "Age", "12")
+  state(tab, "Lives at", "Hóll")
+  tab.click("Remove: {gone}")
+  expect tab.texts(css(".facts li")) == [left]
 }
 
 test "a mention can be corrected, and unmarking it removes its ties" {
