@@ -1,5 +1,7 @@
 import test_tabs { BrowserTab, css, open_tab }
-import ./driver { go_to, link, open_empty_farm, open_mention, paste, word }
+import ./driver {
+  counts, go_to, link, open_empty_farm, open_mention, paste, paste_marked, state, word,
+}
 import ./rules/loading { read_records }
 
 with test_tabs
@@ -82,6 +84,28 @@ test "a shared name isn't enough, even as a written reason" {
   tab.type("Your reason", "The seller signs the deed")
   tab.click("Merge them")
   expect tab.count(css(".mention.unresolved")) == 0
+}
+
+test "a death is a clue only if it's in the very same year" {
+  is_same = each(false, true)
+  tab = open_empty_farm()
+  for (source, year, death) in [
+    ("Annal", "1850", "1784"),
+    ("Letter", "1860", if is_same { "1784" } else { "1785" }),
+  ] {
+    paste_marked(tab, source, year, "Jón Einarsson died.")
+    tab.click(word("Jón Einarsson"))
+    state(tab, "Died in", death)
+  }
+
+  tab.click("Compare with Jón Einarsson (d. 1784)")
+  if is_same {
+    expect tab.texts(css("dialog .verdict")) == ["Fair match"]
+    expect tab.texts(css(".clue")) == ["Both died in 1784."] and counts(tab)[1] == "1"
+  } else {
+    expect tab.texts(css("dialog .verdict")) == ["No evidence yet"]
+    expect tab.count(css(".clue")) == 0 and counts(tab)[1] == "0"
+  }
 }
 
 test "anyone can be found to compare with, and two people can be kept apart and reopened" {

@@ -27,6 +27,11 @@ pub fn find_clues(one: Profile, other: Profile, profiles: Profiles) -> List<Clue
   // Someone who's known only by a name matches nobody.
   claim if is_unknown(one) or is_unknown(other) { result.is_empty() }
 
+  // A death is a clue just when it's in one and the same year.
+  claim every year: Int {
+    result.has(:died_together(year)) == (one.death() == year and other.death() == year)
+  }
+
   var clues = family_clues(one, other, profiles)
   if one.birth() is some(first)
       and other.birth() is some(second)
@@ -41,6 +46,7 @@ pub fn find_clues(one: Profile, other: Profile, profiles: Profiles) -> List<Clue
 
 fn family_clues(one: Profile, other: Profile, profiles: Profiles) -> List<Clue> {
   claim if one.relatives.is_empty() or other.relatives.is_empty() { result.is_empty() }
+  claim every clue in result { clue is :same_relative(_, _) | :namesake_relatives(_, _, _) }
 
   // Each of the other's relatives is paired off only once, so that no clue counts twice.
   var clues = List<Clue>()
