@@ -48,13 +48,14 @@ pub type Archive { pub readonly records: Records, pub readonly people: People }
   claim every method except [remove_tie, relabel, remove_mentions, remove_extract] {
     every tie in old @records.ties { @records.ties.has(tie) }
   }
+  claim every method except [merge, reconsider, remove_mentions, remove_extract] {
+    every pair in old @records.distinctions { @records.distinctions.has(pair) }
+  }
+  // A mention's sex changes only by `relabel`, where the ties follow it.
   claim every method except [mark, relabel] {
     every mention in @records.mentions {
       any was in old @records.mentions { was.id == mention.id and was.sex == mention.sex }
     }
-  }
-  claim every method except [merge, reconsider, remove_mentions, remove_extract] {
-    every pair in old @records.distinctions { @records.distinctions.has(pair) }
   }
 
 pub fn Archive.new() -> Archive { Archive { records: Records {}, people: People() } }
