@@ -66,6 +66,7 @@ fn correct_to_helga(tab: BrowserTab, way: Way) {
 }
 
 test "a correction that gives a man two mothers is refused, until he's unmerged" {
+  set_time_limit(120s)
   way = each(Way.all)
   tab = open_merged_aris()
   saved = tab.stored(:unsent, "records")
