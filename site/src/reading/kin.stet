@@ -13,7 +13,7 @@ pub table Kin    | label: Str               | sex: Sex | words: Str {
   father         | "father"                 | :male    | "father faðir föður"
   mother         | "mother"                 | :female  | "mother móðir móður"
   husband        | "husband"                | :male    | "husband widower eiginmaður ektamaður ekkill"
-  wife           | "wife"                   | :female  | "wife widow kona konu eiginkona ektakvinna ekkja ekkju"
+  wife           | "wife"                   | :female  | "wife widow kona konu kvinna eiginkona ektakvinna ekkja ekkju"
   brother        | "brother"                | :male    | "brother bróðir bróður"
   sister         | "sister"                 | :female  | "sister systir systur"
   foster_child   | "foster or stepchild"    | :unknown | "stepson stepdaughter fósturbarn fóstursonur fósturdóttir tökubarn stjúpsonur stjúpdóttir"
@@ -159,5 +159,6 @@ pub table role_of(kin: Kin, other: Sex) -> (Role, Bool)? {
 
 expect kin_of_phrase("his daughter") == Kin.daughter
 expect kin_of_phrase("Móðir hans") == Kin.mother
+expect kin_of_phrase("hans kvinna") == Kin.wife
 expect kin_of_phrase("her foster-son") == Kin.foster_child
 expect kin_of_phrase("his four cows") is none
