@@ -2,10 +2,13 @@
 // the claims below.
 import ./correcting { Clash, is_correction, is_justified, settle_ties }
 import ./kinship { Conflict, find_conflict, is_possible, is_shown, parting_makes_no_loop }
+import ./listings {
+  TwoRows, are_rows_shown, find_listed_twice, is_each_listed_once, is_listed_twice,
+}
 import ./people { People, follows_from, gather, is_alone }
 import ./records {
-  Detail, Distinction, Extract, Fact, Form, Ground, Id, Mention, Merger, Records, Role, Sex, Span,
-  Tie, Year,
+  Detail, Distinction, Extract, Fact, Form, Ground, Id, Listing, Mention, Merger, Records, Role,
+  Sex, Span, Tie, Year,
 }
 
 part marking
@@ -14,6 +17,7 @@ part splitting
 pub type Refusal =
   | impossible(Conflict)
   | clash(Clash)
+  | listed_separately(TwoRows)
   | name_alone
   | already_one
   | already_marked
@@ -24,6 +28,8 @@ pub type Archive { pub readonly records: Records, pub readonly people: People }
   claim is_possible(@records.ties, @people)
   // That would still be so with every merger undone, which is why a split is always allowed.
   claim is_possible(@records.ties, People())
+  // Two people who are listed in one household are never one person.
+  claim is_each_listed_once(@records.listings, @people)
   // Only mergers make two mentions one person, and each has grounds other than a name.
   claim follows_from(@people, @records.mergers)
   claim every merger in @records.mergers { merger.grounds.size > 0 }
@@ -51,6 +57,10 @@ pub type Archive { pub readonly records: Records, pub readonly people: People }
   claim every method except [merge, reconsider, remove_mentions, remove_extract] {
     every pair in old @records.distinctions { @records.distinctions.has(pair) }
   }
+  // A household's list changes only when it's given anew, or a name on it is unmarked.
+  claim every method except [list_household, remove_mentions, remove_extract] {
+    @records.listings == old @records.listings
+  }
   // A mention's sex changes only by `relabel`, where the ties follow it.
   claim every method except [mark, relabel] {
     every mention in @records.mentions {
@@ -66,12 +76,14 @@ pub fn Archive.open(take records: Records) -> Archive? {
   claim (result is not none)
     == (is_possible(records.ties, gather(records.mergers))
       and is_possible(records.ties, People())
+      and is_each_listed_once(records.listings, gather(records.mergers))
       and (every merger in records.mergers { merger.grounds.size > 0 }))
 
   people = gather(records.mergers)
   if records.mergers.any(merger => merger.grounds.is_empty()) { return none }
   if find_conflict(records.ties, people) is not none { return none }
   if find_conflict(records.ties, People()) is not none { return none }
+  if find_listed_twice(records.listings, people) is not none { return none }
   Archive { records, people }
 }
 
@@ -100,15 +112,32 @@ pub fn Archive.test_merger(self, first: Id, second: Id) -> Conflict? {
   find_conflict(@records.ties, @people.supposing(first, second))
 }
 
+// The rows of a household that would be one person, if these two mentions were.
+pub fn Archive.test_households(self, first: Id, second: Id) -> TwoRows? {
+  spec supposed = @people.supposing(first, second)
+  claim (result is none) == is_each_listed_once(@records.listings, supposed)
+  claim if result is some(rows) { are_rows_shown(rows, @records.listings, supposed) }
+
+  find_listed_twice(@records.listings, @people.supposing(first, second))
+}
+
 pub fn Archive.merge(edit self, first: Id, second: Id, take grounds: List<Ground>) {
   spec supposed = (old @people).supposing(first, second)
   spec are_two = (old @records).mention(first) is not none
     and (old @records).mention(second) is not none
     and not (old @people).are_one(first, second)
-  claim succeeds == (are_two and grounds.size > 0 and is_possible(old @records.ties, supposed))
+  claim succeeds
+    == (are_two
+      and grounds.size > 0
+      and is_possible(old @records.ties, supposed)
+      and is_each_listed_once(old @records.listings, supposed))
   claim if fails { identical(self, old self) } else { identical(@people, supposed) }
   claim if fails Refusal.impossible(conflict) { is_shown(conflict, @records.ties, supposed) }
   claim if are_two and not is_possible(old @records.ties, supposed) { fails Refusal.impossible(_) }
+  claim if fails Refusal.listed_separately(rows) {
+    are_rows_shown(rows, @records.listings, supposed)
+  }
+
   claim are_statements_equal(@records, old @records)
 
   // It's saved with the grounds that were given, and every earlier merger stays.
@@ -123,6 +152,7 @@ pub fn Archive.merge(edit self, first: Id, second: Id, take grounds: List<Ground
   if @records.mention(first) is none or @records.mention(second) is none { fail Refusal.missing }
   if @people.are_one(first, second) { fail Refusal.already_one }
   if @test_merger(first, second) is some(conflict) { fail Refusal.impossible(conflict) }
+  if @test_households(first, second) is some(rows) { fail Refusal.listed_separately(rows) }
   if grounds.is_empty() { fail Refusal.name_alone }
 
   people = @people.supposing(first, second)
@@ -145,6 +175,37 @@ pub fn Archive.reconsider(edit self, distinction: Id) {
   claim @records.distinctions == (old @records.distinctions).filter(it => it.id != distinction)
 
   @records.distinctions.retain(pair => pair.id != distinction)
+}
+
+// Makes these mentions the extract's household, in place of any that it listed before.
+pub fn Archive.list_household(edit self, extract: Id, members: [Id]) {
+  spec was = old @records
+  claim identical(@people, old @people)
+    and @records == Records { ..was, listings: @records.listings }
+  claim if fails { identical(self, old self) }
+  claim if succeeds {
+    every it: Listing {
+      @records.listings.has(it)
+        == if it.extract == extract { members.has(it.mention) } else { was.listings.has(it) }
+    }
+  }
+
+  // It's refused just when two of them are already one person, and those two are shown.
+  claim fails == any one in members {
+    any other in members { one != other and @people.are_one(one, other) }
+  }
+
+  claim succeeds or fails Refusal.listed_separately(_)
+  claim if fails Refusal.listed_separately(rows) {
+    members.has(rows.one.mention)
+      and members.has(rows.other.mention)
+      and is_listed_twice(rows.one, rows.other, @people)
+  }
+
+  own = members.map(mention => Listing { mention, extract })
+  if find_listed_twice(own, @people) is some(rows) { fail Refusal.listed_separately(rows) }
+  others = @records.listings.filter(it => it.extract != extract)
+  @records.listings = (others + own).sorted_by(it => it.mention)
 }
 
 // A new tie is tested as a merger is, since it can expose one that was made earlier.

@@ -146,6 +146,41 @@ test "a name that's taken out keeps its pronoun, and no longer holds others toge
   expect archive.records.mergers.is_empty()
 }
 
+test "two rows of a household aren't merged, directly or through another mention" {
+  var archive = Archive()
+  jons = add_names(edit archive, ["Jón", "Jón", "Jón"])
+  buried = add_names(edit archive, ["Jón"])[0]
+  archive.list_household(1, jons[..2])
+  rows = TwoRows {
+    one: Listing { mention: jons[0], extract: 1 },
+    other: Listing { mention: jons[1], extract: 1 },
+  }
+
+  expect archive.merge(jons[0], jons[1], hunch) fails Refusal.listed_separately(_)
+  archive.merge(buried, jons[0], hunch)
+  expect archive.test_households(buried, jons[1]) == rows
+  expect archive.merge(buried, jons[1], hunch) fails Refusal.listed_separately(_)
+
+  // The third is in the extract, but not on the list.
+  archive.merge(jons[2], jons[1], hunch)
+  expect archive.list_household(1, jons) fails Refusal.listed_separately(_)
+  archive.split(jons[0])
+  expect archive.records.listed_in(1) == jons[..2]
+}
+
+test "someone can be in two households, and unmarking or deleting takes them off a list" {
+  var archive = Archive()
+  (first, second) =
+    (add_names(edit archive, ["Jón", "Ari"]), add_names(edit archive, ["Jón", "Una"]))
+  archive.list_household(4, second)
+  archive.list_household(1, first)
+  archive.merge(first[0], second[0], hunch)
+  archive.remove_mentions([first[0]])
+  expect archive.records.listed_in(1) == [first[1]] and archive.records.listed_in(4) == second
+  archive.remove_extract(4)
+  expect archive.records.listings.size == 1 and is_whole(archive.records)
+}
+
 type Few = Int where 0 <= it < 8
 
 type Step =
@@ -159,6 +194,7 @@ type Step =
   | untie(Few)
   | keep_apart(Few, Few)
   | state(Few)
+  | list(Few, Few, Few)
 
 fn take_step(edit archive: Archive, step: Step, ids: [Id]) {
   match step {
@@ -172,6 +208,12 @@ fn take_step(edit archive: Archive, step: Step, ids: [Id]) {
     :untie(at) => archive.remove_tie(archive.records.ties.get(at)?.id else 0)
     :keep_apart(first, second) => archive.keep_apart(ids[first], ids[second])
     :state(one) => archive.add_fact(ids[one], :aged(40))
+    :list(one, two, three) => archive.list_household(
+      1,
+      archive.records.mentions
+        .map(it => it.id)
+        .filter(id => [ids[one], ids[two], ids[three]].has(id)),
+    )
   }
 }
 
@@ -186,6 +228,8 @@ test "whatever is done, a split goes through and the records can be opened again
     take_step(edit archive, step, ids) catch _ {}
     expect is_whole(archive.records)
     expect archive.records.distinctions.all(it => not archive.people.are_one(it.first, it.second))
+    listed = archive.records.listed_in(1)
+    expect Set.of(listed.map(id => archive.people.of(id))).size == listed.size
     reopened = Archive.open(archive.records) else panic("the records broke a rule")
     expect ids.all(id => reopened.people.of(id) == archive.people.of(id))
   }

@@ -19,6 +19,7 @@ pub fn is_whole(records: Records) -> Bool {
     records.facts.map(it => it.id),
     records.mergers.map(it => it.id),
     records.distinctions.map(it => it.id),
+    records.listings.map(it => it.mention),
   ]
   ids.all(list => are_in_order(list, records.next_id))
     and records.mentions.all(it => is_in_extract(records, it.extract, it.span))
@@ -30,6 +31,7 @@ pub fn is_whole(records: Records) -> Bool {
     and records.facts.all(it => records.mention(it.mention) is not none)
     and records.mergers.all(it => has_both(records, it.first, it.second))
     and records.distinctions.all(it => has_both(records, it.first, it.second))
+    and records.listings.all(it => records.mention(it.mention)?.extract == it.extract)
 }
 
 // No real archive comes near this, and it leaves the counter room to go on.

@@ -1,4 +1,5 @@
 import ../sample/sample { sample_records }
+import ./records { Listing }
 
 fn reads_after(change: fn(edit Records)) -> Bool {
   var records = sample_records
@@ -42,5 +43,17 @@ test "work that was saved earlier opens with every tie as it was" {
   records = read_records(earlier_work) else panic("it opens")
   expect records.ties.map(it => (it.relative, it.role.name, it.subject))
     == [(3, "father", 2), (4, "sibling", 2)]
-  expect json.encode(records) == earlier_work.replace("\n", "")
+  expect json.encode(records)
+    == earlier_work.replace("\n", "").replace(`"next_id"`, `"listings":[],"next_id"`)
+}
+
+test "a household is read back, unless it's damaged or lists someone twice" {
+  // These are Jón Einarsson, the "his" that stands for him, and his wife.
+  [jon, his, gudrun, ..] = sample_records.mentions.map(it => Listing { mention: it.id, extract: 1 })
+    else panic("the sample has them")
+  expect reads_after(it => it.listings = [jon, gudrun])
+  expect not reads_after(it => it.listings = [jon, his])
+  expect not reads_after(it => it.listings = [jon, Listing { ..his, extract: 2 }])
+  expect not reads_after(it => it.listings = [jon, jon])
+  expect not reads_after(it => it.listings = [Listing { ..jon, mention: 1 }])
 }

@@ -63,6 +63,9 @@ pub fn Merger.touches(self, mention: Id) -> Bool { @first == mention or @second 
 // Two mentions are of different people.
 pub data Distinction is Json { key id: Id, first: Id, second: Id }
 
+// A mention is a row of the household that its extract lists.
+pub data Listing is Json { key mention: Id, extract: Id }
+
 // Each list is in the order of its ids.
 pub data Records is Json {
   extracts: List<Extract> = [],
@@ -71,6 +74,7 @@ pub data Records is Json {
   facts: List<Fact> = [],
   mergers: List<Merger> = [],
   distinctions: List<Distinction> = [],
+  listings: List<Listing> = [],
   next_id: Id = 1,
 }
 
@@ -107,6 +111,11 @@ pub fn Records.year_of(self, mention: Id) -> Year? {
 
 pub fn Records.ties_in(self, extract: Id) -> List<Tie> {
   @ties.filter(tie => @mention(tie.subject)?.extract == extract)
+}
+
+// The mentions that an extract lists as a household. It's a household just when there are some.
+pub fn Records.listed_in(self, extract: Id) -> List<Id> {
+  @listings.filter(it => it.extract == extract).map(it => it.mention)
 }
 
 pub fn Extract.citation(self) -> Text {

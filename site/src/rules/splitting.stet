@@ -195,6 +195,7 @@ pub fn Archive.remove_mentions(edit self, gone: [Id]) {
   @records.ties.retain(tie => not gone.has(tie.subject) and not gone.has(tie.relative))
   @records.facts.retain(fact => not gone.has(fact.mention))
   @records.distinctions.retain(pair => not gone.has(pair.first) and not gone.has(pair.second))
+  @records.listings.retain(listing => not gone.has(listing.mention))
   @records.mentions.retain(mention => not gone.has(mention.id))
   @keep_mergers(@records.mergers.filter(it => not gone.has(it.first) and not gone.has(it.second)))
 }
@@ -213,6 +214,7 @@ spec fn is_unmarked(archive: Archive, was: Records, gone: [Id]) -> Bool {
   now = archive.records
   now.mentions == was.mentions.filter(it => not gone.has(it.id))
     and now.facts == was.facts.filter(it => not gone.has(it.mention))
+    and now.listings == was.listings.filter(it => not gone.has(it.mention))
     and now.ties == was.ties.filter(it => not gone.has(it.subject) and not gone.has(it.relative))
     and (every it in now.mergers { not gone.has(it.first) and not gone.has(it.second) })
     and keeps_others(

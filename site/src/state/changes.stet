@@ -35,6 +35,7 @@ pub fn relabel(mention: Id, reading: Reading) -> Bool fails Clash {
 
 table explain(refusal: Refusal) -> Str {
   :impossible(_) or :clash(_) => "The family ties don't allow that."
+  :listed_separately(_) => "A household lists those as two people."
   :name_alone                 => "A shared name isn't enough to merge two people."
   :already_one                => "Those are one and the same person."
   :already_marked             => "That's already marked."
