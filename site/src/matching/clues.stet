@@ -59,7 +59,7 @@ fn family_clues(one: Profile, other: Profile, profiles: Profiles) -> List<Clue> 
       at = unpaired.find_where(it => {
         it.relation == relative.relation
           and are_namesakes(own, profiles[it.person])
-          and not own.is_kept_from(it.person)
+          and not own.is_kept_from(profiles[it.person])
       }) else continue
 
       namesake = profiles[unpaired.remove(at).person]

@@ -7,21 +7,24 @@ import ./doubts { Doubt, could_be_one, find_doubts }
 import ./profile { Profile, Profiles }
 
 // From the likeliest to the least. Those that are open could still turn out to be one person.
-pub table Verdict | label: Str                 | is_open: Bool {
-  strong          | "Strong match"             | true
-  fair            | "Fair match"               | true
-  weak            | "Weak match"               | true
-  mothers_first   | "Settle the mothers first" | true
-  name_only       | "No evidence yet"          | true
-  doubtful        | "Doubtful"                 | false
-  kept_apart      | "Kept apart"               | false
-  own_ancestor    | "Refused: own ancestor"    | false
-  two_mothers     | "Refused: two mothers"     | false
+pub table Verdict   | label: Str                   | is_open: Bool {
+  strong            | "Strong match"               | true
+  fair              | "Fair match"                 | true
+  weak              | "Weak match"                 | true
+  mothers_first     | "Settle the mothers first"   | true
+  name_only         | "No evidence yet"            | true
+  doubtful          | "Doubtful"                   | false
+  kept_apart        | "Kept apart"                 | false
+  listed_separately | "Refused: listed separately" | false
+  own_ancestor      | "Refused: own ancestor"      | false
+  two_mothers       | "Refused: two mothers"       | false
 }
 
 pub fn Verdict.is_match(self) -> Bool { self is :strong | :fair | :weak }
 
-pub fn Verdict.is_refused(self) -> Bool { self is :mothers_first | :own_ancestor | :two_mothers }
+pub fn Verdict.is_refused(self) -> Bool {
+  self is :mothers_first | :listed_separately | :own_ancestor | :two_mothers
+}
 
 pub data Comparison {
   one: Id,
@@ -37,12 +40,18 @@ pub fn compare(one: Profile, other: Profile, profiles: Profiles) -> Comparison {
   // A match is never suggested without a clue, and a name isn't one.
   claim if result.verdict.is_match() { result.clues.size > 0 and result.doubts.is_empty() }
 
+  // Two rows of one household get that verdict ahead of any other.
+  claim (result.verdict == :listed_separately)
+    == (one.id != other.id and any extract in one.households { other.households.has(extract) })
+
   clues = find_clues(one, other, profiles)
   doubts = find_doubts(one, other, profiles)
   distinction = one.kept_from.first_where(it => it.person == other.id)?.distinction
   mothers = rival_mothers(one, other)
 
-  verdict: Verdict = if are_in_one_line(one, other, profiles) {
+  verdict: Verdict = if one.is_listed_with(other) {
+    :listed_separately
+  } else if are_in_one_line(one, other, profiles) {
     :own_ancestor
   } else if mothers is some((first, second))
       and not could_be_one(profiles[first], profiles[second]) {

@@ -58,6 +58,31 @@ test "relatives who are kept apart count just as they would with different names
   expect with_relatives_apart(kin, name, name) == with_relatives_apart(kin, "Oddur", "Torfi")
 }
 
+test "relatives who are listed in one household count as if they were kept apart" {
+  kin = each(Kin.all)
+  var scribe = Scribe {}
+  scribe.paste("Census", 1800, "Una, Jón\nUna, Jón")
+  [una, jon, other_una, other_jon] =
+    ["Una", "Jón", "Una", "Jón"].map(name => scribe.mark(name)) else panic("there are four")
+  scribe.link("Una", una, kin, jon)
+  scribe.link("Una", other_una, kin, other_jon)
+
+  var listed = copy scribe.archive, apart = copy scribe.archive
+  listed.list_household(scribe.extract, [una, other_una])
+  apart.keep_apart(una, other_una)
+  expect what_follows(listed, jon, other_jon) == what_follows(apart, jon, other_jon)
+  expect what_follows(listed, jon, other_jon) != what_follows(scribe.archive, jon, other_jon)
+}
+
+// The comparison of two people, and the warnings about the first before and after their merger.
+fn what_follows(archive: Archive, one: Id, other: Id) -> (Comparison, List<Text>) {
+  var merged = archive
+  merged.merge(one, other, hunch) catch _ {}
+  (before, after) = (build_profiles(archive), build_profiles(merged))
+  warnings = second_looks(before[one], before) + second_looks(after[one], after)
+  (compare(before[one], before[other], before), warnings)
+}
+
 test "a reason that only repeats the name is no ground" {
   var scribe = Scribe {}
   one = add_person(edit scribe, "Jón Pálsson", 1800)
@@ -77,6 +102,7 @@ type Few = Int where 0 <= it < 6
 test "it foresees just the mergers that the archive refuses" (
   ties: List<(Few, Role, Few)>,
   merged: (Few, Few),
+  listed: Set<Few>,
 ) {
   var archive = Archive()
   ids = add_names(edit archive, ["Jón", "Jón", "Jón", "Ari", "Ari", "Jón"])
@@ -85,13 +111,16 @@ test "it foresees just the mergers that the archive refuses" (
     archive.add_tie(ids[relative], role, ids[subject], Span { start: 0, end: 1 }) catch _ {}
   }
 
+  archive.list_household(1, ids.filter(id => listed.any(at => ids[at] == id))) catch _ {}
   profiles = build_profiles(archive)
   for _, one in profiles {
     for _, other in profiles {
       if one.id == other.id { continue }
-      foreseen =
-        compare(one, other, profiles).verdict is :own_ancestor | :two_mothers | :mothers_first
-      expect foreseen == (archive.test_merger(one.id, other.id) is not none)
+      found = compare(one, other, profiles).verdict
+      are_listed = archive.test_households(one.id, other.id) is not none
+      expect (found == :listed_separately) == are_listed
+      expect (found is :own_ancestor | :two_mothers | :mothers_first)
+        == (not are_listed and archive.test_merger(one.id, other.id) is not none)
     }
   }
 }

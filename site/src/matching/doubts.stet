@@ -93,7 +93,7 @@ pub fn births_apart(one: Profile, other: Profile) -> (Birth, Birth)? {
 
 // Nothing in their names tells them apart, and nor has the historian.
 pub fn could_be_one(one: Profile, other: Profile) -> Bool {
-  if one.is_kept_from(other.id) { return false }
+  if one.is_kept_from(other) { return false }
   one.names.is_empty() or other.names.is_empty() or are_namesakes(one, other)
 }
 

@@ -67,6 +67,8 @@ pub data Profile {
   years_married: List<Int> = [],
   relatives: List<Relative> = [],
   kept_from: List<KeptFrom> = [],
+  // The extracts that list them in a household.
+  households: List<Id> = [],
 }
 
 pub fn Profile.name(self) -> Text {
@@ -97,7 +99,14 @@ pub fn Profile.kin(self, relation: Relation) -> List<Id> {
   @relatives.filter(it => it.relation == relation).map(it => it.person)
 }
 
-pub fn Profile.is_kept_from(self, other: Id) -> Bool { @kept_from.any(it => it.person == other) }
+// Whether they're two rows of one household.
+pub fn Profile.is_listed_with(self, other: Profile) -> Bool {
+  @id != other.id and @households.any(it => other.households.has(it))
+}
+
+pub fn Profile.is_kept_from(self, other: Profile) -> Bool {
+  @kept_from.any(it => it.person == other.id) or @is_listed_with(other)
+}
 
 pub fn Birth.text(self) -> Text {
   if @is_exact { "{@year}" } else { "c. {@year}" }
@@ -170,6 +179,10 @@ pub fn build_profiles(archive: Archive) -> Profiles {
     (first, second) = (people.of(pair.first), people.of(pair.second))
     profiles[first].kept_from.push(KeptFrom { person: second, distinction: pair.id })
     profiles[second].kept_from.push(KeptFrom { person: first, distinction: pair.id })
+  }
+
+  for listing in records.listings {
+    profiles[people.of(listing.mention)].households.push(listing.extract)
   }
 
   profiles

@@ -56,6 +56,7 @@ fn Survey.note(edit self, take comparison: Comparison) {
   if comparison.verdict.is_match() {
     @matches.push(comparison)
   } else if comparison.verdict.is_refused()
+      and comparison.verdict != :listed_separately
       and not comparison.clues.is_empty()
       and comparison.distinction is none {
     @blocked.push(comparison)

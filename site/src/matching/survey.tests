@@ -51,6 +51,17 @@ test "namesakes with nothing else known are unresolved, and never suggested" {
   expect survey_of(scribe.archive).individuals() == [first, second]
 }
 
+test "namesakes in one household are resolved, and are neither suggested nor listed as stopped" {
+  var scribe = Scribe {}
+  scribe.paste("Census", 1800, "Jón Pálsson\nJón Pálsson")
+  jons = [14, 13].map(age => scribe.mark("Jón Pálsson", [:aged(age)]))
+  expect survey_of(scribe.archive).matches.size == 1
+
+  scribe.archive.list_household(scribe.extract, jons)
+  survey = survey_of(scribe.archive)
+  expect survey.matches.is_empty() and survey.blocked.is_empty() and survey.individuals() == jons
+}
+
 table Called | words: Str {
   jon        | "Jón"
   palsson    | "Jón Pálsson"

@@ -1,5 +1,5 @@
 // Quotes the passage that a statement comes from.
-import ../rules/records { Extract, Id, Mention, Records, Span, Tie }
+import ../rules/records { Extract, Id, Listing, Mention, Records, Span, Tie }
 import ./words { hull, whole_lines, words_at }
 
 const words_of_context = 7
@@ -19,6 +19,12 @@ pub fn quote_mention(records: Records, mention: Mention) -> Quote {
 pub fn quote_tie(records: Records, tie: Tie) -> Quote {
   ends = [tie.relative, tie.subject].filter_map(id => records.mention(id)?.span)
   quote(extract_of(records, tie.subject), [tie.phrase] + ends)
+}
+
+// The line that a row of a household is on.
+pub fn quote_listing(records: Records, listing: Listing) -> Quote {
+  name = records.mention(listing.mention) else panic("the mention is in the records")
+  quote_lines(extract_of(records, name.id), [name.span])
 }
 
 fn extract_of(records: Records, mention: Id) -> Extract {

@@ -14,7 +14,7 @@ import ../state/place
 import ./evidence { Evidence }
 import ./lifeline { Axis, Lifeline }
 import ./parts { PersonName, VerdictBadge, profile_of }
-import ./passage { ConflictReport, Passage }
+import ./passage { ConflictReport, Passage, RowsReport }
 
 pub view CompareDialog() {
   (first, second) = place.comparisons.last() else return
@@ -39,6 +39,8 @@ view Pair(first: Id, second: Id, one: Profile, other: Profile) {
 
   live comparison = compare(one, other, desk.profiles)
   live conflict = desk.archive.test_merger(first, second)
+  live rows = desk.archive.test_households(first, second)
+  live is_allowed = @conflict is none and @rows is none
   live grounds = @comparison.grounds(@reason, desk.profiles)
 
   fn merge() {
@@ -57,13 +59,16 @@ view Pair(first: Id, second: Id, one: Profile, other: Profile) {
       <h2 tabindex="-1" autofocus>"Are they one person?"</h2>
       <VerdictBadge verdict={@comparison.verdict}/>
     </header>
+    if @rows is some(rows) {
+      <RowsReport rows={rows} heading="Refused: a household lists them as two people."/>
+    }
     if @conflict is some(conflict) { <ConflictReport conflict={conflict} name={one.name()}/> }
     <div class="sides">
       <Side person={one} other={other}/>
       <Side person={other} other={one}/>
     </div>
     <Evidence comparison={@comparison}/>
-    if @conflict is none { <Reason comparison={@comparison} reason={edit @reason}/> }
+    if @is_allowed { <Reason comparison={@comparison} reason={edit @reason}/> }
     <footer>
       <button type="button" class="ghost" on.click={place.finish_comparison()}>
         if place.comparisons.size > 1 { "Back" } else { "Close" }
@@ -72,12 +77,12 @@ view Pair(first: Id, second: Id, one: Profile, other: Profile) {
         <button type="button" on.click={changes.attempt(it => it.reconsider(id))}>
           "Reopen the question"
         </button>
-      } else {
+      } else if @rows is none {
         <button type="button" on.click={if event.click_count < 2 { keep_apart() }}>
           "They're different people"
         </button>
       }
-      if @conflict is none {
+      if @is_allowed {
         // The next pair takes this one's place, so half of a double click mustn't merge that too.
         <button
           class="primary"

@@ -30,7 +30,7 @@ pub view VerdictBadge(verdict: Verdict) {
     class="badge verdict"
     class.success={verdict is :strong | :fair}
     class.warning={verdict is :weak | :mothers_first}
-    class.danger={verdict is :own_ancestor | :two_mothers}
+    class.danger={verdict is :listed_separately | :own_ancestor | :two_mothers}
   >
     {verdict.label}
   </span>

@@ -2,10 +2,11 @@
 import icons { Icon }
 import ../matching/profile { build_profiles }
 import ../matching/wording { name_of, tie_text }
-import ../reading/quoting { Quote, quote_tie }
+import ../reading/quoting { Quote, quote_listing, quote_tie }
 import ../rules/archive { Archive }
 import ../rules/correcting { Clash }
 import ../rules/kinship { Conflict }
+import ../rules/listings { TwoRows }
 import ../rules/records { Records, Tie }
 import ../state/desk
 import ../state/place
@@ -60,6 +61,15 @@ pub view ConflictReport(conflict: Conflict, name: Str) {
         <p class="statement">{tie_text(tie, desk.archive, desk.profiles)}</p>
         <Passage quote={quote_tie(desk.records, tie)}/>
       </li>
+    }
+  </Refused>
+}
+
+// The lines of two rows that a household has as different people.
+pub view RowsReport(rows: TwoRows, heading: Str, has_links: Bool = true) {
+  <Refused heading={heading}>
+    for listing in [rows.one, rows.other] {
+      <li><Passage quote={quote_listing(desk.records, listing)} has_link={has_links}/></li>
     }
   </Refused>
 }
