@@ -18,7 +18,12 @@ pub fn quote_mention(records: Records, mention: Mention) -> Quote {
 // Shows the phrase together with both of the mentions that it links.
 pub fn quote_tie(records: Records, tie: Tie) -> Quote {
   ends = [tie.relative, tie.subject].filter_map(id => records.mention(id)?.span)
-  quote(extract_of(records, tie.subject), [tie.phrase] + ends)
+  quote_statements(records, extract_of(records, tie.subject), [tie.phrase] + ends)
+}
+
+// What's said in a household is said by a row, so there the whole line is quoted.
+pub fn quote_statements(records: Records, extract: Extract, marks: [Span]) -> Quote {
+  if records.is_household(extract.id) { quote_lines(extract, marks) } else { quote(extract, marks) }
 }
 
 // The line that a row of a household is on.

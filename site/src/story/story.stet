@@ -2,7 +2,7 @@
 import ../matching/dating { date_facts }
 import ../matching/profile { Profile, Profiles, Relative, add_once, relations_of }
 import ../matching/wording { detail_text }
-import ../reading/quoting { Quote, quote }
+import ../reading/quoting { Quote, quote_statements }
 import ../rules/archive { Archive }
 import ../rules/records { Extract }
 import ./summary { Said, Clause, Statement, summarize }
@@ -28,7 +28,7 @@ pub fn story_of(person: Profile, archive: Archive, profiles: Profiles) -> Story 
     chapters.push(Chapter {
       number: at + 1,
       year: extract.year.map(it => Int(it)),
-      quote: quote(extract, own + phrases),
+      quote: quote_statements(archive.records, extract, own + phrases),
       statements: said.map(it => said_text(it, profiles)),
     })
 
