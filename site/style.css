@@ -60,6 +60,7 @@ h3 {
 .raised:hover { background: var(--muted); }
 
 dialog.roomy { width: min(54rem, 100vw - 1.5rem); max-width: none; }
+dialog.widest { width: min(76rem, 100vw - 1.5rem); }
 
 .fields { display: flex; gap: 0.6rem; align-items: end; }
 .fields > label { flex: 1; min-width: 0; }

@@ -1,5 +1,7 @@
 // Steps that the page tests share.
 import test_tabs { BrowserTab, css, open_tab }
+import ./rules/loading { read_records }
+import ./rules/records { Records }
 
 pub fn open_empty_farm() -> BrowserTab {
   tab = open_tab("/")
@@ -86,4 +88,19 @@ pub fn merge_with(tab: BrowserTab, namesake: Str) {
   tab.click("Compare with {namesake}")
   tab.type("Your reason", "The priest says so")
   tab.click("Merge them")
+}
+
+pub fn saved_records(tab: BrowserTab) -> Records {
+  read_records(tab.stored(:unsent, "records") else "") else panic("they were saved")
+}
+
+// Pastes an extract whose lines are parted by slashes, and opens its table.
+pub fn open_household(tab: BrowserTab, source: Str, year: Str, text: Str) {
+  paste(tab, source, year, text.replace(" / ", "\n"))
+  tab.click("Read as a household")
+}
+
+pub fn save_household(tab: BrowserTab, farm: Str) {
+  tab.type("Farm", farm)
+  tab.click("Save household")
 }

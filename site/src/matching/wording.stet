@@ -14,6 +14,18 @@ pub fn tie_text(tie: Tie, archive: Archive, profiles: Profiles) -> Text {
   "{name_of(tie.relative, archive, profiles)} is the {word} of {name_of(tie.subject, archive, profiles)}"
 }
 
+// What a tie makes its subject, or else its relative, as in "wife of Einar".
+pub fn marked_tie_text(tie: Tie, is_subject: Bool, archive: Archive, profiles: Profiles) -> Text {
+  (relation, inverse) = relations_of(tie.role)
+  (own, kind, other) = if is_subject {
+    (tie.subject, inverse, tie.relative)
+  } else {
+    (tie.relative, relation, tie.subject)
+  }
+
+  "{kind.word(profiles[archive.people.of(own)].sex())} of {name_of(other, archive, profiles)}"
+}
+
 pub fn detail_text(detail: Detail) -> Text {
   match detail {
     :born(year) => "Born in {year}"

@@ -24,7 +24,7 @@ pub data Marked {
 
 pub data Row {
   line: Span,
-  name: Span,
+  key name: Span,
   // The line's first kin phrase.
   phrase: Span? = none,
   // It's none until the name is marked.

@@ -24,6 +24,10 @@ pub fn has_wrong_age(row: Row) -> Bool { typed(row.age) is not none and age_of(r
 
 pub fn lacks_name(row: Row) -> Bool { row.marked is none and typed(row.label) is none }
 
+pub fn is_incomplete(row: Row, rows: [Row]) -> Bool {
+  row.is_included and (lacks_name(row) or has_wrong_age(row) or relation_gap(row, rows) is not none)
+}
+
 fn age_of(row: Row) -> Age? { Age.of(try unicode.trim(row.age).to_int()) }
 
 fn typed(field: Str) -> Text? {
@@ -33,11 +37,8 @@ fn typed(field: Str) -> Text? {
 
 // It's none until every row that isn't left out is complete.
 pub fn household_of(extract: Id, farm: Str, rows: [Row]) -> Household? {
+  if rows.any(it => is_incomplete(it, rows)) { return none }
   included = rows.filter(it => it.is_included)
-  if included.any(it => lacks_name(it) or has_wrong_age(it) or relation_gap(it, rows) is not none) {
-    return none
-  }
-
   members = included.map(row => Member {
     name: row.name,
     label: unicode.words(row.label).join(" "),

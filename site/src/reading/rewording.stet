@@ -14,7 +14,9 @@ pub fn reword(records: Records, corrected: Extract) -> Records fails LostMark {
   }
 
   claim if succeeds {
-    result.distinctions == records.distinctions and result.listings == records.listings and result.next_id == records.next_id
+    result.distinctions == records.distinctions
+      and result.listings == records.listings
+      and result.next_id == records.next_id
   }
 
   claim if succeeds {

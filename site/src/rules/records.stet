@@ -113,7 +113,9 @@ pub fn Records.ties_in(self, extract: Id) -> List<Tie> {
   @ties.filter(tie => @mention(tie.subject)?.extract == extract)
 }
 
-pub fn Records.is_household(self, extract: Id) -> Bool { @listings.any(it => it.extract == extract) }
+pub fn Records.is_household(self, extract: Id) -> Bool {
+  @listings.any(it => it.extract == extract)
+}
 
 // The mentions that an extract lists as a household.
 pub fn Records.listed_in(self, extract: Id) -> List<Id> {

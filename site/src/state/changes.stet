@@ -5,6 +5,7 @@ import ../matching/warrant { Warrant }
 import ../reading/spotting { Reading }
 import ../rules/archive { Archive, Refusal }
 import ../rules/correcting { Clash }
+import ../rules/household { Household }
 import ../rules/parting { Parting }
 import ../rules/records { Id }
 import ./desk
@@ -33,9 +34,18 @@ pub fn relabel(mention: Id, reading: Reading) -> Bool fails Clash {
   }
 }
 
+// So is any refusal that has passages.
+pub fn save_household(table: Household) -> Bool fails Refusal {
+  desk.change(it => household.save_household(edit it, table)) catch refusal {
+    if refusal is :clash(_) | :listed_separately(_) { fail refusal }
+    toasts.show(explain(refusal), kind: :warning)
+    false
+  }
+}
+
 table explain(refusal: Refusal) -> Str {
   :impossible(_) or :clash(_) => "The family ties don't allow that."
-  :listed_separately(_) => "A household lists those as two people."
+  :listed_separately(_)       => "A household lists those as two people."
   :name_alone                 => "A shared name isn't enough to merge two people."
   :already_one                => "Those are one and the same person."
   :already_marked             => "That's already marked."

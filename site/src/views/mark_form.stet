@@ -9,7 +9,7 @@ table form_label(form: Form) -> Str {
   :description => "A description"
 }
 
-table sex_label(sex: Sex) -> Str {
+pub table sex_label(sex: Sex) -> Str {
   :unknown => "Not known"
   :male    => "Male"
   :female  => "Female"

@@ -74,8 +74,9 @@ pub view RowsReport(rows: TwoRows, heading: Str, has_links: Bool = true) {
   </Refused>
 }
 
-// Why a correction was refused, in the words and names that it would have left.
-pub view ClashReport(clash: Clash) {
+// Why a correction or a household's table was refused, in the words and names that it would have
+// left.
+pub view ClashReport(clash: Clash, subject: Str = "correction") {
   live archive =
     Archive.open(Records { ..clash.corrected, ties: [] }) else panic("only the ties clash")
   live profiles = build_profiles(@archive)
@@ -101,7 +102,7 @@ pub view ClashReport(clash: Clash) {
     }
   </Refused>
   <p class="muted">
-    "If this correction is right, then an earlier merger or tie is wrong, or two mentions have yet to be merged."
+    "If this {subject} is right, then an earlier merger or tie is wrong, or two mentions have yet to be merged."
   </p>
 }
 

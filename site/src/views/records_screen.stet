@@ -8,6 +8,7 @@ import ../state/changes
 import ../state/desk
 import ../state/place
 import ./extract_form { ExtractForm }
+import ./household_form { HouseholdForm }
 import ./margin { Margin }
 import ./sheet { Sheet }
 import ./tie_form { TieList }
@@ -15,8 +16,9 @@ import ./tie_form { TieList }
 pub view RecordsScreen() {
   var is_pasting = false
 
-  // It's kept here, since another tab can take away the extract that's being read.
+  // They're kept here, since another tab can take away the extract that's being read.
   var correcting: Extract? = none
+  var listing: Extract? = none
 
   <div class="workbench" on.keydown.escape={leave_selection()}>
     <nav class="shelf" aria-label="Extracts">
@@ -38,7 +40,12 @@ pub view RecordsScreen() {
       }
     </nav>
     if place.extract is some(extract) {
-      <Reading key={extract.id} extract={extract} on.correct={@correcting = extract}/>
+      <Reading
+        key={extract.id}
+        extract={extract}
+        on.correct={@correcting = extract}
+        on.list={@listing = extract}
+      />
     } else {
       <div class="empty">
         <h2>"No records yet"</h2>
@@ -49,6 +56,9 @@ pub view RecordsScreen() {
     if @correcting is some(original) {
       <ExtractForm key={original.id} original={original} on.close={@correcting = none}/>
     }
+    if @listing is some(original) {
+      <HouseholdForm key={original.id} extract={original} on.close={@listing = none}/>
+    }
   </div>
 }
 
@@ -57,9 +67,10 @@ fn leave_selection() {
   Window.focus("text")
 }
 
-view Reading(extract: Extract, on.correct) {
+view Reading(extract: Extract, on.correct, on.list) {
   live pieces = lay_out(desk.records, extract)
   live ties = desk.records.ties_in(extract.id)
+  live listed = desk.records.listed_in(extract.id)
   live names = unmarked_names(desk.records, extract)
 
   fn mark_names() {
@@ -104,6 +115,12 @@ view Reading(extract: Extract, on.correct) {
           </button>
         }
       </footer>
+      <div class="row">
+        if not @listed.is_empty() { <span class="badge">"A household of {@listed.size}"</span> }
+        <button class="small end" on.click={on.list()}>
+          <Icon name={icons.house}/>"Read as a household"
+        </button>
+      </div>
     </article>
     if not @ties.is_empty() {
       <section class="stated">

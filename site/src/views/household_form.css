@@ -1,0 +1,27 @@
+.household { grid-template-columns: minmax(0, 1fr); }
+h2 { font-size: 1.5rem; outline: none; overflow-wrap: anywhere; }
+.farm input { max-width: 22rem; }
+.part:empty { display: none; }
+.household :global(.multi-select input) { flex-basis: 1.5rem; width: 1.5rem; min-width: 1.5rem; }
+
+@media (width >= 53rem) {
+  .household :global(table) { table-layout: fixed; }
+  .household :global(:is(th, td)) { padding-inline: 0.4rem; }
+  .household :global(td) { padding-block: 0.5rem; }
+  .household :global(th:nth-child(2)) { width: 19%; }
+  .household :global(th:nth-child(3)) { width: 7.5rem; }
+  .household :global(th:nth-child(4)) { width: 4.5rem; }
+  .household :global(th:nth-child(n + 5)) { width: 19%; }
+}
+
+/* On a phone each row is a card, whose labels are short enough to leave room for a long name. */
+@media (width < 40rem) {
+  .household :global(td:not(:first-child, :empty)) {
+    display: grid;
+    grid-template-columns: 3.6rem minmax(0, 1fr);
+    align-items: baseline;
+    padding-inline: 0;
+  }
+
+  .household :global(td)::before { width: auto; margin: 0; }
+}
