@@ -140,11 +140,15 @@ test "a name and a sex can be changed, a row left out, and “of” takes no thi
   tab.type("Sex in row 2", "Male")
   tab.type("Of in row 5", "helg")
   tab.press_in("Of in row 5", "enter")
+  tab.click("Remove: 3. Una")
+  tab.click("Of in row 5")
+  expect tab.texts(css("[role=option]")) == ["3. Una", "4. Páll"]
+  tab.click(css("[role=option]", text: "3. Una"))
   tab.type("Of in row 5", "Páll")
   expect tab.count(css("[role=option]:not([aria-disabled=true])")) == 0
   tab.click("Farm")
   tab.click("Save household")
-  expect ties(tab) == ["Una is the mother of Ari", "Helgi Pálsson is the father of Ari"]
+  expect ties(tab) == ["Helgi Pálsson is the father of Ari", "Una is the mother of Ari"]
   expect tab.texts(css(".mention")) == ["Helga", "Una", "Páll", "Ari"]
 }
 

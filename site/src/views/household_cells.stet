@@ -91,16 +91,17 @@ const most_owners = 2
 pub view OwnersCell(at: Size, rows: [Row], on.change: List<Size>) {
   var search = ""
 
+  // Listing every row for every other, at each key press, would slow a long table.
+  var was_focused = false
+
   live row = rows[at]
   live gap = relation_gap(@row, rows)
   live is_full = @row.owners.size >= most_owners
   live options = List
-    .filled_by(if @is_full { 0 } else { rows.size }, other => Size(other))
+    .filled_by(if @was_focused and not @is_full { rows.size } else { 0 }, other => Size(other))
     .filter(other => other != at and rows[other].is_included)
     .map(other => option_for(rows, other))
     .filter(it => @search.is_empty() or text_search.contains(it.label, text_search.fold(@search)))
-
-  if @row.kin is none or not @row.is_included { return }
 
   <div class="cell">
     <combobox.MultiSelect
@@ -110,6 +111,7 @@ pub view OwnersCell(at: Size, rows: [Row], on.change: List<Size>) {
       no_options={if @is_full { "It takes one row or two." } else { "No other row has that name." }}
       chosen={@row.owners.map(other => option_for(rows, other))}
       options={@options}
+      on.focus={@was_focused = true}
       on.search={@search = value}
       on.change={on.change(
         value.map(it => Size(it.value.to_int() else panic("it's a row's place")))

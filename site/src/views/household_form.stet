@@ -109,7 +109,9 @@ pub view HouseholdForm(extract: Extract, on.close) {
             "sex" => <SexCell at={at} row={edit @rows[at]}/>
             "age" => <AgeCell at={at} row={edit @rows[at]}/>
             "relation" => <RelationCell at={at} row={edit @rows[at]} marked={@marked_ties[at]}/>
-            else => <OwnersCell at={at} rows={@rows} on.change={@rows[at].owners = value}/>
+            else => if @rows[at].is_included and @rows[at].kin is not none {
+              <OwnersCell at={at} rows={@rows} on.change={@rows[at].owners = value}/>
+            }
           }
         }
       </data_table.Table>
