@@ -4,8 +4,9 @@ import ./correcting { Clash, is_correction, is_justified, settle_ties }
 import ./kinship { Conflict, find_conflict, is_possible, is_shown, parting_makes_no_loop }
 import ./listings {
   TwoRows, are_rows_shown, find_listed_twice, is_each_listed_once, is_listed_twice,
+  parting_lists_nobody_twice,
 }
-import ./people { People, follows_from, gather, is_alone }
+import ./people { People, follows_from, gather, is_alone, is_within }
 import ./records {
   Detail, Distinction, Extract, Fact, Form, Ground, Id, Listing, Mention, Merger, Records, Role,
   Sex, Span, Tie, Year,

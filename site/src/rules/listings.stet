@@ -1,5 +1,5 @@
 // Tests who is who against the households, each of which lists a person only once.
-import ./people { People }
+import ./people { People, is_within }
 import ./records { Id, Listing }
 
 // Two rows of one household are one person.
@@ -13,6 +13,12 @@ pub spec fn is_each_listed_once(listings: [Listing], people: People) -> Bool {
   every one in listings {
     every other in listings { not is_listed_twice(one, other, people) }
   }
+}
+
+// Taking people apart can't make two rows one person.
+pub proof fn parting_lists_nobody_twice(listings: [Listing], apart: People, people: People) {
+  require is_each_listed_once(listings, people) and is_within(apart, people)
+  claim is_each_listed_once(listings, apart)
 }
 
 // Two rows of a household, which can't be one person.
@@ -30,7 +36,15 @@ pub fn find_listed_twice(listings: [Listing], people: People) -> TwoRows? {
   claim if result is some(rows) { are_rows_shown(rows, listings, people) }
 
   var first_rows = Map<(Id, Id), Listing>()
-  for listing in listings {
+  for at, listing in listings {
+    invariant every key, known in first_rows {
+      listings.has(known) and key == (known.extract, people.of(known.mention))
+    }
+
+    invariant every seen in listings[..at] {
+      first_rows.get((seen.extract, people.of(seen.mention)))?.mention == seen.mention
+    }
+
     first = first_rows.get_or_insert((listing.extract, people.of(listing.mention)), listing)
     if first.mention != listing.mention { return TwoRows { one: first, other: listing } }
   }

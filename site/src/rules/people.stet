@@ -58,6 +58,11 @@ pub spec fn is_alone(people: People, mention: Id) -> Bool {
   every other: Id { (people.of(other) == mention) == (other == mention) }
 }
 
+// Any two mentions that are one person in `people` are so in `other` too.
+pub spec fn is_within(people: People, other: People) -> Bool {
+  every mention: Id { other.are_one(mention, people.of(mention)) }
+}
+
 pub fn gather(mergers: [Merger]) -> People {
   claim follows_from(result, mergers)
   claim every mention: Id {

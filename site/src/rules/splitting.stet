@@ -119,7 +119,9 @@ fn Archive.keep_mergers(edit self, wanted: [Merger]) {
     people = gather(kept)
   }
 
+  prove is_within(people, @people) and joins_all(@people, undone)
   restore(undone, @records.ties, edit kept, edit people)
+  proof parting_lists_nobody_twice(@records.listings, people, @people)
   @records.mergers = kept
   @people = people
 }
@@ -141,6 +143,11 @@ fn restore(undone: [Merger], ties: [Tie], edit kept: List<Merger>, edit people: 
     }
   }
 
+  // It joins no more than any other grouping that has these mergers.
+  claim every other: People {
+    if is_within(old people, other) and joins_all(other, undone) { is_within(people, other) }
+  }
+
   var left: List<Merger> = undone
   while left.find_where(it => can_stand(it, ties, people)) is some(at) {
     invariant every merger in left { undone.has(merger) }
@@ -150,6 +157,10 @@ fn restore(undone: [Merger], ties: [Tie], edit kept: List<Merger>, edit people: 
     people.unite(spared.first, spared.second)
     kept.insert(kept.partition_point(it => it.id < spared.id), spared)
   }
+}
+
+spec fn joins_all(people: People, mergers: [Merger]) -> Bool {
+  every merger in mergers { people.are_one(merger.first, merger.second) }
 }
 
 fn can_stand(merger: Merger, ties: [Tie], people: People) -> Bool {

@@ -121,7 +121,9 @@ pub view HouseholdForm(extract: Extract, on.close) {
             "This extract or its marks have changed since the table was opened, so it can't be saved. Cancel, and open it again."
           </p>
         } else if @rows.find_where(it => is_incomplete(it, @rows)) is some(at) {
-          <p class="danger" role="status">"Row {at + 1} needs your attention before you can save."</p>
+          <p class="danger" role="status">
+            "Row {at + 1} needs your attention before you can save."
+          </p>
         } else if @refusal is some(:clash(clash)) {
           <ClashReport clash={clash} subject="table"/>
         } else if @refusal is some(:listed_separately(two)) {
