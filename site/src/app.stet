@@ -6,6 +6,7 @@ import widgets/toasts
 import ./reading/extract_correction { correct_extract }
 import ./reading/rewording { reword }
 import ./rules/archive { Archive }
+import ./rules/household { save_household }
 import ./rules/loading { read_records }
 import ./rules/records { Records }
 import ./sample/sample { sample_records }
@@ -34,6 +35,9 @@ claim never uses Archive.merge except [desk.merged]
 
 // No handler corrects an extract without the checks on its ties and its unsure marks.
 claim never uses reword except [correct_extract]
+
+// No handler makes a household, or puts anyone on its list, except by saving its table.
+claim never uses Archive.list_household except [save_household]
 
 // Nothing is saved in any other way, apart from what Undo and Redo bring back.
 claim never uses desk.save except [desk.amend, desk.merge, desk.replace_all]

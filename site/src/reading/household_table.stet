@@ -37,6 +37,19 @@ fn typed(field: Str) -> Text? {
 
 // It's none until every row that isn't left out is complete.
 pub fn household_of(extract: Id, farm: Str, rows: [Row]) -> Household? {
+  // The members are just the rows that aren't left out, with the sex and age that they show.
+  spec shown = rows.filter(it => it.is_included)
+  claim if result is some(it) {
+    it.members.map(member => (member.name, member.sex, member.age))
+      == shown.map(row => (row.name, row.sex, age_of(row)))
+  }
+
+  // The bonds are just the relations that those rows show, one for each row in "of".
+  claim if result is some(it) { are_shown(it.bonds, it.members, rows) }
+  claim if result is some(it) {
+    it.bonds.size == shown.sum(row => if row.kin is none { 0 } else { row.owners.size })
+  }
+
   if rows.any(it => is_incomplete(it, rows)) { return none }
   included = rows.filter(it => it.is_included)
   members = included.map(row => Member {
@@ -48,14 +61,43 @@ pub fn household_of(extract: Id, farm: Str, rows: [Row]) -> Household? {
 
   var bonds = List<Bond>()
   for own, row in included {
+    invariant are_shown(bonds, members, rows)
+
     kin = row.kin else continue
     for at in row.owners {
+      invariant are_shown(bonds, members, rows)
+
       (role, is_owners) = role_of(kin, rows[at].sex) else panic("the relation has no gap")
-      owner = rows[..at].count(it => it.is_included)
+      owner = included.find_where(it => it.name == rows[at].name) else panic("it isn't left out")
       (relative, subject) = if is_owners { (owner, own) } else { (own, owner) }
-      bonds.push(Bond { relative, role, subject, phrase: row.phrase else row.name })
+      bond = Bond { relative, role, subject, phrase: row.phrase else row.name }
+      prove rows.has(row) and relates(bond, members, row, rows[at])
+      bonds.push(bond)
     }
   }
 
   Household { extract, farm: typed(farm), members, bonds }
+}
+
+spec fn are_shown(bonds: [Bond], members: [Member], rows: [Row]) -> Bool {
+  every bond in bonds {
+    any row in rows {
+      row.is_included
+        and any at in row.owners { at < rows.size and relates(bond, members, row, rows[at]) }
+    }
+  }
+}
+
+// The bond says that a row's person is the relative that it shows, of this owner.
+spec fn relates(bond: Bond, members: [Member], row: Row, owner: Row) -> Bool {
+  ends = (members.get(bond.relative)?.name, members.get(bond.subject)?.name)
+  row.kin is some(kin)
+    and role_of(kin, owner.sex) is some((role, is_owners))
+    and bond.role == role
+    and ends
+      == if is_owners {
+        (some(owner.name), some(row.name))
+      } else {
+        (some(row.name), some(owner.name))
+      }
 }

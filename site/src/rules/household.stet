@@ -1,8 +1,12 @@
 // Saves a household's table, by the same steps as marking it by hand.
 import ./archive { Archive, Refusal }
 import ./correcting { Clash }
+import ./kinship { is_shown }
+import ./listings { is_listed_twice }
 import ./people { People }
-import ./records { Age, Detail, Fact, Id, Role, Sex, Span, Tie }
+import ./records { Age, Detail, Fact, Id, Listing, Mention, Records, Role, Sex, Span, Tie }
+
+part household_promises
 
 // A row that isn't left out. If its name is already marked, that keeps its own label and sex.
 pub data Member { name: Span, label: Text, sex: Sex, age: Age? }
@@ -15,25 +19,55 @@ pub data Household { extract: Id, farm: Text?, members: List<Member>, bonds: Lis
 // Returns each member's mention.
 pub fn save_household(edit archive: Archive, household: Household) -> ignorable List<Id>
     fails Refusal {
-  var draft = copy archive
-  ids = mark_members(edit draft, household)
-  draft.list_household(household.extract, ids)
-  for at, member in household.members {
-    if member.age is some(age) {
-      add_first(edit draft, household.extract, ids[at], :aged(age))
-    }
+  spec was = old archive.records
+  claim if fails { identical(archive, old archive) }
+  claim if fails Refusal(refusal) { is_borne_out(refusal, archive.people) }
 
-    if household.farm is some(farm) {
-      add_first(edit draft, household.extract, ids[at], :lived_at(farm))
+  // It never makes or undoes a merger, and changes nothing that's marked.
+  claim identical(archive.people, old archive.people) and only_adds(was, archive.records)
+
+  // It adds what the table has, and nothing else.
+  claim if succeeds {
+    are_members_marked(household, result, was.mentions, archive.records.mentions)
+  }
+
+  claim if succeeds { are_details_added(household, result, was.facts, archive) }
+  claim if succeeds { are_bonds_added(household, result, was.ties, archive) }
+  claim if succeeds {
+    every it: Listing {
+      archive.records.listings.has(it)
+        == if it.extract == household.extract {
+          result.has(it.mention)
+        } else {
+          was.listings.has(it)
+        }
     }
   }
 
-  for bond in household.bonds { add_new_tie(edit draft, household.extract, bond.tie(ids)) }
+  // Nobody gets a second age or home in the extract, and no tie is stated there a second time.
+  claim gives_no_second(was.facts, household.extract, archive)
+  claim repeats_no_tie(was.ties, household.extract, archive)
+
+  var draft = copy archive
+  ids = mark_members(edit draft, household)
+  draft.list_household(household.extract, ids)
+  add_details(edit draft, household, ids)
+  add_bonds(edit draft, household, ids)
   archive = draft
   ids
 }
 
 fn mark_members(edit archive: Archive, household: Household) -> List<Id> fails Refusal {
+  spec was = old archive.records
+  claim identical(archive.people, old archive.people)
+  claim archive.records
+    == Records { ..was, mentions: archive.records.mentions, next_id: archive.records.next_id }
+  claim every it in was.mentions { archive.records.mentions.has(it) }
+  claim succeeds or fails Refusal.missing or fails Refusal.already_marked
+  claim if succeeds {
+    are_members_marked(household, result, was.mentions, archive.records.mentions)
+  }
+
   var ids = List<Id>()
   for member in household.members {
     marked = archive.records.mentions.first_where(
@@ -45,6 +79,32 @@ fn mark_members(edit archive: Archive, household: Household) -> List<Id> fails R
   }
 
   ids
+}
+
+fn add_details(edit archive: Archive, household: Household, ids: [Id]) fails Refusal {
+  proved require ids.size == household.members.size
+  spec was = old archive.records
+  claim identical(archive.people, old archive.people)
+  claim archive.records
+    == Records { ..was, facts: archive.records.facts, next_id: archive.records.next_id }
+  claim every it in was.facts { archive.records.facts.has(it) }
+  claim succeeds or fails Refusal.missing or fails Refusal.already_marked
+  claim if succeeds { are_details_added(household, ids, was.facts, archive) }
+  claim gives_no_second(was.facts, household.extract, archive)
+
+  for at, member in household.members {
+    invariant every done in 0..at { has_details(household, done, ids[done], archive) }
+    invariant are_new_facts_given(household, ids, was.facts, archive.records.facts)
+    invariant gives_no_second(was.facts, household.extract, archive)
+
+    if member.age is some(age) {
+      add_first(edit archive, household.extract, ids[at], :aged(age))
+    }
+
+    if household.farm is some(farm) {
+      add_first(edit archive, household.extract, ids[at], :lived_at(farm))
+    }
+  }
 }
 
 // What an extract says of a mention's person, whether on a name or on a pronoun.
@@ -68,6 +128,19 @@ fn Bond.tie(self, ids: [Id]) -> Tie {
   Tie { id: 0, relative: ids[@relative], role: @role, subject: ids[@subject], phrase: @phrase }
 }
 
+fn add_bonds(edit archive: Archive, household: Household, ids: [Id]) fails Refusal {
+  spec was = old archive.records
+  claim identical(archive.people, old archive.people)
+  claim archive.records
+    == Records { ..was, ties: archive.records.ties, next_id: archive.records.next_id }
+  claim every it in was.ties { archive.records.ties.has(it) }
+  claim if succeeds { are_bonds_added(household, ids, was.ties, archive) }
+  claim repeats_no_tie(was.ties, household.extract, archive)
+  claim if fails Refusal(refusal) { is_borne_out(refusal, archive.people) }
+
+  for bond in household.bonds { add_new_tie(edit archive, household.extract, bond.tie(ids)) }
+}
+
 // Adds a tie, unless the extract already states it.
 fn add_new_tie(edit archive: Archive, extract: Id, tie: Tie) fails Refusal {
   if archive.records.ties_in(extract).any(it => say_the_same(it, tie, archive.people)) { return }
@@ -75,12 +148,21 @@ fn add_new_tie(edit archive: Archive, extract: Id, tie: Tie) fails Refusal {
     :impossible(conflict) = refusal else fail refusal
 
     // The passages may be of names that only this draft has marked.
-    fail Refusal.clash(Clash { fault: :impossible(conflict), corrected: archive.records })
+    records = archive.records
+    corrected = Records { ..records, ties: records.ties + [Tie { ..tie, id: records.next_id }] }
+    fail Refusal.clash(Clash { fault: :impossible(conflict), corrected })
   }
 }
 
 // They relate the same two people in the same way. Spouses and siblings are so in either order.
 pub fn say_the_same(one: Tie, other: Tie, people: People) -> Bool {
+  spec is_alike =
+    people.are_one(one.relative, other.relative) and people.are_one(one.subject, other.subject)
+  spec is_turned =
+    people.are_one(one.relative, other.subject) and people.are_one(one.subject, other.relative)
+  spec is_of_parent = one.role == :mother or one.role == :father or one.role == :foster_parent
+  claim result == (one.role == other.role and (is_alike or (is_turned and not is_of_parent)))
+
   ends = (people.of(one.relative), people.of(one.subject))
   (relative, subject) = (people.of(other.relative), people.of(other.subject))
   is_mutual = one.role is :spouse | :sibling | :foster_sibling
