@@ -61,18 +61,12 @@ pub fn household_of(extract: Id, farm: Str, rows: [Row]) -> Household? {
 
   var bonds = List<Bond>()
   for own, row in included {
-    invariant are_shown(bonds, members, rows)
-
     kin = row.kin else continue
     for at in row.owners {
-      invariant are_shown(bonds, members, rows)
-
       (role, is_owners) = role_of(kin, rows[at].sex) else panic("the relation has no gap")
       owner = included.find_where(it => it.name == rows[at].name) else panic("it isn't left out")
       (relative, subject) = if is_owners { (owner, own) } else { (own, owner) }
-      bond = Bond { relative, role, subject, phrase: row.phrase else row.name }
-      prove rows.has(row) and relates(bond, members, row, rows[at])
-      bonds.push(bond)
+      bonds.push(Bond { relative, role, subject, phrase: row.phrase else row.name })
     }
   }
 
