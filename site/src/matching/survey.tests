@@ -72,7 +72,7 @@ table Called | words: Str {
 
 type Few = Int where 0 <= it < 6
 type Listed = List<(Called, Few?)> where 2 <= it.size <= 6
-type Decision = merge | keep_apart | father | mother
+type Decision = merge | keep_apart | list | father | mother
 
 // The survey passes over most pairs to stay quick, and this tries them all.
 test "the matches and the unresolved people are those that comparing every pair gives" (
@@ -90,6 +90,8 @@ test "the matches and the unresolved people are those that comparing every pair 
     match decision {
       :merge => scribe.archive.merge(first, second, hunch)
       :keep_apart => scribe.archive.keep_apart(first, second)
+      :list =>
+        scribe.archive.list_household(scribe.extract, ids.filter(it => it == first or it == second))
       :father => scribe.archive.add_tie(first, :father, second, Span { start: 0, end: 1 })
       :mother => scribe.archive.add_tie(first, :mother, second, Span { start: 0, end: 1 })
     } catch _ {}

@@ -1,9 +1,11 @@
 import ../rules/household { save_household }
 import ../rules/loading { is_whole }
-import ../rules/records { Role }
+import ../rules/records { Extract, Role }
+import ./extract_correction { correct_extract }
 import ./household_rows { pasted, rows_of }
 import ./kin { Kin }
 import ./quoting { quote_tie }
+import ./words { words_at }
 
 const census = "Oddur Oddsson, prestur / Jón, 40 / Una, kona hans / Þóra / Ari, sonur þeirra, 5"
 
@@ -49,6 +51,19 @@ test "a tie quotes the whole of its row's line, with or without a kin phrase" {
   records = scribe.archive.records
   expect records.ties.map(it => quote_tie(records, it).text())
     == ["Jón\nUna, {long}, his wife, 30 …", "Jón … Ari, {long}, 5"]
+}
+
+test "a household's lines can be corrected, and its list and ties stay" {
+  var scribe = pasted("Jón, 40 ára / Una, kona hans, 30 ára / Ari Pálson, 5 ára")
+  var rows = rows_of(scribe)
+  (rows[2].kin, rows[2].owners) = (:foster_child, [0])
+  save_household(edit scribe.archive, household_of(1, "", rows) else panic("it's complete"))
+
+  was = scribe.archive.records
+  text = "1. Jón, 40\n2. Una, kona hans, 30, hjá Páli\n3. Ari Pálsson, 5"
+  now = correct_extract(scribe.archive, Extract { ..was.extracts[0], text })
+  expect now.listings == was.listings and is_whole(now)
+  expect now.ties.map(it => words_at(text, it.phrase)) == ["kona hans", "Ari Pálsson"]
 }
 
 type Few = Int where 0 <= it < 5

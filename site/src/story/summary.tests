@@ -96,7 +96,7 @@ fn family_of(man: Id, archive: Archive) -> List<(Text, List<Int>)> {
       alike = earlier.filter(it => plain_words(it) == plain_words(relative))
       is_settled = alike.all(it => {
         compare(it, relative, profiles).verdict is :kept_apart | :doubtful | :own_ancestor
-          | :two_mothers
+          | :two_mothers | :listed_separately
       })
 
       before = if alike.is_empty() { "" } else { "another " }
