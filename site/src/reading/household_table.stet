@@ -47,6 +47,12 @@ pub fn household_of(extract: Id, farm: Str, rows: [Row]) -> Household? {
   // The bonds are just the relations that those rows show, one for each row in "of".
   claim if result is some(it) { are_shown(it.bonds, it.members, rows) }
   claim if result is some(it) {
+    every row in shown {
+      row.kin is none or has_bonds(row, row.owners, it.bonds, it.members, rows)
+    }
+  }
+
+  claim if result is some(it) {
     it.bonds.size == shown.sum(row => if row.kin is none { 0 } else { row.owners.size })
   }
 
@@ -61,8 +67,14 @@ pub fn household_of(extract: Id, farm: Str, rows: [Row]) -> Household? {
 
   var bonds = List<Bond>()
   for own, row in included {
+    invariant every done in included[..own] {
+      done.kin is none or has_bonds(done, done.owners, bonds, members, rows)
+    }
+
     kin = row.kin else continue
-    for at in row.owners {
+    for turn, at in row.owners {
+      invariant has_bonds(row, row.owners[..turn], bonds, members, rows)
+
       (role, is_owners) = role_of(kin, rows[at].sex) else panic("the relation has no gap")
       owner = included.find_where(it => it.name == rows[at].name) else panic("it isn't left out")
       (relative, subject) = if is_owners { (owner, own) } else { (own, owner) }
@@ -79,6 +91,12 @@ spec fn are_shown(bonds: [Bond], members: [Member], rows: [Row]) -> Bool {
       row.is_included
         and any at in row.owners { at < rows.size and relates(bond, members, row, rows[at]) }
     }
+  }
+}
+
+spec fn has_bonds(row: Row, owners: [Size], bonds: [Bond], members: [Member], rows: [Row]) -> Bool {
+  every at in owners {
+    at < rows.size and any bond in bonds { relates(bond, members, row, rows[at]) }
   }
 }
 
