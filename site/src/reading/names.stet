@@ -2,7 +2,7 @@
 import unicode
 import ../rules/records { Sex }
 import ./given_names { men, women }
-import ./words { find_words, is_in_capitals, lowered, words_at }
+import ./words { find_words, is_capitalized, is_in_capitals, lowered, words_at }
 
 const respellings: List<(Text, Text)> = [
   ("á", "a"), ("é", "e"), ("í", "i"), ("ó", "o"), ("ú", "u"), ("ý", "i"), ("y", "i"), ("ö", "o"),
@@ -191,28 +191,78 @@ pub fn is_declined(written: Str, label: Str) -> Bool {
 
 // Puts a name as it's written into the nominative, and tells the sex that it implies.
 pub fn standard_name(written: Str) -> (Text, Sex) {
+  (label, sex) = standard_ends(written)
+  var words: List<Text> = unicode.words(label).map(word => Text(word))
+  for at in 1..words.size {
+    // What follows the given names, such as the farm in "Jóni á Bergi", stays as it's written.
+    word = copy words[at]
+    if not is_capitalized(word) or (patronymic(word) is not none and not is_given_name(word)) {
+      break
+    }
+
+    known = known_as(word, sex) else continue
+    if not word.chars.all(unicode.is_word_char) { continue }
+
+    // The Páls of "Jón Páls" is short for Pálsson, and that of "Jóns Páls" is a given name.
+    if has_patronymic(written) or inflection_of(written).fits(word, may_be_man: true) {
+      words[at] = known.name
+    }
+  }
+
+  (words.join(" "), sex)
+}
+
+// The same, for just the first given name and the surname.
+pub fn standard_ends(written: Str) -> (Text, Sex) {
   var words: List<Text> = unicode.words(written).map(word => Text(word))
   if words.is_empty() { return ("", :unknown) }
 
-  (given, last) = (lowered(words[0]), copy words[words.size - 1])
-  found: List<Known> = known_forms.get(spelling_key(given)) else []
-
-  // Only the ending tells Guðný from Guðni, and their spellings have one key.
-  var sex = Sex.unknown
-  if given.ends_with("ný") or (given.ends_with("ny") and not found.is_empty()) { sex = :female }
-
-  // A woman's surname in -sen is a family name.
-  is_family_name =
-    lowered(last).ends_with("sen") and (sex == :female or found.first()?.sex == Sex.female)
-  if words.size > 1 and not is_family_name and patronymic(last) is some(full) {
+  var sex = sex_of_given(words[0])
+  if has_patronymic(written) and patronymic(words[words.size - 1]) is some(full) {
     sex = if full.ends_with("son") { :male } else { :female }
     words[words.size - 1] = full
   }
 
   // The surname settles whether "Helga" is a woman, or Helgi in another case.
-  if found.first_where(known => sex == :unknown or known.sex == sex) is some(known) {
-    (words[0], sex) = (known.name, known.sex)
-  }
-
+  if known_as(words[0], sex) is some(known) { words[0] = known.name }
   (words.join(" "), sex)
+}
+
+fn known_as(given: Str, sex: Sex) -> Known? {
+  (try known_forms.get(spelling_key(given))).first_where(known => known.sex == sex)
+}
+
+// The sex that a given name implies by itself.
+fn sex_of_given(given: Str) -> Sex {
+  (small, found) = (lowered(given), known_forms.get(spelling_key(given)))
+
+  // Only the ending tells Guðný from Guðni, and their spellings have one key.
+  if small.ends_with("ný") or (small.ends_with("ny") and found is not none) { return :female }
+  if found is some([known, ..]) { known.sex } else { :unknown }
+}
+
+fn has_patronymic(written: Str) -> Bool {
+  words = unicode.words(written)
+  if words.size < 2 { return false }
+  last = words[words.size - 1]
+
+  // A woman's surname in -sen is a family name.
+  patronymic(last) is not none
+    and not (lowered(last).ends_with("sen") and sex_of_given(words[0]) == :female)
+}
+
+// What the given names of one person agree in.
+data Inflection { sex: Sex, is_declined: Bool }
+
+fn inflection_of(written: Str) -> Inflection {
+  (label, sex) = standard_ends(written)
+  Inflection { sex, is_declined: is_declined(written, label) }
+}
+
+// Whether this is a given name that we know, and agrees. "Helga" is a woman, unless the rest of the
+// name has shown that it may be a man's, in another case.
+fn Inflection.fits(self, given: Str, may_be_man: Bool) -> Bool {
+  known = known_as(given, @sex) else return false
+  is_declined(given, known.name) == @is_declined
+    and (sex_of_given(given) == @sex or (may_be_man and @sex == :male and @is_declined))
 }

@@ -69,6 +69,27 @@ expect standard_name("Helga") == ("Helga", Sex.female)
 expect standard_name("Helga Jónssyni") == ("Helgi Jónsson", Sex.male)
 expect standard_name("Zophonías") == ("Zophonías", Sex.unknown)
 
+test "the later given names are put in the nominative, and nothing else is" {
+  (written, label) = each(
+    ("Jóns Helga", "Jón Helgi"),
+    ("Sigurð Þórð Einarsson", "Sigurður Þórður Einarsson"),
+    ("Guðrúnar Ljótunnar Maríu Oddsdóttur", "Guðrún Ljótunnar María Oddsdóttir"),
+    ("Ljótunnar Sigríðar Oddsdóttur", "Ljótunnar Sigríður Oddsdóttir"),
+    ("Önnu Maríu Briem", "Anna María Briem"),
+    ("Anna Maria Jonsen", "Anna María Jonsen"),
+    ("Jón Páls", "Jón Páls"),
+    ("Helga Páls", "Helga Páls"),
+    ("Jón Guðný", "Jón Guðný"),
+    ("Anna Gunna Jónsdóttir", "Anna Gunna Jónsdóttir"),
+    ("Jóni á Bergi", "Jón á Bergi"),
+    ("Jóni Einarssyni Bergi", "Jón Einarssyni Bergi"),
+    ("Torfa P. Einarssonar", "Torfi P. Einarsson"),
+    ("Jón Hall. Einarsson", "Jón Hall. Einarsson"),
+  )
+
+  expect standard_name(written).0 == label
+}
+
 test "every name that the page knows is read as itself, with a Danish surname too" {
   for (names, sex) in [(men, Sex.male), (women, Sex.female)] {
     for name in names.words() {

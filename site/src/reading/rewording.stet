@@ -2,6 +2,7 @@
 // `correct_extract`.
 import ../rules/records { Extract, Mention, Records, Sex, Span, Tie }
 import ./aligning { Move, word_moves }
+import ./names { standard_ends }
 import ./spotting { count_named, read_words }
 import ./words { hull, words_at }
 
@@ -103,7 +104,13 @@ pub fn reword(records: Records, corrected: Extract) -> Records fails LostMark {
 // A name that the historian typed for herself is left as she gave it.
 fn label_after(mention: Mention, before: Str, after: Str) -> Text {
   if mention.form != :name { return after }
-  if mention.label == read_words(before).label { read_words(after).label } else { mention.label }
+  if is_guessed(mention.label, before) { read_words(after).label } else { mention.label }
+}
+
+// Saved work can have a guess that left a second given name as it was written.
+fn is_guessed(label: Str, written: Str) -> Bool {
+  guess = read_words(written)
+  label == guess.label or (guess.form == :name and label == standard_ends(written).0)
 }
 
 // So is a sex that she chose, or one that the new words say nothing about.

@@ -232,6 +232,15 @@ test "a name that the historian typed herself outlasts a respelling" {
   expect reword(scribe.archive.records, corrected).mentions[0].label == "Jón Pálsson"
 }
 
+test "a saved guess that left the second given name declined still follows a correction" {
+  var archive = Archive()
+  text = "Jóns Páls Einarssonar"
+  id = archive.add_extract("Deed", 1700, text)
+  _ = archive.mark(id, Span { start: 0, end: text.size }, :name, "Jón Páls Einarsson", :male)
+  corrected = Extract { id, source: "Deed", year: 1700, text: "Jóns Páls Eiríkssonar" }
+  expect reword(archive.records, corrected).mentions[0].label == "Jón Páll Eiríksson"
+}
+
 test "corrected words are read as they would be if newly marked, but for her own choice of sex" {
   (was, now) = each(
     ("Helgi", "Helga"),

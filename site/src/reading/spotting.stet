@@ -3,7 +3,7 @@ import unicode
 import ../rules/records { Form, Sex, Span }
 import ./kin { is_foster, is_in_compound, kin_of_phrase, kin_of_word, pronoun_sex, sex_of_phrase }
 import ./names { is_given_name, patronymic, standard_name }
-import ./words { are_adjacent, find_words, hull, is_in_capitals, words_at }
+import ./words { are_adjacent, find_words, hull, is_capitalized, is_in_capitals, words_at }
 
 pub fn spot_names(text: Str) -> List<Span> {
   words = find_words(text)
@@ -29,10 +29,6 @@ pub fn count_named(text: Str) -> Int {
   names.count(name => {
     words_at(text, name).has(' ') or not names.any(next => are_adjacent(text, name, next))
   })
-}
-
-fn is_capitalized(word: Str) -> Bool {
-  word.chars.next() is some(first) and unicode.is_upper(first)
 }
 
 // A short ending such as "ss" is found in many words, so it counts only after a name that we know.

@@ -21,6 +21,10 @@ pub fn words_at(text: Str, span: Span) -> Str { text[span.start..span.end] }
 // In lower case, and with each accent joined to its letter, as the page's lists of words are.
 pub fn lowered(words: Str) -> Text { unicode.lower(unicode.nfc(words)) }
 
+pub fn is_capitalized(word: Str) -> Bool {
+  word.chars.next() is some(first) and unicode.is_upper(first)
+}
+
 pub fn is_in_capitals(word: Str) -> Bool { word == unicode.upper(word) }
 
 // The least span that covers both.
