@@ -1,6 +1,6 @@
 // Someone who has two given names is one person.
 import test_tabs { BrowserTab, css }
-import ./driver { open_empty_farm, paste, saved_records, word }
+import ./driver { open_empty_farm, paste, paste_marked, saved_records, word }
 
 with test_tabs
 
@@ -17,4 +17,12 @@ test "a name that's marked by hand has both of its given names in the nominative
   paste(tab, "Skírnir", "1872", "dóttir Jóns Páls Einarssonar")
   mark_by_hand(tab, "Jóns", "Einarssonar")
   expect labels(tab) == ["Jón Páll Einarsson"]
+}
+
+test "Anna María could be any Anna" {
+  tab = open_empty_farm()
+  paste_marked(tab, "Manntal", "1880", "Anna Jónsdóttir")
+  paste(tab, "Skírnir", "1872", "Anna María")
+  mark_by_hand(tab, "Anna", "María")
+  expect tab.texts(css(".choice .verdict")) == ["No evidence yet"]
 }
