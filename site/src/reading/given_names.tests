@@ -1,6 +1,10 @@
 // Names that have several given names, drawn from forms that are written out by hand.
 import unicode
+import ../matching/clues { are_namesakes }
+import ../matching/comparison { compare }
+import ../matching/profile { Profile, Profiles, build_profiles }
 import ../rules/records { Sex }
+import ../sample/scribe { Scribe }
 import ./spotting { Reading, read_words }
 
 table Given | sex: Sex | forms: Str {
@@ -26,16 +30,21 @@ table Case   | son: Str | daughter: Str {
   genitive   | "sonar"  | "dóttur"
 }
 
+table Father | stem: Str {
+  einar      | "Einars"
+  oddur      | "Odds"
+}
+
 type LaterNames = List<Given> where it.size <= 4
 
 // The later names that are of the other sex aren't used.
-data Person { first: Given, later: LaterNames, has_patronymic: Bool }
+data Person { first: Given, later: LaterNames, father: Father? }
 
 fn Person.written(self, case: Case) -> Text {
   givens = [@first] + @later.filter(it => it.sex == @first.sex)
   var words = givens.map(it => Text(it.forms.words().list()[Int(case)]))
-  if @has_patronymic {
-    words.push("Einars{if @first.sex == :male { case.son } else { case.daughter }}")
+  if @father is some(father) {
+    words.push("{father.stem}{if @first.sex == :male { case.son } else { case.daughter }}")
   }
 
   words.join(" ")
@@ -50,4 +59,38 @@ test "a name is guessed in the nominative, in any case and however many given na
     expect read_words(spelled)
       == Reading { form: :name, label: person.written(:nominative), sex: person.first.sex }
   }
+}
+
+fn profiles_of(one: Person, other: Person, case: Case) -> (Profile, Profile, Profiles) {
+  var scribe = Scribe {}
+  names = [one.written(case), other.written(:nominative)]
+  scribe.paste("Manntal", 1880, names.join("\n"))
+  (first, second) = (scribe.mark(names[0]), scribe.mark(names[1]))
+  profiles = build_profiles(scribe.archive)
+  (profiles[first], profiles[second], profiles)
+}
+
+test "people are namesakes by just their first given names and their surnames" (
+  one: Person,
+  other: Person,
+  case: Case,
+) {
+  // Two drawn people seldom have one first name, so the second is also tried with the first's.
+  for second in [other, Person { ..other, first: one.first }] {
+    (own, others, _) = profiles_of(one, second, case)
+    expect are_namesakes(own, others)
+      == (one.first == second.first
+        and (one.father is none or second.father is none or one.father == second.father))
+  }
+}
+
+test "any form of someone's given names finds them, and is no reason for a merger" (
+  person: Person,
+  case: Case,
+) {
+  (one, other, profiles) = profiles_of(person, person, :nominative)
+  comparison = compare(one, other, profiles)
+  expect one.is_found_by(person.written(case))
+  expect comparison.grounds("Both are {person.written(case)}", profiles).is_empty()
+  expect comparison.grounds("The only {person.written(case)}", profiles).size == 1
 }
