@@ -72,27 +72,38 @@ pub fn patronymic(surname: Str) -> Text? {
 }
 
 // A name, reduced to what can be compared. `parent` is the stem of a surname that names one.
-pub data Name { given: Text, surname: Text?, parent: Text? }
+// `later` has the given names after the first, which tell nobody apart.
+pub data Name { given: Text, later: List<Text> = [], surname: Text?, parent: Text? }
 
 pub fn read_name(label: Str) -> Name {
-  words = unicode.words(label)
-  given = spelling_key(words.first() else "")
+  (words, given) = (unicode.words(label), given_key(label))
   if words.size < 2 { return Name { given, surname: none, parent: none } }
+  var later = words[1..].map(word => spelling_key(word))
   last = words[words.size - 1]
   parent = parent_in(last)
-  Name { given, surname: parent else spelling_key(last), parent }
+  if parent is none and is_given_name(last) and not is_declined(last, standard_ends(last).0) {
+    return Name { given, later, surname: none, parent: none }
+  }
+
+  written = later.pop()
+  Name { given, later, surname: if parent is none { written } else { parent }, parent }
 }
+
+fn given_key(name: Str) -> Text { spelling_key(unicode.words(name).first() else "") }
 
 fn parent_in(surname: Str) -> Text? {
   full = try patronymic(surname)
   stem_key(full.strip_suffix("son") else full.strip_suffix("dóttir") else full)
 }
 
-// Whether a word is this given name or this surname, in any spelling or case.
+// Whether a word is one of these given names or this surname, in any spelling or case.
 pub fn Name.has_word(self, word: Str) -> Bool {
   key = spelling_key(word)
-  if key == @given { return true }
-  if known_forms.get(key) is some(found) and spelling_key(found[0].name) == @given { return true }
+  nominative = if known_forms.get(key) is some(found) { spelling_key(found[0].name) } else { key }
+  if @given == key or @given == nominative or @later.has(key) or @later.has(nominative) {
+    return true
+  }
+
   if @parent is none { @surname == key } else { @parent == parent_in(word) }
 }
 
@@ -178,7 +189,7 @@ pub fn is_given_name(word: Str) -> Bool { known_forms.has(spelling_key(word)) }
 // Whether a name as it's written begins with a given name that we know, in another case than the
 // nominative. The label settles whether "Helga" is a woman, or Helgi in another case.
 pub fn is_declined(written: Str, label: Str) -> Bool {
-  (form, nominative) = (read_name(written).given, read_name(label).given)
+  (form, nominative) = (given_key(written), given_key(label))
   found = known_forms.get(form) else return false
 
   // "Sigurð" is a case of Sigurður, but "Sigurd" is how a Danish clerk wrote the nominative.
@@ -234,11 +245,11 @@ fn known_as(given: Str, sex: Sex) -> Known? {
 
 // The sex that a given name implies by itself.
 fn sex_of_given(given: Str) -> Sex {
-  (small, found) = (lowered(given), known_forms.get(spelling_key(given)))
+  small = lowered(given)
 
   // Only the ending tells Guðný from Guðni, and their spellings have one key.
-  if small.ends_with("ný") or (small.ends_with("ny") and found is not none) { return :female }
-  if found is some([known, ..]) { known.sex } else { :unknown }
+  if small.ends_with("ný") or (small.ends_with("ny") and is_given_name(given)) { return :female }
+  if known_forms.get(spelling_key(given)) is some(found) { found[0].sex } else { :unknown }
 }
 
 fn has_patronymic(written: Str) -> Bool {

@@ -62,6 +62,17 @@ test "a family name names no parent" {
   expect read_name("Jón Vídalín") == Name { given: "jon", surname: "vidalin", parent: none }
 }
 
+test "a last word is a surname, unless it's a known given name in the nominative" {
+  for name in men.words().list() + women.words().list() {
+    expect read_name("Ari {name}").surname is none
+  }
+
+  expect read_name("Anna Maria").surname is none
+  for last in ["Páls", "Hall", "Ljótunn", "Magnúss."] {
+    expect read_name("Ari {last}").surname is not none
+  }
+}
+
 expect standard_name("Jóni Einarssyni") == ("Jón Einarsson", Sex.male)
 expect standard_name("Guðrúnar Ólafsdóttur") == ("Guðrún Ólafsdóttir", Sex.female)
 expect standard_name("Sigríði Bjarnad.") == ("Sigríður Bjarnadóttir", Sex.female)
