@@ -5,7 +5,8 @@ import ../matching/comparison { compare }
 import ../matching/profile { Profile, Profiles, build_profiles }
 import ../rules/records { Sex }
 import ../sample/scribe { Scribe }
-import ./spotting { Reading, read_words }
+import ./spotting { Reading, read_words, spot_names }
+import ./words { words_at }
 
 table Given | sex: Sex | forms: Str {
   jon       | :male    | "Jón Jóni Jóns"
@@ -58,6 +59,36 @@ test "a name is guessed in the nominative, in any case and however many given na
   for spelled in [written, unicode.nfd(written), unicode.upper(written)] {
     expect read_words(spelled)
       == Reading { form: :name, label: person.written(:nominative), sex: person.first.sex }
+  }
+}
+
+table Gap  | written: Str {
+  space    | " "
+  spaces   | "   "
+  tab      | "\t"
+  line_end | "\n"
+  comma    | ", "
+  colon    | ": "
+  word     | " og "
+}
+
+test "each person has one dotted name, and two share one just when they agree" (
+  one: (Person, Case),
+  other: (Person, Case),
+) {
+  (first, second) = (one.0.written(one.1), other.0.written(other.1))
+  agree = one.0.father is none
+    and one.0.first.sex == other.0.first.sex
+    and (one.1 == :nominative) == (other.1 == :nominative)
+
+  // Here Helga is a case of Helgi, which has a test of its own.
+  is_helgi = first.ends_with("Helga") and (second.ends_with("syni") or second.ends_with("sonar"))
+  for gap in Gap.all {
+    is_spaces = gap is :space | :spaces
+    if is_helgi and is_spaces { continue }
+    text = "{first}{gap.written}{second}"
+    wanted: List<Text> = if agree and is_spaces { [text] } else { [first, second] }
+    expect spot_names(text).map(it => Text(words_at(text, it))) == wanted
   }
 }
 
