@@ -24,8 +24,7 @@ pub fn mentions_in(records: Records, extract: Id) -> List<Mention> {
 }
 
 pub fn unmarked_names(records: Records, extract: Extract) -> List<Span> {
-  mentions = mentions_in(records, extract.id)
-  spot_names(extract.text).filter(span => not mentions.any(it => it.span.overlaps(span)))
+  spot_names(extract.text, marked: mentions_in(records, extract.id).map(it => it.span))
 }
 
 pub fn lay_out(records: Records, extract: Extract) -> List<Piece> {

@@ -262,12 +262,22 @@ fn has_patronymic(written: Str) -> Bool {
     and not (lowered(last).ends_with("sen") and sex_of_given(words[0]) == :female)
 }
 
+// Whether a given name agrees with the name after it, so that the two could be one person's.
+pub fn agrees_with(given: Str, name: Str) -> Bool {
+  inflection_of(name).fits(given, may_be_man: has_patronymic(name))
+}
+
 // What the given names of one person agree in.
 data Inflection { sex: Sex, is_declined: Bool }
 
 fn inflection_of(written: Str) -> Inflection {
   (label, sex) = standard_ends(written)
-  Inflection { sex, is_declined: is_declined(written, label) }
+  if not has_patronymic(written) {
+    return Inflection { sex, is_declined: is_declined(written, label) }
+  }
+
+  small = lowered(written)
+  Inflection { sex, is_declined: ["sonar", "syni", "dóttur"].any(it => small.ends_with(it)) }
 }
 
 // Whether this is a given name that we know, and agrees. "Helga" is a woman, unless the rest of the

@@ -2,10 +2,33 @@
 import unicode
 import ../rules/records { Form, Sex, Span }
 import ./kin { is_foster, is_in_compound, kin_of_phrase, kin_of_word, pronoun_sex, sex_of_phrase }
-import ./names { is_given_name, patronymic, standard_name }
+import ./names { agrees_with, is_given_name, patronymic, standard_name }
 import ./words { are_adjacent, find_words, hull, is_capitalized, is_in_capitals, words_at }
 
-pub fn spot_names(text: Str) -> List<Span> {
+// A name that's marked, even in part, is left out, and isn't joined to another.
+pub fn spot_names(text: Str, marked: [Span] = []) -> List<Span> {
+  parts = spot_parts(text).filter(part => not marked.any(it => it.overlaps(part)))
+
+  // A name is gathered from its end, since every given name has to agree with the last part.
+  var found = List<Span>(), last_part: Str = ""
+  for part in reverse parts {
+    written = words_at(text, part)
+    if found.last() is some(name)
+        and are_adjacent(text, part, name)
+        and not written.has(' ')
+        and agrees_with(written, last_part) {
+      found[found.size - 1] = hull(part, name)
+    } else {
+      found.push(part)
+      last_part = written
+    }
+  }
+
+  found.reversed()
+}
+
+// Each part is a word with its patronymic, or else a given name that we know.
+fn spot_parts(text: Str) -> List<Span> {
   words = find_words(text)
   var found = List<Span>()
   for at, word in words {
@@ -23,9 +46,10 @@ pub fn spot_names(text: Str) -> List<Span> {
   found
 }
 
-// How many people some words name. A middle name, as in Jón Ari Pálsson, isn't another person.
+// How many people some words name. A middle name, as in Jón Ari Pálsson, isn't another person,
+// even in a case that doesn't agree.
 pub fn count_named(text: Str) -> Int {
-  names = spot_names(text)
+  names = spot_parts(text)
   names.count(name => {
     words_at(text, name).has(' ') or not names.any(next => are_adjacent(text, name, next))
   })

@@ -15,6 +15,55 @@ test "a name doesn't run over a comma or a line's end" {
   expect quoted(text, spot_names(text)) == ["Jón", "Helga"]
 }
 
+// The guess for each dotted name, parted by slashes.
+fn named(text: Str) -> Text {
+  quoted(text, spot_names(text)).map(it => read_words(it).label).join(" / ")
+}
+
+test named {
+  // A patronymic settles the sex and the case, even against its own given name.
+  "Jóns Helga Einarssonar"    => "Jón Helgi Einarsson"
+  "Anna Helga Einarssonar"    => "Anna / Helgi Einarsson"
+  "Jóns Ljóts Einarssonar"    => "Jón Ljóts Einarsson"
+  "Jón Ara Einarsson"         => "Jón Ari Einarsson"
+  "Sigurð Ara Einarsson"      => "Sigurður / Ari Einarsson"
+  "Anna María Jónsd."         => "Anna María Jónsdóttir"
+  "Önnu Maríu Jónsd."         => "Anna / María Jónsdóttir"
+  "JÓNS PÁLS EINARSSONAR"     => "Jón Páll Einarsson"
+
+  // Helga is a woman unless the surname says otherwise.
+  "Helga Páls Einarssonar"    => "Helgi Páll Einarsson"
+  "Helga Páll Einarsson"      => "Helga / Páll Einarsson"
+  "Helga Páls"                => "Helga / Páll"
+  "Jóns Helga"                => "Jón / Helga"
+  "Guðlaugs Maríu Jónsdóttur" => "Guðlaugur / María Jónsdóttir"
+
+  // Danish spellings.
+  "Sigurd Jon Einarsen"       => "Sigurður Jón Einarsson"
+  "Anna Maria Einarsen"       => "Anna María Einarsen"
+  "Jon Maria Einarsen"        => "Jón / María Einarsen"
+}
+
+test "every name that the page knows is joined to those of its own sex, and to no others" {
+  for (names, own, other) in [(men, "Páll", "María"), (women, "María", "Páll")] {
+    for name in names.words() {
+      for whole in ["{name} {own}", "{own} {name}"] { expect named(whole) == whole }
+      expect named("{name} {other}") == "{name} / {other}"
+      expect named("{other} {name}") == "{other} / {name}"
+      expect (name, spot_names("{name} Páll Einarsson").size == 1) == (name, own == "Páll")
+      expect (name, spot_names("{name} María Jónsdóttir").size == 1) == (name, own == "María")
+    }
+  }
+}
+
+test "what's left of a name that's marked in part is still dotted" {
+  text = "Jón Ari Páll Einarsson"
+  words = find_words(text)
+  expect quoted(text, spot_names(text, marked: [words[0]])) == ["Ari Páll Einarsson"]
+  expect quoted(text, spot_names(text, marked: [words[1]])) == ["Jón", "Páll Einarsson"]
+  expect quoted(text, spot_names(text, marked: [hull(words[2], words[3])])) == ["Jón Ari"]
+}
+
 test "kin phrases take in their pronoun" {
   text = "His daughter, son of Ari, kona hans, hans móðir, their foster son, a widow"
   expect quoted(text, spot_kin_phrases(text))
