@@ -38,6 +38,12 @@ test named {
   "Jóns Helga"                => "Jón / Helga"
   "Guðlaugs Maríu Jónsdóttur" => "Guðlaugur / María Jónsdóttir"
 
+  // A second given name can end as a shortened patronymic does.
+  "Jón Edvard Einarsson"      => "Jón Edvard Einarsson"
+  "Jóns Magnúss Einarssonar"  => "Jón Magnús Einarsson"
+  "Anna Einarsd Jón Pálsson"  => "Anna Einarsdóttir / Jón Pálsson"
+  "Jón Einarsson Pálsson"     => "Jón Einarsson"
+
   // Danish spellings.
   "Sigurd Jon Einarsen"       => "Sigurður Jón Einarsson"
   "Anna Maria Einarsen"       => "Anna María Einarsen"
