@@ -34,9 +34,7 @@ fn spot_parts(text: Str) -> List<Span> {
   for at, word in words {
     written = words_at(text, word)
     if not is_capitalized(written) or found.last()?.covers(word) == true { continue }
-    if words.get(at + 1) is some(next)
-        and are_adjacent(text, word, next)
-        and is_patronymic(words_at(text, next), is_given_name(written)) {
+    if patronymic_after(text, words, at) is some(next) and not is_middle_name(text, words, at + 1) {
       found.push(hull(word, next))
     } else if is_given_name(written) {
       found.push(word)
@@ -44,6 +42,22 @@ fn spot_parts(text: Str) -> List<Span> {
   }
 
   found
+}
+
+fn patronymic_after(text: Str, words: [Span], at: Size) -> Span? {
+  next = try words.get(at + 1)
+  if not are_adjacent(text, words[at], next) { return none }
+  if is_patronymic(words_at(text, next), is_given_name(words_at(text, words[at]))) {
+    next
+  } else {
+    none
+  }
+}
+
+// Edvard ends as "Sigurðard." does, but in "Jón Edvard Einarsson" the patronymic is still to come.
+fn is_middle_name(text: Str, words: [Span], at: Size) -> Bool {
+  not is_patronymic(words_at(text, words[at]), false)
+    and patronymic_after(text, words, at) is not none
 }
 
 // How many people some words name. A middle name, as in Jón Ari Pálsson, isn't another person,
