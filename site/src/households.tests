@@ -1,7 +1,7 @@
 // Reading an extract as a household.
 import test_tabs { BrowserTab, css, open_blank_tab, open_tab }
 import ./driver {
-  copied_summary, go_to, open_empty_farm, open_household, save_household, saved_records, ties,
+  copied_summary, go_to, open_empty_farm, open_household, save_household, saved_records, ties, word,
 }
 import ./matching/wording { detail_text }
 import ./rules/records { Records }
@@ -172,6 +172,29 @@ test "an extract with no names has a table with nothing to save" {
   tab = open_empty_farm()
   open_household(tab, "Manntal", "1840", "Í eyði")
   expect tab.has_text(css("dialog"), "No line has a name") and tab.is_disabled("Save household")
+}
+
+fn quoted_lines(tab: BrowserTab) -> List<Text> { tab.texts(css("dialog .rowless blockquote")) }
+
+test "the lines that have no row are quoted, until a name is marked there" {
+  tab = open_empty_farm()
+  open_household(
+    tab,
+    "Manntal",
+    "1880",
+    "Hóll, 1. býli\n\nJón Einarsson, bóndi, 40\nSæbjörg, tökubarn, 5",
+  )
+  expect guesses(tab) == ["Jón Einarsson / male / 40 / – / –"]
+  expect quoted_lines(tab) == ["Hóll, 1. býli", "Sæbjörg, tökubarn, 5"]
+  expect tab.has_text(css("dialog .rowless"), "Marking a name on a line gives it one")
+  expect not tab.is_disabled("Save household")
+
+  tab.click("Cancel")
+  tab.click(word("Sæbjörg"))
+  tab.click("Mark as a mention")
+  tab.click("Read as a household")
+  expect tab.texts(in_row(2, ".words")) == ["Sæbjörg, tökubarn, 5"]
+  expect tab.value("Age in row 2") == "5" and quoted_lines(tab) == ["Hóll, 1. býli"]
 }
 
 test "on a phone every field of a row fits the screen, and is wide enough for a name" {
