@@ -1,11 +1,20 @@
 // Steps that the page tests share.
+import json
 import test_tabs { BrowserTab, css, open_tab }
 import ./rules/loading { read_records }
 import ./rules/records { Records }
+import ./sample/scribe { Scribe }
 
 pub fn open_empty_farm() -> BrowserTab {
   tab = open_tab("/")
   tab.click("Start your own farm")
+  tab
+}
+
+pub fn open_on(scribe: Scribe) -> BrowserTab {
+  tab = open_tab("/")
+  tab.store(:unsent, "records", json.encode(scribe.archive.records))
+  tab.reload()
   tab
 }
 

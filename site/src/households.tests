@@ -1,11 +1,13 @@
 // Reading an extract as a household.
 import test_tabs { BrowserTab, css, open_blank_tab, open_tab }
 import ./driver {
-  copied_summary, go_to, open_empty_farm, open_household, save_household, saved_records, ties, word,
+  copied_summary, go_to, open_empty_farm, open_household, open_on, save_household, saved_records,
+  ties, word,
 }
 import ./matching/wording { detail_text }
 import ./rules/records { Records }
 import ./sample/sample { sample_records }
+import ./sample/scribe { Scribe }
 
 with test_tabs
 
@@ -195,6 +197,32 @@ test "the lines that have no row are quoted, until a name is marked there" {
   tab.click("Read as a household")
   expect tab.texts(in_row(2, ".words")) == ["Sæbjörg, tökubarn, 5"]
   expect tab.value("Age in row 2") == "5" and quoted_lines(tab) == ["Hóll, 1. býli"]
+}
+
+table Line | text: Str              | has_row: Bool {
+  known    | "Jón Einarsson, 40"    | true
+  late     | "  hjá Unu"            | true
+  unknown  | "Sæbjörg, tökubarn, 5" | false
+  pronoun  | "kona hans"            | false
+  dash     | "–"                    | false
+  empty    | ""                     | false
+  spaces   | " \t\u{a0}"            | false
+}
+
+type Lines = List<Line> where it.size <= 6
+
+test "each line that isn't blank is shown once, as a row or as having none" (drawn: Lines) {
+  set_time_limit(120s)
+  lines: List<Line> = [:known] + drawn
+  var scribe = Scribe {}
+  scribe.paste("Manntal", 1880, lines.map(it => it.text).join("\n"))
+  tab = open_on(scribe)
+  tab.click("Read as a household")
+  rowless = lines.filter(it => not it.has_row and it is not :empty | :spaces)
+  expect tab.texts(css("dialog .words"))
+    == lines.filter(it => it.has_row).map(it => Text(it.text.trim()))
+  expect quoted_lines(tab) == rowless.map(it => Text(it.text))
+  expect tab.count(css("dialog .rowless")) == min(rowless.size, 1)
 }
 
 test "on a phone every field of a row fits the screen, and is wide enough for a name" {

@@ -1,21 +1,13 @@
 // Two rows of one household are different people.
-import json
 import test_tabs { BrowserTab, css, open_tab, wait }
 import ./driver {
   copied_summary, correct_text, counts, go_to, link, merge_with, open_empty_farm, open_household,
-  open_mention, paste_marked, save_household, saved_records, ties, word,
+  open_mention, open_on, paste_marked, save_household, saved_records, ties, word,
 }
 import ./rules/records { Records }
 import ./sample/scribe { Scribe }
 
 with test_tabs
-
-fn open_on(scribe: Scribe) -> BrowserTab {
-  tab = open_tab("/")
-  tab.store(:unsent, "records", json.encode(scribe.archive.records))
-  tab.reload()
-  tab
-}
 
 test "a merger that breaks an older rule too is refused with both sets of passages" {
   var scribe = Scribe {}
