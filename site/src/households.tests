@@ -209,11 +209,9 @@ table Line | text: Str              | has_row: Bool {
   spaces   | " \t\u{a0}"            | false
 }
 
-type Lines = List<Line> where it.size <= 6
-
-test "each line that isn't blank is shown once, as a row or as having none" (drawn: Lines) {
+test "each line that isn't blank is shown once, as a row or as having none" {
   set_time_limit(120s)
-  lines: List<Line> = [:known] + drawn
+  lines: List<Line> = [each(Line.all), :known, each(Line.all)]
   var scribe = Scribe {}
   scribe.paste("Manntal", 1880, lines.map(it => it.text).join("\n"))
   tab = open_on(scribe)

@@ -1,4 +1,5 @@
 // Makes the rows of a household's table, as a start for the historian to correct.
+import unicode
 import ../rules/archive { Archive }
 import ../rules/household { facts_in, say_the_same }
 import ../rules/records { Age, Extract, Id, Sex, Span, Tie }
@@ -86,6 +87,19 @@ fn find_rows(archive: Archive, extract: Extract) -> List<Row> {
   }
 
   rows
+}
+
+// The lines that are part of no row, apart from blank ones.
+pub fn lines_without_row(text: Str, rows: [Row]) -> List<Text> {
+  var found = List<Text>(), start: Size = 0
+  for line in text.split('\n') {
+    span = Span { start, end: start + line.size }
+    words = unicode.trim(line)
+    if not words.is_empty() and not rows.any(it => it.line.covers(span)) { found.push(words) }
+    start = span.end + 1
+  }
+
+  found
 }
 
 fn marked_of(mention: Id, is_listed: Bool, extract: Id, archive: Archive) -> Marked {

@@ -30,6 +30,13 @@ test "each line with a name gets a row for its first name, marked or dotted" {
   expect rows_of(pasted("Nobody lives here")).is_empty()
 }
 
+test "a name that's marked across a line's end gives both lines its row" {
+  var scribe = pasted("Hóll / Sæbjörg / Oddsdóttir, 5 / the widow")
+  _ = scribe.mark("Sæbjörg\nOddsdóttir")
+  _ = scribe.mark("the widow")
+  expect lines_without_row(scribe.text, rows_of(scribe)) == ["Hóll", "the widow"]
+}
+
 test "a pronoun passes over children, except for a wife or husband" {
   expect guesses(
     pasted("Jón / Ari, his son / Páll, his stepson / Una, his mother / Helga, his wife")

@@ -1,6 +1,16 @@
 .household { grid-template-columns: minmax(0, 1fr); }
 h2 { font-size: 1.5rem; outline: none; overflow-wrap: anywhere; }
 .farm input { max-width: 22rem; }
+.rowless { display: grid; gap: 0.3rem; padding: 0.7rem 0.9rem; border-radius: var(--radius); background: var(--muted); }
+
+.rowless blockquote {
+  margin: 0;
+  padding: 0 0 0 0.8rem;
+  color: var(--foreground);
+  font: 1.02rem/1.4 var(--font-heading);
+  overflow-wrap: anywhere;
+}
+
 .part:empty { display: none; }
 .household :global(.multi-select input) { flex-basis: 1.5rem; width: 1.5rem; min-width: 1.5rem; }
 

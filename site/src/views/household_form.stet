@@ -4,7 +4,7 @@ import router
 import extra/data_table { Query }
 import widgets/dialog
 import ../matching/wording { marked_tie_text }
-import ../reading/household_rows { read_rows }
+import ../reading/household_rows { lines_without_row, read_rows }
 import ../reading/household_table { household_of, is_incomplete }
 import ../rules/archive { Refusal }
 import ../rules/records { Extract }
@@ -41,6 +41,7 @@ pub view HouseholdForm(extract: Extract, on.close) {
   live has_changes = @rows != @original or @farm != ""
   live is_outdated =
     desk.records.extract(extract.id) != extract or read_rows(desk.archive, extract) != @original
+  live rowless = lines_without_row(extract.text, @original)
   live places = List.filled_by(@original.size, at => Place { at })
   live table =
     data_table.table(@places, it => "{it.at}", columns, Query { page_size: max(@places.size, 1) })
@@ -95,6 +96,7 @@ pub view HouseholdForm(extract: Extract, on.close) {
         <input aria-label="Farm" value={edit @farm}/>
         <small>"If you give one, it's the home of everyone who has none in this extract."</small>
       </label>
+      if not @rowless.is_empty() { <Rowless lines={@rowless}/> }
       <data_table.Table
         table={@table}
         label="The household"
@@ -149,4 +151,14 @@ pub view HouseholdForm(extract: Extract, on.close) {
       </footer>
     </form>
   </dialog.AlertDialog>
+}
+
+view Rowless(lines: [Text]) {
+  <section class="rowless">
+    <p>
+      <strong>"No row for {lines.size.with_noun("line", "lines")}."</strong>
+      " Marking a name on a line gives it one. If someone is missing, cancel and mark their name."
+    </p>
+    for at, line in lines key at { <blockquote>{line}</blockquote> }
+  </section>
 }
