@@ -1,5 +1,5 @@
 // What stays in view, however long a household's table is.
-import test_tabs { BrowserTab, css, open_blank_tab }
+import test_tabs { BrowserTab, css, open_blank_tab, open_tab }
 import ./driver { open_household }
 
 with test_tabs
@@ -44,4 +44,31 @@ test "twenty rows leave the buttons and the notice in view, and every field clea
   }
 
   expect pinned.all(it => is_in_view(tab, it, 800))
+}
+
+test "whatever disables saving, the reason and the buttons are in view, in any window" {
+  set_time_limit(240s)
+  (width, height) = each((1280, 800), (360, 640), (800, 360))
+  (line, reason) = each(
+    ("Ari, sonur konu hans", "Row 1 needs your attention"),
+    ("Sæbjörg, 5", "no rows to save"),
+    ("Ari, 5", "have changed"),
+  )
+
+  tab = open_table(width, height, "{line} / ".repeat(25))
+  if reason == "have changed" { open_tab("/").click("Mark 25 names") }
+  expect tab.is_disabled("Save household")
+  for target in ["Cancel", "Save household", css("dialog p", showing: reason)] {
+    expect is_in_view(tab, target, height)
+  }
+}
+
+test "a refusal is brought into view, clear of the buttons" {
+  set_time_limit(120s)
+  width = each(1280, 390)
+  tab = open_table(width, 800, "Ari / ".repeat(12) + "Una, his mother / Helga, his mother")
+  tab.click("Save household")
+  refusal = tab.bounding_box(css(".conflict"))
+  expect is_in_view(tab, css(".conflict"), 800) and is_in_view(tab, "Cancel", 800)
+  expect refusal.y + refusal.height <= tab.bounding_box("Cancel").y
 }
