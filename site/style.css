@@ -62,6 +62,9 @@ h3 {
 dialog.roomy { width: min(54rem, 100vw - 1.5rem); max-width: none; }
 dialog.widest { width: min(76rem, 100vw - 1.5rem); }
 
+/* What's in it is kept to the dialog's height, and does its own scrolling. */
+dialog.framed[open] { display: flex; flex-direction: column; }
+
 .fields { display: flex; gap: 0.6rem; align-items: end; }
 .fields > label { flex: 1; min-width: 0; }
 .fields > .short { flex: 0 0 6.5rem; }

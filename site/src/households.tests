@@ -235,4 +235,5 @@ test "on a phone every field of a row fits the screen, and is wide enough for a 
   }
 
   expect not tab.overflows_horizontally(css("dialog"))
+  expect not tab.overflows_horizontally(css("dialog .scrolling"))
 }

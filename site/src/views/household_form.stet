@@ -83,41 +83,55 @@ pub view HouseholdForm(extract: Extract, on.close) {
     }
   }
 
-  <dialog.AlertDialog class="roomy widest" aria-label="Household" on.close={leave()}>
+  <dialog.AlertDialog class="roomy widest framed" aria-label="Household" on.close={leave()}>
     <form class="household" on.submit={save()}>
-      <hgroup>
-        <h2 tabindex="-1" autofocus>"The household in {extract.citation()}"</h2>
-        <p>
-          "Check each guess. The rows that are ticked will be listed as different people. What has a lock is already marked."
-        </p>
-      </hgroup>
-      <label class="farm">
-        "Farm"
-        <input aria-label="Farm" value={edit @farm}/>
-        <small>"If you give one, it's the home of everyone who has none in this extract."</small>
-      </label>
-      if not @rowless.is_empty() { <Rowless lines={@rowless}/> }
-      <data_table.Table
-        table={@table}
-        label="The household"
-        class="in-pane"
-        empty="No line has a name that's marked or dotted. Mark the names first."
-      >
-        view cell(place, field) {
-          at = place.at
-          match field {
-            "line" => <LineCell text={extract.text} at={at} row={edit @rows[at]}/>
-            "name" => <NameCell at={at} row={edit @rows[at]}/>
-            "sex" => <SexCell at={at} row={edit @rows[at]}/>
-            "age" => <AgeCell at={at} row={edit @rows[at]}/>
-            "relation" => <RelationCell at={at} row={edit @rows[at]} marked={@marked_ties[at]}/>
-            else => if @rows[at].is_included and @rows[at].kin is not none {
-              <OwnersCell at={at} rows={@rows} on.change={@rows[at].owners = value}/>
+      <div class="scrolling">
+        <hgroup>
+          <h2 tabindex="-1" autofocus>"The household in {extract.citation()}"</h2>
+          <p>
+            "Check each guess. The rows that are ticked will be listed as different people. What has a lock is already marked."
+          </p>
+        </hgroup>
+        <label class="farm">
+          "Farm"
+          <input aria-label="Farm" value={edit @farm}/>
+          <small>"If you give one, it's the home of everyone who has none in this extract."</small>
+        </label>
+        if not @rowless.is_empty() { <Rowless lines={@rowless}/> }
+        <data_table.Table
+          table={@table}
+          label="The household"
+          class="in-pane"
+          empty="No line has a name that's marked or dotted. Mark the names first."
+        >
+          view cell(place, field) {
+            at = place.at
+            match field {
+              "line" => <LineCell text={extract.text} at={at} row={edit @rows[at]}/>
+              "name" => <NameCell at={at} row={edit @rows[at]}/>
+              "sex" => <SexCell at={at} row={edit @rows[at]}/>
+              "age" => <AgeCell at={at} row={edit @rows[at]}/>
+              "relation" => <RelationCell at={at} row={edit @rows[at]} marked={@marked_ties[at]}/>
+              else => if @rows[at].is_included and @rows[at].kin is not none {
+                <OwnersCell at={at} rows={@rows} on.change={@rows[at].owners = value}/>
+              }
             }
           }
-        }
-      </data_table.Table>
-      <div id="household-refusal" class="part">
+        </data_table.Table>
+        <div id="household-refusal" class="part">
+          if @refusal is some(:clash(clash)) {
+            <ClashReport clash={clash} subject="table"/>
+          } else if @refusal is some(:listed_separately(two)) {
+            <RowsReport
+              rows={two}
+              heading="Refused: these two rows are already one person."
+              has_links={false}
+            />
+            <p class="muted">"Leave one of them out, or undo their merger first."</p>
+          }
+        </div>
+      </div>
+      <footer>
         if @is_outdated {
           <p class="alert danger" role="alert">
             "This extract or its marks have changed since the table was opened, so it can't be saved. Cancel, and open it again."
@@ -126,18 +140,9 @@ pub view HouseholdForm(extract: Extract, on.close) {
           <p class="danger" role="status">
             "Row {at + 1} needs your attention before you can save."
           </p>
-        } else if @refusal is some(:clash(clash)) {
-          <ClashReport clash={clash} subject="table"/>
-        } else if @refusal is some(:listed_separately(two)) {
-          <RowsReport
-            rows={two}
-            heading="Refused: these two rows are already one person."
-            has_links={false}
-          />
-          <p class="muted">"Leave one of them out, or undo their merger first."</p>
+        } else if @rows.is_empty() {
+          <p class="danger" role="status">"There are no rows to save."</p>
         }
-      </div>
-      <footer>
         <button type="button" on.click={on.close()}>"Cancel"</button>
         // Enter in a cell mustn't save the rows that haven't been checked yet.
         <button
