@@ -1,9 +1,11 @@
 // Someone who has two given names is one person.
 import test_tabs { BrowserTab, css, wait }
 import ./driver {
-  correct_text, go_to, link, open_empty_farm, open_household, paste, paste_marked, save_household,
-  saved_records, state, ties, word,
+  correct_text, go_to, link, open_empty_farm, open_household, open_on, paste, paste_marked,
+  save_household, saved_records, state, ties, word,
 }
+import ./rules/fixtures { hunch }
+import ./sample/scribe { Scribe }
 
 with test_tabs
 
@@ -146,4 +148,29 @@ test "two people whom the rule joins can be marked alone, and stay two" {
 
   expect tab.texts(css(".mention")) == ["Jón", "Páll Einarsson"]
   expect labels(tab) == ["Jón", "Páll Einarsson"]
+}
+
+test "work that was saved with names cut in half opens as it was" {
+  var scribe = Scribe {}
+  scribe.paste("Skírnir", 1872, "Anna María, dóttir Jóns Páls Einarssonar")
+  (_, maria, father) =
+    (scribe.mark("Anna"), scribe.mark("María"), scribe.mark("Jóns Páls Einarssonar"))
+  scribe.archive.relabel(father, :name, "Jón Páls Einarsson", :male)
+  scribe.link("dóttir", maria, :daughter, father)
+  scribe.paste("Manntal", 1880, "Jón Páll Einarsson, bóndi, 40")
+  farmer = scribe.mark("Jón", [:aged(40)])
+  scribe.archive.list_household(scribe.extract, [farmer])
+  scribe.archive.merge(father, farmer, hunch)
+
+  tab = open_on(scribe)
+  tab.click("Skírnir, 1872")
+  expect tab.texts(css(".mention")) == ["Anna", "María", "Jóns Páls Einarssonar"]
+  expect ties(tab) == ["Jón Páls Einarsson is the father of María"]
+
+  tab.click("Manntal, 1880")
+  expect tab.texts(css(".mention")) == ["Jón"] and tab.is_visible("A household of 1")
+  tab.click("Read as a household")
+  expect tab.texts(css("dialog .known")) == ["Jón", "Male", "40"]
+  tab.click("Save household")
+  expect saved_records(tab) == scribe.archive.records
 }
