@@ -204,6 +204,9 @@ pub fn is_declined(written: Str, label: Str) -> Bool {
 pub fn standard_name(written: Str) -> (Text, Sex) {
   (label, sex) = standard_ends(written)
   var words: List<Text> = unicode.words(label).map(word => Text(word))
+
+  // With no patronymic, a word has to agree, since the Páls of "Jón Páls" is short for Pálsson.
+  needed: Inflection? = if has_patronymic(written) { none } else { inflection_of(written) }
   for at in 1..words.size {
     // What follows the given names, such as the farm in "Jóni á Bergi", stays as it's written.
     word = copy words[at]
@@ -212,12 +215,8 @@ pub fn standard_name(written: Str) -> (Text, Sex) {
     }
 
     known = known_as(word, sex) else continue
-    if not word.chars.all(unicode.is_word_char) { continue }
-
-    // The Páls of "Jón Páls" is short for Pálsson, and that of "Jóns Páls" is a given name.
-    if has_patronymic(written) or inflection_of(written).fits(word, may_be_man: true) {
-      words[at] = known.name
-    }
+    if needed is some(it) and not it.fits(word, may_be_man: true) { continue }
+    if word.chars.all(unicode.is_word_char) { words[at] = known.name }
   }
 
   (words.join(" "), sex)
