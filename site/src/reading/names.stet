@@ -283,6 +283,8 @@ fn inflection_of(written: Str) -> Inflection {
 // name has shown that it may be a man's, in another case.
 fn Inflection.fits(self, given: Str, may_be_man: Bool) -> Bool {
   known = known_as(given, @sex) else return false
-  is_declined(given, known.name) == @is_declined
-    and (sex_of_given(given) == @sex or (may_be_man and @sex == :male and @is_declined))
+  if is_declined(given, known.name) != @is_declined { return false }
+
+  // Only a name in -i is declined as a woman's is spelled. Ólafar isn't really a case of Ólafur.
+  sex_of_given(given) == @sex or (may_be_man and @is_declined and known.name.ends_with("i"))
 }

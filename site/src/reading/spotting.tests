@@ -36,6 +36,8 @@ test named {
   "Helga Páll Einarsson"      => "Helga / Páll Einarsson"
   "Helga Páls"                => "Helga / Páll"
   "Jóns Helga"                => "Jón / Helga"
+  "Ólafar Ara Oddssonar"      => "Ólöf / Ari Oddsson"
+  "Guðlaug Ara Oddssonar"     => "Guðlaug / Ari Oddsson"
   "Guðlaugs Maríu Jónsdóttur" => "Guðlaugur / María Jónsdóttir"
 
   // A second given name can end as a shortened patronymic does.
