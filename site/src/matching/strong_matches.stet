@@ -1,0 +1,47 @@
+// Merges all of the strong matches in one go.
+import ../rules/archive { Archive }
+import ../rules/records { Id }
+import ./comparison { Comparison }
+import ./doubts { find_doubts }
+import ./profile { build_profiles }
+import ./survey { Survey }
+
+pub fn strong_matches(survey: Survey) -> List<Comparison> {
+  survey.matches.filter(pair => pair.verdict == :strong)
+}
+
+// `survey` is of the archive as it was, so the pairs and their clues are those that were on show.
+// Returns a mention from each side of the pairs that had to be left unmerged.
+pub fn merge_strong_matches(edit archive: Archive, survey: Survey) -> List<(Id, Id)> {
+  var left = List<(Id, Id)>()
+  for pair in strong_matches(survey) {
+    (first, second) = (survey.profiles[pair.one].main.id, survey.profiles[pair.other].main.id)
+    if archive.people.are_one(first, second) { continue }
+
+    // Each pair was sound by itself, but an earlier merger can have changed who one of them is.
+    if are_kept_apart(archive, first, second) or is_doubted(archive, first, second) {
+      left.push((first, second))
+      continue
+    }
+
+    archive.merge(first, second, pair.clues.map(clue => clue.ground(survey.profiles))) catch _ {
+      left.push((first, second))
+    }
+  }
+
+  left
+}
+
+fn are_kept_apart(archive: Archive, first: Id, second: Id) -> Bool {
+  (one, other) = (archive.people.of(first), archive.people.of(second))
+  archive.records.distinctions.any(it => {
+    ends = (archive.people.of(it.first), archive.people.of(it.second))
+    ends == (one, other) or ends == (other, one)
+  })
+}
+
+fn is_doubted(archive: Archive, first: Id, second: Id) -> Bool {
+  (one, other) = (archive.people.of(first), archive.people.of(second))
+  profiles = build_profiles(archive)
+  not find_doubts(profiles[one], profiles[other], profiles).is_empty()
+}

@@ -1,0 +1,129 @@
+import ../rules/records { Detail, Span, Year }
+import ../sample/scribe { Scribe }
+import ./clues { add_person }
+import ./comparison { Verdict, compare }
+import ./survey { survey_of }
+
+// Any two namesakes who have these are a strong match.
+const lifetime: List<Detail> = [:born(1780), :died(1840)]
+
+fn add_dated(edit scribe: Scribe, name: Str) -> Id { add_person(edit scribe, name, 1840, lifetime) }
+
+fn press(edit scribe: Scribe) -> List<(Id, Id)> {
+  survey = survey_of(scribe.archive)
+  merge_strong_matches(edit scribe.archive, survey)
+}
+
+fn merged(scribe: Scribe) -> List<(Id, Id)> {
+  scribe.archive.records.mergers.map(it => (it.first, it.second))
+}
+
+fn verdict_on(archive: Archive, first: Id, second: Id) -> Verdict {
+  profiles = build_profiles(archive)
+  compare(profiles[archive.people.of(first)], profiles[archive.people.of(second)], profiles).verdict
+}
+
+test "three strong matches of one man need two mergers, and a weaker match gets none" {
+  var scribe = Scribe {}
+  jons = [1, 2, 3].map(_ => add_dated(edit scribe, "Jón"))
+  _ = add_person(edit scribe, "Jón", 1800, [:born(1780)])
+  expect strong_matches(survey_of(scribe.archive)).size == 3
+  expect press(edit scribe).is_empty()
+  expect merged(scribe) == [(jons[0], jons[1]), (jons[0], jons[2])]
+}
+
+test "a pair that's weaker by its turn is still merged, on the clues that it had" {
+  var scribe = Scribe {}
+  years: List<Year> = [1780, 1782, 1784]
+  jons = years.map(year => add_person(edit scribe, "Jón", 1840, [:born(year), :died(1840)]))
+  expect press(edit scribe).is_empty()
+  expect merged(scribe) == [(jons[0], jons[1]), (jons[1], jons[2])]
+  expect scribe.archive.records.mergers[1].grounds.map(it => it.text)
+    == ["Their years of birth agree: 1782 and 1784.", "Both died in 1840."]
+}
+
+test "a pair is left if an earlier merger has ruled it out, and later pairs are still merged" {
+  verdict = each(Verdict.listed_separately, :kept_apart, :doubtful, :two_mothers, :own_ancestor)
+  var scribe = Scribe {}
+  plain = add_dated(edit scribe, "Jón")
+  rival = if verdict == :doubtful { "Jón Einarsson" } else { "Jón Pálsson" }
+  scribe.paste("Census", 1840, "Jón Pálsson, {rival}, Una, Helga, Páll")
+  (one, other) = (scribe.mark("Jón Pálsson", lifetime), scribe.mark(rival, lifetime))
+  (una, helga, pall) = (scribe.mark("Una"), scribe.mark("Helga"), scribe.mark("Páll"))
+  match verdict {
+    :listed_separately => scribe.archive.list_household(scribe.extract, [one, other])
+    :kept_apart => scribe.archive.keep_apart(other, one)
+    :two_mothers => {
+      scribe.link("Una", una, :mother, one)
+      scribe.link("Helga", helga, :mother, other)
+    }
+    :own_ancestor => {
+      scribe.link("Páll", pall, :father, other)
+      scribe.link("Páll", pall, :son, one)
+    }
+    else => {}
+  }
+
+  aris = [1, 2].map(_ => add_dated(edit scribe, "Ari"))
+  decisions = copy scribe.archive.records.distinctions
+  expect press(edit scribe) == [(plain, other)]
+  expect merged(scribe) == [(plain, one), (aris[0], aris[1])]
+  expect verdict_on(scribe.archive, plain, other) == verdict
+  expect scribe.archive.records.distinctions == decisions
+}
+
+table Called | words: Str {
+  jon        | "Jón"
+  palsson    | "Jón Pálsson"
+  einarsson  | "Jón Einarsson"
+  una        | "Una"
+}
+
+type Few = Int where 0 <= it < 8
+type Listed = List<(Called, Few)> where 4 <= it.size <= 8
+type Decision = keep_apart | list | father | mother | spouse
+type Decisions = List<(Decision, Few, Few)> where it.size <= 5
+
+// Most of these namesakes are strong matches, until the decisions set them against each other.
+fn crowded_farm(listed: Listed, decisions: Decisions) -> Scribe {
+  var scribe = Scribe {}, ids = List<Id>()
+  scribe.paste("Census", 1840, listed.map(it => it.0.words).join(", "))
+  for (called, years) in listed {
+    born: Year = years + (if called == :una { 1760 } else { 1780 })
+    ids.push(scribe.mark(called.words, [:born(born), :died(1840)]))
+  }
+
+  for (decision, one, other) in decisions {
+    (first, second) = (ids[one % ids.size], ids[other % ids.size])
+    match decision {
+      :keep_apart => scribe.archive.keep_apart(first, second)
+      :list =>
+        scribe.archive.list_household(scribe.extract, ids.filter(it => it == first or it == second))
+      :father => scribe.archive.add_tie(first, :father, second, Span { start: 0, end: 1 })
+      :mother => scribe.archive.add_tie(first, :mother, second, Span { start: 0, end: 1 })
+      :spouse => scribe.archive.add_tie(first, :spouse, second, Span { start: 0, end: 1 })
+    } catch _ {}
+  }
+
+  scribe
+}
+
+test "a press does what comparing each strong match in turn would allow" (
+  listed: Listed,
+  decisions: Decisions,
+) {
+  var scribe = crowded_farm(listed, decisions)
+  var by_hand = copy scribe.archive, left = List<(Id, Id)>()
+  shown = survey_of(by_hand)
+  for card in shown.matches {
+    if card.verdict != :strong or by_hand.people.are_one(card.one, card.other) { continue }
+    if verdict_on(by_hand, card.one, card.other) is :strong | :fair | :weak | :name_only {
+      by_hand.merge(card.one, card.other, card.grounds("", shown.profiles))
+    } else {
+      left.push((card.one, card.other))
+    }
+  }
+
+  expect press(edit scribe) == left
+  expect scribe.archive.records == by_hand.records
+}
