@@ -3,6 +3,7 @@ import widgets/dialog
 import widgets/shortcuts { Command }
 import widgets/tabs
 import widgets/toasts
+import ./matching/strong_matches { merge_strong_matches }
 import ./reading/extract_correction { correct_extract }
 import ./reading/rewording { reword }
 import ./rules/archive { Archive }
@@ -19,7 +20,8 @@ import ./views/records_screen { RecordsScreen }
 import ./views/toolbar { Notices, Toolbar, UnsavedNotice }
 import ./views/unresolved_screen { UnresolvedScreen }
 
-// No handler adds a merger except by `desk.merge`, or by starting on other records altogether.
+// No handler adds a merger except by `desk.merge` or `desk.merge_strong`, or by starting on other
+// records altogether.
 claim before desk.amend(was, next) {
   every merger in next.mergers { was.mergers.has(merger) }
 }
@@ -31,7 +33,7 @@ claim before desk.replace_all(next) {
 }
 
 // No handler gives a merger grounds of its own making.
-claim never uses Archive.merge except [desk.merged]
+claim never uses Archive.merge except [desk.merged, merge_strong_matches]
 
 // No handler corrects an extract without the checks on its ties and its unsure marks.
 claim never uses reword except [correct_extract]
@@ -40,7 +42,7 @@ claim never uses reword except [correct_extract]
 claim never uses Archive.list_household except [save_household]
 
 // Nothing is saved in any other way, apart from what Undo and Redo bring back.
-claim never uses desk.save except [desk.amend, desk.merge, desk.replace_all]
+claim never uses desk.save except [desk.amend, desk.merge, desk.merge_strong, desk.replace_all]
 claim never uses Storage.set except [desk.save, desk.step_back, desk.step_forward]
 
 const config = site.Config { base: "./" }

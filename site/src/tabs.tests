@@ -1,6 +1,6 @@
 // One tab never erases what another has saved, or what's being typed in it.
 import test_tabs { BrowserTab, css, open_tab }
-import ./driver { open_empty_farm, paste, word }
+import ./driver { go_to, open_empty_farm, paste, state, word }
 
 with test_tabs
 
@@ -23,13 +23,21 @@ test "a tab that has missed another's work catches up, and keeps what was typed"
 }
 
 // The claims in app.stet say that there's no other way to save.
-type Saving = change | correction | merger | replacement | undo | redo
+type Saving = change | correction | merger | strong_matches | replacement | undo | redo
 
 test "no way of saving writes over work that the tab has missed" {
   saving = each(Saving.all)
   tab = open_empty_farm()
   paste(tab, "Deed", "1700", "Ari Pálsson sold it. Ari signed, and he left.")
   tab.click("Mark 2 names")
+  if saving == :strong_matches {
+    for name in ["Ari Pálsson", "Ari"] {
+      tab.click(word(name))
+      state(tab, "Born in", "1650")
+      state(tab, "Died in", "1700")
+    }
+  }
+
   tab.click(word("he"))
   tab.click("Mark as a mention")
   tab.click("Undo")
@@ -48,6 +56,12 @@ test "no way of saving writes over work that the tab has missed" {
       tab.click("Compare with Ari Pálsson (seen 1700)")
       tab.type("Your reason", "The seller signs")
       tab.click("Merge them")
+    }
+    :strong_matches => {
+      go_to(tab, "Matches")
+      tab.click("Merge 1 strong match")
+      expect tab.count(css(".toast")) == 1
+      go_to(tab, "Records")
     }
     :replacement => for step in ["More", "Start an empty farm", "Replace"] { tab.click(step) }
     :undo => tab.click("Undo")

@@ -3,6 +3,7 @@ import router
 import storage
 import extra/undo
 import widgets/toasts
+import ../matching/strong_matches { merge_strong_matches }
 import ../matching/survey { survey_of }
 import ../matching/warrant { Warrant }
 import ../reading/extract_correction { correct_extract }
@@ -68,6 +69,14 @@ fn merged(first: Id, second: Id, warrant: Warrant) -> Records fails Refusal {
   var changed = copy @archive
   changed.merge(first, second, warrant.grounds(one, other, @profiles))
   changed.records
+}
+
+// Merges the strong matches as one step. Returns the pairs that were left, or none if the tab was
+// out of date.
+pub fn merge_strong() -> List<(Id, Id)>? {
+  var changed = copy @archive
+  left = merge_strong_matches(edit changed, @survey)
+  if save(changed.records) { left } else { none }
 }
 
 // Puts a saved copy, the sample or an empty farm in place of the records.

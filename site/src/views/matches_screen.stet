@@ -5,6 +5,7 @@ import ../state/desk
 import ../state/place
 import ./evidence { Evidence }
 import ./parts { PersonName, VerdictBadge }
+import ./merge_strong { MergeStrong }
 import ./passage { Passage }
 
 pub view MatchesScreen() {
@@ -16,6 +17,7 @@ pub view MatchesScreen() {
           "Namesakes who have more than the name in common. Nothing is merged until you say so."
         </p>
       </hgroup>
+      <MergeStrong/>
       if desk.survey.matches.is_empty() {
         <p class="empty">
           "Nothing to suggest. Ages, homes and family ties give the page more to go on."

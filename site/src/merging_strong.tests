@@ -1,0 +1,128 @@
+// Merging the strong matches with one button.
+import test_tabs { BrowserTab, css, open_tab }
+import ./driver { counts, go_to, open_empty_farm, open_household, save_household, saved_records }
+
+with test_tabs
+
+// Each line of the census of 1835, and that person's age.
+const jon: (Str, Int) = ("Jón Einarsson, bóndi", 40)
+const gudrun: (Str, Int) = ("Guðrún Pálsdóttir, kona hans", 38)
+const einar: (Str, Int) = ("Einar Jónsson, sonur þeirra", 10)
+const thora: (Str, Int) = ("Þóra Oddsdóttir, vinnukona", 22)
+
+// Saves these people as a household in each year, and turns to Matches.
+fn open_censuses(people: [(Str, Int)], years: [Int]) -> BrowserTab {
+  tab = open_empty_farm()
+  for year in years {
+    lines = people.map(((line, age)) => "{line}, {age + year - 1835}")
+    open_household(tab, "Manntal", "{year}", lines.join(" / "))
+    save_household(tab, "Hóll")
+  }
+
+  go_to(tab, "Matches")
+  tab
+}
+
+fn open_family() -> BrowserTab { open_censuses([jon, gudrun, einar, thora], [1835, 1840]) }
+
+// The button's words, if it's there.
+fn offer(tab: BrowserTab) -> List<Text> { tab.texts(css(".matches > button.primary")) }
+
+// The newest comes first, and each is read without its button.
+fn messages(tab: BrowserTab) -> List<Text> {
+  tab.texts(css(".toast")).map(it => it.replace(" ×", ""))
+}
+
+// Each card under "Could be one person", as its verdict and the two names.
+fn cards(tab: BrowserTab) -> List<Text> {
+  names = tab.texts(css(".matches .match .name"))
+  verdicts = tab.texts(css(".matches .match .verdict"))
+  List.filled_by(verdicts.size, at => "{verdicts[at]}: {names[at * 2]} / {names[at * 2 + 1]}")
+}
+
+// The name on each merger that's saved.
+fn merged(tab: BrowserTab) -> List<Text> {
+  records = saved_records(tab)
+  records.mergers.filter_map(it => records.mention(it.first)?.label)
+}
+
+test "the invented farm's two strong matches are merged, and its weak one is left" {
+  tab = open_tab("/")
+  go_to(tab, "Matches")
+  tab.click("Merge 2 strong matches")
+  expect messages(tab) == ["Made 2 mergers."] and tab.count(css("dialog")) == 0
+  expect cards(tab) == ["Weak match: Sigríður Bjarnadóttir / Sigríður"] and offer(tab).is_empty()
+  expect counts(tab) == ["7", "1", "8", "4"]
+}
+
+test "a pair that becomes strong waits for the next press" {
+  tab = open_family()
+  tab.click("Merge 2 strong matches")
+  expect merged(tab) == ["Jón Einarsson", "Guðrún Pálsdóttir"]
+  thoras = "Fair match: Þóra Oddsdóttir / Þóra Oddsdóttir"
+  expect cards(tab) == ["Strong match: Einar Jónsson / Einar Jónsson", thoras]
+  expect offer(tab) == ["Merge 1 strong match"]
+
+  tab.click("Merge 1 strong match")
+  expect messages(tab)[0] == "Made 1 merger." and cards(tab) == [thoras] and offer(tab).is_empty()
+}
+
+test "a double click is one press, and so is a held key" {
+  tab = open_family()
+  if each(true, false) {
+    tab.double_click("Merge 2 strong matches")
+  } else {
+    tab.focus("Merge 2 strong matches")
+    tab.key_down("enter")
+    tab.key_repeat("enter")
+    tab.key_up("enter")
+  }
+
+  expect merged(tab) == ["Jón Einarsson", "Guðrún Pálsdóttir"]
+  expect messages(tab) == ["Made 2 mergers."] and offer(tab) == ["Merge 1 strong match"]
+}
+
+test "a merger's grounds are the clues that were on its card, and it can be unmerged alone" {
+  tab = open_family()
+  tab.click("Merge 2 strong matches")
+  go_to(tab, "People")
+  tab.click("Guðrún Pálsdóttir (b. c. 1797)")
+  expect tab.texts(css(".mergers li p")) == [
+    "Each has a husband called Jón Einarsson. Each has a son called Einar Jónsson. Their years of birth agree: c. 1797 and c. 1797. Both lived at Hóll, within a generation.",
+  ]
+  tab.click("Unmerge Guðrún Pálsdóttir (Manntal, 1835) and Guðrún Pálsdóttir (Manntal, 1840)")
+  expect merged(tab) == ["Jón Einarsson"]
+}
+
+test "a press is one step for Undo and Redo, and outlasts a reload" {
+  tab = open_family()
+  before = saved_records(tab)
+  tab.click("Merge 2 strong matches")
+  after = saved_records(tab)
+  tab.click("Undo")
+  expect saved_records(tab) == before and before.mergers.is_empty() and before.listings.size == 8
+  expect offer(tab) == ["Merge 2 strong matches"]
+
+  tab.click("Redo")
+  expect saved_records(tab) == after and after.mergers.size == 2 and tab.is_disabled("Redo")
+  tab.reload()
+  go_to(tab, "Matches")
+  expect saved_records(tab) == after and offer(tab) == ["Merge 1 strong match"]
+}
+
+test "the matches behind Show more are merged too, and a pair that's already one is passed over" {
+  tab = open_censuses([jon, gudrun], [1835, 1840, 1845, 1850, 1855])
+  expect cards(tab).size == 12
+  tab.click("Merge 20 strong matches")
+  expect messages(tab) == ["Made 8 mergers."] and counts(tab) == ["5", "0", "2", "0"]
+  go_to(tab, "People")
+  for person in ["Guðrún Pálsdóttir (b. c. 1797)", "Jón Einarsson (b. c. 1795)"] {
+    tab.click(person)
+    expect tab.count(css(".mergers li")) == 4
+  }
+}
+
+test "with no strong match there's no button" {
+  tab = open_censuses([thora], [1835, 1840])
+  expect cards(tab) == ["Fair match: Þóra Oddsdóttir / Þóra Oddsdóttir"] and offer(tab).is_empty()
+}

@@ -1,0 +1,1 @@
+button.primary { justify-self: start; }
