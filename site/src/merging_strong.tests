@@ -122,6 +122,48 @@ test "the matches behind Show more are merged too, and a pair that's already one
   }
 }
 
+// The couple of 1835 is a strong match for both couples of each later household.
+fn open_two_couples(years: [Int]) -> BrowserTab {
+  tab = open_censuses([jon, gudrun], [1835])
+  go_to(tab, "Records")
+  for year in years {
+    (his, hers) = (year - 1795, year - 1797)
+    couple = "Jón Einarsson, bóndi, {his} / Guðrún Pálsdóttir, kona hans, {hers}"
+    open_household(tab, "Manntal", "{year}", "{couple} / {couple}")
+    save_household(tab, "Hóll")
+  }
+
+  go_to(tab, "Matches")
+  tab
+}
+
+fn left(tab: BrowserTab) -> List<Text> { tab.texts(css(".left li")) }
+
+test "each two people who were left unmerged are listed once, and their passages can be seen" {
+  tab = open_two_couples([1840, 1845])
+  tab.click("Merge 16 strong matches")
+  expect messages(tab) == ["Made 6 mergers."] and offer(tab).is_empty()
+  jons = "Jón Einarsson (b. c. 1795) and Jón Einarsson (b. c. 1795)"
+  gudruns = "Guðrún Pálsdóttir (b. c. 1797) and Guðrún Pálsdóttir (b. c. 1797)"
+  expect left(tab) == [jons, gudruns].map(it => "{it} Refused: listed separately See why")
+  tab.click("See why {jons} were left")
+  expect tab.has_text(css("dialog"), "Refused: a household lists them as two people.")
+}
+
+test "the pairs that were left follow Undo and Redo, and never show on another farm" {
+  tab = open_two_couples([1840])
+  tab.click("Merge 4 strong matches")
+  expect left(tab).size == 2
+  tab.click("Undo")
+  expect left(tab).is_empty()
+  tab.click("Redo")
+  expect left(tab).size == 2
+
+  other = open_tab("/")
+  for step in ["More", "Load the sample farm", "Replace"] { other.click(step) }
+  expect offer(tab) == ["Merge 2 strong matches"] and left(tab).is_empty()
+}
+
 test "with no strong match there's no button" {
   tab = open_censuses([thora], [1835, 1840])
   expect cards(tab) == ["Fair match: Þóra Oddsdóttir / Þóra Oddsdóttir"] and offer(tab).is_empty()

@@ -1,9 +1,9 @@
 // Merges all of the strong matches in one go.
 import ../rules/archive { Archive }
 import ../rules/records { Id }
-import ./comparison { Comparison }
+import ./comparison { Comparison, compare }
 import ./doubts { find_doubts }
-import ./profile { build_profiles }
+import ./profile { Profiles, build_profiles }
 import ./survey { Survey }
 
 pub fn strong_matches(survey: Survey) -> List<Comparison> {
@@ -30,6 +30,24 @@ pub fn merge_strong_matches(edit archive: Archive, survey: Survey) -> List<(Id, 
   }
 
   left
+}
+
+// How the pairs that were left compare now, with each two people once. It passes over any that have
+// since been merged or unmarked, or are a match again.
+pub fn still_left(left: [(Id, Id)], archive: Archive, profiles: Profiles) -> List<Comparison> {
+  var pairs = Set<(Id, Id)>()
+  for (first, second) in left {
+    (one, other) = (archive.people.of(first), archive.people.of(second))
+    if one != other { pairs.add((min(one, other), max(one, other))) }
+  }
+
+  var found = List<Comparison>()
+  for (one, other) in pairs {
+    pair = compare(profiles.get(one) else continue, profiles.get(other) else continue, profiles)
+    if not pair.verdict.is_match() { found.push(pair) }
+  }
+
+  found
 }
 
 fn are_kept_apart(archive: Archive, first: Id, second: Id) -> Bool {

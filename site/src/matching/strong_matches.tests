@@ -72,6 +72,24 @@ test "a pair is left if an earlier merger has ruled it out, and later pairs are 
   expect scribe.archive.records.distinctions == decisions
 }
 
+test "a pair that waited on its mothers is a match again once they're merged" {
+  var scribe = Scribe {}
+  plain = add_dated(edit scribe, "Jón")
+  sons = [1, 2].map(_ => {
+    scribe.paste("Census", 1840, "Jón, Una")
+    son = scribe.mark("Jón", lifetime)
+
+    // The mothers have weaker clues than the sons, so their turn comes later.
+    mother = scribe.mark("Una", [:born(1750), :lived_at("Hóll")])
+    scribe.link("Una", mother, :mother, son)
+    son
+  })
+
+  left = press(edit scribe)
+  expect left == [(plain, sons[1])] and verdict_on(scribe.archive, plain, sons[1]) == :strong
+  expect still_left(left, scribe.archive, build_profiles(scribe.archive)).is_empty()
+}
+
 table Called | words: Str {
   jon        | "Jón"
   palsson    | "Jón Pálsson"
