@@ -29,6 +29,7 @@ pub type Doubt =
   | child_at(age: Int, parent: Id)
   | dead_parent(parent: Id, child: Id)
 
+// `profiles` need only have these two and their relatives.
 pub fn find_doubts(one: Profile, other: Profile, profiles: Profiles) -> List<Doubt> {
   var doubts = List<Doubt>()
   if not one.names.is_empty() and not other.names.is_empty() and not shares_given_name(one, other) {

@@ -144,12 +144,27 @@ fn search_key(word: Str) -> Text {
 
 pub type Profiles = Map<Id, Profile>
 
-pub fn build_profiles(archive: Archive) -> Profiles {
+pub fn build_profiles(archive: Archive) -> Profiles { build_wanted(archive, _ => true) }
+
+// The profiles of just these two people and their relatives, which is much quicker.
+pub fn profiles_around(archive: Archive, one: Id, other: Id) -> Profiles {
+  var wanted = Set.of([one, other])
+  for tie in archive.records.ties {
+    (relative, subject) = (archive.people.of(tie.relative), archive.people.of(tie.subject))
+    if subject == one or subject == other { wanted.add(relative) }
+    if relative == one or relative == other { wanted.add(subject) }
+  }
+
+  build_wanted(archive, id => wanted.has(id))
+}
+
+fn build_wanted(archive: Archive, is_wanted: fn(Id) -> Bool) -> Profiles {
   // The stems are slow to work out, and a few names serve for everyone.
   var profiles = Profiles(), stems = Map<Text, List<Text>>()
   (records, people) = (archive.records, archive.people)
   for mention in records.mentions {
     id = people.of(mention.id)
+    if not is_wanted(id) { continue }
     edit profile = profiles.get_or_insert(id, Profile { id, main: mention })
     profile.add_mention(mention, records.year_of(mention.id))
     if mention.form == :name and mention.label.words().next() is some(given) {
@@ -158,31 +173,34 @@ pub fn build_profiles(archive: Archive) -> Profiles {
     }
   }
 
-  for fact in date_facts(records.facts, records) {
+  for fact in date_facts(records.facts.filter(it => is_wanted(people.of(it.mention))), records) {
     profiles[people.of(fact.mention)].add_detail(fact.detail, fact.year)
   }
 
   for tie in records.ties {
     (relative, subject) = (people.of(tie.relative), people.of(tie.subject))
     (relation, inverse) = relations_of(tie.role)
-    add_once(edit profiles[subject].relatives, Relative { relation, person: relative })
-    add_once(edit profiles[relative].relatives, Relative { relation: inverse, person: subject })
-    if tie.role == :mother { add_once(edit profiles[relative].sexes, Sex.female) }
-    if tie.role == :father { add_once(edit profiles[relative].sexes, Sex.male) }
-    if tie.role == :spouse and records.year_of(tie.subject) is some(year) {
-      profiles[relative].years_married.push(year)
-      profiles[subject].years_married.push(year)
+    married = if tie.role == :spouse { records.year_of(tie.subject) } else { none }
+    if is_wanted(subject) { profiles[subject].add_relative(relation, relative, married) }
+    if is_wanted(relative) {
+      profiles[relative].add_relative(inverse, subject, married)
+      if tie.role == :mother { add_once(edit profiles[relative].sexes, Sex.female) }
+      if tie.role == :father { add_once(edit profiles[relative].sexes, Sex.male) }
     }
   }
 
   for pair in records.distinctions {
     (first, second) = (people.of(pair.first), people.of(pair.second))
-    profiles[first].kept_from.push(KeptFrom { person: second, distinction: pair.id })
-    profiles[second].kept_from.push(KeptFrom { person: first, distinction: pair.id })
+    for (id, person) in [(first, second), (second, first)] {
+      if is_wanted(id) {
+        profiles[id].kept_from.push(KeptFrom { person, distinction: pair.id })
+      }
+    }
   }
 
   for listing in records.listings {
-    profiles[people.of(listing.mention)].households.push(listing.extract)
+    id = people.of(listing.mention)
+    if is_wanted(id) { profiles[id].households.push(listing.extract) }
   }
 
   profiles
@@ -194,6 +212,11 @@ fn Profile.add_mention(edit self, mention: Mention, year: Int?) {
   if mention.form == :name { add_once(edit @names, read_name(mention.label)) }
   if mention.sex != :unknown { add_once(edit @sexes, mention.sex) }
   if year is some(known) { add_once(edit @years_mentioned, known) }
+}
+
+fn Profile.add_relative(edit self, relation: Relation, person: Id, married: Int?) {
+  add_once(edit @relatives, Relative { relation, person })
+  if married is some(year) { @years_married.push(year) }
 }
 
 fn fullness(mention: Mention) -> Int {

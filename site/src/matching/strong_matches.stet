@@ -3,7 +3,7 @@ import ../rules/archive { Archive }
 import ../rules/records { Id }
 import ./comparison { Comparison, compare }
 import ./doubts { find_doubts }
-import ./profile { Profiles, build_profiles }
+import ./profile { Profiles, profiles_around }
 import ./survey { Survey }
 
 pub fn strong_matches(survey: Survey) -> List<Comparison> {
@@ -60,6 +60,6 @@ fn are_kept_apart(archive: Archive, first: Id, second: Id) -> Bool {
 
 fn is_doubted(archive: Archive, first: Id, second: Id) -> Bool {
   (one, other) = (archive.people.of(first), archive.people.of(second))
-  profiles = build_profiles(archive)
+  profiles = profiles_around(archive, one, other)
   not find_doubts(profiles[one], profiles[other], profiles).is_empty()
 }

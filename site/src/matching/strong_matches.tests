@@ -2,6 +2,7 @@ import ../rules/records { Detail, Span, Year }
 import ../sample/scribe { Scribe }
 import ./clues { add_person }
 import ./comparison { Verdict, compare }
+import ./profile { build_profiles }
 import ./survey { survey_of }
 
 // Any two namesakes who have these are a strong match.
@@ -144,4 +145,20 @@ test "a press does what comparing each strong match in turn would allow" (
 
   expect press(edit scribe) == left
   expect scribe.archive.records == by_hand.records
+}
+
+test "the profiles around a pair are whole, and give the same doubts as everyone's do" (
+  listed: Listed,
+  decisions: Decisions,
+) {
+  var scribe = crowded_farm(listed, decisions)
+  _ = press(edit scribe)
+  everyone = build_profiles(scribe.archive)
+  for _, one in everyone {
+    for _, other in everyone {
+      around = profiles_around(scribe.archive, one.id, other.id)
+      expect around.all((id, profile) => profile == everyone[id])
+      expect find_doubts(one, other, around) == find_doubts(one, other, everyone)
+    }
+  }
 }
