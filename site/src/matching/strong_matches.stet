@@ -1,6 +1,6 @@
 // Merges all of the strong matches in one go.
-import ../rules/archive { Archive }
-import ../rules/records { Id }
+import ../rules/archive { Archive, are_statements_equal }
+import ../rules/records { Id, Merger }
 import ./comparison { Comparison, compare }
 import ./doubts { find_doubts }
 import ./profile { Profiles, profiles_around }
@@ -13,8 +13,34 @@ pub fn strong_matches(survey: Survey) -> List<Comparison> {
 // `survey` is of the archive as it was, so the pairs and their clues are those that were on show.
 // Returns a mention from each side of the pairs that had to be left unmerged.
 pub fn merge_strong_matches(edit archive: Archive, survey: Survey) -> List<(Id, Id)> {
+  spec was = old archive
+
+  // It merges no pair that wasn't a strong match, and on no grounds but that pair's clues.
+  claim every merger in archive.records.mergers {
+    was.records.mergers.has(merger) or is_of_strong_match(merger, survey)
+  }
+
+  // Every strong match ends as one person, or is reported.
+  claim every pair in survey.matches {
+    if pair.verdict == :strong { is_dealt_with(pair, survey, archive, result) }
+  }
+
+  // Two people whom the historian has kept apart stay apart, even by way of a third.
+  claim are_still_apart(archive, was)
+
+  claim every merger in was.records.mergers { archive.records.mergers.has(merger) }
+  claim are_statements_equal(archive.records, was.records)
+
   var left = List<(Id, Id)>()
-  for pair in strong_matches(survey) {
+  pairs = strong_matches(survey)
+  for at, pair in pairs {
+    invariant every merger in archive.records.mergers {
+      was.records.mergers.has(merger) or is_of_strong_match(merger, survey)
+    }
+
+    invariant every done in pairs[..at] { is_dealt_with(done, survey, archive, left) }
+    invariant are_still_apart(archive, was)
+
     (first, second) = (survey.profiles[pair.one].main.id, survey.profiles[pair.other].main.id)
     if archive.people.are_one(first, second) { continue }
 
@@ -30,6 +56,35 @@ pub fn merge_strong_matches(edit archive: Archive, survey: Survey) -> List<(Id, 
   }
 
   left
+}
+
+spec fn is_of_strong_match(merger: Merger, survey: Survey) -> Bool {
+  any pair in survey.matches {
+    pair.verdict == :strong
+      and survey.profiles.get(pair.one)?.main.id == merger.first
+      and survey.profiles.get(pair.other)?.main.id == merger.second
+      and merger.grounds == pair.clues.map(clue => clue.ground(survey.profiles))
+  }
+}
+
+spec fn is_dealt_with(
+  pair: Comparison,
+  survey: Survey,
+  archive: Archive,
+  left: [(Id, Id)],
+) -> Bool {
+  survey.profiles.get(pair.one) is some(one)
+    and survey.profiles.get(pair.other) is some(other)
+    and (archive.people.are_one(one.main.id, other.main.id)
+      or left.has((one.main.id, other.main.id)))
+}
+
+spec fn are_still_apart(now: Archive, was: Archive) -> Bool {
+  every pair in was.records.distinctions {
+    if not was.people.are_one(pair.first, pair.second) {
+      now.records.distinctions.has(pair) and not now.people.are_one(pair.first, pair.second)
+    }
+  }
 }
 
 // How the pairs that were left compare now, with each two people once. It passes over any that have
