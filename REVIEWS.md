@@ -98,3 +98,90 @@ I saw each of these. They're documented or could be meant, but can hurt.
 - **Some wrong guesses are ready to save.** "Einar, son of Jón's wife" makes Jón his father. In a
   household, "f. 12.3.1830" gives the age 12, "1/2 árs" gives 1, and a bare "Kristinn" is Kristín,
   female. A tab or a no-break space before a patronymic leaves it out of the name.
+
+## 2027-01-09, second review, of 0db75d7
+
+The code is as it was, so the three bugs above still stand. I looked where that review didn't: at
+the doubts, names that are given by hand, what's copied and printed, the keyboard, and taking people
+apart in a large archive. I saw all that follows in the built page, in Chromium. Slashes and
+households are as above.
+
+These held: Ctrl+Z in a dialog, Enter held down on the button, double clicks on Mark as a mention
+and Link them, and a loop that only a second merger closes. Text with emoji, tabs, control characters
+and decomposed accents came back unchanged from a saved copy. With 2,400 mentions and 2,320 mergers,
+a split, an unmerge, a deletion and the download each took under a second. In tests, drawn text put
+through a table, a correction and a story gave no panic, and nor did 1,500 random steps.
+
+### 4. Two people who lived 198 years apart are a Strong match, and the button merges them
+
+**Input.** Save this household for 1703 and again for 1901. Only the children have ages.
+
+    Jón Jónsson, bóndi / Guðrún Jónsdóttir, kona hans / Jón Jónsson, sonur þeirra, 10 / Guðrún Jónsdóttir, dóttir þeirra, 8 / Sigríður Jónsdóttir, dóttir þeirra, 5
+
+**Right answer.** Both pairs of parents are Doubtful, and there's no button. Each parent is marked as
+living at Hóll in that year, and nobody lives in both. README.md puts the longest life at 105 years.
+Give the Guðrún of 1703 an age, and the page does say "They would have been 236 years old in 1901."
+
+**What it did.** It offered "Merge 2 strong matches", with nothing against either, and merged them.
+Guðrún's story makes her the mother of children born c. 1693 and c. 1896, and ends "She is recorded
+at Hóll from 1703 to 1901." It has no warning, and gets none if her age is added after the merger.
+
+With just the first two lines, each pair is a Weak match, and Merge them asks for no reason.
+
+### 5. "Yngri" after a name is taken for the surname, so men of different fathers are merged
+
+**Input.** Save two households. In each table, add "yngri" (the younger) to the name in row 1, as
+the record has it.
+
+    1835: Jón Einarsson yngri, bóndi, 40 / Guðrún Pálsdóttir, kona hans, 38
+    1840: Jón Oddsson yngri, bóndi, 45 / Guðrún Pálsdóttir, kona hans, 43
+
+**Right answer.** The two Jóns are no match, as when "yngri" is left out. README.md says "Names are
+compared by the first given name and the surname", and theirs are Einarsson and Oddsson.
+
+**What it did.** They were a Strong match with nothing against it. So were the wives, on the false
+clue "Each has a husband called Jón Einarsson yngri". The button merged both pairs, and his story has
+no warning.
+
+It also parts one man. Mark "Jón Einarsson yngri, bóndi, 40" of 1835 with Add the word after, and
+save it and "Jón Einarsson, bóndi, 45" of 1840 as households. The two are Doubtful, because "Their
+surnames differ". Matches and Unresolved both count 0, and People has him twice, so nothing leads her
+to the mistake. A "Jón á Hóli" is Doubtful against Jón Einarsson too, and counted as resolved.
+
+### 6. A printed life story cuts off the family chart
+
+**Input.** Save this household for 1835, and print Jón's story on A4.
+
+    Jón Einarsson, bóndi, 40 / Guðrún Pálsdóttir, kona hans, 38 / Einar Jónsson, sonur þeirra, 12 / Páll Jónsson, sonur þeirra, 10 / Sigurður Jónsson, sonur þeirra, 8 / Guðmundur Jónsson, sonur þeirra, 6 / Ólafur Jónsson, sonur þeirra, 4
+
+**Right answer.** The chart has all five sons, since paper can't be scrolled.
+
+**What it did.** It printed three sons, the edge of a fourth box, and a scroll bar. The sentences
+above the chart do name all five.
+
+### For the owner to decide
+
+I saw each of these too.
+
+- **Two brothers called Jón are a Strong match outside a household.** Link both "Jón eldri, sonur
+  þeirra" and "Jón yngri, sonur þeirra" to their parents in one probate record, and the button
+  offers to merge them.
+- **So are two farmers in the same census.** Save a Jón Jónsson of 40 at Hóll and one of 41 at Nes,
+  both in 1835, with wives called Guðrún Jónsdóttir who are 38 and 60. After a press he's married to
+  both and lives at both farms in 1835, with no warning.
+- **A step tie is told as fostering.** "Páll Oddsson, stjúpsonur hans" gives "He was fostered by Jón
+  Einarsson", cited to a record that doesn't say so. Only siblings are told as "foster or step".
+- **Copy and Download leave out a story's warnings and the grounds for its mergers.** A merger on the
+  reason "A guess for now", which has "Worth a second look" on the page, reads as settled there.
+- **A household's guesses can give the wrong birth mother,** and the story doesn't warn. Under "Einar
+  Oddsson, faðir hans, 70", the line "Sigríður Árnadóttir, móðir hans, 68" makes her Einar's mother,
+  though she's the younger. After a second couple whose wife is "kona Páls", "Oddur Pálsson, sonur
+  þeirra" goes to the first couple, even once her "of" is filled in. With a space in it, "tengda
+  móðir hans" is a birth mother, and "uppeldis sonur hans" a son by birth.
+- **Correcting a kin word leaves the tie.** Change "sonur hans" to "bróðir hans", and the story has
+  "He was the son of Jón Einarsson" above a passage that says brother, with no warning.
+- **The warning on splitting a mother understates it.** It says that "a merger of" each child is
+  undone. Over 30 yearly households, all 29 mergers of each of her eight children went.
+- **"They're both called Jón" passes as a reason,** though "They are both called Jón" is turned down.
+  So does "Same name, same man".
+- **A man's family name in -sen is rewritten.** Magnús Stephensen is guessed as Magnús Stephensson.
