@@ -1,6 +1,7 @@
 // One tab never erases what another has saved, or what's being typed in it.
 import test_tabs { BrowserTab, css, open_tab }
 import ./driver { go_to, open_empty_farm, paste, state, word }
+import ./rules/loading { read_records }
 
 with test_tabs
 
@@ -110,4 +111,31 @@ test "a correction's typing outlasts its extract, however another tab removes th
   saved = tab.stored(:unsent, "records")
   tab.click("Save extract")
   expect tab.value("Text") == "Ari sold it" and tab.stored(:unsent, "records") == saved
+}
+
+test "a tab that couldn't save keeps its work on show, and leaves what another saved since" {
+  (tab, other) = (open_empty_farm(), open_tab("/"))
+  tab.set_storage_full(true)
+  paste(tab, "Deed", "1700", "Ari")
+  tab.set_storage_full(false)
+  paste(other, "Will", "1701", "Guðrún Pálsdóttir")
+
+  tab.click("Undo")
+  expect other.texts(css("#text")) == ["Guðrún Pálsdóttir"]
+  expect tab.texts(css(".toast")).count(it => it.contains("changed in another tab")) == 1
+  paste(tab, "Tax roll", "1702", "Una")
+  expect tab.value("Text") == "Una"
+  expect tab.texts(css(".toast"))[0].contains("changed in another tab")
+  tab.click("Cancel")
+
+  expect tab.texts(css(".shelf .year")) == ["1700"] and tab.texts(css("#text")) == ["Ari"]
+  expect tab.has_text(css(".notice"), "isn't saved")
+  tab.click("More")
+  tab.click("Save a copy")
+  expect read_records(tab.downloads()[0].text())?.extracts.map(it => it.text) == ["Ari"]
+  tab.reload()
+  for it in [tab, other] {
+    expect it.texts(css(".shelf .year")) == ["1701"]
+    expect it.texts(css("#text")) == ["Guðrún Pálsdóttir"]
+  }
 }
