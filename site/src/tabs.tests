@@ -1,6 +1,6 @@
 // One tab never erases what another has saved, or what's being typed in it.
 import test_tabs { BrowserTab, css, open_tab }
-import ./driver { go_to, open_empty_farm, paste, state, word }
+import ./driver { go_to, open_empty_farm, paste, saved_records, state, word }
 import ./rules/loading { read_records }
 
 with test_tabs
@@ -28,6 +28,7 @@ type Saving = change | correction | merger | strong_matches | replacement | undo
 
 test "no way of saving writes over work that the tab has missed" {
   saving = each(Saving.all)
+  is_unsaved = each(false, true)
   tab = open_empty_farm()
   paste(tab, "Deed", "1700", "Ari Pálsson sold it. Ari signed, and he left.")
   tab.click("Mark 2 names")
@@ -41,7 +42,9 @@ test "no way of saving writes over work that the tab has missed" {
 
   tab.click(word("he"))
   tab.click("Mark as a mention")
+  tab.set_storage_full(is_unsaved)
   tab.click("Undo")
+  tab.set_storage_full(false)
   miss_a_will(tab)
   saved = tab.stored(:unsent, "records")
 
@@ -69,10 +72,15 @@ test "no way of saving writes over work that the tab has missed" {
     :redo => tab.click("Redo")
   }
 
-  expect tab.texts(css(".shelf .year")) == ["1700", "1701"]
   expect tab.stored(:unsent, "records") == saved
   expect tab.has_text(css(".toast"), "changed in another tab")
-  expect tab.count(css(".toolbar button[disabled]")) == 2
+  if is_unsaved {
+    expect tab.texts(css(".shelf .year")) == ["1700"]
+      and tab.has_text(css(".notice"), "isn't saved")
+  } else {
+    expect tab.texts(css(".shelf .year")) == ["1700", "1701"]
+    expect tab.count(css(".toolbar button[disabled]")) == 2
+  }
 }
 
 // The first tab is part way through correcting a deed.
@@ -137,5 +145,56 @@ test "a tab that couldn't save keeps its work on show, and leaves what another s
   for it in [tab, other] {
     expect it.texts(css(".shelf .year")) == ["1701"]
     expect it.texts(css("#text")) == ["Guðrún Pálsdóttir"]
+  }
+}
+
+type Act = paste | undo | redo | reload
+data Turn { is_second_tab: Bool, act: Act, is_full: Bool }
+type Turns = List<Turn> where 4 <= it.size <= 10
+
+fn years_shown(tab: BrowserTab) -> List<Text> { tab.texts(css(".shelf .year")) }
+
+fn years_saved(tab: BrowserTab) -> List<Text> {
+  saved_records(tab).extracts.map(it => "{it.year else 0}")
+}
+
+test "whatever two tabs do, each saves only over what it has shown, and is refused only otherwise" (
+  turns: Turns,
+) {
+  set_time_limit(120s)
+  open_empty_farm().close()
+  tabs = [open_tab("/"), open_tab("/")]
+
+  // What was saved when each tab last showed just that, with no warning.
+  var seen: List<List<Text>> = [[], []]
+  for at, turn in turns {
+    own = if turn.is_second_tab { 1 } else { 0 }
+    tab = tabs[own]
+    (shown, saved) = (years_shown(tab), years_saved(tab))
+    tab.set_storage_full(turn.is_full)
+    match turn.act {
+      :paste => paste(tab, "Deed", "{1700 + at}", "Ari")
+      :undo => if not tab.is_disabled("Undo") { tab.click("Undo") }
+      :redo => if not tab.is_disabled("Redo") { tab.click("Redo") }
+      :reload => tab.reload()
+    }
+
+    tab.set_storage_full(false)
+    if tab.is_visible("Cancel") { tab.click("Cancel") }
+    if turn.act == :reload {
+      expect years_shown(tab) == saved and years_saved(tab) == saved
+    } else if seen[own] != saved {
+      expect years_shown(tab) == shown and years_saved(tab) == saved
+    } else if turn.act == :paste {
+      expect years_shown(tab) == shown + ["{1700 + at}"]
+      expect years_saved(tab) == if turn.is_full { saved } else { years_shown(tab) }
+    }
+
+    for place, it in tabs {
+      if not it.texts(css(".notice")).any(notice => notice.contains("isn't saved")) {
+        expect years_shown(it) == years_saved(it)
+        seen[place] = years_shown(it)
+      }
+    }
   }
 }
