@@ -43,7 +43,11 @@ claim never uses Archive.list_household except [save_household]
 
 // Nothing is saved in any other way, apart from what Undo and Redo bring back.
 claim never uses desk.save except [desk.amend, desk.merge, desk.merge_strong, desk.replace_all]
-claim never uses Storage.set except [desk.save, desk.step_back, desk.step_forward]
+claim never uses desk.write except [desk.save, desk.step_back, desk.step_forward]
+claim never uses Storage.set except [desk.write]
+
+// Nothing is saved without first looking for another tab's work, and finding none.
+claim before desk.write(_) { desk.check_unchanged returned true }
 
 const config = site.Config { base: "./" }
 

@@ -1,4 +1,5 @@
 // One tab never erases what another has saved, or what's being typed in it.
+import random
 import test_tabs { BrowserTab, css, open_tab }
 import ./driver { go_to, open_empty_farm, paste, saved_records, state, word }
 import ./rules/loading { read_records }
@@ -149,8 +150,6 @@ test "a tab that couldn't save keeps its work on show, and leaves what another s
 }
 
 type Act = paste | undo | redo | reload
-data Turn { is_second_tab: Bool, act: Act, is_full: Bool }
-type Turns = List<Turn> where 4 <= it.size <= 10
 
 fn years_shown(tab: BrowserTab) -> List<Text> { tab.texts(css(".shelf .year")) }
 
@@ -158,21 +157,23 @@ fn years_saved(tab: BrowserTab) -> List<Text> {
   saved_records(tab).extracts.map(it => "{it.year else 0}")
 }
 
-test "whatever two tabs do, each saves only over what it has shown, and is refused only otherwise" (
-  turns: Turns,
-) {
+// Opening the tabs is the slow part, so this takes a few long sessions.
+test "whatever two tabs do, each saves only over what it has shown, and is refused only otherwise" {
   set_time_limit(120s)
-  open_empty_farm().close()
-  tabs = [open_tab("/"), open_tab("/")]
+  var dice = random.new(each(0..8))
+  tabs = [open_empty_farm(), open_tab("/")]
+
+  // Undo would otherwise bring the sample back.
+  tabs[0].reload()
 
   // What was saved when each tab last showed just that, with no warning.
   var seen: List<List<Text>> = [[], []]
-  for at, turn in turns {
-    own = if turn.is_second_tab { 1 } else { 0 }
+  for at in 0..30 {
+    (own, act, is_full) = (dice.below(2), Act.all[dice.below(4)], dice.below(3) == 0)
     tab = tabs[own]
     (shown, saved) = (years_shown(tab), years_saved(tab))
-    tab.set_storage_full(turn.is_full)
-    match turn.act {
+    tab.set_storage_full(is_full)
+    match act {
       :paste => paste(tab, "Deed", "{1700 + at}", "Ari")
       :undo => if not tab.is_disabled("Undo") { tab.click("Undo") }
       :redo => if not tab.is_disabled("Redo") { tab.click("Redo") }
@@ -181,13 +182,13 @@ test "whatever two tabs do, each saves only over what it has shown, and is refus
 
     tab.set_storage_full(false)
     if tab.is_visible("Cancel") { tab.click("Cancel") }
-    if turn.act == :reload {
+    if act == :reload {
       expect years_shown(tab) == saved and years_saved(tab) == saved
     } else if seen[own] != saved {
       expect years_shown(tab) == shown and years_saved(tab) == saved
-    } else if turn.act == :paste {
+    } else if act == :paste {
       expect years_shown(tab) == shown + ["{1700 + at}"]
-      expect years_saved(tab) == if turn.is_full { saved } else { years_shown(tab) }
+      expect years_saved(tab) == if is_full { saved } else { years_shown(tab) }
     }
 
     for place, it in tabs {

@@ -1,4 +1,5 @@
 // The archive that's open, as it's saved in this browser, and the way back through its changes.
+import page
 import router
 import storage
 import extra/undo
@@ -17,14 +18,21 @@ import ../sample/sample { sample_records }
 
 var history = undo.History<Records>.new(max_steps: 100)
 
+const key = "records"
+const area = page.StorageArea.unsent
+
 // Undo would erase another tab's work, so that ends the history.
 live saved = storage.slot(
-  "records",
+  key,
   sample_records,
   from_text: read_records,
-  area: :unsent,
+  area: area,
   on.outside_change: @history.clear(),
 )
+
+// While the slot holds work that it couldn't save, it takes in nothing from other tabs. So this is
+// the text that the failed save would have replaced, by which to tell that one of them has saved.
+var left_in_storage: Text? = none
 
 pub live archive = Archive.open(@saved.value) else panic("records are checked as they're read")
 pub live records = @archive.records
@@ -93,12 +101,28 @@ fn save(next: Records) -> Bool {
   was = copy @records
   if not check_unchanged(was) { return false }
   @history.record(was)
-  @saved.set(next)
+  write(next)
   true
 }
 
-// Whether the records are still those that were seen. If they aren't, the historian is told.
+fn write(next: Records) {
+  stored = Storage.get(area, key)
+  @saved.set(next)
+  @left_in_storage = if @is_unsaved { stored } else { none }
+}
+
+// Whether the records are still those that were seen, here and in storage. If they aren't, the
+// historian is told.
 pub fn check_unchanged(seen: Records) -> Bool {
+  if @is_unsaved and Storage.get(area, key) != @left_in_storage {
+    toasts.show(
+      "The records changed in another tab, so nothing was done. To keep this tab's work, choose Save a copy in the ⋯ menu. Then reload.",
+      kind: :warning,
+    )
+
+    return false
+  }
+
   // A tab that was frozen hasn't heard what the others saved meanwhile.
   @saved.read_again()
   if @records == seen { return true }
@@ -108,10 +132,10 @@ pub fn check_unchanged(seen: Records) -> Bool {
 
 pub fn step_back() {
   var shown = copy @records
-  if check_unchanged(shown) and @history.undo(edit shown) { @saved.set(shown) }
+  if check_unchanged(shown) and @history.undo(edit shown) { write(shown) }
 }
 
 pub fn step_forward() {
   var shown = copy @records
-  if check_unchanged(shown) and @history.redo(edit shown) { @saved.set(shown) }
+  if check_unchanged(shown) and @history.redo(edit shown) { write(shown) }
 }
