@@ -1,12 +1,16 @@
 // Finds the marks that a correction could have moved to a namesake, since the page can't tell one
 // Jón on a line from another.
-import ../rules/records { Id, Records, Span }
-import ./layout { mentions_in }
+import ../rules/records { Extract, Id, Records }
+import ./aligning { Move }
 import ./quoting { Quote, quote_lines }
 import ./words { find_words, whole_lines, words_at }
 
-// The lines that have those marks, as they are and as they would be.
-pub data UnsureMarks { before: Quote, after: Quote }
+// The extract as it is and as it would be, and where those marks would go.
+pub data UnsureMarks { before: Extract, after: Extract, moves: List<Move> }
+
+pub fn UnsureMarks.lines_before(self) -> Quote { quote_lines(@before, @moves.map(it => it.from)) }
+
+pub fn UnsureMarks.lines_after(self) -> Quote { quote_lines(@after, @moves.map(it => it.to)) }
 
 // A mark is unsure if its line has changed, and the changed lines now have its words more or fewer
 // times than they did, but at least once. `now` has the same extracts and mentions as `was`.
@@ -16,9 +20,10 @@ pub fn find_unsure_marks(was: Records, now: Records, extract: Id) -> UnsureMarks
   if before.text == after.text { return none }
 
   (old_words, new_words) = (words_of(before.text, after.text), words_of(after.text, before.text))
-  var from = List<Span>(), to = List<Span>()
-  for mention in mentions_in(was, extract) {
-    place = now.mention(mention.id)?.span else panic("a correction keeps every mention")
+  var moves = List<Move>()
+  for index, mention in was.mentions {
+    if mention.extract != extract { continue }
+    place = now.mentions[index].span
     if words_at(before.text, whole_lines(before.text, mention.span))
         == words_at(after.text, whole_lines(after.text, place)) {
       continue
@@ -28,13 +33,11 @@ pub fn find_unsure_marks(was: Records, now: Records, extract: Id) -> UnsureMarks
     wanted = find_words(written).map(it => Text(words_at(written, it)))
     times = times_in_changes(new_words, wanted)
     if times > 0 and times != times_in_changes(old_words, wanted) {
-      from.push(mention.span)
-      to.push(place)
+      moves.push(Move { from: mention.span, to: place })
     }
   }
 
-  if from.is_empty() { return none }
-  UnsureMarks { before: quote_lines(before, from), after: quote_lines(after, to) }
+  if moves.is_empty() { none } else { UnsureMarks { before, after, moves } }
 }
 
 data Word { text: Text, is_on_changed_line: Bool }

@@ -11,7 +11,7 @@ fn asked(before: Str, marked: [Str], text: Str) -> Text {
   was = scribe.archive.records
   now = reword(was, Extract { ..was.extracts[0], text })
   marks = find_unsure_marks(was, now, scribe.extract) else return ""
-  marks.after.runs.map(it => if it.is_marked { "[{it.text}]" } else { it.text }).join("")
+  marks.lines_after().runs.map(it => if it.is_marked { "[{it.text}]" } else { it.text }).join("")
 }
 
 test "it asks when the changed lines have a mark's words more or fewer times" {

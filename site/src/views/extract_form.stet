@@ -128,8 +128,8 @@ view MarksQuestion(marks: UnsureMarks, on.answer: Bool) {
       <p>
         "You've added or removed words that are just like a mark's, and the page can't tell which is which. A mark takes its statements, family ties and mergers with it."
       </p>
-      <Lines caption="Now" quote={marks.before}/>
-      <Lines caption="After this correction" quote={marks.after}/>
+      <Lines caption="Now" quote={marks.lines_before()}/>
+      <Lines caption="After this correction" quote={marks.lines_after()}/>
       <p class="muted">"If one is wrong, first save the namesake on a line of their own."</p>
       <footer>
         <button type="button" autofocus on.click={on.answer(false)}>"Keep typing"</button>
