@@ -260,6 +260,7 @@ test "correcting an extract keeps its marks, and won't drop one unasked" {
   tab.type("Text", "In May came Jón Einarsson, 21, and his mother Þórunn Magnúsdóttir, 50.")
   tab.type("Year", "1804")
   tab.click("Save extract")
+  tab.click("Save as shown")
   expect tab.texts(css(".mention")) == ["Jón Einarsson", "his", "Þórunn Magnúsdóttir"]
   tab.click(word("Jón Einarsson"))
   expect tab.texts(css(".known .dates")) == ["b. c. 1783"]
@@ -284,6 +285,7 @@ test "a Helgi who is corrected to Helga is then a mother" {
   tab.click("Correct this extract")
   tab.type("Text", "Ari, son of Helga")
   tab.click("Save extract")
+  tab.click("Save as shown")
   link(tab, "son")
   expect tab.texts(css(".stated li")) == ["Helga is the mother of Ari"]
 }

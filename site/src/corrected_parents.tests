@@ -28,6 +28,7 @@ test "a parent who is corrected in the text changes role, and one Undo brings ba
 
   tab = open_deed(was)
   correct_text(tab, "Ari, son of {now}")
+  tab.click("Save as shown")
   expect ties(tab) == ["{now} is the {new_role} of Ari"]
   tab.click(word(now))
   expect tab.count(css(".second-look")) == 0
@@ -93,6 +94,7 @@ test "a correction that gives a man two mothers is refused, until he's unmerged"
   go_to(tab, "Records")
   tab.click("Deed, 1800")
   correct_to_helga(tab, way)
+  if way == :in_the_text { tab.click("Save as shown") }
   expect ties(tab) == ["Helga is the mother of Ari"]
   open_mention(tab, "Will, 1810", "Ari")
   expect tab.texts(css(".choice .verdict")) == ["Refused: two mothers"]

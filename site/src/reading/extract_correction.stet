@@ -3,10 +3,8 @@ import ../rules/archive { Archive }
 import ../rules/correcting { Clash, is_correction, is_justified, is_settled, settle_ties }
 import ../rules/kinship { is_possible }
 import ../rules/records { Extract, Records }
-import ./aligning { Move }
 import ./rewording { LostMark, reword }
-import ./unsure_marks { UnsureMarks, find_unsure_marks }
-import ./words { words_at }
+import ./unsure_marks { UnsureMarks, find_unsure_marks, shows_each_change }
 
 // `agreed` is where the historian has been shown that the unsure marks would go.
 pub fn correct_extract(archive: Archive, corrected: Extract, agreed: UnsureMarks? = none) -> Records
@@ -26,23 +24,17 @@ pub fn correct_extract(archive: Archive, corrected: Extract, agreed: UnsureMarks
     agreed == marks
   }
 
-  // The words under a person's mark change only if that very change was agreed to.
+  // A correction of just the source or the year is never refused, and changes no mention or tie.
   spec place = was.extracts.find_where(it => it.id == corrected.id)
-  claim if succeeds and place is some(own) {
-    every at in 0..was.mentions.size {
-      (from, to) = (was.mentions[at].span, result.mentions[at].span)
-      if was.mentions[at].extract == corrected.id
-          and words_at(was.extracts[own].text, from) != words_at(corrected.text, to) {
-        agreed is some(marks)
-          and (marks.before, marks.after) == (was.extracts[own], corrected)
-          and marks.moves.has(Move { from, to })
-      }
-    }
+  spec is_same_text = place is some(own) and was.extracts[own].text == corrected.text
+  claim if is_same_text {
+    succeeds and result.mentions == was.mentions and result.ties == was.ties
   }
 
-  // A correction of just the source or the year is never refused, and changes no tie.
-  spec is_same_text = place is some(own) and was.extracts[own].text == corrected.text
-  claim if is_same_text { succeeds and result.ties == was.ties }
+  // In any other, the words under a person's mark change only if that very change was agreed to.
+  claim if succeeds and place is some(own) and not is_same_text {
+    result.extracts[own] == corrected and shows_each_change(agreed, was, result, own)
+  }
 
   next = settle_ties(archive.records, reword(archive.records, corrected), archive.people)
   if find_unsure_marks(archive.records, next, corrected.id) is some(marks) and agreed != marks {

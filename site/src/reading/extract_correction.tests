@@ -64,6 +64,12 @@ fn relinked(archive: Archive, made: Map<Id, Sex>) -> List<Tie>? {
   ties
 }
 
+fn correct_and_agree(archive: Archive, corrected: Extract) -> Records {
+  correct_extract(archive, corrected) catch UnsureMarks(marks) {
+    correct_extract(archive, corrected, agreed: marks)
+  }
+}
+
 test "a correction of the text does to the ties what linking them anew would" (
   before: Sexes,
   after: Sexes,
@@ -79,7 +85,7 @@ test "a correction of the text does to the ties what linking them anew would" (
   text = census(listed(after)).replace("Helg", "Hall").replace("Kolur", "Kári")
   corrected = Extract { ..archive.records.extracts[0], text }
   if relinked(archive, made) is some(ties) {
-    expect correct_extract(archive, corrected).ties == ties
+    expect correct_and_agree(archive, corrected).ties == ties
   } else {
     expect correct_extract(archive, corrected) fails Clash { .. }
   }
@@ -105,7 +111,7 @@ test "so does a correction of one mention" (
 test "a father and a mother can change places in one correction" {
   (archive, _) = household([:male, :female, :unknown], [Step.father(0, 2), :mother(1, 2)])
   corrected = Extract { ..archive.records.extracts[0], text: "Halla, 0\nHjálmar, 1\nKolur, 2" }
-  expect correct_extract(archive, corrected).ties.map(it => it.role) == [Role.mother, :father]
+  expect correct_and_agree(archive, corrected).ties.map(it => it.role) == [Role.mother, :father]
 }
 
 test "a mention can't be left with two mentions as its mother, even if they're one woman" {

@@ -1,6 +1,6 @@
-// Finds the marks that a correction could have moved to a namesake, since the page can't tell one
-// Jón on a line from another.
-import ../rules/records { Extract, Id, Records }
+// Finds the marks that a correction could have moved to someone else, since the page can't tell a
+// respelling from another person's name, or one Jón on a line from another.
+import ../rules/records { Extract, Id, Records, Span }
 import ./aligning { Move }
 import ./quoting { Quote, quote_lines }
 import ./words { find_words, whole_lines, words_at }
@@ -12,9 +12,29 @@ pub fn UnsureMarks.lines_before(self) -> Quote { quote_lines(@before, @moves.map
 
 pub fn UnsureMarks.lines_after(self) -> Quote { quote_lines(@after, @moves.map(it => it.to)) }
 
-// A mark is unsure if its line has changed, and the changed lines now have its words more or fewer
-// times than they did, but at least once. `now` has the same extracts and mentions as `was`.
+// `shown` has the move of every mention whose words differ, in the extract at this place.
+pub spec fn shows_each_change(shown: UnsureMarks?, was: Records, now: Records, own: Size) -> Bool {
+  (before, after) = (was.extracts[own], now.extracts[own])
+  every at in 0..was.mentions.size {
+    (from, to) = (was.mentions[at].span, now.mentions[at].span)
+    if was.mentions[at].extract == before.id
+        and words_at(before.text, from) != words_at(after.text, to) {
+      shown is some(marks)
+        and (marks.before, marks.after) == (before, after)
+        and marks.moves.has(Move { from, to })
+    }
+  }
+}
+
+// A mark is unsure if its words have changed, or it could be a namesake's. `now` has the same
+// extracts and mentions as `was`.
 pub fn find_unsure_marks(was: Records, now: Records, extract: Id) -> UnsureMarks? {
+  require now.extracts.size == was.extracts.size and now.mentions.size == was.mentions.size
+  claim if was.extracts.find_where(it => it.id == extract) is some(own)
+      and was.extracts[own].text != now.extracts[own].text {
+    shows_each_change(result, was, now, own)
+  }
+
   at = try was.extracts.find_where(it => it.id == extract)
   (before, after) = (was.extracts[at], now.extracts[at])
   if before.text == after.text { return none }
@@ -23,21 +43,25 @@ pub fn find_unsure_marks(was: Records, now: Records, extract: Id) -> UnsureMarks
   var moves = List<Move>()
   for index, mention in was.mentions {
     if mention.extract != extract { continue }
-    place = now.mentions[index].span
-    if words_at(before.text, whole_lines(before.text, mention.span))
-        == words_at(after.text, whole_lines(after.text, place)) {
-      continue
-    }
-
-    written = words_at(before.text, mention.span)
-    wanted = find_words(written).map(it => Text(words_at(written, it)))
-    times = times_in_changes(new_words, wanted)
-    if times > 0 and times != times_in_changes(old_words, wanted) {
-      moves.push(Move { from: mention.span, to: place })
+    (from, to) = (mention.span, now.mentions[index].span)
+    written = words_at(before.text, from)
+    is_line_changed = line_at(before.text, from) != line_at(after.text, to)
+    if written != words_at(after.text, to)
+        or (is_line_changed and has_namesake_changed(written, old_words, new_words)) {
+      moves.push(Move { from, to })
     }
   }
 
   if moves.is_empty() { none } else { UnsureMarks { before, after, moves } }
+}
+
+fn line_at(text: Str, mark: Span) -> Str { words_at(text, whole_lines(text, mark)) }
+
+// The changed lines now have a mark's words more or fewer times than they did, but at least once.
+fn has_namesake_changed(written: Str, old_words: [Word], new_words: [Word]) -> Bool {
+  wanted = find_words(written).map(it => Text(words_at(written, it)))
+  times = times_in_changes(new_words, wanted)
+  times > 0 and times != times_in_changes(old_words, wanted)
 }
 
 data Word { text: Text, is_on_changed_line: Bool }

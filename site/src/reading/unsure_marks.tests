@@ -29,6 +29,18 @@ test "it asks when the changed lines have a mark's words more or fewer times" {
   expect asked("Jón\nPálsson, Jón Pálsson", ["Jón\nPálsson"], "Jón\nPálsson") == "[Jón\nPálsson]"
 }
 
+test "it asks when the words under a mark change at all" {
+  expect asked("Jón, 45\nJón, 12", ["Jón"], "Jóni, 45\nJón, 12") == "[Jóni], 45 …"
+  expect asked("Jón Pálsson", ["Jón Pálsson"], "Jón Ari Pálsson") == "[Jón Ari Pálsson]"
+  expect asked("Una and his son", ["Una", "his"], "Una and her son") == "Una and [her] son"
+  expect asked("the widower", ["the widower"], "the widow") == "[the widow]"
+  expect asked(
+    "Guðrún Jónsd., dóttir hans, 10",
+    ["Guðrún Jónsd", "dóttir hans"],
+    "Guðrún Pálsdóttir, dóttir hans, 12\nGuðrún Jónsdóttir, dóttir hans, 11",
+  ) == "[Guðrún Pálsdóttir], [dóttir hans], 12 …"
+}
+
 test "it shows each unsure mark in its whole line, and no other mark" {
   long = "Ari, who came from the north in the spring of that year with"
   expect asked("{long} Jón and Jón", ["Ari", "Jón", "Jón"], "{long} Jón and Jón and Jón")
@@ -44,7 +56,4 @@ test "it doesn't ask otherwise" {
   expect asked("Jón, 45, and Jón, 12", ["Jón"], "Jón, 46, and Jón, 13") == ""
   expect asked("Jón, 45", ["Jón"], "Jón, 45, and Jóns son Ari Jónsson") == ""
   expect asked("Jón Pálsson", ["Jón Pálsson"], "Jón Árnason and Jón Pálsson") == ""
-
-  // They're gone from the changed lines, whatever the others have.
-  expect asked("Jón, 45\nJón, 12", ["Jón"], "Jóni, 45\nJón, 12") == ""
 }

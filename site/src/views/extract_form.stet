@@ -126,11 +126,13 @@ view MarksQuestion(marks: UnsureMarks, on.answer: Bool) {
     <form on.submit={on.answer(true)}>
       <h2>"Is each mark on the right person?"</h2>
       <p>
-        "You've added or removed words that are just like a mark's, and the page can't tell which is which. A mark takes its statements, family ties and mergers with it."
+        "You've changed the words under a mark, or added or removed words just like them, and the page can't always tell who is who. A mark takes its statements, family ties and mergers with it."
       </p>
       <Lines caption="Now" quote={marks.lines_before()}/>
       <Lines caption="After this correction" quote={marks.lines_after()}/>
-      <p class="muted">"If one is wrong, first save the namesake on a line of their own."</p>
+      <p class="muted">
+        "If one is wrong, save the spellings by themselves, and then anyone new on a line of their own."
+      </p>
       <footer>
         <button type="button" autofocus on.click={on.answer(false)}>"Keep typing"</button>
         <button class="primary">"Save as shown"</button>
