@@ -113,3 +113,31 @@ pub fn save_household(tab: BrowserTab, farm: Str) {
   tab.type("Farm", farm)
   tab.click("Save household")
 }
+
+// Saves each as a household at Hóll in its year, and turns to Matches. Names are typed whole where
+// the table leaves out their last words.
+pub fn open_households(households: [(Int, Str)]) -> BrowserTab {
+  tab = open_empty_farm()
+  for (year, text) in households {
+    open_household(tab, "Manntal", "{year}", text)
+    for at, line in text.split_text(" / ").list() {
+      (field, name) = ("Name in row {at + 1}", line.cut(',').0)
+      if tab.value(field) != name { tab.type(field, name) }
+    }
+
+    save_household(tab, "Hóll")
+  }
+
+  go_to(tab, "Matches")
+  tab
+}
+
+// The words on the button for strong matches, if it's there.
+pub fn offer(tab: BrowserTab) -> List<Text> { tab.texts(css(".matches > button.primary")) }
+
+// Each card under "Could be one person", as its verdict and the two names.
+pub fn cards(tab: BrowserTab) -> List<Text> {
+  names = tab.texts(css(".matches .match .name"))
+  verdicts = tab.texts(css(".matches .match .verdict"))
+  List.filled_by(verdicts.size, at => "{verdicts[at]}: {names[at * 2]} / {names[at * 2 + 1]}")
+}

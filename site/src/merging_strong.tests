@@ -1,6 +1,6 @@
 // Merging the strong matches with one button.
 import test_tabs { BrowserTab, css, open_tab }
-import ./driver { counts, go_to, open_empty_farm, open_household, save_household, saved_records }
+import ./driver { cards, counts, go_to, offer, open_empty_farm, open_household, save_household, saved_records }
 
 with test_tabs
 
@@ -25,19 +25,9 @@ fn open_censuses(people: [(Str, Int)], years: [Int]) -> BrowserTab {
 
 fn open_family() -> BrowserTab { open_censuses([jon, gudrun, einar, thora], [1835, 1840]) }
 
-// The button's words, if it's there.
-fn offer(tab: BrowserTab) -> List<Text> { tab.texts(css(".matches > button.primary")) }
-
 // The newest comes first, and each is read without its button.
 fn messages(tab: BrowserTab) -> List<Text> {
   tab.texts(css(".toast")).map(it => it.replace(" ×", ""))
-}
-
-// Each card under "Could be one person", as its verdict and the two names.
-fn cards(tab: BrowserTab) -> List<Text> {
-  names = tab.texts(css(".matches .match .name"))
-  verdicts = tab.texts(css(".matches .match .verdict"))
-  List.filled_by(verdicts.size, at => "{verdicts[at]}: {names[at * 2]} / {names[at * 2 + 1]}")
 }
 
 // The name on each merger that's saved.
