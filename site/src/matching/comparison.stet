@@ -69,8 +69,10 @@ pub fn compare(one: Profile, other: Profile, profiles: Profiles) -> Comparison {
   Comparison { one: one.id, other: other.id, clues, doubts, distinction, verdict }
 }
 
+pub fn Comparison.weight(self) -> Int { @clues.sum(clue => clue.weight()) }
+
 // A key that sorts the likeliest first.
-pub fn Comparison.rank(self) -> (Int, Int) { (Int(@verdict), -@clues.sum(clue => clue.weight())) }
+pub fn Comparison.rank(self) -> (Int, Int) { (Int(@verdict), -@weight()) }
 
 fn strength(clues: [Clue]) -> Verdict {
   if clues.is_empty() { return :name_only }

@@ -4,6 +4,7 @@ import ../rules/records { Id, Merger }
 import ./comparison { Comparison, compare }
 import ./doubts { find_doubts }
 import ./profile { Profiles, profiles_around }
+import ./rivals { has_rival }
 import ./survey { Survey }
 
 pub fn strong_matches(survey: Survey) -> List<Comparison> {
@@ -23,6 +24,13 @@ pub fn merge_strong_matches(edit archive: Archive, survey: Survey) -> List<(Id, 
   // Every strong match ends as one person, or is reported.
   claim every pair in survey.matches {
     if pair.verdict == :strong { is_dealt_with(pair, survey, archive, result) }
+  }
+
+  // It never settles a match that has a rival, even by way of a third.
+  claim every pair in survey.matches {
+    if pair.verdict == :strong and has_rival(pair, survey) {
+      archive.people.are_one(pair.one, pair.other) == was.people.are_one(pair.one, pair.other)
+    }
   }
 
   // Two people whom the historian has kept apart stay apart, even by way of a third.

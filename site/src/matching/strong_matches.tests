@@ -127,6 +127,17 @@ fn crowded_farm(listed: Listed, decisions: Decisions) -> Scribe {
   scribe
 }
 
+// The cards that share a person with this one, where the other two are refused, kept apart or
+// doubtful.
+fn rivals_of(card: Comparison, cards: [Comparison], archive: Archive) -> List<Comparison> {
+  cards.filter(rival => {
+    people = [card.one, card.other, rival.one, rival.other]
+    [own, theirs] = people.filter(id => people.count(it => it == id) == 1) else return false
+    verdict_on(archive, own, theirs) is :listed_separately | :own_ancestor | :two_mothers
+      | :kept_apart | :doubtful
+  })
+}
+
 test "a press does what comparing each strong match in turn would allow" (
   listed: Listed,
   decisions: Decisions,
@@ -145,6 +156,21 @@ test "a press does what comparing each strong match in turn would allow" (
 
   expect press(edit scribe) == left
   expect scribe.archive.records == by_hand.records
+}
+
+test "whatever the order of the records, a press picks neither of two equal rivals" (
+  listed: Listed,
+  decisions: Decisions,
+) {
+  var scribe = crowded_farm(listed, decisions)
+  before = copy scribe.archive
+  cards = survey_of(before).matches.filter(it => it.verdict == :strong)
+  _ = press(edit scribe)
+  for card in cards {
+    if rivals_of(card, cards, before).any(it => it.rank() == card.rank()) {
+      expect not scribe.archive.people.are_one(card.one, card.other)
+    }
+  }
 }
 
 test "the profiles around a pair are whole, and give the same doubts as everyone's do" (
