@@ -116,7 +116,7 @@ pub fn save_household(tab: BrowserTab, farm: Str) {
 
 // Saves each as a household at Hóll in its year, and turns to Matches. Names are typed whole where
 // the table leaves out their last words.
-pub fn open_households(households: [(Int, Str)]) -> BrowserTab {
+pub fn open_households(households: [(Int, Text)]) -> BrowserTab {
   tab = open_empty_farm()
   for (year, text) in households {
     open_household(tab, "Manntal", "{year}", text)

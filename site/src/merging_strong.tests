@@ -1,6 +1,9 @@
 // Merging the strong matches with one button.
 import test_tabs { BrowserTab, css, open_tab }
-import ./driver { cards, counts, go_to, offer, open_empty_farm, open_household, save_household, saved_records }
+import ./driver {
+  cards, counts, go_to, offer, open_empty_farm, open_household, open_households, save_household,
+  saved_records,
+}
 
 with test_tabs
 
@@ -112,37 +115,35 @@ test "the matches behind Show more are merged too, and a pair that's already one
   }
 }
 
-// The couple of 1835 is a strong match for both couples of each later household.
-fn open_two_couples(years: [Int]) -> BrowserTab {
-  tab = open_censuses([jon, gudrun], [1835])
-  go_to(tab, "Records")
-  for year in years {
-    (his, hers) = (year - 1795, year - 1797)
-    couple = "Jón Einarsson, bóndi, {his} / Guðrún Pálsdóttir, kona hans, {hers}"
-    open_household(tab, "Manntal", "{year}", "{couple} / {couple}")
-    save_household(tab, "Hóll")
-  }
+fn couple(year: Int, born: Int) -> Text {
+  "Jón Einarsson, bóndi, {year - born} / Guðrún Pálsdóttir, kona hans, {year - born - 2}"
+}
 
-  go_to(tab, "Matches")
-  tab
+// The couple of 1840 is a strong match for the elder couple of 1835, and each later couple for the
+// younger, and all of those for each other. So no match has a rival, but they can't all be right.
+fn open_two_couples(years: [Int]) -> BrowserTab {
+  open_households(
+    [(1835, couple(1835, 1795) + " / " + couple(1835, 1800)), (1840, couple(1840, 1797))]
+      + years.map(year => (year, couple(year, 1798)))
+  )
 }
 
 fn left(tab: BrowserTab) -> List<Text> { tab.texts(css(".left li")) }
 
 test "each two people who were left unmerged are listed once, and their passages can be seen" {
-  tab = open_two_couples([1840, 1845])
-  tab.click("Merge 16 strong matches")
+  tab = open_two_couples([1845, 1850])
+  tab.click("Merge 12 strong matches")
   expect messages(tab) == ["Made 6 mergers."] and offer(tab).is_empty()
-  jons = "Jón Einarsson (b. c. 1795) and Jón Einarsson (b. c. 1795)"
-  gudruns = "Guðrún Pálsdóttir (b. c. 1797) and Guðrún Pálsdóttir (b. c. 1797)"
+  jons = "Jón Einarsson (b. c. 1795) and Jón Einarsson (b. c. 1798)"
+  gudruns = "Guðrún Pálsdóttir (b. c. 1797) and Guðrún Pálsdóttir (b. c. 1800)"
   expect left(tab) == [jons, gudruns].map(it => "{it} Refused: listed separately See why")
   tab.click("See why {jons} were left")
   expect tab.has_text(css("dialog"), "Refused: a household lists them as two people.")
 }
 
 test "the pairs that were left follow Undo and Redo, and never show on another farm" {
-  tab = open_two_couples([1840])
-  tab.click("Merge 4 strong matches")
+  tab = open_two_couples([1845])
+  tab.click("Merge 6 strong matches")
   expect left(tab).size == 2
   tab.click("Undo")
   expect left(tab).is_empty()

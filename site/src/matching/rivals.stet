@@ -1,11 +1,12 @@
 // Finds the strong matches between which only the historian can choose.
 import ../rules/records { Id }
-import ./comparison { Comparison, compare }
+import ./comparison { Comparison, Verdict, compare }
 import ./survey { Survey }
 
 // Another strong match shares a person with this one, and weighs as much or more, and the other two
 // are refused, kept apart or doubtful.
 pub spec fn has_rival(pair: Comparison, survey: Survey) -> Bool {
+  opaque
   any rival in survey.matches {
     rival.verdict == :strong
       and rival.weight() >= pair.weight()
@@ -16,8 +17,124 @@ pub spec fn has_rival(pair: Comparison, survey: Survey) -> Bool {
   }
 }
 
-fn are_ruled_out(one: Id, other: Id, survey: Survey) -> Bool {
+// These two people's match has a rival.
+pub spec fn is_contested(ends: (Id, Id), survey: Survey) -> Bool {
+  any pair in survey.matches { ends == (pair.one, pair.other) and has_rival(pair, survey) }
+}
+
+spec fn are_ruled_out(one: Id, other: Id, survey: Survey) -> Bool {
+  verdict_between(one, other, survey) is some(verdict) and not verdict.is_open
+}
+
+// There's none for a person and themself.
+fn verdict_between(one: Id, other: Id, survey: Survey) -> Verdict? {
+  if one == other { return none }
   profiles = survey.profiles
-  one != other
-    and not compare(profiles[min(one, other)], profiles[max(one, other)], profiles).verdict.is_open
+  compare(profiles[min(one, other)], profiles[max(one, other)], profiles).verdict
+}
+
+// The other person in one of someone's strong matches.
+data Partner { id: Id, weight: Int }
+
+// The two people of each strong match that has a rival.
+pub fn find_contested(survey: Survey) -> Set<(Id, Id)> {
+  claim every pair in survey.matches {
+    if pair.verdict == :strong and has_rival(pair, survey) { result.has((pair.one, pair.other)) }
+  }
+
+  claim every ends in result { is_contested(ends, survey) }
+
+  partners = partners_by_person(survey.matches)
+  var contested = Set<(Id, Id)>(), known = Known()
+  for at, pair in survey.matches {
+    invariant is_right(known, survey)
+    invariant every done in survey.matches[..at] {
+      if done.verdict == :strong and has_rival(done, survey) {
+        contested.has((done.one, done.other))
+      }
+    }
+
+    invariant every ends in contested { is_contested(ends, survey) }
+
+    if pair.verdict != :strong { continue }
+    weight = pair.weight()
+    if is_rivaled(Partner { id: pair.other, weight }, partners[pair.one], survey, edit known)
+        or is_rivaled(Partner { id: pair.one, weight }, partners[pair.other], survey, edit known) {
+      prove has_rival(pair, survey)
+      contested.add((pair.one, pair.other))
+    } else {
+      prove not has_rival(pair, survey)
+    }
+  }
+
+  contested
+}
+
+fn partners_by_person(matches: [Comparison]) -> Map<Id, List<Partner>> {
+  claim every pair in matches { is_filed(pair, result) }
+  claim are_all_from(result, matches)
+
+  var partners = Map<Id, List<Partner>>()
+  for at, pair in matches {
+    invariant every done in matches[..at] { is_filed(done, partners) }
+    invariant are_all_from(partners, matches)
+
+    if pair.verdict != :strong { continue }
+    partners.get_or_insert(pair.one, []).push(Partner { id: pair.other, weight: pair.weight() })
+    partners.get_or_insert(pair.other, []).push(Partner { id: pair.one, weight: pair.weight() })
+  }
+
+  partners
+}
+
+spec fn is_filed(pair: Comparison, partners: Map<Id, List<Partner>>) -> Bool {
+  pair.verdict != :strong
+    or (partners.get(pair.one) is some(ones)
+      and ones.has(Partner { id: pair.other, weight: pair.weight() })
+      and partners.get(pair.other) is some(others)
+      and others.has(Partner { id: pair.one, weight: pair.weight() }))
+}
+
+spec fn are_all_from(partners: Map<Id, List<Partner>>, matches: [Comparison]) -> Bool {
+  every id, list in partners {
+    every it in list {
+      any pair in matches {
+        pair.verdict == :strong
+          and pair.weight() == it.weight
+          and ((pair.one == id and pair.other == it.id) or (pair.other == id and pair.one == it.id))
+      }
+    }
+  }
+}
+
+// Whether two people are ruled out. The same two meet as partners of many others.
+type Known = Map<(Id, Id), Bool>
+
+spec fn is_right(known: Known, survey: Survey) -> Bool {
+  every two, answer in known { answer == are_ruled_out(two.0, two.1, survey) }
+}
+
+fn is_rivaled(own: Partner, others: [Partner], survey: Survey, edit known: Known) -> Bool {
+  proved require is_right(known, survey)
+  claim is_right(known, survey)
+  claim result == any other in others {
+    other.weight >= own.weight and are_ruled_out(own.id, other.id, survey)
+  }
+
+  for at, other in others {
+    invariant is_right(known, survey)
+    invariant every done in others[..at] {
+      done.weight < own.weight or not are_ruled_out(own.id, done.id, survey)
+    }
+
+    if other.weight < own.weight { continue }
+    two = (own.id, other.id)
+    if not known.has(two) {
+      known[two] = verdict_between(own.id, other.id, survey) is some(it) and not it.is_open
+    }
+
+    if known[two] { return true }
+  }
+
+  false
 }

@@ -4,11 +4,12 @@ import ../rules/records { Id, Merger }
 import ./comparison { Comparison, compare }
 import ./doubts { find_doubts }
 import ./profile { Profiles, profiles_around }
-import ./rivals { has_rival }
+import ./rivals { find_contested, has_rival, is_contested }
 import ./survey { Survey }
 
-pub fn strong_matches(survey: Survey) -> List<Comparison> {
-  survey.matches.filter(pair => pair.verdict == :strong)
+// The matches that the button counts and merges.
+pub fn strong_matches(survey: Survey, contested: Set<(Id, Id)>) -> List<Comparison> {
+  survey.matches.filter(it => it.verdict == :strong and not contested.has((it.one, it.other)))
 }
 
 // `survey` is of the archive as it was, so the pairs and their clues are those that were on show.
@@ -21,9 +22,11 @@ pub fn merge_strong_matches(edit archive: Archive, survey: Survey) -> List<(Id, 
     was.records.mergers.has(merger) or is_of_strong_match(merger, survey)
   }
 
-  // Every strong match ends as one person, or is reported.
+  // Every strong match that has no rival ends as one person, or is reported.
   claim every pair in survey.matches {
-    if pair.verdict == :strong { is_dealt_with(pair, survey, archive, result) }
+    if pair.verdict == :strong and not is_contested((pair.one, pair.other), survey) {
+      is_dealt_with(pair, survey, archive, result)
+    }
   }
 
   // It never settles a match that has a rival, even by way of a third.
@@ -40,7 +43,8 @@ pub fn merge_strong_matches(edit archive: Archive, survey: Survey) -> List<(Id, 
   claim are_statements_equal(archive.records, was.records)
 
   var left = List<(Id, Id)>()
-  pairs = strong_matches(survey)
+  contested = find_contested(survey)
+  pairs = strong_matches(survey, contested)
   for at, pair in pairs {
     invariant every merger in archive.records.mergers {
       was.records.mergers.has(merger) or is_of_strong_match(merger, survey)
@@ -48,12 +52,17 @@ pub fn merge_strong_matches(edit archive: Archive, survey: Survey) -> List<(Id, 
 
     invariant every done in pairs[..at] { is_dealt_with(done, survey, archive, left) }
     invariant are_still_apart(archive, was)
+    invariant every ends in contested {
+      archive.people.are_one(ends.0, ends.1) == was.people.are_one(ends.0, ends.1)
+    }
 
     (first, second) = (survey.profiles[pair.one].main.id, survey.profiles[pair.other].main.id)
     if archive.people.are_one(first, second) { continue }
 
     // Each pair was sound by itself, but an earlier merger can have changed who one of them is.
-    if are_kept_apart(archive, first, second) or is_doubted(archive, first, second) {
+    if are_kept_apart(archive, first, second)
+        or settles_any(contested, archive, first, second)
+        or is_doubted(archive, first, second) {
       left.push((first, second))
       continue
     }
@@ -117,6 +126,20 @@ fn are_kept_apart(archive: Archive, first: Id, second: Id) -> Bool {
   (one, other) = (archive.people.of(first), archive.people.of(second))
   archive.records.distinctions.any(it => {
     ends = (archive.people.of(it.first), archive.people.of(it.second))
+    ends == (one, other) or ends == (other, one)
+  })
+}
+
+// Whether this merger would join the two people of a match that has a rival.
+fn settles_any(contested: Set<(Id, Id)>, archive: Archive, first: Id, second: Id) -> Bool {
+  claim result or every ends in contested {
+    archive.people.supposing(first, second).are_one(ends.0, ends.1)
+      == archive.people.are_one(ends.0, ends.1)
+  }
+
+  (one, other) = (archive.people.of(first), archive.people.of(second))
+  contested.any(it => {
+    ends = (archive.people.of(it.0), archive.people.of(it.1))
     ends == (one, other) or ends == (other, one)
   })
 }

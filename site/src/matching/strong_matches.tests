@@ -28,7 +28,8 @@ test "three strong matches of one man need two mergers, and a weaker match gets 
   var scribe = Scribe {}
   jons = [1, 2, 3].map(_ => add_dated(edit scribe, "Jón"))
   _ = add_person(edit scribe, "Jón", 1800, [:born(1780)])
-  expect strong_matches(survey_of(scribe.archive)).size == 3
+  survey = survey_of(scribe.archive)
+  expect strong_matches(survey, find_contested(survey)).size == 3
   expect press(edit scribe).is_empty()
   expect merged(scribe) == [(jons[0], jons[1]), (jons[0], jons[2])]
 }
@@ -43,13 +44,13 @@ test "a pair that's weaker by its turn is still merged, on the clues that it had
     == ["Their years of birth agree: 1782 and 1784.", "Both died in 1840."]
 }
 
-test "a pair is left if an earlier merger has ruled it out, and later pairs are still merged" {
-  verdict = each(Verdict.listed_separately, :kept_apart, :doubtful, :two_mothers, :own_ancestor)
-  var scribe = Scribe {}
-  plain = add_dated(edit scribe, "Jón")
+fn born_in(year: Year) -> List<Detail> { [:born(year), :died(1840)] }
+
+// Adds two Jóns, born in 1780 and this year, who compare with this verdict.
+fn add_ruled_out(edit scribe: Scribe, verdict: Verdict, born: Year) -> (Id, Id) {
   rival = if verdict == :doubtful { "Jón Einarsson" } else { "Jón Pálsson" }
   scribe.paste("Census", 1840, "Jón Pálsson, {rival}, Una, Helga, Páll")
-  (one, other) = (scribe.mark("Jón Pálsson", lifetime), scribe.mark(rival, lifetime))
+  (one, other) = (scribe.mark("Jón Pálsson", lifetime), scribe.mark(rival, born_in(born)))
   (una, helga, pall) = (scribe.mark("Una"), scribe.mark("Helga"), scribe.mark("Páll"))
   match verdict {
     :listed_separately => scribe.archive.list_household(scribe.extract, [one, other])
@@ -65,11 +66,46 @@ test "a pair is left if an earlier merger has ruled it out, and later pairs are 
     else => {}
   }
 
+  (one, other)
+}
+
+const ruling_out: List<Verdict> = [
+  :listed_separately, :kept_apart, :doubtful, :two_mothers, :own_ancestor,
+]
+
+test "two matches are rivals if the other two are refused, kept apart or doubtful" {
+  verdict = each(ruling_out)
+  var scribe = Scribe {}
+  plain = add_dated(edit scribe, "Jón")
+  (one, other) = add_ruled_out(edit scribe, verdict, 1780)
+  expect verdict_on(scribe.archive, one, other) == verdict
+  expect find_contested(survey_of(scribe.archive)).keys().sorted() == [(plain, one), (plain, other)]
+  expect press(edit scribe).is_empty() and merged(scribe).is_empty()
+}
+
+test "a merger is left if it would settle a match that has a rival" {
+  var scribe = Scribe {}
+  (one, _) = add_ruled_out(edit scribe, :listed_separately, 1782)
+
+  // The first of these matches both brothers, and the second just him and the elder.
+  between = add_person(edit scribe, "Jón", 1840, born_in(1781))
+  third = add_person(edit scribe, "Jón", 1840, born_in(1779))
+  expect press(edit scribe) == [(between, third)] and merged(scribe) == [(one, third)]
+}
+
+test "a pair is left if an earlier merger has ruled it out, and later pairs are still merged" {
+  verdict = each(ruling_out)
+  var scribe = Scribe {}
+  (one, other) = add_ruled_out(edit scribe, verdict, 1785)
+
+  // Each of these matches the other, and just one of those two, so no match has a rival.
+  earlier = add_person(edit scribe, "Jón", 1840, born_in(1782))
+  later = add_person(edit scribe, "Jón", 1840, born_in(1783))
   aris = [1, 2].map(_ => add_dated(edit scribe, "Ari"))
   decisions = copy scribe.archive.records.distinctions
-  expect press(edit scribe) == [(plain, other)]
-  expect merged(scribe) == [(plain, one), (aris[0], aris[1])]
-  expect verdict_on(scribe.archive, plain, other) == verdict
+  expect press(edit scribe) == [(earlier, later)]
+  expect merged(scribe) == [(one, earlier), (other, later), (aris[0], aris[1])]
+  expect verdict_on(scribe.archive, earlier, later) == verdict
   expect scribe.archive.records.distinctions == decisions
 }
 
@@ -138,16 +174,24 @@ fn rivals_of(card: Comparison, cards: [Comparison], archive: Archive) -> List<Co
   })
 }
 
-test "a press does what comparing each strong match in turn would allow" (
+test "a press does what comparing each strong match with no rival in turn would allow" (
   listed: Listed,
   decisions: Decisions,
 ) {
   var scribe = crowded_farm(listed, decisions)
   var by_hand = copy scribe.archive, left = List<(Id, Id)>()
   shown = survey_of(by_hand)
-  for card in shown.matches {
-    if card.verdict != :strong or by_hand.people.are_one(card.one, card.other) { continue }
-    if verdict_on(by_hand, card.one, card.other) is :strong | :fair | :weak | :name_only {
+  cards = shown.matches.filter(it => it.verdict == :strong)
+  held = cards.filter(card => {
+    rivals_of(card, cards, scribe.archive).any(it => it.rank() <= card.rank())
+  })
+
+  expect find_contested(shown).keys() == held.map(it => (it.one, it.other))
+  for card in cards {
+    if held.has(card) or by_hand.people.are_one(card.one, card.other) { continue }
+    joined = by_hand.people.supposing(card.one, card.other)
+    if verdict_on(by_hand, card.one, card.other) is :strong | :fair | :weak | :name_only
+        and not held.any(it => joined.are_one(it.one, it.other)) {
       by_hand.merge(card.one, card.other, card.grounds("", shown.profiles))
     } else {
       left.push((card.one, card.other))

@@ -1,6 +1,8 @@
 // The pairs that could be one person, and those that only the family ties keep apart.
 import ../matching/comparison { Comparison }
+import ../matching/rivals { find_contested }
 import ../reading/quoting { quote_mention }
+import ../rules/records { Id }
 import ../state/desk
 import ../state/place
 import ./evidence { Evidence }
@@ -9,6 +11,8 @@ import ./merge_strong { MergeStrong }
 import ./passage { Passage }
 
 pub view MatchesScreen() {
+  live contested = find_contested(desk.survey)
+
   <div class="screen">
     <section class="matches">
       <hgroup>
@@ -17,13 +21,13 @@ pub view MatchesScreen() {
           "Namesakes who have more than the name in common. Nothing is merged until you say so."
         </p>
       </hgroup>
-      <MergeStrong/>
+      <MergeStrong contested={@contested}/>
       if desk.survey.matches.is_empty() {
         <p class="empty">
           "Nothing to suggest. Ages, homes and family ties give the page more to go on."
         </p>
       }
-      <Cards pairs={desk.survey.matches}/>
+      <Cards pairs={desk.survey.matches} contested={@contested}/>
     </section>
     if not desk.survey.blocked.is_empty() {
       <section class="blocked">
@@ -39,11 +43,13 @@ pub view MatchesScreen() {
 
 const cards_at_a_time = 12
 
-view Cards(pairs: [Comparison]) {
+view Cards(pairs: [Comparison], contested: Set<(Id, Id)> = Set()) {
   var limit = cards_at_a_time
 
   <div class="cards">
-    for pair in pairs[..min(@limit, pairs.size)] key (pair.one, pair.other) { <Card pair={pair}/> }
+    for pair in pairs[..min(@limit, pairs.size)] key (pair.one, pair.other) {
+      <Card pair={pair} has_rival={contested.has((pair.one, pair.other))}/>
+    }
   </div>
   if pairs.size > @limit {
     <button class="raised" on.click={@limit += cards_at_a_time}>
@@ -52,7 +58,7 @@ view Cards(pairs: [Comparison]) {
   }
 }
 
-view Card(pair: Comparison) {
+view Card(pair: Comparison, has_rival: Bool) {
   one = desk.profiles.get(pair.one) else return
   other = desk.profiles.get(pair.other) else return
 
@@ -64,6 +70,9 @@ view Card(pair: Comparison) {
       </div>
     }
     <Evidence comparison={pair}/>
+    if has_rival {
+      <p class="alert warning">"Has a rival, so compare it yourself."</p>
+    }
     <footer>
       <VerdictBadge verdict={pair.verdict}/>
       <button

@@ -11,10 +11,10 @@ import ./parts { VerdictBadge }
 // What a press left is shown only while its last merger stands, so Undo takes that back too.
 data Press { last_merger: Merger, left: List<(Id, Id)> }
 
-pub view MergeStrong() {
+pub view MergeStrong(contested: Set<(Id, Id)>) {
   var presses: List<Press> = []
 
-  live count = strong_matches(desk.survey).size
+  live count = strong_matches(desk.survey, contested).size
   live left = still_left(
     @presses.filter(it => desk.records.mergers.has(it.last_merger)).flat_map(it => it.left),
     desk.archive,
