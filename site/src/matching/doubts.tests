@@ -101,3 +101,75 @@ test "a mother isn't the namesake who was buried before her child was born" {
   expect doubts(scribe, mother, buried)
     == ["Una (d. 1780) would have died before the birth of Ari (b. 1800)."]
 }
+
+// `stands_for` is the same for the forms of one surname, and blank for none.
+table Surname      | written: Str          | stands_for: Str {
+  no_surname       | ""                    | ""
+  einarsson        | "Einarsson"           | "Einar"
+  shortened        | "Einarss."            | "Einar"
+  undotted         | "Einarss"             | "Einar"
+  with_grandfather | "Einarsson Oddssonar" | "Einar"
+  with_family      | "Einarsson Vídalín"   | "Einar"
+  with_comma       | "Oddsson,"            | "Oddur"
+  unknown_father   | "Kolsson"             | "Kolur"
+  family           | "Vídalín"             | "Vídalín"
+}
+
+// Selfoss ends as a shortened patronymic does, and Bergi is a form of a given name.
+table Byname    | written: Str   | seniority: Str {
+  no_byname     | ""             | ""
+  younger       | "yngri"        | "younger"
+  bracketed     | "(Yngri)"      | "younger"
+  elder         | "eldri"        | "elder"
+  elder_at_farm | "eldri á Hóli" | "elder"
+  english       | "the elder"    | "elder"
+  farm          | "á Bergi"      | ""
+  falls         | "frá Selfoss"  | ""
+}
+
+pub data Drawn { is_also_pall: Bool, surname: Surname, byname: Byname, has_byname_first: Bool }
+
+pub fn Drawn.written(self) -> Text {
+  // A family name after a byname would be part of it.
+  ending = if @has_byname_first and @surname != :family {
+    "{@byname.written} {@surname.written}"
+  } else {
+    "{@surname.written} {@byname.written}"
+  }
+
+  "Jón {if @is_also_pall { "Páll" } else { "" }} {ending}".words().list().join(" ")
+}
+
+fn are_at_odds(one: Str, other: Str) -> Bool { one != "" and other != "" and one != other }
+
+test "whatever else two names have, they differ just by their surnames, or as elder and younger" (
+  one: Drawn,
+  other: Drawn,
+) {
+  var scribe = Scribe {}, wanted = List<Text>()
+  first = add_person(edit scribe, one.written(), 1800)
+  second = add_person(edit scribe, other.written(), 1800)
+  if are_at_odds(one.surname.stands_for, other.surname.stands_for) {
+    wanted.push("Their surnames differ.")
+  }
+
+  if are_at_odds(one.byname.seniority, other.byname.seniority) {
+    wanted.push("One is called eldri (the elder), and the other yngri (the younger).")
+  }
+
+  profiles = build_profiles(scribe.archive)
+  expect doubts(scribe, first, second) == wanted
+  expect could_be_one(profiles[first], profiles[second]) == wanted.is_empty()
+}
+
+test "a child can be named for each of a father's given names, and for no other word of his" (
+  father: Drawn,
+) {
+  var scribe = Scribe {}
+  (son, _) = add_family(edit scribe, "Ari", :father, father.written())
+  for stem in ["Jóns", "Páls", "Einars", "Vídalíns", "Bergs", "Berga"] {
+    other = add_person(edit scribe, "Ari {stem}son", 1800)
+    fits = stem == "Jóns" or (stem == "Páls" and father.is_also_pall)
+    expect (stem, doubts(scribe, son, other).is_empty()) == (stem, fits)
+  }
+}
