@@ -92,9 +92,11 @@ fn shared_home(one: Profile, other: Profile) -> Text? {
   home.place
 }
 
-// They have one given name, and no surnames that disagree.
+// They have one given name, and nothing else in their names disagrees.
 pub fn are_namesakes(one: Profile, other: Profile) -> Bool {
-  shares_given_name(one, other) and not have_different_surnames(one, other)
+  shares_given_name(one, other)
+    and not have_different_surnames(one, other)
+    and not are_elder_and_younger(one, other)
 }
 
 pub fn shares_given_name(one: Profile, other: Profile) -> Bool {
@@ -107,9 +109,18 @@ pub fn have_different_surnames(one: Profile, other: Profile) -> Bool {
   })
 }
 
+// Someone can have been both in his time, and is then at odds with neither.
+pub fn are_elder_and_younger(one: Profile, other: Profile) -> Bool {
+  has_seniority(one) and has_seniority(other) and not one.names.any(first => {
+    first.seniority is not none and other.names.any(second => first.seniority == second.seniority)
+  })
+}
+
+fn has_seniority(profile: Profile) -> Bool { profile.names.any(name => name.seniority is not none) }
+
 fn has_surname(profile: Profile) -> Bool { profile.names.any(name => name.surname is not none) }
 
-// The child's surname is made from this parent's given name.
+// The child's surname is made from one of this parent's given names.
 pub fn is_named_for(child: Profile, parent: Profile) -> Bool {
   child.names.any(name => name.is_made_from(parent.stems))
 }

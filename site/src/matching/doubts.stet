@@ -1,6 +1,8 @@
 // The signs that two people are different. Records can be wrong, so none of these forbids a merger.
 import ../rules/records { Id }
-import ./clues { are_namesakes, have_different_surnames, is_named_for, shares_given_name }
+import ./clues {
+  are_elder_and_younger, are_namesakes, have_different_surnames, is_named_for, shares_given_name,
+}
 import ./profile { Birth, Profile, Profiles, Relation }
 
 // An age in an old census can be this many years out, and still be the same person's.
@@ -13,6 +15,7 @@ const oldest_father = 80
 pub type Doubt =
   | other_given_name
   | other_surname
+  | elder_and_younger
   | other_sex
   | born_apart(Birth, Birth)
   | died_apart(Int, Int)
@@ -37,6 +40,7 @@ pub fn find_doubts(one: Profile, other: Profile, profiles: Profiles) -> List<Dou
   }
 
   if have_different_surnames(one, other) { doubts.push(:other_surname) }
+  if are_elder_and_younger(one, other) { doubts.push(:elder_and_younger) }
   if one.sexes.any(sex => other.sexes.any(it => it != sex)) { doubts.push(:other_sex) }
   if one.death() is some(first) and other.death() is some(second) and (first - second).abs() > 1 {
     doubts.push(:died_apart(first, second))
@@ -178,6 +182,7 @@ pub fn Doubt.text(self, profiles: Profiles) -> Text {
   match self {
     :other_given_name => "Their given names differ."
     :other_surname => "Their surnames differ."
+    :elder_and_younger => "One is called eldri (the elder), and the other yngri (the younger)."
     :other_sex => "One is a man and the other a woman."
     :born_apart(first, second) => "They were born {(first.year - second.year).abs()} years apart: {first.text()} and {second.text()}."
     :died_apart(first, second) => "One died in {first}, and the other in {second}."

@@ -1,5 +1,5 @@
 // What's known of each person, drawn together from their mentions.
-import ../reading/names { Name, parent_stems, place_key, read_name, spelling_key }
+import ../reading/names { Name, given_names_in, parent_stems, place_key, read_name, spelling_key }
 import ../reading/words { find_words, words_at }
 import ../rules/archive { Archive }
 import ../rules/records { Detail, Id, Mention, Role, Sex }
@@ -167,7 +167,8 @@ fn build_wanted(archive: Archive, is_wanted: fn(Id) -> Bool) -> Profiles {
     if not is_wanted(id) { continue }
     edit profile = profiles.get_or_insert(id, Profile { id, main: mention })
     profile.add_mention(mention, records.year_of(mention.id))
-    if mention.form == :name and mention.label.words().next() is some(given) {
+    if mention.form != :name { continue }
+    for given in given_names_in(mention.label) {
       if not stems.has(given) { stems[given] = parent_stems(given) }
       for stem in stems[given] { add_once(edit profile.stems, stem) }
     }

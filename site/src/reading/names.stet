@@ -71,29 +71,109 @@ pub fn patronymic(surname: Str) -> Text? {
   none
 }
 
+// How two namesakes were told apart.
+pub type Seniority = elder | younger
+
 // A name, reduced to what can be compared. `parent` is the stem of a surname that names one.
-// `later` has the given names after the first, which tell nobody apart.
-pub data Name { given: Text, later: List<Text> = [], surname: Text?, parent: Text? }
+// `later` has every word but the first and the surname, and those tell nobody apart.
+pub data Name {
+  given: Text,
+  later: List<Text> = [],
+  surname: Text?,
+  parent: Text?,
+  seniority: Seniority? = none,
+}
 
 pub fn read_name(label: Str) -> Name {
-  (words, given) = (unicode.words(label), given_key(label))
-  if words.size < 2 { return Name { given, surname: none, parent: none } }
-  var later = words[1..].map(word => spelling_key(word))
-  last = words[words.size - 1]
-  parent = parent_in(last)
-  if parent is none and is_given_name(last) and not is_declined(last, standard_ends(last).0) {
-    return Name { given, later, surname: none, parent: none }
+  var name = Name { given: "", surname: none, parent: none }
+  for word in name_words(label) {
+    match word.part {
+      :first => name.given = word.key()
+      :surname => (name.surname, name.parent) = (word.key(), parent_in(word.text))
+      :given | :byname => name.later.push(word.key())
+    }
+
+    if word.part == :byname { name.seniority = name.seniority else seniority_in(word.text) }
   }
 
-  written = later.pop()
-  Name { given, later, surname: if parent is none { written } else { parent }, parent }
+  name
+}
+
+pub fn given_names_in(label: Str) -> List<Text> {
+  name_words(label).filter(it => it.part is :first | :given).map(it => it.text)
+}
+
+// A byname is whatever is neither a given name nor the surname, such as "yngri" or "á Hóli".
+type Part = first | given | surname | byname
+
+data NameWord { text: Text, part: Part }
+
+fn NameWord.key(self) -> Text {
+  if @part == :surname and parent_in(@text) is some(parent) { parent } else { spelling_key(@text) }
+}
+
+fn name_words(label: Str) -> List<NameWord> {
+  words = unicode.words(label).map(word => unicode.trim_where(word, it => it is ',' | '(' | ')'))
+  if words.is_empty() { return [] }
+  byname = 1 + (words[1..].find_where(it => begins_byname(it)) else words.size - 1)
+  surname = find_surname(words, byname)
+  List.filled_by(words.size, at => {
+    part: Part = if at == 0 {
+      :first
+    } else if at == surname {
+      :surname
+    } else if at < min(byname, surname else byname) {
+      :given
+    } else {
+      :byname
+    }
+
+    NameWord { text: words[at], part }
+  })
+}
+
+fn begins_byname(word: Str) -> Bool {
+  (word.chars.next() is some(first) and unicode.is_lower(first)) or seniority_in(word) is not none
+}
+
+fn seniority_in(word: Str) -> Seniority? {
+  match word.lower_ascii().replace(".", "") {
+    "eldri" | "eldra" | "elder" => :elder
+    "yngri" | "yngra" | "younger" => :younger
+    else => none
+  }
+}
+
+// It's the first patronymic, or else the last word before any byname, unless that's a given name.
+fn find_surname(words: [Str], byname: Int) -> Int? {
+  if words[1..].find_where(it => is_plain_patronymic(it, words[0])) is some(at) { return at + 1 }
+  if byname == 1 { return none }
+  last = words[byname - 1]
+  is_given = patronymic(last) is none
+    and is_given_name(last)
+    and not is_declined(last, standard_ends(last).0)
+  if is_given { none } else { byname - 1 }
+}
+
+// Edvard and Selfoss end as shortened patronymics do, so those need a stop or a name that we know.
+fn is_plain_patronymic(word: Str, given: Str) -> Bool {
+  full = patronymic(word) else return false
+  small = lowered(word)
+  is_short = ["ss", "sd", "ad", "ard"].any(it => small.ends_with(it))
+  if is_short { is_given_name(stem_of(full)) } else { not is_family_name(word, given) }
+}
+
+// A woman's surname in -sen is a family name.
+fn is_family_name(surname: Str, given: Str) -> Bool {
+  lowered(surname).ends_with("sen") and sex_of_given(given) == :female
 }
 
 fn given_key(name: Str) -> Text { spelling_key(unicode.words(name).first() else "") }
 
-fn parent_in(surname: Str) -> Text? {
-  full = try patronymic(surname)
-  stem_key(full.strip_suffix("son") else full.strip_suffix("dóttir") else full)
+fn parent_in(surname: Str) -> Text? { stem_key(stem_of(try patronymic(surname))) }
+
+fn stem_of(full: Str) -> Str {
+  full.strip_suffix("son") else full.strip_suffix("dóttir") else full
 }
 
 // Whether a word is one of these given names or this surname, in any spelling or case.
@@ -255,10 +335,8 @@ fn has_patronymic(written: Str) -> Bool {
   words = unicode.words(written)
   if words.size < 2 { return false }
   last = words[words.size - 1]
-
-  // A woman's surname in -sen is a family name.
-  patronymic(last) is not none
-    and not (lowered(last).ends_with("sen") and sex_of_given(words[0]) == :female)
+  if words[1..].any(it => begins_byname(it)) { return is_plain_patronymic(last, words[0]) }
+  patronymic(last) is not none and not is_family_name(last, words[0])
 }
 
 // Whether a given name agrees with the name after it, so that the two could be one person's.

@@ -73,6 +73,25 @@ test "a last word is a surname, unless it's a known given name in the nominative
   }
 }
 
+test "a word that only ends as a patronymic does isn't taken for the first one" {
+  (label, alike) = each(
+    ("Jón Edvard Einarsson", "Jón Einarsson"),
+    ("Jón Edvard yngri Einarsson", "Jón Einarsson"),
+    ("Jón Konrad Briem", "Jón Briem"),
+    ("Anna Thorsen Jónsdóttir", "Anna Jónsdóttir"),
+    ("Jón Kolss yngri", "Jón Kolsson"),
+    ("jón einarsson", "Jón Einarsson"),
+  )
+
+  expect read_name(label).surname == read_name(alike).surname
+}
+
+test "every word of a name is still one that it has" {
+  for word in ["Jón", "Páll", "Einarssyni", "yngri", "Hóli"] {
+    expect read_name("Jón Páll Einarsson yngri á Hóli").has_word(word)
+  }
+}
+
 expect standard_name("Jóni Einarssyni") == ("Jón Einarsson", Sex.male)
 expect standard_name("Guðrúnar Ólafsdóttur") == ("Guðrún Ólafsdóttir", Sex.female)
 expect standard_name("Sigríði Bjarnad.") == ("Sigríður Bjarnadóttir", Sex.female)
@@ -93,6 +112,7 @@ test "the later given names are put in the nominative, and nothing else is" {
     ("Jón Guðný", "Jón Guðný"),
     ("Anna Gunna Jónsdóttir", "Anna Gunna Jónsdóttir"),
     ("Jóni á Bergi", "Jón á Bergi"),
+    ("Jóni frá Selfoss", "Jón frá Selfoss"),
     ("Jóni Einarssyni Bergi", "Jón Einarssyni Bergi"),
     ("Torfa P. Einarssonar", "Torfi P. Einarsson"),
     ("Jón Hall. Einarsson", "Jón Hall. Einarsson"),
