@@ -1,6 +1,6 @@
 import ../reading/kin { Kin }
 import ../rules/fixtures { hunch }
-import ../rules/records { Detail, Year }
+import ../rules/records { Detail, Sex, Year }
 import ../sample/scribe { Scribe }
 import ./profile { build_profiles }
 
@@ -82,4 +82,62 @@ test "someone of whom only a name is known has no clue, whichever side they're o
 
   bare = add_person(edit scribe, "Jón Einarsson", 1800, [:noted("Signed the deed")])
   expect clues(scribe, known, bare).is_empty() and clues(scribe, bare, known).is_empty()
+}
+
+table Later | written: Str {
+  no_later  | ""
+  maria     | " María"
+  sigridur  | " Sigríður"
+}
+
+table Home   | written: Str {
+  no_home    | ""
+  holl       | " á Hóli"
+  upper_holl | " á Efra Hóli"
+  nes        | " á Nesi"
+}
+
+data Child { sex: Sex, later: Later, has_surname: Bool, is_younger: Bool, home: Home }
+
+fn Child.name(self) -> Text {
+  surname = if @has_surname { " Briem" } else { "" }
+  "Anna{@later.written}{surname}{if @is_younger { " yngri" } else { "" }}{@home.written}"
+}
+
+fn add_parent_of(edit scribe: Scribe, child: Child) -> Id {
+  (own, parent) = add_family(edit scribe, child.name(), :father, "Jón")
+  scribe.archive.relabel(own, :name, child.name(), child.sex)
+  parent
+}
+
+test "a clue about two children says just what they have in common, either way round" (
+  one: Child,
+  other: Child,
+) {
+  var scribe = Scribe {}
+  (first, second) = (add_parent_of(edit scribe, one), add_parent_of(edit scribe, other))
+  shared = Child {
+    sex: if one.sex == other.sex { one.sex } else { :unknown },
+    later: if one.later == other.later { one.later } else { :no_later },
+    has_surname: one.has_surname and other.has_surname,
+    is_younger: one.is_younger and other.is_younger,
+    home: if one.home == other.home { one.home } else { :no_home },
+  }
+
+  wanted: List<Text> = if (one.sex, other.sex) is (:male, :female) | (:female, :male) {
+    []
+  } else {
+    ["Each has a {Relation.child.word(shared.sex)} called {shared.name()}."]
+  }
+
+  expect clues(scribe, first, second) == wanted and clues(scribe, second, first) == wanted
+}
+
+test "a relative with several names is called by one that the other has too" {
+  fullest = each("Jón á Efra Hóli", "Jónas Páll Oddsson", "Jón Páll Oddsson")
+  var scribe = Scribe {}
+  (first, husband) = add_family(edit scribe, "Una", :husband, "Jón Einarsson")
+  scribe.archive.merge(husband, add_person(edit scribe, fullest, 1800), hunch)
+  (second, _) = add_family(edit scribe, "Una", :husband, "Jón Einarsson")
+  expect clues(scribe, first, second) == ["Each has a husband called Jón Einarsson."]
 }
