@@ -1,4 +1,5 @@
 // The signs, other than a name, that two people are one.
+import ../reading/names { shared_name }
 import ../rules/records { Basis, Ground, Id }
 import ./profile { Birth, Profile, Profiles, Relation }
 
@@ -10,7 +11,7 @@ const home_tolerance = 25
 
 pub type Clue =
   | same_relative(Relation, Id)
-  | namesake_relatives(Relation, Id, is_full_name: Bool)
+  | namesake_relatives(Relation, Id, Id, is_full_name: Bool)
   | born_together(Birth, Birth)
   | died_together(Int)
   | same_home(Text)
@@ -46,7 +47,9 @@ pub fn find_clues(one: Profile, other: Profile, profiles: Profiles) -> List<Clue
 
 fn family_clues(one: Profile, other: Profile, profiles: Profiles) -> List<Clue> {
   claim if one.relatives.is_empty() or other.relatives.is_empty() { result.is_empty() }
-  claim every clue in result { clue is :same_relative(_, _) | :namesake_relatives(_, _, _) }
+  claim every clue in result {
+    clue is :same_relative(_, _) | :namesake_relatives(_, _, _, _)
+  }
 
   // Each of the other's relatives is paired off only once, so that no clue counts twice.
   var clues = List<Clue>()
@@ -59,18 +62,24 @@ fn family_clues(one: Profile, other: Profile, profiles: Profiles) -> List<Clue> 
       at = unpaired.find_where(it => {
         it.relation == relative.relation
           and are_namesakes(own, profiles[it.person])
+          and not are_man_and_woman(own, profiles[it.person])
           and not own.is_kept_from(profiles[it.person])
       }) else continue
 
       namesake = profiles[unpaired.remove(at).person]
       is_full_name = has_surname(own) and has_surname(namesake)
       if is_full_name or not is_in_surname(relative.relation, own, one, other) {
-        clues.push(:namesake_relatives(relative.relation, own.id, is_full_name))
+        clues.push(:namesake_relatives(relative.relation, own.id, namesake.id, is_full_name))
       }
     }
   }
 
   clues
+}
+
+// Kristín and Kristinn are spelled alike enough to be namesakes.
+fn are_man_and_woman(one: Profile, other: Profile) -> Bool {
+  (one.sex(), other.sex()) is (:male, :female) | (:female, :male)
 }
 
 // Any two Jón Einarssons have fathers called Einar, so that's only their name over again.
@@ -129,8 +138,8 @@ pub fn Clue.weight(self) -> Int {
   match self {
     :same_relative(_, _) => 4
     :born_together(_, _) | :died_together(_) => 3
-    :namesake_relatives(:father | :mother | :spouse, _, true) => 2
-    :namesake_relatives(_, _, _) | :same_home(_) => 1
+    :namesake_relatives(:father | :mother | :spouse, _, _, true) => 2
+    :namesake_relatives(_, _, _, _) | :same_home(_) => 1
   }
 }
 
@@ -139,10 +148,10 @@ pub fn Clue.ground(self, profiles: Profiles) -> Ground {
     :same_relative(relation, id) => {
       (:family, "Both have the same {relation.word(profiles[id].sex())}, {profiles[id].name()}.")
     }
-    :namesake_relatives(relation, id, is_full_name) => {
-      name = profiles[id].name()
-      shared = if is_full_name { name[..] } else { name.cut(' ').0 }
-      (:family, "Each has a {relation.word(profiles[id].sex())} called {shared}.")
+    :namesake_relatives(relation, first, second, _) => {
+      (one, other) = (profiles[first], profiles[second])
+      word = if one.sex() == other.sex() { relation.word(one.sex()) } else { relation.either }
+      (:family, "Each has a {word} called {shared_name(one.labels(), other.labels())}.")
     }
     :born_together(first, second) => {
       (:dates, "Their years of birth agree: {first.text()} and {second.text()}.")

@@ -75,6 +75,11 @@ pub fn Profile.name(self) -> Text {
   if @main.form == :name { @main.label } else { "“{@main.label}”" }
 }
 
+// Each name that they're marked with, beginning with the one that they're shown by.
+pub fn Profile.labels(self) -> List<Text> {
+  Set.of(([@main] + @mentions).filter(it => it.form == :name).map(it => it.label)).keys()
+}
+
 // The name that one of their mentions stands for, in its own extract if there's one there. A
 // decision about who is who hangs on that, so that it outlasts a change of mind about a pronoun.
 pub fn Profile.name_for(self, mention: Id) -> Id {

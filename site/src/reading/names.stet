@@ -103,6 +103,38 @@ pub fn given_names_in(label: Str) -> List<Text> {
   name_words(label).filter(it => it.part is :first | :given).map(it => it.text)
 }
 
+// The most that two namesakes' names have in common, as the first one's is written.
+pub fn shared_name(labels: [Text], other_labels: [Text]) -> Text {
+  theirs = Set.of(other_labels.flat_map(it => name_phrases(it)).map(it => (it.part, it.key())))
+  fullest = labels
+    .map(label => name_phrases(label).filter(it => theirs.has((it.part, it.key()))))
+    .filter(shared => shared.any(it => it.part == :first))
+    .min_by(shared => (not shared.any(it => it.part == :surname), -shared.size))
+    else panic("namesakes have a given name in common")
+  fullest.map(it => it.text).join(" ")
+}
+
+// The words of a byname such as "á Efra Hóli" go together, or two men would both be "Jón á".
+fn name_phrases(label: Str) -> List<NameWord> {
+  var phrases = List<NameWord>()
+  words = name_words(label)
+  for at, word in words {
+    if at > 0 and goes_on_to(words[at - 1], word) {
+      phrases[phrases.size - 1].text.add(" {word.text}")
+    } else {
+      phrases.push(word)
+    }
+  }
+
+  phrases
+}
+
+fn goes_on_to(word: NameWord, next: NameWord) -> Bool {
+  (word.part, next.part) == (:byname, :byname)
+    and seniority_in(word.text) is none
+    and (begins_byname(word.text) or not begins_byname(next.text))
+}
+
 // A byname is whatever is neither a given name nor the surname, such as "yngri" or "á Hóli".
 type Part = first | given | surname | byname
 
@@ -114,7 +146,7 @@ fn NameWord.key(self) -> Text {
 
 fn name_words(label: Str) -> List<NameWord> {
   words = unicode.words(label).map(word => unicode.trim_where(word, it => it is ',' | '(' | ')'))
-  if words.is_empty() { return [] }
+  if words.is_empty() { return [NameWord { text: "", part: :first }] }
   byname = 1 + (words[1..].find_where(it => begins_byname(it)) else words.size - 1)
   surname = find_surname(words, byname)
   List.filled_by(words.size, at => {

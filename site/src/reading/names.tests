@@ -173,6 +173,13 @@ test "any text can be read as a name" (written: Text) {
   _ = read_name(standard_name(written).0).is_made_from(parent_stems(written))
 }
 
+test "any two names that have one given name have something in common" (one: Text, other: Text) {
+  for second in [other, one, "{one} {other}"] {
+    if read_name(one).given != read_name(second).given { continue }
+    expect read_name(shared_name([one], [second])).given == read_name(one).given
+  }
+}
+
 test "two parts of a farm are one just when their numbers are" {
   var parts: List<(Int, Text)> = [(0, "Nes")]
   for at, numeral in ["I", "II", "III", "IV", "V", "VI", "VII", "VIII", "IX", "X"] {
