@@ -3,7 +3,7 @@ import ../reading/names { spelling_key }
 import ../reading/words { find_words, words_at }
 import ../rules/records { Ground, Id }
 import ./clues { Clue, find_clues }
-import ./doubts { Doubt, could_be_one, find_doubts }
+import ./doubts { Doubt, could_be_one, find_doubts, is_long_before }
 import ./profile { Profile, Profiles }
 
 // From the likeliest to the least. Those that are open could still turn out to be one person.
@@ -39,6 +39,9 @@ pub data Comparison {
 pub fn compare(one: Profile, other: Profile, profiles: Profiles) -> Comparison {
   // A match is never suggested without a clue, and a name isn't one.
   claim if result.verdict.is_match() { result.clues.size > 0 and result.doubts.is_empty() }
+
+  // Two people who are recorded more than a lifetime apart are doubtful at best.
+  claim if is_long_before(one, other) or is_long_before(other, one) { not result.verdict.is_open }
 
   // Two rows of one household get that verdict ahead of any other.
   claim (result.verdict == :listed_separately)

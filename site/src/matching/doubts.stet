@@ -32,8 +32,18 @@ pub type Doubt =
   | child_at(age: Int, parent: Id)
   | dead_parent(parent: Id, child: Id)
 
+// The first is recorded as living more than 105 years before the other is living or dying.
+pub spec fn is_long_before(one: Profile, other: Profile) -> Bool {
+  any first in one.years_alive {
+    (any last in other.years_alive { last - first > 105 })
+      or (any last in other.deaths { last - first > 105 })
+  }
+}
+
 // `profiles` need only have these two and their relatives.
 pub fn find_doubts(one: Profile, other: Profile, profiles: Profiles) -> List<Doubt> {
+  claim if is_long_before(one, other) or is_long_before(other, one) { result.size > 0 }
+
   var doubts = List<Doubt>()
   if not one.names.is_empty() and not other.names.is_empty() and not shares_given_name(one, other) {
     doubts.push(:other_given_name)

@@ -1,11 +1,13 @@
 // Things about one person that no rule forbids, but that often mean a mistaken merger. A tie or a
 // date that's marked after the merger can bring them to light.
 import ../matching/doubts {
-  Doubt, age_error, could_be_one, died_too_soon, longest_life, related_twice,
+  Doubt, age_error, could_be_one, died_too_soon, is_long_before, longest_life, related_twice,
 }
 import ../matching/profile { Profile, Profiles }
 
 pub fn second_looks(person: Profile, profiles: Profiles) -> List<Text> {
+  claim if is_long_before(person, person) { result.size > 0 }
+
   var found = List<Text>()
   fathers = person.kin(:father).map(id => profiles[id])
   if fathers.any(one => fathers.any(other => not could_be_one(one, other))) {

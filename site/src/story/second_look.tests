@@ -57,6 +57,34 @@ test "a birth and a death are objected to just when they can't be one life's" {
   expect objections(edit scribe, born, died) == List.filled(3, age < 0 or age > 105)
 }
 
+test "so are a home and a later home or death, with no birth to count from" {
+  gap = each(0, 1, 104, 105, 106, 198)
+  has_died = each(false, true)
+  has_middle_year = each(false, true)
+  var scribe = Scribe {}
+  home = Detail.lived_at("Hóll")
+  first = add_person(edit scribe, "Jón", 1703, [home])
+  if has_middle_year {
+    scribe.archive.merge(first, add_person(edit scribe, "Jón", 1703 + gap / 2, [home]), hunch)
+  }
+
+  // An account that's written long after a death counts as of that death.
+  second = if has_died {
+    add_person(edit scribe, "Jón", 2000, [:died(1703 + gap)])
+  } else {
+    add_person(edit scribe, "Jón", 1703 + gap, [home])
+  }
+
+  expect objections(edit scribe, first, second) == List.filled(3, gap > 105)
+}
+
+test "someone who is only spoken of, however much later, isn't taken to be living" {
+  var scribe = Scribe {}
+  first = add_person(edit scribe, "Jón", 1703, [:lived_at("Hóll")])
+  second = add_person(edit scribe, "Jón", 1901)
+  expect objections(edit scribe, first, second) == List.filled(3, false)
+}
+
 test "a relative of both is objected to just when she'd be two kinds of close kin" {
   close: List<Kin> = [:mother, :daughter, :sister, :wife]
   fostering: List<Kin> = [:foster_parent, :foster_child, :foster_sibling]
