@@ -12,6 +12,9 @@ const youngest_parent = 13
 const oldest_mother = 55
 const oldest_father = 80
 
+// A year in which someone is living, and one of living or dying that's more than a lifetime later.
+pub data LongGap { first: Int, last: Int, is_death: Bool }
+
 pub type Doubt =
   | other_given_name
   | other_surname
@@ -23,6 +26,7 @@ pub type Doubt =
   | seen_before_birth(seen: Int, born: Birth)
   | died_before_birth(died: Int, born: Birth)
   | too_old(alive: Int, born: Birth)
+  | lived_apart(LongGap)
   | married_young(year: Int, born: Birth)
   | own_relative(Relation)
   | two_relations(relative: Id, Relation, Relation)
@@ -78,8 +82,15 @@ pub fn find_doubts(one: Profile, other: Profile, profiles: Profiles) -> List<Dou
     return doubts
   }
 
+  earlier_doubts = doubts.size
   doubt_dates(one, other, edit doubts)
   doubt_dates(other, one, edit doubts)
+
+  // This needs no birth, but would only repeat a doubt about one.
+  if doubts.size == earlier_doubts and (long_gap(one, other) else long_gap(other, one)) is some(gap) {
+    doubts.push(:lived_apart(gap))
+  }
+
   doubt_family(one, other, profiles, edit doubts)
   doubt_family(other, one, profiles, edit doubts)
   doubts
@@ -104,6 +115,15 @@ pub fn related_twice(one: Profile, other: Profile) -> (Id, Relation, Relation)? 
 pub fn births_apart(one: Profile, other: Profile) -> (Birth, Birth)? {
   (first, second) = (try one.birth(), try other.birth())
   if (first.year - second.year).abs() > age_error { (first, second) } else { none }
+}
+
+pub fn long_gap(one: Profile, other: Profile) -> LongGap? {
+  claim (result is not none) == is_long_before(one, other)
+
+  first = try one.years_alive.min()
+  last = try (other.years_alive + other.deaths).max()
+  if last - first <= longest_life { return none }
+  LongGap { first, last, is_death: other.deaths.has(last) }
 }
 
 // Nothing in their names tells them apart, and nor has the historian.
@@ -202,6 +222,9 @@ pub fn Doubt.text(self, profiles: Profiles) -> Text {
     :died_before_birth(died, born) =>
       "One died in {died}, before the other's birth ({born.text()})."
     :too_old(alive, born) => "They would have been {alive - born.year} years old in {alive}."
+    :lived_apart(gap) => {
+      "One was living in {gap.first}, and the other {if gap.is_death { "died" } else { "was living" }} in {gap.last}, {gap.last - gap.first} years later."
+    }
     :married_young(year, born) =>
       "One was married by {year}, when the other was {age_text(year - born.year)}."
     :own_relative(relation) => "One is the other's {relation.either}."

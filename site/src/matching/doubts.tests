@@ -45,6 +45,9 @@ expect of_two_jons([:born(1780)], [:died(1770)])
 
 expect of_two_jons([:born(1660)], [:died(1800)]) == ["They would have been 140 years old in 1800."]
 
+expect of_two_jons([:lived_at("Hóll")], [:died(1886)])
+  == ["One was living in 1780, and the other died in 1886, 106 years later."]
+
 // The dead are still spoken of.
 expect of_two_jons([:died(1780)], []).is_empty()
 

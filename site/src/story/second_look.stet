@@ -1,7 +1,8 @@
 // Things about one person that no rule forbids, but that often mean a mistaken merger. A tie or a
 // date that's marked after the merger can bring them to light.
 import ../matching/doubts {
-  Doubt, age_error, could_be_one, died_too_soon, is_long_before, longest_life, related_twice,
+  Doubt, age_error, could_be_one, died_too_soon, is_long_before, long_gap, longest_life,
+  related_twice,
 }
 import ../matching/profile { Profile, Profiles }
 
@@ -52,6 +53,13 @@ pub fn second_looks(person: Profile, profiles: Profiles) -> List<Text> {
       and person.birth() is some(born)
       and not (0 <= died - born.year <= longest_life) {
     found.push("One life can't run from {born.text()} to {died}.")
+  }
+
+  if long_gap(person, person) is some(gap) {
+    state = if gap.is_death { "dying" } else { "living" }
+    found.push(
+      "They are recorded as living in {gap.first}, and as {state} in {gap.last}, {gap.last - gap.first} years later."
+    )
   }
 
   found
