@@ -17,7 +17,7 @@ pub spec fn has_rival(pair: Comparison, survey: Survey) -> Bool {
   }
 }
 
-// These two people's match has a rival.
+// These two people's match has such a rival.
 pub spec fn is_contested(ends: (Id, Id), survey: Survey) -> Bool {
   any pair in survey.matches { ends == (pair.one, pair.other) and has_rival(pair, survey) }
 }
@@ -36,7 +36,7 @@ fn verdict_between(one: Id, other: Id, survey: Survey) -> Verdict? {
 // The other person in one of someone's strong matches.
 data Partner { id: Id, weight: Int }
 
-// The two people of each strong match that has a rival.
+// The two people of each strong match that has a rival which weighs as much or more.
 pub fn find_contested(survey: Survey) -> Set<(Id, Id)> {
   claim every pair in survey.matches {
     if pair.verdict == :strong and has_rival(pair, survey) { result.has((pair.one, pair.other)) }
@@ -77,7 +77,6 @@ fn partners_by_person(matches: [Comparison]) -> Map<Id, List<Partner>> {
   var partners = Map<Id, List<Partner>>()
   for at, pair in matches {
     invariant every done in matches[..at] { is_filed(done, partners) }
-    invariant are_all_from(partners, matches)
 
     if pair.verdict != :strong { continue }
     partners.get_or_insert(pair.one, []).push(Partner { id: pair.other, weight: pair.weight() })
@@ -121,11 +120,8 @@ fn is_rivaled(own: Partner, others: [Partner], survey: Survey, edit known: Known
     other.weight >= own.weight and are_ruled_out(own.id, other.id, survey)
   }
 
-  for at, other in others {
+  for other in others {
     invariant is_right(known, survey)
-    invariant every done in others[..at] {
-      done.weight < own.weight or not are_ruled_out(own.id, done.id, survey)
-    }
 
     if other.weight < own.weight { continue }
     two = (own.id, other.id)
