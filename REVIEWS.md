@@ -1,5 +1,8 @@
 # Reviews
 
+Bugs 1 to 5 below have been fixed, and the button no longer takes the first of two rivals. Bug 6 and
+the other points stand, and README.md has them among its limits.
+
 ## 2027-01-09, of c996c3f
 
 I read the code and its claims, and tried the page in page tests and as built, in Chromium. Three
