@@ -87,7 +87,8 @@ pub fn find_doubts(one: Profile, other: Profile, profiles: Profiles) -> List<Dou
   doubt_dates(other, one, edit doubts)
 
   // This needs no birth, but would only repeat a doubt about one.
-  if doubts.size == earlier_doubts and (long_gap(one, other) else long_gap(other, one)) is some(gap) {
+  if doubts.size == earlier_doubts
+      and (long_gap(one, other) else long_gap(other, one)) is some(gap) {
     doubts.push(:lived_apart(gap))
   }
 

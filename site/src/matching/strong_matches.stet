@@ -138,9 +138,10 @@ fn settles_any(contested: Set<(Id, Id)>, archive: Archive, first: Id, second: Id
   }
 
   (one, other) = (archive.people.of(first), archive.people.of(second))
-  contested.any(it => {
-    ends = (archive.people.of(it.0), archive.people.of(it.1))
-    ends == (one, other) or ends == (other, one)
+  contested.any(ends => {
+    end = archive.people.of(ends.0)
+    (end == one and archive.people.of(ends.1) == other)
+      or (end == other and archive.people.of(ends.1) == one)
   })
 }
 

@@ -107,9 +107,9 @@ pub fn given_names_in(label: Str) -> List<Text> {
 pub fn shared_name(labels: [Text], other_labels: [Text]) -> Text {
   theirs = Set.of(other_labels.flat_map(it => name_phrases(it)).map(it => (it.part, it.key())))
   fullest = labels
-    .map(label => name_phrases(label).filter(it => theirs.has((it.part, it.key()))))
-    .filter(shared => shared.any(it => it.part == :first))
-    .min_by(shared => (not shared.any(it => it.part == :surname), -shared.size))
+      .map(label => name_phrases(label).filter(it => theirs.has((it.part, it.key()))))
+      .filter(shared => shared.any(it => it.part == :first))
+      .min_by(shared => (not shared.any(it => it.part == :surname), -shared.size))
     else panic("namesakes have a given name in common")
   fullest.map(it => it.text).join(" ")
 }
