@@ -64,7 +64,7 @@ fn relinked(archive: Archive, made: Map<Id, Sex>) -> List<Tie>? {
   ties
 }
 
-fn correct_and_agree(archive: Archive, corrected: Extract) -> Records {
+pub fn correct_and_agree(archive: Archive, corrected: Extract) -> Records {
   correct_extract(archive, corrected) catch UnsureMarks(marks) {
     correct_extract(archive, corrected, agreed: marks)
   }

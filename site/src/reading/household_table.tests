@@ -1,7 +1,7 @@
 import ../rules/household { save_household }
 import ../rules/loading { is_whole }
 import ../rules/records { Extract, Role }
-import ./extract_correction { correct_extract }
+import ./extract_correction { correct_and_agree }
 import ./household_rows { pasted, rows_of }
 import ./kin { Kin }
 import ./quoting { quote_tie }
@@ -61,7 +61,7 @@ test "a household's lines can be corrected, and its list and ties stay" {
 
   was = scribe.archive.records
   text = "1. Jón, 40\n2. Una, kona hans, 30, hjá Páli\n3. Ari Pálsson, 5"
-  now = correct_extract(scribe.archive, Extract { ..was.extracts[0], text })
+  now = correct_and_agree(scribe.archive, Extract { ..was.extracts[0], text })
   expect now.listings == was.listings and is_whole(now)
   expect now.ties.map(it => words_at(text, it.phrase)) == ["kona hans", "Ari Pálsson"]
 }
