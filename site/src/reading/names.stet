@@ -145,7 +145,9 @@ fn NameWord.key(self) -> Text {
 }
 
 fn name_words(label: Str) -> List<NameWord> {
-  words = unicode.words(label).map(word => unicode.trim_where(word, it => it is ',' | '(' | ')'))
+  words = unicode.words(label)
+    .filter(word => word.chars.any(unicode.is_word_char))
+    .map(word => unicode.trim_where(word, it => it is ',' | '(' | ')'))
   if words.is_empty() { return [NameWord { text: "", part: :first }] }
   byname = 1 + (words[1..].find_where(it => begins_byname(it)) else words.size - 1)
   surname = find_surname(words, byname)

@@ -86,6 +86,12 @@ test "a word that only ends as a patronymic does isn't taken for the first one" 
   expect read_name(label).surname == read_name(alike).surname
 }
 
+test "a bracket or a dash by itself is no word of a name" {
+  for label in ["Jón Briem ( yngri )", "Jón Briem – yngri", ") Jón Briem yngri"] {
+    expect read_name(label) == read_name("Jón Briem yngri")
+  }
+}
+
 test "every word of a name is still one that it has" {
   for word in ["Jón", "Páll", "Einarssyni", "yngri", "Hóli"] {
     expect read_name("Jón Páll Einarsson yngri á Hóli").has_word(word)
