@@ -2,8 +2,8 @@
 import test_tabs { BrowserTab, css }
 import ./bynames { open_farmers }
 import ./driver { cards, go_to, offer, open_households, open_on }
-import ./matching/clues { add_family }
 import ./rules/records { Ground }
+import ./sample/people_fixtures { add_family }
 import ./sample/scribe { Scribe }
 
 with test_tabs

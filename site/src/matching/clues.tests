@@ -1,21 +1,8 @@
-import ../reading/kin { Kin }
 import ../rules/fixtures { hunch }
-import ../rules/records { Detail, Sex, Year }
+import ../rules/records { Detail, Sex }
+import ../sample/people_fixtures { add_family, add_person }
 import ../sample/scribe { Scribe }
 import ./profile { build_profiles }
-
-// Adds an extract about someone and a relative of theirs, and returns the two.
-pub fn add_family(edit scribe: Scribe, name: Str, kin: Kin, relative: Str) -> (Id, Id) {
-  scribe.paste("A record", 1800, "{name} / {relative}")
-  (one, other) = (scribe.mark(name), scribe.mark(relative))
-  scribe.link(relative, other, kin, one)
-  (one, other)
-}
-
-pub fn add_person(edit scribe: Scribe, name: Str, year: Year, details: [Detail] = []) -> Id {
-  scribe.paste("A record", year, name)
-  scribe.mark(name, details)
-}
 
 fn clues(scribe: Scribe, one: Id, other: Id) -> List<Text> {
   profiles = build_profiles(scribe.archive)

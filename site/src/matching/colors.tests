@@ -1,5 +1,5 @@
+import ../sample/people_fixtures { add_person }
 import ../sample/scribe { Scribe }
-import ./clues { add_person }
 import ./profile { build_profiles }
 
 test "namesakes get different hues, however many others come between them" {

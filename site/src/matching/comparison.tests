@@ -2,9 +2,9 @@ import ../reading/kin { Kin }
 import ../rules/archive { Archive }
 import ../rules/fixtures { add_names, hunch }
 import ../rules/records { Detail, Role, Span }
+import ../sample/people_fixtures { add_family, add_person }
 import ../sample/scribe { Scribe }
 import ../story/second_look { second_looks }
-import ./clues { add_family, add_person }
 import ./profile { build_profiles }
 
 fn verdict(scribe: Scribe, one: Id, other: Id) -> Verdict {

@@ -1,7 +1,7 @@
 import ../rules/fixtures { hunch }
 import ../rules/records { Detail }
+import ../sample/people_fixtures { add_family, add_person }
 import ../sample/scribe { Scribe }
-import ./clues { add_family, add_person }
 import ./profile { build_profiles }
 
 fn doubts(scribe: Scribe, one: Id, other: Id) -> List<Text> {

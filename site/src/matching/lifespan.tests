@@ -1,6 +1,6 @@
 import ../rules/fixtures { hunch }
+import ../sample/people_fixtures { add_person }
 import ../sample/scribe { Scribe }
-import ./clues { add_person }
 import ./profile { build_profiles }
 
 test "a life ends at death, though the scale takes in a later mention" {

@@ -1,6 +1,6 @@
 import ../rules/records { Detail, Span, Year }
+import ../sample/people_fixtures { add_person }
 import ../sample/scribe { Scribe }
-import ./clues { add_person }
 import ./comparison { Verdict, compare }
 import ./profile { build_profiles }
 import ./survey { survey_of }

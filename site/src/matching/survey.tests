@@ -1,8 +1,8 @@
 import ../rules/fixtures { hunch }
 import ../rules/records { Detail, Span }
+import ../sample/people_fixtures { add_person }
 import ../sample/sample { sample_records }
 import ../sample/scribe { Scribe }
-import ./clues { add_person }
 
 fn sample() -> Survey {
   survey_of(Archive.open(sample_records) else panic("the sample is sound"))

@@ -1,6 +1,6 @@
 import ../rules/records { Basis, Id }
+import ../sample/people_fixtures { add_person }
 import ../sample/scribe { Scribe }
-import ./clues { add_person }
 import ./profile { build_profiles }
 
 fn bases(scribe: Scribe, warrant: Warrant, one: Id, other: Id) -> List<Basis> {

@@ -1,5 +1,4 @@
 // An account that's written after a death says what a record from the year of that death would.
-import ../matching/clues { add_person }
 import ../matching/comparison { compare }
 import ../matching/lifespan { lifespan }
 import ../matching/profile { build_profiles }
@@ -7,6 +6,7 @@ import ../reading/words { find_words, words_at }
 import ../rules/archive { Archive }
 import ../rules/fixtures { hunch }
 import ../rules/records { Detail, Id, Year }
+import ../sample/people_fixtures { add_person }
 import ../sample/scribe { Scribe }
 import ./second_look { second_looks }
 import ./story { story_of }

@@ -1,9 +1,9 @@
-import ../matching/clues { add_family, add_person }
 import ../matching/doubts { find_doubts }
 import ../matching/profile { build_profiles }
 import ../reading/kin { Kin }
 import ../rules/fixtures { hunch }
 import ../rules/records { Detail, Id }
+import ../sample/people_fixtures { add_family, add_person }
 import ../sample/scribe { Scribe }
 
 fn after_merging(edit scribe: Scribe, first: Id, second: Id) -> List<Text> {

@@ -1,7 +1,7 @@
-import ../matching/clues { add_person }
 import ../matching/profile { build_profiles }
 import ../rules/fixtures { hunch }
 import ../rules/records { Detail, Id }
+import ../sample/people_fixtures { add_person }
 import ../sample/sample { sample_records }
 import ../sample/scribe { Scribe }
 
