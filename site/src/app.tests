@@ -1,5 +1,7 @@
 import test_tabs { BrowserTab, css, open_tab }
-import ./driver { link, open_empty_farm, paste, paste_marked, state, tie_field, ties, word }
+import ./driver {
+  correct_text, link, open_empty_farm, paste, paste_marked, state, tie_field, ties, word,
+}
 import ./reading/words { find_words }
 
 with test_tabs
@@ -76,20 +78,19 @@ test "the phrases of an Icelandic census are linked, and “their son” gets bo
     tab.click("Link them")
   }
 
-  expect tab.texts(css(".stated li")) == [
+  expect ties(tab) == [
     "Kristín Pálsdóttir is the wife of Jón Einarsson",
     "Jón Einarsson is the father of Einar Jónsson",
     "Kristín Pálsdóttir is the mother of Einar Jónsson",
     "Sigríður Bjarnadóttir is the mother of Jón Einarsson",
   ]
   tab.click("Remove: Kristín Pálsdóttir is the wife of Jón Einarsson")
-  expect tab.count(css(".stated li")) == 3
+  expect ties(tab).size == 3
 }
 
 test "a parent of unknown sex has to be called a mother or a father" {
   tab = open_tab("/")
-  paste(tab, "Deed", "1700", "Jón, child of Kolur")
-  tab.click("Mark 1 name")
+  paste_marked(tab, "Deed", "1700", "Jón, child of Kolur", names: 1)
   tab.click(word("child"))
   expect tab.is_visible("Mark both of the people first. Then this phrase can link them.")
   tab.click(word("Kolur"))
@@ -98,29 +99,25 @@ test "a parent of unknown sex has to be called a mother or a father" {
   expect tab.is_disabled("Link them")
   tab.type("who is their", "father")
   tab.click("Link them")
-  expect tab.texts(css(".stated li")) == ["Kolur is the father of Jón"]
+  expect ties(tab) == ["Kolur is the father of Jón"]
 }
 
 test "a tie that gives someone a second mother is refused, with both passages" {
   tab = open_tab("/")
-  paste(tab, "Deed", "1700", "Jón, son of Helga\nÞóra, his mother")
-  tab.click("Mark 3 names")
-  tab.click(word("son"))
-  tab.click("Link them")
-  tab.click(word("mother"))
-  tab.click("Link them")
+  paste_marked(tab, "Deed", "1700", "Jón, son of Helga\nÞóra, his mother", names: 3)
+  link(tab, "son")
+  link(tab, "mother")
   expect tab.texts(css(".conflict h4")) == ["Refused: Jón would have two birth mothers."]
   expect tab.texts(css(".conflict mark")) == ["Jón", "son of", "Helga", "Jón", "Þóra", "his mother"]
   tab.type("is the", "foster or stepparent")
   expect tab.count(css(".conflict")) == 0
   tab.click("Link them")
-  expect tab.texts(css(".stated li"))
-    == ["Helga is the mother of Jón", "Þóra is the foster mother of Jón"]
+  expect ties(tab) == ["Helga is the mother of Jón", "Þóra is the foster mother of Jón"]
 }
 
-fn open_household() -> BrowserTab {
+fn open_in_laws() -> BrowserTab {
   tab = open_empty_farm()
-  paste(
+  paste_marked(
     tab,
     "Census",
     "1801",
@@ -131,18 +128,18 @@ fn open_household() -> BrowserTab {
       Björg Oddsdóttir, his grand-daughter
       Sigríður Bjarnadóttir, his mother
       """,
+    names: 5,
   )
-  tab.click("Mark 5 names")
   tab
 }
 
 test "in-laws and grandchildren have no dotted line, and the real mother is linked" {
-  tab = open_household()
+  tab = open_in_laws()
   expect tab.texts(css(".word.spot")) == ["his", "his", "his", "his", "mother"]
   tab.click(css(".word:last-child"))
   expect tab.texts(css(".margin h2")) == ["“his mother”"]
   tab.click("Link them")
-  expect tab.texts(css(".stated li")) == ["Sigríður Bjarnadóttir is the mother of Jón Einarsson"]
+  expect ties(tab) == ["Sigríður Bjarnadóttir is the mother of Jón Einarsson"]
 }
 
 test "the relation has to be chosen for an in-law, in whole or in part, and for an unknown word" {
@@ -152,7 +149,7 @@ test "the relation has to be chosen for an in-law, in whole or in part, and for 
     ("Jón Einarsson", "farmer"),
   )
 
-  tab = open_household()
+  tab = open_in_laws()
   tab.click(word(after))
   tab.press_in(css("#text"), "right")
   for _ in 1..find_words(phrase).size { tab.click("Add the word after") }
@@ -165,12 +162,12 @@ test "the relation has to be chosen for an in-law, in whole or in part, and for 
   if phrase == "farmer" { tab.type("of", "Þóra Jónsdóttir") }
   tab.click("Link them")
   tab.reload()
-  expect tab.texts(css(".stated li")).map(it => it.contains(" is the foster ")) == [true]
+  expect ties(tab).map(it => it.contains(" is the foster ")) == [true]
 }
 
 test "a son in lawful marriage is a son, and a step-son is fostered" {
   tab = open_empty_farm()
-  paste(
+  paste_marked(
     tab,
     "Deed",
     "1790",
@@ -179,14 +176,14 @@ test "a son in lawful marriage is a son, and a step-son is fostered" {
       Ari Jónsson, her son in lawful marriage
       Páll Árnason, her step-son
       """,
+    names: 3,
   )
-  tab.click("Mark 3 names")
   tab.click(word("Ari Jónsson"))
   for _ in 0..2 { tab.press_in(css("#text"), "right") }
   tab.click("Add the word before")
   tab.click("Link them")
   link(tab, "step")
-  expect tab.texts(css(".stated li")) == [
+  expect ties(tab) == [
     "Helga Pálsdóttir is the mother of Ari Jónsson",
     "Helga Pálsdóttir is the foster mother of Páll Árnason",
   ]
@@ -200,9 +197,7 @@ test "an age is offered from the line, and a statement that can't be read is exp
   tab.click("Add")
   tab.type("Kind of statement", "Lives at")
   tab.click("Add")
-  tab.type("Kind of statement", "Died in")
-  tab.type("Statement", "18l6")
-  tab.click("Add")
+  state(tab, "Died in", "18l6")
   expect tab.is_visible("Give a year from 800 to 2200.")
   expect tab.texts(css(".facts li")) == ["Aged 31", "Lives at Hóll"]
   tab.click("Remove: Aged 31")
@@ -244,18 +239,16 @@ test "a mention can be corrected, and unmarking it removes its ties" {
   tab.click("Correct")
   tab.type("Name in the nominative", "Þórunn Magnúsdóttir")
   tab.click("Done")
-  expect tab.texts(css(".stated li")) == ["Þórunn Magnúsdóttir is the mother of Jón Einarsson"]
+  expect ties(tab) == ["Þórunn Magnúsdóttir is the mother of Jón Einarsson"]
   tab.click("Unmark")
   tab.click("Unmark it")
-  expect tab.count(css(".stated li")) == 0 and tab.is_visible("Mark as a mention")
+  expect ties(tab).is_empty() and tab.is_visible("Mark as a mention")
 }
 
 test "correcting an extract keeps its marks, and won't drop one unasked" {
   tab = open_tab("/")
   tab.click("Parish book, arrivals, 1803")
-  tab.click("Correct this extract")
-  tab.type("Text", "Jón Einarsson and his mother")
-  tab.click("Save extract")
+  correct_text(tab, "Jón Einarsson and his mother")
   expect tab.has_text(css("dialog .alert"), "would lose the mark on")
   tab.type("Text", "In May came Jón Einarsson, 21, and his mother Þórunn Magnúsdóttir, 50.")
   tab.type("Year", "1804")
@@ -271,23 +264,18 @@ test "a namesake who is added to an extract doesn't get another man's mark" {
   paste(tab, "Deed", "1700", "Jón Pálsson sold it.")
   tab.click(word("Jón"))
   tab.click("Mark as a mention")
-  tab.click("Correct this extract")
-  tab.type("Text", "Jón Einarsson and Jón Pálsson sold it.")
-  tab.click("Save extract")
+  correct_text(tab, "Jón Einarsson and Jón Pálsson sold it.")
   tab.reload()
   expect tab.texts(css(".mention")) == ["Jón Pálsson"]
 }
 
 test "a Helgi who is corrected to Helga is then a mother" {
   tab = open_empty_farm()
-  paste(tab, "Deed", "1700", "Ari, son of Helgi")
-  tab.click("Mark 2 names")
-  tab.click("Correct this extract")
-  tab.type("Text", "Ari, son of Helga")
-  tab.click("Save extract")
+  paste_marked(tab, "Deed", "1700", "Ari, son of Helgi", names: 2)
+  correct_text(tab, "Ari, son of Helga")
   tab.click("Save as shown")
   link(tab, "son")
-  expect tab.texts(css(".stated li")) == ["Helga is the mother of Ari"]
+  expect ties(tab) == ["Helga is the mother of Ari"]
 }
 
 test "Escape asks before it throws a transcription away" {

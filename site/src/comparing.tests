@@ -1,8 +1,8 @@
 import test_tabs { BrowserTab, css, open_tab }
 import ./driver {
-  counts, go_to, link, open_empty_farm, open_mention, paste, paste_marked, state, word,
+  counts, go_to, link, open_empty_farm, open_mention, paste_marked, saved_records, state, ties,
+  word,
 }
-import ./rules/loading { read_records }
 
 with test_tabs
 
@@ -73,8 +73,7 @@ test "keeping the mothers apart settles the question of their sons" {
 
 test "a shared name isn't enough, even as a written reason" {
   tab = open_tab("/")
-  paste(tab, "Deed", "1700", "Ari Pálsson sold it. Ari signed.")
-  tab.click("Mark 2 names")
+  paste_marked(tab, "Deed", "1700", "Ari Pálsson sold it. Ari signed.", names: 2)
   tab.click(word("Ari"))
   tab.click("Compare with Ari Pálsson (seen 1700)")
   expect tab.is_disabled("Merge them")
@@ -167,27 +166,24 @@ test "the unresolved mentions are listed by year, and each leads to its place" {
 
 test "a pronoun can't be read as someone in a way that breaks a rule" {
   tab = open_tab("/")
-  paste(tab, "Deed", "1700", "Ari sold it to his son Páll.")
-  tab.click("Mark 2 names")
+  paste_marked(tab, "Deed", "1700", "Ari sold it to his son Páll.", names: 2)
   tab.click(word("his"))
   tab.click("Mark as a mention")
-  tab.click(word("son"))
-  tab.click("Link them")
-  expect tab.texts(css(".stated li")) == ["“his” is the father of Páll"]
+  link(tab, "son")
+  expect ties(tab) == ["“his” is the father of Páll"]
   tab.click(word("his"))
   tab.click("It means Páll (seen 1700)")
   expect tab.texts(css(".conflict h4")) == ["Refused: Páll would be their own ancestor."]
   tab.click("Close")
   tab.click("It means Ari (seen 1700)")
-  expect tab.texts(css(".stated li")) == ["Ari is the father of Páll"]
+  expect ties(tab) == ["Ari is the father of Páll"]
 }
 
 // In each deed it's the pronoun that is linked as Jón's mother.
 fn open_two_helgas() -> BrowserTab {
   tab = open_empty_farm()
   for year in ["1700", "1710"] {
-    paste(tab, "Deed", year, "Helga and her son Jón")
-    tab.click("Mark 2 names")
+    paste_marked(tab, "Deed", year, "Helga and her son Jón", names: 2)
     tab.click(word("her"))
     tab.click("Mark as a mention")
     tab.click("It means Helga (seen {year})")
@@ -237,7 +233,7 @@ test "however a comparison is opened, what's decided is saved of the two names" 
   }
 
   tab.click(decision)
-  records = read_records(tab.stored(:unsent, "records") else "") else panic("they were saved")
+  records = saved_records(tab)
 
   // The first two mergers only read the pronouns.
   ends = records.mergers[2..].flat_map(it => [it.first, it.second])

@@ -1,6 +1,7 @@
 // Steps that the page tests share.
 import json
-import test_tabs { BrowserTab, css, open_tab }
+import test_tabs { BrowserTab, css, open_tab, wait }
+import ./reading/words { is_capitalized }
 import ./rules/loading { read_records }
 import ./rules/records { Records }
 import ./sample/scribe { Scribe }
@@ -77,10 +78,13 @@ pub fn guess(tab: BrowserTab) -> Text {
   fields.join(" / ")
 }
 
-// Pastes an extract, and marks all of its names.
-pub fn paste_marked(tab: BrowserTab, source: Str, year: Str, text: Str) {
+// Pastes an extract, and marks all of its names. The button has to count `names`, if that's given.
+pub fn paste_marked(tab: BrowserTab, source: Str, year: Str, text: Str, names: Int? = none) {
   paste(tab, source, year, text)
-  tab.click(css(".leaf footer button"))
+  match names {
+    some(count) => tab.click("Mark {count.with_noun("name")}")
+    none => tab.click(css(".leaf footer button"))
+  }
 }
 
 // The family ties of the open extract.
@@ -103,6 +107,27 @@ pub fn saved_records(tab: BrowserTab) -> Records {
   read_records(tab.stored(:unsent, "records") else "") else panic("they were saved")
 }
 
+// Chooses Save a copy, and returns what's in the file.
+pub fn save_copy(tab: BrowserTab) -> Text {
+  tab.click("More")
+  tab.click("Save a copy")
+  tab.downloads()[0].text()
+}
+
+pub fn open_file(tab: BrowserTab, name: Str, text: Str) {
+  tab.add_file(name, "application/json", text.bytes)
+  tab.type(css("input[type=file]"), name)
+  wait(1s)
+}
+
+// The last step is undone in between, so that only the file can bring it back.
+pub fn reopen_from_copy(tab: BrowserTab) {
+  saved = save_copy(tab)
+  tab.click("Undo")
+  open_file(tab, "farm.json", saved)
+  tab.click("Replace")
+}
+
 // Pastes an extract whose lines are parted by slashes, and opens its table.
 pub fn open_household(tab: BrowserTab, source: Str, year: Str, text: Str) {
   paste(tab, source, year, text.replace(" / ", "\n"))
@@ -114,15 +139,16 @@ pub fn save_household(tab: BrowserTab, farm: Str) {
   tab.click("Save household")
 }
 
-// Saves each as a household at Hóll in its year, and turns to Matches. Names are typed whole where
-// the table leaves out their last words.
+// Saves each as a household at Hóll in its year, and turns to Matches. A name with a byname, such
+// as "yngri" or "á Hóli", is typed whole. The table has to guess any other.
 pub fn open_households(households: [(Int, Text)]) -> BrowserTab {
   tab = open_empty_farm()
   for (year, text) in households {
     open_household(tab, "Manntal", "{year}", text)
     for at, line in text.split_text(" / ").list() {
       (field, name) = ("Name in row {at + 1}", line.cut(',').0)
-      if tab.value(field) != name { tab.type(field, name) }
+      if name.words().any(it => not is_capitalized(it)) { tab.type(field, name) }
+      expect tab.value(field) == name
     }
 
     save_household(tab, "Hóll")

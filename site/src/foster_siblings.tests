@@ -4,7 +4,8 @@ import ./driver { copied_summary, guess, link, merge_with, open_empty_farm, past
 
 with test_tabs
 
-fn open_census(words: Str) -> BrowserTab {
+// The household of Jón, with Helga described by these words.
+fn open_with_helga(words: Str) -> BrowserTab {
   tab = open_empty_farm()
   paste_marked(tab, "Census", "1801", "Jón Einarsson, farmer\nHelga Pálsdóttir, {words}")
   tab
@@ -17,7 +18,7 @@ test "a foster sister is guessed and told as one" {
     ("fóstursystir hans", "fóstursystir"),
   )
 
-  tab = open_census(words)
+  tab = open_with_helga(words)
   tab.click(word(clicked))
   expect guess(tab) == "Helga Pálsdóttir / foster or step sibling / Jón Einarsson"
   tab.click("Link them")
@@ -29,7 +30,7 @@ test "a foster sister is guessed and told as one" {
 }
 
 test "a man can marry his foster sister, with no doubt or warning" {
-  tab = open_census("his foster sister")
+  tab = open_with_helga("his foster sister")
   link(tab, "sister")
   paste_marked(tab, "Census", "1816", "Jón Einarsson, farmer\nHelga Pálsdóttir, his wife")
   link(tab, "wife")

@@ -1,15 +1,8 @@
 // What the form for a tie is filled in with, and what it leaves to the historian.
 import test_tabs { BrowserTab, css }
-import ./driver { guess, link, open_empty_farm, paste, tie_field, word }
+import ./driver { guess, link, open_empty_farm, paste_marked, tie_field, ties, word }
 
 with test_tabs
-
-fn open_marked(source: Str, text: Str, names: Int) -> BrowserTab {
-  tab = open_empty_farm()
-  paste(tab, source, "1801", text)
-  tab.click("Mark {names} names")
-  tab
-}
 
 fn guess_at(tab: BrowserTab, clicked: Str) -> Text {
   tab.click(word(clicked))
@@ -24,7 +17,8 @@ test "a bare kin word doesn't take the person on the next line" {
     Þóra Oddsdóttir, widow
     Páll Bjarnason, vinnumaður
     """
-  tab = open_marked("Census", census, 5)
+  tab = open_empty_farm()
+  paste_marked(tab, "Census", "1801", census, names: 5)
   expect guess_at(tab, "tökubarn") == "Ari Árnason / foster or stepchild / –"
   expect guess_at(tab, "widow") == "Þóra Oddsdóttir / wife / –"
   tab.click(word("bóndi"))
@@ -36,7 +30,7 @@ test "a bare kin word doesn't take the person on the next line" {
   expect guess_at(tab, "dóttir") == "Helga Jónsdóttir / daughter / –"
   tab.type("of", "Jón Einarsson")
   tab.click("Link them")
-  expect tab.texts(css(".stated li")) == ["Jón Einarsson is the father of Helga Jónsdóttir"]
+  expect ties(tab) == ["Jón Einarsson is the father of Helga Jónsdóttir"]
 }
 
 test "the parents at a baptism aren't taken for the baby's children" {
@@ -45,13 +39,15 @@ test "the parents at a baptism aren't taken for the baby's children" {
     ("Ari, skírður. Faðir: Jón Einarsson. Móðir Guðrún Pálsdóttir.", "Faðir", "Móðir"),
   )
 
-  tab = open_marked("Baptisms", text, 3)
+  tab = open_empty_farm()
+  paste_marked(tab, "Baptisms", "1801", text, names: 3)
   expect guess_at(tab, father) == "Jón Einarsson / father / –"
   expect guess_at(tab, mother) == "Guðrún Pálsdóttir / mother / –"
 }
 
 test "a man's daughter isn't taken for his mother" {
-  tab = open_marked("Baptisms", "Jón Einarsson's daughter Helga was confirmed.", 2)
+  tab = open_empty_farm()
+  paste_marked(tab, "Baptisms", "1801", "Jón Einarsson's daughter Helga was confirmed.", names: 2)
   expect guess_at(tab, "daughter") == "Helga / daughter / –"
 }
 
@@ -61,9 +57,10 @@ test "a pronoun, “of” or a declined name makes a phrase ready to link" {
     Ari, son of Jón.
     Helga, dóttir Guðrúnar.
     """
-  tab = open_marked("Deed", deed, 6)
+  tab = open_empty_farm()
+  paste_marked(tab, "Deed", "1801", deed, names: 6)
   for kin in ["wife", "son", "dóttir"] { link(tab, kin) }
-  expect tab.texts(css(".stated li")) == [
+  expect ties(tab) == [
     "Guðrún is the wife of Jón Einarsson",
     "Jón is the father of Ari",
     "Guðrún is the mother of Helga",
@@ -73,7 +70,9 @@ test "a pronoun, “of” or a declined name makes a phrase ready to link" {
 // The household of Jón, with Ari described by these words.
 fn open_with_ari(words: Str) -> BrowserTab {
   census = "Jón Einarsson, farmer\nAri Pálsson, {words}\nPáll Bjarnason, farmhand"
-  open_marked("Census", census, 3)
+  tab = open_empty_farm()
+  paste_marked(tab, "Census", "1801", census, names: 3)
+  tab
 }
 
 test "his wife's son isn't taken for his wife" {
@@ -97,16 +96,24 @@ test "his wife's son isn't taken for his wife" {
   tab.type("is the", "foster or stepchild")
   tab.type(tie_field(3), "Jón Einarsson")
   tab.click("Link them")
-  expect tab.texts(css(".stated li")) == ["Jón Einarsson is the foster father of Ari Pálsson"]
+  expect ties(tab) == ["Jón Einarsson is the foster father of Ari Pálsson"]
 }
 
 test "his brother's daughter isn't taken for his sister" {
-  tab = open_marked("Census", "Jón Einarsson, farmer\nHelga Pálsdóttir, his brother's daughter", 2)
+  tab = open_empty_farm()
+  paste_marked(
+    tab,
+    "Census",
+    "1801",
+    "Jón Einarsson, farmer\nHelga Pálsdóttir, his brother's daughter",
+    names: 2,
+  )
   expect guess_at(tab, "brother") == "– / brother / –"
 }
 
 test "a step-son is fostered, even if only “son” is selected" {
-  tab = open_marked("Census", "Jón Einarsson, farmer\nAri Pálsson, his step-son", 2)
+  tab = open_empty_farm()
+  paste_marked(tab, "Census", "1801", "Jón Einarsson, farmer\nAri Pálsson, his step-son", names: 2)
   expect guess_at(tab, "son") == "Ari Pálsson / foster or stepchild / Jón Einarsson"
 
   // A second click narrows the phrase to the one word.
@@ -114,7 +121,7 @@ test "a step-son is fostered, even if only “son” is selected" {
   expect tab.texts(css(".margin h2")) == ["“son”"]
 
   link(tab, "step")
-  expect tab.texts(css(".stated li")) == ["Jón Einarsson is the foster father of Ari Pálsson"]
+  expect ties(tab) == ["Jón Einarsson is the foster father of Ari Pálsson"]
 }
 
 test "a mother isn't taken for a man whose name is like hers" {
@@ -125,7 +132,8 @@ test "a mother isn't taken for a man whose name is like hers" {
     ("Ari, son of Guðrún Stephensen", "Guðrún Stephensen"),
   )
 
-  tab = open_marked("Baptisms", text, 2)
+  tab = open_empty_farm()
+  paste_marked(tab, "Baptisms", "1801", text, names: 2)
   link(tab, if text.contains("sonur") { "sonur" } else { "son" })
-  expect tab.texts(css(".stated li")) == ["{mother} is the mother of Ari"]
+  expect ties(tab) == ["{mother} is the mother of Ari"]
 }

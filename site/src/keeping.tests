@@ -1,5 +1,5 @@
-import test_tabs { css, open_blank_tab, open_tab, wait }
-import ./driver { counts, go_to, paste, word }
+import test_tabs { css, open_blank_tab, open_tab }
+import ./driver { counts, go_to, open_empty_farm, open_file, paste, save_copy, word }
 
 with test_tabs
 
@@ -19,8 +19,7 @@ test "a merger can be undone and redone, by the buttons and by the keys" {
 }
 
 test "an empty farm says what to do on every screen" {
-  tab = open_tab("/")
-  tab.click("Start your own farm")
+  tab = open_empty_farm()
   tab.reload()
   expect counts(tab) == ["0", "0", "0", "0"] and tab.is_visible("No records yet")
   go_to(tab, "Matches")
@@ -34,20 +33,14 @@ test "an empty farm says what to do on every screen" {
 test "a saved copy opens again, and a damaged one changes nothing" {
   tab = open_tab("/")
   paste(tab, "Deed", "1700", "Ari")
-  tab.click("More")
-  tab.click("Save a copy")
-  saved = tab.downloads()[0].body
+  saved = save_copy(tab)
   tab.click("More")
   tab.click("Start an empty farm")
   tab.click("Replace")
 
-  tab.add_file("cut.json", "application/json", saved[..saved.size - 9])
-  tab.type(css("input[type=file]"), "cut.json")
-  wait(1s)
+  open_file(tab, "cut.json", saved[..saved.size - 9])
   expect counts(tab)[0] == "0" and tab.has_text(css(".toast"), "Nothing was changed")
-  tab.add_file("whole.json", "application/json", saved)
-  tab.type(css("input[type=file]"), "whole.json")
-  wait(1s)
+  open_file(tab, "whole.json", saved)
   expect counts(tab) == ["8", "3", "7", "7"]
 }
 
@@ -100,9 +93,7 @@ test "while the browser has no room, every screen says so, and the work can stil
   paste(tab, "Will", "1701", "Una")
   go_to(tab, "People")
   expect tab.texts(css(".notice")).map(it => it.contains("isn't saved")) == [true]
-  tab.click("More")
-  tab.click("Save a copy")
-  expect tab.downloads()[0].text().contains(`"Una"`)
+  expect save_copy(tab).contains(`"Una"`)
 
   tab.set_storage_full(false)
   tab.click("Undo")

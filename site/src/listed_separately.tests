@@ -1,8 +1,8 @@
 // Two rows of one household are different people.
-import test_tabs { BrowserTab, css, open_tab, wait }
+import test_tabs { BrowserTab, css, open_tab }
 import ./driver {
   copied_summary, correct_text, counts, go_to, link, merge_with, open_empty_farm, open_household,
-  open_mention, open_on, paste_marked, save_household, saved_records, ties, word,
+  open_mention, open_on, paste_marked, reopen_from_copy, save_household, saved_records, ties, word,
 }
 import ./rules/records { Records }
 import ./sample/scribe { Scribe }
@@ -71,15 +71,7 @@ test "two brothers called Jón are no match, and can't be merged" {
   tab = open_brothers()
   match since {
     "a reload" => tab.reload()
-    "a saved copy" => {
-      tab.click("More")
-      tab.click("Save a copy")
-      tab.add_file("farm.json", "application/json", tab.downloads()[0].body)
-      tab.click("Undo")
-      tab.type(css("input[type=file]"), "farm.json")
-      wait(1s)
-      tab.click("Replace")
-    }
+    "a saved copy" => reopen_from_copy(tab)
     "a correction" => correct_text(tab, census.replace("bóndi", "húsbóndi"))
     else => {}
   }

@@ -1,5 +1,7 @@
 import test_tabs { BrowserTab, css, open_tab }
-import ./driver { copied_summary, go_to, link, open_empty_farm, open_mention, paste, state, word }
+import ./driver {
+  copied_summary, go_to, link, open_empty_farm, open_mention, paste_marked, state, ties, word,
+}
 
 with test_tabs
 
@@ -54,8 +56,7 @@ test "a split returns each statement to its own mention" {
   expect tab.texts(css(".facts li")) == ["Aged 62", "Lives at Hóll", "Died in 1784"]
   tab.click(word("He"))
   expect tab.texts(css(".facts li")) == ["Gave the last of the hay to a neighbor"]
-  expect tab.texts(css(".stated li"))
-    == ["Guðrún is the wife of “His”", "“his” is the father of Einar"]
+  expect ties(tab) == ["Guðrún is the wife of “His”", "“his” is the father of Einar"]
 }
 
 test "unmerging a mother warns that her son comes apart too" {
@@ -110,15 +111,9 @@ test "a life has a dot for each record, and lists its mergers between records wi
 }
 
 test "foster kin and siblings have their own places in the chart and the story" {
-  tab = open_tab("/")
-  tab.click("Start your own farm")
-  paste(tab, "Will", "1700", "Helga\nAri, her foster son\nUna, her sister")
-  tab.click("Mark 3 names")
-  for kin in ["foster", "sister"] {
-    tab.click(word(kin))
-    tab.click("Link them")
-  }
-
+  tab = open_empty_farm()
+  paste_marked(tab, "Will", "1700", "Helga\nAri, her foster son\nUna, her sister", names: 3)
+  for kin in ["foster", "sister"] { link(tab, kin) }
   go_to(tab, "People")
   tab.click("Helga (seen 1700)")
   expect tab.texts(css(".younger small")) == ["foster son"]
@@ -128,7 +123,7 @@ test "foster kin and siblings have their own places in the chart and the story" 
 
 test "two sons of one name are told as two, on the page, in a copy and in the download" {
   tab = open_empty_farm()
-  paste(
+  paste_marked(
     tab,
     "Probate",
     "1790",
@@ -138,8 +133,8 @@ test "two sons of one name are told as two, on the page, in a copy and in the do
       Jón Einarsson, his child
       Þóra Einarsdóttir, his daughter
       """,
+    names: 4,
   )
-  tab.click("Mark 4 names")
   for kin in ["son", "child", "daughter"] { link(tab, kin) }
   expect copied_summary(tab, "Einar Pálsson (seen 1790)")
     == "Einar Pálsson was the father of Jón Einarsson, [1] another Jón Einarsson (perhaps the same person) [1] and Þóra Einarsdóttir. [1]"
@@ -157,11 +152,9 @@ test "two sons of one name are told as two, on the page, in a copy and in the do
 
 test "two wives of one name have their own sources, except while they're merged" {
   tab = open_empty_farm()
-  paste(tab, "Deed", "1770", "Einar Pálsson and his wife Guðrún sold a field.")
-  tab.click("Mark 2 names")
+  paste_marked(tab, "Deed", "1770", "Einar Pálsson and his wife Guðrún sold a field.", names: 2)
   link(tab, "wife")
-  paste(tab, "Will", "1800", "Einar Pálsson leaves all to his wife Guðrún.")
-  tab.click("Mark 2 names")
+  paste_marked(tab, "Will", "1800", "Einar Pálsson leaves all to his wife Guðrún.", names: 2)
   link(tab, "wife")
   go_to(tab, "Matches")
   tab.click("Compare Einar Pálsson (seen 1770) with Einar Pálsson (seen 1800)")
@@ -183,8 +176,7 @@ test "two wives of one name have their own sources, except while they're merged"
 }
 
 fn add_annal(tab: BrowserTab, year: Str) {
-  paste(tab, "Annal", year, "Jón Einarsson of Hóll died in 1784, aged 62.")
-  tab.click("Mark 1 name")
+  paste_marked(tab, "Annal", year, "Jón Einarsson of Hóll died in 1784, aged 62.", names: 1)
   tab.click(word("Jón Einarsson"))
   state(tab, "Age", "62")
   state(tab, "Lives at", "Hóll")
@@ -220,8 +212,7 @@ test "a later account of a death matches the man who was buried then" {
 
 test "an age in a record from before the death is as of that record" {
   tab = open_empty_farm()
-  paste(tab, "Census", "1801", "Jón Einarsson, 20")
-  tab.click("Mark 1 name")
+  paste_marked(tab, "Census", "1801", "Jón Einarsson, 20", names: 1)
   tab.click(word("Jón Einarsson"))
   state(tab, "Age", "20")
   state(tab, "Died in", "1830")

@@ -1,9 +1,6 @@
 // Merging the strong matches with one button.
 import test_tabs { BrowserTab, css, open_tab }
-import ./driver {
-  cards, counts, go_to, offer, open_empty_farm, open_household, open_households, save_household,
-  saved_records,
-}
+import ./driver { cards, counts, go_to, offer, open_households, saved_records }
 
 with test_tabs
 
@@ -13,20 +10,14 @@ const gudrun: (Str, Int) = ("Guðrún Pálsdóttir, kona hans", 38)
 const einar: (Str, Int) = ("Einar Jónsson, sonur þeirra", 10)
 const thora: (Str, Int) = ("Þóra Oddsdóttir, vinnukona", 22)
 
-// Saves these people as a household in each year, and turns to Matches.
-fn open_censuses(people: [(Str, Int)], years: [Int]) -> BrowserTab {
-  tab = open_empty_farm()
-  for year in years {
-    lines = people.map(((line, age)) => "{line}, {age + year - 1835}")
-    open_household(tab, "Manntal", "{year}", lines.join(" / "))
-    save_household(tab, "Hóll")
-  }
-
-  go_to(tab, "Matches")
-  tab
+// These people's household in each year, as they grow older.
+fn censuses(people: [(Str, Int)], years: [Int]) -> List<(Int, Text)> {
+  years.map(year => (year, people.map(((line, age)) => "{line}, {age + year - 1835}").join(" / ")))
 }
 
-fn open_family() -> BrowserTab { open_censuses([jon, gudrun, einar, thora], [1835, 1840]) }
+fn open_family() -> BrowserTab {
+  open_households(censuses([jon, gudrun, einar, thora], [1835, 1840]))
+}
 
 // The newest comes first, and each is read without its button.
 fn messages(tab: BrowserTab) -> List<Text> {
@@ -104,7 +95,7 @@ test "a press is one step for Undo and Redo, and outlasts a reload" {
 }
 
 test "the matches behind Show more are merged too, and a pair that's already one is passed over" {
-  tab = open_censuses([jon, gudrun], [1835, 1840, 1845, 1850, 1855])
+  tab = open_households(censuses([jon, gudrun], [1835, 1840, 1845, 1850, 1855]))
   expect cards(tab).size == 12
   tab.click("Merge 20 strong matches")
   expect messages(tab) == ["Made 8 mergers."] and counts(tab) == ["5", "0", "2", "0"]
@@ -156,6 +147,6 @@ test "the pairs that were left follow Undo and Redo, and never show on another f
 }
 
 test "with no strong match there's no button" {
-  tab = open_censuses([thora], [1835, 1840])
+  tab = open_households(censuses([thora], [1835, 1840]))
   expect cards(tab) == ["Fair match: Þóra Oddsdóttir / Þóra Oddsdóttir"] and offer(tab).is_empty()
 }

@@ -6,7 +6,7 @@ with test_tabs
 
 const farmer = "Jón Jónsson, 45, farmer"
 
-fn open_census() -> BrowserTab {
+fn open_lone_farmer() -> BrowserTab {
   tab = open_empty_farm()
   paste_marked(tab, "Census", "1801", farmer)
   tab.click(word("Jón Jónsson"))
@@ -17,7 +17,7 @@ fn open_census() -> BrowserTab {
 test "a namesake who is added on a mark's line is asked about, and declining changes nothing" {
   text = each("{farmer}, and Jón Jónsson, 12", "Jón Jónsson, 12, and {farmer}")
   is_escaped = each(false, true)
-  tab = open_census()
+  tab = open_lone_farmer()
   saved = tab.stored(:unsent, "records")
   correct_text(tab, text)
   expect tab.stored(:unsent, "records") == saved
@@ -29,7 +29,7 @@ test "a namesake who is added on a mark's line is asked about, and declining cha
 }
 
 test "if the historian agrees, it's saved as it was shown" {
-  tab = open_census()
+  tab = open_lone_farmer()
   correct_text(tab, "{farmer}, and Jón Jónsson, 12")
   expect tab.texts(css("dialog mark")) == ["Jón Jónsson", "Jón Jónsson"]
   tab.click("Save as shown")
@@ -42,7 +42,7 @@ test "if the historian agrees, it's saved as it was shown" {
 }
 
 test "a namesake on a line of his own is saved unasked, and the lines can then be joined" {
-  tab = open_census()
+  tab = open_lone_farmer()
   for joint in ["\n", ", and "] {
     correct_text(tab, "Jón Jónsson, 12{joint}{farmer}")
     expect tab.count(css("dialog")) == 0
@@ -60,7 +60,7 @@ test "a correction that's refused isn't asked about" {
 }
 
 test "it asks again if another tab has meanwhile marked more than was shown" {
-  other = open_census()
+  other = open_lone_farmer()
   other.click(word("farmer"))
   tab = open_tab("/")
   correct_text(tab, "{farmer}, and Jón Jónsson, 12, no farmer")
@@ -74,7 +74,7 @@ test "it asks again if another tab has meanwhile marked more than was shown" {
 }
 
 test "agreeing doesn't undo a correction that another tab made meanwhile" {
-  other = open_census()
+  other = open_lone_farmer()
   tab = open_tab("/")
   correct_text(tab, "{farmer}, and Jón Jónsson, 12")
   correct_text(other, "{farmer} at Hóll")

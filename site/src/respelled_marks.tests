@@ -11,7 +11,7 @@ const misspelled = "Gudrun Jónsdóttir, dóttir hans, 10\nPall Jónsson, sonur 
 const mended = "Guðrún Jónsdóttir, dóttir hans, 10\nPáll Jónsson, sonur hans, 8"
 const skipped = "Þóra Jónsdóttir, dóttir hans, 12"
 
-fn open_census() -> BrowserTab {
+fn open_misspelled() -> BrowserTab {
   tab = open_empty_farm()
   open_household(tab, "Manntal", "1835", "{farmer}\n{misspelled}")
   save_household(tab, "Hóll")
@@ -19,7 +19,7 @@ fn open_census() -> BrowserTab {
 }
 
 test "a mark that would pass to a sister is shown first, and declining changes nothing" {
-  tab = open_census()
+  tab = open_misspelled()
   saved = saved_records(tab)
   correct_text(tab, "{farmer}\n{skipped}\n{mended}")
   expect tab.texts(css("dialog mark"))
@@ -29,7 +29,7 @@ test "a mark that would pass to a sister is shown first, and declining changes n
 }
 
 test "a respelling is saved once it's agreed to, and a skipped line then goes in unasked" {
-  tab = open_census()
+  tab = open_misspelled()
   correct_text(tab, "{farmer}\n{mended}")
   expect tab.texts(css("dialog mark"))
     == ["Gudrun Jónsdóttir", "Pall Jónsson", "Guðrún Jónsdóttir", "Páll Jónsson"]
@@ -44,7 +44,7 @@ test "a respelling is saved once it's agreed to, and a skipped line then goes in
 
 test "an age or a kin phrase is corrected unasked" {
   text = each(misspelled.replace("10", "11"), misspelled.replace("sonur", "son"))
-  tab = open_census()
+  tab = open_misspelled()
   correct_text(tab, "{farmer}\n{text}")
   expect tab.count(css("dialog")) == 0 and saved_records(tab).extracts[0].text == "{farmer}\n{text}"
 }

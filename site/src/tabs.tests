@@ -1,7 +1,9 @@
 // One tab never erases what another has saved, or what's being typed in it.
 import random
 import test_tabs { BrowserTab, css, open_tab }
-import ./driver { go_to, open_empty_farm, paste, saved_records, state, word }
+import ./driver {
+  correct_text, go_to, open_empty_farm, paste, paste_marked, save_copy, saved_records, state, word,
+}
 import ./rules/loading { read_records }
 
 with test_tabs
@@ -31,8 +33,7 @@ test "no way of saving writes over work that the tab has missed" {
   saving = each(Saving.all)
   is_unsaved = each(false, true)
   tab = open_empty_farm()
-  paste(tab, "Deed", "1700", "Ari Pálsson sold it. Ari signed, and he left.")
-  tab.click("Mark 2 names")
+  paste_marked(tab, "Deed", "1700", "Ari Pálsson sold it. Ari signed, and he left.", names: 2)
   if saving == :strong_matches {
     for name in ["Ari Pálsson", "Ari"] {
       tab.click(word(name))
@@ -96,9 +97,7 @@ fn open_two_tabs() -> (BrowserTab, BrowserTab) {
 
 test "a correction doesn't undo one that another tab made meanwhile" {
   (tab, other) = open_two_tabs()
-  other.click("Correct this extract")
-  other.type("Text", "Ari and an hour's work")
-  other.click("Save extract")
+  correct_text(other, "Ari and an hour's work")
   tab.click("Save extract")
   expect other.texts(css("#text")) == ["Ari and an hour's work"]
   expect tab.value("Text") == "Ari sold it" and tab.has_text(css("dialog .alert"), "another tab")
@@ -139,9 +138,7 @@ test "a tab that couldn't save keeps its work on show, and leaves what another s
 
   expect tab.texts(css(".shelf .year")) == ["1700"] and tab.texts(css("#text")) == ["Ari"]
   expect tab.has_text(css(".notice"), "isn't saved")
-  tab.click("More")
-  tab.click("Save a copy")
-  expect read_records(tab.downloads()[0].text())?.extracts.map(it => it.text) == ["Ari"]
+  expect read_records(save_copy(tab))?.extracts.map(it => it.text) == ["Ari"]
   tab.reload()
   for it in [tab, other] {
     expect it.texts(css(".shelf .year")) == ["1701"]

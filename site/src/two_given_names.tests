@@ -1,8 +1,8 @@
 // Someone who has two given names is one person.
-import test_tabs { BrowserTab, css, wait }
+import test_tabs { BrowserTab, css }
 import ./driver {
   correct_text, go_to, link, open_empty_farm, open_household, open_on, paste, paste_marked,
-  save_household, saved_records, state, ties, word,
+  reopen_from_copy, save_household, saved_records, state, ties, word,
 }
 import ./rules/fixtures { hunch }
 import ./sample/scribe { Scribe }
@@ -134,15 +134,7 @@ test "two people whom the rule joins can be marked alone, and stay two" {
   tab.click("Mark as a mention")
   match since {
     "a reload" => tab.reload()
-    "a saved copy" => {
-      tab.click("More")
-      tab.click("Save a copy")
-      tab.add_file("farm.json", "application/json", tab.downloads()[0].body)
-      tab.click("Undo")
-      tab.type(css("input[type=file]"), "farm.json")
-      wait(1s)
-      tab.click("Replace")
-    }
+    "a saved copy" => reopen_from_copy(tab)
     else => correct_text(tab, "Skírnarvottar: Jón Páll Einarsson")
   }
 
