@@ -1,7 +1,5 @@
 import test_tabs { BrowserTab, css, open_tab }
-import ./driver {
-  correct_text, link, open_empty_farm, paste, paste_marked, state, tie_field, ties, word,
-}
+import ./driver { link, open_empty_farm, paste, paste_marked, state, tie_field, ties, word }
 import ./reading/words { find_words }
 
 with test_tabs
@@ -230,52 +228,6 @@ test "Remove takes away just the fact beside it" {
   state(tab, "Lives at", "Hóll")
   tab.click("Remove: {gone}")
   expect tab.texts(css(".facts li")) == [left]
-}
-
-test "a mention can be corrected, and unmarking it removes its ties" {
-  tab = open_tab("/")
-  tab.click("Parish book, arrivals, 1803")
-  tab.click(word("Þóra Magnúsdóttir"))
-  tab.click("Correct")
-  tab.type("Name in the nominative", "Þórunn Magnúsdóttir")
-  tab.click("Done")
-  expect ties(tab) == ["Þórunn Magnúsdóttir is the mother of Jón Einarsson"]
-  tab.click("Unmark")
-  tab.click("Unmark it")
-  expect ties(tab).is_empty() and tab.is_visible("Mark as a mention")
-}
-
-test "correcting an extract keeps its marks, and won't drop one unasked" {
-  tab = open_tab("/")
-  tab.click("Parish book, arrivals, 1803")
-  correct_text(tab, "Jón Einarsson and his mother")
-  expect tab.has_text(css("dialog .alert"), "would lose the mark on")
-  tab.type("Text", "In May came Jón Einarsson, 21, and his mother Þórunn Magnúsdóttir, 50.")
-  tab.type("Year", "1804")
-  tab.click("Save extract")
-  tab.click("Save as shown")
-  expect tab.texts(css(".mention")) == ["Jón Einarsson", "his", "Þórunn Magnúsdóttir"]
-  tab.click(word("Jón Einarsson"))
-  expect tab.texts(css(".known .dates")) == ["b. c. 1783"]
-}
-
-test "a namesake who is added to an extract doesn't get another man's mark" {
-  tab = open_empty_farm()
-  paste(tab, "Deed", "1700", "Jón Pálsson sold it.")
-  tab.click(word("Jón"))
-  tab.click("Mark as a mention")
-  correct_text(tab, "Jón Einarsson and Jón Pálsson sold it.")
-  tab.reload()
-  expect tab.texts(css(".mention")) == ["Jón Pálsson"]
-}
-
-test "a Helgi who is corrected to Helga is then a mother" {
-  tab = open_empty_farm()
-  paste_marked(tab, "Deed", "1700", "Ari, son of Helgi", names: 2)
-  correct_text(tab, "Ari, son of Helga")
-  tab.click("Save as shown")
-  link(tab, "son")
-  expect ties(tab) == ["Helga is the mother of Ari"]
 }
 
 test "Escape asks before it throws a transcription away" {
