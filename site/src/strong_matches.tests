@@ -1,4 +1,4 @@
-// Merging the strong matches with one button.
+// The button that merges the strong matches.
 import test_tabs { BrowserTab, css, open_tab }
 import ./driver { cards, counts, go_to, offer, open_households, saved_records }
 
@@ -149,4 +149,55 @@ test "the pairs that were left follow Undo and Redo, and never show on another f
 test "with no strong match there's no button" {
   tab = open_households(censuses([thora], [1835, 1840]))
   expect cards(tab) == ["Fair match: Þóra Oddsdóttir / Þóra Oddsdóttir"] and offer(tab).is_empty()
+}
+
+// It leaves the choice between rival matches to the historian.
+
+const notice = "Has a rival, so compare it yourself."
+const strong_jons = "Strong match: Jón Einarsson / Jón Einarsson"
+
+// A household of Einar and his sons, who are all called Jón.
+fn with_sons(year: Int, ages: [Int]) -> Text {
+  sons = ages.map(age => " / Jón Einarsson, sonur hans, {age}")
+  "Einar Pálsson, bóndi, {year - 1795}{sons.join("")}"
+}
+
+// Whether each card says that it has a rival.
+fn rival_notices(tab: BrowserTab) -> List<Bool> {
+  tab.texts(css(".matches .match")).map(card => card.contains(notice))
+}
+
+test "of two brothers who match a later Jón equally, the button merges neither" {
+  (ages, is_later_first, born) = each(([10, 9], false, 1826), ([9, 10], true, 1825))
+  (earlier, later) = (with_sons(1835, ages), with_sons(1840, [14]))
+  tab = open_households(
+    if is_later_first { [(1840, later), (1835, earlier)] } else { [(1835, earlier), (1840, later)] }
+  )
+  expect cards(tab) == [strong_jons, strong_jons, "Strong match: Einar Pálsson / Einar Pálsson"]
+  expect offer(tab) == ["Merge 1 strong match"] and rival_notices(tab) == [true, true, false]
+
+  tab.click("Merge 1 strong match")
+  expect cards(tab) == [strong_jons, strong_jons] and rival_notices(tab) == [true, true]
+  expect offer(tab).is_empty() and tab.count(css(".left")) == 0 and counts(tab)[3] == "3"
+
+  tab.click("Compare Jón Einarsson (b. c. 1826) with Jón Einarsson (b. c. {born})")
+  tab.click("Merge them")
+  expect cards(tab).is_empty() and counts(tab) == ["2", "0", "3", "0"]
+}
+
+test "a match whose rivals all weigh less is merged" {
+  tab = open_households([(1835, with_sons(1835, [10, 6])), (1840, with_sons(1840, [15, 11]))])
+  tab.click("Compare Einar Pálsson (b. c. 1795) with Einar Pálsson (b. c. 1795)")
+  tab.click("Merge them")
+  expect cards(tab) == [strong_jons, strong_jons, strong_jons, strong_jons]
+  expect offer(tab) == ["Merge 2 strong matches"]
+    and rival_notices(tab) == [false, false, true, true]
+
+  tab.click("Merge 2 strong matches")
+  expect cards(tab).is_empty() and tab.count(css(".left")) == 0
+  go_to(tab, "People")
+  for (born, ages) in [(1825, "Aged 10, Aged 15"), (1829, "Aged 6, Aged 11")] {
+    tab.click("Jón Einarsson (b. c. {born})")
+    expect tab.texts(css(".said")).map(it => Text(it.cut_text(" · ").0)).join(", ") == ages
+  }
 }
