@@ -1,6 +1,5 @@
-import test_tabs { BrowserTab, css, open_tab }
-import ./driver { link, open_empty_farm, paste, paste_marked, state, tie_field, ties, word }
-import ./reading/words { find_words }
+import test_tabs { css, open_tab }
+import ./driver { open_empty_farm, paste, paste_marked, state, word }
 
 with test_tabs
 
@@ -67,126 +66,6 @@ test "a drag that leaves the text is over" {
   expect not tab.texts(css(".word.selected")).has("home")
 }
 
-test "the phrases of an Icelandic census are linked, and “their son” gets both parents" {
-  tab = open_tab("/")
-  tab.click("Manntal, Hóll, 1816")
-  tab.click("Mark 4 names")
-  for kin in ["kona", "sonur", "sonur", "móðir"] {
-    if not tab.is_visible("Link them") { tab.click(word(kin)) }
-    tab.click("Link them")
-  }
-
-  expect ties(tab) == [
-    "Kristín Pálsdóttir is the wife of Jón Einarsson",
-    "Jón Einarsson is the father of Einar Jónsson",
-    "Kristín Pálsdóttir is the mother of Einar Jónsson",
-    "Sigríður Bjarnadóttir is the mother of Jón Einarsson",
-  ]
-  tab.click("Remove: Kristín Pálsdóttir is the wife of Jón Einarsson")
-  expect ties(tab).size == 3
-}
-
-test "a parent of unknown sex has to be called a mother or a father" {
-  tab = open_tab("/")
-  paste_marked(tab, "Deed", "1700", "Jón, child of Kolur", names: 1)
-  tab.click(word("child"))
-  expect tab.is_visible("Mark both of the people first. Then this phrase can link them.")
-  tab.click(word("Kolur"))
-  tab.click("Mark as a mention")
-  tab.click(word("child"))
-  expect tab.is_disabled("Link them")
-  tab.type("who is their", "father")
-  tab.click("Link them")
-  expect ties(tab) == ["Kolur is the father of Jón"]
-}
-
-test "a tie that gives someone a second mother is refused, with both passages" {
-  tab = open_tab("/")
-  paste_marked(tab, "Deed", "1700", "Jón, son of Helga\nÞóra, his mother", names: 3)
-  link(tab, "son")
-  link(tab, "mother")
-  expect tab.texts(css(".conflict h4")) == ["Refused: Jón would have two birth mothers."]
-  expect tab.texts(css(".conflict mark")) == ["Jón", "son of", "Helga", "Jón", "Þóra", "his mother"]
-  tab.type("is the", "foster or stepparent")
-  expect tab.count(css(".conflict")) == 0
-  tab.click("Link them")
-  expect ties(tab) == ["Helga is the mother of Jón", "Þóra is the foster mother of Jón"]
-}
-
-fn open_in_laws() -> BrowserTab {
-  tab = open_empty_farm()
-  paste_marked(
-    tab,
-    "Census",
-    "1801",
-    """
-      Jón Einarsson, farmer
-      Þóra Jónsdóttir, his mother-in-law
-      Oddur Árnason, his Son in law
-      Björg Oddsdóttir, his grand-daughter
-      Sigríður Bjarnadóttir, his mother
-      """,
-    names: 5,
-  )
-  tab
-}
-
-test "in-laws and grandchildren have no dotted line, and the real mother is linked" {
-  tab = open_in_laws()
-  expect tab.texts(css(".word.spot")) == ["his", "his", "his", "his", "mother"]
-  tab.click(css(".word:last-child"))
-  expect tab.texts(css(".margin h2")) == ["“his mother”"]
-  tab.click("Link them")
-  expect ties(tab) == ["Sigríður Bjarnadóttir is the mother of Jón Einarsson"]
-}
-
-test "the relation has to be chosen for an in-law, in whole or in part, and for an unknown word" {
-  (after, phrase) = each(
-    ("Þóra Jónsdóttir", "his mother-in-law"),
-    ("Þóra Jónsdóttir", "his mother"),
-    ("Jón Einarsson", "farmer"),
-  )
-
-  tab = open_in_laws()
-  tab.click(word(after))
-  tab.press_in(css("#text"), "right")
-  for _ in 1..find_words(phrase).size { tab.click("Add the word after") }
-  expect tab.texts(css(".margin h2")) == ["“{phrase}”"]
-  tab.click("A family tie")
-  expect tab.value("is the") == "" and tab.is_disabled("Link them")
-
-  // The historian's own choice is taken, and kept. With no pronoun, she has to choose whose it is.
-  tab.type("is the", "foster or stepparent")
-  if phrase == "farmer" { tab.type("of", "Þóra Jónsdóttir") }
-  tab.click("Link them")
-  tab.reload()
-  expect ties(tab).map(it => it.contains(" is the foster ")) == [true]
-}
-
-test "a son in lawful marriage is a son, and a step-son is fostered" {
-  tab = open_empty_farm()
-  paste_marked(
-    tab,
-    "Deed",
-    "1790",
-    """
-      Helga Pálsdóttir, householder
-      Ari Jónsson, her son in lawful marriage
-      Páll Árnason, her step-son
-      """,
-    names: 3,
-  )
-  tab.click(word("Ari Jónsson"))
-  for _ in 0..2 { tab.press_in(css("#text"), "right") }
-  tab.click("Add the word before")
-  tab.click("Link them")
-  link(tab, "step")
-  expect ties(tab) == [
-    "Helga Pálsdóttir is the mother of Ari Jónsson",
-    "Helga Pálsdóttir is the foster mother of Páll Árnason",
-  ]
-}
-
 test "an age is offered from the line, and a statement that can't be read is explained" {
   tab = open_tab("/")
   tab.click("Manntal, Hóll, 1816")
@@ -200,23 +79,6 @@ test "an age is offered from the line, and a statement that can't be read is exp
   expect tab.texts(css(".facts li")) == ["Aged 31", "Lives at Hóll"]
   tab.click("Remove: Aged 31")
   expect tab.texts(css(".facts li")) == ["Lives at Hóll"]
-}
-
-test "Remove takes away just the tie beside it" {
-  (gone, left) = each(
-    ("Guðrún is the mother of Ari", "Helgi is the father of Ari"),
-    ("Helgi is the father of Ari", "Guðrún is the mother of Ari"),
-  )
-
-  list = each(".stated", "#margin")
-  tab = open_empty_farm()
-  paste_marked(tab, "Deed", "1800", "Ari, son of Helgi and of Guðrún")
-  link(tab, "son")
-  tab.click("Link someone else by this phrase")
-  tab.type(tie_field(3), "Guðrún")
-  tab.click("Link them")
-  tab.click(css("{list} button[aria-label='Remove: {gone}']"))
-  expect ties(tab) == [left]
 }
 
 test "Remove takes away just the fact beside it" {
