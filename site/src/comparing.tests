@@ -1,3 +1,4 @@
+// Comparing two people, merging them or keeping them apart, and what is left unresolved.
 import test_tabs { BrowserTab, css, open_tab }
 import ./driver {
   counts, go_to, link, open_empty_farm, open_mention, paste_marked, saved_records, state, ties,

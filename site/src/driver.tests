@@ -1,4 +1,4 @@
-// Steps that the page tests share.
+// Steps that the page tests share. A step that only one subject needs stays in that subject's file.
 import json
 import test_tabs { BrowserTab, css, open_tab, wait }
 import ./reading/words { is_capitalized }

@@ -1,6 +1,7 @@
+// Life stories, as they are shown, copied and downloaded.
 import test_tabs { BrowserTab, css, open_tab }
 import ./driver {
-  copied_summary, go_to, link, open_empty_farm, open_mention, paste_marked, state, ties, word,
+  copied_summary, go_to, link, open_empty_farm, open_mention, paste_marked, state, word,
 }
 
 with test_tabs
@@ -38,60 +39,6 @@ test "people are found without their accents" {
   expect tab.texts(css(".roll .name")) == ["Guðrún Einarsdóttir", "Guðrún Ólafsdóttir"]
   tab.type("Find a person", "thora")
   expect tab.texts(css(".roll .name")) == ["Þóra Magnúsdóttir"]
-}
-
-test "a split returns each statement to its own mention" {
-  tab = open_tab("/")
-  go_to(tab, "People")
-  tab.click("Jón Einarsson (c. 1722–1784)")
-  tab.click("Split into 7 mentions")
-  tab.click("Cancel")
-  expect tab.count(css(".said")) == 2
-  tab.click("Split into 7 mentions")
-  tab.click("Split")
-  expect tab.texts(css(".said")) == ["Aged 40 · Lives at Hóll · Son: Einar Jónsson"]
-
-  go_to(tab, "Records")
-  open_mention(tab, "Parish book, burials, 1784", "Jón Einarsson")
-  expect tab.texts(css(".facts li")) == ["Aged 62", "Lives at Hóll", "Died in 1784"]
-  tab.click(word("He"))
-  expect tab.texts(css(".facts li")) == ["Gave the last of the hay to a neighbor"]
-  expect ties(tab) == ["Guðrún is the wife of “His”", "“his” is the father of Einar"]
-}
-
-test "unmerging a mother warns that her son comes apart too" {
-  tab = open_tab("/")
-  go_to(tab, "People")
-  tab.click("Guðrún Ólafsdóttir (b. c. 1728)")
-  tab.click(
-    "Unmerge Guðrún Ólafsdóttir (Farm census, 1762) and Guðrún Ólafsdóttir (General census, 1801)"
-  )
-  expect tab.is_visible(
-    "This also undoes a merger of Einar Jónsson (b. c. 1752), who would otherwise have two birth mothers."
-  )
-  tab.click(css(".confirm button", text: "Unmerge"))
-  tab.click("Einar Jónsson (b. c. 1752)")
-  expect tab.texts(css(".chapters figcaption"))
-    == ["Farm census, 1762", "Parish book, baptisms, 1781", "Parish book, burials, 1784"]
-}
-
-test "one mention can be taken out of a person" {
-  tab = open_tab("/")
-  open_mention(tab, "Parish book, burials, 1784", "Einar")
-  tab.click("Not this person")
-  expect tab.texts(css(".mention.unresolved")) == ["Guðrún", "Einar"]
-  expect tab.texts(css(".choice .verdict")) == ["Fair match"]
-    and not tab.is_visible("Not this person")
-}
-
-test "a statement that sits badly with a merger is pointed out at once" {
-  tab = open_tab("/")
-  open_mention(tab, "Parish book, burials, 1784", "Einar")
-  expect tab.count(css(".second-look")) == 0
-  tab.type("Statement", "12")
-  tab.click("Add")
-  expect tab.texts(css(".second-look"))
-    == ["Worth a second look. The records put their birth anywhere from 1752 to 1772."]
 }
 
 test "a life has a dot for each record, and lists its mergers between records with their grounds" {
@@ -217,4 +164,15 @@ test "an age in a record from before the death is as of that record" {
   state(tab, "Age", "20")
   state(tab, "Died in", "1830")
   expect tab.texts(css(".known .dates")) == ["c. 1781–1830"]
+}
+
+test "the download has every life story and every unresolved mention" {
+  tab = open_tab("/")
+  tab.click("More")
+  tab.click("Download the life stories")
+  text = tab.downloads()[0].body.utf8_lossy()
+  expect text.lines().count(line => line.starts_with("[1] ")) == 7
+  (_, unresolved) = text.cut_text("Unresolved mentions\n\n")
+  expect unresolved?.lines().size == 7
+  expect text.contains("“He”. Stands for nobody yet. District court book, 1809: ")
 }

@@ -2,11 +2,29 @@
 import random
 import test_tabs { BrowserTab, css, open_tab }
 import ./driver {
-  correct_text, go_to, open_empty_farm, paste, paste_marked, save_copy, saved_records, state, word,
+  correct_text, counts, go_to, open_empty_farm, paste, paste_marked, save_copy, saved_records,
+  state, word,
 }
 import ./rules/loading { read_records }
 
 with test_tabs
+
+test "two tabs share the records, and neither can undo the other's work" {
+  jons = "Compare Jón (b. 1781) with Jón Einarsson (b. c. 1781)"
+  (tab, other) = (open_tab("/"), open_tab("/"))
+  paste(tab, "Deed", "1700", "Ari")
+  go_to(tab, "Matches")
+  tab.click(jons)
+
+  go_to(other, "Matches")
+  other.click(jons)
+  other.click("Merge them")
+  expect counts(tab) == ["8", "2", "8", "5"]
+    and tab.count(css("dialog")) == 0
+    and tab.is_disabled("Undo")
+  other.click("Undo")
+  expect tab.count(css("dialog")) == 0
+}
 
 // Another tab adds a will of 1701, and this one doesn't hear of it, as when it's frozen.
 fn miss_a_will(tab: BrowserTab) {

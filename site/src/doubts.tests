@@ -1,5 +1,5 @@
-// Nobody is recorded as living for more than 105 years, even if no age is known.
-import test_tabs { BrowserTab, css }
+// The doubts that come before a merger, and the warnings that come after one.
+import test_tabs { BrowserTab, css, open_tab }
 import ./driver { cards, counts, go_to, open_households, open_mention }
 
 with test_tabs
@@ -42,4 +42,14 @@ test "105 years apart is still a match, and gives no warning" {
   compare_with_1703(tab, 1808, "Jón Jónsson")
   tab.click("Merge them")
   expect warnings(tab).is_empty()
+}
+
+test "a statement that sits badly with a merger is pointed out at once" {
+  tab = open_tab("/")
+  open_mention(tab, "Parish book, burials, 1784", "Einar")
+  expect tab.count(css(".second-look")) == 0
+  tab.type("Statement", "12")
+  tab.click("Add")
+  expect tab.texts(css(".second-look"))
+    == ["Worth a second look. The records put their birth anywhere from 1752 to 1772."]
 }
