@@ -82,6 +82,25 @@ test "a respelling is saved once it's agreed to, and a skipped line then goes in
   expect tab.texts(css(".facts li")) == ["Aged 10", "Lives at Hóll"]
 }
 
+test "a pronoun is asked about too, and is read anew until Undo" {
+  tab = open_empty_farm()
+  paste_marked(tab, "Deed", "1800", "Una and his son Ari", names: 2)
+  tab.click(word("his"))
+  tab.click("Mark as a mention")
+  was = saved_records(tab)
+  correct_text(tab, "Una and her son Ari")
+  expect tab.texts(css("dialog mark")) == ["his", "her"]
+  tab.click("Save as shown")
+  expect saved_records(tab).mentions.last().map(it => (it.label[..], it.sex.name))
+    == ("her", "female")
+  tab.click(word("her"))
+  expect tab.has_text("It means Una (seen 1800)", "Likeliest")
+
+  tab.click("Undo")
+  expect saved_records(tab) == was
+  expect was.mentions.last().map(it => (it.label[..], it.sex.name)) == ("his", "male")
+}
+
 test "an age or a kin phrase is corrected unasked" {
   text = each(misspelled.replace("10", "11"), misspelled.replace("sonur", "son"))
   tab = open_misspelled()

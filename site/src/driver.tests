@@ -96,11 +96,16 @@ pub fn correct_text(tab: BrowserTab, text: Str) {
   tab.click("Save extract")
 }
 
+// Merges the two who are being compared.
+pub fn merge_with_reason(tab: BrowserTab) {
+  tab.type("Your reason", "The priest says so")
+  tab.click("Merge them")
+}
+
 // Merges the mention that's selected with a namesake.
 pub fn merge_with(tab: BrowserTab, namesake: Str) {
   tab.click("Compare with {namesake}")
-  tab.type("Your reason", "The priest says so")
-  tab.click("Merge them")
+  merge_with_reason(tab)
 }
 
 pub fn saved_records(tab: BrowserTab) -> Records {

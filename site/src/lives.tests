@@ -1,10 +1,57 @@
 // Life stories, as they are shown, copied and downloaded.
 import test_tabs { BrowserTab, css, open_tab }
 import ./driver {
-  copied_summary, go_to, link, open_empty_farm, open_mention, paste_marked, state, word,
+  copied_summary, go_to, link, open_empty_farm, open_household, open_mention, paste_marked,
+  save_household, state, word,
 }
 
 with test_tabs
+
+// This is the example in README.md, so change the two together.
+test "two short censuses become a sourced life story" {
+  tab = open_empty_farm()
+  for (year, text) in [
+    (
+      "1835",
+      "Jón Einarsson, bóndi, 40 / Guðrún Pálsdóttir, kona hans, 38 / Einar Jónsson, sonur þeirra, 10",
+    ),
+    (
+      "1840",
+      "Jón Einarsson, bóndi, 45 / Guðrún Pálsdóttir, kona hans, 43 / Einar Jónsson, sonur þeirra, 15",
+    ),
+  ] {
+    open_household(tab, "Manntal", year, text)
+    save_household(tab, "Hóll")
+  }
+
+  go_to(tab, "Matches")
+  expect tab.texts(css(".blocked .name")) == ["Einar Jónsson", "Einar Jónsson"]
+  expect tab.texts(css(".blocked .verdict")) == ["Settle the mothers first"]
+  tab.click("Merge 2 strong matches")
+  tab.click("Merge 1 strong match")
+  expect tab.texts(css("[role=tab]")) == ["Records 2", "Matches 0", "People 3", "Unresolved 0"]
+
+  go_to(tab, "People")
+  tab.click("Einar Jónsson (b. c. 1825)")
+  tab.click("Copy")
+  expect tab.copied() == """
+    Einar Jónsson (b. c. 1825)
+
+    Einar Jónsson was born about 1825. [1, 2] He was the son of Jón Einarsson (b. c. 1795) [1, 2] and Guðrún Pálsdóttir (b. c. 1797). [1, 2] He is recorded at Hóll from 1835 to 1840. [1, 2]
+
+    [1] Manntal, 1835: “… Einar Jónsson, sonur þeirra, 10”
+        Aged 10
+        Lives at Hóll
+        Father: Jón Einarsson
+        Mother: Guðrún Pálsdóttir
+    [2] Manntal, 1840: “… Einar Jónsson, sonur þeirra, 15”
+        Aged 15
+        Lives at Hóll
+        Father: Jón Einarsson
+        Mother: Guðrún Pálsdóttir
+
+    """
+}
 
 test "a life story is read from a mention, and its sources lead back to the records" {
   tab = open_tab("/")

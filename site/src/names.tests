@@ -12,6 +12,25 @@ import ./sample/scribe { Scribe }
 
 with test_tabs
 
+test "a shortened or Danish surname is dotted after a name that's known, and no other such word is" {
+  tab = open_empty_farm()
+  text = """
+    Jón Einarss. seldi.
+    Helga Sigurðard. keypti.
+    Kolur Kolsson vottar.
+    Guðrún Thorsen kom.
+    Jóni frá Selfoss var greitt.
+    Old Parson signed.
+    Þá Kolss fór.
+    """
+  paste_marked(tab, "Deed", "1800", text, names: 5)
+  expect saved_records(tab).mentions.map(it => "{it.label} ({it.sex.name})") == [
+    "Jón Einarsson (male)", "Helga Sigurðardóttir (female)", "Kolur Kolsson (male)",
+    "Guðrún Thorsen (female)", "Jón (male)",
+  ]
+  expect tab.count(css(".word.spot")) == 0
+}
+
 // One surname can have two forms, and two surnames can look alike.
 
 // Two censuses of Hóll, whose ages agree.

@@ -1,6 +1,6 @@
 // The button that merges the strong matches.
 import test_tabs { BrowserTab, css, open_tab }
-import ./driver { cards, counts, go_to, offer, open_households, saved_records }
+import ./driver { cards, copied_summary, counts, go_to, offer, open_households, saved_records }
 
 with test_tabs
 
@@ -200,4 +200,16 @@ test "a match whose rivals all weigh less is merged" {
     tab.click("Jón Einarsson (b. c. {born})")
     expect tab.texts(css(".said")).map(it => Text(it.cut_text(" · ").0)).join(", ") == ages
   }
+}
+
+test "keeping one brother apart from a later Jón leaves the other with no rival" {
+  tab = open_households([(1835, with_sons(1835, [10, 9])), (1840, with_sons(1840, [14]))])
+  tab.click("Compare Jón Einarsson (b. c. 1825) with Jón Einarsson (b. c. 1826)")
+  tab.click("They're different people")
+  expect rival_notices(tab) == [false, false]
+  tab.click("Merge 2 strong matches")
+  expect counts(tab)[3] == "0"
+  expect copied_summary(tab, "Einar Pálsson (b. c. 1795)").contains(
+    "He was the father of Jón Einarsson (b. c. 1825) [1] and Jón Einarsson (b. c. 1826). [1, 2]"
+  )
 }

@@ -2,8 +2,8 @@
 import random
 import test_tabs { BrowserTab, css, open_tab }
 import ./driver {
-  correct_text, counts, go_to, open_empty_farm, paste, paste_marked, save_copy, saved_records,
-  state, word,
+  correct_text, counts, go_to, open_empty_farm, open_household, paste, paste_marked, save_copy,
+  save_household, saved_records, state, word,
 }
 import ./rules/loading { read_records }
 
@@ -162,6 +162,22 @@ test "a tab that couldn't save keeps its work on show, and leaves what another s
     expect it.texts(css(".shelf .year")) == ["1701"]
     expect it.texts(css("#text")) == ["Guðrún Pálsdóttir"]
   }
+}
+
+test "a household's table stays open when it's refused for another tab's work" {
+  (tab, other) = (open_empty_farm(), open_tab("/"))
+  tab.set_storage_full(true)
+  open_household(tab, "Manntal", "1835", "Jón Einarsson, bóndi, 40 / Una, kona hans, 38")
+  tab.type("Age in row 2", "39")
+  tab.set_storage_full(false)
+  paste(other, "Will", "1701", "Ari")
+
+  save_household(tab, "Hóll")
+  expect tab.has_text(css(".toast"), "changed in another tab")
+    and tab.has_text(css(".toast"), "Save a copy")
+  expect tab.value("Age in row 2") == "39" and tab.value("Farm") == "Hóll"
+  expect years_shown(other) == ["1701"]
+    and saved_records(other).extracts.map(it => it.text) == ["Ari"]
 }
 
 type Act = paste | undo | redo | reload
