@@ -1,5 +1,5 @@
 // Weighs the clues and the doubts about two people, and says what a merger of them could rest on.
-import ../reading/names { spelling_key }
+import ../reading/spellings { spelling_key }
 import ../reading/words { find_words, words_at }
 import ../rules/records { Ground, Id }
 import ./clues { Clue, find_clues }

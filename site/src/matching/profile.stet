@@ -1,5 +1,7 @@
 // What's known of each person, drawn together from their mentions.
-import ../reading/names { Name, given_names_in, parent_stems, place_key, read_name, spelling_key }
+import ../reading/farms { place_key }
+import ../reading/names { Name, given_names_in, parent_stems, read_name }
+import ../reading/spellings { spelling_key }
 import ../reading/words { find_words, words_at }
 import ../rules/archive { Archive }
 import ../rules/records { Detail, Id, Mention, Role, Sex }

@@ -1,7 +1,7 @@
 // Works out where the words of a text have gone in a corrected one.
 import diff { ItemChange }
 import ../rules/records { Span }
-import ./names { spelling_key }
+import ./spellings { spelling_key }
 import ./words { find_words, words_at }
 
 pub data Move { from: Span, to: Span }

@@ -2,52 +2,8 @@
 import unicode
 import ../rules/records { Sex }
 import ./given_names { men, women }
-import ./words { find_words, is_capitalized, is_in_capitals, lowered, words_at }
-
-const respellings: List<(Text, Text)> = [
-  ("á", "a"), ("é", "e"), ("í", "i"), ("ó", "o"), ("ú", "u"), ("ý", "i"), ("y", "i"), ("ö", "o"),
-  ("ø", "o"), ("æ", "ae"), ("ð", "d"), ("þ", "th"), ("z", "s"), ("w", "v"), ("ch", "k"), ("c", "k"),
-]
-
-// What the spellings of a word have in common, so that Guðrún, Gudrun and Gudrunn are all one.
-pub fn spelling_key(word: Str) -> Text {
-  var plain = lowered(word)
-  for (from, to) in respellings { plain = plain.replace(from, to) }
-
-  var key = "", last: Char = ' '
-  for letter in plain.chars {
-    if letter != last and unicode.is_letter(letter) { key.push_char(letter) }
-    last = letter
-  }
-
-  key
-}
-
-// What the spellings of a farm have in common. The parts of a divided farm are told apart by a
-// number, as in Nes 2 or Hóll II, and `spelling_key` drops both digits and doubled letters.
-pub fn place_key(place: Str) -> Text {
-  words = find_words(place).map(word => words_at(place, word))
-  var letters = "", digits = ""
-  for at, word in words {
-    // Anywhere but at the end, a small i is the word í without its accent.
-    numeral = if at == words.size - 1 { word.upper_ascii() } else { Text(word) }
-    if at > 0 and numerals.find(numeral) is some(index) {
-      digits.add("{index + 1}")
-    } else {
-      letters.add(spelling_key(word))
-      for letter in word.chars {
-        if letter.is_digit() { digits.push_char(letter) }
-      }
-    }
-  }
-
-  letters + digits
-}
-
-const numerals: List<Text> =
-  "I II III IV V VI VII VIII IX X XI XII XIII XIV XV XVI XVII XVIII XIX XX".words()
-    .list()
-    .map(it => Text(it))
+import ./spellings { spelling_key }
+import ./words { is_capitalized, is_in_capitals, lowered }
 
 // A surname's ending as it may be written, and as it is in the nominative.
 const endings: List<(Text, Text)> = [

@@ -2,7 +2,7 @@
 import ../matching/clues { birth_tolerance }
 import ../matching/comparison { compare }
 import ../matching/profile { Birth, Profile, Profiles, Relation, Relative, add_once }
-import ../reading/names { place_key }
+import ../reading/farms { place_key }
 import ../rules/records { Detail, Id, Sex }
 
 pub type Said = detail(Detail) | relative(Relative)
