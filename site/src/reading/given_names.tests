@@ -3,7 +3,6 @@ import unicode
 import ../matching/clues { are_namesakes }
 import ../matching/comparison { compare }
 import ../matching/profile { Profile, Profiles, build_profiles }
-import ../rules/records { Sex }
 import ../sample/scribe { Scribe }
 import ./spotting { Reading, read_words, spot_names }
 import ./words { words_at }

@@ -4,10 +4,10 @@ import ../rules/archive { Archive }
 import ../rules/household { facts_in, say_the_same }
 import ../rules/records { Age, Extract, Id, Sex, Span, Tie }
 import ./census_line { first_age, whose }
+import ./declining { standard_name }
 import ./kin { Kin, kin_of_phrase }
 import ./layout { mentions_in, unmarked_names }
 import ./linking { Link }
-import ./names { standard_name }
 import ./spotting { spot_kin_phrases }
 import ./words { whole_lines, words_at }
 

@@ -1,7 +1,7 @@
 // Guesses whom a pronoun or a kin phrase is about, as a start for the historian to correct.
 import ../rules/records { Ground, Id, Mention, Sex, Span, Tie }
+import ./declining { is_declined }
 import ./kin { Kin, is_in_between, kin_of_phrase, kin_stated, kin_words_in, pronoun_sex, role_of }
-import ./names { is_declined }
 import ./words { are_adjacent, find_words, is_of, is_straight_after, words_at }
 
 // The likeliest person for a pronoun at `span`, among an extract's mentions in reading order.

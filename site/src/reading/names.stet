@@ -1,9 +1,9 @@
 // Icelandic names: their spellings, their cases, and the parent whom a surname names.
 import unicode
-import ../rules/records { Sex }
-import ./given_names { men, women }
+import ./declining { is_declined, standard_ends }
+import ./given_names { is_given_name, known_forms, men, other_cases, sex_of_given }
 import ./spellings { spelling_key }
-import ./words { is_capitalized, is_in_capitals, lowered }
+import ./words { is_in_capitals, lowered }
 
 // A surname's ending as it may be written, and as it is in the nominative.
 const endings: List<(Text, Text)> = [
@@ -158,8 +158,6 @@ fn is_family_name(surname: Str, given: Str) -> Bool {
   lowered(surname).ends_with("sen") and sex_of_given(given) == :female
 }
 
-fn given_key(name: Str) -> Text { spelling_key(unicode.words(name).first() else "") }
-
 fn parent_in(surname: Str) -> Text? { stem_key(stem_of(try patronymic(surname))) }
 
 fn stem_of(full: Str) -> Str {
@@ -214,145 +212,10 @@ pub fn Name.is_made_from(self, stems: [Text]) -> Bool {
   @parent is some(parent) and stems.has(parent)
 }
 
-// The forms that a given name may take. Some aren't Icelandic, and some are another name's.
-fn other_cases(given: Str) -> List<Text> {
-  if given.strip_suffix("i") is some(root) { return [root + "a"] }
-  if given.strip_suffix("a") is some(root) {
-    return [root + "u", root.replace("a", "ö").replace("A", "Ö") + "u"]
-  }
-
-  root = given.strip_suffix("ur") else given.strip_suffix("r") else given
-  var forms: List<Text> = [given + "s", given + "ar", given + "i", given + "u", root + "ri"]
-  for ending in ["s", "ar", "i", ""] { forms.push(root + ending) }
-  forms.push(root.replace("ö", "a") + "ar")
-  forms
-}
-
-data Known { name: Text, sex: Sex }
-
-// Every form of every name that we know, with the nominatives first.
-const known_forms: Map<Text, List<Known>> = index_forms()
-
-fn index_forms() -> Map<Text, List<Known>> {
-  all = men.words().list().map(name => Known { name, sex: :male })
-    + women.words().list().map(name => Known { name, sex: :female })
-  var index = Map<Text, List<Known>>()
-  for known in all {
-    index.get_or_insert(spelling_key(known.name), []).push(known)
-  }
-
-  // Ólafar is a case of Ólöf before it's one of Ólafur, and Halldóru is never one of Halldór.
-  forms = all
-    .flat_map(known => other_cases(known.name).map(form => (form, known)))
-    .sorted_by(((form, known)) => not (known.sex == :female and form.ends_with("ar")))
-  for (form, known) in forms {
-    if known.sex == :male and form == known.name + "u" { continue }
-    edit found = index.get_or_insert(spelling_key(form), [])
-    if not found.has(known) { found.push(known) }
-  }
-
-  index
-}
-
-pub fn is_given_name(word: Str) -> Bool { known_forms.has(spelling_key(word)) }
-
-// Whether a name as it's written begins with a given name that we know, in another case than the
-// nominative. The label settles whether "Helga" is a woman, or Helgi in another case.
-pub fn is_declined(written: Str, label: Str) -> Bool {
-  (form, nominative) = (given_key(written), given_key(label))
-  found = known_forms.get(form) else return false
-
-  // "Sigurð" is a case of Sigurður, but "Sigurd" is how a Danish clerk wrote the nominative.
-  if nominative.starts_with(form) and not label.starts_with(unicode.words(written)[0]) {
-    return false
-  }
-
-  form != nominative and found.any(known => spelling_key(known.name) == nominative)
-}
-
-// Puts a name as it's written into the nominative, and tells the sex that it implies.
-pub fn standard_name(written: Str) -> (Text, Sex) {
-  (label, sex) = standard_ends(written)
-  var words: List<Text> = unicode.words(label).map(word => Text(word))
-
-  // With no patronymic, a word has to agree, since the Páls of "Jón Páls" is short for Pálsson.
-  needed: Inflection? = if has_patronymic(written) { none } else { inflection_of(written) }
-  for at in 1..words.size {
-    // What follows the given names, such as the farm in "Jóni á Bergi", stays as it's written.
-    word = copy words[at]
-    if not is_capitalized(word) or (patronymic(word) is not none and not is_given_name(word)) {
-      break
-    }
-
-    known = known_as(word, sex) else continue
-    if needed is some(it) and not it.fits(word, may_be_man: true) { continue }
-    if word.chars.all(unicode.is_word_char) { words[at] = known.name }
-  }
-
-  (words.join(" "), sex)
-}
-
-// The same, for just the first given name and the surname.
-pub fn standard_ends(written: Str) -> (Text, Sex) {
-  var words: List<Text> = unicode.words(written).map(word => Text(word))
-  if words.is_empty() { return ("", :unknown) }
-
-  var sex = sex_of_given(words[0])
-  if has_patronymic(written) and patronymic(words[words.size - 1]) is some(full) {
-    sex = if full.ends_with("son") { :male } else { :female }
-    words[words.size - 1] = full
-  }
-
-  // The surname settles whether "Helga" is a woman, or Helgi in another case.
-  if known_as(words[0], sex) is some(known) { words[0] = known.name }
-  (words.join(" "), sex)
-}
-
-fn known_as(given: Str, sex: Sex) -> Known? {
-  (try known_forms.get(spelling_key(given))).first_where(known => known.sex == sex)
-}
-
-// The sex that a given name implies by itself.
-fn sex_of_given(given: Str) -> Sex {
-  small = lowered(given)
-
-  // Only the ending tells Guðný from Guðni, and their spellings have one key.
-  if small.ends_with("ný") or (small.ends_with("ny") and is_given_name(given)) { return :female }
-  if known_forms.get(spelling_key(given)) is some(found) { found[0].sex } else { :unknown }
-}
-
-fn has_patronymic(written: Str) -> Bool {
+pub fn has_patronymic(written: Str) -> Bool {
   words = unicode.words(written)
   if words.size < 2 { return false }
   last = words[words.size - 1]
   if words[1..].any(it => begins_byname(it)) { return is_plain_patronymic(last, words[0]) }
   patronymic(last) is not none and not is_family_name(last, words[0])
-}
-
-// Whether a given name agrees with the name after it, so that the two could be one person's.
-pub fn agrees_with(given: Str, name: Str) -> Bool {
-  inflection_of(name).fits(given, may_be_man: has_patronymic(name))
-}
-
-// What the given names of one person agree in.
-data Inflection { sex: Sex, is_declined: Bool }
-
-fn inflection_of(written: Str) -> Inflection {
-  (label, sex) = standard_ends(written)
-  if not has_patronymic(written) {
-    return Inflection { sex, is_declined: is_declined(written, label) }
-  }
-
-  small = lowered(written)
-  Inflection { sex, is_declined: ["sonar", "syni", "dóttur"].any(it => small.ends_with(it)) }
-}
-
-// Whether this is a given name that we know, and agrees. "Helga" is a woman, unless the rest of the
-// name has shown that it may be a man's, in another case.
-fn Inflection.fits(self, given: Str, may_be_man: Bool) -> Bool {
-  known = known_as(given, @sex) else return false
-  if is_declined(given, known.name) != @is_declined { return false }
-
-  // Only a name in -i is declined as a woman's is spelled. Ólafar isn't really a case of Ólafur.
-  sex_of_given(given) == @sex or (may_be_man and @is_declined and known.name.ends_with("i"))
 }

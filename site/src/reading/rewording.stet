@@ -2,7 +2,7 @@
 // `correct_extract`.
 import ../rules/records { Extract, Mention, Records, Sex, Span, Tie }
 import ./aligning { Move, word_moves }
-import ./names { standard_ends }
+import ./declining { standard_ends }
 import ./spotting { count_named, read_words }
 import ./words { hull, words_at }
 

@@ -1,8 +1,10 @@
 // Points out the words that are likely to be worth marking. It marks nothing itself.
 import unicode
 import ../rules/records { Form, Sex, Span }
+import ./declining { agrees_with, standard_name }
+import ./given_names { is_given_name }
 import ./kin { is_foster, is_in_compound, kin_of_phrase, kin_of_word, pronoun_sex, sex_of_phrase }
-import ./names { agrees_with, is_given_name, patronymic, standard_name }
+import ./names { patronymic }
 import ./words { are_adjacent, find_words, hull, is_capitalized, is_in_capitals, words_at }
 
 // A name that's marked, even in part, is left out, and isn't joined to another.
