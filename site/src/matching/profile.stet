@@ -1,6 +1,7 @@
 // What's known of each person, drawn together from their mentions.
 import ../reading/farms { place_key }
-import ../reading/names { Name, given_names_in, parent_stems, read_name }
+import ../reading/names { Name, given_names_in, read_name }
+import ../reading/patronymics { parent_stems }
 import ../reading/spellings { spelling_key }
 import ../reading/words { find_words, words_at }
 import ../rules/archive { Archive }

@@ -2,9 +2,9 @@
 import unicode
 import ../rules/records { Sex }
 import ./given_names { is_given_name, known_as, known_forms, sex_of_given }
-import ./names { has_patronymic, patronymic }
+import ./patronymics { ends_in_patronymic, has_declined_ending, spell_out }
 import ./spellings { spelling_key }
-import ./words { is_capitalized, lowered }
+import ./words { is_capitalized }
 
 // Whether a name as it's written begins with a given name that we know, in another case than the
 // nominative. The label settles whether "Helga" is a woman, or Helgi in another case.
@@ -28,11 +28,11 @@ pub fn standard_name(written: Str) -> (Text, Sex) {
   var words: List<Text> = unicode.words(label).map(word => Text(word))
 
   // With no patronymic, a word has to agree, since the Páls of "Jón Páls" is short for Pálsson.
-  needed: Inflection? = if has_patronymic(written) { none } else { inflection_of(written) }
+  needed: Inflection? = if ends_in_patronymic(written) { none } else { inflection_of(written) }
   for at in 1..words.size {
     // What follows the given names, such as the farm in "Jóni á Bergi", stays as it's written.
     word = copy words[at]
-    if not is_capitalized(word) or (patronymic(word) is not none and not is_given_name(word)) {
+    if not is_capitalized(word) or (spell_out(word) is not none and not is_given_name(word)) {
       break
     }
 
@@ -50,7 +50,7 @@ pub fn standard_ends(written: Str) -> (Text, Sex) {
   if words.is_empty() { return ("", :unknown) }
 
   var sex = sex_of_given(words[0])
-  if has_patronymic(written) and patronymic(words[words.size - 1]) is some(full) {
+  if ends_in_patronymic(written) and spell_out(words[words.size - 1]) is some(full) {
     sex = if full.ends_with("son") { :male } else { :female }
     words[words.size - 1] = full
   }
@@ -62,7 +62,7 @@ pub fn standard_ends(written: Str) -> (Text, Sex) {
 
 // Whether a given name agrees with the name after it, so that the two could be one person's.
 pub fn agrees_with(given: Str, name: Str) -> Bool {
-  inflection_of(name).fits(given, may_be_man: has_patronymic(name))
+  inflection_of(name).fits(given, may_be_man: ends_in_patronymic(name))
 }
 
 // What the given names of one person agree in.
@@ -70,12 +70,11 @@ data Inflection { sex: Sex, is_declined: Bool }
 
 fn inflection_of(written: Str) -> Inflection {
   (label, sex) = standard_ends(written)
-  if not has_patronymic(written) {
+  if not ends_in_patronymic(written) {
     return Inflection { sex, is_declined: is_declined(written, label) }
   }
 
-  small = lowered(written)
-  Inflection { sex, is_declined: ["sonar", "syni", "dóttur"].any(it => small.ends_with(it)) }
+  Inflection { sex, is_declined: has_declined_ending(written) }
 }
 
 // Whether this is a given name that we know, and agrees. "Helga" is a woman, unless the rest of the

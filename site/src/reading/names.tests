@@ -1,5 +1,6 @@
 import ./declining { standard_name }
-import ./given_names { women }
+import ./given_names { men, other_cases, women }
+import ./patronymics { parent_stems }
 
 test "old and Danish spellings are the same name" {
   expect read_name("Gudrun Einarsdatter") == read_name("Guðrún Einarsd.")

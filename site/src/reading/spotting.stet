@@ -4,8 +4,8 @@ import ../rules/records { Form, Sex, Span }
 import ./declining { agrees_with, standard_name }
 import ./given_names { is_given_name }
 import ./kin { is_foster, is_in_compound, kin_of_phrase, kin_of_word, pronoun_sex, sex_of_phrase }
-import ./names { patronymic }
-import ./words { are_adjacent, find_words, hull, is_capitalized, is_in_capitals, words_at }
+import ./patronymics { is_unshortened_patronymic, spell_out }
+import ./words { are_adjacent, find_words, hull, is_capitalized, words_at }
 
 // A name that's marked, even in part, is left out, and isn't joined to another.
 pub fn spot_names(text: Str, marked: [Span] = []) -> List<Span> {
@@ -49,16 +49,21 @@ fn spot_parts(text: Str) -> List<Span> {
 fn patronymic_after(text: Str, words: [Span], at: Size) -> Span? {
   next = try words.get(at + 1)
   if not are_adjacent(text, words[at], next) { return none }
-  if is_patronymic(words_at(text, next), is_given_name(words_at(text, words[at]))) {
-    next
+  written = words_at(text, next)
+
+  // A given name that we know shows that a name has begun, and then any ending will do.
+  is_surname = if is_given_name(words_at(text, words[at])) {
+    is_capitalized(written) and spell_out(written) is not none
   } else {
-    none
+    is_unshortened_patronymic(written)
   }
+
+  if is_surname { next } else { none }
 }
 
 // Edvard ends as "Sigurðard." does, but in "Jón Edvard Einarsson" the patronymic is still to come.
 fn is_middle_name(text: Str, words: [Span], at: Size) -> Bool {
-  not is_patronymic(words_at(text, words[at]), false)
+  not is_unshortened_patronymic(words_at(text, words[at]))
     and patronymic_after(text, words, at) is not none
 }
 
@@ -69,13 +74,6 @@ pub fn count_named(text: Str) -> Int {
   names.count(name => {
     words_at(text, name).has(' ') or not names.any(next => are_adjacent(text, name, next))
   })
-}
-
-// A short ending such as "ss" is found in many words, so it counts only after a name that we know.
-fn is_patronymic(word: Str, follows_given_name: Bool) -> Bool {
-  full = patronymic(word) else return false
-  is_plainly_one = full.size <= word.size + 1 and word != "Parson" and not is_in_capitals(word)
-  is_capitalized(word) and (follows_given_name or is_plainly_one)
 }
 
 // "Their" is left out, since it stands for no one person.
