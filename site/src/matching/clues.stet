@@ -1,6 +1,7 @@
 // The signs, other than a name, that two people are one.
 import ../reading/names { shared_name }
 import ../rules/records { Basis, Ground, Id }
+import ./namesakes { are_namesakes, has_surname, is_named_for }
 import ./profile { Birth, Profile, Profiles, Relation }
 
 // Ages in a census are often a year or two out.
@@ -101,44 +102,11 @@ fn shared_home(one: Profile, other: Profile) -> Text? {
   home.place
 }
 
-// They have one given name, and nothing else in their names disagrees.
-pub fn are_namesakes(one: Profile, other: Profile) -> Bool {
-  shares_given_name(one, other)
-    and not have_different_surnames(one, other)
-    and not are_elder_and_younger(one, other)
-}
-
-pub fn shares_given_name(one: Profile, other: Profile) -> Bool {
-  one.names.any(first => other.names.any(second => first.given == second.given))
-}
-
-pub fn have_different_surnames(one: Profile, other: Profile) -> Bool {
-  has_surname(one) and has_surname(other) and not one.names.any(first => {
-    first.surname is not none and other.names.any(second => first.surname == second.surname)
-  })
-}
-
-// Someone can have been both in his time, and is then at odds with neither.
-pub fn are_elder_and_younger(one: Profile, other: Profile) -> Bool {
-  has_seniority(one) and has_seniority(other) and not one.names.any(first => {
-    first.seniority is not none and other.names.any(second => first.seniority == second.seniority)
-  })
-}
-
-fn has_seniority(profile: Profile) -> Bool { profile.names.any(name => name.seniority is not none) }
-
-fn has_surname(profile: Profile) -> Bool { profile.names.any(name => name.surname is not none) }
-
-// The child's surname is made from one of this parent's given names.
-pub fn is_named_for(child: Profile, parent: Profile) -> Bool {
-  child.names.any(name => name.is_made_from(parent.stems))
-}
-
 pub fn Clue.weight(self) -> Int {
   match self {
     :same_relative(_, _) => 4
     :born_together(_, _) | :died_together(_) => 3
-    :namesake_relatives(:father | :mother | :spouse, _, _, true) => 2
+    :namesake_relatives(:father | :mother | :spouse, _, _, is_full_name) if is_full_name => 2
     :namesake_relatives(_, _, _, _) | :same_home(_) => 1
   }
 }

@@ -1,6 +1,6 @@
 // The signs that two people are different. Records can be wrong, so none of these forbids a merger.
 import ../rules/records { Id }
-import ./clues {
+import ./namesakes {
   are_elder_and_younger, are_namesakes, have_different_surnames, is_named_for, shares_given_name,
 }
 import ./profile { Birth, Profile, Profiles, Relation }

@@ -2,9 +2,9 @@
 import text_search
 import ../rules/archive { Archive }
 import ../rules/records { Id }
-import ./clues { are_namesakes, shares_given_name }
 import ./comparison { Comparison, are_in_one_line, compare }
 import ./doubts { births_apart }
+import ./namesakes { are_namesakes, shares_given_name }
 import ./profile { Profile, Profiles, build_profiles }
 
 pub data Survey {

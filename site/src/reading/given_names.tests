@@ -1,7 +1,7 @@
 // Names that have several given names, drawn from forms that are written out by hand.
 import unicode
-import ../matching/clues { are_namesakes }
 import ../matching/comparison { compare }
+import ../matching/namesakes { are_namesakes }
 import ../matching/profile { Profile, Profiles, build_profiles }
 import ../sample/scribe { Scribe }
 import ./spotting { Reading, read_words, spot_names }
