@@ -8,6 +8,13 @@ import ./profile { Birth, Profile, Profiles, Relation }
 // An age in an old census can be this many years out, and still be the same person's.
 pub const age_error = 5
 pub const longest_life = 105
+
+// A record can still show someone, or give them a child, in the year after their death.
+const years_of_grace = 1
+
+// Two accounts of one death can be this many years apart.
+const death_error = 1
+
 const youngest_parent = 13
 const oldest_mother = 55
 const oldest_father = 80
@@ -48,6 +55,11 @@ pub spec fn is_long_before(one: Profile, other: Profile) -> Bool {
 pub fn find_doubts(one: Profile, other: Profile, profiles: Profiles) -> List<Doubt> {
   claim if is_long_before(one, other) or is_long_before(other, one) { result.size > 0 }
 
+  plain_doubts(one, other) + tie_doubts(one, other, profiles) + life_doubts(one, other, profiles)
+}
+
+// Their names, their sexes and their deaths are set side by side.
+fn plain_doubts(one: Profile, other: Profile) -> List<Doubt> {
   var doubts = List<Doubt>()
   if not one.names.is_empty() and not other.names.is_empty() and not shares_given_name(one, other) {
     doubts.push(:other_given_name)
@@ -56,10 +68,18 @@ pub fn find_doubts(one: Profile, other: Profile, profiles: Profiles) -> List<Dou
   if have_different_surnames(one, other) { doubts.push(:other_surname) }
   if are_elder_and_younger(one, other) { doubts.push(:elder_and_younger) }
   if one.sexes.any(sex => other.sexes.any(it => it != sex)) { doubts.push(:other_sex) }
-  if one.death() is some(first) and other.death() is some(second) and (first - second).abs() > 1 {
+  if one.death() is some(first)
+      and other.death() is some(second)
+      and (first - second).abs() > death_error {
     doubts.push(:died_apart(first, second))
   }
 
+  doubts
+}
+
+// The ties that one person would have, if they had both of these two's.
+fn tie_doubts(one: Profile, other: Profile, profiles: Profiles) -> List<Doubt> {
+  var doubts = List<Doubt>()
   if one.relatives.first_where(it => it.person == other.id) is some(relative) {
     doubts.push(:own_relative(relative.relation))
   }
@@ -76,24 +96,78 @@ pub fn find_doubts(one: Profile, other: Profile, profiles: Profiles) -> List<Dou
     }
   }
 
-  // A gap between their births would only be repeated by every other date.
-  if births_apart(one, other) is some((first, second)) {
-    doubts.push(:born_apart(first, second))
-    return doubts
+  doubts
+}
+
+// Tries each one's life against the other's records and family. A gap between their births
+// silences the rest, which would mostly repeat it.
+fn life_doubts(one: Profile, other: Profile, profiles: Profiles) -> List<Doubt> {
+  if births_apart(one, other) is some((first, second)) { return [:born_apart(first, second)] }
+  date_doubts(one, other)
+    + family_doubts(one, other, profiles)
+    + family_doubts(other, one, profiles)
+}
+
+// A long gap needs no birth or death to count from. A doubt that has one says more, and silences
+// it.
+fn date_doubts(one: Profile, other: Profile) -> List<Doubt> {
+  doubts = lifetime_doubts(one, other) + lifetime_doubts(other, one)
+  if not doubts.is_empty() { return doubts }
+  gap = long_gap(one, other) else long_gap(other, one) else return []
+  [:lived_apart(gap)]
+}
+
+// Tries the first one's birth and death against the years in which the other is seen.
+fn lifetime_doubts(one: Profile, other: Profile) -> List<Doubt> {
+  var doubts = List<Doubt>()
+  if living_after_death(one, other) is some((alive, died)) {
+    doubts.push(:alive_after_death(alive, died))
   }
 
-  earlier_doubts = doubts.size
-  doubt_dates(one, other, edit doubts)
-  doubt_dates(other, one, edit doubts)
+  born = one.birth() else return doubts
+  slack = slack_of(born)
 
-  // This needs no birth, but would only repeat a doubt about one.
-  if doubts.size == earlier_doubts
-      and (long_gap(one, other) else long_gap(other, one)) is some(gap) {
-    doubts.push(:lived_apart(gap))
+  // A later account can show someone living before the first extract that mentions them.
+  first_seen = (other.years_mentioned + other.years_alive).min()
+  if first_seen is some(seen) and seen < born.year - slack {
+    doubts.push(:seen_before_birth(seen, born))
+  } else if other.death() is some(died) and died < born.year - slack {
+    doubts.push(:died_before_birth(died, born))
   }
 
-  doubt_family(one, other, profiles, edit doubts)
-  doubt_family(other, one, profiles, edit doubts)
+  if other.years_married.min() is some(year) and year - born.year < youngest_parent {
+    doubts.push(:married_young(year, born))
+  }
+
+  if (other.years_alive + other.deaths).max() is some(alive) and alive > born.year + longest_life {
+    doubts.push(:too_old(alive, born))
+  }
+
+  doubts
+}
+
+// Tries the first one's name and age against the other's parents and children.
+fn family_doubts(one: Profile, other: Profile, profiles: Profiles) -> List<Doubt> {
+  var doubts = List<Doubt>()
+  for relative in other.relatives {
+    if relative.person == one.id { continue }
+    kin = profiles[relative.person]
+    if relative.relation == :father
+        and misfits(one, kin, profiles)
+        and not misfits(other, kin, profiles) {
+      doubts.push(:surname_misfits(kin.id))
+    }
+
+    if dead_parent(one, relative.relation, kin) is some(doubt) { doubts.push(doubt) }
+
+    years = (kin.birth()?.year else continue) - (one.birth()?.year else continue)
+    match relative.relation {
+      :child if not can_be_parent(one, years) => doubts.push(:parent_at(years, kin.id))
+      :father | :mother if not can_be_parent(kin, -years) => doubts.push(:child_at(-years, kin.id))
+      else => {}
+    }
+  }
+
   doubts
 }
 
@@ -133,59 +207,6 @@ pub fn could_be_one(one: Profile, other: Profile) -> Bool {
   one.names.is_empty() or other.names.is_empty() or are_namesakes(one, other)
 }
 
-// Tries the first one's birth and death against the years in which the other is seen.
-fn doubt_dates(one: Profile, other: Profile, edit doubts: List<Doubt>) {
-  last_alive = other.years_alive.max()
-  if one.death() is some(died) and last_alive is some(alive) and alive > died + 1 {
-    doubts.push(:alive_after_death(alive, died))
-  }
-
-  born = one.birth() else return
-  slack = slack_of(born)
-
-  // A later account can show someone living before the first extract that mentions them.
-  first_seen = (other.years_mentioned + other.years_alive).min()
-  if first_seen is some(seen) and seen < born.year - slack {
-    doubts.push(:seen_before_birth(seen, born))
-  } else if other.death() is some(died) and died < born.year - slack {
-    doubts.push(:died_before_birth(died, born))
-  }
-
-  if other.years_married.min() is some(year) and year - born.year < youngest_parent {
-    doubts.push(:married_young(year, born))
-  }
-
-  if (other.years_alive + other.deaths).max() is some(alive) and alive > born.year + longest_life {
-    doubts.push(:too_old(alive, born))
-  }
-}
-
-// Tries the first one's name and age against the other's parents and children.
-fn doubt_family(one: Profile, other: Profile, profiles: Profiles, edit doubts: List<Doubt>) {
-  for relative in other.relatives {
-    if relative.person == one.id { continue }
-    kin = profiles[relative.person]
-    if relative.relation == :father
-        and misfits(one, kin, profiles)
-        and not misfits(other, kin, profiles) {
-      doubts.push(:surname_misfits(kin.id))
-    }
-
-    if relative.relation == :child and died_too_soon(one, kin) {
-      doubts.push(:dead_parent(one.id, kin.id))
-    } else if relative.relation is :father | :mother and died_too_soon(kin, one) {
-      doubts.push(:dead_parent(kin.id, one.id))
-    }
-
-    years = (kin.birth()?.year else continue) - (one.birth()?.year else continue)
-    match relative.relation {
-      :child if not can_be_parent(one, years) => doubts.push(:parent_at(years, kin.id))
-      :father | :mother if not can_be_parent(kin, -years) => doubts.push(:child_at(-years, kin.id))
-      else => {}
-    }
-  }
-}
-
 // The child has a surname that names a parent, and it names neither this father nor their mother.
 fn misfits(child: Profile, father: Profile, profiles: Profiles) -> Bool {
   child.names.any(name => name.parent is not none)
@@ -194,12 +215,28 @@ fn misfits(child: Profile, father: Profile, profiles: Profiles) -> Bool {
     and not child.kin(:mother).any(mother => is_named_for(child, profiles[mother]))
 }
 
-// A child can be born, or baptized, in the year after a parent's death.
-pub fn died_too_soon(parent: Profile, child: Profile) -> Bool {
+// The last year in which the other is living, and the first one's death, if that's too long before.
+pub fn living_after_death(one: Profile, other: Profile) -> (Int, Int)? {
+  (died, alive) = (try one.death(), try other.years_alive.max())
+  if is_past_grace(alive, died) { (alive, died) } else { none }
+}
+
+// The doubt that arises if `kin` is this person's child or parent, and the parent died too soon.
+pub fn dead_parent(person: Profile, relation: Relation, kin: Profile) -> Doubt? {
+  match relation {
+    :child if died_too_soon(person, kin) => :dead_parent(person.id, kin.id)
+    :father | :mother if died_too_soon(kin, person) => :dead_parent(kin.id, person.id)
+    else => none
+  }
+}
+
+fn died_too_soon(parent: Profile, child: Profile) -> Bool {
   died = parent.death() else return false
   born = child.birth() else return false
-  died + 1 < born.year - slack_of(born)
+  is_past_grace(born.year - slack_of(born), died)
 }
+
+fn is_past_grace(year: Int, died: Int) -> Bool { year > died + years_of_grace }
 
 fn slack_of(born: Birth) -> Int {
   if born.is_exact { 0 } else { age_error }

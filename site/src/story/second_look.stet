@@ -1,7 +1,7 @@
 // Things about one person that no rule forbids, but that often mean a mistaken merger. A tie or a
 // date that's marked after the merger can bring them to light.
 import ../matching/doubts {
-  Doubt, age_error, could_be_one, died_too_soon, is_long_before, long_gap, longest_life,
+  age_error, could_be_one, dead_parent, is_long_before, living_after_death, long_gap, longest_life,
   related_twice,
 }
 import ../matching/profile { Profile, Profiles }
@@ -9,6 +9,15 @@ import ../matching/profile { Profile, Profiles }
 pub fn second_looks(person: Profile, profiles: Profiles) -> List<Text> {
   claim if is_long_before(person, person) { result.size > 0 }
 
+  var found = family_warnings(person, profiles)
+  if person.sexes.size > 1 {
+    found.push("Some mentions are of a man, and some of a woman.")
+  }
+
+  found + date_warnings(person)
+}
+
+fn family_warnings(person: Profile, profiles: Profiles) -> List<Text> {
   var found = List<Text>()
   fathers = person.kin(:father).map(id => profiles[id])
   if fathers.any(one => fathers.any(other => not could_be_one(one, other))) {
@@ -27,34 +36,22 @@ pub fn second_looks(person: Profile, profiles: Profiles) -> List<Text> {
   }
 
   for it in person.relatives {
-    (parent, child) = match it.relation {
-      :child => (person.id, it.person)
-      :father | :mother => (it.person, person.id)
-      else => continue
-    }
-
-    if died_too_soon(profiles[parent], profiles[child]) {
-      found.push(Doubt.dead_parent(parent, child).text(profiles))
+    if dead_parent(person, it.relation, profiles[it.person]) is some(doubt) {
+      found.push(doubt.text(profiles))
     }
   }
 
-  if person.sexes.size > 1 {
-    found.push("Some mentions are of a man, and some of a woman.")
-  }
+  found
+}
 
+fn date_warnings(person: Profile) -> List<Text> {
+  var found = List<Text>()
   births = person.births.map(it => it.year)
   if births.min() is some(first) and births.max() is some(last) and last - first > age_error {
     found.push("The records put their birth anywhere from {first} to {last}.")
   }
 
-  if person.death() is some(died) and person.years_alive.max() is some(alive) and alive > died + 1 {
-    found.push("They died in {died}, but are recorded as living in {alive}.")
-  } else if person.death() is some(died)
-      and person.birth() is some(born)
-      and not (0 <= died - born.year <= longest_life) {
-    found.push("One life can't run from {born.text()} to {died}.")
-  }
-
+  if death_warning(person) is some(warning) { found.push(warning) }
   if long_gap(person, person) is some(gap) {
     state = if gap.is_death { "dying" } else { "living" }
     found.push(
@@ -63,4 +60,15 @@ pub fn second_looks(person: Profile, profiles: Profiles) -> List<Text> {
   }
 
   found
+}
+
+// A death gets one warning at most.
+fn death_warning(person: Profile) -> Text? {
+  if living_after_death(person, person) is some((alive, died)) {
+    return "They died in {died}, but are recorded as living in {alive}."
+  }
+
+  (born, died) = (try person.birth(), try person.death())
+  if 0 <= died - born.year <= longest_life { return none }
+  "One life can't run from {born.text()} to {died}."
 }
