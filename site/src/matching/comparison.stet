@@ -50,7 +50,7 @@ pub fn compare(one: Profile, other: Profile, profiles: Profiles) -> Comparison {
   clues = find_clues(one, other, profiles)
   doubts = find_doubts(one, other, profiles)
   distinction = one.kept_from.first_where(it => it.person == other.id)?.distinction
-  mothers = rival_mothers(one, other)
+  mothers = different_mothers(one, other)
 
   verdict: Verdict = if one.is_listed_with(other) {
     :listed_separately
@@ -83,7 +83,7 @@ fn strength(clues: [Clue]) -> Verdict {
   if weight >= 5 { :strong } else if weight >= 3 { :fair } else { :weak }
 }
 
-// The archive has the last word on a merger. This and `rival_mothers` only foresee its answer,
+// The archive has the last word on a merger. This and `different_mothers` only foresee its answer,
 // quickly enough to try every pair of namesakes.
 pub fn are_in_one_line(one: Profile, other: Profile, profiles: Profiles) -> Bool {
   descends_from(one, other, profiles) or descends_from(other, one, profiles)
@@ -104,7 +104,7 @@ fn descends_from(one: Profile, elder: Profile, profiles: Profiles) -> Bool {
   false
 }
 
-fn rival_mothers(one: Profile, other: Profile) -> (Id, Id)? {
+fn different_mothers(one: Profile, other: Profile) -> (Id, Id)? {
   first = try one.relatives.first_where(it => it.relation == :mother)
   second = try other.relatives.first_where(it => it.relation == :mother)
   if first.person == second.person { none } else { (first.person, second.person) }

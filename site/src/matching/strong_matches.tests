@@ -48,9 +48,9 @@ fn born_in(year: Year) -> List<Detail> { [:born(year), :died(1840)] }
 
 // Adds two Jóns, born in 1780 and this year, who compare with this verdict.
 fn add_ruled_out(edit scribe: Scribe, verdict: Verdict, born: Year) -> (Id, Id) {
-  rival = if verdict == :doubtful { "Jón Einarsson" } else { "Jón Pálsson" }
-  scribe.paste("Census", 1840, "Jón Pálsson, {rival}, Una, Helga, Páll")
-  (one, other) = (scribe.mark("Jón Pálsson", lifetime), scribe.mark(rival, born_in(born)))
+  second = if verdict == :doubtful { "Jón Einarsson" } else { "Jón Pálsson" }
+  scribe.paste("Census", 1840, "Jón Pálsson, {second}, Una, Helga, Páll")
+  (one, other) = (scribe.mark("Jón Pálsson", lifetime), scribe.mark(second, born_in(born)))
   (una, helga, pall) = (scribe.mark("Una"), scribe.mark("Helga"), scribe.mark("Páll"))
   match verdict {
     :listed_separately => scribe.archive.list_household(scribe.extract, [one, other])

@@ -115,11 +115,14 @@ pub fn facts_in(archive: Archive, extract: Id, mention: Id) -> List<Fact> {
 
 // Adds an age or a home, unless the extract already gives that person one.
 fn add_first(edit archive: Archive, extract: Id, mention: Id, detail: Detail) fails Refusal {
-  if facts_in(archive, extract, mention).any(it => are_rivals(it.detail, detail)) { return }
+  if facts_in(archive, extract, mention).any(it => are_both_ages_or_homes(it.detail, detail)) {
+    return
+  }
+
   archive.add_fact(mention, detail)
 }
 
-fn are_rivals(one: Detail, other: Detail) -> Bool {
+fn are_both_ages_or_homes(one: Detail, other: Detail) -> Bool {
   (one, other) is (:aged(_), :aged(_)) | (:lived_at(_), :lived_at(_))
 }
 

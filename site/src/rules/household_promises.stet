@@ -46,7 +46,13 @@ spec fn Household.gives(self, at: Int, detail: Detail) -> Bool {
 }
 
 // The fact gives this mention's person an age or a home in the extract, as `detail` would.
-spec fn is_rival(fact: Fact, mention: Id, detail: Detail, extract: Id, archive: Archive) -> Bool {
+spec fn is_of_same_kind(
+  fact: Fact,
+  mention: Id,
+  detail: Detail,
+  extract: Id,
+  archive: Archive,
+) -> Bool {
   archive.people.are_one(fact.mention, mention)
     and archive.records.mention(fact.mention)?.extract == extract
     and ((fact.detail is :aged(_) and detail is :aged(_))
@@ -72,7 +78,7 @@ spec fn has_details(household: Household, at: Int, id: Id, archive: Archive) -> 
 spec fn has_such(mention: Id, detail: Detail, extract: Id, archive: Archive) -> Bool {
   any fact in archive.records.facts {
     (fact.mention == mention and fact.detail == detail)
-      or is_rival(fact, mention, detail, extract, archive)
+      or is_of_same_kind(fact, mention, detail, extract, archive)
   }
 }
 
@@ -88,8 +94,8 @@ spec fn gives_no_second(was: [Fact], extract: Id, archive: Archive) -> Bool {
   every one in archive.records.facts {
     every other in archive.records.facts {
       if one != other
-          and is_rival(one, other.mention, other.detail, extract, archive)
-          and is_rival(other, one.mention, one.detail, extract, archive) {
+          and is_of_same_kind(one, other.mention, other.detail, extract, archive)
+          and is_of_same_kind(other, one.mention, one.detail, extract, archive) {
         was.has(one) and was.has(other)
       }
     }

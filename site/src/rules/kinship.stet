@@ -26,7 +26,7 @@ pub spec fn is_loop(line: [Tie], ties: [Tie], people: People) -> Bool {
     and people.are_one(line[line.size - 1].relative, line[0].subject)
 }
 
-pub spec fn are_rival_mothers(first: Tie, second: Tie, people: People) -> Bool {
+pub spec fn are_two_mothers(first: Tie, second: Tie, people: People) -> Bool {
   first.role == :mother
     and second.role == :mother
     and people.are_one(first.subject, second.subject)
@@ -37,7 +37,7 @@ pub spec fn are_rival_mothers(first: Tie, second: Tie, people: People) -> Bool {
 pub spec fn is_possible(ties: [Tie], people: People) -> Bool {
   (every line: List<Tie> { not is_loop(line, ties, people) })
     and (every first in ties {
-      every second in ties { not are_rival_mothers(first, second, people) }
+      every second in ties { not are_two_mothers(first, second, people) }
     })
 }
 
@@ -46,7 +46,7 @@ pub spec fn is_shown(conflict: Conflict, ties: [Tie], people: People) -> Bool {
   match conflict {
     :own_ancestor(line) => is_loop(line, ties, people)
     :two_mothers(first, second) =>
-      ties.has(first) and ties.has(second) and are_rival_mothers(first, second, people)
+      ties.has(first) and ties.has(second) and are_two_mothers(first, second, people)
   }
 }
 
@@ -63,16 +63,16 @@ pub fn find_conflict(ties: [Tie], people: People) -> Conflict? {
 
   suspects = ties_near_loops(ties, people)
   if not suspects.is_empty() { return :own_ancestor(follow_to_loop(suspects, people)) }
-  (first, second) = try find_rival_mothers(ties, people)
+  (first, second) = try find_two_mothers(ties, people)
   :two_mothers(first, second)
 }
 
-fn find_rival_mothers(ties: [Tie], people: People) -> (Tie, Tie)? {
+fn find_two_mothers(ties: [Tie], people: People) -> (Tie, Tie)? {
   claim if result is some((first, second)) {
-    ties.has(first) and ties.has(second) and are_rival_mothers(first, second, people)
+    ties.has(first) and ties.has(second) and are_two_mothers(first, second, people)
   } else {
     every first in ties {
-      every second in ties { not are_rival_mothers(first, second, people) }
+      every second in ties { not are_two_mothers(first, second, people) }
     }
   }
 

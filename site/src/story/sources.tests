@@ -80,10 +80,10 @@ fn births_in(sources: [Source]) -> List<(Text, Id)> {
     ("about", reckoned.sorted().get((reckoned.size - 1) / 2)?.0 else 0)
   }
 
-  (main, rival) = ("was born: {word} {lead}", "was, by another account, born")
-  stated.map(((year, id)) => (if year == lead { main } else { "{rival}: in {year}" }, id))
+  (main, other_account) = ("was born: {word} {lead}", "was, by another account, born")
+  stated.map(((year, id)) => (if year == lead { main } else { "{other_account}: in {year}" }, id))
     + reckoned.map(((year, id)) => {
-      (if lead - 2 <= year <= lead + 2 { main } else { "{rival}: about {year}" }, id)
+      (if lead - 2 <= year <= lead + 2 { main } else { "{other_account}: about {year}" }, id)
     })
 }
 

@@ -56,7 +56,7 @@ fn tell(edit points: List<Point>, lead: Str, object: Str, source: Int) {
 
 fn tell_birth(person: Profile, statements: [Statement], edit points: List<Point>) {
   best = person.birth() else return
-  var rivals = List<(Text, Int)>()
+  var other_accounts = List<(Text, Int)>()
   for it in statements {
     birth = match it.said {
       :detail(:born(year)) => Birth { year, is_exact: true }
@@ -68,11 +68,11 @@ fn tell_birth(person: Profile, statements: [Statement], edit points: List<Point>
     if (birth.year - best.year).abs() <= slack {
       tell(edit points, "was born", when(best), it.source)
     } else {
-      rivals.push((when(birth), it.source))
+      other_accounts.push((when(birth), it.source))
     }
   }
 
-  for (words, source) in rivals {
+  for (words, source) in other_accounts {
     tell(edit points, "was, by another account, born", words, source)
   }
 }
