@@ -1,6 +1,7 @@
 // Weighs the clues and the doubts about two people, and says what a merger of them could rest on.
 import ../reading/spellings { spelling_key }
 import ../reading/words { find_words, words_at }
+import ../rules/people { TwoPeople }
 import ../rules/records { Ground, Id }
 import ./clues { Clue, find_clues }
 import ./doubts { Doubt, could_be_one, find_doubts, is_long_before }
@@ -71,6 +72,8 @@ pub fn compare(one: Profile, other: Profile, profiles: Profiles) -> Comparison {
 
   Comparison { one: one.id, other: other.id, clues, doubts, distinction, verdict }
 }
+
+pub fn Comparison.people(self) -> TwoPeople { TwoPeople { one: @one, other: @other } }
 
 pub fn Comparison.weight(self) -> Int { @clues.sum(clue => clue.weight()) }
 

@@ -1,4 +1,5 @@
 // Finds the strong matches between which only the historian can choose.
+import ../rules/people { TwoPeople }
 import ../rules/records { Id }
 import ./comparison { Comparison, Verdict, compare }
 import ./survey { Survey }
@@ -17,9 +18,9 @@ pub spec fn has_rival(pair: Comparison, survey: Survey) -> Bool {
   }
 }
 
-// These two people's match has such a rival.
-pub spec fn is_contested(ends: (Id, Id), survey: Survey) -> Bool {
-  any pair in survey.matches { ends == (pair.one, pair.other) and has_rival(pair, survey) }
+// The same, for a match that's known only by its two people.
+pub spec fn match_has_rival(two: TwoPeople, survey: Survey) -> Bool {
+  any pair in survey.matches { two == pair.people() and has_rival(pair, survey) }
 }
 
 spec fn are_ruled_out(one: Id, other: Id, survey: Survey) -> Bool {
@@ -37,37 +38,40 @@ fn verdict_between(one: Id, other: Id, survey: Survey) -> Verdict? {
 data Partner { id: Id, weight: Int }
 
 // The two people of each strong match that has a rival which weighs as much or more.
-pub fn find_contested(survey: Survey) -> Set<(Id, Id)> {
+pub fn find_matches_with_rivals(survey: Survey) -> Set<TwoPeople> {
   claim every pair in survey.matches {
-    if pair.verdict == :strong and has_rival(pair, survey) { result.has((pair.one, pair.other)) }
+    if pair.verdict == :strong and has_rival(pair, survey) { result.has(pair.people()) }
   }
 
-  claim every ends in result { is_contested(ends, survey) }
+  claim every two in result { match_has_rival(two, survey) }
 
   partners = partners_by_person(survey.matches)
-  var contested = Set<(Id, Id)>(), known = Known()
+  var found = Set<TwoPeople>(), cache = VerdictCache()
   for at, pair in survey.matches {
-    invariant is_right(known, survey)
+    invariant is_right(cache, survey)
     invariant every done in survey.matches[..at] {
-      if done.verdict == :strong and has_rival(done, survey) {
-        contested.has((done.one, done.other))
-      }
+      if done.verdict == :strong and has_rival(done, survey) { found.has(done.people()) }
     }
 
-    invariant every ends in contested { is_contested(ends, survey) }
+    invariant every two in found { match_has_rival(two, survey) }
 
     if pair.verdict != :strong { continue }
     weight = pair.weight()
-    if is_rivaled(Partner { id: pair.other, weight }, partners[pair.one], survey, edit known)
-        or is_rivaled(Partner { id: pair.one, weight }, partners[pair.other], survey, edit known) {
+    if has_rival_among(Partner { id: pair.other, weight }, partners[pair.one], survey, edit cache)
+        or has_rival_among(
+          Partner { id: pair.one, weight },
+          partners[pair.other],
+          survey,
+          edit cache,
+        ) {
       prove has_rival(pair, survey)
-      contested.add((pair.one, pair.other))
+      found.add(pair.people())
     } else {
       prove not has_rival(pair, survey)
     }
   }
 
-  contested
+  found
 }
 
 fn partners_by_person(matches: [Comparison]) -> Map<Id, List<Partner>> {
@@ -106,30 +110,37 @@ spec fn are_all_from(partners: Map<Id, List<Partner>>, matches: [Comparison]) ->
   }
 }
 
-// Whether two people are ruled out. The same two meet as partners of many others.
-type Known = Map<(Id, Id), Bool>
+// Remembers whether the verdict on two people rules them out, since the same two meet as partners
+// of many others.
+type VerdictCache = Map<TwoPeople, Bool>
 
-spec fn is_right(known: Known, survey: Survey) -> Bool {
-  every two, answer in known { answer == are_ruled_out(two.0, two.1, survey) }
+spec fn is_right(cache: VerdictCache, survey: Survey) -> Bool {
+  every two, answer in cache { answer == are_ruled_out(two.one, two.other, survey) }
 }
 
-fn is_rivaled(own: Partner, others: [Partner], survey: Survey, edit known: Known) -> Bool {
-  proved require is_right(known, survey)
-  claim is_right(known, survey)
+// Whether someone's match with `own` has a rival among their matches with `others`.
+fn has_rival_among(
+  own: Partner,
+  others: [Partner],
+  survey: Survey,
+  edit cache: VerdictCache,
+) -> Bool {
+  proved require is_right(cache, survey)
+  claim is_right(cache, survey)
   claim result == any other in others {
     other.weight >= own.weight and are_ruled_out(own.id, other.id, survey)
   }
 
   for other in others {
-    invariant is_right(known, survey)
+    invariant is_right(cache, survey)
 
     if other.weight < own.weight { continue }
-    two = (own.id, other.id)
-    if not known.has(two) {
-      known[two] = verdict_between(own.id, other.id, survey) is some(it) and not it.is_open
+    two = TwoPeople { one: own.id, other: other.id }
+    if not cache.has(two) {
+      cache[two] = verdict_between(own.id, other.id, survey) is some(it) and not it.is_open
     }
 
-    if known[two] { return true }
+    if cache[two] { return true }
   }
 
   false

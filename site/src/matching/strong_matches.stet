@@ -1,20 +1,21 @@
 // Merges all of the strong matches in one go.
 import ../rules/archive { Archive, are_statements_equal }
+import ../rules/people { People, TwoMentions, TwoPeople }
 import ../rules/records { Id, Merger }
 import ./comparison { Comparison, compare }
 import ./doubts { find_doubts }
 import ./profile { Profiles, profiles_around }
-import ./rivals { find_contested, has_rival, is_contested }
+import ./rivals { find_matches_with_rivals, has_rival, match_has_rival }
 import ./survey { Survey }
 
 // The matches that the button counts and merges.
-pub fn strong_matches(survey: Survey, contested: Set<(Id, Id)>) -> List<Comparison> {
-  survey.matches.filter(it => it.verdict == :strong and not contested.has((it.one, it.other)))
+pub fn strong_matches(survey: Survey, with_rivals: Set<TwoPeople>) -> List<Comparison> {
+  survey.matches.filter(it => it.verdict == :strong and not with_rivals.has(it.people()))
 }
 
 // `survey` is of the archive as it was, so the pairs and their clues are those that were on show.
-// Returns a mention from each side of the pairs that had to be left unmerged.
-pub fn merge_strong_matches(edit archive: Archive, survey: Survey) -> List<(Id, Id)> {
+// Returns the pairs that had to be left unmerged.
+pub fn merge_strong_matches(edit archive: Archive, survey: Survey) -> List<TwoMentions> {
   spec was = old archive
 
   // It merges no pair that wasn't a strong match, and on no grounds but that pair's clues.
@@ -24,7 +25,7 @@ pub fn merge_strong_matches(edit archive: Archive, survey: Survey) -> List<(Id, 
 
   // Every strong match that has no rival ends as one person, or is reported.
   claim every pair in survey.matches {
-    if pair.verdict == :strong and not is_contested((pair.one, pair.other), survey) {
+    if pair.verdict == :strong and not match_has_rival(pair.people(), survey) {
       is_dealt_with(pair, survey, archive, result)
     }
   }
@@ -42,9 +43,9 @@ pub fn merge_strong_matches(edit archive: Archive, survey: Survey) -> List<(Id, 
   claim every merger in was.records.mergers { archive.records.mergers.has(merger) }
   claim are_statements_equal(archive.records, was.records)
 
-  var left = List<(Id, Id)>()
-  contested = find_contested(survey)
-  pairs = strong_matches(survey, contested)
+  var left = List<TwoMentions>()
+  with_rivals = find_matches_with_rivals(survey)
+  pairs = strong_matches(survey, with_rivals)
   for at, pair in pairs {
     invariant every merger in archive.records.mergers {
       was.records.mergers.has(merger) or is_of_strong_match(merger, survey)
@@ -52,23 +53,24 @@ pub fn merge_strong_matches(edit archive: Archive, survey: Survey) -> List<(Id, 
 
     invariant every done in pairs[..at] { is_dealt_with(done, survey, archive, left) }
     invariant are_still_apart(archive, was)
-    invariant every ends in contested {
-      archive.people.are_one(ends.0, ends.1) == was.people.are_one(ends.0, ends.1)
+    invariant every two in with_rivals {
+      archive.people.are_one(two.one, two.other) == was.people.are_one(two.one, two.other)
     }
 
     (first, second) = (survey.profiles[pair.one].main.id, survey.profiles[pair.other].main.id)
     if archive.people.are_one(first, second) { continue }
 
     // Each pair was sound by itself, but an earlier merger can have changed who one of them is.
-    if are_kept_apart(archive, first, second)
-        or settles_any(contested, archive, first, second)
-        or is_doubted(archive, first, second) {
-      left.push((first, second))
+    mentions = TwoMentions { first, second }
+    if are_kept_apart(mentions, archive)
+        or settles_any(mentions, with_rivals, archive.people)
+        or is_doubted(mentions, archive) {
+      left.push(mentions)
       continue
     }
 
     archive.merge(first, second, pair.clues.map(clue => clue.ground(survey.profiles))) catch _ {
-      left.push((first, second))
+      left.push(mentions)
     }
   }
 
@@ -88,12 +90,12 @@ spec fn is_dealt_with(
   pair: Comparison,
   survey: Survey,
   archive: Archive,
-  left: [(Id, Id)],
+  left: [TwoMentions],
 ) -> Bool {
   survey.profiles.get(pair.one) is some(one)
     and survey.profiles.get(pair.other) is some(other)
     and (archive.people.are_one(one.main.id, other.main.id)
-      or left.has((one.main.id, other.main.id)))
+      or left.has(TwoMentions { first: one.main.id, second: other.main.id }))
 }
 
 spec fn are_still_apart(now: Archive, was: Archive) -> Bool {
@@ -106,47 +108,51 @@ spec fn are_still_apart(now: Archive, was: Archive) -> Bool {
 
 // How the pairs that were left compare now, with each two people once. It passes over any that have
 // since been merged or unmarked, or are a match again.
-pub fn still_left(left: [(Id, Id)], archive: Archive, profiles: Profiles) -> List<Comparison> {
-  var pairs = Set<(Id, Id)>()
-  for (first, second) in left {
-    (one, other) = (archive.people.of(first), archive.people.of(second))
-    if one != other { pairs.add((min(one, other), max(one, other))) }
+pub fn still_left(left: [TwoMentions], archive: Archive, profiles: Profiles) -> List<Comparison> {
+  var pairs = Set<TwoPeople>()
+  for mentions in left {
+    TwoPeople { one, other } = archive.people.of_both(mentions)
+    if one != other {
+      pairs.add(TwoPeople { one: min(one, other), other: max(one, other) })
+    }
   }
 
   var found = List<Comparison>()
-  for (one, other) in pairs {
-    pair = compare(profiles.get(one) else continue, profiles.get(other) else continue, profiles)
+  for two in pairs {
+    (one, other) = (profiles.get(two.one) else continue, profiles.get(two.other) else continue)
+    pair = compare(one, other, profiles)
     if not pair.verdict.is_match() { found.push(pair) }
   }
 
   found
 }
 
-fn are_kept_apart(archive: Archive, first: Id, second: Id) -> Bool {
-  (one, other) = (archive.people.of(first), archive.people.of(second))
-  archive.records.distinctions.any(it => {
-    ends = (archive.people.of(it.first), archive.people.of(it.second))
-    ends == (one, other) or ends == (other, one)
-  })
+fn are_kept_apart(mentions: TwoMentions, archive: Archive) -> Bool {
+  merging = archive.people.of_both(mentions)
+  archive.records.distinctions.any(it => would_join(merging, it.first, it.second, archive.people))
 }
 
 // Whether this merger would join the two people of a match that has a rival.
-fn settles_any(contested: Set<(Id, Id)>, archive: Archive, first: Id, second: Id) -> Bool {
-  claim result or every ends in contested {
-    archive.people.supposing(first, second).are_one(ends.0, ends.1)
-      == archive.people.are_one(ends.0, ends.1)
+fn settles_any(mentions: TwoMentions, with_rivals: Set<TwoPeople>, people: People) -> Bool {
+  claim result or every two in with_rivals {
+    people.supposing(mentions.first, mentions.second).are_one(two.one, two.other)
+      == people.are_one(two.one, two.other)
   }
 
-  (one, other) = (archive.people.of(first), archive.people.of(second))
-  contested.any(ends => {
-    end = archive.people.of(ends.0)
-    (end == one and archive.people.of(ends.1) == other)
-      or (end == other and archive.people.of(ends.1) == one)
-  })
+  merging = people.of_both(mentions)
+  with_rivals.any(two => would_join(merging, two.one, two.other, people))
 }
 
-fn is_doubted(archive: Archive, first: Id, second: Id) -> Bool {
-  (one, other) = (archive.people.of(first), archive.people.of(second))
+// Whether one of the two who are merging has the first mention, and the other the second. There can
+// be thousands of pairs to try, so the second is only looked up if the first fits.
+fn would_join(merging: TwoPeople, first: Id, second: Id, people: People) -> Bool {
+  person = people.of(first)
+  (person == merging.one and people.of(second) == merging.other)
+    or (person == merging.other and people.of(second) == merging.one)
+}
+
+fn is_doubted(mentions: TwoMentions, archive: Archive) -> Bool {
+  TwoPeople { one, other } = archive.people.of_both(mentions)
   profiles = profiles_around(archive, one, other)
   not find_doubts(profiles[one], profiles[other], profiles).is_empty()
 }

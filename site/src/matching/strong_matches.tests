@@ -10,9 +10,13 @@ const lifetime: List<Detail> = [:born(1780), :died(1840)]
 
 fn add_dated(edit scribe: Scribe, name: Str) -> Id { add_person(edit scribe, name, 1840, lifetime) }
 
-fn press(edit scribe: Scribe) -> List<(Id, Id)> {
+fn press(edit scribe: Scribe) -> List<TwoMentions> {
   survey = survey_of(scribe.archive)
   merge_strong_matches(edit scribe.archive, survey)
+}
+
+fn with_rivals(survey: Survey) -> List<(Id, Id)> {
+  find_matches_with_rivals(survey).keys().map(it => (it.one, it.other))
 }
 
 fn merged(scribe: Scribe) -> List<(Id, Id)> {
@@ -29,7 +33,7 @@ test "three strong matches of one man need two mergers, and a weaker match gets 
   jons = [1, 2, 3].map(_ => add_dated(edit scribe, "Jón"))
   _ = add_person(edit scribe, "Jón", 1800, [:born(1780)])
   survey = survey_of(scribe.archive)
-  expect strong_matches(survey, find_contested(survey)).size == 3
+  expect strong_matches(survey, find_matches_with_rivals(survey)).size == 3
   expect press(edit scribe).is_empty()
   expect merged(scribe) == [(jons[0], jons[1]), (jons[0], jons[2])]
 }
@@ -79,7 +83,7 @@ test "two matches are rivals if the other two are refused, kept apart or doubtfu
   plain = add_dated(edit scribe, "Jón")
   (one, other) = add_ruled_out(edit scribe, verdict, 1780)
   expect verdict_on(scribe.archive, one, other) == verdict
-  expect find_contested(survey_of(scribe.archive)).keys().sorted() == [(plain, one), (plain, other)]
+  expect with_rivals(survey_of(scribe.archive)).sorted() == [(plain, one), (plain, other)]
   expect press(edit scribe).is_empty() and merged(scribe).is_empty()
 }
 
@@ -90,7 +94,8 @@ test "a merger is left if it would settle a match that has a rival" {
   // The first of these matches both brothers, and the second just him and the elder.
   between = add_person(edit scribe, "Jón", 1840, born_in(1781))
   third = add_person(edit scribe, "Jón", 1840, born_in(1779))
-  expect press(edit scribe) == [(between, third)] and merged(scribe) == [(one, third)]
+  expect press(edit scribe) == [TwoMentions { first: between, second: third }]
+    and merged(scribe) == [(one, third)]
 }
 
 test "a pair is left if an earlier merger has ruled it out, and later pairs are still merged" {
@@ -103,7 +108,7 @@ test "a pair is left if an earlier merger has ruled it out, and later pairs are 
   later = add_person(edit scribe, "Jón", 1840, born_in(1783))
   aris = [1, 2].map(_ => add_dated(edit scribe, "Ari"))
   decisions = copy scribe.archive.records.distinctions
-  expect press(edit scribe) == [(earlier, later)]
+  expect press(edit scribe) == [TwoMentions { first: earlier, second: later }]
   expect merged(scribe) == [(one, earlier), (other, later), (aris[0], aris[1])]
   expect verdict_on(scribe.archive, earlier, later) == verdict
   expect scribe.archive.records.distinctions == decisions
@@ -123,7 +128,8 @@ test "a pair that waited on its mothers is a match again once they're merged" {
   })
 
   left = press(edit scribe)
-  expect left == [(plain, sons[1])] and verdict_on(scribe.archive, plain, sons[1]) == :strong
+  expect left == [TwoMentions { first: plain, second: sons[1] }]
+    and verdict_on(scribe.archive, plain, sons[1]) == :strong
   expect still_left(left, scribe.archive, build_profiles(scribe.archive)).is_empty()
 }
 
@@ -179,14 +185,14 @@ test "a press does what comparing each strong match with no rival in turn would 
   decisions: Decisions,
 ) {
   var scribe = crowded_farm(listed, decisions)
-  var by_hand = copy scribe.archive, left = List<(Id, Id)>()
+  var by_hand = copy scribe.archive, left = List<TwoMentions>()
   shown = survey_of(by_hand)
   cards = shown.matches.filter(it => it.verdict == :strong)
   held = cards.filter(card => {
     rivals_of(card, cards, scribe.archive).any(it => it.rank() <= card.rank())
   })
 
-  expect find_contested(shown).keys() == held.map(it => (it.one, it.other))
+  expect with_rivals(shown) == held.map(it => (it.one, it.other))
   for card in cards {
     if held.has(card) or by_hand.people.are_one(card.one, card.other) { continue }
     joined = by_hand.people.supposing(card.one, card.other)
@@ -194,7 +200,7 @@ test "a press does what comparing each strong match with no rival in turn would 
         and not held.any(it => joined.are_one(it.one, it.other)) {
       by_hand.merge(card.one, card.other, card.grounds("", shown.profiles))
     } else {
-      left.push((card.one, card.other))
+      left.push(TwoMentions { first: card.one, second: card.other })
     }
   }
 

@@ -13,6 +13,16 @@ pub fn People.of(self, mention: Id) -> Id { @leaders.get(mention) else mention }
 
 pub fn People.are_one(self, first: Id, second: Id) -> Bool { @of(first) == @of(second) }
 
+// Two people, by the ids that they go by. A merger can change those.
+pub data TwoPeople { one: Id, other: Id }
+
+// A mention of each of two people, by which to find them again after any merger.
+pub data TwoMentions { first: Id, second: Id }
+
+pub fn People.of_both(self, mentions: TwoMentions) -> TwoPeople {
+  TwoPeople { one: @of(mentions.first), other: @of(mentions.second) }
+}
+
 // Makes two people one, and leaves everyone else as they were.
 pub fn People.unite(edit self, first: Id, second: Id) {
   spec pair = (old @of(first), old @of(second))

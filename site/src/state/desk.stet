@@ -13,6 +13,7 @@ import ../reading/unsure_marks { UnsureMarks }
 import ../rules/archive { Archive, Refusal }
 import ../rules/correcting { Clash }
 import ../rules/loading { is_whole, read_records }
+import ../rules/people { TwoMentions }
 import ../rules/records { Extract, Id, Records }
 import ../sample/sample { sample_records }
 
@@ -81,7 +82,7 @@ fn merged(first: Id, second: Id, warrant: Warrant) -> Records fails Refusal {
 
 // Merges the strong matches as one step. Returns the pairs that were left, or none if the tab was
 // out of date.
-pub fn merge_strong() -> List<(Id, Id)>? {
+pub fn merge_strong() -> List<TwoMentions>? {
   var changed = copy @archive
   left = merge_strong_matches(edit changed, @survey)
   if save(changed.records) { left } else { none }

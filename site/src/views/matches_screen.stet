@@ -1,17 +1,17 @@
 // The pairs that could be one person, and those that only the family ties keep apart.
 import ../matching/comparison { Comparison }
-import ../matching/rivals { find_contested }
+import ../matching/rivals { find_matches_with_rivals }
 import ../reading/quoting { quote_mention }
-import ../rules/records { Id }
+import ../rules/people { TwoPeople }
 import ../state/desk
 import ../state/place
 import ./evidence { Evidence }
-import ./parts { PersonName, VerdictBadge }
 import ./merge_strong { MergeStrong }
+import ./parts { PersonName, VerdictBadge }
 import ./passage { Passage }
 
 pub view MatchesScreen() {
-  live contested = find_contested(desk.survey)
+  live with_rivals = find_matches_with_rivals(desk.survey)
 
   <div class="screen">
     <section class="matches">
@@ -21,13 +21,13 @@ pub view MatchesScreen() {
           "Namesakes who have more than the name in common. Nothing is merged until you say so."
         </p>
       </hgroup>
-      <MergeStrong contested={@contested}/>
+      <MergeStrong with_rivals={@with_rivals}/>
       if desk.survey.matches.is_empty() {
         <p class="empty">
           "Nothing to suggest. Ages, homes and family ties give the page more to go on."
         </p>
       }
-      <Cards pairs={desk.survey.matches} contested={@contested}/>
+      <Cards pairs={desk.survey.matches} with_rivals={@with_rivals}/>
     </section>
     if not desk.survey.blocked.is_empty() {
       <section class="blocked">
@@ -43,12 +43,12 @@ pub view MatchesScreen() {
 
 const cards_at_a_time = 12
 
-view Cards(pairs: [Comparison], contested: Set<(Id, Id)> = Set()) {
+view Cards(pairs: [Comparison], with_rivals: Set<TwoPeople> = Set()) {
   var limit = cards_at_a_time
 
   <div class="cards">
     for pair in pairs[..min(@limit, pairs.size)] key (pair.one, pair.other) {
-      <Card pair={pair} has_rival={contested.has((pair.one, pair.other))}/>
+      <Card pair={pair} has_rival={with_rivals.has(pair.people())}/>
     }
   </div>
   if pairs.size > @limit {

@@ -3,18 +3,19 @@ import icons { Icon }
 import widgets/toasts
 import ../matching/comparison { Comparison }
 import ../matching/strong_matches { still_left, strong_matches }
-import ../rules/records { Id, Merger }
+import ../rules/people { TwoMentions, TwoPeople }
+import ../rules/records { Merger }
 import ../state/desk
 import ../state/place
 import ./parts { VerdictBadge }
 
 // What a press left is shown only while its last merger stands, so Undo takes that back too.
-data Press { last_merger: Merger, left: List<(Id, Id)> }
+data Press { last_merger: Merger, left: List<TwoMentions> }
 
-pub view MergeStrong(contested: Set<(Id, Id)>) {
+pub view MergeStrong(with_rivals: Set<TwoPeople>) {
   var presses: List<Press> = []
 
-  live count = strong_matches(desk.survey, contested).size
+  live count = strong_matches(desk.survey, with_rivals).size
   live left = still_left(
     @presses.filter(it => desk.records.mergers.has(it.last_merger)).flat_map(it => it.left),
     desk.archive,
