@@ -20,7 +20,9 @@ pub spec fn has_rival(pair: Comparison, survey: Survey) -> Bool {
 
 // The same, for a match that's known only by its two people.
 pub spec fn match_has_rival(two: TwoPeople, survey: Survey) -> Bool {
-  any pair in survey.matches { two == pair.people() and has_rival(pair, survey) }
+  any pair in survey.matches {
+    (two.one, two.other) == (pair.one, pair.other) and has_rival(pair, survey)
+  }
 }
 
 spec fn are_ruled_out(one: Id, other: Id, survey: Survey) -> Bool {
@@ -40,7 +42,9 @@ data Partner { id: Id, weight: Int }
 // The two people of each strong match that has a rival which weighs as much or more.
 pub fn find_matches_with_rivals(survey: Survey) -> Set<TwoPeople> {
   claim every pair in survey.matches {
-    if pair.verdict == :strong and has_rival(pair, survey) { result.has(pair.people()) }
+    if pair.verdict == :strong and has_rival(pair, survey) {
+      result.has(TwoPeople { one: pair.one, other: pair.other })
+    }
   }
 
   claim every two in result { match_has_rival(two, survey) }

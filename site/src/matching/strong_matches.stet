@@ -25,7 +25,8 @@ pub fn merge_strong_matches(edit archive: Archive, survey: Survey) -> List<TwoMe
 
   // Every strong match that has no rival ends as one person, or is reported.
   claim every pair in survey.matches {
-    if pair.verdict == :strong and not match_has_rival(pair.people(), survey) {
+    if pair.verdict == :strong
+        and not match_has_rival(TwoPeople { one: pair.one, other: pair.other }, survey) {
       is_dealt_with(pair, survey, archive, result)
     }
   }
