@@ -1,6 +1,7 @@
 // Decides what comes of a correction to an extract.
 import ../rules/archive { Archive }
-import ../rules/correcting { Clash, is_correction, is_justified, is_settled, settle_ties }
+import ../rules/clash { Clash }
+import ../rules/correcting { is_correction, is_justified, is_settled, settle_ties }
 import ../rules/kinship { is_possible }
 import ../rules/records { Extract, Records }
 import ./rewording { LostMark, reword }

@@ -1,6 +1,7 @@
 // The records, together with who is who. Every change goes through here, so no handler can break
 // the claims below.
-import ./correcting { Clash, is_correction, is_justified, settle_ties }
+import ./clash { Clash }
+import ./correcting { is_correction, is_justified, settle_ties }
 import ./kinship { Conflict, find_conflict, is_possible, is_shown, parting_makes_no_loop }
 import ./listings {
   TwoRows, are_rows_shown, find_listed_twice, is_each_listed_once, is_listed_twice,

@@ -1,13 +1,8 @@
 // What a correction does to the family ties.
-import ./kinship { Conflict, find_conflict, is_possible, is_shown, parting_makes_no_loop }
+import ./clash { Clash, Fault, is_real }
+import ./kinship { find_conflict, is_possible, parting_makes_no_loop }
 import ./people { People }
 import ./records { Records, Role, Sex, Tie }
-
-// The two reasons for which a new tie is refused.
-pub type Fault = impossible(Conflict) | already_marked(Tie, Tie)
-
-// `corrected` has the records as they would have been, which is where the fault's passages are.
-pub data Clash { fault: Fault, corrected: Records }
 
 // All that a correction has to keep, whichever way it's made.
 pub spec fn is_correction(was: Records, now: Records) -> Bool {
@@ -17,7 +12,7 @@ pub spec fn is_correction(was: Records, now: Records) -> Bool {
 
 // The correction really would have had this fault.
 pub spec fn is_justified(clash: Clash, was: Records, people: People) -> Bool {
-  is_correction(was, clash.corrected) and is_real(clash.fault, clash.corrected.ties, people)
+  is_correction(was, clash.refused) and is_real(clash.fault, clash.refused.ties, people)
 }
 
 // Each tie joins the same two mentions as before. A father who has been made a woman is a mother, a
@@ -35,19 +30,6 @@ spec fn ties_follow_sexes(was: Records, now: Records) -> Bool {
         } else {
           before.role
         }
-  }
-}
-
-// The ties are really there. They break a rule, or say one thing twice, or name two mentions as the
-// mother of a third.
-spec fn is_real(fault: Fault, ties: [Tie], people: People) -> Bool {
-  match fault {
-    :impossible(conflict) => is_shown(conflict, ties, people)
-    :already_marked(one, other) => ties.has(one)
-      and ties.has(other)
-      and one != other
-      and (one.subject, one.role) == (other.subject, other.role)
-      and (one.relative == other.relative or one.role == :mother)
   }
 }
 
@@ -71,7 +53,7 @@ pub fn settle_ties(was: Records, draft: Records, people: People) -> Records fail
   }
 
   claim if fails Clash(clash) {
-    is_settled(was, draft, clash.corrected) and is_real(clash.fault, clash.corrected.ties, people)
+    is_settled(was, draft, clash.refused) and is_real(clash.fault, clash.refused.ties, people)
   }
 
   claim if draft.mentions == was.mentions
@@ -90,7 +72,10 @@ pub fn settle_ties(was: Records, draft: Records, people: People) -> Records fail
   })
 
   corrected = Records { ..draft, ties }
-  if find_fault(draft.ties, ties, people) is some(fault) { fail Clash { fault, corrected } }
+  if find_fault(draft.ties, ties, people) is some(fault) {
+    fail Clash { fault, refused: corrected }
+  }
+
   corrected
 }
 

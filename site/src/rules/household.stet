@@ -1,6 +1,6 @@
 // Saves a household's table, by the same steps as marking it by hand.
 import ./archive { Archive, Refusal }
-import ./correcting { Clash }
+import ./clash { Clash }
 import ./kinship { is_shown }
 import ./listings { is_listed_twice }
 import ./people { People }
@@ -152,8 +152,8 @@ fn add_new_tie(edit archive: Archive, extract: Id, tie: Tie) fails Refusal {
 
     // The passages may be of names that only this draft has marked.
     records = archive.records
-    corrected = Records { ..records, ties: records.ties + [Tie { ..tie, id: records.next_id }] }
-    fail Refusal.clash(Clash { fault: :impossible(conflict), corrected })
+    refused = Records { ..records, ties: records.ties + [Tie { ..tie, id: records.next_id }] }
+    fail Refusal.clash(Clash { fault: :impossible(conflict), refused })
   }
 }
 

@@ -14,8 +14,8 @@ spec fn only_adds(was: Records, now: Records) -> Bool {
 spec fn are_members_marked(
   household: Household,
   ids: [Id],
-  was: [Mention],
-  now: [Mention],
+  was: [records.Mention],
+  now: [records.Mention],
 ) -> Bool {
   ids.size == household.members.size
     and (every at in 0..ids.size {
@@ -32,8 +32,8 @@ spec fn are_members_marked(
     })
 }
 
-spec fn Member.mention(self, id: Id, extract: Id) -> Mention {
-  Mention { id, extract, span: @name, form: :name, label: @label, sex: @sex }
+spec fn Member.mention(self, id: Id, extract: Id) -> records.Mention {
+  records.Mention { id, extract, span: @name, form: :name, label: @label, sex: @sex }
 }
 
 // The table gives this member that age or that home.
@@ -148,7 +148,7 @@ spec fn repeats_no_tie(was: [Tie], extract: Id, archive: Archive) -> Bool {
 spec fn is_borne_out(refusal: Refusal, people: People) -> Bool {
   match refusal {
     :clash(clash) =>
-      clash.fault is :impossible(conflict) and is_shown(conflict, clash.corrected.ties, people)
+      clash.fault is :impossible(conflict) and is_shown(conflict, clash.refused.ties, people)
     :listed_separately(rows) => is_listed_twice(rows.one, rows.other, people)
     :impossible(_) => false
     else => true

@@ -4,7 +4,7 @@ import widgets/toasts
 import ../matching/warrant { Warrant }
 import ../reading/spotting { Reading }
 import ../rules/archive { Archive, Refusal }
-import ../rules/correcting { Clash }
+import ../rules/clash { Clash }
 import ../rules/household { Household }
 import ../rules/parting { Parting }
 import ../rules/records { Id }

@@ -11,7 +11,7 @@ import ../reading/extract_correction { correct_extract }
 import ../reading/rewording { LostMark }
 import ../reading/unsure_marks { UnsureMarks }
 import ../rules/archive { Archive, Refusal }
-import ../rules/correcting { Clash }
+import ../rules/clash { Clash }
 import ../rules/loading { is_whole, read_records }
 import ../rules/people { TwoMentions }
 import ../rules/records { Extract, Id, Records }

@@ -3,7 +3,7 @@ import unicode
 import widgets/dialog
 import ../reading/rewording { LostMark }
 import ../reading/unsure_marks { UnsureMarks }
-import ../rules/correcting { Clash }
+import ../rules/clash { Clash }
 import ../rules/records { Extract, Year }
 import ../state/changes
 import ../state/desk

@@ -4,7 +4,7 @@ import ../matching/wording { detail_text }
 import ../reading/details { Topic, likely_entry, read_detail }
 import ../reading/spotting { Reading }
 import ../reading/words { words_at }
-import ../rules/correcting { Clash }
+import ../rules/clash { Clash }
 import ../rules/records { Extract, Mention }
 import ../state/changes
 import ../state/desk

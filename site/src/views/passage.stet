@@ -4,7 +4,7 @@ import ../matching/profile { build_profiles }
 import ../matching/wording { name_of, tie_text }
 import ../reading/quoting { Quote, quote_listing, quote_tie }
 import ../rules/archive { Archive }
-import ../rules/correcting { Clash }
+import ../rules/clash { Clash }
 import ../rules/kinship { Conflict }
 import ../rules/listings { TwoRows }
 import ../rules/records { Records, Tie }
@@ -78,7 +78,7 @@ pub view RowsReport(rows: TwoRows, heading: Str, has_links: Bool = true) {
 // left.
 pub view ClashReport(clash: Clash, subject: Str = "correction") {
   live archive =
-    Archive.open(Records { ..clash.corrected, ties: [] }) else panic("only the ties clash")
+    Archive.open(Records { ..clash.refused, ties: [] }) else panic("only the ties clash")
   live profiles = build_profiles(@archive)
 
   ties: List<Tie> = match clash.fault {
@@ -97,7 +97,7 @@ pub view ClashReport(clash: Clash, subject: Str = "correction") {
       <li>
         <p class="statement">{tie_text(tie, @archive, @profiles)}</p>
         // A link would lead away from the typing, to words that may not have been saved.
-        <Passage quote={quote_tie(clash.corrected, tie)} has_link={false}/>
+        <Passage quote={quote_tie(clash.refused, tie)} has_link={false}/>
       </li>
     }
   </Refused>
