@@ -1,7 +1,7 @@
 // Makes the rows of a household's table, as a start for the historian to correct.
 import unicode
 import ../rules/archive { Archive }
-import ../rules/household { facts_in, say_the_same }
+import ../rules/household { say_the_same }
 import ../rules/records { Age, Extract, Id, Sex, Span, Tie }
 import ./census_line { first_age, whose }
 import ./declining { standard_name }
@@ -104,7 +104,7 @@ pub fn lines_without_row(text: Str, rows: [Row]) -> List<Text> {
 
 fn marked_of(mention: Id, is_listed: Bool, extract: Id, archive: Archive) -> Marked {
   var marked = Marked { mention, is_listed, ages: [], homes: [] }
-  for fact in facts_in(archive, extract, mention) {
+  for fact in archive.facts_in(extract, mention) {
     match fact.detail {
       :aged(age) => marked.ages.push(age)
       :lived_at(place) => marked.homes.push(place)

@@ -12,13 +12,13 @@ pub data Quote { extract: Id, citation: Text, focus: Span, runs: List<Run> }
 pub fn Quote.text(self) -> Text { @runs.map(run => run.text).join("") }
 
 pub fn quote_mention(records: Records, mention: Mention) -> Quote {
-  quote(extract_of(records, mention.id), [mention.span])
+  quote(source_of(records, mention.id), [mention.span])
 }
 
 // Shows the phrase together with both of the mentions that it links.
 pub fn quote_tie(records: Records, tie: Tie) -> Quote {
   ends = [tie.relative, tie.subject].filter_map(id => records.mention(id)?.span)
-  quote_statements(records, extract_of(records, tie.subject), [tie.phrase] + ends)
+  quote_statements(records, source_of(records, tie.subject), [tie.phrase] + ends)
 }
 
 // What's said in a household is said by a row, so there the whole line is quoted.
@@ -29,12 +29,11 @@ pub fn quote_statements(records: Records, extract: Extract, marks: [Span]) -> Qu
 // The line that a row of a household is on.
 pub fn quote_listing(records: Records, listing: Listing) -> Quote {
   name = records.mention(listing.mention) else panic("the mention is in the records")
-  quote_lines(extract_of(records, name.id), [name.span])
+  quote_lines(source_of(records, name.id), [name.span])
 }
 
-fn extract_of(records: Records, mention: Id) -> Extract {
-  id = records.mention(mention)?.extract else panic("the mention is in the records")
-  records.extract(id) else panic("a mention's extract is in the records")
+fn source_of(records: Records, mention: Id) -> Extract {
+  records.extract_of(mention) else panic("the mention and its extract are in the records")
 }
 
 // Keeps a few words on each side of every mark, and puts an ellipsis for what's left out.

@@ -81,7 +81,7 @@ pub fn reword(records: Records, corrected: Extract) -> Records fails LostMark {
   var next = records
   next.extracts[at] = corrected
   next.ties = records.ties.map(tie => {
-    if records.mention(tie.subject)?.extract != corrected.id { return tie }
+    if records.extract_id_of(tie.subject) != corrected.id { return tie }
     Tie { ..tie, phrase: moved(tie.phrase, moves, before, corrected.text) }
   })
 

@@ -94,6 +94,11 @@ pub fn Archive.facts_of(self, person: Id) -> List<Fact> {
   @records.facts.filter(fact => @people.of(fact.mention) == person)
 }
 
+// What one extract says of a mention's person, whether on a name or on a pronoun.
+pub fn Archive.facts_in(self, extract: Id, mention: Id) -> List<Fact> {
+  @facts_of(@people.of(mention)).filter(it => @records.extract_id_of(it.mention) == extract)
+}
+
 pub fn Archive.ties_of(self, person: Id) -> List<Tie> {
   @records.ties.filter(
     tie => @people.of(tie.subject) == person or @people.of(tie.relative) == person
@@ -254,8 +259,8 @@ pub fn Archive.add_tie(edit self, relative: Id, role: Role, subject: Id, phrase:
     fails Refusal.impossible(_)
   }
 
-  extract = @records.mention(subject)?.extract else fail Refusal.missing
-  if @records.mention(relative)?.extract != extract { fail Refusal.missing }
+  extract = @records.extract_id_of(subject) else fail Refusal.missing
+  if @records.extract_id_of(relative) != extract { fail Refusal.missing }
   if relative == subject { fail Refusal.already_one }
   if @records.ties.any(tie => (tie.relative, tie.role, tie.subject) == (relative, role, subject)) {
     fail Refusal.already_marked

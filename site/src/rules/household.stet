@@ -107,15 +107,9 @@ fn add_details(edit archive: Archive, household: Household, ids: [Id]) fails Ref
   }
 }
 
-// What an extract says of a mention's person, whether on a name or on a pronoun.
-pub fn facts_in(archive: Archive, extract: Id, mention: Id) -> List<Fact> {
-  archive.facts_of(archive.people.of(mention))
-    .filter(it => archive.records.mention(it.mention)?.extract == extract)
-}
-
 // Adds an age or a home, unless the extract already gives that person one.
 fn add_first(edit archive: Archive, extract: Id, mention: Id, detail: Detail) fails Refusal {
-  if facts_in(archive, extract, mention).any(it => are_both_ages_or_homes(it.detail, detail)) {
+  if archive.facts_in(extract, mention).any(it => are_both_ages_or_homes(it.detail, detail)) {
     return
   }
 

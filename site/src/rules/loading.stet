@@ -24,14 +24,13 @@ pub fn is_whole(records: Records) -> Bool {
   ids.all(list => are_in_order(list, records.next_id))
     and records.mentions.all(it => is_in_extract(records, it.extract, it.span))
     and records.ties.all(tie => {
-      extract = records.mention(tie.subject)?.extract else return false
-      records.mention(tie.relative)?.extract == extract
-        and is_in_extract(records, extract, tie.phrase)
+      extract = records.extract_id_of(tie.subject) else return false
+      records.extract_id_of(tie.relative) == extract and is_in_extract(records, extract, tie.phrase)
     })
     and records.facts.all(it => records.mention(it.mention) is not none)
     and records.mergers.all(it => has_both(records, it.first, it.second))
     and records.distinctions.all(it => has_both(records, it.first, it.second))
-    and records.listings.all(it => records.mention(it.mention)?.extract == it.extract)
+    and records.listings.all(it => records.extract_id_of(it.mention) == it.extract)
 }
 
 // No real archive comes near this, and it leaves the counter room to go on.

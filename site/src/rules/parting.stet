@@ -29,7 +29,7 @@ fn Parting.is_aimed_at(self, merger: Merger, archive: Archive) -> Bool {
     :unmerge(id) => merger.id == id
     :detach(mention) | :unmark(mention) => merger.touches(mention)
     :discard(extract) =>
-      [merger.first, merger.second].any(id => archive.records.mention(id)?.extract == extract)
+      [merger.first, merger.second].any(id => archive.records.extract_id_of(id) == extract)
   }
 }
 

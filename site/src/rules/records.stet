@@ -104,13 +104,17 @@ pub fn Records.mention(self, id: Id) -> read Mention? {
   if found.id == id { found } else { none }
 }
 
-// The year of the extract that a mention is in.
-pub fn Records.year_of(self, mention: Id) -> Year? {
-  @extract((try @mention(mention)).extract)?.year
+pub fn Records.extract_id_of(self, mention: Id) -> Id? { @mention(mention)?.extract }
+
+pub fn Records.extract_of(self, mention: Id) -> read Extract? {
+  @extract(try @extract_id_of(mention))
 }
 
+// The year of the extract that a mention is in.
+pub fn Records.year_of(self, mention: Id) -> Year? { @extract_of(mention)?.year }
+
 pub fn Records.ties_in(self, extract: Id) -> List<Tie> {
-  @ties.filter(tie => @mention(tie.subject)?.extract == extract)
+  @ties.filter(tie => @extract_id_of(tie.subject) == extract)
 }
 
 pub fn Records.is_household(self, extract: Id) -> Bool {

@@ -175,7 +175,7 @@ fn weakest_link(one: Tie, other: Tie, mergers: [Merger], people: People, records
   own = mergers.filter(merger => people.are_one(merger.first, one.subject))
   weakest = own.max_by(merger => {
     is_needed = not gather(own.filter(it => it != merger)).are_one(one.subject, other.subject)
-    is_across = records.mention(merger.first)?.extract != records.mention(merger.second)?.extract
+    is_across = records.extract_id_of(merger.first) != records.extract_id_of(merger.second)
     (is_needed, is_across, merger.id)
   }) else panic("a mention has only one mother, so the child was merged")
 

@@ -4,7 +4,7 @@ import ../matching/profile { Profile, Profiles, Relative, add_once, relations_of
 import ../matching/wording { detail_text }
 import ../reading/quoting { Quote, quote_statements }
 import ../rules/archive { Archive }
-import ../rules/records { Extract }
+import ../rules/records { Extract, Tie }
 import ./summary { Said, Clause, Statement, summarize }
 
 // What one extract says of the person. A sentence cites it by its number.
@@ -18,13 +18,13 @@ pub fn story_of(person: Profile, archive: Archive, profiles: Profiles) -> Story 
     .sorted_by(it => it.order())
   var statements = List<Statement>(), chapters = List<Chapter>()
   for at, extract in extracts {
-    stated = statements_in(extract, at + 1, person, archive)
+    ties = archive.ties_of(person.id)
+      .filter(it => archive.records.extract_id_of(it.subject) == extract.id)
+    stated = statements_in(extract, at + 1, person, ties, archive)
     var said = List<Said>()
     for it in stated { add_once(edit said, it.said) }
     own = person.mentions.filter(it => it.extract == extract.id).map(it => it.span)
-    phrases = archive.ties_of(person.id)
-      .filter(it => archive.records.mention(it.subject)?.extract == extract.id)
-      .map(it => it.phrase)
+    phrases = ties.map(it => it.phrase)
     chapters.push(Chapter {
       number: at + 1,
       year: extract.year.map(it => Int(it)),
@@ -38,21 +38,20 @@ pub fn story_of(person: Profile, archive: Archive, profiles: Profiles) -> Story 
   Story { title: person.title(), summary: summarize(person, statements, profiles), chapters }
 }
 
-// Two mentions may say the same thing, and yet as of different years.
+// `ties` are the person's in this extract. Two mentions may say the same thing, and yet as of
+// different years.
 fn statements_in(
   extract: Extract,
   source: Int,
   person: Profile,
+  ties: [Tie],
   archive: Archive,
 ) -> List<Statement> {
   (records, people) = (archive.records, archive.people)
-  facts =
-    archive.facts_of(person.id).filter(it => records.mention(it.mention)?.extract == extract.id)
-  var stated = date_facts(facts, records)
+  var stated = date_facts(archive.facts_in(extract.id, person.id), records)
     .map(it => Statement { said: :detail(it.detail), source, year: it.year })
 
-  for tie in archive.ties_of(person.id) {
-    if records.mention(tie.subject)?.extract != extract.id { continue }
+  for tie in ties {
     (relation, inverse) = relations_of(tie.role)
     relative = if people.of(tie.subject) == person.id {
       Relative { relation, person: people.of(tie.relative) }
