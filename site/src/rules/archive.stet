@@ -1,5 +1,8 @@
-// The records, together with who is who. Every change goes through here, so no handler can break
-// the claims below.
+// The records, together with who is who. No handler can have an archive that breaks the rules
+// below.
+//
+// Most changes are its methods. But `correct_extract`, an opened file, Undo and Redo give whole new
+// records, which come in by `Archive.open`. The claims on "every method" don't cover those.
 import ./clash { Clash }
 import ./correcting { is_correction, is_justified, settle_ties }
 import ./kinship { Conflict, find_conflict, is_possible, is_shown, parting_makes_no_loop }
@@ -63,7 +66,7 @@ pub type Archive { pub readonly records: Records, pub readonly people: People }
   claim every method except [list_household, remove_mentions, remove_extract] {
     @records.listings == old @records.listings
   }
-  // A mention's sex changes only by `relabel`, where the ties follow it.
+  // No method changes a mention's sex but `relabel`, where the ties follow it.
   claim every method except [mark, relabel] {
     every mention in @records.mentions {
       any was in old @records.mentions { was.id == mention.id and was.sex == mention.sex }

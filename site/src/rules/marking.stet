@@ -1,4 +1,5 @@
-// The changes that say nothing about who is who.
+// The changes to what's marked that join nobody and take nobody apart. Adding a tie is in
+// archive.stet, since it's tested as a merger is.
 part of archive
 
 pub fn Archive.add_extract(edit self, source: Str, year: Year?, text: Str) -> Id {
@@ -72,4 +73,10 @@ pub fn Archive.remove_fact(edit self, fact: Id) {
   claim @records.facts == (old @records.facts).filter(it => it.id != fact)
 
   @records.facts.retain(it => it.id != fact)
+}
+
+pub fn Archive.remove_tie(edit self, tie: Id) {
+  claim @records == Records { ..old @records, ties: (old @records.ties).filter(it => it.id != tie) }
+
+  @records.ties.retain(it => it.id != tie)
 }

@@ -193,12 +193,6 @@ proof fn child_was_merged(one: Tie, other: Tie, ties: [Tie], mergers: [Merger], 
   claim any merger in mergers { people.are_one(merger.first, one.subject) }
 }
 
-pub fn Archive.remove_tie(edit self, tie: Id) {
-  claim @records == Records { ..old @records, ties: (old @records.ties).filter(it => it.id != tie) }
-
-  @records.ties.retain(it => it.id != tie)
-}
-
 // Unmarks some mentions, and removes all that was said of them.
 pub fn Archive.remove_mentions(edit self, gone: [Id]) {
   claim is_unmarked(self, old @records, gone) and @records.extracts == old @records.extracts

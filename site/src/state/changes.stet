@@ -1,4 +1,5 @@
-// Makes changes to the archive, and tells the historian about any that's refused.
+// Makes the changes that can end in a Refusal, and tells the historian of it. A correction to an
+// extract and the button for strong matches have other outcomes, so their views call the desk.
 import widgets/dialog
 import widgets/toasts
 import ../matching/warrant { Warrant }
@@ -10,27 +11,20 @@ import ../rules/parting { Parting }
 import ../rules/records { Id }
 import ./desk
 
-// Returns false if the change was refused.
+// Like the three below, it returns false if the change was refused or the tab was out of date.
 pub fn attempt(make_change: fn(edit Archive) fails Refusal) -> ignorable Bool {
-  desk.change(make_change) catch refusal {
-    toasts.show(explain(refusal), kind: :warning)
-    false
-  }
+  desk.change(make_change) catch refusal { turn_down(refusal) }
 }
 
 pub fn merge(first: Id, second: Id, warrant: Warrant) -> ignorable Bool {
-  desk.merge(first, second, warrant) catch refusal {
-    toasts.show(explain(refusal), kind: :warning)
-    false
-  }
+  desk.merge(first, second, warrant) catch refusal { turn_down(refusal) }
 }
 
 // A clash is left to the form, which has room for its passages.
 pub fn relabel(mention: Id, reading: Reading) -> Bool fails Clash {
   desk.change(it => it.relabel(mention, reading.form, reading.label, reading.sex)) catch refusal {
     if refusal is :clash(clash) { fail clash }
-    toasts.show(explain(refusal), kind: :warning)
-    false
+    turn_down(refusal)
   }
 }
 
@@ -38,9 +32,14 @@ pub fn relabel(mention: Id, reading: Reading) -> Bool fails Clash {
 pub fn save_household(table: Household) -> Bool fails Refusal {
   desk.change(it => household.save_household(edit it, table)) catch refusal {
     if refusal is :clash(_) | :listed_separately(_) { fail refusal }
-    toasts.show(explain(refusal), kind: :warning)
-    false
+    turn_down(refusal)
   }
+}
+
+// Shows why a change wasn't saved, and returns false for its caller to pass on.
+fn turn_down(refusal: Refusal) -> Bool {
+  toasts.show(explain(refusal), kind: :warning)
+  false
 }
 
 table explain(refusal: Refusal) -> Str {
