@@ -98,8 +98,8 @@ test "a split returns each statement to its own mention" {
   expect archive.facts_of(father).size == 2
 
   archive.split(father)
-  expect archive.facts_of(father).map(fact => fact.detail) == [records.Detail.aged(40)]
-  expect archive.facts_of(buried).map(fact => fact.detail) == [records.Detail.died(1784)]
+  expect archive.facts_of(father).map(fact => fact.detail) == [Detail.aged(40)]
+  expect archive.facts_of(buried).map(fact => fact.detail) == [Detail.died(1784)]
   expect archive.ties_of(father).size == 1 and archive.ties_of(buried).is_empty()
 }
 

@@ -14,8 +14,8 @@ spec fn only_adds(was: Records, now: Records) -> Bool {
 spec fn are_members_marked(
   household: Household,
   ids: [Id],
-  was: [records.Mention],
-  now: [records.Mention],
+  was: [Mention],
+  now: [Mention],
 ) -> Bool {
   ids.size == household.members.size
     and (every at in 0..ids.size {
@@ -32,8 +32,8 @@ spec fn are_members_marked(
     })
 }
 
-spec fn Member.mention(self, id: Id, extract: Id) -> records.Mention {
-  records.Mention { id, extract, span: @name, form: :name, label: @label, sex: @sex }
+spec fn Member.mention(self, id: Id, extract: Id) -> Mention {
+  Mention { id, extract, span: @name, form: :name, label: @label, sex: @sex }
 }
 
 // The table gives this member that age or that home.
