@@ -55,12 +55,15 @@ pub spec fn is_long_before(one: Profile, other: Profile) -> Bool {
 pub fn find_doubts(one: Profile, other: Profile, profiles: Profiles) -> List<Doubt> {
   claim if is_long_before(one, other) or is_long_before(other, one) { result.size > 0 }
 
-  plain_doubts(one, other) + tie_doubts(one, other, profiles) + life_doubts(one, other, profiles)
+  var doubts = List<Doubt>()
+  doubt_particulars(one, other, edit doubts)
+  doubt_ties(one, other, profiles, edit doubts)
+  doubt_lives(one, other, profiles, edit doubts)
+  doubts
 }
 
 // Their names, their sexes and their deaths are set side by side.
-fn plain_doubts(one: Profile, other: Profile) -> List<Doubt> {
-  var doubts = List<Doubt>()
+fn doubt_particulars(one: Profile, other: Profile, edit doubts: List<Doubt>) {
   if not one.names.is_empty() and not other.names.is_empty() and not shares_given_name(one, other) {
     doubts.push(:other_given_name)
   }
@@ -73,13 +76,10 @@ fn plain_doubts(one: Profile, other: Profile) -> List<Doubt> {
       and (first - second).abs() > death_error {
     doubts.push(:died_apart(first, second))
   }
-
-  doubts
 }
 
 // The ties that one person would have, if they had both of these two's.
-fn tie_doubts(one: Profile, other: Profile, profiles: Profiles) -> List<Doubt> {
-  var doubts = List<Doubt>()
+fn doubt_ties(one: Profile, other: Profile, profiles: Profiles, edit doubts: List<Doubt>) {
   if one.relatives.first_where(it => it.person == other.id) is some(relative) {
     doubts.push(:own_relative(relative.relation))
   }
@@ -95,36 +95,40 @@ fn tie_doubts(one: Profile, other: Profile, profiles: Profiles) -> List<Doubt> {
       }
     }
   }
-
-  doubts
 }
 
 // Tries each one's life against the other's records and family. A gap between their births
 // silences the rest, which would mostly repeat it.
-fn life_doubts(one: Profile, other: Profile, profiles: Profiles) -> List<Doubt> {
-  if births_apart(one, other) is some((first, second)) { return [:born_apart(first, second)] }
-  date_doubts(one, other)
-    + family_doubts(one, other, profiles)
-    + family_doubts(other, one, profiles)
+fn doubt_lives(one: Profile, other: Profile, profiles: Profiles, edit doubts: List<Doubt>) {
+  if births_apart(one, other) is some((first, second)) {
+    doubts.push(:born_apart(first, second))
+  } else {
+    doubt_dates(one, other, edit doubts)
+    doubt_family(one, other, profiles, edit doubts)
+    doubt_family(other, one, profiles, edit doubts)
+  }
 }
 
 // A long gap needs no birth or death to count from. A doubt that has one says more, and silences
 // it.
-fn date_doubts(one: Profile, other: Profile) -> List<Doubt> {
-  doubts = lifetime_doubts(one, other) + lifetime_doubts(other, one)
-  if not doubts.is_empty() { return doubts }
-  gap = long_gap(one, other) else long_gap(other, one) else return []
-  [:lived_apart(gap)]
+fn doubt_dates(one: Profile, other: Profile, edit doubts: List<Doubt>) {
+  var from_lifetimes = List<Doubt>()
+  doubt_lifetime(one, other, edit from_lifetimes)
+  doubt_lifetime(other, one, edit from_lifetimes)
+  if not from_lifetimes.is_empty() {
+    doubts.append(from_lifetimes)
+  } else if (long_gap(one, other) else long_gap(other, one)) is some(gap) {
+    doubts.push(:lived_apart(gap))
+  }
 }
 
 // Tries the first one's birth and death against the years in which the other is seen.
-fn lifetime_doubts(one: Profile, other: Profile) -> List<Doubt> {
-  var doubts = List<Doubt>()
+fn doubt_lifetime(one: Profile, other: Profile, edit doubts: List<Doubt>) {
   if living_after_death(one, other) is some((alive, died)) {
     doubts.push(:alive_after_death(alive, died))
   }
 
-  born = one.birth() else return doubts
+  born = one.birth() else return
   slack = slack_of(born)
 
   // A later account can show someone living before the first extract that mentions them.
@@ -142,13 +146,10 @@ fn lifetime_doubts(one: Profile, other: Profile) -> List<Doubt> {
   if (other.years_alive + other.deaths).max() is some(alive) and alive > born.year + longest_life {
     doubts.push(:too_old(alive, born))
   }
-
-  doubts
 }
 
 // Tries the first one's name and age against the other's parents and children.
-fn family_doubts(one: Profile, other: Profile, profiles: Profiles) -> List<Doubt> {
-  var doubts = List<Doubt>()
+fn doubt_family(one: Profile, other: Profile, profiles: Profiles, edit doubts: List<Doubt>) {
   for relative in other.relatives {
     if relative.person == one.id { continue }
     kin = profiles[relative.person]
@@ -167,8 +168,6 @@ fn family_doubts(one: Profile, other: Profile, profiles: Profiles) -> List<Doubt
       else => {}
     }
   }
-
-  doubts
 }
 
 // Someone who is close kin to both, but in different ways. Fostering goes with any other tie.
