@@ -51,9 +51,9 @@ task guard_unsaved_work {
   await router.ask_before_leaving("Leave without your latest work?")
 }
 
-// Makes a change as one step. If it's refused, nothing has changed. A merger has to go by `merge` or
-// `merge_strong`. Like the other ways to save, it returns false and saves nothing if the tab was out
-// of date.
+// Makes a change as one step. If it's refused, nothing has changed. A merger has to go by `merge`
+// or `merge_strong`. Like the other ways to save, it returns false and saves nothing if the tab was
+// out of date.
 pub fn change(make_change: fn(edit Archive) fails Refusal) -> Bool fails Refusal {
   was = copy @archive
   var changed = copy was
