@@ -98,6 +98,8 @@ pub fn reword(records: Records, corrected: Extract) -> Records fails LostMark {
     }
   })
 
+  prove if before == corrected.text { next.ties == records.ties }
+  prove if before == corrected.text { next.mentions == records.mentions }
   next
 }
 
